@@ -1,0 +1,53 @@
+// Turns a typed line into words. A word is the smallest thing that a paper can keep or cut.
+
+// `after` is the punctuation and space between this word and the next.
+pub data Word { text: Text, after: Text }
+
+// Double quotation marks and square brackets are kept for the papers and the transcript, so that
+// an answer can't close a quotation or fake a cut.
+fn printable(c: Char) -> Char {
+  match c {
+    '"' | '“' | '”' | '„' | '\u{201f}' | '«' | '»' | '\u{ff02}' | '‘' | '’' => '\''
+    '[' => '('
+    ']' => ')'
+    else => if c.is_space() or c.is_unsafe_to_print() { ' ' } else { c }
+  }
+}
+
+fn is_between_words(chars: [Char], at: Int) -> Bool {
+  match chars[at] {
+    ' ' | '!' | '?' | ';' | '…' | '—' | '–' => true
+    // Splitting 1,000 or 26.2 would let a paper quote a number that was never said.
+    '.' | ',' | ':' => not is_flanked(chars, at, c => c.is_digit())
+    '-' => chars.get(at + 1) is none | some(' ' | '-')
+    else => false
+  }
+}
+
+fn is_flanked(chars: [Char], at: Int, accepts: fn(Char) -> Bool) -> Bool {
+  chars.get(at - 1) is some(left)
+    and accepts(left)
+    and chars.get(at + 1) is some(right)
+    and accepts(right)
+}
+
+// Punctuation before the first word is dropped, so a line that has nothing else is a silence.
+pub fn words(line: Str) -> List<Word> {
+  spaced = Text.from_chars(line.char_list().map(printable))
+  chars = spaced.words().list().join(" ").char_list()
+  var found = List<Word>(), is_in_word = false
+  for at, c in chars {
+    if is_between_words(chars, at) {
+      if not found.is_empty() { found[found.size - 1].after.push_char(c) }
+      is_in_word = false
+    } else {
+      if not is_in_word { found.push(Word { text: "", after: "" }) }
+      found[found.size - 1].text.push_char(c)
+      is_in_word = true
+    }
+  }
+
+  found
+}
+
+pub fn text(said: [Word]) -> Text { said.map(word => word.text + word.after).join("") }
