@@ -1,0 +1,64 @@
+// The only way to make a quotation, and the only place where quotation marks are printed.
+import ./speech { Word }
+
+pub const cut_mark = " [...] "
+
+// Positions of words in an answer, in the order that they were said.
+pub type Places = List<Size> where it.size > 0 and every i in 1..it.size { it[i - 1] < it[i] }
+
+pub type Quote { pub readonly places: Places, pub readonly words: List<Word> }
+
+// Each word is the one that was said at its place. Neighbors keep the punctuation that was between
+// them, and any other two words have a cut mark between them.
+pub spec fn is_faithful(quote: Quote, said: [Word]) -> Bool {
+  places = quote.places
+  quote.words.size == places.size
+    and every i in 0..places.size {
+      places[i] < said.size and quote.words[i].text == said[places[i]].text
+    }
+    and every i in 1..places.size {
+      places[i - 1] < places[i]
+        and if places[i] == places[i - 1] + 1 {
+          quote.words[i - 1].after == said[places[i - 1]].after
+        } else {
+          quote.words[i - 1].after == " [...] "
+        }
+    }
+    and quote.words[places.size - 1].after == ""
+}
+
+pub fn clip(said: [Word], places: Places) -> Quote {
+  require every place in places { place < said.size }
+  claim result.places == places
+  claim is_faithful(result, said)
+
+  words = List.filled_by(places.size, i => Word {
+    text: said[places[i]].text,
+    after: gap_after(said, places[i], places.get(i + 1)),
+  })
+
+  Quote { places, words }
+}
+
+fn gap_after(said: [Word], place: Size, next_place: Size?) -> Text {
+  next = next_place else return ""
+  if next == place + 1 { said[place].after } else { cut_mark }
+}
+
+pub fn Quote.cuts(self) -> Int { @words.count(word => word.after == cut_mark) }
+
+pub fn Quote.text(self) -> Text { "\"{speech.text(@words)}\"" }
+
+// The whole answer, with square brackets around each run of words that was quoted.
+pub fn Quote.in_context(self, said: [Word]) -> Text {
+  kept = Set.of(@places)
+  var marked = ""
+  for at, word in said {
+    if kept.has(at) and (at == 0 or not kept.has(at - 1)) { marked.push('[') }
+    marked.add(word.text)
+    if kept.has(at) and not kept.has(at + 1) { marked.push(']') }
+    marked.add(word.after)
+  }
+
+  marked
+}
