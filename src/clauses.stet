@@ -1,0 +1,138 @@
+// Divides an answer into clauses, and works out how far each "if" reaches.
+import ./lexicon { Role }
+import ./speech { Word }
+
+// The words from..to of an answer. The "and", "but" or "if" before them belongs to no clause.
+pub data Clause {
+  from: Size,
+  to: Size,
+  // It completes the clause before it, as in "I never said | I cheated".
+  is_reported: Bool = false,
+  // It's under an "if", in a question, or taken back as a joke.
+  is_supposed: Bool = false,
+}
+
+// A scope is the part of a sentence that one "if" covers. It ends at a "but" or an "and if".
+type Splitter {
+  clauses: List<Clause> = [],
+  scope_start: Size = 0,
+  is_scope_supposed: Bool = false,
+  open: OpenClause = OpenClause { from: 0 },
+}
+
+type OpenClause {
+  from: Size,
+  is_reported: Bool = false,
+  has_subject: Bool = false,
+  has_verb: Bool = false,
+  has_report: Bool = false,
+  is_only_hedges: Bool = true,
+  is_only_yes_or_no: Bool = true,
+}
+
+fn OpenClause.add(edit self, role: Role) {
+  if role.begins_noun() { @has_subject = true }
+  if role.is_verb() or role is :speaker | :he { @has_verb = true }
+  if role is :report | :refutation | :yes { @has_report = true }
+  if role is not :hedge | :filler { @is_only_hedges = false }
+  if not role.is_denial() and role is not :yes | :hedge | :filler { @is_only_yes_or_no = false }
+}
+
+// Ends the open clause before `to`, and opens another at `next`.
+fn Splitter.close(edit self, to: Size, next: Size, is_reported: Bool = false) {
+  if @open.from < to {
+    @clauses.push(Clause { from: @open.from, to, is_reported: @open.is_reported })
+  }
+
+  @open = OpenClause { from: next, is_reported }
+}
+
+fn Splitter.end_scope(edit self) {
+  if @is_scope_supposed {
+    for at in @scope_start..@clauses.size { @clauses[at].is_supposed = true }
+  }
+
+  @scope_start = @clauses.size
+  @is_scope_supposed = false
+}
+
+fn begins_noun(roles: [Role], at: Int) -> Bool {
+  roles.get(at) is some(role) and role.begins_noun()
+}
+
+// True at "the judges would" or "Gerald is".
+fn begins_subject_and_verb(roles: [Role], at: Int) -> Bool {
+  verb_at = if roles[at] is :determiner { at + 2 } else { at + 1 }
+  roles[at].begins_noun() and roles.get(verb_at) is some(verb) and verb.is_helper()
+}
+
+// Players often leave out punctuation, so a new subject is enough to begin a clause.
+fn OpenClause.is_ended_by(self, roles: [Role], at: Size) -> Bool {
+  if at == @from or @is_only_hedges { return false }
+
+  previous = roles[at - 1]
+  if roles[at] is :nor | :jest { return true }
+  if previous is :report | :refutation { return roles[at].begins_noun() }
+  if previous is :addition | :determiner { return false }
+  if roles[at].is_subject_pronoun() { return @has_subject or not previous.is_helper() }
+  @has_verb and @has_subject and begins_subject_and_verb(roles, at)
+}
+
+fn Splitter.take_word(edit self, roles: [Role], at: Size) {
+  role = roles[at]
+  is_first = at == @open.from
+  match role {
+    :contrast => {
+      @close(at, at + 1)
+      @end_scope()
+    }
+    :condition => {
+      @close(at, at + 1)
+      if roles.get(at - 1) is some(:addition) { @end_scope() }
+      @is_scope_supposed = true
+    }
+    // The "and" in "Gerald and I" joins two names, and not two clauses.
+    :addition if @open.has_verb or not @open.has_subject => @close(at, at + 1)
+    :weak_joint if is_first or begins_noun(roles, at + 1) => @close(at, at + 1)
+    :that if @open.has_report and begins_noun(roles, at + 1) => @close(at, at + 1, true)
+    else => {
+      if @open.is_ended_by(roles, at) {
+        @close(at, at, @open.has_report and roles[at - 1] is not :yes)
+      }
+
+      if role is :jest { @is_scope_supposed = true }
+      @open.add(role)
+    }
+  }
+}
+
+const sentence_enders = ascii_set(".!?;")
+
+// A comma only ends a clause before a new subject or after a yes or a no, so that the denial in
+// "I never, ever cheated" keeps its reach.
+fn Splitter.take_punctuation(edit self, gap: Str, roles: [Role], next: Size) {
+  mark = gap.replace("[...]", "").trim()
+  if mark.is_empty() { return }
+
+  if mark.bytes.find_in(sentence_enders) is not none {
+    @close(next, next)
+    if mark.has('?') { @is_scope_supposed = true }
+    if roles.get(next) is not some(:jest) { @end_scope() }
+  } else if begins_noun(roles, next) or @open.is_only_yes_or_no {
+    @close(next, next)
+  }
+}
+
+pub fn split(said: [Word], roles: [Role]) -> List<Clause> {
+  require roles.size == said.size
+
+  var splitter = Splitter {}
+  for at, word in said {
+    splitter.take_word(roles, at)
+    splitter.take_punctuation(word.after, roles, at + 1)
+  }
+
+  splitter.close(said.size, said.size)
+  splitter.end_scope()
+  splitter.clauses
+}

@@ -1,0 +1,99 @@
+// The words that the game knows. In these lists, an underscore joins a phrase of two words.
+import ./speech { Word }
+
+// A word's part in the grammar. A helper is a verb such as "did", which can answer a question
+// alone.
+pub table Role    | spellings: Str {
+  speaker         | "i we i'm im i've ive i'd i'll we're we've we'd we'll"
+  me              | "me us myself"
+  he              | "he he's hes he'd he'll"
+  him             | "him his himself"
+  stranger        | "she she's they they're they've people everyone everybody"
+  thing           | "it it's its you you're there there's that's thats"
+  rival           | "gerald gerald's giraffe giraffe's"
+  charity         | "charity charity's sanctuary conservation"
+  animals         | "rhinos calves animals wildlife"
+  determiner      | "the a an my our your their this those these"
+  helper          | "was had did would could should will can must"
+  singular_helper | "is has does"
+  other_helper    | "am are were have do"
+  past_verb       | "took ran got kept gave stole spent drank rode caught won beat made went felt hurt"
+  denial          | "not never neither hardly without"
+  denying_verb    | "cannot can't cant won't wont ain't didnt dont doesnt isnt wasnt havent wouldnt"
+  nobody          | "nobody no_one nothing none"
+  no              | "no nope nah"
+  nor             | "nor"
+  refutation      | "deny denies denied doubt untrue false nonsense rubbish no_way"
+  yes             | "yes yeah yep absolutely definitely certainly of_course sure indeed true"
+  hedge           | "maybe perhaps possibly might may nearly almost allegedly supposedly"
+  jest            | "just_kidding only_kidding just_joking only_joking"
+  report          | "say says said think thinks thought believe claim claims wrote call called saw"
+  condition       | "if unless whether suppose supposing provided imagine"
+  contrast        | "but however although though whereas"
+  addition        | "and because while"
+  weak_joint      | "so then when or yet as since until"
+  that            | "that"
+  filler          | "well oh um honestly really ever just even quite actually frankly no_doubt"
+  plain           | "no_comment no_idea not_only can't_thank can't_wait couldn't_be"
+}
+
+const roles: Map<Text, Role> = index_roles()
+
+fn index_roles() -> Map<Text, Role> {
+  var index = Map<Text, Role>()
+  for role in Role.all {
+    for spelling in role.spellings.words() { index[spelling] = role }
+  }
+
+  index
+}
+
+pub fn Role.is_helper(self) -> Bool {
+  self is :helper | :singular_helper | :other_helper | :denying_verb
+}
+
+pub fn Role.is_verb(self) -> Bool { @is_helper() or self is :past_verb }
+
+pub fn Role.is_denial(self) -> Bool {
+  self is :denial | :denying_verb | :nobody | :no | :nor | :refutation
+}
+
+pub fn Role.is_subject_pronoun(self) -> Bool { self is :speaker | :he | :stranger }
+
+pub fn Role.is_name(self) -> Bool { self is :rival | :charity | :animals }
+
+pub fn Role.begins_noun(self) -> Bool {
+  @is_subject_pronoun() or @is_name() or self is :me | :him | :thing | :determiner
+}
+
+fn spelling(word: Word) -> Text { word.text.trim_chars(decoration).lower_ascii() }
+
+const decoration = ascii_set("'()*_")
+
+// The word with the one that follows it, unless punctuation or a cut comes between them.
+fn phrase(said: [Word], at: Int) -> Text? {
+  first = try said.get(at)
+  second = try said.get(at + 1)
+  if first.after == " " { "{spelling(first)}_{spelling(second)}" } else { none }
+}
+
+fn role_at(said: [Word], at: Int) -> Role {
+  if phrase(said, at) is some(pair) and roles.get(pair) is some(role) { return role }
+  if phrase(said, at - 1) is some(pair) and roles.has(pair) { return :filler }
+
+  word = spelling(said[at])
+  if roles.get(word) is some(role) { return role }
+  if word.ends_with("n't") { return :denying_verb }
+  if word.size > 4 and word.ends_with("ed") { :past_verb } else { :plain }
+}
+
+pub fn roles_of(said: [Word]) -> List<Role> { List.filled_by(said.size, at => role_at(said, at)) }
+
+expect roles_of(speech.words("(GERALD) shouldn’t have cheated"))
+  == [:rival, :denying_verb, :other_helper, :past_verb]
+
+expect roles_of(speech.words("No comment. No, comment")) == [:plain, :filler, :no, :plain]
+
+test "no spelling has two roles" {
+  expect roles.size == Role.all.sum(role => role.spellings.words().count())
+}
