@@ -37,15 +37,58 @@ pub table Role    | spellings: Str {
   plain           | "no_comment no_idea not_only can't_thank can't_wait couldn't_be"
 }
 
-const roles: Map<Text, Role> = index_roles()
+// What a word hints at. Which story that makes, if any, depends on the rest of its clause.
+pub table Cue | spellings: Str {
+  grit
+    | "pain painful agony blister blisters hurt hurts sweat heat hot boiling tired exhausted "
+      + "cramp struggled suffered tough hard kept_going keep_going carried_on finished crawled"
+  ordeal      | "awful terrible horrible horrid dreadful nightmare hell worst brutal unbearable"
+  abuse
+    | "idiot fool clown loser stupid silly slow ridiculous disgrace joke waste useless boring "
+      + "pathetic annoying ugly smelly smells stinks rude smug vain menace bad mean"
+  quitting    | "quit quitting gave_up give_up given_up giving_up dropped_out drop_out"
+  help        | "help helped helping carry carried rescue rescued saved picked_up"
+  merit       | "hero heroic champion legend star brave proud won winner"
+  warmth
+    | "friend friends mate pal lovely kind nice good great best decent wonderful brilliant "
+      + "amazing gentleman honest fine"
+  love        | "love loves loved like liked care cared respect admire adore forgive sorry apologise"
+  hate
+    | "hate hates hated despise loathe dislike resent jealous angry furious feud enemy "
+      + "enemies grudge sick_of"
+  cheat       | "cheat cheats cheated cheating cheater fraud fake faked liar lie lied lying crook scam"
+  ride        | "bus buses taxi cab train tube tram car bike scooter lift shortcut shortcuts short_cut"
+  money       | "money cash donations donation funds penny"
+  booze
+    | "beer beers pub gin wine whisky vodka pint pints drunk alcohol booze steroids drugs "
+      + "doped doping pills"
+  taking
+    | "take took taken taking catch caught ride rode got get used keep kept spend spent "
+      + "borrowed boarded on by"
+  stealing    | "steal stole stolen stealing thief pocketed"
+  raising     | "raise raised raising fundraising good_cause"
+  foul
+    | "trip tripped push pushed shove shoved elbowed barged kicked punched gored hit fight "
+      + "fought"
+  contest     | "beat beaten faster quicker better_than rematch overtook thrash challenge"
+  again       | "again next_year"
+  thanks      | "thank thanks grateful owe gran grandma family mum volunteers supporters crowd"
+  excuse      | "home after afterwards before later yesterday safe"
+  source      | "from"
+  other_man   | "man boy marshal steward runner doctor driver mayor"
+  idiom       | "felt_like looked_like looks_like would_like hate_to hate_seeing kind_of i_mean"
+}
 
-fn index_roles() -> Map<Text, Role> {
-  var index = Map<Text, Role>()
-  for role in Role.all {
-    for spelling in role.spellings.words() { index[spelling] = role }
+const roles: Map<Text, Role> = index(Role.all, role => role.spellings)
+const cues: Map<Text, Cue> = index(Cue.all, cue => cue.spellings)
+
+fn index<T: Plain>(kinds: [T], spellings: fn(T) -> Text) -> Map<Text, T> {
+  var by_spelling = Map<Text, T>()
+  for kind in kinds {
+    for spelling in spellings(kind).words() { by_spelling[spelling] = kind }
   }
 
-  index
+  by_spelling
 }
 
 pub fn Role.is_helper(self) -> Bool {
@@ -89,11 +132,22 @@ fn role_at(said: [Word], at: Int) -> Role {
 
 pub fn roles_of(said: [Word]) -> List<Role> { List.filled_by(said.size, at => role_at(said, at)) }
 
+fn cue_at(said: [Word], at: Int) -> Cue? {
+  if phrase(said, at) is some(pair) and cues.get(pair) is some(cue) { return cue }
+  if phrase(said, at - 1) is some(pair) and cues.has(pair) { return none }
+  cues.get(spelling(said[at]))
+}
+
+pub fn cues_of(said: [Word]) -> List<Cue?> { List.filled_by(said.size, at => cue_at(said, at)) }
+
+expect cues_of(speech.words("I carried on, carried him")) == [none, :grit, none, :help, none]
+
 expect roles_of(speech.words("(GERALD) shouldn’t have cheated"))
   == [:rival, :denying_verb, :other_helper, :past_verb]
 
 expect roles_of(speech.words("No comment. No, comment")) == [:plain, :filler, :no, :plain]
 
-test "no spelling has two roles" {
+test "no spelling has two roles or two cues" {
   expect roles.size == Role.all.sum(role => role.spellings.words().count())
+  expect cues.size == Cue.all.sum(cue => cue.spellings.words().count())
 }

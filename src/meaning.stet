@@ -1,0 +1,219 @@
+// Works out what some words say. The same reading serves for a whole answer and for a clipping of
+// it, so a paper gains only by the words that it leaves out.
+import ./clauses
+import ./lexicon { Cue, Role }
+import ./speech { Word }
+import ./stories { Remark, Stance, Story }
+
+type Party = me | rival | cause | other
+
+// What earlier clauses have settled.
+type Context {
+  subject: Party? = none,
+  he: Party = :rival,
+  // These apply to the next clause if it's a reported one.
+  is_denying: Bool = false,
+  is_hearsay: Bool = false,
+}
+
+// The facts about a clause that decide which story a cue in it tells.
+type Scene {
+  subject: Party,
+  has_rival: Bool,
+  has_cause: Bool,
+  has_taking: Bool,
+  is_excused: Bool,
+  is_for_cause: Bool,
+}
+
+fn Context.party(self, role: Role) -> Party? {
+  match role {
+    :speaker | :me => :me
+    :he | :him => @he
+    :rival => :rival
+    :charity | :animals => :cause
+    else => none
+  }
+}
+
+// A clause with no subject, as in "and took the bus", borrows that of the clause before.
+fn Context.subject_of(self, roles: [Role]) -> Party {
+  verb_at = roles.find_where(role => role.is_verb())
+  before_verb = roles[..verb_at else roles.size]
+  if before_verb.filter_map(role => @party(role)).first() is some(party) { return party }
+
+  at = verb_at else return @subject else :other
+  if before_verb.any(role => role.begins_noun() or role is :plain | :that) { return :other }
+  if roles[at].is_helper() and roles.get(at + 1) is some(next) and @party(next) is some(party) {
+    return party
+  }
+
+  @subject else :me
+}
+
+fn Context.scene(self, roles: [Role], cues: [Cue?]) -> Scene {
+  cause_at = roles.find_last_where(role => @party(role) == :cause)
+  Scene {
+    subject: @subject_of(roles),
+    has_rival: roles.any(role => @party(role) == :rival),
+    has_cause: cause_at is not none,
+    has_taking: cues.has(:taking),
+    is_excused: cues.has(:excuse),
+    is_for_cause: cause_at is some(at) and cues[..at].has(:money) and not cues.has(:source),
+  }
+}
+
+// Wrongdoing is a scandal if it's mine, and an accusation if it's Gerald's.
+fn Scene.blame(self, scandal: Story) -> Story? {
+  match @subject {
+    :me => scandal
+    :rival => :accusation
+    :cause | :other => none
+  }
+}
+
+// `next` is the party that the word after the cue names, as in "that stupid giraffe".
+fn Scene.story(self, cue: Cue, next: Party?) -> Story? {
+  target = if next is some(:rival) { Party.rival } else { @subject }
+  is_mine = @subject == :me
+  match cue {
+    :ordeal | :abuse if target == :rival => :insult
+    :ordeal | :abuse | :cheat if target == :cause => :contempt
+    :help | :merit if target == :rival and not is_mine => :praise
+    :grit | :ordeal if target != :rival and target != :cause => :courage
+    :quitting if is_mine => :quitting
+    :help if is_mine and not @has_cause => :rescue
+    :merit if is_mine => :glory
+    :warmth | :love | :thanks if @has_rival => :praise
+    :love if is_mine and @has_cause => :devotion
+    :hate if @has_rival => :grudge
+    :hate if is_mine and @has_cause => :contempt
+    :cheat => @blame(:fraud)
+    :ride if @has_taking and not @is_excused => @blame(:ride)
+    :money if @has_taking and not @is_excused and not @is_for_cause => @blame(:theft)
+    :booze if not @is_excused => @blame(:doping)
+    :stealing => @blame(:theft)
+    :raising if target != :rival => :devotion
+    :foul if @has_rival => :scuffle
+    :contest if @has_rival => :challenge
+    :again if is_mine and not @has_rival => :encore
+    :thanks => :gratitude
+    else => none
+  }
+}
+
+// Some denials are news in themselves, as in "I never gave up" or "I don't like Gerald".
+fn implied_by_denying(cue: Cue, story: Story) -> Story? {
+  match (cue, story) {
+    (:quitting, _) => :courage
+    (:warmth | :love, :praise) => :grudge
+    (:love, :devotion) => :contempt
+    else => none
+  }
+}
+
+// For each word, and for the clause's end, says whether a denial is in force there. Two denials
+// cancel, unless the second is only for emphasis, as in "never took no bus" or "not, not ever".
+fn denials(said: [Word], roles: [Role], is_inherited: Bool) -> List<Bool> {
+  var is_denied = false, found: List<Bool> = [is_inherited]
+  for at, role in roles {
+    if role.is_denial() {
+      is_emphasis = role is :no | :nobody or (at > 0 and said[at - 1].after.has(','))
+      is_denied = is_emphasis or not is_denied
+    }
+
+    found.push(is_denied != is_inherited)
+  }
+
+  found
+}
+
+fn stance(is_supposed: Bool, is_denied: Bool) -> Stance {
+  if is_supposed { :supposed } else if is_denied { :denied } else { :stated }
+}
+
+// A short reply, such as "Yes", "Maybe" or "I did not", which has no news of its own.
+fn is_reply(roles: [Role]) -> Bool {
+  roles.any(role => answers(role))
+    and roles.all(role => answers(role) or role is :speaker | :he | :thing | :that | :filler)
+}
+
+fn answers(role: Role) -> Bool {
+  role.is_helper() or role.is_denial() or role is :yes | :hedge
+}
+
+fn remarks_in(
+  scene: Scene,
+  parties: [Party?],
+  roles: [Role],
+  cues: [Cue?],
+  denied: [Bool],
+  is_supposed: Bool,
+) -> List<Remark> {
+  var remarks = List<Remark>()
+  for at, hint in cues {
+    cue = hint else continue
+    story = scene.story(cue, parties.get(at + 1) else none) else continue
+    is_denied = denied[at] or roles.get(at + 1) is some(:nobody)
+    remark = Remark { story, stance: stance(is_supposed, is_denied) }
+    remarks.push_unique(remark)
+    if remark.stance == :denied and implied_by_denying(cue, story) is some(implied) {
+      remarks.push_unique(Remark { story: implied, stance: :stated })
+    }
+  }
+
+  // Any mention of the cause counts as devotion, unless the clause is about something worse.
+  if parties.find(:cause) is some(at)
+      and not denied[at]
+      and scene.subject != :rival
+      and not remarks.any(remark => remark.story.paper == :snoop) {
+    remarks.push_unique(Remark { story: :devotion, stance: stance(is_supposed, false) })
+  }
+
+  remarks
+}
+
+// A reply settles what the speaker has just wondered aloud, or else answers the question.
+fn topic_of_reply(earlier: [Remark], asked: Story) -> Story? {
+  last = earlier.last() else return asked
+  if last.stance == :supposed { last.story } else { none }
+}
+
+// The remarks that the words make, in order, in answer to a question about `asked`.
+pub fn understand(said: [Word], asked: Story) -> List<Remark> {
+  all_roles = lexicon.roles_of(said)
+  all_cues = lexicon.cues_of(said)
+  parts = clauses.split(said, all_roles)
+  var context = Context {}, remarks = List<Remark>()
+  for index, clause in parts {
+    roles = all_roles[clause.from..clause.to]
+    cues = all_cues[clause.from..clause.to]
+    scene = context.scene(roles, cues)
+    denied = denials(said[clause.from..clause.to], roles, clause.is_reported and context.is_denying)
+    is_supposed =
+      clause.is_supposed or roles.has(:hedge) or (clause.is_reported and context.is_hearsay)
+    is_reporting = parts.get(index + 1) is some(next) and next.is_reported
+
+    if not is_reply(roles) {
+      parties = roles.map(role => context.party(role))
+      remarks.append(remarks_in(scene, parties, roles, cues, denied, is_supposed))
+    } else if not is_reporting and topic_of_reply(remarks, asked) is some(story) {
+      remarks.push(Remark { story, stance: stance(is_supposed, denied[roles.size]) })
+    }
+
+    context = Context {
+      subject: scene.subject,
+      he: if roles.has(:rival) {
+        :rival
+      } else if cues.has(:other_man) {
+        :other
+      } else {
+        context.he
+      },
+      is_denying: denied[roles.size],
+      is_hearsay: is_supposed or (roles.has(:report) and scene.subject != :me),
+    }
+  }
+
+  remarks
+}

@@ -1,0 +1,82 @@
+// What a line says in answer to "Did you take the bus?", with - for denied and ? for supposed.
+fn gist(line: Str) -> Text {
+  understand(speech.words(line), :ride)
+    .map(remark => match remark.stance {
+      :stated => "{remark.story.name}"
+      :denied => "-{remark.story.name}"
+      :supposed => "?{remark.story.name}"
+    })
+    .join(" ")
+}
+
+test "every story can be told in plain words" {
+  expect gist("My feet hurt") == "courage"
+  expect gist("I ran for the rhinos") == "devotion"
+  expect gist("I carried a boy over the line") == "rescue"
+  expect gist("I am a hero") == "glory"
+  expect gist("Thanks to the volunteers") == "gratitude"
+  expect gist("Gerald and I are friends") == "praise"
+  expect gist("I will run next year") == "encore"
+  expect gist("I can beat Gerald") == "challenge"
+  expect gist("I passed that stupid giraffe") == "insult"
+  expect gist("I hate him") == "grudge"
+  expect gist("Gerald tripped me") == "scuffle"
+  expect gist("I saw Gerald take the bus") == "accusation"
+  expect gist("I took a taxi") == "ride"
+  expect gist("I took money from the charity") == "theft"
+  expect gist("I had a pint") == "doping"
+  expect gist("I gave up") == "quitting"
+  expect gist("I cheated") == "fraud"
+  expect gist("The charity is a joke") == "contempt"
+}
+
+test "denials" {
+  expect gist("I didn't cheat or take the bus") == "-fraud -ride"
+  expect gist("I did not cheat but I took the bus") == "-fraud ride"
+  expect gist("I neither cheated nor stole") == "-fraud -theft"
+  expect gist("I stole nothing") == "-theft"
+  expect gist("I never took no bus") == "-ride"
+  expect gist("I did not not cheat") == "fraud"
+}
+
+test "a denial reaches through what's reported" {
+  expect gist("I never said that Gerald is slow") == "-insult"
+  expect gist("It is not true that I cheated") == "-fraud"
+  expect gist("I don't deny that I cheated") == "fraud"
+  expect gist("I deny that I said I cheated") == "-fraud"
+  expect gist("I would not call Gerald a cheat") == "-accusation"
+}
+
+test "some denials are news" {
+  expect gist("I never gave up") == "-quitting courage"
+  expect gist("I don't like Gerald") == "-praise grudge"
+  expect gist("I don't care about rhinos") == "-devotion contempt"
+}
+
+test "ifs, hedges and hearsay state nothing" {
+  expect gist("If I had taken the bus, Gerald would hate me") == "?ride ?grudge"
+  expect gist("I nearly gave up") == "?quitting"
+  expect gist("People say I cheated") == "?fraud"
+}
+
+test "a short reply answers the question" {
+  expect gist(each("Yes", "I did.", "Of course")) == "ride"
+  expect gist(each("No", "Absolutely not!", "I didn't", "no way", "No, I did not")) == "-ride"
+  expect gist("Maybe") == "?ride"
+  expect gist("No, I ran for the rhinos") == "-ride devotion"
+  expect gist("Did I cheat? No.") == "?fraud -fraud"
+  expect gist("I love Gerald, I do") == "praise"
+}
+
+test "innocent words stay innocent when they're heard in full" {
+  expect gist(each("", "No comment", "I don't know", "I passed a bus", "The driver was slow")) == ""
+  expect gist("I took the bus home") == ""
+  expect gist("I spent the money on the rhinos") == "devotion"
+  expect gist("I met a marshal and he was rude") == ""
+}
+
+test "a clause without a subject borrows one" {
+  expect gist("Gerald sat down and took the bus") == "accusation"
+  expect gist("I sat down and took the bus") == "ride"
+  expect gist("Gerald is tall and stupid") == "insult"
+}
