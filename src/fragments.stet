@@ -1,0 +1,101 @@
+// Lists the fragments that a paper's scissors can cut from an answer. Each clause gives a few at
+// most, so the work grows only in step with the answer's length.
+import ./clauses { Clause }
+import ./lexicon { Cue, Role }
+import ./meaning
+import ./quote { Places }
+import ./speech { Word }
+import ./stories { Remark, Story }
+
+// The remarks are what the fragment says to someone who sees nothing else of the answer.
+pub data Fragment { places: Places, remarks: List<Remark>, has_subject: Bool }
+
+pub fn Fragment.start(self) -> Size { @places[0] }
+
+pub fn Fragment.last(self) -> Size { @places[@places.size - 1] }
+
+pub fn Fragment.is_uncut(self) -> Bool { @last() - @start() == @places.size - 1 }
+
+// The latest mention of a name that can be put in front of a later verb.
+type Name { role: Role, places: List<Size> }
+
+fn span(from: Size, to: Size) -> List<Size> { List.filled_by(to - from, i => from + i) }
+
+// The clause itself, and the clause cut short, as in "I took the bus" without its "home".
+fn lengths(clause: Clause, cues: [Cue?]) -> List<List<Size>> {
+  var found: List<List<Size>> = [span(clause.from, clause.to)]
+  if cues[clause.from..clause.to].find_where(cue => cue is some(:ride | :money | :booze))
+      is some(at) {
+    found.push_unique(span(clause.from, clause.from + at + 1))
+  }
+
+  found
+}
+
+// The words as they are, without their hedges, and without the first or all of their denials too.
+fn thinnings(places: [Size], roles: [Role]) -> List<List<Size>> {
+  unhedged = places.filter(at => roles[at] is not :hedge)
+  first_denial = unhedged.find_where(at => roles[at].is_denial())
+  var found: List<List<Size>> = [copy places]
+  found.push_unique(unhedged)
+  found.push_unique(unhedged.filter(at => not roles[at].is_denial()))
+  if first_denial is some(at) { found.push_unique(unhedged[..at] + unhedged[at + 1..]) }
+  found.filter(thinned => not thinned.is_empty())
+}
+
+fn agrees(name: Role, verb: Role) -> Bool {
+  verb is :helper | :past_verb or (verb is :singular_helper and name is not :speaker)
+}
+
+// The words from their verb on, behind each earlier name that the verb agrees with.
+fn splices(places: [Size], roles: [Role], names: [Name]) -> List<List<Size>> {
+  verb = places.find_where(at => roles[at].is_verb()) else return []
+  is_inverted = places.get(verb + 1) is some(next) and roles[next].is_subject_pronoun()
+  if is_inverted { return [] }
+
+  names
+    .filter(name => agrees(name.role, roles[places[verb]]))
+    .map(name => name.places + places[verb..])
+}
+
+fn note_names(edit names: List<Name>, said: [Word], roles: [Role], clause: Clause) {
+  for at in clause.from..clause.to {
+    role = roles[at]
+    is_bare = not said[at].text.has('\'')
+    is_i = said[at].text.equals_no_case_ascii("i")
+    if not (is_i or (role is :rival | :charity and is_bare)) { continue }
+
+    has_determiner = not is_i and at > clause.from and roles[at - 1] is :determiner
+    names.retain(name => name.role != role)
+    names.push(Name { role, places: span(if has_determiner { at - 1 } else { at }, at + 1) })
+  }
+}
+
+// Less altered fragments of a clause come before more altered ones.
+fn cuttings(said: [Word], roles: [Role]) -> List<List<Size>> {
+  cues = lexicon.cues_of(said)
+  parts = clauses.split(said, roles)
+  if parts.is_empty() and not said.is_empty() { return [span(0, said.size)] }  // Only ifs and buts.
+
+  var found = List<List<Size>>(), names = List<Name>()
+  for index, clause in parts {
+    own = lengths(clause, cues).flat_map(places => thinnings(places, roles))
+    found.extend(own)
+
+    // Some clauses only make their point with the one before, as in "I doubt | Gerald is honest".
+    if index > 0 and clause.is_reported { found.push(span(parts[index - 1].from, clause.to)) }
+    found.append(own.flat_map(places => splices(places, roles, names)))
+    note_names(edit names, said, roles, clause)
+  }
+
+  found
+}
+
+pub fn available(said: [Word], asked: Story) -> List<Fragment> {
+  roles = lexicon.roles_of(said)
+  cuttings(said, roles).map(places => Fragment {
+    places: Places(places),
+    remarks: meaning.understand(quote.clip(said, Places(places)).words, asked),
+    has_subject: places.first_items(2).any(at => roles[at].begins_noun()),
+  })
+}
