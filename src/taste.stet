@@ -8,6 +8,9 @@ pub data Taste { paper: Paper, old_news: List<Story> = [] }
 type Points = Int where 0 <= it <= 100
 pub type Appeal = Int where 0 <= it <= 107
 
+// The points for the feeblest thing that a paper can use, which is a denial.
+pub const least_useful = 8
+
 // A second fragment has to earn more than this, which only a statement on the paper's angle does.
 pub const cost_of_joining = 18
 
@@ -18,7 +21,7 @@ pub fn Taste.points(self, remark: Remark) -> Points {
   match remark.stance {
     :stated => remark.story.weight * if @old_news.has(remark.story) { 10 } else { 20 }
     :supposed => 10
-    :denied => if @paper == :beacon { 0 } else { 8 }
+    :denied => if @paper == :beacon { 0 } else { least_useful }
   }
 }
 
@@ -34,7 +37,7 @@ pub fn Taste.news_in(self, fragment: Fragment) -> Remark? {
 
 pub fn Taste.appeal(self, fragment: Fragment) -> Appeal {
   // Polish never outweighs substance: whatever suits the angle beats whatever doesn't.
-  claim (result >= 8) == fragment.remarks.any(remark => @points(remark) > 0)
+  claim (result >= least_useful) == fragment.remarks.any(remark => @points(remark) > 0)
 
   points = if @news_in(fragment) is some(news) { @points(news) } else { 0 }
   helps_a_rival =

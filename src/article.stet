@@ -1,0 +1,108 @@
+// What a paper makes of a day's interview.
+import ./excerpt { Excerpt }
+import ./fragments
+import ./quote { Quote }
+import ./speech { Word }
+import ./stories { Paper, Remark, Story }
+import ./taste { Taste, least_useful }
+
+// One question, which asks whether a story is true, and all of its answer. Every reporter hears it.
+pub data Exchange { asked: Story, question: Text, answer: List<Word> }
+
+// A quotation from the answer at position `source`. `news` is what the paper reports it as saying.
+pub data Passage { source: Size, asked: Story, excerpt: Excerpt, quote: Quote, news: List<Remark> }
+
+// The story in the headline, and the quotation that it rests on.
+pub data Lead { news: Remark, quote: Quote, is_old_news: Bool }
+
+// An article holds no word of an answer that it doesn't print. `asked` is its reporter's question.
+pub data Article { paper: Paper, asked: Story, passages: List<Passage>, lead: Lead? }
+
+// The passage quotes the best excerpt of that answer, and quotes it faithfully.
+pub spec fn is_best_quote(passage: Passage, exchange: Exchange, taste: Taste) -> Bool {
+  excerpt.is_best(passage.excerpt, fragments.available(exchange.answer, exchange.asked), taste)
+    and passage.quote.places == passage.excerpt.places()
+    and quote.is_faithful(passage.quote, exchange.answer)
+}
+
+// Some fragment of the answer tells, hints at or denies a story in a way that the paper can use.
+pub spec fn suits(exchange: Exchange, taste: Taste) -> Bool {
+  any fragment in fragments.available(exchange.answer, exchange.asked) {
+    taste.appeal(fragment) >= least_useful
+  }
+}
+
+fn passage_from(source: Size, exchange: Exchange, taste: Taste) -> Passage? {
+  claim if result is some(passage) {
+    passage.source == source and is_best_quote(passage, exchange, taste)
+  }
+
+  claim if suits(exchange, taste) { result is some(passage) and not passage.news.is_empty() }
+
+  chosen = try excerpt.best(fragments.available(exchange.answer, exchange.asked), taste)
+  var news = List<Remark>()
+  if taste.news_in(chosen.first) is some(remark) { news.push(remark) }
+  if chosen.second is some(second) and taste.news_in(second) is some(remark) {
+    news.push_unique(remark)
+  }
+
+  clipped = quote.clip(exchange.answer, chosen.places())
+  Passage { source, asked: exchange.asked, excerpt: chosen, quote: clipped, news }
+}
+
+fn lead_of(passages: [Passage], taste: Taste) -> Lead? {
+  leads = passages.flat_map(passage => passage.news.map(news => Lead {
+    news,
+    quote: passage.quote,
+    is_old_news: taste.old_news.has(news.story),
+  }))
+
+  leads.max_by(lead => taste.points(lead.news))
+}
+
+// A paper quotes each answer that suits its angle, and the answer to its own question regardless.
+pub fn write(interview: [Exchange], taste: Taste) -> Article {
+  require interview.any(exchange => exchange.asked.paper == taste.paper)
+  claim result.paper == taste.paper
+  claim every passage in result.passages {
+    passage.source < interview.size and is_best_quote(passage, interview[passage.source], taste)
+  }
+
+  claim every i in 1..result.passages.size {
+    result.passages[i - 1].source < result.passages[i].source
+  }
+
+  claim every source, exchange in interview {
+    if suits(exchange, taste) {
+      any passage in result.passages { passage.source == source }
+    }
+  }
+
+  claim if result.lead is some(lead) {
+    any passage in result.passages { passage.quote == lead.quote and passage.news.has(lead.news) }
+  }
+
+  var passages = List<Passage>()
+  for source, exchange in interview {
+    passage = passage_from(source, exchange, taste) else continue
+    if exchange.asked.paper == taste.paper or not passage.news.is_empty() { passages.push(passage) }
+  }
+
+  own = interview.first_where(exchange => exchange.asked.paper == taste.paper)
+    else panic("every reporter asks a question")
+  Article { paper: taste.paper, asked: own.asked, lead: lead_of(passages, taste), passages }
+}
+
+// All that the quoted words say, whether or not the paper draws attention to it.
+pub fn Passage.remarks(self) -> List<Remark> {
+  if @excerpt.second is some(second) {
+    @excerpt.first.remarks + second.remarks
+  } else {
+    @excerpt.first.remarks
+  }
+}
+
+// The stories that the paper reports as fact.
+pub fn Article.revelations(self) -> List<Story> {
+  Story.all.filter(story => @passages.any(passage => stories.states(passage.news, story)))
+}

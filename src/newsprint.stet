@@ -1,0 +1,130 @@
+// The papers' own words, which go around the quotations.
+import ./article { Article, Passage }
+import ./page { Page }
+import ./stories { Paper, Stance, Story }
+
+table subject(story: Story) -> Str {
+  :courage    => "ORDEAL"
+  :devotion   => "NOBLE MOTIVE"
+  :rescue     => "RESCUE"
+  :glory      => "HEROISM"
+  :gratitude  => "THANK-YOU"
+  :praise     => "FRIENDSHIP"
+  :encore     => "COMEBACK"
+  :challenge  => "GRUDGE MATCH"
+  :insult     => "GIRAFFE JIBE"
+  :grudge     => "GIRAFFE RIFT"
+  :scuffle    => "ROADSIDE BRAWL"
+  :accusation => "GIRAFFE FOUL PLAY"
+  :ride       => "MID-RACE RIDE"
+  :theft      => "BUCKET RAID"
+  :doping     => "DRINKS STATION BINGE"
+  :quitting   => "MILE 20 WALKOUT"
+  :fraud      => "RACE FIX"
+  :contempt   => "CHARITY SNUB"
+}
+
+table splash(story: Story) -> Str {
+  :courage    => "THICK SKIN, BIG HEART"
+  :devotion   => "26 MILES FOR THE LAST OF ITS KIND"
+  :rescue     => "ANGEL WITH A HORN"
+  :glory      => "ARISE, SIR RHINO"
+  :gratitude  => "HUMBLE GIANT THANKS THE HERD"
+  :praise     => "RHINO'S TOUCHING TRIBUTE TO RIVAL"
+  :encore     => "THE RHINO WILL CHARGE AGAIN"
+  :challenge  => "HORN V NECK: IT'S ON"
+  :insult     => "RHINO GOES FOR THE THROAT (ALL SIX FEET OF IT)"
+  :grudge     => "IT'S WAR ON THE SAVANNAH"
+  :scuffle    => "RUMBLE IN THE FUN RUN"
+  :accusation => "GIRAFFE WON BY A CROOKED NECK, FUMES RHINO"
+  :ride       => "ONE RHINO TO THE FINISH, PLEASE"
+  :theft      => "HORN IN THE TILL"
+  :doping     => "WINO RHINO"
+  :quitting   => "RHI-NO MORE: THE MOMENT IT CRACKED"
+  :fraud      => "NOT A RHINO BUT A CHEETAH"
+  :contempt   => "LET THEM GO EXTINCT, SNEERS FAKE RHINO"
+}
+
+table standfirst(story: Story) -> Str {
+  :courage    => "Inside nine kilos of grey foam, a nation has found its backbone."
+  :devotion   => "Readers are advised to have a tissue, and a cheque book, to hand."
+  :rescue     => "Others ran past. One large grey figure did not."
+  :glory      => "Calls grew last night for a statue, or at least a bench."
+  :gratitude  => "Its voice was muffled, we believe by emotion."
+  :praise     => "There was not a dry eye in the room, or in the suit."
+  :encore     => "The suit is at the cleaner's, who has asked for more time."
+  :challenge  => "Bookmakers have opened betting on the grudge match of the century."
+  :insult     => "Gerald the Giraffe, 54, a dentist, was said to be lying down."
+  :grudge     => "Friends fear the pair may never share a waterhole again."
+  :scuffle    => "Children wept as the foam flew, a man near the scene imagined."
+  :accusation => "Race chiefs face demands to have the giraffe measured."
+  :ride       => "Transport bosses could not say if a rhinoceros pays full fare."
+  :theft      => "Pensioners put coins in that bucket. Some of them were foreign."
+  :doping     => "The horn could hold almost two pints, our expert calculates."
+  :quitting   => "Sponsors who paid by the mile are consulting their calculators."
+  :fraud      => "The Snoop can further reveal that it is not even a real rhinoceros."
+  :contempt   => "A baby rhino, shown the remarks, was too upset to comment."
+}
+
+table empty_handed(paper: Paper) -> Str {
+  :beacon => "LOCAL PERSON COMPLETES RUN (SEE PAGE 31)"
+  :clash  => "ICY SILENCE BETWEEN RHINO AND GIRAFFE"
+  :snoop  => "WHAT IS THE RHINO HIDING?"
+}
+
+// The words before "that", for a story that the question didn't ask about.
+table reported(paper: Paper, stance: Stance) -> Str {
+  :beacon | :stated   => "The gentle giant revealed"
+  :clash  | :stated   => "Pawing the ground, the rhino made it clear"
+  :snoop  | :stated   => "The rhino let slip"
+  _       | :supposed => "The rhino would not rule out"
+  _       | :denied   => "Unprompted, the rhino rushed to deny"
+}
+
+// How the rhino met a question. The stance is none if it said nothing that the paper could use.
+table replied(paper: Paper, stance: Stance?) -> Str {
+  :beacon | some(:stated)   => "nodded bravely"
+  :clash  | some(:stated)   => "did not hold back"
+  :snoop  | some(:stated)   => "finally came clean"
+  _       | some(:supposed) => "would not rule it out"
+  _       | some(:denied)   => "was suspiciously quick to deny it"
+  :beacon | none            => "rather spoiled the moment"
+  :clash  | none            => "answered through gritted teeth"
+  :snoop  | none            => "squirmed"
+}
+
+pub fn headline(article: Article) -> Text {
+  lead = article.lead else return empty_handed(article.paper)
+  story = lead.news.story
+  match lead.news.stance {
+    :stated if lead.is_old_news => "{subject(story)}: THE RHINO SAYS IT AGAIN"
+    :stated => splash(story)
+    :supposed => "RHINO HINTS AT {subject(story)}"
+    :denied => "RHINO DENIES {subject(story)}"
+  }
+}
+
+fn paragraph(paper: Paper, passage: Passage) -> Text {
+  first = passage.news.first()
+  var text = if first is some(news) and news.story != passage.asked {
+    "{reported(paper, news.stance)} that {news.story.gist}"
+  } else {
+    "Asked whether {passage.asked.gist}, the rhino {replied(paper, first.map(news => news.stance))}"
+  }
+
+  if passage.news.get(1) is some(more) { text.add(", adding that {more.story.gist}") }
+  "{text}: {passage.quote.text()}"
+}
+
+pub fn print(edit page: Page, article: Article) {
+  page.heading(article.paper.title.upper_ascii(), "-")
+  page.add(headline(article), "  ")
+  if article.lead is some(lead) and lead.news.stance == :stated and not lead.is_old_news {
+    page.add(standfirst(lead.news.story), "  ")
+  }
+
+  for passage in article.passages { page.paragraph(paragraph(article.paper, passage), "  ") }
+  if not article.passages.any(passage => passage.asked == article.asked) {
+    page.paragraph("Asked whether {article.asked.gist}, the rhino said nothing at all.", "  ")
+  }
+}

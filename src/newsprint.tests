@@ -1,0 +1,47 @@
+import ./helpers { coverage, flattened, interview }
+import ./taste { Taste }
+
+fn printed(written: Article) -> Text {
+  var page = Page()
+  print(edit page, written)
+  flattened(page).cut_last_text("--- ").1 else ""
+}
+
+test "a paper quotes any answer that suits it, in order, and leads with the strongest" {
+  papers = coverage(interview("I never gave up", "I like Gerald", "I did not take the bus"))
+  expect printed(papers[2])
+    == "ONE RHINO TO THE FINISH, PLEASE "
+      + "Transport bosses could not say if a rhinoceros pays full fare. "
+      + `The rhino let slip that it gave up along the way: "I [...] gave up" `
+      + `Asked whether it rode part of the way, the rhino finally came clean: "I did [...] take the bus"`
+  expect papers[2].revelations() == [:ride, :quitting]
+  expect papers[0].revelations() == [:courage, :praise]
+}
+
+test "a denial makes a headline, but not a fact" {
+  clash = coverage(interview("", "No.", ""))[1]
+  expect headline(clash) == "RHINO DENIES GRUDGE MATCH"
+  expect clash.revelations().is_empty()
+}
+
+test "a paper with nothing to use still reports on its own question" {
+  papers = coverage(interview("I like toast", "Toast is nice", ""))
+  expect printed(papers[0])
+    == "LOCAL PERSON COMPLETES RUN (SEE PAGE 31) "
+      + `Asked whether it ran through agony, the rhino rather spoiled the moment: "I like toast"`
+  expect printed(papers[2])
+    == "WHAT IS THE RHINO HIDING? "
+      + "Asked whether it rode part of the way, the rhino said nothing at all."
+}
+
+test "old news leads only when there's no other" {
+  taste = Taste { paper: :snoop, old_news: [:ride] }
+  expect headline(article.write(interview("", "", "Yes"), taste))
+    == "MID-RACE RIDE: THE RHINO SAYS IT AGAIN"
+  expect headline(article.write(interview("I had a beer", "", "Yes"), taste)) == "WINO RHINO"
+}
+
+test "the papers' own words have no quotation marks" {
+  story = each(Story.all)
+  expect not (subject(story) + splash(story) + standfirst(story) + story.gist).has('"')
+}
