@@ -30,6 +30,28 @@ pub table Story | paper: Paper | weight: Weight | gist: Str {
   contempt      | :snoop       | 4              | "it has no time for the charity"
 }
 
+// The gist, as it would be put to the player.
+pub table to_your_face(story: Story) -> Str {
+  :courage    => "you ran through agony"
+  :devotion   => "you did it all for the rhinos"
+  :rescue     => "you went to another runner's aid"
+  :glory      => "you are a hero"
+  :gratitude  => "you owe everything to your supporters"
+  :praise     => "you think the world of Gerald"
+  :encore     => "you will run again"
+  :challenge  => "you have a score to settle with Gerald"
+  :insult     => "you think Gerald a fool"
+  :grudge     => "you cannot stand Gerald"
+  :scuffle    => "you came to blows with Gerald"
+  :accusation => "Gerald broke the rules"
+  :ride       => "you rode part of the way"
+  :theft      => "you dipped into the donations"
+  :doping     => "you ran on more than water"
+  :quitting   => "you gave up along the way"
+  :fraud      => "you are a cheat"
+  :contempt   => "you have no time for the charity"
+}
+
 pub type Stance = stated | denied | supposed
 
 // One thing that some words say.

@@ -1,0 +1,117 @@
+// What the reporters ask. They're given the coverage so far, and no transcript.
+import ./article { Article, Lead }
+import ./quote { Quote }
+import ./stories { Paper, Story, to_your_face }
+
+// A yes to `wording` would confirm `asked`. `cited` is a quotation that the reporter reads back.
+pub data Question { asked: Story, preamble: Text, cited: Quote?, wording: Text }
+
+table plain_question(story: Story) -> Str {
+  :courage    => "Twenty-six miles in that suit! Did it hurt? Tell us what it was like."
+  :devotion   => "What drives you? Was it all for the rhinos?"
+  :rescue     => "A runner fell at mile 18, and people saw something grey. Did you help?"
+  :glory      => "Children are drawing pictures of you. Are you a hero?"
+  :gratitude  => "Is there anyone you would like to thank?"
+  :praise     => "You trained with Gerald all winter. Is he a good friend?"
+  :encore     => "Will we see that horn on the start line next year?"
+  :challenge  => "Gerald the Giraffe beat you by a neck. Do you want a rematch?"
+  :insult     => "Be honest. Is Gerald a bit ridiculous?"
+  :grudge     => "You and Gerald left in separate cars. Do you hate him?"
+  :scuffle    => "There is yellow fur on your horn. Did you and Gerald come to blows?"
+  :accusation => "Gerald ran the last mile very fast for a dentist. Did he cheat?"
+  :ride       => "Something large and grey was seen near the number 42 stop. Did you take the bus?"
+  :theft      => "Your collecting bucket came back rather light. Did you take the money?"
+  :doping     => "The course passes eleven pubs. Did you stop for a beer?"
+  :quitting   => "You were seen lying in a hedge at mile 20. Did you give up?"
+  :fraud      => "Nobody can see who is inside that suit. Are you a fraud?"
+  :contempt   => "You have never been to see the animals. Are you sick of the charity?"
+}
+
+data FollowUp { asked: Story, wording: Str }
+
+// Where each story leads, once it's in print.
+table follow_up(story: Story) -> FollowUp {
+  :courage    => then(:devotion, "Nobody suffers like that for nothing. Was it for the rhinos?")
+  :devotion   => then(:rescue, "And your heart goes out to people too. Did you help anyone?")
+  :rescue     => then(:glory, "There's a word for people who do that. Are you a hero?")
+  :glory      => then(:gratitude, "No hero does it alone. Is there anyone you want to thank?")
+  :gratitude  => then(:praise, "So many people behind you! Is Gerald a friend as well?")
+  :praise     => then(:encore, "What a pair you make. Will you run with him next year?")
+  :encore     => then(:devotion, "All that, twice! Is it for the rhinos?")
+  :challenge  => then(:insult, "Fighting talk. So you think he's slow?")
+  :insult     => then(:grudge, "That sounds personal. Do you hate him?")
+  :grudge     => then(:scuffle, "Feelings like that boil over. Did it come to blows?")
+  :scuffle    => then(:accusation, "Something must have started it. Did he cheat?")
+  :accusation => then(:grudge, "That's quite a charge. Do you hate him for it?")
+  :ride       => then(:theft, "That suit has no pockets. Did the fare come out of the donations?")
+  :theft      => then(:doping, "It must have gone on something. Was it beer?")
+  :doping     => then(:quitting, "That would explain the hedge at mile 20. Did you give up?")
+  :quitting   => then(:fraud, "And yet there's a medal round your neck. Did you cheat?")
+  :fraud      => then(:contempt, "So much for the good cause. Do you despise the charity?")
+  :contempt   => then(:theft, "Then why carry the bucket? Did you keep the money?")
+}
+
+fn then(asked: Story, wording: Str) -> FollowUp { FollowUp { asked, wording } }
+
+fn times_asked(story: Story, past: [Article]) -> Int { past.count(old => old.asked == story) }
+
+fn is_printed(story: Story, past: [Article]) -> Bool {
+  past.any(old => old.revelations().has(story))
+}
+
+// The paper's first story of those that it has done least with.
+fn freshest(paper: Paper, past: [Article]) -> Story {
+  Story.all
+      .filter(story => story.paper == paper)
+      .min_by(story => (is_printed(story, past), times_asked(story, past)))
+    else panic("every paper has stories")
+}
+
+fn following(paper: Paper, lead: Lead, past: [Article]) -> Question {
+  story = lead.news.story
+  next = follow_up(story)
+  var asked = freshest(paper, past), wording = "Moving on. {plain_question(asked)}"
+  if lead.news.stance == :stated {
+    if not is_printed(next.asked, past) and times_asked(next.asked, past) == 0 {
+      asked = next.asked
+      wording = next.wording
+    }
+  } else if times_asked(story, past) < 2 and not is_printed(story, past) {
+    asked = story
+    wording = "That won't satisfy them, so in your own words, please. {plain_question(story)}"
+  }
+
+  preamble = match lead.news.stance {
+    :stated => "Our readers now know that {to_your_face(story)}. You said"
+    :supposed => "Our readers saw you hint that {to_your_face(story)}. You said"
+    :denied => "Our readers saw you deny that {to_your_face(story)}. You said"
+  }
+
+  Question { asked, preamble, cited: lead.quote, wording }
+}
+
+// `past` has the paper's own articles, oldest first.
+pub fn next(paper: Paper, past: [Article]) -> Question {
+  // A reporter reads back the quotation under the last headline, and never any other.
+  claim result.cited
+    == if past.last() is some(last) and last.lead is some(lead) { some(lead.quote) } else { none }
+
+  if past.last() is some(last) and last.lead is some(lead) { return following(paper, lead, past) }
+
+  asked = freshest(paper, past)
+  preamble = if past.last() is some(last) {
+    "Our readers still don't know whether {to_your_face(last.asked)}. Let's try another."
+  } else {
+    ""
+  }
+
+  Question { asked, preamble, cited: none, wording: plain_question(asked) }
+}
+
+pub fn Question.text(self) -> Text {
+  if @cited is some(quote) {
+    "{@preamble} {quote.text()}. {@wording}"
+  } else {
+    "{@preamble} {@wording}".trim()
+  }
+}
