@@ -1,7 +1,7 @@
 import cli
 import io
+import ./game { Game }
 import ./page { Page }
-import ./speech
 
 // Give interviews as a charity runner in a rhinoceros suit, and read what the papers make of them.
 data Options {}
@@ -13,11 +13,11 @@ fn show(page: Page) {
 }
 
 fn play() {
-  var input = io.stdin()
-  while input.read_line() is some(line) {
-    var page = Page()
-    page.add(speech.text(speech.words(line.utf8_lossy())), "You: ")
-    show(page)
+  var input = io.stdin(), game = Game()
+  show(game.opening())
+  while not game.is_finished() {
+    line = input.read_line() else return
+    show(game.respond(line.utf8_lossy()))
   }
 }
 

@@ -1,8 +1,32 @@
 // These tests run the real main on a simulated machine.
-import server/scenarios { CommandResult, run_command }
+import server/scenarios { run_command }
 
-test "what's typed goes on the record" with scenarios {
+// All that the game prints for these lines of input, without its line breaks.
+fn output_for(lines: [Text]) -> Text {
+  var output = ""
   scenarios.run(main, autostart: false, () => {
-    expect run_command("", input: "I  ran.\n") == CommandResult { stdout: "You: I ran.\n" }
+    result = run_command("", input: lines.map(line => line + "\n").join(""))
+    expect result.exit_code == 0 and result.stderr == ""
+    output = result.stdout.words().list().join(" ")
   })
+
+  output
+}
+
+test "three answers make the papers, and the papers make the next questions" with scenarios {
+  output = output_for(["I never gave up", "I don't hate Gerald", "I did not take the bus"])
+  (_, some(monday)) = output.cut_text("MONDAY: THE PAPERS") else panic("no papers")
+  expect monday.contains(`"I never gave up"`)
+  expect monday.contains(`"I [...] hate Gerald"`)
+  expect monday.contains(`"I did [...] take the bus"`)
+  expect monday.contains(`You said "I never gave up". Nobody suffers like that for nothing.`)
+}
+
+test "the end of the input ends the game quietly" with scenarios {
+  expect output_for([]).ends_with("Tell us what it was like.")
+}
+
+test "the week has four interviews" with scenarios {
+  output = output_for(List.filled(30, ""))
+  expect output.count("THE INTERVIEW") == 4 and output.count("THE PAPERS") == 4
 }

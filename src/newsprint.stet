@@ -104,7 +104,7 @@ pub fn headline(article: Article) -> Text {
   }
 }
 
-fn paragraph(paper: Paper, passage: Passage) -> Text {
+fn introduction(paper: Paper, passage: Passage) -> Text {
   first = passage.news.first()
   var text = if first is some(news) and news.story != passage.asked {
     "{reported(paper, news.stance)} that {news.story.gist}"
@@ -113,7 +113,7 @@ fn paragraph(paper: Paper, passage: Passage) -> Text {
   }
 
   if passage.news.get(1) is some(more) { text.add(", adding that {more.story.gist}") }
-  "{text}: {passage.quote.text()}"
+  text + ":"
 }
 
 pub fn print(edit page: Page, article: Article) {
@@ -123,7 +123,11 @@ pub fn print(edit page: Page, article: Article) {
     page.add(standfirst(lead.news.story), "  ")
   }
 
-  for passage in article.passages { page.paragraph(paragraph(article.paper, passage), "  ") }
+  for passage in article.passages {
+    page.paragraph(introduction(article.paper, passage), "  ")
+    page.add(passage.quote.text(), "      ")
+  }
+
   if not article.passages.any(passage => passage.asked == article.asked) {
     page.paragraph("Asked whether {article.asked.gist}, the rhino said nothing at all.", "  ")
   }

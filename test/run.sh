@@ -3,4 +3,7 @@
 set -eu
 
 "$PROGRAM" --help | grep -q usage
-printf 'I ran \377 far\n' | "$PROGRAM" | grep -q 'I ran'
+
+# A byte that isn't UTF-8 doesn't stop the presses.
+printf 'I never gave up. \377\nNo\nNo\n' | "$PROGRAM" > out
+grep -qF '"I never gave up"' out
