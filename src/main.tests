@@ -28,5 +28,22 @@ test "the end of the input ends the game quietly" with scenarios {
 
 test "the week has four interviews" with scenarios {
   output = output_for(List.filled(30, ""))
-  expect output.count("THE INTERVIEW") == 4 and output.count("THE PAPERS") == 4
+  expect output.count(" OF 4 ") == 4 and output.count("THE PAPERS") == 4
+}
+
+test "a command is never taken as an answer" with scenarios {
+  output = output_for(["/compare", "It hurt", "help", "/oops", "/transcript", "quit", "No", "No"])
+  expect output.contains("That isn't in print yet.")
+  expect output.contains("I don't know what oops means.")
+  expect output.contains("You: It hurt Rex Barker, The Daily Clash:")
+  expect output.count("Rex Barker, The Daily Clash:") == 4
+  expect not output.contains("THE PAPERS")
+}
+
+test "any article can be compared, even after the week is over" with scenarios {
+  week: List<Text> = ["I never cheated"] + List.filled(20, "")
+  (_, some(archive)) =
+    output_for(week + ["/compare 1 snoop"]).cut_text("SAID AND PRINTED") else panic("no comparison")
+  expect archive.contains(`You said: [I] never [cheated] Printed: "I [...] cheated"`)
+  expect not archive.contains("BEACON")
 }

@@ -1,0 +1,42 @@
+// Lines that look something up, in place of answering.
+import ./stories { Paper }
+import ./week { interview_count }
+
+pub table Verb | summary: Str {
+  compare      | "set each article beside all that you said"
+  transcript   | "show the questions and your answers in full"
+  papers       | "read the papers again"
+  help         | "show this"
+  quit         | "leave the game"
+}
+
+// `day` counts interviews from 0.
+pub data Command { verb: Verb, day: Size? = none, paper: Paper? = none }
+
+pub type Mistake { pub readonly word: Text }
+
+// A command begins with a slash. Its verb alone will do too, since "quit" is seldom an answer.
+pub fn parse(line: Str) -> Command? {
+  lowered = line.trim().lower_ascii()
+  rest = lowered.strip_prefix("/") else return Command { verb: try Verb.from_name(lowered) }
+  words = rest.words().list()
+  first = words.first() else return Command { verb: :help }
+  var command = Command { verb: Verb.from_name(first) else fail Mistake { word: first } }
+  for word in words[1..] {
+    if word.to_int() is some(number) and 1 <= number <= interview_count {
+      command.day = number - 1
+    } else if Paper.from_name(word) is some(paper) {
+      command.paper = paper
+    } else {
+      fail Mistake { word }
+    }
+  }
+
+  command
+}
+
+expect parse(" QUIT ") == Command { verb: :quit }
+expect parse("/compare snoop 2") == Command { verb: :compare, day: 1, paper: :snoop }
+expect parse("quit is not a word I know") is none
+expect parse("/comprae") fails Mistake { word: "comprae" }
+expect parse("/papers 5") fails Mistake { word: "5" }
