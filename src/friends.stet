@@ -1,0 +1,77 @@
+// What the people in your life know. Each reads one paper, and hears only the interviews that they
+// come to.
+import ./article { Article, Exchange }
+import ./meaning
+import ./stories { Paper, Remark, Story }
+import ./week { Day }
+
+pub table Friend | title: Str | paper: Paper | who: Str {
+  gran           | "Gran"     | :beacon      | "who brought you up"
+  gerald         | "Gerald"   | :clash       | "the giraffe"
+  priya          | "Priya"    | :snoop       | "who runs the sanctuary"
+}
+
+// All that reaches one friend in a day. `heard` is none unless they were at the interview.
+pub data Evidence { paper: Article, heard: List<Remark>? }
+
+pub fn remarks_of(interview: [Exchange]) -> List<Remark> {
+  interview.flat_map(exchange => meaning.understand(exchange.answer, exchange.asked))
+}
+
+pub fn evidence(friend: Friend, day: Day, guest: Friend?) -> Evidence {
+  claim result.paper.paper == friend.paper and day.articles.has(result.paper)
+  claim result.heard == if guest == friend { some(remarks_of(day.interview)) } else { none }
+
+  paper = day.articles.first_where(written => written.paper == friend.paper)
+    else panic("every paper comes out every day")
+  Evidence { paper, heard: if guest == friend { remarks_of(day.interview) } else { none } }
+}
+
+// Someone who was there trusts their own ears over the paper, and accepts a denial to their face.
+pub fn revise(beliefs: [Story], seen: Evidence) -> List<Story> {
+  // Nobody gets an idea from nowhere, and a misquote never fools someone who was there.
+  claim every story in result {
+    beliefs.has(story)
+      or if seen.heard is some(heard) {
+        heard.has(Remark { story, stance: :stated })
+      } else {
+        any passage in seen.paper.passages {
+          passage.remarks().has(Remark { story, stance: :stated })
+        }
+      }
+  }
+
+  // Someone who stayed away forgets nothing.
+  claim if seen.heard is none {
+    every story in beliefs { result.has(story) }
+  }
+
+  Story.all.filter(story => if seen.heard is some(heard) {
+    stories.states(heard, story)
+      or (beliefs.has(story) and not heard.has(Remark { story, stance: :denied }))
+  } else {
+    beliefs.has(story)
+      or seen.paper.passages.any(passage => stories.states(passage.remarks(), story))
+  })
+}
+
+// How believing a story changes what a friend thinks of you.
+pub fn feeling(friend: Friend, story: Story) -> Int {
+  match (friend, story.paper, story) {
+    (:gran, :beacon, _) => 1
+    (:gran, :clash, _) => -1
+    (:gran, :snoop, _) => -2
+    (:gerald, _, :praise) => 3
+    (:gerald, _, :challenge) => -1
+    (:gerald, :clash, _) => -2
+    (:priya, _, :devotion) => 2
+    (:priya, _, :encore) => 1
+    (:priya, _, :doping | :quitting) => -1
+    (:priya, :snoop, _) => -2
+    else => 0
+  }
+}
+
+pub fn warmth(friend: Friend, beliefs: [Story]) -> Int {
+  beliefs.sum(story => feeling(friend, story))
+}
