@@ -2,15 +2,23 @@
 import ./article { Article, Exchange }
 import ./commands { Command, Verb }
 import ./compare
+import ./friends { Friend }
 import ./newsprint
 import ./page { Page }
+import ./reactions
 import ./speech
-import ./stories { Paper }
+import ./stories { Paper, Story }
 import ./week { Week, day_names }
 
-type Stage = answering(so_far: List<Exchange>) | studying | finished
+type Stage = inviting | answering(so_far: List<Exchange>) | studying | finished
 
-pub type Game { week: Week = Week(), stage: Stage = :answering([]) }
+pub type Game {
+  week: Week = Week(),
+  stage: Stage = :answering([]),
+  // Who has come to today's interview. On the day of the race, nobody can get through the crowd.
+  guest: Friend? = none,
+  beliefs: Map<Friend, List<Story>> = Map.of(Friend.all, friend => (friend, List<Story>())),
+}
 
 pub fn Game.new() -> Game { Game {} }
 
@@ -26,10 +34,18 @@ const instructions = """
   do have scissors.
   """
 
+fn print_friends(edit page: Page) {
+  page.paragraph("Three people will know only what they read, unless you bring them along:")
+  for friend in Friend.all {
+    page.add("{friend.title}, {friend.who}, reads {friend.paper.title}.", "  ")
+  }
+}
+
 pub fn Game.opening(self) -> Page {
   var page = Page()
   page.heading("THE RHINOCEROS SPEAKS OUT", "#")
   page.paragraph(introduction)
+  print_friends(edit page)
   page.paragraph(instructions)
   page.paragraph("I never gave up, and if Gerald is slow, he is still my friend.", "For example: ")
   page.paragraph("Type /help at any time for the commands.")
@@ -37,17 +53,20 @@ pub fn Game.opening(self) -> Page {
   page
 }
 
-fn Game.today(self) -> Text { day_names[@week.days.size] }
+fn Game.print_venue(self, edit page: Page) {
+  day = @week.days.size
+  page.heading("{day_names[day].upper_ascii()}: INTERVIEW {day + 1} OF {week.interview_count}", "=")
+  if @guest is some(friend) { page.paragraph("{friend.title} takes a seat at the back.") }
+}
 
 fn Game.prompt(self, edit page: Page) {
   match @stage {
+    :inviting => page.paragraph(
+      "Who will you bring to hear today's interview: Gran, Gerald, Priya or nobody? "
+        + "(Or /compare the papers with what you said.)"
+    )
     :answering(so_far) => {
-      if so_far.is_empty() {
-        page.heading(
-          "{@today().upper_ascii()}: INTERVIEW {@week.days.size + 1} OF {week.interview_count}",
-          "=",
-        )
-      }
+      if so_far.is_empty() { @print_venue(edit page) }
 
       paper = Paper.all[so_far.size]
       page.paragraph("{paper.reporter}, {paper.title}:")
@@ -69,7 +88,30 @@ fn Game.answer(edit self, edit page: Page, take interview: List<Exchange>, line:
 
   @week.go_to_press(interview)
   @print_papers(edit page, @week.days.size - 1, none)
-  @stage = if @week.is_over() { :studying } else { :answering([]) }
+  @hear_from_friends(edit page)
+  @stage = if @week.is_over() { :studying } else { :inviting }
+}
+
+fn Game.hear_from_friends(edit self, edit page: Page) {
+  page.heading("YOUR PHONE BUZZES", "-")
+  for friend, edit beliefs in @beliefs {
+    reaction = reactions.react(friend, beliefs, @week.days[@week.days.size - 1], @guest)
+    page.paragraph(reaction.speech, "  {friend.title}:".pad_end(10))
+    beliefs = reaction.beliefs
+  }
+}
+
+fn Game.invite(edit self, edit page: Page, line: Str) {
+  words = speech.words(line).map(word => word.text.lower_ascii())
+  named = Friend.all.filter(friend => words.has(friend.name))
+  is_alone = words.is_empty() or words == ["nobody"] or words == ["none"] or words == ["no", "one"]
+  if named.size != 1 and not is_alone {
+    page.paragraph("There is one spare chair. Type one name, or nobody.")
+    return
+  }
+
+  @guest = named.first()
+  @stage = :answering([])
 }
 
 fn Game.articles(self, day: Size, only: Paper?) -> List<Article> {
@@ -104,6 +146,7 @@ fn Game.print_transcripts(self, edit page: Page, only: Size?) {
 
 fn print_help(edit page: Page) {
   page.paragraph(instructions)
+  print_friends(edit page)
   page.blank()
   for verb in Verb.all { page.add(verb.summary, "  /{verb.name}".pad_end(16)) }
   page.paragraph("Add an interview's number, or beacon, clash or snoop, as in /compare 1 snoop.")
@@ -131,6 +174,8 @@ fn Game.take_line(edit self, edit page: Page, line: Str) {
     @obey(edit page, known)
   } else if @stage is :answering(so_far) {
     @answer(edit page, so_far, line)
+  } else if @stage is :inviting {
+    @invite(edit page, line)
   }
 }
 

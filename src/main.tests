@@ -14,7 +14,8 @@ fn output_for(lines: [Text]) -> Text {
 }
 
 test "three answers make the papers, and the papers make the next questions" with scenarios {
-  output = output_for(["I never gave up", "I don't hate Gerald", "I did not take the bus"])
+  output =
+    output_for(["I never gave up", "I don't hate Gerald", "I did not take the bus", "nobody"])
   (_, some(monday)) = output.cut_text("MONDAY: THE PAPERS") else panic("no papers")
   expect monday.contains(`"I never gave up"`)
   expect monday.contains(`"I [...] hate Gerald"`)
@@ -46,4 +47,21 @@ test "any article can be compared, even after the week is over" with scenarios {
     output_for(week + ["/compare 1 snoop"]).cut_text("SAID AND PRINTED") else panic("no comparison")
   expect archive.contains(`You said: [I] never [cheated] Printed: "I [...] cheated"`)
   expect not archive.contains("BEACON")
+}
+
+test "a friend is hurt by the paper, and won back in person" with scenarios {
+  output = output_for(["", "I don't hate Gerald", "", "Gerald, please", "", "I don't hate him", ""])
+  (monday, some(tuesday)) = output.cut_text("Gerald takes a seat") else panic("no guest")
+  expect monday.contains("You can't stand me?")
+  expect tuesday.contains("So it isn't true that you cannot stand me.")
+  expect tuesday.count("I was there") == 1
+}
+
+test "a guest comes for one day only" with scenarios {
+  expect output_for(["", "", "", "gran", "", "", "", "", "", "", ""]).count("I was there") == 1
+}
+
+test "an unclear invitation is asked for again" with scenarios {
+  output = output_for(["", "", "", "Gran and Priya", "the mayor"])
+  expect output.count("There is one spare chair.") == 2 and not output.contains("INTERVIEW 2")
 }
