@@ -2,7 +2,9 @@
 import ./article { Article, Exchange }
 import ./commands { Command, Verb }
 import ./compare
+import ./ending
 import ./friends { Friend }
+import ./fund { pounds }
 import ./newsprint
 import ./page { Page }
 import ./reactions
@@ -45,6 +47,11 @@ pub fn Game.opening(self) -> Page {
   var page = Page()
   page.heading("THE RHINOCEROS SPEAKS OUT", "#")
   page.paragraph(introduction)
+  page.paragraph(
+    "The sanctuary needs {pounds(fund.target)} for a mud wallow, and has {pounds(fund.pledged)}. "
+      + "You have {week.interview_count} interviews. Each new story of a hero or a feud brings "
+      + "money in, and each scandal sends it back."
+  )
   print_friends(edit page)
   page.paragraph(instructions)
   page.paragraph("I never gave up, and if Gerald is slow, he is still my friend.", "For example: ")
@@ -89,7 +96,16 @@ fn Game.answer(edit self, edit page: Page, take interview: List<Exchange>, line:
   @week.go_to_press(interview)
   @print_papers(edit page, @week.days.size - 1, none)
   @hear_from_friends(edit page)
+  @print_appeal(edit page)
+  if @week.is_over() { ending.print(edit page, @week, @beliefs) }
   @stage = if @week.is_over() { :studying } else { :inviting }
+}
+
+fn Game.print_appeal(self, edit page: Page) {
+  page.heading("THE APPEAL: {pounds(@week.raised())} OF {pounds(fund.target)}", "-")
+  for (paper, amount) in @week.responses(@week.days.size - 1) {
+    page.add(fund.describe(paper, amount), "  ")
+  }
 }
 
 fn Game.hear_from_friends(edit self, edit page: Page) {

@@ -1,8 +1,9 @@
 // The record of the week so far: each day's interview, and the articles that were written from it.
 import ./article { Article, Exchange }
+import ./fund
 import ./questions { Question }
 import ./quote
-import ./stories { Paper }
+import ./stories { Paper, Story }
 import ./taste { Taste }
 
 // Each day's interview is in the next morning's papers.
@@ -34,8 +35,20 @@ pub fn Week.back_issues(self, paper: Paper) -> List<Article> {
 
 pub fn Week.question(self, paper: Paper) -> Question { questions.next(paper, @back_issues(paper)) }
 
-fn Week.taste(self, paper: Paper) -> Taste {
-  Taste { paper, old_news: @back_issues(paper).flat_map(written => written.revelations()) }
+// The stories that were printed as fact before a day's articles.
+fn Week.old_news(self, day: Size) -> List<Story> {
+  @days[..day].flat_map(earlier => earlier.articles.flat_map(written => written.revelations()))
+}
+
+// What each paper's readers gave, or took back, on reading a day's articles.
+pub fn Week.responses(self, day: Size) -> List<(Paper, Int)> {
+  @days[day].articles.map(written => (written.paper, fund.response(written, @old_news(day))))
+}
+
+pub fn Week.raised(self) -> Int {
+  var total = fund.pledged
+  for day in 0..@days.size { total += @responses(day).sum(((_, amount)) => amount) }
+  total
 }
 
 pub fn Week.go_to_press(edit self, interview: [Exchange]) {
@@ -43,6 +56,8 @@ pub fn Week.go_to_press(edit self, interview: [Exchange]) {
   claim @days.size == (old @days).size + 1 and @days[..@days.size - 1] == old @days
   claim @days[@days.size - 1].interview == interview
 
-  articles = Paper.all.map(paper => article.write(interview, @taste(paper)))
+  old_news = @old_news(@days.size)
+  articles =
+    Paper.all.map(paper => article.write(interview, Taste { paper, old_news: copy old_news }))
   @days.push(Day { interview, articles })
 }
