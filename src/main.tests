@@ -65,3 +65,67 @@ test "an unclear invitation is asked for again" with scenarios {
   output = output_for(["", "", "", "Gran and Priya", "the mayor"])
   expect output.count("There is one spare chair.") == 2 and not output.contains("INTERVIEW 2")
 }
+
+table Scrap | text: Str {
+  me        | "I "
+  gerald    | "Gerald "
+  he        | "he "
+  hill      | "the hill "
+  did       | "did "
+  was       | "was "
+  denial    | "not "
+  never     | "never "
+  hedge     | "maybe "
+  said      | "said that "
+  cheated   | "cheated "
+  bus       | "took the bus "
+  home      | "home "
+  slow      | "slow "
+  rhinos    | "love rhinos "
+  yes       | "yes, "
+  but       | "but "
+  condition | "if "
+  stop      | "now. "
+  question  | "right? "
+  quoted    | "\"so\" "
+  fake_cut  | "oh [...] "
+}
+
+// Stands in for the reader: each run between cut marks must be found whole in the answer, after the
+// run before it, with at least one word left out between them.
+fn was_said(quotation: Str, answer: Str) -> Bool {
+  var rest = " {answer}", is_after_cut = false
+  for run in quotation.split_text(" [...] ") {
+    if is_after_cut {
+      (_, some(skipped)) = rest.cut(' ') else return false
+      (_, some(after_word)) = skipped.cut(' ') else return false
+      rest = " {after_word}"
+    }
+
+    (_, some(after_run)) = rest.cut_text(" {run}") else return false
+    rest = after_run
+    is_after_cut = true
+  }
+
+  true
+}
+
+test "all that a whole game prints in quotation marks was said" (answers: [List<Scrap>; 6])
+    with scenarios {
+  set_time_limit(120s)
+  typed = answers.map(scraps => scraps.map(scrap => scrap.text).join(""))
+  lines = typed[..3] + ["gerald"] + typed[3..] + ["/compare", "/transcript", "nobody"]
+  spoken = typed.map(line => line.replace("\"", "'").replace("[", "(").replace("]", ")"))
+  output = output_for(lines)
+  expect output.count("\"") % 2 == 0
+  for at, part in output.split_text("\"") {
+    if at % 2 == 1 { expect spoken.any(answer => was_said(part, answer)) }
+  }
+
+  for answer in spoken { expect output.contains("You: {answer.trim()}") }
+}
+
+test "the reader's check notices a false quotation" {
+  expect was_said("I [...] cheated", "I never cheated")
+  expect not was_said(each("I cheated", "cheated [...] I", "I [...] never"), "I never cheated")
+}

@@ -1,0 +1,17 @@
+#!/bin/sh
+# Answers have no limit on their length. This plays a day of three huge ones, each of about 1 MB.
+set -eu
+
+repeat() { awk -v n="$1" -v text="$2" 'BEGIN { for (i = 0; i < n; i++) printf "%s", text }'; }
+
+{
+  repeat 16000 "if Gerald is slow I never gave up, but I did not say he cheated. "; echo
+  repeat 150000 "no not "; echo "cheat"
+  repeat 50000 "I deny that he said "; echo "I took the bus"
+  echo /compare
+  echo gran
+} > answers
+
+"$PROGRAM" < answers > out
+grep -qF '"I took the bus"' out
+grep -qF 'INTERVIEW 2 OF 4' out
