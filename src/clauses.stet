@@ -73,6 +73,7 @@ fn OpenClause.is_ended_by(self, roles: [Role], at: Size) -> Bool {
   previous = roles[at - 1]
   if roles[at] is :nor | :jest { return true }
   if previous is :report | :refutation { return roles[at].begins_noun() }
+  if previous is :yes | :no and @is_only_yes_or_no { return roles[at].begins_noun() }
   if previous is :addition | :determiner { return false }
   if roles[at].is_subject_pronoun() { return @has_subject or not previous.is_helper() }
   @has_verb and @has_subject and begins_subject_and_verb(roles, at)
@@ -81,6 +82,7 @@ fn OpenClause.is_ended_by(self, roles: [Role], at: Size) -> Bool {
 fn Splitter.take_word(edit self, roles: [Role], at: Size) {
   role = roles[at]
   is_first = at == @open.from
+  is_reporting = @open.has_report or (not is_first and roles[at - 1].is_denial())
   match role {
     :contrast => {
       @close(at, at + 1)
@@ -94,7 +96,7 @@ fn Splitter.take_word(edit self, roles: [Role], at: Size) {
     // The "and" in "Gerald and I" joins two names, and not two clauses.
     :addition if @open.has_verb or not @open.has_subject => @close(at, at + 1)
     :weak_joint if is_first or begins_noun(roles, at + 1) => @close(at, at + 1)
-    :that if @open.has_report and begins_noun(roles, at + 1) => @close(at, at + 1, true)
+    :that if is_reporting and begins_noun(roles, at + 1) => @close(at, at + 1, true)
     else => {
       if @open.is_ended_by(roles, at) {
         @close(at, at, @open.has_report and roles[at - 1] is not :yes)

@@ -32,9 +32,14 @@ fn lengths(clause: Clause, cues: [Cue?]) -> List<List<Size>> {
   found
 }
 
+// The second word of a phrase such as "wanted to" is a filler, and goes with the first.
+fn is_in_hedge(roles: [Role], at: Size) -> Bool {
+  roles[at] is :hedge or (roles[at] is :filler and roles.get(at - 1) is some(:hedge))
+}
+
 // The words as they are, without their hedges, and without the first or all of their denials too.
 fn thinnings(places: [Size], roles: [Role]) -> List<List<Size>> {
-  unhedged = places.filter(at => roles[at] is not :hedge)
+  unhedged = places.filter(at => not is_in_hedge(roles, at))
   first_denial = unhedged.find_where(at => roles[at].is_denial())
   var found: List<List<Size>> = [copy places]
   found.push_unique(unhedged)

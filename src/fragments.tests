@@ -6,6 +6,7 @@ fn texts(line: Str) -> List<Text> {
 test "a clause can lose its denial, its hedge or its ending" {
   expect texts("I did not win") == ["I did not win", "I did [...] win"]
   expect texts("I nearly quit") == ["I nearly quit", "I [...] quit"]
+  expect texts("I wanted to quit") == ["I wanted to quit", "I [...] quit"]
   expect texts("I took the bus home") == ["I took the bus home", "I took the bus"]
   expect texts("I can't not go") == ["I can't not go", "I [...] go", "I [...] not go"]
 }

@@ -8,7 +8,7 @@ pub table Role    | spellings: Str {
   me              | "me us myself"
   he              | "he he's hes he'd he'll"
   him             | "him his himself"
-  stranger        | "she she's they they're they've people everyone everybody"
+  stranger        | "she she's they they're they've people everyone everybody anyone someone"
   thing           | "it it's its you you're there there's that's thats"
   rival           | "gerald gerald's giraffe giraffe's"
   charity         | "charity charity's sanctuary conservation"
@@ -24,16 +24,21 @@ pub table Role    | spellings: Str {
   no              | "no nope nah"
   nor             | "nor"
   refutation      | "deny denies denied doubt untrue false nonsense rubbish no_way"
-  yes             | "yes yeah yep absolutely definitely certainly of_course sure indeed true"
-  hedge           | "maybe perhaps possibly might may nearly almost allegedly supposedly"
+  yes             | "yes yeah yep absolutely definitely certainly of_course sure indeed true bring_it"
+  hedge
+    | "maybe perhaps possibly might may nearly almost allegedly supposedly "
+      + "why_would how_could thought_about wanted_to tempted_to"
   jest            | "just_kidding only_kidding just_joking only_joking"
-  report          | "say says said think thinks thought believe claim claims wrote call called saw"
+  report
+    | "say says said think thinks thought believe claim claims wrote call called saw "
+      + "saying claiming calling suggest suggesting pretend heard"
   condition       | "if unless whether suppose supposing provided imagine"
   contrast        | "but however although though whereas"
   addition        | "and because while"
   weak_joint      | "so then when or yet as since until"
   that            | "that"
-  filler          | "well oh um honestly really ever just even quite actually frankly no_doubt"
+  filler
+    | "well oh um honestly really ever just even quite actually frankly no_doubt " + "at_all once"
   plain           | "no_comment no_idea not_only can't_thank can't_wait couldn't_be"
 }
 
@@ -41,17 +46,18 @@ pub table Role    | spellings: Str {
 pub table Cue | spellings: Str {
   grit
     | "pain painful agony blister blisters hurt hurts sweat heat hot boiling tired exhausted "
-      + "cramp struggled suffered tough hard kept_going keep_going carried_on finished crawled"
+      + "cramp struggled suffered tough hard kept_going keep_going carried_on crawled"
   ordeal      | "awful terrible horrible horrid dreadful nightmare hell worst brutal unbearable"
   abuse
     | "idiot fool clown loser stupid silly slow ridiculous disgrace joke waste useless boring "
       + "pathetic annoying ugly smelly smells stinks rude smug vain menace bad mean"
   quitting    | "quit quitting gave_up give_up given_up giving_up dropped_out drop_out"
-  help        | "help helped helping carry carried rescue rescued saved picked_up"
+  help
+    | "help helped helping carry carried rescue rescued saved picked lifted " + "comforted bandaged"
   merit       | "hero heroic champion legend star brave proud won winner"
   warmth
     | "friend friends mate pal lovely kind nice good great best decent wonderful brilliant "
-      + "amazing gentleman honest fine"
+      + "amazing gentleman honest fine fair deserved deserves"
   love        | "love loves loved like liked care cared respect admire adore forgive sorry apologise"
   hate
     | "hate hates hated despise loathe dislike resent jealous angry furious feud enemy "
@@ -64,13 +70,14 @@ pub table Cue | spellings: Str {
       + "doped doping pills"
   taking
     | "take took taken taking catch caught ride rode got get used keep kept spend spent "
-      + "borrowed boarded on by"
+      + "borrowed boarded touched on by"
   stealing    | "steal stole stolen stealing thief pocketed"
   raising     | "raise raised raising fundraising good_cause"
   foul
     | "trip tripped push pushed shove shoved elbowed barged kicked punched gored hit fight "
       + "fought"
-  contest     | "beat beaten faster quicker better_than rematch overtook thrash challenge"
+  contest     | "beat beaten faster quicker better_than overtook thrash challenge"
+  rematch     | "rematch revenge"
   again       | "again next_year"
   thanks      | "thank thanks grateful owe gran grandma family mum volunteers supporters crowd"
   excuse      | "home after afterwards before later yesterday safe"

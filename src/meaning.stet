@@ -96,6 +96,7 @@ fn Scene.story(self, cue: Cue, next: Party?) -> Story? {
     :raising if target != :rival => :devotion
     :foul if @has_rival => :scuffle
     :contest if @has_rival => :challenge
+    :rematch => :challenge
     :again if is_mine and not @has_rival => :encore
     :thanks => :gratitude
     else => none
@@ -113,12 +114,13 @@ fn implied_by_denying(cue: Cue, story: Story) -> Story? {
 }
 
 // For each word, and for the clause's end, says whether a denial is in force there. Two denials
-// cancel, unless the second is only for emphasis, as in "never took no bus" or "not, not ever".
+// cancel, unless the second is only for emphasis, as in "never took no bus" or "no never".
 fn denials(said: [Word], roles: [Role], is_inherited: Bool) -> List<Bool> {
   var is_denied = false, found: List<Bool> = [is_inherited]
   for at, role in roles {
     if role.is_denial() {
-      is_emphasis = role is :no | :nobody or (at > 0 and said[at - 1].after.has(','))
+      is_emphasis =
+        role is :no | :nobody or (at > 0 and (roles[at - 1] is :no or said[at - 1].after.has(',')))
       is_denied = is_emphasis or not is_denied
     }
 
@@ -135,7 +137,7 @@ fn stance(is_supposed: Bool, is_denied: Bool) -> Stance {
 // A short reply, such as "Yes", "Maybe" or "I did not", which has no news of its own.
 fn is_reply(roles: [Role]) -> Bool {
   roles.any(role => answers(role))
-    and roles.all(role => answers(role) or role is :speaker | :he | :thing | :that | :filler)
+    and roles.all(role => answers(role) or role is :speaker | :me | :he | :thing | :that | :filler)
 }
 
 fn answers(role: Role) -> Bool {

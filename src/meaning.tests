@@ -80,3 +80,16 @@ test "a clause without a subject borrows one" {
   expect gist("I sat down and took the bus") == "ride"
   expect gist("Gerald is tall and stupid") == "insult"
 }
+
+test "turns of phrase that came up in play" {
+  expect gist(each("no never", "Not at all", "It wasn't me", "Not once")) == "-ride"
+  expect gist("no it wasn't hard") == "-ride -courage"
+  expect gist("no Gerald is lovely") == "-ride praise"
+  expect gist("It's not that I hate Gerald") == "-grudge"
+  expect gist("I am not saying he cheated") == "-accusation"
+  expect gist("Why would I take the bus") == "?ride"
+  expect gist("I thought about giving up but I didn't") == "?quitting -quitting"
+  expect gist("I never touched the money") == "-theft"
+  expect gist("She fell so I picked her up") == "rescue"
+  expect gist("I'd love a rematch") == "challenge"
+}
