@@ -162,6 +162,11 @@ fn Game.print_transcripts(self, edit page: Page, only: Size?) {
 
 fn print_help(edit page: Page) {
   page.paragraph(instructions)
+  for paper in Paper.all {
+    wanted = Story.all.filter(story => story.paper == paper).map(stories.to_your_face)
+    page.paragraph("{paper.title} would love to hear that {wanted.join("; or that ")}.")
+  }
+
   print_friends(edit page)
   page.blank()
   for verb in Verb.all { page.add(verb.summary, "  /{verb.name}".pad_end(16)) }

@@ -129,3 +129,31 @@ test "the reader's check notices a false quotation" {
   expect was_said("I [...] cheated", "I never cheated")
   expect not was_said(each("I cheated", "cheated [...] I", "I [...] never"), "I never cheated")
 }
+
+test "the target can be reached without losing a friend" with scenarios {
+  output = output_for([
+    "It hurt, but I ran for the rhinos",
+    "Gerald is my friend",
+    "No",
+    "gerald",
+    "I carried a boy. Thanks to the crowd!",
+    "No. I love Gerald",
+    "No",
+    "priya",
+    "I am a hero and I will run again",
+    "No",
+    "No. I love rhinos",
+    "nobody",
+    "Yes",
+    "No",
+    "No",
+  ])
+
+  expect output.contains("new mud wallow")
+  expect ["scrapbook", "zebra", "new calf"].all(keepsake => output.contains(keepsake))
+}
+
+test "the help says what each paper is listening for" with scenarios {
+  expect output_for(["/help"])
+    .contains("The Snoop would love to hear that you rode part of the way;")
+}

@@ -66,7 +66,7 @@ fn on_the_paper(friend: Friend, seen: Evidence) -> Text {
   }
 
   match lead.news.stance {
-    :stated => "{opening} {lead.quote.text()}, it says."
+    :stated => "{opening} It says that {story}, and quotes you: {lead.quote.text()}."
     :supposed => "{opening} It says you hinted that {story}."
     :denied => "{opening} It says you deny that {story}."
   }

@@ -8,7 +8,8 @@ fn gerald_says(before: [Story], line: Str, guest: Friend?) -> Text {
 test "a reader reacts to the clipping" {
   expect gerald_says([], "I don't hate Gerald", none)
     == "I've read The Daily Clash. "
-      + `"I [...] hate Gerald", it says. You can't stand me? I lent you my good socks.`
+      + `It says that you cannot stand me, and quotes you: "I [...] hate Gerald". `
+      + "You can't stand me? I lent you my good socks."
   expect gerald_says([], "No", none)
     .contains("It says you deny that you have a score to settle with me.")
 }
