@@ -14,3 +14,25 @@
 4. Nobody reacts to something that they neither read nor heard in person.
 5. The next day's questions follow from what was printed.
 6. I can compare every article with all that I said, however many ifs, buts and denials I used.
+
+## Other rules
+- The cut mark is `[...]`. Words left off either end of a quotation aren't marked, and the punctuation
+  at its end or before a cut goes with them, even a question mark.
+- The record turns typed double quotation marks into single ones, square brackets into round ones, and
+  control characters and runs of spaces into one space. Punctuation before the first word is dropped,
+  and a line with no words is a silence.
+- A paper prefers a statement to a hint, and a hint to a denial. The Beacon has no use for denials. A
+  story that it has already printed counts half. After that it prefers a fragment that gives no other
+  paper a story, that has a subject, and that has no cut.
+- A paper quotes the answer to its own question even if it can make nothing of it.
+- A short reply, such as Yes or I did not, answers the question that was asked. "He" means Gerald,
+  unless another man has been mentioned since in the words being read.
+- Two denials in a clause cancel, unless the second is for emphasis. An "if" covers its sentence, as
+  far as a "but".
+- A reporter follows up a story that was printed, presses once on a denial or a hint, and otherwise
+  moves to a fresh story.
+- A friend gives up a belief only on hearing it denied in person. Friends don't talk to each other.
+- Only the articles move the appeal. A repeated story counts for little, and any day without a new
+  scandal still costs something with The Snoop's readers.
+- A command's name alone on a line, such as quit, is a command and not an answer. The end of the input
+  ends the game, with exit code 0.
