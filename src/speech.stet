@@ -47,7 +47,21 @@ pub fn words(line: Str) -> List<Word> {
     }
   }
 
-  found
+  without_stray_marks(found)
+}
+
+// A bracket or a quotation mark on its own, like the last in 'No,' is punctuation and not a word.
+fn without_stray_marks(take found: List<Word>) -> List<Word> {
+  var kept = List<Word>()
+  for word in take found {
+    if not word.text.bytes.all(byte => byte is '(' | ')' | '\'') {
+      kept.push(word)
+    } else if not kept.is_empty() {
+      kept[kept.size - 1].after.add(word.text + word.after)
+    }
+  }
+
+  kept
 }
 
 pub fn text(said: [Word]) -> Text { said.map(word => word.text + word.after).join("") }

@@ -34,3 +34,8 @@ test "the words spell out the line that was typed" (pieces: List<Piece>) {
   line = "I" + pieces.map(piece => piece.text).join("")
   expect text(words(line)) == line
 }
+
+test "a stray bracket or quotation mark isn't a word that a quotation could begin with" {
+  expect texts("oh [...] the hill") == ["oh", "the", "hill"]
+  expect texts(`"No," I said`) == ["'No", "I", "said"]
+}
