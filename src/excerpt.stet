@@ -38,6 +38,8 @@ fn openers(fragments: [Fragment], appeals: [Appeal]) -> List<Size> {
   var soonest = Map<Int, Size>()
   for i, fragment in fragments {
     invariant every level, at in soonest { at < fragments.size and appeals[at] == level }
+
+    // Each fragment so far is matched by one that's as appealing, and ends no later.
     invariant every done in 0..i {
       soonest.get(appeals[done]) is some(at) and fragments[at].last() <= fragments[done].last()
     }
