@@ -1,4 +1,5 @@
 import ./helpers { coverage, flattened, interview }
+import ./stories { Paper }
 
 fn snoop_compared(first: Str, third: Str) -> Text {
   exchanges = interview(first, "", third)
@@ -20,4 +21,38 @@ test "the verdict says what the whole answer did" {
   expect snoop_compared("", "I cheated").ends_with("Fair. You said that you are a cheat.")
   expect snoop_compared("", "If I cheated").ends_with("you only supposed that you are a cheat.")
   expect snoop_compared("", "I ran. Gran cheated").ends_with("you never said that you are a cheat.")
+}
+
+// Each quotation that a paper takes from a lone answer, and the verdicts on it.
+fn judged(paper: Paper, line: Str) -> Text {
+  exchanges = interview("", "", line)
+  var page = Page()
+  print_comparison(edit page, coverage(exchanges)[Int(paper)], exchanges)
+  flattened(page).cut_last_text("Printed: ").1 else ""
+}
+
+const denied = "Verdict: Twisted. In full, you denied that"
+
+test "a paper that clips a denied list has twisted it" {
+  line = each("I am not a cheat or a liar.", "I am not a cheat, a liar or a thief.")
+  expect judged(:snoop, line) == `"I am [...] a cheat" ` + "{denied} you are a cheat."
+  expect judged(:snoop, "I'm not a liar and a cheat.")
+    == `"I'm [...] a liar" ` + "{denied} you are a cheat."
+  expect judged(:snoop, "I never had a beer or a gin.")
+    == `"I [...] had a beer" ` + "{denied} you ran on more than water."
+  expect judged(:clash, "I don't want a fight or a rematch.")
+    == `"a rematch" ` + "{denied} you have a score to settle with Gerald."
+}
+
+test "neither and nor deny it of both" {
+  line = "Neither Gerald nor I cheated."
+  expect judged(:snoop, line) == `"I cheated" ` + "{denied} you are a cheat."
+  expect judged(:clash, line) == `"Gerald [...] cheated" ` + "{denied} Gerald broke the rules."
+}
+
+test "what follows a denial with a verb of its own was really said" {
+  expect judged(:beacon, "I never cheated and love the rhinos.")
+    == `"love the rhinos" Verdict: Fair. You said that you did it all for the rhinos.`
+  expect judged(:clash, "I am not a cheat, the giraffe is a cheat.")
+    == `"the giraffe is a cheat" Verdict: Fair. You said that Gerald broke the rules.`
 }

@@ -157,3 +157,10 @@ test "the help says what each paper is listening for" with scenarios {
   expect output_for(["/help"])
     .contains("The Snoop would love to hear that you rode part of the way;")
 }
+
+test "a friend who heard a list denied sees through the paper" with scenarios {
+  expect output_for(["", "", "", "priya", "", "", "I am not a cheat or a liar."]).contains(
+    `The Snoop has you saying "I am [...] a cheat", and I know you meant no such thing. `
+      + "Nothing we can't survive."
+  )
+}
