@@ -14,6 +14,8 @@
 4. Nobody reacts to something that they neither read nor heard in person.
 5. The next day's questions follow from what was printed.
 6. I can compare every article with all that I said, however many ifs, buts and denials I used.
+7. When I deny something in a way that README.md lists, neither /compare nor a friend who was there
+   takes it that I said it.
 
 ## Other rules
 - The cut mark is `[...]`. Words left off either end of a quotation aren't marked, and the punctuation
@@ -29,6 +31,8 @@
   unless another man has been mentioned since in the words being read.
 - Two denials in a clause cancel, unless the second is for emphasis. An "if" covers its sentence, as
   far as a "but".
+- A list is only joined by commas, "or" and "and", so a dash, a colon or a "because" ends it too. Its
+  things share the denial's subject and verb: "I never took the money or the train" denies the ride.
 - A reporter follows up a story that was printed, presses once on a denial or a hint, and otherwise
   moves to a fresh story.
 - A friend gives up a belief only on hearing it denied in person. Friends don't talk to each other.

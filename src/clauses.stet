@@ -35,7 +35,7 @@ fn OpenClause.add(edit self, role: Role) {
   if role.is_verb() or role is :speaker | :he { @has_verb = true }
   if role is :report | :refutation | :yes { @has_report = true }
   if role is not :hedge | :filler { @is_only_hedges = false }
-  if not role.is_denial() and role is not :yes | :hedge | :filler { @is_only_yes_or_no = false }
+  if not role.is_yes_or_no() { @is_only_yes_or_no = false }
 }
 
 // Ends the open clause before `to`, and opens another at `next`.
@@ -110,10 +110,13 @@ fn Splitter.take_word(edit self, roles: [Role], at: Size) {
 
 const sentence_enders = ascii_set(".!?;")
 
+// The marks in the gap between two words. A cut isn't one.
+pub fn punctuation(gap: Str) -> Text { gap.replace("[...]", "").trim() }
+
 // A comma only ends a clause before a new subject or after a yes or a no, so that the denial in
 // "I never, ever cheated" keeps its reach.
 fn Splitter.take_punctuation(edit self, gap: Str, roles: [Role], next: Size) {
-  mark = gap.replace("[...]", "").trim()
+  mark = punctuation(gap)
   if mark.is_empty() { return }
 
   if mark.bytes.find_in(sentence_enders) is not none {

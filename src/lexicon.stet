@@ -86,8 +86,28 @@ pub table Cue | spellings: Str {
   idiom       | "felt_like looked_like looks_like would_like hate_to hate_seeing kind_of i_mean"
 }
 
+// What else it takes to tell a thing, such as "half a pint", from a part with a verb of its own.
+// A word that's as often a noun, such as "cheat" or "fight", isn't listed as a verb.
+pub table Form | spellings: Str {
+  or_joint     | "or"
+  and_joint    | "and"
+  article      | "the a an my our your their his her"
+  quantity     | "any some all half such both"
+  of           | "of"
+  preposition  | "for with from to in on at by about like after before during over near against"
+  relative     | "who which"
+  verb
+    | "it's that's thats there's you're she's they're they've love loves likes hate hates care "
+      + "cares respect admire adore forgive despise loathe dislike resent apologise thank thanks "
+      + "owe want wants need needs deserve deserves help helps carry raise take takes get gets "
+      + "keep keeps give gives quit steal steals spend drink run runs feel feels hope mean means "
+      + "matter matters hurts kills smells stinks came left fell met found knew lost put told sat "
+      + "held became brought bought paid hit overtook"
+}
+
 const roles: Map<Text, Role> = index(Role.all, role => role.spellings)
 const cues: Map<Text, Cue> = index(Cue.all, cue => cue.spellings)
+const forms: Map<Text, Form> = index(Form.all, kind => kind.spellings)
 
 fn index<T: Plain>(kinds: [T], spellings: fn(T) -> Text) -> Map<Text, T> {
   var by_spelling = Map<Text, T>()
@@ -107,6 +127,8 @@ pub fn Role.is_verb(self) -> Bool { @is_helper() or self is :past_verb }
 pub fn Role.is_denial(self) -> Bool {
   self is :denial | :denying_verb | :nobody | :no | :nor | :refutation
 }
+
+pub fn Role.is_yes_or_no(self) -> Bool { @is_denial() or self is :yes | :hedge | :filler }
 
 pub fn Role.is_subject_pronoun(self) -> Bool { self is :speaker | :he | :stranger }
 
@@ -147,6 +169,8 @@ fn cue_at(said: [Word], at: Int) -> Cue? {
 
 pub fn cues_of(said: [Word]) -> List<Cue?> { List.filled_by(said.size, at => cue_at(said, at)) }
 
+pub fn form(word: Word) -> Form? { forms.get(spelling(word)) }
+
 expect cues_of(speech.words("I carried on, carried him")) == [none, :grit, none, :help, none]
 
 expect roles_of(speech.words("(GERALD) shouldn’t have cheated"))
@@ -154,7 +178,8 @@ expect roles_of(speech.words("(GERALD) shouldn’t have cheated"))
 
 expect roles_of(speech.words("No comment. No, comment")) == [:plain, :filler, :no, :plain]
 
-test "no spelling has two roles or two cues" {
+test "no spelling has two roles, two cues or two forms" {
   expect roles.size == Role.all.sum(role => role.spellings.words().count())
   expect cues.size == Cue.all.sum(cue => cue.spellings.words().count())
+  expect forms.size == Form.all.sum(kind => kind.spellings.words().count())
 }

@@ -1,7 +1,8 @@
 // Works out what some words say. The same reading serves for a whole answer and for a clipping of
 // it, so a paper gains only by the words that it leaves out.
-import ./clauses
+import ./clauses { Clause }
 import ./lexicon { Cue, Role }
+import ./lists
 import ./speech { Word }
 import ./stories { Remark, Stance, Story }
 
@@ -14,7 +15,11 @@ type Context {
   // These apply to the next clause if it's a reported one.
   is_denying: Bool = false,
   is_hearsay: Bool = false,
+  list: DeniedList? = none,
 }
+
+// A denial that further items can join. They share its verb, as in "took the money or the train".
+type DeniedList { verb: Cue? }
 
 // The facts about a clause that decide which story a cue in it tells.
 type Scene {
@@ -181,41 +186,101 @@ fn topic_of_reply(earlier: [Remark], asked: Story) -> Story? {
   if last.stance == :supposed { last.story } else { none }
 }
 
-// The remarks that the words make, in order, in answer to a question about `asked`.
-pub fn understand(said: [Word], asked: Story) -> List<Remark> {
-  all_roles = lexicon.roles_of(said)
-  all_cues = lexicon.cues_of(said)
-  parts = clauses.split(said, all_roles)
-  var context = Context {}, remarks = List<Remark>()
-  for index, clause in parts {
-    roles = all_roles[clause.from..clause.to]
-    cues = all_cues[clause.from..clause.to]
-    scene = context.scene(roles, cues)
-    denied = denials(said[clause.from..clause.to], roles, clause.is_reported and context.is_denying)
-    is_supposed =
-      clause.is_supposed or roles.has(:hedge) or (clause.is_reported and context.is_hearsay)
-    is_reporting = parts.get(index + 1) is some(next) and next.is_reported
+// A bare "No" starts no list.
+fn list_after(roles: [Role], cues: [Cue?], is_denied: Bool) -> DeniedList? {
+  if not is_denied or roles.all(role => role.is_yes_or_no()) { return none }
 
-    if not is_reply(roles) {
-      parties = roles.map(role => context.party(role))
-      remarks.append(remarks_in(scene, parties, roles, cues, denied, is_supposed))
-    } else if not is_reporting and topic_of_reply(remarks, asked) is some(story) {
-      remarks.push(Remark { story, stance: stance(is_supposed, denied[roles.size]) })
-    }
-
-    context = Context {
-      subject: scene.subject,
-      he: if roles.has(:rival) {
-        :rival
-      } else if cues.has(:other_man) {
-        :other
-      } else {
-        context.he
-      },
-      is_denying: denied[roles.size],
-      is_hearsay: is_supposed or (roles.has(:report) and scene.subject != :me),
+  for at, cue in cues {
+    is_noun = roles.get(at - 1) is some(:determiner)
+    if cue is some(:taking | :love | :hate | :foul | :contest) and not is_noun {
+      return DeniedList { verb: cue }
     }
   }
 
-  remarks
+  DeniedList { verb: none }
+}
+
+fn Context.note_men(edit self, roles: [Role], cues: [Cue?]) {
+  if roles.has(:rival) { @he = :rival } else if cues.has(:other_man) { @he = :other }
+}
+
+// Some words, and what has been made of them so far.
+type Reader {
+  said: [Word],
+  roles: [Role],
+  cues: [Cue?],
+  asked: Story,
+  context: Context = Context {},
+  remarks: List<Remark> = [],
+}
+
+fn Reader.take_item(edit self, item: Clause, list: DeniedList) {
+  roles = @roles[item.from..item.to]
+  cues = @cues[item.from..item.to]
+  alone = @context.scene(roles, cues)
+  scene = Scene {
+    ..alone,
+    subject: @context.subject else alone.subject,
+    has_taking: alone.has_taking or list.verb == :taking,
+  }
+
+  is_supposed = item.is_supposed or roles.has(:hedge) or @context.is_hearsay
+  if list.verb is some(verb) and scene.story(verb, none) is some(story) {
+    @remarks.push(Remark { story, stance: stance(is_supposed, true) })
+  }
+
+  parties = roles.map(role => @context.party(role))
+  denied = List.filled(roles.size, true)
+  @remarks.append(remarks_in(scene, parties, roles, cues, denied, is_supposed))
+  @context.note_men(roles, cues)
+}
+
+// Takes the items that a clause adds to a denied list, and returns what's left of the clause.
+fn Reader.take_items(edit self, clause: Clause) -> Clause {
+  list = @context.list else return clause
+  if clause.is_reported { return clause }
+
+  (items, from) = lists.items(@said, @roles, @cues, clause)
+  for item in items { @take_item(item, list) }
+  Clause { ..clause, from }
+}
+
+fn Reader.take_clause(edit self, clause: Clause, is_reporting: Bool) {
+  roles = @roles[clause.from..clause.to]
+  cues = @cues[clause.from..clause.to]
+  scene = @context.scene(roles, cues)
+  denied = denials(@said[clause.from..clause.to], roles, clause.is_reported and @context.is_denying)
+  is_supposed =
+    clause.is_supposed or roles.has(:hedge) or (clause.is_reported and @context.is_hearsay)
+
+  if not is_reply(roles) {
+    parties = roles.map(role => @context.party(role))
+    @remarks.append(remarks_in(scene, parties, roles, cues, denied, is_supposed))
+  } else if not is_reporting and topic_of_reply(@remarks, @asked) is some(story) {
+    @remarks.push(Remark { story, stance: stance(is_supposed, denied[roles.size]) })
+  }
+
+  @context.note_men(roles, cues)
+  @context.subject = scene.subject
+  @context.is_denying = denied[roles.size]
+  @context.is_hearsay = is_supposed or (roles.has(:report) and scene.subject != :me)
+  @context.list = list_after(roles, cues, denied[roles.size])
+}
+
+// The remarks that the words make, in order, in answer to a question about `asked`.
+pub fn understand(said: [Word], asked: Story) -> List<Remark> {
+  roles = lexicon.roles_of(said)
+  cues = lexicon.cues_of(said)
+  parts = clauses.split(said, roles)
+  var reader = Reader { said, roles, cues, asked }
+  for index, clause in parts {
+    next = parts.get(index + 1)
+    rest = reader.take_items(clause)
+    if rest.from < rest.to { reader.take_clause(rest, next?.is_reported else false) }
+    if not lists.is_joined(said, clause.to - 1, next?.from else said.size) {
+      reader.context.list = none
+    }
+  }
+
+  reader.remarks
 }
