@@ -85,7 +85,7 @@ table Subject | text: Str     | is_me: Bool | is_rival: Bool {
   gerald      | "Gerald"      | false       | true
   giraffe     | "the giraffe" | false       | true
   he          | "he"          | false       | true
-  gran        | "Gran"        | false       | false
+  priya       | "Priya"       | false       | false
   crew        | "my crew"     | false       | false
 }
 

@@ -18,10 +18,11 @@ pub table Role    | spellings: Str {
   singular_helper | "is has does"
   other_helper    | "am are were have do"
   past_verb       | "took ran got kept gave stole spent drank rode caught won beat made went felt hurt"
-  denial          | "not never neither hardly without"
+  denial          | "not never hardly without"
   denying_verb    | "cannot can't cant won't wont ain't didnt dont doesnt isnt wasnt havent wouldnt"
   nobody          | "nobody no_one nothing none"
   no              | "no nope nah"
+  neither         | "neither"
   nor             | "nor"
   refutation      | "deny denies denied doubt untrue false nonsense rubbish no_way"
   yes             | "yes yeah yep absolutely definitely certainly of_course sure indeed true bring_it"
@@ -125,7 +126,7 @@ pub fn Role.is_helper(self) -> Bool {
 pub fn Role.is_verb(self) -> Bool { @is_helper() or self is :past_verb }
 
 pub fn Role.is_denial(self) -> Bool {
-  self is :denial | :denying_verb | :nobody | :no | :nor | :refutation
+  self is :denial | :denying_verb | :nobody | :no | :neither | :nor | :refutation
 }
 
 pub fn Role.is_yes_or_no(self) -> Bool { @is_denial() or self is :yes | :hedge | :filler }

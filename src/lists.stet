@@ -77,8 +77,11 @@ fn is_thing(said: [Word], roles: [Role], cues: [Cue?], from: Size, to: Size) -> 
   true
 }
 
-// True if the item is really the first of two subjects, as in "Gerald and I are friends".
+// True if the item really belongs to the subject of the rest, as in "Gerald and I are friends" or
+// "nor the marshal, honestly, cheated".
 fn begins_subject(said: [Word], roles: [Role], item: Clause, rest: Size) -> Bool {
+  if roles[item.from] is :nor and rest == item.to { return true }
+
   roles[item.to - 1].is_name()
     and not follows_or(said, item.from)
     and form(said[item.to]) is some(:and_joint)
@@ -102,4 +105,27 @@ pub fn items(said: [Word], roles: [Role], cues: [Cue?], clause: Clause) -> (List
   }
 
   (found, from)
+}
+
+// The scissors part "neither" and "nor" from a pronoun after them, so that a paper can print
+// "I cheated". This puts them back together. A "nor" stands beside the clause before it and isn't
+// reported by it, or their denials would cancel.
+pub fn with_alternatives_whole(parts: [Clause], said: [Word], roles: [Role]) -> List<Clause> {
+  var whole = List<Clause>()
+  for index, clause in parts {
+    is_before_nor = parts.get(index + 1) is some(next) and roles[next.from] is :nor
+    if whole.last() is some(last)
+        and last.to == clause.from
+        and (roles[last.to - 1] is :nor or (roles[last.to - 1] is :neither and is_before_nor))
+        and clauses.punctuation(said[last.to - 1].after) == "" {
+      whole[whole.size - 1].to = clause.to
+    } else {
+      whole.push(Clause {
+        ..clause,
+        is_reported: clause.is_reported and roles[clause.from] is not :nor,
+      })
+    }
+  }
+
+  whole
 }

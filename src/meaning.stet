@@ -16,10 +16,13 @@ type Context {
   is_denying: Bool = false,
   is_hearsay: Bool = false,
   list: DeniedList? = none,
+  // Those named by a "neither" that's still waiting for the verb after its "nor".
+  alternatives: List<Party> = [],
 }
 
-// A denial that further items can join. They share its verb, as in "took the money or the train".
-type DeniedList { verb: Cue? }
+// A denial that further items can join. They share its subjects and its verb, as in "I never took
+// the money or the train".
+type DeniedList { subjects: List<Party>, verb: Cue? }
 
 // The facts about a clause that decide which story a cue in it tells.
 type Scene {
@@ -161,7 +164,7 @@ fn remarks_in(
   for at, hint in cues {
     cue = hint else continue
     story = scene.story(cue, parties.get(at + 1) else none) else continue
-    is_denied = denied[at] or roles.get(at + 1) is some(:nobody)
+    is_denied = denied[at] or roles.get(at + 1) is some(:nobody | :neither)
     remark = Remark { story, stance: stance(is_supposed, is_denied) }
     remarks.push_unique(remark)
     if remark.stance == :denied and implied_by_denying(cue, story) is some(implied) {
@@ -186,21 +189,26 @@ fn topic_of_reply(earlier: [Remark], asked: Story) -> Story? {
   if last.stance == :supposed { last.story } else { none }
 }
 
-// A bare "No" starts no list.
-fn list_after(roles: [Role], cues: [Cue?], is_denied: Bool) -> DeniedList? {
-  if not is_denied or roles.all(role => role.is_yes_or_no()) { return none }
-
+// The verb that things can be the objects of, if it's one that bears on a story.
+fn verb_of(roles: [Role], cues: [Cue?]) -> Cue? {
   for at, cue in cues {
     is_noun = roles.get(at - 1) is some(:determiner)
-    if cue is some(:taking | :love | :hate | :foul | :contest) and not is_noun {
-      return DeniedList { verb: cue }
-    }
+    if cue is some(:taking | :love | :hate | :foul | :contest) and not is_noun { return cue }
   }
 
-  DeniedList { verb: none }
+  none
 }
 
-fn Context.note_men(edit self, roles: [Role], cues: [Cue?]) {
+// Keeps track of who has been named.
+fn Context.note(edit self, roles: [Role], cues: [Cue?]) {
+  alternative = roles.find_last_where(role => role is :neither | :nor)
+  if alternative is some(at) and not roles[at..].any(role => role.is_verb()) {
+    if roles[at] is :neither { @alternatives.clear() }
+    if @party(roles[roles.size - 1]) is some(party) { @alternatives.push_unique(party) }
+  } else {
+    @alternatives.clear()
+  }
+
   if roles.has(:rival) { @he = :rival } else if cues.has(:other_man) { @he = :other }
 }
 
@@ -217,22 +225,20 @@ type Reader {
 fn Reader.take_item(edit self, item: Clause, list: DeniedList) {
   roles = @roles[item.from..item.to]
   cues = @cues[item.from..item.to]
-  alone = @context.scene(roles, cues)
-  scene = Scene {
-    ..alone,
-    subject: @context.subject else alone.subject,
-    has_taking: alone.has_taking or list.verb == :taking,
-  }
-
-  is_supposed = item.is_supposed or roles.has(:hedge) or @context.is_hearsay
-  if list.verb is some(verb) and scene.story(verb, none) is some(story) {
-    @remarks.push(Remark { story, stance: stance(is_supposed, true) })
-  }
-
   parties = roles.map(role => @context.party(role))
   denied = List.filled(roles.size, true)
-  @remarks.append(remarks_in(scene, parties, roles, cues, denied, is_supposed))
-  @context.note_men(roles, cues)
+  is_supposed = item.is_supposed or roles.has(:hedge) or @context.is_hearsay
+  alone = @context.scene(roles, cues)
+  for subject in list.subjects {
+    scene = Scene { ..alone, subject, has_taking: alone.has_taking or list.verb == :taking }
+    if list.verb is some(verb) and scene.story(verb, none) is some(story) {
+      @remarks.push(Remark { story, stance: stance(is_supposed, true) })
+    }
+
+    @remarks.append(remarks_in(scene, parties, roles, cues, denied, is_supposed))
+  }
+
+  @context.note(roles, cues)
 }
 
 // Takes the items that a clause adds to a denied list, and returns what's left of the clause.
@@ -245,38 +251,61 @@ fn Reader.take_items(edit self, clause: Clause) -> Clause {
   Clause { ..clause, from }
 }
 
-fn Reader.take_clause(edit self, clause: Clause, is_reporting: Bool) {
+// True if the next clause has the point of this one, as in "I do say | I won" or
+// "Neither I | nor Gerald cheated".
+fn Reader.leads_to(self, next: Clause) -> Bool {
+  next.is_reported
+    or (not @context.alternatives.is_empty()
+      and @roles[next.from] is :nor
+      and @cues[next.from..next.to].any(cue => cue is not none))
+}
+
+fn Reader.take_clause(edit self, clause: Clause, next: Clause?) {
   roles = @roles[clause.from..clause.to]
   cues = @cues[clause.from..clause.to]
+  parties = roles.map(role => @context.party(role))
   scene = @context.scene(roles, cues)
   denied = denials(@said[clause.from..clause.to], roles, clause.is_reported and @context.is_denying)
+  is_denying = denied[roles.size]
   is_supposed =
     clause.is_supposed or roles.has(:hedge) or (clause.is_reported and @context.is_hearsay)
+  var subjects = if roles[0] is :nor { copy @context.alternatives } else { [] }
+  subjects.push_unique(scene.subject)
+
+  @context.note(roles, cues)
+  @context.subject = scene.subject
+  @context.is_denying = is_denying
+  @context.is_hearsay = is_supposed or (roles.has(:report) and scene.subject != :me)
 
   if not is_reply(roles) {
-    parties = roles.map(role => @context.party(role))
-    @remarks.append(remarks_in(scene, parties, roles, cues, denied, is_supposed))
-  } else if not is_reporting and topic_of_reply(@remarks, @asked) is some(story) {
-    @remarks.push(Remark { story, stance: stance(is_supposed, denied[roles.size]) })
+    for subject in subjects {
+      @remarks.append(
+        remarks_in(Scene { ..scene, subject }, parties, roles, cues, denied, is_supposed)
+      )
+    }
+  } else if not (next is some(following) and @leads_to(following))
+      and topic_of_reply(@remarks, @asked) is some(story) {
+    @remarks.push(Remark { story, stance: stance(is_supposed, is_denying) })
   }
 
-  @context.note_men(roles, cues)
-  @context.subject = scene.subject
-  @context.is_denying = denied[roles.size]
-  @context.is_hearsay = is_supposed or (roles.has(:report) and scene.subject != :me)
-  @context.list = list_after(roles, cues, denied[roles.size])
+  starts_list = is_denying and not roles.all(role => role.is_yes_or_no())
+  @context.list = if starts_list {
+    DeniedList { subjects, verb: verb_of(roles, cues) }
+  } else {
+    none
+  }
 }
 
 // The remarks that the words make, in order, in answer to a question about `asked`.
 pub fn understand(said: [Word], asked: Story) -> List<Remark> {
   roles = lexicon.roles_of(said)
   cues = lexicon.cues_of(said)
-  parts = clauses.split(said, roles)
+  parts = lists.with_alternatives_whole(clauses.split(said, roles), said, roles)
   var reader = Reader { said, roles, cues, asked }
   for index, clause in parts {
-    next = parts.get(index + 1)
+    next = parts.get(index + 1).map(part => copy part)
     rest = reader.take_items(clause)
-    if rest.from < rest.to { reader.take_clause(rest, next?.is_reported else false) }
+    if rest.from < rest.to { reader.take_clause(rest, next) }
     if not lists.is_joined(said, clause.to - 1, next?.from else said.size) {
       reader.context.list = none
     }

@@ -73,6 +73,19 @@ test "a list needs a denial before it, and ends with its sentence or its things"
   expect gist("I am no cheat, I am a hero and a thief") == "-fraud glory theft"
 }
 
+test "neither and nor" {
+  expect gist("Neither Gerald nor I cheated") == "-accusation -fraud"
+  expect gist("Neither Priya nor Gerald nor I cheated") == "-accusation -fraud"
+  expect gist("Neither I, nor Gerald, cheated") == "-fraud -accusation"
+  expect gist("Neither I nor Gerald gave up") == "-quitting courage"
+  expect gist(each("Neither I nor Gerald did", "Neither Gerald nor I did")) == "-ride"
+  expect gist("I hate neither Gerald nor the charity") == "-grudge -contempt"
+  expect gist("I am neither a cheat nor a thief, honest") == "-fraud -theft"
+  expect gist("I did not, nor did I cheat") == "-ride -fraud"
+  expect gist("I never said so, nor did I cheat") == "-fraud"
+  expect gist("neither i love rhinos") == "-ride devotion"
+}
+
 test "the example in README.md of a denial that's still misread" {
   expect gist("I never hailed a cab or a taxi or took the bus") == "ride"
 }
