@@ -56,3 +56,25 @@ test "what follows a denial with a verb of its own was really said" {
   expect judged(:clash, "I am not a cheat, the giraffe is a cheat.")
     == `"the giraffe is a cheat" Verdict: Fair. You said that Gerald broke the rules.`
 }
+
+test "a denial needs no apostrophe" {
+  expect judged(:snoop, "I couldnt have taken the bus.")
+    == `"I [...] have taken the bus" ` + "{denied} you rode part of the way."
+}
+
+test "to call something a lie is to deny it" {
+  expect judged(:snoop, "It's a lie that I took the bus.")
+    == `"I took the bus" ` + "{denied} you rode part of the way."
+}
+
+test "what isn't true is denied, with no that" {
+  expect verdict(
+    Remark { story: :fraud, stance: :stated },
+    interview("", "", "It is not true I cheated.")[2],
+  ) == :changed_from(:denied)
+}
+
+test "to refuse to do something is to deny doing it" {
+  expect judged(:snoop, "I refused to give up.")
+    == `"I [...] give up" ` + "{denied} you gave up along the way."
+}
