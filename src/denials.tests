@@ -105,3 +105,59 @@ test "neither and nor deny it of both things" {
   denied = [first, second].filter_map(item => item.story)
   expect_heard("I took neither {first.text} nor {second.text}.", denied, [])
 }
+
+table Deed | text: Str             | story: Story {
+  cheating | "cheat"               | :fraud
+  riding   | "take the bus"        | :ride
+  drinking | "have a nap or a gin" | :doping
+  stealing | "steal"               | :theft
+  hating   | "hate Gerald"         | :grudge
+  being    | "be a cheat"          | :fraud
+}
+
+const contractions = "ain't amn't aren't can't couldn't daren't didn't doesn't don't hadn't hasn't "
+  + "haven't isn't mayn't mightn't mustn't needn't oughtn't shan't shouldn't usedn't wasn't weren't "
+  + "won't wouldn't"
+
+test "every n't word denies, with or without its apostrophe" {
+  word = each(contractions.words().list()).replace("'", each("'", ""))
+  deed = each(Deed.all)
+  expect_heard("I {word} {deed.text}.", [deed.story], [])
+}
+
+// What each paper quotes from a line, without its apostrophes, and reports it as saying.
+fn clippings(line: Str) -> List<(Text, List<Remark>)> {
+  coverage(interview("", "", line))
+    .flat_map(written => written.passages)
+    .map(passage => (passage.quote.text().replace("'", ""), copy passage.news))
+}
+
+test "an apostrophe makes no difference to the papers" {
+  word = each(contractions.words().list())
+  rest = each("", "take the bus", "wait to beat Gerald", "thank Gran enough", "be more proud")
+  expect clippings("I {word.replace("'", "")} {rest}") == clippings("I {word} {rest}")
+}
+
+test "refusing denies, in any tense" {
+  refusal = each("refuse", "refused", "am refusing", "will refuse", "have refused", "had refused")
+  deed = each(Deed.all)
+  expect_heard("I {refusal} to {deed.text}.", [deed.story], [])
+  expect_heard("Gerald refuses to cheat.", [:accusation], [])
+}
+
+table Rumour | text: Str               | story: Story {
+  bus        | "I took the bus"        | :ride
+  drink      | "I had a nap and a gin" | :doping
+  cheat      | "I'm a cheat"           | :fraud
+  rival      | "Gerald cheated"        | :accusation
+  he         | "he is slow"            | :insult
+  charity    | "the charity is a joke" | :contempt
+}
+
+test "what's called a lie or not true is denied, with or without a that" {
+  before = each("", "I ran. ")
+  dismissal =
+    each("It's a lie", "It is a big fat lie", "It is not true", "It isnt true", "Not true")
+  rumour = each(Rumour.all)
+  expect_heard("{before}{dismissal}{each(" that ", " ")}{rumour.text}.", [rumour.story], [])
+}
