@@ -33,6 +33,7 @@
   far as a "but".
 - A list is only joined by commas, "or" and "and", so a dash, a colon or a "because" ends it too. Its
   things share the denial's subject and verb: "I never took the money or the train" denies the ride.
+- "Couldn't be" is a denial, except before a comparison, as in "I couldn't be prouder".
 - A reporter follows up a story that was printed, presses once on a denial or a hint, and otherwise
   moves to a fresh story.
 - A friend gives up a belief only on hearing it denied in person. Friends don't talk to each other.

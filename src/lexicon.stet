@@ -19,7 +19,9 @@ pub table Role    | spellings: Str {
   other_helper    | "am are were have do"
   past_verb       | "took ran got kept gave stole spent drank rode caught won beat made went felt hurt"
   denial          | "not never hardly without"
-  denying_verb    | "cannot can't cant won't wont ain't didnt dont doesnt isnt wasnt havent wouldnt"
+  denying_verb
+    | "cannot aint amnt arent cant couldnt darent didnt doesnt dont hadnt hasnt havent isnt maynt "
+      + "mightnt mustnt neednt oughtnt shant shouldnt usednt wasnt werent wont wouldnt"
   nobody          | "nobody no_one nothing none"
   no              | "no nope nah"
   neither         | "neither"
@@ -40,7 +42,9 @@ pub table Role    | spellings: Str {
   that            | "that"
   filler
     | "well oh um honestly really ever just even quite actually frankly no_doubt " + "at_all once"
-  plain           | "no_comment no_idea not_only can't_thank can't_wait couldn't_be"
+  plain
+    | "no_comment no_idea not_only can't_thank cant_thank can't_wait cant_wait couldn't_be "
+      + "couldnt_be"
 }
 
 // What a word hints at. Which story that makes, if any, depends on the rest of its clause.
@@ -150,9 +154,27 @@ fn phrase(said: [Word], at: Int) -> Text? {
   if first.after == " " { "{spelling(first)}_{spelling(second)}" } else { none }
 }
 
+// A word such as "prouder", unlike "cheater" or "beer", isn't a cue.
+fn is_comparative(word: Word) -> Bool {
+  spelled = spelling(word)
+  spelled == "more" or (spelled.ends_with("er") and not cues.has(spelled))
+}
+
+fn role_of_phrase(said: [Word], at: Int) -> Role? {
+  pair = try phrase(said, at)
+
+  // "I couldn't be prouder" is a turn of phrase, but "I couldn't be a cheat" is a denial.
+  if pair is "couldn't_be" | "couldnt_be"
+      and not said[at + 2..].first_items(2).any(is_comparative) {
+    return none
+  }
+
+  roles.get(pair)
+}
+
 fn role_at(said: [Word], at: Int) -> Role {
-  if phrase(said, at) is some(pair) and roles.get(pair) is some(role) { return role }
-  if phrase(said, at - 1) is some(pair) and roles.has(pair) { return :filler }
+  if role_of_phrase(said, at) is some(role) { return role }
+  if role_of_phrase(said, at - 1) is not none { return :filler }
 
   word = spelling(said[at])
   if roles.get(word) is some(role) { return role }

@@ -134,5 +134,6 @@ test "turns of phrase that came up in play" {
   expect gist("I thought about giving up but I didn't") == "?quitting -quitting"
   expect gist("I never touched the money") == "-theft"
   expect gist("She fell so I picked her up") == "rescue"
+  expect gist(each("I couldn't be more proud", "I couldnt be a bigger hero")) == "glory"
   expect gist("I'd love a rematch") == "challenge"
 }
