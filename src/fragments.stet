@@ -37,14 +37,27 @@ fn is_in_hedge(roles: [Role], at: Size) -> Bool {
   roles[at] is :hedge or (roles[at] is :filler and roles.get(at - 1) is some(:hedge))
 }
 
+// The same goes for the "to" of "refused to". This is where the denial that a word is in begins.
+fn denial_at(roles: [Role], at: Size) -> Size? {
+  if roles[at].is_denial() {
+    at
+  } else if roles.get(at - 1) is some(:refusal) {
+    at - 1
+  } else {
+    none
+  }
+}
+
 // The words as they are, without their hedges, and without the first or all of their denials too.
 fn thinnings(places: [Size], roles: [Role]) -> List<List<Size>> {
   unhedged = places.filter(at => not is_in_hedge(roles, at))
-  first_denial = unhedged.find_where(at => roles[at].is_denial())
   var found: List<List<Size>> = [copy places]
   found.push_unique(unhedged)
-  found.push_unique(unhedged.filter(at => not roles[at].is_denial()))
-  if first_denial is some(at) { found.push_unique(unhedged[..at] + unhedged[at + 1..]) }
+  found.push_unique(unhedged.filter(at => denial_at(roles, at) is none))
+  if unhedged.first_where(at => roles[at].is_denial()) is some(first) {
+    found.push_unique(unhedged.filter(at => denial_at(roles, at) != first))
+  }
+
   found.filter(thinned => not thinned.is_empty())
 }
 

@@ -9,6 +9,7 @@ test "a clause can lose its denial, its hedge or its ending" {
   expect texts("I wanted to quit") == ["I wanted to quit", "I [...] quit"]
   expect texts("I took the bus home") == ["I took the bus home", "I took the bus"]
   expect texts("I can't not go") == ["I can't not go", "I [...] go", "I [...] not go"]
+  expect texts("I refuse to not go") == ["I refuse to not go", "I [...] go", "I [...] not go"]
 }
 
 test "a clause can lose its if, or whoever said it" {

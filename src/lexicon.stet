@@ -22,6 +22,7 @@ pub table Role    | spellings: Str {
   denying_verb
     | "cannot aint amnt arent cant couldnt darent didnt doesnt dont hadnt hasnt havent isnt maynt "
       + "mightnt mustnt neednt oughtnt shant shouldnt usednt wasnt werent wont wouldnt"
+  refusal         | "refuse_to refuses_to refused_to refusing_to"
   nobody          | "nobody no_one nothing none"
   no              | "no nope nah"
   neither         | "neither"
@@ -124,13 +125,13 @@ fn index<T: Plain>(kinds: [T], spellings: fn(T) -> Text) -> Map<Text, T> {
 }
 
 pub fn Role.is_helper(self) -> Bool {
-  self is :helper | :singular_helper | :other_helper | :denying_verb
+  self is :helper | :singular_helper | :other_helper | :denying_verb | :refusal
 }
 
 pub fn Role.is_verb(self) -> Bool { @is_helper() or self is :past_verb }
 
 pub fn Role.is_denial(self) -> Bool {
-  self is :denial | :denying_verb | :nobody | :no | :neither | :nor | :refutation
+  self is :denial | :denying_verb | :refusal | :nobody | :no | :neither | :nor | :refutation
 }
 
 pub fn Role.is_yes_or_no(self) -> Bool { @is_denial() or self is :yes | :hedge | :filler }

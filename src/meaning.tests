@@ -37,6 +37,8 @@ test "denials" {
   expect gist("I stole nothing") == "-theft"
   expect gist("I never took no bus") == "-ride"
   expect gist("I did not not cheat") == "fraud"
+  expect gist("I refused to give up") == "-quitting courage"
+  expect gist("I didn't refuse to help") == "rescue"
 }
 
 test "a denial reaches through what's reported" {
