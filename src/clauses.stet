@@ -33,7 +33,7 @@ type OpenClause {
 fn OpenClause.add(edit self, role: Role) {
   if role.begins_noun() { @has_subject = true }
   if role.is_verb() or role is :speaker | :he { @has_verb = true }
-  if role is :report | :refutation | :yes { @has_report = true }
+  if role is :report | :refutation | :yes | :truth { @has_report = true }
   if role is not :hedge | :filler { @is_only_hedges = false }
   if not role.is_yes_or_no() { @is_only_yes_or_no = false }
 }
@@ -72,7 +72,7 @@ fn OpenClause.is_ended_by(self, roles: [Role], at: Size) -> Bool {
 
   previous = roles[at - 1]
   if roles[at] is :nor | :jest { return true }
-  if previous is :report | :refutation { return roles[at].begins_noun() }
+  if previous is :report | :refutation | :truth { return roles[at].begins_noun() }
   if previous is :yes | :no and @is_only_yes_or_no { return roles[at].begins_noun() }
   if previous is :addition | :determiner { return false }
   if roles[at].is_subject_pronoun() { return @has_subject or not previous.is_helper() }

@@ -28,7 +28,8 @@ pub table Role    | spellings: Str {
   neither         | "neither"
   nor             | "nor"
   refutation      | "deny denies denied doubt untrue false nonsense rubbish no_way"
-  yes             | "yes yeah yep absolutely definitely certainly of_course sure indeed true bring_it"
+  yes             | "yes yeah yep absolutely definitely certainly of_course sure indeed bring_it"
+  truth           | "true"
   hedge
     | "maybe perhaps possibly might may nearly almost allegedly supposedly "
       + "why_would how_could thought_about wanted_to tempted_to"
@@ -134,7 +135,7 @@ pub fn Role.is_denial(self) -> Bool {
   self is :denial | :denying_verb | :refusal | :nobody | :no | :neither | :nor | :refutation
 }
 
-pub fn Role.is_yes_or_no(self) -> Bool { @is_denial() or self is :yes | :hedge | :filler }
+pub fn Role.is_yes_or_no(self) -> Bool { @is_denial() or self is :yes | :truth | :hedge | :filler }
 
 pub fn Role.is_subject_pronoun(self) -> Bool { self is :speaker | :he | :stranger }
 
@@ -173,7 +174,7 @@ fn role_of_phrase(said: [Word], at: Int) -> Role? {
   roles.get(pair)
 }
 
-fn role_at(said: [Word], at: Int) -> Role {
+fn listed_role(said: [Word], at: Int) -> Role {
   if role_of_phrase(said, at) is some(role) { return role }
   if role_of_phrase(said, at - 1) is not none { return :filler }
 
@@ -183,12 +184,34 @@ fn role_at(said: [Word], at: Int) -> Role {
   if word.size > 4 and word.ends_with("ed") { :past_verb } else { :plain }
 }
 
+// True at the "lie" of "it's just a big lie that I cheated", but not of "I told a lie that..." or
+// "I won't lie I cheated".
+fn calls_a_lie(said: [Word], at: Int) -> Bool {
+  if spelling(said[at]) != "lie" or at + 1 == said.size or said[at].after != " " { return false }
+
+  next = listed_role(said, at + 1)
+  if next is not :that and not next.begins_noun() { return false }
+
+  nearby = max(at - 4, 0)
+  article = said[nearby..at].find_last_where(word => spelling(word) == "a") else return false
+  for earlier in reverse 0..nearby + article {
+    role = listed_role(said, earlier)
+    if not role.is_helper() and not role.is_yes_or_no() { return role is :thing | :that }
+  }
+
+  false
+}
+
+fn role_at(said: [Word], at: Int) -> Role {
+  if calls_a_lie(said, at) { :refutation } else { listed_role(said, at) }
+}
+
 pub fn roles_of(said: [Word]) -> List<Role> { List.filled_by(said.size, at => role_at(said, at)) }
 
 fn cue_at(said: [Word], at: Int) -> Cue? {
   if phrase(said, at) is some(pair) and cues.get(pair) is some(cue) { return cue }
   if phrase(said, at - 1) is some(pair) and cues.has(pair) { return none }
-  cues.get(spelling(said[at]))
+  if calls_a_lie(said, at) { none } else { cues.get(spelling(said[at])) }
 }
 
 pub fn cues_of(said: [Word]) -> List<Cue?> { List.filled_by(said.size, at => cue_at(said, at)) }

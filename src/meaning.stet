@@ -149,7 +149,7 @@ fn is_reply(roles: [Role]) -> Bool {
 }
 
 fn answers(role: Role) -> Bool {
-  role.is_helper() or role.is_denial() or role is :yes | :hedge
+  role.is_helper() or role.is_denial() or role is :yes | :truth | :hedge
 }
 
 fn remarks_in(

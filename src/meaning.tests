@@ -49,6 +49,19 @@ test "a denial reaches through what's reported" {
   expect gist("I would not call Gerald a cheat") == "-accusation"
 }
 
+test "a lie only denies what it's said of" {
+  expect gist("It's not a lie that I took the bus") == "ride"
+  expect gist("It's a lie. I took the bus") == "ride"
+  expect gist("I won't lie I took the bus") == "-fraud ride"
+  expect gist("I told a lie that I regret") == "fraud"
+}
+
+test "true is a reply, unless it's said of something" {
+  expect gist("It is true") == "ride"
+  expect gist("Not true, I ran for the rhinos") == "-ride devotion"
+  expect gist(each("It is true I cheated", "It is true that I cheated")) == "fraud"
+}
+
 test "a denial covers each thing in a list" {
   expect gist("I am not a cheat, a liar or a thief") == "-fraud -fraud -theft"
   expect gist("I'm not a cheat and not a liar or a thief") == "-fraud -fraud -theft"
