@@ -164,3 +164,16 @@ test "a friend who heard a list denied sees through the paper" with scenarios {
       + "Nothing we can't survive."
   )
 }
+
+test "nobody who reads about the boy takes him for Gerald" with scenarios {
+  output = output_for(["I helped a boy. He was very brave.", "", ""])
+  expect output.contains(`went to another runner's aid: "I helped a boy" ---`)
+  expect output.contains("Readers of The Beacon give £500.")
+  expect not output.contains("Such nice things about Gerald.")
+}
+
+test "a paper can still leave the boy out" with scenarios {
+  output = output_for(["I met a boy. He was very brave.", "", ""])
+  expect output.contains(`it thinks the world of Gerald: "He was very brave"`)
+  expect output.contains("Such nice things about Gerald.")
+}
