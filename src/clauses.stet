@@ -1,5 +1,6 @@
 // Divides an answer into clauses, and works out how far each "if" reaches.
 import ./lexicon { Role }
+import ./quote
 import ./speech { Word }
 
 // The words from..to of an answer. The "and", "but" or "if" before them belongs to no clause.
@@ -17,7 +18,7 @@ type Splitter {
   clauses: List<Clause> = [],
   scope_start: Size = 0,
   is_scope_supposed: Bool = false,
-  open: OpenClause = OpenClause { from: 0 },
+  open: OpenClause,
 }
 
 type OpenClause {
@@ -33,7 +34,7 @@ type OpenClause {
 fn OpenClause.add(edit self, role: Role) {
   if role.begins_noun() { @has_subject = true }
   if role.is_verb() or role is :speaker | :he { @has_verb = true }
-  if role is :report | :refutation | :yes | :truth { @has_report = true }
+  if role.reports() or role is :yes { @has_report = true }
   if role is not :hedge | :filler { @is_only_hedges = false }
   if not role.is_yes_or_no() { @is_only_yes_or_no = false }
 }
@@ -72,7 +73,7 @@ fn OpenClause.is_ended_by(self, roles: [Role], at: Size) -> Bool {
 
   previous = roles[at - 1]
   if roles[at] is :nor | :jest { return true }
-  if previous is :report | :refutation | :truth { return roles[at].begins_noun() }
+  if previous.reports() { return roles[at].begins_noun() }
   if previous is :yes | :no and @is_only_yes_or_no { return roles[at].begins_noun() }
   if previous is :addition | :determiner { return false }
   if roles[at].is_subject_pronoun() { return @has_subject or not previous.is_helper() }
@@ -113,8 +114,8 @@ const sentence_enders = ascii_set(".!?;")
 // The marks in the gap between two words. A cut isn't one.
 pub fn punctuation(gap: Str) -> Text { gap.replace("[...]", "").trim() }
 
-// A comma only ends a clause before a new subject or after a yes or a no, so that the denial in
-// "I never, ever cheated" keeps its reach.
+// A comma only ends a clause before a new subject or a "nor", or after a yes or a no, so that the
+// denial in "I never, ever cheated" keeps its reach.
 fn Splitter.take_punctuation(edit self, gap: Str, roles: [Role], next: Size) {
   mark = punctuation(gap)
   if mark.is_empty() { return }
@@ -123,15 +124,23 @@ fn Splitter.take_punctuation(edit self, gap: Str, roles: [Role], next: Size) {
     @close(next, next)
     if mark.has('?') { @is_scope_supposed = true }
     if roles.get(next) is not some(:jest) { @end_scope() }
-  } else if begins_noun(roles, next) or @open.is_only_yes_or_no {
+  } else if begins_noun(roles, next) or roles.get(next) is some(:nor) or @open.is_only_yes_or_no {
     @close(next, next)
   }
 }
 
-pub fn split(said: [Word], roles: [Role]) -> List<Clause> {
+// True if a clause that came straight after this one, or after a cut, would be reported by it.
+pub fn Clause.breaks_off_report(self, said: [Word], roles: [Role]) -> Bool {
+  (gap, last) = (said[@to - 1].after, roles[@to - 1])
+  if gap == quote.cut_mark { return last.reports() }
+  gap == " " and last is not :yes and roles[@from..@to].any(role => role.reports() or role is :yes)
+}
+
+// With `is_reported`, the words complete a clause that came before them.
+pub fn split(said: [Word], roles: [Role], is_reported: Bool = false) -> List<Clause> {
   require roles.size == said.size
 
-  var splitter = Splitter {}
+  var splitter = Splitter { open: OpenClause { from: 0, is_reported } }
   for at, word in said {
     splitter.take_word(roles, at)
     splitter.take_punctuation(word.after, roles, at + 1)

@@ -137,6 +137,8 @@ pub fn Role.is_denial(self) -> Bool {
 
 pub fn Role.is_yes_or_no(self) -> Bool { @is_denial() or self is :yes | :truth | :hedge | :filler }
 
+pub fn Role.reports(self) -> Bool { self is :report | :refutation | :truth }
+
 pub fn Role.is_subject_pronoun(self) -> Bool { self is :speaker | :he | :stranger }
 
 pub fn Role.is_name(self) -> Bool { self is :rival | :charity | :animals }

@@ -108,8 +108,7 @@ pub fn items(said: [Word], roles: [Role], cues: [Cue?], clause: Clause) -> (List
 }
 
 // The scissors part "neither" and "nor" from a pronoun after them, so that a paper can print
-// "I cheated". This puts them back together. A "nor" stands beside the clause before it and isn't
-// reported by it, or their denials would cancel.
+// "I cheated". This puts them back together.
 pub fn with_alternatives_whole(parts: [Clause], said: [Word], roles: [Role]) -> List<Clause> {
   var whole = List<Clause>()
   for index, clause in parts {
@@ -120,10 +119,7 @@ pub fn with_alternatives_whole(parts: [Clause], said: [Word], roles: [Role]) -> 
         and clauses.punctuation(said[last.to - 1].after) == "" {
       whole[whole.size - 1].to = clause.to
     } else {
-      whole.push(Clause {
-        ..clause,
-        is_reported: clause.is_reported and roles[clause.from] is not :nor,
-      })
+      whole.push(clause)
     }
   }
 

@@ -8,10 +8,14 @@ import ./stories { Remark, Stance, Story }
 
 type Party = me | rival | cause | other
 
-// What earlier clauses have settled.
-type Context {
+// What earlier clauses have settled. It holds none of their words, so few contexts are possible.
+pub type Context {
+  // What a short reply would answer.
+  topic: Story?,
   subject: Party? = none,
   he: Party = :rival,
+  // The words broke off before a reported clause.
+  is_reporting: Bool = false,
   // These apply to the next clause if it's a reported one.
   is_denying: Bool = false,
   is_hearsay: Bool = false,
@@ -19,6 +23,8 @@ type Context {
   // Those named by a "neither" that's still waiting for the verb after its "nor".
   alternatives: List<Party> = [],
 }
+
+pub fn Context.new(asked: Story) -> Context { Context { topic: asked } }
 
 // A denial that further items can join. They share its subjects and its verb, as in "I never took
 // the money or the train".
@@ -183,12 +189,6 @@ fn remarks_in(
   remarks
 }
 
-// A reply settles what the speaker has just wondered aloud, or else answers the question.
-fn topic_of_reply(earlier: [Remark], asked: Story) -> Story? {
-  last = earlier.last() else return asked
-  if last.stance == :supposed { last.story } else { none }
-}
-
 // The verb that things can be the objects of, if it's one that bears on a story.
 fn verb_of(roles: [Role], cues: [Cue?]) -> Cue? {
   for at, cue in cues {
@@ -217,9 +217,15 @@ type Reader {
   said: [Word],
   roles: [Role],
   cues: [Cue?],
-  asked: Story,
-  context: Context = Context {},
+  context: Context,
   remarks: List<Remark> = [],
+}
+
+// A reply settles what the speaker has just wondered aloud, or else answers the question.
+fn Reader.add(edit self, remarks: [Remark]) {
+  last = remarks.last() else return
+  @context.topic = if last.stance == :supposed { last.story } else { none }
+  @remarks.extend(remarks)
 }
 
 fn Reader.take_item(edit self, item: Clause, list: DeniedList) {
@@ -232,19 +238,24 @@ fn Reader.take_item(edit self, item: Clause, list: DeniedList) {
   for subject in list.subjects {
     scene = Scene { ..alone, subject, has_taking: alone.has_taking or list.verb == :taking }
     if list.verb is some(verb) and scene.story(verb, none) is some(story) {
-      @remarks.push(Remark { story, stance: stance(is_supposed, true) })
+      @add([Remark { story, stance: stance(is_supposed, true) }])
     }
 
-    @remarks.append(remarks_in(scene, parties, roles, cues, denied, is_supposed))
+    @add(remarks_in(scene, parties, roles, cues, denied, is_supposed))
   }
 
   @context.note(roles, cues)
 }
 
+// A "nor" stands beside the clause before it, even after a "said", so their denials don't cancel.
+fn Reader.is_inside_report(self, clause: Clause) -> Bool {
+  clause.is_reported and @roles[clause.from] is not :nor
+}
+
 // Takes the items that a clause adds to a denied list, and returns what's left of the clause.
 fn Reader.take_items(edit self, clause: Clause) -> Clause {
   list = @context.list else return clause
-  if clause.is_reported { return clause }
+  if @is_inside_report(clause) { return clause }
 
   (items, from) = lists.items(@said, @roles, @cues, clause)
   for item in items { @take_item(item, list) }
@@ -253,7 +264,8 @@ fn Reader.take_items(edit self, clause: Clause) -> Clause {
 
 // True if the next clause has the point of this one, as in "I do say | I won" or
 // "Neither I | nor Gerald cheated".
-fn Reader.leads_to(self, next: Clause) -> Bool {
+fn Reader.leads_to(self, following: Clause?) -> Bool {
+  next = following else return @context.is_reporting
   next.is_reported
     or (not @context.alternatives.is_empty()
       and @roles[next.from] is :nor
@@ -265,7 +277,8 @@ fn Reader.take_clause(edit self, clause: Clause, next: Clause?) {
   cues = @cues[clause.from..clause.to]
   parties = roles.map(role => @context.party(role))
   scene = @context.scene(roles, cues)
-  denied = denials(@said[clause.from..clause.to], roles, clause.is_reported and @context.is_denying)
+  denied =
+    denials(@said[clause.from..clause.to], roles, @is_inside_report(clause) and @context.is_denying)
   is_denying = denied[roles.size]
   is_supposed =
     clause.is_supposed or roles.has(:hedge) or (clause.is_reported and @context.is_hearsay)
@@ -279,13 +292,10 @@ fn Reader.take_clause(edit self, clause: Clause, next: Clause?) {
 
   if not is_reply(roles) {
     for subject in subjects {
-      @remarks.append(
-        remarks_in(Scene { ..scene, subject }, parties, roles, cues, denied, is_supposed)
-      )
+      @add(remarks_in(Scene { ..scene, subject }, parties, roles, cues, denied, is_supposed))
     }
-  } else if not (next is some(following) and @leads_to(following))
-      and topic_of_reply(@remarks, @asked) is some(story) {
-    @remarks.push(Remark { story, stance: stance(is_supposed, is_denying) })
+  } else if not @leads_to(next) and @context.topic is some(story) {
+    @add([Remark { story, stance: stance(is_supposed, is_denying) }])
   }
 
   starts_list = is_denying and not roles.all(role => role.is_yes_or_no())
@@ -296,12 +306,17 @@ fn Reader.take_clause(edit self, clause: Clause, next: Clause?) {
   }
 }
 
-// The remarks that the words make, in order, in answer to a question about `asked`.
-pub fn understand(said: [Word], asked: Story) -> List<Remark> {
+pub data Reading { remarks: List<Remark>, context: Context }
+
+// Reads on from where `context` was left. If more is to come, the last word's `after` has the
+// punctuation or the cut that comes before it.
+pub fn read_on(said: [Word], context: Context) -> Reading {
   roles = lexicon.roles_of(said)
   cues = lexicon.cues_of(said)
-  parts = lists.with_alternatives_whole(clauses.split(said, roles), said, roles)
-  var reader = Reader { said, roles, cues, asked }
+  split = clauses.split(said, roles, context.is_reporting)
+  parts = lists.with_alternatives_whole(split, said, roles)
+  var reader = Reader { said, roles, cues, context }
+  reader.context.is_reporting = parts.last() is some(last) and last.breaks_off_report(said, roles)
   for index, clause in parts {
     next = parts.get(index + 1).map(part => copy part)
     rest = reader.take_items(clause)
@@ -311,5 +326,10 @@ pub fn understand(said: [Word], asked: Story) -> List<Remark> {
     }
   }
 
-  reader.remarks
+  Reading { remarks: take reader.remarks, context: take reader.context }
+}
+
+// The remarks that the words make, in order, in answer to a question about `asked`.
+pub fn understand(said: [Word], asked: Story) -> List<Remark> {
+  read_on(said, Context(asked)).remarks
 }

@@ -98,6 +98,7 @@ test "neither and nor" {
   expect gist("I am neither a cheat nor a thief, honest") == "-fraud -theft"
   expect gist("I did not, nor did I cheat") == "-ride -fraud"
   expect gist("I never said so, nor did I cheat") == "-fraud"
+  expect gist("It is not true, nor did I cheat") == "-ride -fraud"
   expect gist("neither i love rhinos") == "-ride devotion"
 }
 
@@ -151,4 +152,37 @@ test "turns of phrase that came up in play" {
   expect gist("She fell so I picked her up") == "rescue"
   expect gist(each("I couldn't be more proud", "I couldnt be a bigger hero")) == "glory"
   expect gist("I'd love a rematch") == "challenge"
+}
+
+test "a reply that breaks off is read as it is in the whole line" {
+  said = speech.words("of course nor I cheated")
+  first = read_on(said[..2], Context(:ride))
+  expect first.remarks + read_on(said[2..], first.context).remarks == understand(said, :ride)
+}
+
+table Piece | text: Str {
+  boy       | "I met a boy"
+  he        | "he was brave"
+  gerald    | "Gerald sat down"
+  yes       | "yes"
+  of_course | "of course"
+  truth     | "it is not true"
+  cheat     | "I am not a cheat"
+  thief     | "a thief"
+  neither   | "neither Gerald"
+  nor       | "nor I cheated"
+  bus       | "I took the bus"
+}
+
+test "reading on from the end of any clause is the same as reading straight through" (
+  pieces: List<(Piece, u8)>,
+) {
+  gaps = [" ", ", ", ". "]
+  said = speech.words(pieces.map(((piece, gap)) => piece.text + gaps[gap % 3]).join(""))
+  roles = lexicon.roles_of(said)
+  for clause in lists.with_alternatives_whole(clauses.split(said, roles), said, roles) {
+    first = read_on(said[..clause.from], Context(:ride))
+    expect first.remarks + read_on(said[clause.from..], first.context).remarks
+      == understand(said, :ride)
+  }
 }
