@@ -1,11 +1,7 @@
 # Notes
 
 ## Open questions about the spec
-- **Which excerpts are "available"?** The spec doesn't say. Here an excerpt comes from one answer,
-  and is one fragment or two. A fragment is a clause, which may have lost its ifs, its denials or
-  its ending, or have been given a name from earlier in the answer as its subject.
-- **Does "in that order" cover a whole article, or each quotation?** Both are kept. Quotations appear
-  in the order of the answers, so a headline is always in the paper's own words.
+None.
 
 ## Rules that must always hold
 1. Everything inside quotation marks is something I really said, in the order I said it.
@@ -16,8 +12,15 @@
 6. I can compare every article with all that I said, however many ifs, buts and denials I used.
 7. When I deny something in a way that README.md lists, neither /compare nor a friend who was there
    takes it that I said it.
+8. A paper reports, and a friend who stayed away believes, only what the quotations say, read through
+   as they were printed.
 
 ## Other rules
+- An excerpt comes from one answer, and is one fragment or two. A fragment is a clause, which may have
+  lost its ifs, its denials or its ending, or have been given a name from earlier in the answer as its
+  subject.
+- The order holds for a whole article. Quotations appear in the order of the answers, so a headline is
+  always in the paper's own words.
 - The cut mark is `[...]`. Words left off either end of a quotation aren't marked, and the punctuation
   at its end or before a cut goes with them, even a question mark.
 - The record turns typed double quotation marks into single ones, square brackets into round ones, and
@@ -26,6 +29,10 @@
 - A paper prefers a statement to a hint, and a hint to a denial. The Beacon has no use for denials. A
   story that it has already printed counts half. After that it prefers a fragment that gives no other
   paper a story, that has a subject, and that has no cut.
+- In a quotation of two fragments, the second is read on from the first. A cut between them ends a
+  clause, but not the sentence. Each is worth what it says there, and never more than it's worth alone,
+  so a paper doesn't join two to make a story that neither has. A second fragment adds nothing if the
+  first has turned it into a repeat of the first's own story.
 - A paper quotes the answer to its own question even if it can make nothing of it.
 - A short reply, such as Yes or I did not, answers the question that was asked. "He" means Gerald,
   unless another man has been mentioned since in the words being read.

@@ -1,6 +1,8 @@
 // What a paper makes of a day's interview.
+import ./editor { Editor }
 import ./excerpt { Excerpt }
 import ./fragments
+import ./meaning { Context }
 import ./quote { Quote }
 import ./speech { Word }
 import ./stories { Paper, Remark, Story }
@@ -20,7 +22,8 @@ pub data Article { paper: Paper, asked: Story, passages: List<Passage>, lead: Le
 
 // The passage quotes the best excerpt of that answer, and quotes it faithfully.
 pub spec fn is_best_quote(passage: Passage, exchange: Exchange, taste: Taste) -> Bool {
-  excerpt.is_best(passage.excerpt, fragments.available(exchange.answer, exchange.asked), taste)
+  editor = Editor { said: exchange.answer, asked: exchange.asked, taste }
+  excerpt.is_best(passage.excerpt, fragments.available(exchange.answer, exchange.asked), editor)
     and passage.quote.places == passage.excerpt.places()
     and quote.is_faithful(passage.quote, exchange.answer)
 }
@@ -39,13 +42,9 @@ fn passage_from(source: Size, exchange: Exchange, taste: Taste) -> Passage? {
 
   claim if suits(exchange, taste) { result is some(passage) and not passage.news.is_empty() }
 
-  chosen = try excerpt.best(fragments.available(exchange.answer, exchange.asked), taste)
-  var news = List<Remark>()
-  if taste.news_in(chosen.first) is some(remark) { news.push(remark) }
-  if chosen.second is some(second) and taste.news_in(second) is some(remark) {
-    news.push_unique(remark)
-  }
-
+  editor = Editor { said: exchange.answer, asked: exchange.asked, taste }
+  chosen = try excerpt.best(fragments.available(exchange.answer, exchange.asked), editor)
+  news = chosen.news(editor)
   clipped = quote.clip(exchange.answer, chosen.places())
   Passage { source, asked: exchange.asked, excerpt: chosen, quote: clipped, news }
 }
@@ -93,13 +92,12 @@ pub fn write(interview: [Exchange], taste: Taste) -> Article {
   Article { paper: taste.paper, asked: own.asked, lead: lead_of(passages, taste), passages }
 }
 
-// All that the quoted words say, whether or not the paper draws attention to it.
+// All that the quotation says, read through as it's printed, whether or not the paper draws
+// attention to it. A cut between two fragments ends a clause, but not the sentence.
 pub fn Passage.remarks(self) -> List<Remark> {
-  if @excerpt.second is some(second) {
-    @excerpt.first.remarks + second.remarks
-  } else {
-    @excerpt.first.remarks
-  }
+  join = @excerpt.first.places.size
+  opening = meaning.read_on(@quote.words[..join], Context(@asked))
+  opening.remarks + meaning.read_on(@quote.words[join..], opening.context).remarks
 }
 
 // The stories that the paper reports as fact.

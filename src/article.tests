@@ -1,5 +1,6 @@
 import ./friends { Evidence }
 import ./helpers { coverage, interview }
+import ./lexicon
 import ./meaning
 import ./speech
 
@@ -11,7 +12,7 @@ table Phrase | text: Str {
   slow       | "Gerald is slow"
   brave      | "he was very brave"
   rude       | "he was rude"
-  thanked    | "I thanked him for the help"
+  thanked    | "I thank him"
   carried    | "carried a runner"
   bus        | "took the bus"
   cheat      | "I never cheated"
@@ -31,11 +32,15 @@ table Gap  | text: Str {
   but      | ", but "
 }
 
-// The quotation as a line of its own. A cut between two fragments is read as an "and".
+// The quotation as a line of its own. A cut between two fragments is read as something that ends
+// a clause: a comma before a noun, and otherwise a "but".
 fn read_aloud(passage: Passage) -> Text {
   var words = copy passage.quote.words
-  edit join = words[passage.excerpt.first.places.size - 1]
-  if join.after == quote.cut_mark { join.after = " and " }
+  join = passage.excerpt.first.places.size
+  if words[join - 1].after == quote.cut_mark {
+    words[join - 1].after = if lexicon.roles_of(words)[join].begins_noun() { ", " } else { " but " }
+  }
+
   speech.text(words).replace(quote.cut_mark, " ")
 }
 

@@ -114,13 +114,17 @@ const sentence_enders = ascii_set(".!?;")
 // The marks in the gap between two words. A cut isn't one.
 pub fn punctuation(gap: Str) -> Text { gap.replace("[...]", "").trim() }
 
+pub fn ends_sentence(gap: Str) -> Bool {
+  punctuation(gap).bytes.find_in(sentence_enders) is not none
+}
+
 // A comma only ends a clause before a new subject or a "nor", or after a yes or a no, so that the
 // denial in "I never, ever cheated" keeps its reach.
 fn Splitter.take_punctuation(edit self, gap: Str, roles: [Role], next: Size) {
   mark = punctuation(gap)
   if mark.is_empty() { return }
 
-  if mark.bytes.find_in(sentence_enders) is not none {
+  if ends_sentence(gap) {
     @close(next, next)
     if mark.has('?') { @is_scope_supposed = true }
     if roles.get(next) is not some(:jest) { @end_scope() }

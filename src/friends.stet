@@ -46,13 +46,15 @@ pub fn revise(beliefs: [Story], seen: Evidence) -> List<Story> {
     every story in beliefs { result.has(story) }
   }
 
-  Story.all.filter(story => if seen.heard is some(heard) {
-    stories.states(heard, story)
-      or (beliefs.has(story) and not heard.has(Remark { story, stance: :denied }))
-  } else {
-    beliefs.has(story)
-      or seen.paper.passages.any(passage => stories.states(passage.remarks(), story))
-  })
+  if seen.heard is some(heard) {
+    return Story.all.filter(story => {
+      stories.states(heard, story)
+        or (beliefs.has(story) and not heard.has(Remark { story, stance: :denied }))
+    })
+  }
+
+  printed = seen.paper.passages.flat_map(passage => passage.remarks())
+  Story.all.filter(story => beliefs.has(story) or stories.states(printed, story))
 }
 
 // How believing a story changes what a friend thinks of you.

@@ -14,7 +14,8 @@ pub type Context {
   topic: Story?,
   subject: Party? = none,
   he: Party = :rival,
-  // The words broke off before a reported clause.
+  // The words broke off in the middle of a sentence, or just before a reported clause.
+  is_mid_sentence: Bool = false,
   is_reporting: Bool = false,
   // These apply to the next clause if it's a reported one.
   is_denying: Bool = false,
@@ -306,7 +307,12 @@ fn Reader.take_clause(edit self, clause: Clause, next: Clause?) {
   }
 }
 
-pub data Reading { remarks: List<Remark>, context: Context }
+pub data Reading {
+  remarks: List<Remark>,
+  context: Context,
+  // The words turn the sentence that they continue into a question, an "if" or a joke.
+  undoes_earlier: Bool,
+}
 
 // Reads on from where `context` was left. If more is to come, the last word's `after` has the
 // punctuation or the cut that comes before it.
@@ -317,6 +323,8 @@ pub fn read_on(said: [Word], context: Context) -> Reading {
   parts = lists.with_alternatives_whole(split, said, roles)
   var reader = Reader { said, roles, cues, context }
   reader.context.is_reporting = parts.last() is some(last) and last.breaks_off_report(said, roles)
+  reader.context.is_mid_sentence =
+    said.last() is some(last) and not clauses.ends_sentence(last.after)
   for index, clause in parts {
     next = parts.get(index + 1).map(part => copy part)
     rest = reader.take_items(clause)
@@ -326,7 +334,8 @@ pub fn read_on(said: [Word], context: Context) -> Reading {
     }
   }
 
-  Reading { remarks: take reader.remarks, context: take reader.context }
+  undoes_earlier = context.is_mid_sentence and parts.first() is some(first) and first.is_supposed
+  Reading { remarks: take reader.remarks, context: take reader.context, undoes_earlier }
 }
 
 // The remarks that the words make, in order, in answer to a question about `asked`.

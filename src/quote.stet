@@ -40,6 +40,16 @@ pub fn clip(said: [Word], places: Places) -> Quote {
   Quote { places, words }
 }
 
+// The words at these places, as they're printed when the quotation goes on after them.
+pub fn words_before(said: [Word], places: Places, is_cut: Bool) -> List<Word> {
+  require every place in places { place < said.size }
+
+  var words = clip(said, places).words
+  last = places.size - 1
+  words[last].after = if is_cut { cut_mark } else { said[places[last]].after }
+  words
+}
+
 fn gap_after(said: [Word], place: Size, next_place: Size?) -> Text {
   next = next_place else return ""
   if next == place + 1 { said[place].after } else { cut_mark }

@@ -25,26 +25,41 @@ pub fn Taste.points(self, remark: Remark) -> Points {
   }
 }
 
-// The remark that the paper would report the fragment as making, if it has a use for any.
-pub fn Taste.news_in(self, fragment: Fragment) -> Remark? {
-  claim if result is some(news) { fragment.remarks.has(news) and @points(news) > 0 }
-  claim every remark in fragment.remarks {
+fn Taste.points_if_any(self, news: Remark?) -> Points {
+  if news is some(remark) { @points(remark) } else { 0 }
+}
+
+// The remark that the paper would report, if it has a use for any.
+pub fn Taste.news_in(self, remarks: [Remark]) -> Remark? {
+  claim if result is some(news) { remarks.has(news) and @points(news) > 0 }
+  claim every remark in remarks {
     @points(remark) <= if result is some(news) { @points(news) } else { 0 }
   }
 
-  fragment.remarks.filter(remark => @points(remark) > 0).max_by(remark => @points(remark))
+  remarks.filter(remark => @points(remark) > 0).max_by(remark => @points(remark))
+}
+
+fn Taste.polish(self, fragment: Fragment) -> Int {
+  helps_a_rival =
+    fragment.remarks.any(remark => { remark.stance == :stated and remark.story.paper != @paper })
+
+  (if helps_a_rival { 0 } else { 4 })
+    + (if fragment.has_subject { 2 } else { 0 })
+    + (if fragment.is_uncut() { 1 } else { 0 })
 }
 
 pub fn Taste.appeal(self, fragment: Fragment) -> Appeal {
   // Polish never outweighs substance: whatever suits the angle beats whatever doesn't.
   claim (result >= least_useful) == fragment.remarks.any(remark => @points(remark) > 0)
 
-  points = if @news_in(fragment) is some(news) { @points(news) } else { 0 }
-  helps_a_rival =
-    fragment.remarks.any(remark => { remark.stance == :stated and remark.story.paper != @paper })
+  @points_if_any(@news_in(fragment.remarks)) + @polish(fragment)
+}
 
-  polish = (if helps_a_rival { 0 } else { 4 })
-    + (if fragment.has_subject { 2 } else { 0 })
-    + (if fragment.is_uncut() { 1 } else { 0 })
-  points + polish
+// The appeal of a fragment that's printed beside another, and gives `news` there. A paper doesn't
+// join two fragments to make a story that neither has alone, so it's never worth more for that.
+pub fn Taste.appeal_as(self, fragment: Fragment, news: Remark?) -> Appeal {
+  claim result <= @appeal(fragment)
+  claim if news is none { result < least_useful }
+
+  min(@points_if_any(news) + @polish(fragment), @appeal(fragment))
 }
