@@ -151,21 +151,36 @@ fn spelling(word: Word) -> Text { word.text.trim_chars(decoration).lower_ascii()
 
 const decoration = ascii_set("'()*_")
 
-// The word with the one that follows it, unless punctuation or a cut comes between them.
-fn phrase(said: [Word], at: Int) -> Text? {
-  first = try said.get(at)
-  second = try said.get(at + 1)
-  if first.after == " " { "{spelling(first)}_{spelling(second)}" } else { none }
+const phrase_starts: Set<Text> = Set.of(
+  (roles.keys() + cues.keys()).filter(known => known.has('_')).map(pair => copy pair.cut('_').0)
+)
+
+// `runs_on` is true if another word follows, with no punctuation or cut between them. `phrase` is
+// the two of them together, if they might be one.
+type Spelled { word: Text, runs_on: Bool, phrase: Text? }
+
+// Every fragment of an answer is looked up afresh, so each word is spelled out only once for that.
+fn spell(said: [Word]) -> List<Spelled> {
+  List.filled_by(said.size, at => {
+    word = spelling(said[at])
+    runs_on = at + 1 < said.size and said[at].after == " "
+    phrase = if runs_on and phrase_starts.has(word) {
+      some("{word}_{spelling(said[at + 1])}")
+    } else {
+      none
+    }
+
+    Spelled { word, runs_on, phrase }
+  })
 }
 
 // A word such as "prouder", unlike "cheater" or "beer", isn't a cue.
-fn is_comparative(word: Word) -> Bool {
-  spelled = spelling(word)
-  spelled == "more" or (spelled.ends_with("er") and not cues.has(spelled))
+fn is_comparative(spelled: Spelled) -> Bool {
+  spelled.word == "more" or (spelled.word.ends_with("er") and not cues.has(spelled.word))
 }
 
-fn role_of_phrase(said: [Word], at: Int) -> Role? {
-  pair = try phrase(said, at)
+fn role_of_phrase(said: [Spelled], at: Int) -> Role? {
+  pair = try said.get(at)?.phrase
 
   // "I couldn't be prouder" is a turn of phrase, but "I couldn't be a cheat" is a denial.
   if pair is "couldn't_be" | "couldnt_be"
@@ -176,11 +191,11 @@ fn role_of_phrase(said: [Word], at: Int) -> Role? {
   roles.get(pair)
 }
 
-fn listed_role(said: [Word], at: Int) -> Role {
+fn listed_role(said: [Spelled], at: Int) -> Role {
   if role_of_phrase(said, at) is some(role) { return role }
   if role_of_phrase(said, at - 1) is not none { return :filler }
 
-  word = spelling(said[at])
+  word = said[at].word
   if roles.get(word) is some(role) { return role }
   if word.ends_with("n't") { return :denying_verb }
   if word.size > 4 and word.ends_with("ed") { :past_verb } else { :plain }
@@ -188,14 +203,14 @@ fn listed_role(said: [Word], at: Int) -> Role {
 
 // True at the "lie" of "it's just a big lie that I cheated", but not of "I told a lie that..." or
 // "I won't lie I cheated".
-fn calls_a_lie(said: [Word], at: Int) -> Bool {
-  if spelling(said[at]) != "lie" or at + 1 == said.size or said[at].after != " " { return false }
+fn calls_a_lie(said: [Spelled], at: Int) -> Bool {
+  if said[at].word != "lie" or not said[at].runs_on { return false }
 
   next = listed_role(said, at + 1)
   if next is not :that and not next.begins_noun() { return false }
 
   nearby = max(at - 4, 0)
-  article = said[nearby..at].find_last_where(word => spelling(word) == "a") else return false
+  article = said[nearby..at].find_last_where(spelled => spelled.word == "a") else return false
   for earlier in reverse 0..nearby + article {
     role = listed_role(said, earlier)
     if not role.is_helper() and not role.is_yes_or_no() { return role is :thing | :that }
@@ -204,19 +219,25 @@ fn calls_a_lie(said: [Word], at: Int) -> Bool {
   false
 }
 
-fn role_at(said: [Word], at: Int) -> Role {
+fn role_at(said: [Spelled], at: Int) -> Role {
   if calls_a_lie(said, at) { :refutation } else { listed_role(said, at) }
 }
 
-pub fn roles_of(said: [Word]) -> List<Role> { List.filled_by(said.size, at => role_at(said, at)) }
-
-fn cue_at(said: [Word], at: Int) -> Cue? {
-  if phrase(said, at) is some(pair) and cues.get(pair) is some(cue) { return cue }
-  if phrase(said, at - 1) is some(pair) and cues.has(pair) { return none }
-  if calls_a_lie(said, at) { none } else { cues.get(spelling(said[at])) }
+pub fn roles_of(said: [Word]) -> List<Role> {
+  spelled = spell(said)
+  List.filled_by(said.size, at => role_at(spelled, at))
 }
 
-pub fn cues_of(said: [Word]) -> List<Cue?> { List.filled_by(said.size, at => cue_at(said, at)) }
+fn cue_at(said: [Spelled], at: Int) -> Cue? {
+  if said[at].phrase is some(pair) and cues.get(pair) is some(cue) { return cue }
+  if said.get(at - 1)?.phrase is some(pair) and cues.has(pair) { return none }
+  if calls_a_lie(said, at) { none } else { cues.get(said[at].word) }
+}
+
+pub fn cues_of(said: [Word]) -> List<Cue?> {
+  spelled = spell(said)
+  List.filled_by(said.size, at => cue_at(spelled, at))
+}
 
 pub fn form(word: Word) -> Form? { forms.get(spelling(word)) }
 

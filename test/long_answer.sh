@@ -15,3 +15,16 @@ repeat() { awk -v n="$1" -v text="$2" 'BEGIN { for (i = 0; i < n; i++) printf "%
 "$PROGRAM" < answers > out
 grep -qF '"I took the bus"' out
 grep -qF 'INTERVIEW 2 OF 4' out
+
+# Here are a long list, and a great many different pairs of fragments that don't read through.
+numbered() { awk -v n="$1" -v text="$2" 'BEGIN { for (i = 0; i < n; i++) printf text, i }'; }
+
+{
+  printf "I helped a boy"; repeat 200000 " x"; numbered 25000 ". He was very brave %d"; echo
+  numbered 20000 "I can beat Gerald or marshal %d? "; numbered 20000 "He was rude %d times. "; echo
+  printf "I am not a cheat"; repeat 50000 ", a liar and a thief"; echo
+  echo /compare 1 snoop
+} > answers
+
+"$PROGRAM" < answers > out
+grep -qF 'Twisted. In full, you denied that you are a cheat.' out
