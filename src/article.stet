@@ -40,12 +40,34 @@ fn passage_from(source: Size, exchange: Exchange, taste: Taste) -> Passage? {
     passage.source == source and is_best_quote(passage, exchange, taste)
   }
 
+  claim if result is some(passage) {
+    if passage.remarks() returns remarks {
+      every news in passage.news { remarks.has(news) }
+    }
+  }
+
   claim if suits(exchange, taste) { result is some(passage) and not passage.news.is_empty() }
 
   editor = Editor { said: exchange.answer, asked: exchange.asked, taste }
-  chosen = try excerpt.best(fragments.available(exchange.answer, exchange.asked), editor)
+  all = fragments.available(exchange.answer, exchange.asked)
+  chosen = try excerpt.best(all, editor)
+  prove every fragment in all { excerpt.is_available(Excerpt { first: fragment }, all) }
+  prove every fragment in all { taste.appeal(fragment) <= excerpt.appeal_of(chosen, editor) }
+
   news = chosen.news(editor)
   clipped = quote.clip(exchange.answer, chosen.places())
+  if chosen.second is some(second) {
+    proof quote.halves(exchange.answer, chosen.first.places, second.places, chosen.places())
+    spec is_cut = excerpt.is_cut_between(chosen.first, second)
+    spec join = chosen.first.places.size
+    prove clipped.words[..join] == quote.words_before(exchange.answer, chosen.first.places, is_cut)
+    prove clipped.words[join..] == quote.clip(exchange.answer, second.places).words
+  } else {
+    prove clipped.words[..chosen.first.places.size] == clipped.words
+    prove chosen.first.remarks == meaning.understand(clipped.words, exchange.asked)
+    prove every remark in news { chosen.first.remarks.has(remark) }
+  }
+
   Passage { source, asked: exchange.asked, excerpt: chosen, quote: clipped, news }
 }
 
@@ -65,6 +87,13 @@ pub fn write(interview: [Exchange], taste: Taste) -> Article {
   claim result.paper == taste.paper
   claim every passage in result.passages {
     passage.source < interview.size and is_best_quote(passage, interview[passage.source], taste)
+  }
+
+  // A paper reports only what a quotation says as it's printed.
+  claim every passage in result.passages {
+    if passage.remarks() returns remarks {
+      every news in passage.news { remarks.has(news) }
+    }
   }
 
   claim every i in 1..result.passages.size {

@@ -15,7 +15,7 @@ pub data Opening { news: Remark?, appeal: Appeal, context: Context }
 
 // With no cut after it, a fragment keeps its punctuation, which may be a question mark.
 pub fn Editor.opening(self, first: Fragment, is_cut: Bool) -> Opening {
-  claim result.appeal <= @taste.appeal(first)
+  claim result.appeal == @taste.appeal_as(first, result.news)
 
   reading = meaning.read_on(quote.words_before(@said, first.places, is_cut), Context(@asked))
   news = @taste.news_in(reading.remarks)
@@ -31,10 +31,4 @@ pub fn Editor.news_after(self, opening: Opening, second: Fragment) -> Remark? {
   @taste.news_in(
     reading.remarks.filter(remark => second.remarks.has(remark) or opening.news != remark)
   )
-}
-
-pub fn Editor.appeal_after(self, opening: Opening, second: Fragment) -> Appeal {
-  claim result <= @taste.appeal(second)
-
-  @taste.appeal_as(second, @news_after(opening, second))
 }

@@ -1,9 +1,10 @@
 // Finds the excerpt of an answer that best suits a paper.
 import ./editor { Editor, Opening }
 import ./fragments { Fragment }
+import ./meaning { Context }
 import ./quote { Places }
 import ./stories { Remark }
-import ./taste { cost_of_joining }
+import ./taste { cost_of_joining, least_useful }
 
 pub data Excerpt { first: Fragment, second: Fragment? = none }
 
@@ -15,11 +16,18 @@ pub spec fn is_available(excerpt: Excerpt, fragments: [Fragment]) -> Bool {
     }
 }
 
-fn is_cut_between(first: Fragment, second: Fragment) -> Bool { first.last() + 1 < second.start() }
+pub fn is_cut_between(first: Fragment, second: Fragment) -> Bool {
+  first.last() + 1 < second.start()
+}
+
+// What a second fragment adds to the appeal of the opening.
+spec fn gain(opening: Opening, second: Fragment, editor: Editor) -> Int {
+  editor.taste.appeal_as(second, editor.news_after(opening, second)) - cost_of_joining
+}
 
 spec fn appeal_of_pair(first: Fragment, second: Fragment, editor: Editor) -> Int {
   opening = editor.opening(first, is_cut_between(first, second))
-  opening.appeal + editor.appeal_after(opening, second) - cost_of_joining
+  editor.taste.appeal_as(first, opening.news) + gain(opening, second, editor)
 }
 
 pub spec fn appeal_of(excerpt: Excerpt, editor: Editor) -> Int {
@@ -65,8 +73,8 @@ fn openers(fragments: [Fragment], openings: [Opening]) -> List<Size> {
 
 // The positions of the fragments, by the place of their last word.
 fn by_last_word(fragments: [Fragment]) -> Map<Int, List<Size>> {
-  claim every _, group in result {
-    every at in group { at < fragments.size }
+  claim every last, group in result {
+    every at in group { at < fragments.size and fragments[at].last() == last }
   }
 
   claim every i in 0..fragments.size {
@@ -78,7 +86,13 @@ fn by_last_word(fragments: [Fragment]) -> Map<Int, List<Size>> {
   groups
 }
 
-// No pair that ends with `second` beats the appeal.
+data Choice { excerpt: Excerpt, appeal: Int }
+
+spec fn is_sound(choice: Choice, fragments: [Fragment], editor: Editor) -> Bool {
+  is_available(choice.excerpt, fragments) and choice.appeal == appeal_of(choice.excerpt, editor)
+}
+
+// No pair that ends with `second` has more appeal.
 spec fn beats_pairs(appeal: Int, second: Fragment, fragments: [Fragment], editor: Editor) -> Bool {
   every first in fragments {
     if first.last() < second.start() { appeal_of_pair(first, second, editor) <= appeal }
@@ -86,39 +100,94 @@ spec fn beats_pairs(appeal: Int, second: Fragment, fragments: [Fragment], editor
 }
 
 // The best pair of fragments, if any has more appeal than `to_beat`.
-fn best_pair(fragments: [Fragment], editor: Editor, to_beat: Int) -> Excerpt? {
-  claim if result is some(pair) {
-    is_available(pair, fragments) and appeal_of(pair, editor) > to_beat
-  }
-
+fn best_pair(fragments: [Fragment], editor: Editor, to_beat: Int) -> Choice? {
+  claim if result is some(pair) { is_sound(pair, fragments, editor) and pair.appeal > to_beat }
   claim every second in fragments {
-    beats_pairs(
-      if result is some(pair) { appeal_of(pair, editor) } else { to_beat },
-      second,
-      fragments,
-      editor,
-    )
+    beats_pairs(result?.appeal else to_beat, second, fragments, editor)
   }
 
   cut = fragments.map(fragment => editor.opening(fragment, true))
   uncut = fragments.map(fragment => editor.opening(fragment, false))
   candidates = openers(fragments, cut)
   neighbors = by_last_word(fragments)
-  var chosen: Excerpt? = none, highest = to_beat
-  for second in fragments {
-    most = editor.taste.appeal(second)
+  var chosen: Choice? = none
+  for index, second in fragments {
+    invariant if chosen is some(pair) {
+      is_sound(pair, fragments, editor) and pair.appeal > to_beat
+    }
+
+    invariant every done in 0..index {
+      beats_pairs(chosen?.appeal else to_beat, fragments[done], fragments, editor)
+    }
+
     firsts = candidates.filter(at => is_cut_between(fragments[at], second))
       + (neighbors.get(second.start() - 1) else [])
-    for at in firsts {
-      opening = if is_cut_between(fragments[at], second) { cut[at] } else { uncut[at] }
-      if opening.appeal + most - cost_of_joining <= highest { continue }
+    openings =
+      firsts.map(at => if is_cut_between(fragments[at], second) { cut[at] } else { uncut[at] })
+    prove every k in 0..firsts.size {
+      firsts[k] < fragments.size
+        and fragments[firsts[k]].last() < second.start()
+        and openings[k]
+          == editor.opening(fragments[firsts[k]], is_cut_between(fragments[firsts[k]], second))
+    }
 
-      appeal = opening.appeal + editor.appeal_after(opening, second) - cost_of_joining
-      if appeal > highest {
-        chosen = Excerpt { first: fragments[at], second: copy second }
-        highest = appeal
+    prove every i in 0..fragments.size {
+      if is_cut_between(fragments[i], second) { openings.has(cut[i]) }
+    }
+
+    prove every i in 0..fragments.size {
+      if fragments[i].last() + 1 == second.start() { openings.has(uncut[i]) }
+    }
+
+    if best_opening(openings, second, editor, chosen?.appeal else to_beat) is some((at, appeal)) {
+      chosen = Choice {
+        excerpt: Excerpt { first: fragments[firsts[at]], second: copy second },
+        appeal,
       }
     }
+  }
+
+  chosen
+}
+
+// The position of the opening that's best before `second`, and the appeal of the two together, if
+// that's more than `to_beat`.
+fn best_opening(
+  openings: [Opening],
+  second: Fragment,
+  editor: Editor,
+  to_beat: Int,
+) -> (Size, Int)? {
+  claim if result is some((at, appeal)) {
+    at < openings.size
+      and appeal == openings[at].appeal + gain(openings[at], second, editor)
+      and appeal > to_beat
+  }
+
+  claim every opening in openings {
+    opening.appeal + gain(opening, second, editor) <= (result?.1 else to_beat)
+  }
+
+  most = editor.taste.appeal(second) - cost_of_joining
+  var chosen: (Size, Int)? = none
+  for at, opening in openings {
+    invariant if chosen is some((found, appeal)) {
+      found < openings.size
+        and appeal == openings[found].appeal + gain(openings[found], second, editor)
+        and appeal > to_beat
+    }
+
+    invariant every done in 0..at {
+      openings[done].appeal + gain(openings[done], second, editor) <= (chosen?.1 else to_beat)
+    }
+
+    highest = chosen?.1 else to_beat
+    if opening.appeal + most <= highest { continue }  // It isn't worth reading.
+
+    appeal = opening.appeal
+      + editor.taste.appeal_as(second, editor.news_after(opening, second))
+      - cost_of_joining
+    if appeal > highest { chosen = (at, appeal) }
   }
 
   chosen
@@ -131,11 +200,31 @@ pub fn best(fragments: [Fragment], editor: Editor) -> Excerpt? {
 
   alone = try fragments.max_by(fragment => editor.taste.appeal(fragment))
   worth_joining = fragments.filter(fragment => editor.taste.appeal(fragment) > cost_of_joining)
-  best_pair(worth_joining, editor, editor.taste.appeal(alone)) else Excerpt { first: alone }
+  pair = best_pair(worth_joining, editor, editor.taste.appeal(alone))
+  prove every first in fragments {
+    every second in fragments {
+      appeal_of_pair(first, second, editor)
+        <= editor.taste.appeal(first) + editor.taste.appeal(second) - cost_of_joining
+    }
+  }
+
+  prove every second in fragments {
+    beats_pairs(pair?.appeal else editor.taste.appeal(alone), second, fragments, editor)
+  }
+
+  if pair is some(choice) { choice.excerpt } else { Excerpt { first: alone } }
 }
 
 // What the paper reports the excerpt as saying.
 pub fn Excerpt.news(self, editor: Editor) -> List<Remark> {
+  claim if appeal_of(self, editor) >= least_useful { not result.is_empty() }
+  claim if @second is some(second) {
+    before = quote.words_before(editor.said, @first.places, is_cut_between(@first, second))
+    one = meaning.read_on(before, Context(editor.asked))
+    other = meaning.read_on(quote.clip(editor.said, second.places).words, one.context)
+    every remark in result { one.remarks.has(remark) or other.remarks.has(remark) }
+  }
+
   var news = List<Remark>()
   if @second is some(second) {
     opening = editor.opening(@first, is_cut_between(@first, second))

@@ -85,7 +85,7 @@ table Phrase | text: Str {
 fn score(excerpt: Excerpt, editor: Editor) -> Int {
   second = excerpt.second else return editor.taste.appeal(excerpt.first)
   opening = editor.opening(excerpt.first, excerpt.first.last() + 1 != second.start())
-  opening.appeal + editor.appeal_after(opening, second) - 18
+  opening.appeal + editor.taste.appeal_as(second, editor.news_after(opening, second)) - 18
 }
 
 test "trying every pair finds nothing better" (phrases: List<Phrase>, paper: Paper) {

@@ -110,6 +110,10 @@ fn cuttings(said: [Word], roles: [Role]) -> List<List<Size>> {
 }
 
 pub fn available(said: [Word], asked: Story) -> List<Fragment> {
+  claim every fragment in result {
+    fragment.remarks == meaning.understand(quote.clip(said, fragment.places).words, asked)
+  }
+
   roles = lexicon.roles_of(said)
   cuttings(said, roles).map(places => Fragment {
     places: Places(places),

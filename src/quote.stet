@@ -50,6 +50,15 @@ pub fn words_before(said: [Word], places: Places, is_cut: Bool) -> List<Word> {
   words
 }
 
+// Two fragments are printed together just as `words_before` has the first, and `clip` the second.
+pub proof fn halves(said: [Word], first: Places, second: Places, both: Places) {
+  require both == first + second
+  require every place in both { place < said.size }
+  claim clip(said, both).words[..first.size]
+    == words_before(said, first, first[first.size - 1] + 1 < second[0])
+  claim clip(said, both).words[first.size..] == clip(said, second).words
+}
+
 fn gap_after(said: [Word], place: Size, next_place: Size?) -> Text {
   next = next_place else return ""
   if next == place + 1 { said[place].after } else { cut_mark }
