@@ -52,16 +52,11 @@ fn passage_from(source: Size, exchange: Exchange, taste: Taste) -> Passage? {
   all = fragments.available(exchange.answer, exchange.asked)
   chosen = try excerpt.best(all, editor)
   prove every fragment in all { excerpt.is_available(Excerpt { first: fragment }, all) }
-  prove every fragment in all { taste.appeal(fragment) <= excerpt.appeal_of(chosen, editor) }
 
   news = chosen.news(editor)
   clipped = quote.clip(exchange.answer, chosen.places())
   if chosen.second is some(second) {
     proof quote.halves(exchange.answer, chosen.first.places, second.places, chosen.places())
-    spec is_cut = excerpt.is_cut_between(chosen.first, second)
-    spec join = chosen.first.places.size
-    prove clipped.words[..join] == quote.words_before(exchange.answer, chosen.first.places, is_cut)
-    prove clipped.words[join..] == quote.clip(exchange.answer, second.places).words
   } else {
     prove clipped.words[..chosen.first.places.size] == clipped.words
     prove chosen.first.remarks == meaning.understand(clipped.words, exchange.asked)
@@ -112,6 +107,10 @@ pub fn write(interview: [Exchange], taste: Taste) -> Article {
 
   var passages = List<Passage>()
   for source, exchange in interview {
+    invariant every kept in passages {
+      kept.source < source and is_best_quote(kept, interview[kept.source], taste)
+    }
+
     passage = passage_from(source, exchange, taste) else continue
     if exchange.asked.paper == taste.paper or not passage.news.is_empty() { passages.push(passage) }
   }

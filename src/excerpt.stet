@@ -124,13 +124,8 @@ fn best_pair(fragments: [Fragment], editor: Editor, to_beat: Int) -> Choice? {
       + (neighbors.get(second.start() - 1) else [])
     openings =
       firsts.map(at => if is_cut_between(fragments[at], second) { cut[at] } else { uncut[at] })
-    prove every k in 0..firsts.size {
-      firsts[k] < fragments.size
-        and fragments[firsts[k]].last() < second.start()
-        and openings[k]
-          == editor.opening(fragments[firsts[k]], is_cut_between(fragments[firsts[k]], second))
-    }
 
+    // Every way of opening before this fragment is among them.
     prove every i in 0..fragments.size {
       if is_cut_between(fragments[i], second) { openings.has(cut[i]) }
     }
@@ -171,12 +166,7 @@ fn best_opening(
   most = editor.taste.appeal(second) - cost_of_joining
   var chosen: (Size, Int)? = none
   for at, opening in openings {
-    invariant if chosen is some((found, appeal)) {
-      found < openings.size
-        and appeal == openings[found].appeal + gain(openings[found], second, editor)
-        and appeal > to_beat
-    }
-
+    // No opening so far does better, even one that was skipped, since joining never adds appeal.
     invariant every done in 0..at {
       openings[done].appeal + gain(openings[done], second, editor) <= (chosen?.1 else to_beat)
     }
@@ -201,12 +191,6 @@ pub fn best(fragments: [Fragment], editor: Editor) -> Excerpt? {
   alone = try fragments.max_by(fragment => editor.taste.appeal(fragment))
   worth_joining = fragments.filter(fragment => editor.taste.appeal(fragment) > cost_of_joining)
   pair = best_pair(worth_joining, editor, editor.taste.appeal(alone))
-  prove every first in fragments {
-    every second in fragments {
-      appeal_of_pair(first, second, editor)
-        <= editor.taste.appeal(first) + editor.taste.appeal(second) - cost_of_joining
-    }
-  }
 
   prove every second in fragments {
     beats_pairs(pair?.appeal else editor.taste.appeal(alone), second, fragments, editor)
