@@ -37,6 +37,9 @@ table Item  | text: Str              | story: Story? {
   pint      | "half a pint of beer"  | :doping
   pills     | "those pills that day" | :doping
   challenge | "my revenge"           | :challenge
+  drink     | "a quick drink of gin" | :doping
+  chilled   | "a nice chilled beer"  | :doping
+  run       | "a long run"           | none
   nap       | "a nap"                | none
 }
 
@@ -61,6 +64,7 @@ table Sequel | text: Str                    | stated: Story? {
   name       | ", the giraffe is a cheat"   | :accusation
   name_acts  | ", and Gerald cheats"        | :accusation
   shortened  | ", Gerald's a fool"          | :insult
+  feeling    | " and very proud of it"      | :glory
   two_names  | ", Gerald and I are friends" | :praise
 }
 

@@ -98,8 +98,10 @@ pub table Cue | spellings: Str {
 pub table Form | spellings: Str {
   or_joint     | "or"
   and_joint    | "and"
-  article      | "the a an my our your their his her"
-  quantity     | "any some all half such both"
+  article      | "the my our your their his her"
+  indefinite   | "a an"
+  quantity     | "any some all half such both very"
+  feeling      | "proud grateful sorry glad happy"
   of           | "of"
   preposition  | "for with from to in on at by about like after before during over near against"
   relative     | "who which"

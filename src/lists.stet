@@ -34,10 +34,25 @@ fn follows_or(said: [Word], at: Size) -> Bool {
   said.get(at - 1) is some(word) and form(word) is some(:or_joint)
 }
 
+// True where even a word that can be a verb isn't one, as in "my borrowed bike", "a big can of
+// beer", "a nice chilled beer" and "a long run".
+fn is_inside_thing(said: [Word], roles: [Role], cues: [Cue?], at: Size) -> Bool {
+  if form(said[at - 1]) is some(:indefinite | :article | :of | :preposition) { return true }
+  if roles[at - 1].is_name() { return false }
+  if said.get(at + 1) is some(next) and form(next) is some(:of) { return true }
+  if form(said[0]) is not some(:indefinite) { return false }
+
+  if roles[at] is :past_verb {
+    cues.get(at + 1) is some(some(:cheat | :stealing | :booze | :ride))
+  } else {
+    roles[at] is :plain and not said[at].text.ends_with("s")
+  }
+}
+
 // A verb that the game doesn't know shows by its place: before an object at the start of a part,
 // as in "cherish the rhinos", or after a name, as in "Gerald cheats" and "Gerald's a cheat".
 fn is_verb_at(said: [Word], roles: [Role], cues: [Cue?], at: Size, may_own: Bool) -> Bool {
-  if at > 0 and form(said[at - 1]) is some(:article | :of | :preposition) { return false }
+  if at > 0 and is_inside_thing(said, roles, cues, at) { return false }
   if roles[at].is_verb() or roles[at] is :report | :speaker | :he { return true }
   if form(said[at]) is some(:verb) { return true }
 
@@ -62,7 +77,7 @@ fn is_thing(said: [Word], roles: [Role], cues: [Cue?], from: Size, to: Size) -> 
   var start = from
   while start < to and is_preamble(said[start], roles[start]) { start += 1 }
 
-  if start == to or form(said[start]) is some(:preposition) { return false }
+  if start == to or form(said[start]) is some(:preposition | :feeling) { return false }
   if not roles[start].begins_noun() and roles[start] is not :plain | :that { return false }
 
   may_own = follows_or(said, from)  // The 's in "or Gerald's friend" can't be short for "is".
