@@ -16,9 +16,7 @@ pub spec fn is_available(excerpt: Excerpt, fragments: [Fragment]) -> Bool {
     }
 }
 
-pub fn is_cut_between(first: Fragment, second: Fragment) -> Bool {
-  first.last() + 1 < second.start()
-}
+fn is_cut_between(first: Fragment, second: Fragment) -> Bool { first.last() + 1 < second.start() }
 
 // What a second fragment adds to the appeal of the opening.
 spec fn gain(opening: Opening, second: Fragment, editor: Editor) -> Int {
@@ -192,6 +190,7 @@ pub fn best(fragments: [Fragment], editor: Editor) -> Excerpt? {
   worth_joining = fragments.filter(fragment => editor.taste.appeal(fragment) > cost_of_joining)
   pair = best_pair(worth_joining, editor, editor.taste.appeal(alone))
 
+  // A pair with any other fragment is worth no more than its better half.
   prove every second in fragments {
     beats_pairs(pair?.appeal else editor.taste.appeal(alone), second, fragments, editor)
   }
@@ -202,6 +201,8 @@ pub fn best(fragments: [Fragment], editor: Editor) -> Excerpt? {
 // What the paper reports the excerpt as saying.
 pub fn Excerpt.news(self, editor: Editor) -> List<Remark> {
   claim if appeal_of(self, editor) >= least_useful { not result.is_empty() }
+
+  // With `quote.halves`, this shows that the news is in the words as they're printed.
   claim if @second is some(second) {
     before = quote.words_before(editor.said, @first.places, is_cut_between(@first, second))
     one = meaning.read_on(before, Context(editor.asked))
