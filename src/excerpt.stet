@@ -118,14 +118,17 @@ fn best_pair(fragments: [Fragment], editor: Editor, to_beat: Int) -> Choice? {
       beats_pairs(chosen?.appeal else to_beat, fragments[done], fragments, editor)
     }
 
-    firsts = candidates.filter(at => is_cut_between(fragments[at], second))
-      + (neighbors.get(second.start() - 1) else [])
+    // In a long answer, most candidates soon can't win, and aren't worth copying.
+    needed = (chosen?.appeal else to_beat) - editor.taste.appeal(second) + cost_of_joining
+    firsts = candidates.filter(
+      at => cut[at].appeal > needed and is_cut_between(fragments[at], second)
+    ) + (neighbors.get(second.start() - 1) else [])
     openings =
       firsts.map(at => if is_cut_between(fragments[at], second) { cut[at] } else { uncut[at] })
 
-    // Every way of opening before this fragment is among them.
+    // Every opening that could win before this fragment is among them.
     prove every i in 0..fragments.size {
-      if is_cut_between(fragments[i], second) { openings.has(cut[i]) }
+      if cut[i].appeal > needed and is_cut_between(fragments[i], second) { openings.has(cut[i]) }
     }
 
     prove every i in 0..fragments.size {
