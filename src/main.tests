@@ -177,3 +177,59 @@ test "a paper can still leave the boy out" with scenarios {
   expect output.contains(`it thinks the world of Gerald: "He was very brave"`)
   expect output.contains("Such nice things about Gerald.")
 }
+
+// What a guest makes of the second day, when only their own paper's reporter gets an answer.
+fn output_with_guest(guest: Str, position: Size, line: Str) -> Text {
+  var answers: List<Text> = ["", "", ""]
+  answers[position] = line
+  output_for(["", "", "", guest] + answers + ["/compare 2"])
+}
+
+test "a short form after a denial doesn't cost me Priya" with scenarios {
+  (line, printed) = each(
+    ("I never took the bus. That's a lie.", "I [...] took the bus"),
+    ("I never touched the money. That's stealing.", "I [...] touched the money"),
+  )
+
+  expect output_with_guest("Priya", 2, line)
+    .contains("saying \"{printed}\", and I know you meant no such thing. Nothing we can't survive.")
+}
+
+test "a short form doesn't make a twisted quotation fair" with scenarios {
+  expect output_for(["", "", "I'm not a cheat. It's a lie.", "/compare 1 snoop"]).contains(
+    `Printed: "I'm [...] a cheat" Verdict: Twisted. In full, you denied that you are a cheat.`
+  )
+}
+
+test "calling others liars doesn't make me one" with scenarios {
+  expect output_with_guest("Priya", 2, "I ran every step. They're lying, and you're a liar.")
+    .contains("Priya: I was there, and I heard it all. Nothing we can't survive.")
+}
+
+test "a short form doesn't accuse Gerald" with scenarios {
+  output = output_with_guest("Gerald", 1, "Gerald never cheated, thats a lie")
+  expect output.contains("I know you meant no such thing. Nothing in that to fall out over.")
+  expect output.contains("Twisted. In full, you denied that Gerald broke the rules.")
+}
+
+test "a stupid question is no insult to Gerald, and is quoted as it was typed" with scenarios {
+  output = output_with_guest("Gerald", 1, "Gerald is my friend. It's a stupid question.")
+  expect output.contains("Something in my eye holes. Priya:")
+  expect output.contains(`through gritted teeth: "It's a stupid question"`)
+}
+
+test "calling Gran a hero doesn't make me one" with scenarios {
+  (short, long) = ("I thank Gran. She's a hero.", "I thank Gran. She is a hero.")
+  expect output_with_guest("Gran", 0, short).replace("She's", "She is")
+    == output_with_guest("Gran", 0, long)
+}
+
+test "I'm is about me, and He's about Gerald" with scenarios {
+  output =
+    output_for(["", "I met Gerald. He's a fool.", "I'm a cheat. I've had a beer.", "/compare 1"])
+  expect output.contains(`"He's a fool" Verdict: Fair. You said that you think Gerald a fool.`)
+  expect output.contains(
+    `"I'm a cheat. I've had a beer" Verdict: Fair. You said that you are a cheat. `
+      + "Verdict: Fair. You said that you ran on more than water."
+  )
+}
