@@ -1,0 +1,100 @@
+// Draws answers with short forms in them, and types each one again with them written out.
+import ./friends
+import ./helpers { interview }
+import ./stories { Remark }
+
+// All that /compare and a friend in the room have to go on.
+fn heard(line: Str) -> List<Remark> { friends.remarks_of(interview("", "", line)) }
+
+table Ending | short: Str | long: Str {
+  be         | "'s"       | "is"
+  has        | "'s"       | "has"
+  are        | "'re"      | "are"
+  have       | "'ve"      | "have"
+  had        | "'d"       | "had"
+  would      | "’d"       | "would"
+  will       | "'ll"      | "will"
+  would_have | "'d've"    | "would have"
+}
+
+// Each short form, and how it's written out.
+fn forms() -> List<(Text, Text)> {
+  var found: List<(Text, Text)> = [
+    ("thats", "that is"),
+    ("Its", "It is"),
+    ("theres", "there is"),
+    ("youre", "you are"),
+    ("THEYRE", "THEY ARE"),
+    ("shes", "she is"),
+    ("(that's", "(that is"),
+  ]
+
+  for pronoun in ["That", "it", "there", "You", "they", "she"] {
+    for ending in Ending.all {
+      found.push((pronoun + ending.short, "{pronoun} {ending.long}"))
+    }
+  }
+
+  found
+}
+
+const openings: List<Text> = [
+  "",
+  "No",
+  "I didn't",
+  "I never took the bus",
+  "I am not a cheat or a thief",
+  "I ran every step",
+  "Gerald is my friend",
+  "Gerald never cheated",
+  "The charity is lovely",
+  "I think",
+  "People say",
+  "Neither Gerald nor I",
+]
+
+const gaps: List<Text> = [". ", ", ", " ", "! ", "; ", " - ", " and ", ", but ", " so ", " if "]
+
+const predicates: List<Text> = [
+  "a lie",
+  "a lie that I cheated",
+  "lying",
+  "stealing",
+  "stupid",
+  "a stupid question and a joke",
+  "a hero",
+  "not true",
+  "nonsense",
+  "never cheated",
+  "taken the bus",
+  "had a beer",
+  "me",
+  "why Gerald is slow",
+  "Gerald, the cheat",
+]
+
+fn pick<T>(choices: [T], at: u16) -> read T { choices[at % choices.size] }
+
+test "short forms say the same as they do written out" (
+  opening: u16,
+  clauses: List<(u16, u16, u16)>,
+) {
+  known = forms()
+  var short = copy pick(openings, opening), long = copy short
+  for (gap, form, predicate) in clauses {
+    (typed, written) = pick(known, form)
+    short.add("{pick(gaps, gap)}{typed} {pick(predicates, predicate)}")
+    long.add("{pick(gaps, gap)}{written} {pick(predicates, predicate)}")
+    expect (short, heard(short)) == (short, heard(long))
+  }
+}
+
+test "what's said of someone else adds nothing about me or Gerald" {
+  opening = each("I never took the bus", "I didn't", "Gerald is my friend")
+  gap = each(". ", ", ", " and ")
+  predicate = each("a lie", "not cheating", "a stupid question", "a hero", "stealing")
+  for (short, _) in forms() {
+    line = "{opening}{gap}{short} {predicate}."
+    expect (line, heard(line)) == (line, heard(opening))
+  }
+}
