@@ -14,6 +14,9 @@ None.
    takes it that I said it.
 8. A paper reports, and a friend who stayed away believes, only what the quotations say, read through
    as they were printed.
+9. Whether I type a short form that README.md lists or write it out, /compare and a friend who was
+   there take me to have said the same things about myself and Gerald.
+10. A quotation has my words as I typed them, and a short form is never split or written out.
 
 ## Other rules
 - An excerpt comes from one answer, and is one fragment or two. A fragment is a clause, which may have
@@ -36,6 +39,10 @@ None.
 - A paper quotes the answer to its own question even if it can make nothing of it.
 - A short reply, such as Yes or I did not, answers the question that was asked. "He" means Gerald,
   unless another man has been mentioned since in the words being read.
+- "That is", like "that's", begins a clause of its own, even after a comma or "I think". Straight after a
+  noun it describes the noun, as in "a man that's cheated".
+- "Its" isn't a short form where it plainly owns something, as in "I took its money". Nor is a short
+  form that the words break off at, so a paper can't clip "It's" from "It's nonsense" as a Yes.
 - Two denials in a clause cancel, unless the second is for emphasis. An "if" covers its sentence, as
   far as a "but".
 - A list is only joined by commas, "or" and "and", so a dash, a colon or a "because" ends it too. Its

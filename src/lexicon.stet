@@ -106,12 +106,11 @@ pub table Form | spellings: Str {
   preposition  | "for with from to in on at by about like after before during over near against"
   relative     | "who which"
   verb
-    | "it's that's thats there's you're she's they're they've love loves likes hate hates care "
-      + "cares respect admire adore forgive despise loathe dislike resent apologise thank thanks "
-      + "owe want wants need needs deserve deserves help helps carry raise take takes get gets "
-      + "keep keeps give gives quit steal steals spend drink run runs feel feels hope mean means "
-      + "matter matters hurts kills smells stinks came left fell met found knew lost put told sat "
-      + "held became brought bought paid hit overtook"
+    | "love loves likes hate hates care cares respect admire adore forgive despise loathe "
+      + "dislike resent apologise thank thanks owe want wants need needs deserve deserves help "
+      + "helps carry raise take takes get gets keep keeps give gives quit steal steals spend "
+      + "drink run runs feel feels hope mean means matter matters hurts kills smells stinks came "
+      + "left fell met found knew lost put told sat held became brought bought paid hit overtook"
 }
 
 const roles: Map<Text, Role> = index(Role.all, role => role.spellings)
@@ -149,7 +148,7 @@ pub fn Role.begins_noun(self) -> Bool {
   @is_subject_pronoun() or @is_name() or self is :me | :him | :thing | :determiner
 }
 
-fn spelling(word: Word) -> Text { word.text.trim_chars(decoration).lower_ascii() }
+pub fn spelling(word: Word) -> Text { word.text.trim_chars(decoration).lower_ascii() }
 
 const decoration = ascii_set("'()*_")
 

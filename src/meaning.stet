@@ -3,6 +3,7 @@
 import ./clauses { Clause }
 import ./lexicon { Cue, Role }
 import ./lists
+import ./short_forms
 import ./speech { Word }
 import ./stories { Remark, Stance, Story }
 
@@ -316,8 +317,9 @@ pub data Reading {
 
 // Reads on from where `context` was left. If more is to come, the last word's `after` has the
 // punctuation or the cut that comes before it.
-pub fn read_on(said: [Word], context: Context) -> Reading {
-  roles = lexicon.roles_of(said)
+pub fn read_on(typed: [Word], context: Context) -> Reading {
+  said = short_forms.written_out(typed)
+  roles = short_forms.roles_of(said)
   cues = lexicon.cues_of(said)
   split = clauses.split(said, roles, context.is_reporting)
   parts = lists.with_alternatives_whole(split, said, roles)

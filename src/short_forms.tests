@@ -1,6 +1,6 @@
-// Draws answers with short forms in them, and types each one again with them written out.
 import ./friends
 import ./helpers { interview }
+import ./speech
 import ./stories { Remark }
 
 // All that /compare and a friend in the room have to go on.
@@ -97,4 +97,34 @@ test "what's said of someone else adds nothing about me or Gerald" {
     line = "{opening}{gap}{short} {predicate}."
     expect (line, heard(line)) == (line, heard(opening))
   }
+}
+
+fn longhand(line: Str) -> Text { speech.text(written_out(speech.words(line))) }
+
+test "other words with an apostrophe stay as they are" {
+  line = each("I'm sure he's Gerald's friend", "We'll shed that shell", "it'x 'you' they'")
+  expect longhand(line) == line
+}
+
+test "an its that owns something isn't short for anything" {
+  line = each(
+    "I took its last penny",
+    "I never touched the bucket or its lid",
+    "I ran with its heroic horn",
+    "I hate the zoo and its stupid rhinos",
+    "Its rhinos are a joke",
+  )
+
+  expect longhand(line) == line
+}
+
+test "a paper can't make a reply of a short form alone" {
+  expect heard(each("It's", "That's just")) == []
+  expect heard("It is") == [Remark { story: :ride, stance: :stated }]
+}
+
+test "a that after a noun still describes it" {
+  verb = each("that's", "that has")
+  expect heard("I am a man {verb} cheated") == [Remark { story: :fraud, stance: :stated }]
+  expect heard("I am not a man {verb} cheated") == [Remark { story: :fraud, stance: :denied }]
 }
