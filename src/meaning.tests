@@ -186,3 +186,11 @@ test "reading on from the end of any clause is the same as reading straight thro
       == understand(said, :ride)
   }
 }
+
+test "that's a lie needs no punctuation around it" {
+  expect gist("I never took the bus. I know that's a lie") == "-ride"
+  expect gist("I did not take the bus I ran every step thats a lie") == "-ride"
+  expect gist("thats a lie I never took the bus") == "-ride"
+  expect gist("It's a lie that I never took the bus") == "ride"
+  expect gist("I told a story that was a lie") == "fraud"
+}
