@@ -165,3 +165,33 @@ test "what's called a lie or not true is denied, with or without a that" {
   rumour = each(Rumour.all)
   expect_heard("{before}{dismissal}{each(" that ", " ")}{rumour.text}.", [rumour.story], [])
 }
+
+table Protest | text: Str                               | story: Story {
+  bus         | "I never took the bus"                  | :ride
+  reply       | "I didn't"                              | :ride
+  alibi       | "I never took the bus I ran every step" | :ride
+  list        | "I'm not a cheat or a liar"             | :fraud
+  rival       | "Gerald never cheated"                  | :accusation
+  charity     | "the charity is not a joke"             | :contempt
+}
+
+test "saying that it's a lie leaves a denial standing, before it or after it" {
+  protest = each(Protest.all)
+  retort = each(
+    "that's a lie",
+    "that is just a big lie",
+    "its a lie",
+    "I know thats a lie",
+    "I think that's a lie",
+    "that'd be lying",
+    "they're lying",
+    "you're a liar",
+    "that's not true, it's a lie",
+  )
+
+  gap = each(". ", ", ", " ", "; ", " - ", " and ", " but ")
+  line = each("{protest.text}{gap}{retort}", "{retort}{gap}{protest.text}")
+  heard = friends.remarks_of(interview("", "", line))
+  expect (line, heard.has(Remark { story: protest.story, stance: :denied })) == (line, true)
+  expect (line, heard.filter(remark => remark.stance == :stated)) == (line, [])
+}
