@@ -17,6 +17,7 @@ None.
 9. Whether I type a short form that README.md lists or write it out, /compare and a friend who was
    there take me to have said the same things about myself and Gerald.
 10. A quotation has my words as I typed them, and a short form is never split or written out.
+11. Calling a story a lie, with a short form or an exclamation, never turns my denial into a confession.
 
 ## Other rules
 - An excerpt comes from one answer, and is one fragment or two. A fragment is a clause, which may have
@@ -40,7 +41,7 @@ None.
 - A short reply, such as Yes or I did not, answers the question that was asked. "He" means Gerald,
   unless another man has been mentioned since in the words being read.
 - "That is", like "that's", begins a clause of its own, even after a comma or "I think". Straight after a
-  noun it describes the noun, as in "a man that's cheated".
+  noun it describes the noun, as in "a man that's cheated", unless it goes on to "lie" or "lying".
 - "Its" isn't a short form where it plainly owns something, as in "I took its money". Nor is a short
   form that the words break off at, so a paper can't clip "It's" from "It's nonsense" as a Yes.
 - Two denials in a clause cancel, unless the second is for emphasis. An "if" covers its sentence, as

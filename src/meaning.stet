@@ -254,6 +254,15 @@ fn Reader.is_inside_report(self, clause: Clause) -> Bool {
   clause.is_reported and @roles[clause.from] is not :nor
 }
 
+// With no "that" after the lie, "that's a lie I never cheated" denies it twice over, and so its
+// denials don't cancel.
+fn Reader.inherits_denial(self, clause: Clause) -> Bool {
+  repeats_denial = @said.get(clause.from - 1) is some(word)
+    and lexicon.spelling(word) == "lie"
+    and @roles[clause.from..clause.to].any(role => role.is_denial())
+  @context.is_denying and @is_inside_report(clause) and not repeats_denial
+}
+
 // Takes the items that a clause adds to a denied list, and returns what's left of the clause.
 fn Reader.take_items(edit self, clause: Clause) -> Clause {
   list = @context.list else return clause
@@ -279,8 +288,7 @@ fn Reader.take_clause(edit self, clause: Clause, next: Clause?) {
   cues = @cues[clause.from..clause.to]
   parties = roles.map(role => @context.party(role))
   scene = @context.scene(roles, cues)
-  denied =
-    denials(@said[clause.from..clause.to], roles, @is_inside_report(clause) and @context.is_denying)
+  denied = denials(@said[clause.from..clause.to], roles, @inherits_denial(clause))
   is_denying = denied[roles.size]
   is_supposed =
     clause.is_supposed or roles.has(:hedge) or (clause.is_reported and @context.is_hearsay)

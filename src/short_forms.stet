@@ -74,8 +74,18 @@ pub fn written_out(said: [Word]) -> List<Word> {
   words
 }
 
+// True if the words from `at` on soon come to a "lie" or a "lying", with no punctuation before it.
+fn runs_into_lie(words: [Word], at: Size) -> Bool {
+  for word in words[at..].first_items(6) {
+    if spelling(word) is "lie" | "lying" { return true }
+    if word.after != " " { return false }
+  }
+
+  false
+}
+
 // True where "that is" begins a clause, as "that's" does. Straight after a noun, as in "a man that
-// is a cheat", it only describes it.
+// is a cheat", it only describes it, unless it calls something a lie.
 fn is_that_a_subject(words: [Word], roles: [Role], at: Size) -> Bool {
   if roles[at] is not :that { return false }
 
@@ -83,6 +93,7 @@ fn is_that_a_subject(words: [Word], roles: [Role], at: Size) -> Bool {
   if spelling(verb) is not "is" | "has" | "are" | "have" | "would" | "had" | "will" { return false }
   not runs_on(words, at - 1)
     or not (roles[at - 1].begins_noun() or roles[at - 1] is :plain | :nobody)
+    or runs_into_lie(words, at + 1)
 }
 
 // The roles of words that have been written out.
