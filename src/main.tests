@@ -233,3 +233,10 @@ test "I'm is about me, and He's about Gerald" with scenarios {
       + "Verdict: Fair. You said that you ran on more than water."
   )
 }
+
+test "an exclamation after a denial doesn't cost me Priya" with scenarios {
+  expect output_with_guest("Priya", 2, "I never took the bus. {each("What a lie!", "Liar!")}")
+    .contains(
+      `saying "I [...] took the bus", and I know you meant no such thing. Nothing we can't survive.`
+    )
+}
