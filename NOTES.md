@@ -44,6 +44,10 @@ None.
   noun it describes the noun, as in "a man that's cheated", unless it goes on to "lie" or "lying".
 - "Its" isn't a short form where it plainly owns something, as in "I took its money". Nor is a short
   form that the words break off at, so a paper can't clip "It's" from "It's nonsense" as a Yes.
+- An exclamation can still tell a story that needs no subject, as "Agony!" and "Thanks to the crowd!"
+  do. A semicolon doesn't begin one: "I am no cheat; a hero" is about me.
+- "What a lie" or "Liar" at the start of a sentence, or after a semicolon, isn't about us however the
+  sentence goes on, and nor is "What a lie about me!"
 - Two denials in a clause cancel, unless the second is for emphasis. An "if" covers its sentence, as
   far as a "but".
 - A list is only joined by commas, "or" and "and", so a dash, a colon or a "because" ends it too. Its

@@ -118,6 +118,9 @@ pub fn ends_sentence(gap: Str) -> Bool {
   punctuation(gap).bytes.find_in(sentence_enders) is not none
 }
 
+// A semicolon ends an "if" or a list, but the clause after it can still share a subject.
+pub fn is_full_stop(gap: Str) -> Bool { ends_sentence(gap.replace(";", "")) }
+
 // A comma only ends a clause before a new subject or a "nor", or after a yes or a no, so that the
 // denial in "I never, ever cheated" keeps its reach.
 fn Splitter.take_punctuation(edit self, gap: Str, roles: [Role], next: Size) {

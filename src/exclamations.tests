@@ -93,3 +93,16 @@ test "a short reply still answers the question" {
   expect heard(before + each("Yes!", "Of course.")) == [Remark { story: :ride, stance: :stated }]
   expect heard(before + each("No!", "Nonsense!")) == [Remark { story: :ride, stance: :denied }]
 }
+
+test "what's held back is said if the sentence goes on to name its subject" {
+  expect stated("Gerald sat down. What a cheat{each(", Gerald!", " he is!")}").has(:accusation)
+  expect stated("I sat down. What a cheat, Gerald!") == []
+}
+
+test "an exclamation still tells a story that needs no subject" {
+  expect stated("I sat down. Agony! Thanks to the crowd!") == [:courage, :gratitude]
+}
+
+test "the example in README.md of an exclamation that's misread" {
+  expect stated("Gerald came first. What a cheat!") == []
+}

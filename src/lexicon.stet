@@ -110,7 +110,8 @@ pub table Form | spellings: Str {
       + "dislike resent apologise thank thanks owe want wants need needs deserve deserves help "
       + "helps carry raise take takes get gets keep keeps give gives quit steal steals spend "
       + "drink run runs feel feels hope mean means matter matters hurts kills smells stinks came "
-      + "left fell met found knew lost put told sat held became brought bought paid hit overtook"
+      + "left fell met found knew lost put told sat held became brought bought paid hit overtook "
+      + "ate drove sank slept sold swam threw"
 }
 
 const roles: Map<Text, Role> = index(Role.all, role => role.spellings)
@@ -143,6 +144,8 @@ pub fn Role.reports(self) -> Bool { self is :report | :refutation | :truth }
 pub fn Role.is_subject_pronoun(self) -> Bool { self is :speaker | :he | :stranger }
 
 pub fn Role.is_name(self) -> Bool { self is :rival | :charity | :animals }
+
+pub fn Role.names_a_party(self) -> Bool { @is_name() or self is :speaker | :me | :he | :him }
 
 pub fn Role.begins_noun(self) -> Bool {
   @is_subject_pronoun() or @is_name() or self is :me | :him | :thing | :determiner

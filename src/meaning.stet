@@ -1,6 +1,7 @@
 // Works out what some words say. The same reading serves for a whole answer and for a clipping of
 // it, so a paper gains only by the words that it leaves out.
 import ./clauses { Clause }
+import ./exclamations
 import ./lexicon { Cue, Role }
 import ./lists
 import ./short_forms
@@ -24,6 +25,10 @@ pub type Context {
   list: DeniedList? = none,
   // Those named by a "neither" that's still waiting for the verb after its "nor".
   alternatives: List<Party> = [],
+  // The sentence so far has no verb and names nobody. What it would say of the subject that it
+  // borrows is held back, until it turns out to be more than an exclamation.
+  is_exclaiming: Bool = true,
+  held: List<Remark> = [],
 }
 
 pub fn Context.new(asked: Story) -> Context { Context { topic: asked } }
@@ -117,6 +122,11 @@ fn Scene.story(self, cue: Cue, next: Party?) -> Story? {
     :thanks => :gratitude
     else => none
   }
+}
+
+// These are only ever told of me or Gerald. The rest need no subject, as in "Thanks to the crowd".
+fn is_personal(story: Story) -> Bool {
+  story is not :courage | :devotion | :gratitude | :challenge | :contempt
 }
 
 // Some denials are news in themselves, as in "I never gave up" or "I don't like Gerald".
@@ -230,6 +240,40 @@ fn Reader.add(edit self, remarks: [Remark]) {
   @remarks.extend(remarks)
 }
 
+// Adds what a clause says of its subject, apart from what an exclamation has to hold back.
+fn Reader.tell(edit self, remarks: [Remark]) {
+  for remark in remarks {
+    if @context.is_exclaiming and is_personal(remark.story) {
+      @context.held.push_unique(remark)
+    } else {
+      @add([remark])
+    }
+  }
+}
+
+// What was held back is said after all if the sentence has a verb, as in "Drunk, | I fell", or
+// names the subject that it borrowed, as in "What a cheat, | Gerald".
+fn Reader.settle_exclamation(edit self, clause: Clause) {
+  if not @context.is_exclaiming { return }
+
+  roles = @roles[clause.from..clause.to]
+  has_verb =
+    exclamations.has_verb(@said[clause.from..clause.to], roles, @cues[clause.from..clause.to])
+  named = roles.filter_map(role => @context.party(role))
+  if not has_verb and named.is_empty() { return }
+
+  held = replace(edit @context.held, [])
+  if has_verb or named.any(party => party == @context.subject) { @add(held) }
+  @context.is_exclaiming = false
+}
+
+// A sentence that opens by crying lie isn't calling us liars, however it goes on.
+fn Reader.cries_lie(self, clause: Clause) -> Bool {
+  (from, to) = (clause.from, clause.to)
+  (@context.is_exclaiming or (from > 0 and clauses.ends_sentence(@said[from - 1].after)))
+    and exclamations.cries_lie(@said[from..to], @roles[from..to], @cues[from..to])
+}
+
 fn Reader.take_item(edit self, item: Clause, list: DeniedList) {
   roles = @roles[item.from..item.to]
   cues = @cues[item.from..item.to]
@@ -240,10 +284,10 @@ fn Reader.take_item(edit self, item: Clause, list: DeniedList) {
   for subject in list.subjects {
     scene = Scene { ..alone, subject, has_taking: alone.has_taking or list.verb == :taking }
     if list.verb is some(verb) and scene.story(verb, none) is some(story) {
-      @add([Remark { story, stance: stance(is_supposed, true) }])
+      @tell([Remark { story, stance: stance(is_supposed, true) }])
     }
 
-    @add(remarks_in(scene, parties, roles, cues, denied, is_supposed))
+    @tell(remarks_in(scene, parties, roles, cues, denied, is_supposed))
   }
 
   @context.note(roles, cues)
@@ -293,7 +337,7 @@ fn Reader.take_clause(edit self, clause: Clause, next: Clause?) {
   is_supposed =
     clause.is_supposed or roles.has(:hedge) or (clause.is_reported and @context.is_hearsay)
   var subjects = if roles[0] is :nor { copy @context.alternatives } else { [] }
-  subjects.push_unique(scene.subject)
+  subjects.push_unique(if @cries_lie(clause) { :other } else { scene.subject })
 
   @context.note(roles, cues)
   @context.subject = scene.subject
@@ -302,7 +346,7 @@ fn Reader.take_clause(edit self, clause: Clause, next: Clause?) {
 
   if not is_reply(roles) {
     for subject in subjects {
-      @add(remarks_in(Scene { ..scene, subject }, parties, roles, cues, denied, is_supposed))
+      @tell(remarks_in(Scene { ..scene, subject }, parties, roles, cues, denied, is_supposed))
     }
   } else if not @leads_to(next) and @context.topic is some(story) {
     @add([Remark { story, stance: stance(is_supposed, is_denying) }])
@@ -337,10 +381,15 @@ pub fn read_on(typed: [Word], context: Context) -> Reading {
     said.last() is some(last) and not clauses.ends_sentence(last.after)
   for index, clause in parts {
     next = parts.get(index + 1).map(part => copy part)
+    reader.settle_exclamation(clause)
     rest = reader.take_items(clause)
     if rest.from < rest.to { reader.take_clause(rest, next) }
-    if not lists.is_joined(said, clause.to - 1, next?.from else said.size) {
-      reader.context.list = none
+
+    next_from = next?.from else said.size
+    if not lists.is_joined(said, clause.to - 1, next_from) { reader.context.list = none }
+    if said[clause.to - 1..next_from].any(word => clauses.is_full_stop(word.after)) {
+      reader.context.is_exclaiming = true
+      reader.context.held.clear()
     }
   }
 
