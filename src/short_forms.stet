@@ -31,11 +31,19 @@ fn long_form(word: Str) -> List<Text>? {
 
 fn runs_on(said: [Word], at: Int) -> Bool { said.get(at) is some(word) and word.after == " " }
 
+// True after a word that needs no clause to follow it, unlike a "but" or a "said".
+fn is_inside_clause(said: [Word], at: Size) -> Bool {
+  if not runs_on(said, at - 1) { return false }
+
+  previous = lexicon.roles_of(said[at - 1..at])[0]
+  previous.is_verb() or previous is :plain or form(said[at - 1]) is some(:or_joint | :and_joint)
+}
+
 // True at the "its" of "I took its last penny", "with its horn" and "Its rhinos are lovely".
 fn is_possessive(said: [Word], at: Size) -> Bool {
   if spelling(said[at]) != "its" or not runs_on(said, at) { return false }
 
-  is_inside = runs_on(said, at - 1)
+  is_inside = is_inside_clause(said, at)
   owned = said[at + 1..].first_items(if is_inside { 3 } else { 1 })
   (roles, cues) = (lexicon.roles_of(owned), lexicon.cues_of(owned))
   for index, word in owned {

@@ -118,6 +118,11 @@ test "an its that owns something isn't short for anything" {
   expect longhand(line) == line
 }
 
+test "an its that begins a clause is short for it is, even before a thing" {
+  line = "I had a drink{each(". ", ", ", " but ", " because ", " I think ")}its only beer"
+  expect heard(line) == heard(line.replace("its", "it is"))
+}
+
 test "a paper can't make a reply of a short form alone" {
   expect heard(each("It's", "That's just")) == []
   expect heard("It is") == [Remark { story: :ride, stance: :stated }]
