@@ -110,16 +110,19 @@ fn Splitter.take_word(edit self, roles: [Role], at: Size) {
 }
 
 const sentence_enders = ascii_set(".!?;")
+const full_stops = ascii_set(".!?")
 
 // The marks in the gap between two words. A cut isn't one.
-pub fn punctuation(gap: Str) -> Text { gap.replace("[...]", "").trim() }
+pub fn punctuation(gap: Str) -> Text {
+  if gap == " " { "" } else { gap.replace("[...]", "").trim() }
+}
 
 pub fn ends_sentence(gap: Str) -> Bool {
   punctuation(gap).bytes.find_in(sentence_enders) is not none
 }
 
 // A semicolon ends an "if" or a list, but the clause after it can still share a subject.
-pub fn is_full_stop(gap: Str) -> Bool { ends_sentence(gap.replace(";", "")) }
+pub fn is_full_stop(gap: Str) -> Bool { punctuation(gap).bytes.find_in(full_stops) is not none }
 
 // A comma only ends a clause before a new subject or a "nor", or after a yes or a no, so that the
 // denial in "I never, ever cheated" keeps its reach.

@@ -370,7 +370,8 @@ pub data Reading {
 // Reads on from where `context` was left. If more is to come, the last word's `after` has the
 // punctuation or the cut that comes before it.
 pub fn read_on(typed: [Word], context: Context) -> Reading {
-  said = short_forms.written_out(typed)
+  longhand = short_forms.written_out(typed)
+  said = if longhand is some(words) { words[..] } else { typed }
   roles = short_forms.roles_of(said)
   cues = lexicon.cues_of(said)
   split = clauses.split(said, roles, context.is_reporting)

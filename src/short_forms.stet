@@ -19,9 +19,21 @@ table with_apostrophe(word: Str) -> Str {
   else     => word
 }
 
+// Every fragment of an answer is read afresh, so most words are ruled out without spelling them.
+fn may_be_short(word: Word) -> Bool {
+  word.text.has('\'')
+    or (word.text.bytes.first_where(byte => byte.is_letter()) is some(initial)
+      and initial.lower_ascii() is 't' | 'i' | 'y' | 's'
+      and word.text.bytes.last_where(byte => byte.is_letter()) is some(last)
+      and last.lower_ascii() is 's' | 'e')
+}
+
 // The words that a short form stands for, or none if this isn't one.
-fn long_form(word: Str) -> List<Text>? {
-  (pronoun, some(endings)) = with_apostrophe(word).cut('\'') else return none
+fn long_form(word: Word) -> List<Text>? {
+  if not may_be_short(word) { return none }
+
+  spelled = spelling(word)
+  (pronoun, some(endings)) = with_apostrophe(spelled).cut('\'') else return none
   if not pronouns.has(pronoun) { return none }
 
   var words: List<Text> = [pronoun]
@@ -66,10 +78,13 @@ fn is_left_hanging(said: [Word], at: Size) -> Bool {
     and lexicon.roles_of(rest).all(role => role is :filler)
 }
 
-pub fn written_out(said: [Word]) -> List<Word> {
+// This is none if there's no short form, which saves copying the words.
+pub fn written_out(said: [Word]) -> List<Word>? {
+  if said.all(word => long_form(word) is none) { return none }
+
   var words = List<Word>()
   for at, word in said {
-    if long_form(spelling(word)) is some(long)
+    if long_form(word) is some(long)
         and not is_possessive(said, at)
         and not is_left_hanging(said, at) {
       for text in long { words.push(Word { text, after: " " }) }
@@ -106,10 +121,10 @@ fn is_that_a_subject(words: [Word], roles: [Role], at: Size) -> Bool {
 
 // The roles of words that have been written out.
 pub fn roles_of(words: [Word]) -> List<Role> {
-  roles = lexicon.roles_of(words)
-  List.filled_by(roles.size, at => if is_that_a_subject(words, roles, at) {
-    :thing
-  } else {
-    roles[at]
-  })
+  var roles = lexicon.roles_of(words)
+  for at in 0..roles.size {
+    if is_that_a_subject(words, roles, at) { roles[at] = :thing }
+  }
+
+  roles
 }

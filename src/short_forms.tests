@@ -99,7 +99,9 @@ test "what's said of someone else adds nothing about me or Gerald" {
   }
 }
 
-fn longhand(line: Str) -> Text { speech.text(written_out(speech.words(line))) }
+fn longhand(line: Str) -> Text {
+  speech.text(written_out(speech.words(line)) else speech.words(line))
+}
 
 test "other words with an apostrophe stay as they are" {
   line = each("I'm sure he's Gerald's friend", "We'll shed that shell", "it'x 'you' they'")
