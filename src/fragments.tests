@@ -24,6 +24,11 @@ test "an earlier name can take over a later verb that agrees with it" {
   expect not texts("The hill is awful but I like Gerald").any(text => text.contains("[...]"))
 }
 
+test "the scissors take a short form as one word" {
+  expect texts("I ran. That's not fair") == ["I ran", "That's not fair", "That's [...] fair"]
+  expect texts("Gerald won, youre slow") == ["Gerald won, youre slow"]
+}
+
 test "a fragment means what it says alone" {
   fragments = available(speech.words("I never cheated"), :ride)
   expect fragments.map(fragment => fragment.remarks)

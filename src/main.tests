@@ -88,6 +88,8 @@ table Scrap | text: Str {
   stop      | "now. "
   question  | "right? "
   quoted    | "\"so\" "
+  short     | "that's "
+  bare      | "theyre "
   fake_cut  | "oh [...] "
 }
 

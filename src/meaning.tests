@@ -172,6 +172,8 @@ table Piece | text: Str {
   neither   | "neither Gerald"
   nor       | "nor I cheated"
   bus       | "I took the bus"
+  short     | "it's stupid"
+  outburst  | "what a hero"
 }
 
 test "reading on from the end of any clause is the same as reading straight through" (

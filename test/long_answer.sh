@@ -28,3 +28,14 @@ numbered() { awk -v n="$1" -v text="$2" 'BEGIN { for (i = 0; i < n; i++) printf 
 
 "$PROGRAM" < answers > out
 grep -qF 'Twisted. In full, you denied that you are a cheat.' out
+
+# Here are a great many short forms, and an exclamation that never finds its verb.
+{
+  repeat 16000 "I never gave up. That's a lie, its stupid and youre a liar. "; echo
+  repeat 150000 "its "; repeat 30000 "a bus that is "; echo
+  printf "I'm not a cheat. "; repeat 30000 "What a lie, a thief and a cheat, "; echo
+  echo /compare 1 snoop
+} > answers
+
+"$PROGRAM" < answers > out
+grep -qF 'Twisted. In full, you denied that you are a cheat.' out
