@@ -60,15 +60,25 @@ test "exclamations that name nobody add nothing to what was said" (
 
 test "crying lie never undoes a denial, whatever comes next" {
   denial = each("I never took the bus", "Gerald never cheated", "The charity is not a joke")
-  cry = each("What a lie", "Liar", "You liar", "A wicked lie", "What a lie about me", "Lying toad")
+  cry = each(
+    "What a lie",
+    "Liar",
+    "You liar",
+    "A wicked lie",
+    "What a lie about me",
+    "Dear me, what a lie",
+    "Lying toad",
+  )
   line = "{denial}{each(". ", "; ")}{cry}{each("!", ", I ran every step", " I ran", ", that is")}"
   expect (line, stated(line)) == (line, [])
 }
 
 test "an exclamation that names us is about us" {
   opening = each("", "I sat down. ", "Gerald sat down. ")
-  expect stated(opening + each("Gerald, what a cheat!", "Lying giraffe!", "Gerald, you liar!"))
-    == [:accusation]
+  expect stated(
+    opening
+      + each("Gerald, what a cheat!", "Lying giraffe!", "Gerald, what a lie!", "Gerald, you liar!")
+  ) == [:accusation]
   expect stated(opening + each("Me, a hero!", "Brave little me!")) == [:glory]
 }
 
@@ -79,6 +89,7 @@ test "a sentence with a subject or a verb still borrows" {
     "Then downed some beer",
     "Usually drink beer",
     "Sank a pint",
+    "Used steroids",
     "Taking the pills",
     "Drunk, but it was a long day",
     "Tall and drunk I think",
@@ -86,6 +97,10 @@ test "a sentence with a subject or a verb still borrows" {
   )
 
   expect (sentence, stated("{opening}. {sentence}.")) == (sentence, [scandal])
+}
+
+test "a verb alone is no exclamation" {
+  expect stated("I sat down. {each("Lied", "Cheated")}.") == [:fraud]
 }
 
 test "a short reply still answers the question" {

@@ -110,8 +110,7 @@ pub table Form | spellings: Str {
       + "dislike resent apologise thank thanks owe want wants need needs deserve deserves help "
       + "helps carry raise take takes get gets keep keeps give gives quit steal steals spend "
       + "drink run runs feel feels hope mean means matter matters hurts kills smells stinks came "
-      + "left fell met found knew lost put told sat held became brought bought paid hit overtook "
-      + "ate drove sank slept sold swam threw"
+      + "left fell met found knew lost put told sat held became brought bought paid hit overtook"
 }
 
 const roles: Map<Text, Role> = index(Role.all, role => role.spellings)

@@ -69,6 +69,7 @@ test "a denial covers each thing in a list" {
   expect gist("I am not a cheat or a liar who took the bus") == "-fraud -fraud -ride"
   expect gist("I never called Gerald a cheat or a fool") == "-accusation -insult"
   expect gist("I never had a fight or a beer with Gerald") == "-doping"
+  expect gist("I never had a nap or a gin or sank pints") == "-doping -doping"
   expect gist("Maybe I am not a cheat or a thief") == "?fraud ?theft"
 }
 
