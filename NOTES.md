@@ -1,7 +1,9 @@
 # Notes
 
 ## Open questions about the spec
-None.
+- How far does rule 11 reach? It's taken to cover an exclamation that is a sentence, or begins one, and
+  isn't addressed to Gerald. So "Gerald, what a lie!" accuses him, and the "what a lie" tacked on to
+  "I ran every step, what a lie!" is about me.
 
 ## Rules that must always hold
 1. Everything inside quotation marks is something I really said, in the order I said it.
@@ -40,8 +42,8 @@ None.
 - A paper quotes the answer to its own question even if it can make nothing of it.
 - A short reply, such as Yes or I did not, answers the question that was asked. "He" means Gerald,
   unless another man has been mentioned since in the words being read.
-- "That is", like "that's", begins a clause of its own, even after a comma or "I think". Straight after a
-  noun it describes the noun, as in "a man that's cheated", unless it goes on to "lie" or "lying".
+- "That is", like "that's", begins a clause of its own, even after a comma or "I think". Straight after
+  a noun it describes the noun, as in "a man that's cheated", unless it goes on to "lie" or "lying".
 - "Its" isn't a short form where it plainly owns something, as in "I took its money". Nor is a short
   form that the words break off at, so a paper can't clip "It's" from "It's nonsense" as a Yes.
 - An exclamation can still tell a story that needs no subject, as "Agony!" and "Thanks to the crowd!"
