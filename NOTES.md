@@ -1,9 +1,9 @@
 # Notes
 
 ## Open questions about the spec
-- How far does rule 11 reach? It's taken to cover an exclamation that is a sentence, or begins one, and
-  isn't addressed to Gerald. So "Gerald, what a lie!" accuses him, and the "what a lie" tacked on to
-  "I ran every step, what a lie!" is about me.
+- How far does rule 11 reach? It's taken to cover an exclamation anywhere in a sentence, unless it's
+  said to Gerald or of him. So "Gerald, what a lie!" and "Gerald won, what a liar!" accuse him. With no
+  punctuation, "what" or "you" to show where a cry begins, "I ran every step liar" still confesses.
 
 ## Rules that must always hold
 1. Everything inside quotation marks is something I really said, in the order I said it.
@@ -48,8 +48,9 @@
   form that the words break off at, so a paper can't clip "It's" from "It's nonsense" as a Yes.
 - An exclamation can still tell a story that needs no subject, as "Agony!" and "Thanks to the crowd!"
   do. A semicolon doesn't begin one: "I am no cheat; a hero" is about me.
-- "What a lie" or "Liar" at the start of a sentence, or after a semicolon, isn't about us however the
-  sentence goes on, and nor is "What a lie about me!"
+- "What a lie" or "Liar" isn't about us however the sentence goes on, and nor is "What a lie about me!"
+  or "Fake news!" "What a liar" and "what a fraud" are about me only if they end with "I am". A bare
+  "and" doesn't begin a cry, so "I told a joke and a lie" confesses, as does "I won, lying to them all".
 - Two denials in a clause cancel, unless the second is for emphasis. An "if" covers its sentence, as
   far as a "but".
 - A list is only joined by commas, "or" and "and", so a dash, a colon or a "because" ends it too. Its

@@ -80,6 +80,13 @@ fn OpenClause.is_ended_by(self, roles: [Role], at: Size) -> Bool {
   @has_verb and @has_subject and begins_subject_and_verb(roles, at)
 }
 
+// True at the "and" of "Not me, and I never cheated", which doesn't join two names.
+fn OpenClause.is_disclaimer(self, roles: [Role], at: Size) -> Bool {
+  next = roles.get(at + 1) else return false
+  roles[@from] is :denial
+    and (next.is_subject_pronoun() or next.is_name() or begins_subject_and_verb(roles, at + 1))
+}
+
 fn Splitter.take_word(edit self, roles: [Role], at: Size) {
   role = roles[at]
   is_first = at == @open.from
@@ -96,6 +103,7 @@ fn Splitter.take_word(edit self, roles: [Role], at: Size) {
     }
     // The "and" in "Gerald and I" joins two names, and not two clauses.
     :addition if @open.has_verb or not @open.has_subject => @close(at, at + 1)
+    :addition if @open.is_disclaimer(roles, at) => @close(at, at + 1)
     :weak_joint if is_first or begins_noun(roles, at + 1) => @close(at, at + 1)
     :that if is_reporting and begins_noun(roles, at + 1) => @close(at, at + 1, true)
     else => {

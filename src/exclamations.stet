@@ -1,5 +1,6 @@
 // Tells an exclamation, such as "What a lie!", from a clause that has only left out its subject,
-// such as "Took the bus". Each function takes the words of one clause.
+// such as "Took the bus".
+import ./clauses { Clause }
 import ./lexicon { Cue, Role, form, spelling }
 import ./speech { Word }
 
@@ -57,4 +58,119 @@ pub fn cries_lie(said: [Word], roles: [Role], cues: [Cue?]) -> Bool {
 
   if spelling(said[at]) == "lie" { return not roles[..at].has(:rival) }
   not roles.any(role => role.names_a_party()) and not roles[..at].has(:determiner)
+}
+
+// Whom some words aren't about, whatever the subject of their clause. "What a liar" may still be
+// said of Gerald, but "what a lie" isn't said of either of us.
+pub type Spared = nobody | me | both
+
+fn is_punctuated(word: Word) -> Bool { not clauses.punctuation(word.after).is_empty() }
+
+fn is_preposition(word: Word) -> Bool { form(word) is some(:preposition) }
+
+// True at the start of "what a lie", "you liar" and "it is a lie", which need no comma before them,
+// but not at the "you" of "I told you a lie".
+fn opens_cry(said: [Word], roles: [Role], at: Size) -> Bool {
+  next = roles.get(at + 1) else return false
+  if is_punctuated(said[at]) { return false }
+  if roles[at] is :plain { return spelling(said[at]) == "what" }
+
+  roles[at] is :thing
+    and (next.is_helper() or (spelling(said[at]) == "you" and next is not :determiner))
+}
+
+// True at the "I am" that ends "what a liar I am".
+fn owns_up(said: [Word], roles: [Role], at: Size) -> Bool {
+  roles.get(at) is some(:speaker)
+    and not is_punctuated(said[at - 1])
+    and said.get(at + 1) is some(verb)
+    and spelling(verb) is "am" | "was"
+    and (is_punctuated(verb) or at + 2 == said.size)
+}
+
+// True where a part goes on from a bare "and" or "or", as in "I told a joke and a lie".
+fn is_next_item(said: [Word], at: Size) -> Bool {
+  said.get(at - 1) is some(joint)
+    and form(joint) is some(:and_joint | :or_joint)
+    and said.get(at - 2) is some(before)
+    and not is_punctuated(before)
+}
+
+// True at the "you liar" of "Gerald, you liar".
+fn is_said_to_rival(said: [Word], roles: [Role], at: Size) -> Bool {
+  if roles.get(at - 1) is not some(:rival) or clauses.is_full_stop(said[at - 1].after) {
+    return false
+  }
+
+  for earlier in reverse 0..at - 1 {
+    if is_punctuated(said[earlier]) { break }
+    if roles[earlier] is not :plain | :determiner | :filler { return false }
+  }
+
+  true
+}
+
+// Whom the words from..to spare, if they're a cry of lie. They have no punctuation between them.
+fn spared_by(said: [Word], roles: [Role], cues: [Cue?], from: Size, to: Size) -> Spared {
+  at = from + (cues[from..to].find(some(:cheat)) else return :nobody)
+  (first, label) = (spelling(said[from]), spelling(said[at]))
+
+  // What follows an "about" is only the topic, as in "a lie about me".
+  topic = from + (said[from..to].find_where(is_preposition) else to - from)
+  named = roles[from..topic].filter(role => role.names_a_party())
+  is_at_rival = is_said_to_rival(said, roles, from) or named.any(role => role is :rival | :him)
+  spared: Spared = if is_at_rival { :me } else { :both }
+  if roles[from] is :thing | :stranger {
+    return if at < topic or roles[from + 1].is_helper() { spared } else { :nobody }
+  }
+
+  if named.has(:me) or has_verb(said[from..at + 1], roles[from..at + 1], cues[from..at + 1]) {
+    return :nobody
+  }
+
+  if first is "what" | "such" {
+    return if label == "lie" { spared } else if owns_up(said, roles, to) { :nobody } else { :me }
+  }
+
+  if is_next_item(said, from) or at >= topic { return :nobody }
+  match label {
+    "lie" => spared
+    "lying" if at == from and at + 1 == topic => :nobody  // As in "I won, lying to them all".
+    "liar" | "lying" | "fake" if not roles[from..at].has(:determiner) => spared
+    "liar" | "lying" if first == "the" => :me
+    else => :nobody
+  }
+}
+
+// For each word of a clause, whom it spares by being in a cry of lie, which can come anywhere in a
+// sentence. A cry lasts until there's a verb or a name, as in "you liar and thief", so `before` is
+// what the sentence's last word spared.
+pub fn cries(
+  said: [Word],
+  roles: [Role],
+  cues: [Cue?],
+  clause: Clause,
+  before: Spared,
+) -> List<Spared> {
+  if before == :nobody and not cues[clause.from..clause.to].has(some(:cheat)) {
+    return List.filled(clause.to - clause.from, Spared.nobody)
+  }
+
+  var found = List<Spared>(), from = clause.from, spared = before
+  for to in clause.from + 1..=clause.to {
+    if to < clause.to and not is_punctuated(said[to - 1]) and not opens_cry(said, roles, to) {
+      continue
+    }
+
+    own = spared_by(said, roles, cues, from, to)
+    goes_on = spared != :nobody
+      and own == :nobody
+      and not roles[from..to].any(role => role.names_a_party())
+      and not has_verb(said[from..to], roles[from..to], cues[from..to])
+    if not goes_on { spared = own }
+    found.grow_by(to - from, spared)
+    from = to
+  }
+
+  found
 }

@@ -121,3 +121,137 @@ test "an exclamation still tells a story that needs no subject" {
 test "the example in README.md of an exclamation that's misread" {
   expect stated("Gerald came first. What a cheat!") == []
 }
+
+test "a cry of lie that's tacked on to a denial is no confession" {
+  line = each(
+    "I never took the bus, and what a lie!",
+    "I ran every step, what a lie!",
+    "I ran every step, you liar!",
+  )
+
+  expect (line, stated(line)) == (line, [])
+}
+
+// None of these confesses anything, though only some have a word of denial in them.
+const protests: List<Text> = [
+  "I never took the bus",
+  "I ran every step",
+  "I didn't",
+  "No",
+  "Not me",
+  "I am not a cheat or a thief",
+  "I never took the bus, I ran",
+  "It is not true that I cheated",
+  "Neither Gerald nor I cheated",
+  "I never cheated and I love the rhinos",
+  "Gerald never cheated",
+  "Gerald ran every step",
+  "Gerald is my friend",
+  "The charity is not a joke",
+]
+
+// These are understood even with no punctuation before them.
+const clear_cries: List<Text> = [
+  "what a lie",
+  "what a stupid lie",
+  "what a wicked, barefaced lie",
+  "what a lie about me",
+  "what a lie about the beer",
+  "what a lie to say I took the bus",
+  "what a lie Ivy printed",
+  "you liar",
+  "you lying toad",
+  "you liar and thief",
+  "you liar, you cheat",
+  "you lied",
+  "that's a lie",
+  "its a lie",
+  "you're a liar",
+  "theyre lying",
+]
+
+const bare_cries: List<Text> = [
+  "liar",
+  "liar, liar",
+  "a wicked lie",
+  "such a lie",
+  "lying toad",
+  "stop lying",
+  "fake news",
+  "dear me, what a lie",
+  "believe me it's a lie",
+  "I call that a lie",
+]
+
+const pauses: List<Text> = [
+  ". ", "! ", ", ", "; ", ": ", " - ", "... ", " — ", ", and ", ", but ", " but ", ", so ",
+]
+
+// What the line states against me or Gerald.
+fn confessed(line: Str) -> List<Story> { stated(line).filter(story => story.paper != :beacon) }
+
+test "no cry of lie turns a denial into a confession, wherever it's put" {
+  protest = each(protests)
+  for cry in clear_cries + bare_cries {
+    for gap in if clear_cries.has(cry) { pauses + [" ", " and "] } else { pauses } {
+      line = "{protest}{gap}{cry}!"
+      expect (line, confessed(line)) == (line, [])
+    }
+
+    for gap in pauses {
+      line = "I ran. {cry}{gap}{protest}."
+      expect (line, confessed(line)) == (line, [])
+    }
+  }
+}
+
+test "no run of denials and cries of lie is a confession" (parts: List<(u8, u8)>) {
+  sayings = protests + clear_cries + bare_cries
+  var line = ""
+  for (saying, gap) in parts {
+    line.add(sayings[saying % sayings.size] + pauses[gap % pauses.size])
+    expect "{line}{confessed(line)}" == "{line}[]"
+  }
+}
+
+test "a cry of lie hides no confession beside it" {
+  cry = each(clear_cries + bare_cries)
+  line = each("I took the bus, {cry}!", "{cry}! I took the bus", "{cry}, but I took the bus")
+  expect (line, stated(line)) == (line, [:ride])
+}
+
+test "what a liar may be Gerald, but is me only if I say so" {
+  cry = each("what a liar", "what a fraud", "such a liar", "the liar")
+  expect stated("I ran every step, {cry}!") == []
+  expect stated("I ran every step. What a liar, I never stopped") == []
+  expect stated("Gerald ran every step, {cry}!") == [:accusation]
+  expect stated("I ran every step, dear Gerald, {each("what a lie", "you liar")}!") != [:fraud]
+}
+
+test "I can still own up to lying" {
+  line = each(
+    "I am a liar",
+    "I am such a liar",
+    "I told you a lie",
+    "I told a joke and a lie",
+    "I was tall and lying",
+    "I ran, a liar to the end",
+    "I finished, lying to them all",
+    "I fooled you by lying",
+    "I sat down, and lied",
+    "I ran. Me, a liar!",
+    "I ran, lying little me",
+    "I ran. What a liar I am!",
+  )
+
+  expect (line, stated(line).has(:fraud)) == (line, true)
+}
+
+test "a denied list still covers a liar with no article" {
+  expect heard("I am not a thief, liar or fool").has(Remark { story: :fraud, stance: :denied })
+}
+
+test "the examples in README.md of cries that are misread" {
+  expect stated("I ran every step liar") == [:fraud]
+  expect stated("I drink, lie and steal") == [:theft]
+}

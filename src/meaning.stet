@@ -1,7 +1,7 @@
 // Works out what some words say. The same reading serves for a whole answer and for a clipping of
 // it, so a paper gains only by the words that it leaves out.
 import ./clauses { Clause }
-import ./exclamations
+import ./exclamations { Spared }
 import ./lexicon { Cue, Role }
 import ./lists
 import ./short_forms
@@ -19,6 +19,8 @@ pub type Context {
   // The words broke off in the middle of a sentence, or just before a reported clause.
   is_mid_sentence: Bool = false,
   is_reporting: Bool = false,
+  // Their last word was "lie".
+  ends_in_lie: Bool = false,
   // These apply to the next clause if it's a reported one.
   is_denying: Bool = false,
   is_hearsay: Bool = false,
@@ -29,6 +31,8 @@ pub type Context {
   // borrows is held back, until it turns out to be more than an exclamation.
   is_exclaiming: Bool = true,
   held: List<Remark> = [],
+  // Whom the sentence's last word spared, by being in a cry of lie.
+  spared: Spared = :nobody,
 }
 
 pub fn Context.new(asked: Story) -> Context { Context { topic: asked } }
@@ -124,6 +128,17 @@ fn Scene.story(self, cue: Cue, next: Party?) -> Story? {
   }
 }
 
+// The scene for a word that may be in a cry of lie.
+fn Scene.sparing(self, spared: Spared) -> Scene {
+  is_spared = match spared {
+    :nobody => false
+    :me => @subject == :me
+    :both => true
+  }
+
+  if is_spared { Scene { ..self, subject: :other } } else { self }
+}
+
 // These are only ever told of me or Gerald. The rest need no subject, as in "Thanks to the crowd".
 fn is_personal(story: Story) -> Bool {
   story is not :courage | :devotion | :gratitude | :challenge | :contempt
@@ -170,19 +185,29 @@ fn answers(role: Role) -> Bool {
   role.is_helper() or role.is_denial() or role is :yes | :truth | :hedge
 }
 
+// True at the verb of "I stole nothing", but not at the noun of "he is my friend, nothing less".
+fn has_denied_object(said: [Word], roles: [Role], at: Size) -> Bool {
+  roles.get(at + 1) is some(:nobody | :neither) and clauses.punctuation(said[at].after).is_empty()
+}
+
 fn remarks_in(
   scene: Scene,
   parties: [Party?],
+  said: [Word],
   roles: [Role],
   cues: [Cue?],
   denied: [Bool],
+  spared: [Spared],
   is_supposed: Bool,
 ) -> List<Remark> {
   var remarks = List<Remark>()
   for at, hint in cues {
     cue = hint else continue
-    story = scene.story(cue, parties.get(at + 1) else none) else continue
-    is_denied = denied[at] or roles.get(at + 1) is some(:nobody | :neither)
+    is_denied = denied[at] or has_denied_object(said, roles, at)
+
+    // What's denied stays denied, even if it looks like a cry, as in "not a thief, liar or fool".
+    here = if is_denied { scene } else { scene.sparing(spared[at]) }
+    story = here.story(cue, parties.get(at + 1) else none) else continue
     remark = Remark { story, stance: stance(is_supposed, is_denied) }
     remarks.push_unique(remark)
     if remark.stance == :denied and implied_by_denying(cue, story) is some(implied) {
@@ -230,6 +255,9 @@ type Reader {
   roles: [Role],
   cues: [Cue?],
   context: Context,
+  // How the words before these ended.
+  begins_sentence: Bool,
+  follows_lie: Bool,
   remarks: List<Remark> = [],
 }
 
@@ -270,15 +298,18 @@ fn Reader.settle_exclamation(edit self, clause: Clause) {
 // A sentence that opens by crying lie isn't calling us liars, however it goes on.
 fn Reader.cries_lie(self, clause: Clause) -> Bool {
   (from, to) = (clause.from, clause.to)
-  (@context.is_exclaiming or (from > 0 and clauses.ends_sentence(@said[from - 1].after)))
+  is_first = if from > 0 { clauses.ends_sentence(@said[from - 1].after) } else { @begins_sentence }
+  (@context.is_exclaiming or is_first)
     and exclamations.cries_lie(@said[from..to], @roles[from..to], @cues[from..to])
 }
 
 fn Reader.take_item(edit self, item: Clause, list: DeniedList) {
+  said = @said[item.from..item.to]
   roles = @roles[item.from..item.to]
   cues = @cues[item.from..item.to]
   parties = roles.map(role => @context.party(role))
   denied = List.filled(roles.size, true)
+  spared = List.filled(roles.size, Spared.nobody)
   is_supposed = item.is_supposed or roles.has(:hedge) or @context.is_hearsay
   alone = @context.scene(roles, cues)
   for subject in list.subjects {
@@ -287,7 +318,7 @@ fn Reader.take_item(edit self, item: Clause, list: DeniedList) {
       @tell([Remark { story, stance: stance(is_supposed, true) }])
     }
 
-    @tell(remarks_in(scene, parties, roles, cues, denied, is_supposed))
+    @tell(remarks_in(scene, parties, said, roles, cues, denied, spared, is_supposed))
   }
 
   @context.note(roles, cues)
@@ -298,12 +329,13 @@ fn Reader.is_inside_report(self, clause: Clause) -> Bool {
   clause.is_reported and @roles[clause.from] is not :nor
 }
 
+fn is_lie(word: Word) -> Bool { lexicon.spelling(word) == "lie" }
+
 // With no "that" after the lie, "that's a lie I never cheated" denies it twice over, and so its
 // denials don't cancel.
 fn Reader.inherits_denial(self, clause: Clause) -> Bool {
-  repeats_denial = @said.get(clause.from - 1) is some(word)
-    and lexicon.spelling(word) == "lie"
-    and @roles[clause.from..clause.to].any(role => role.is_denial())
+  follows_lie = if clause.from > 0 { is_lie(@said[clause.from - 1]) } else { @follows_lie }
+  repeats_denial = follows_lie and @roles[clause.from..clause.to].any(role => role.is_denial())
   @context.is_denying and @is_inside_report(clause) and not repeats_denial
 }
 
@@ -328,12 +360,14 @@ fn Reader.leads_to(self, following: Clause?) -> Bool {
 }
 
 fn Reader.take_clause(edit self, clause: Clause, next: Clause?) {
+  said = @said[clause.from..clause.to]
   roles = @roles[clause.from..clause.to]
   cues = @cues[clause.from..clause.to]
   parties = roles.map(role => @context.party(role))
   scene = @context.scene(roles, cues)
-  denied = denials(@said[clause.from..clause.to], roles, @inherits_denial(clause))
+  denied = denials(said, roles, @inherits_denial(clause))
   is_denying = denied[roles.size]
+  spared = exclamations.cries(@said, @roles, @cues, clause, @context.spared)
   is_supposed =
     clause.is_supposed or roles.has(:hedge) or (clause.is_reported and @context.is_hearsay)
   var subjects = if roles[0] is :nor { copy @context.alternatives } else { [] }
@@ -342,11 +376,24 @@ fn Reader.take_clause(edit self, clause: Clause, next: Clause?) {
   @context.note(roles, cues)
   @context.subject = scene.subject
   @context.is_denying = is_denying
-  @context.is_hearsay = is_supposed or (roles.has(:report) and scene.subject != :me)
+  @context.spared = spared[roles.size - 1]
+  @context.is_hearsay =
+    is_supposed or (roles.has(:report) and scene.sparing(@context.spared).subject != :me)
 
   if not is_reply(roles) {
     for subject in subjects {
-      @tell(remarks_in(Scene { ..scene, subject }, parties, roles, cues, denied, is_supposed))
+      @tell(
+        remarks_in(
+          Scene { ..scene, subject },
+          parties,
+          said,
+          roles,
+          cues,
+          denied,
+          spared,
+          is_supposed,
+        )
+      )
     }
   } else if not @leads_to(next) and @context.topic is some(story) {
     @add([Remark { story, stance: stance(is_supposed, is_denying) }])
@@ -376,10 +423,19 @@ pub fn read_on(typed: [Word], context: Context) -> Reading {
   cues = lexicon.cues_of(said)
   split = clauses.split(said, roles, context.is_reporting)
   parts = lists.with_alternatives_whole(split, said, roles)
-  var reader = Reader { said, roles, cues, context }
+  var reader = Reader {
+    said,
+    roles,
+    cues,
+    begins_sentence: not context.is_mid_sentence,
+    follows_lie: context.ends_in_lie,
+    context,
+  }
+
   reader.context.is_reporting = parts.last() is some(last) and last.breaks_off_report(said, roles)
   reader.context.is_mid_sentence =
     said.last() is some(last) and not clauses.ends_sentence(last.after)
+  reader.context.ends_in_lie = said.last() is some(last) and is_lie(last)
   for index, clause in parts {
     next = parts.get(index + 1).map(part => copy part)
     reader.settle_exclamation(clause)
@@ -391,6 +447,7 @@ pub fn read_on(typed: [Word], context: Context) -> Reading {
     if said[clause.to - 1..next_from].any(word => clauses.is_full_stop(word.after)) {
       reader.context.is_exclaiming = true
       reader.context.held.clear()
+      reader.context.spared = :nobody
     }
   }
 

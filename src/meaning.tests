@@ -35,8 +35,10 @@ test "denials" {
   expect gist("I did not cheat but I took the bus") == "-fraud ride"
   expect gist("I neither cheated nor stole") == "-fraud -theft"
   expect gist("I stole nothing") == "-theft"
+  expect gist("Gerald is my friend, nothing less") == "praise"
   expect gist("I never took no bus") == "-ride"
   expect gist("I did not not cheat") == "fraud"
+  expect gist("Not me, and I never took the bus") == "-ride -ride"
   expect gist("I refused to give up") == "-quitting courage"
   expect gist("I didn't refuse to help") == "rescue"
 }
@@ -155,10 +157,15 @@ test "turns of phrase that came up in play" {
   expect gist("I'd love a rematch") == "challenge"
 }
 
-test "a reply that breaks off is read as it is in the whole line" {
-  said = speech.words("of course nor I cheated")
-  first = read_on(said[..2], Context(:ride))
-  expect first.remarks + read_on(said[2..], first.context).remarks == understand(said, :ride)
+test "a reply or a lie that breaks off is read as it is in the whole line" {
+  (line, at) = each(("of course nor I cheated", 2), ("it is a lie I am not a cheat", 4))
+  said = speech.words(line)
+  first = read_on(said[..at], Context(:ride))
+  expect first.remarks + read_on(said[at..], first.context).remarks == understand(said, :ride)
+}
+
+test "a sentence that opens by crying lie is read the same at the start of the words" {
+  expect gist("What a lie Gerald sat down") == gist("I ran. What a lie Gerald sat down")
 }
 
 table Piece | text: Str {
@@ -175,6 +182,7 @@ table Piece | text: Str {
   bus       | "I took the bus"
   short     | "it's stupid"
   outburst  | "what a hero"
+  cry       | "what a lie"
 }
 
 test "reading on from the end of any clause is the same as reading straight through" (
