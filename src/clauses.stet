@@ -27,6 +27,7 @@ type OpenClause {
   has_subject: Bool = false,
   has_verb: Bool = false,
   has_report: Bool = false,
+  has_denial: Bool = false,
   is_only_hedges: Bool = true,
   is_only_yes_or_no: Bool = true,
 }
@@ -35,6 +36,7 @@ fn OpenClause.add(edit self, role: Role) {
   if role.begins_noun() { @has_subject = true }
   if role.is_verb() or role is :speaker | :he { @has_verb = true }
   if role.reports() or role is :yes { @has_report = true }
+  if role is :denial | :no | :refutation { @has_denial = true }
   if role is not :hedge | :filler { @is_only_hedges = false }
   if not role.is_yes_or_no() { @is_only_yes_or_no = false }
 }
@@ -83,7 +85,7 @@ fn OpenClause.is_ended_by(self, roles: [Role], at: Size) -> Bool {
 // True at the "and" of "Not me, and I never cheated", which doesn't join two names.
 fn OpenClause.is_disclaimer(self, roles: [Role], at: Size) -> Bool {
   next = roles.get(at + 1) else return false
-  roles[@from] is :denial
+  @has_denial
     and (next.is_subject_pronoun() or next.is_name() or begins_subject_and_verb(roles, at + 1))
 }
 
@@ -124,6 +126,8 @@ const full_stops = ascii_set(".!?")
 pub fn punctuation(gap: Str) -> Text {
   if gap == " " { "" } else { gap.replace("[...]", "").trim() }
 }
+
+pub fn is_punctuated(word: Word) -> Bool { not punctuation(word.after).is_empty() }
 
 pub fn ends_sentence(gap: Str) -> Bool {
   punctuation(gap).bytes.find_in(sentence_enders) is not none

@@ -1,6 +1,6 @@
 // Tells an exclamation, such as "What a lie!", from a clause that has only left out its subject,
 // such as "Took the bus".
-import ./clauses { Clause }
+import ./clauses { Clause, is_punctuated }
 import ./lexicon { Cue, Role, form, spelling }
 import ./speech { Word }
 
@@ -60,11 +60,14 @@ pub fn cries_lie(said: [Word], roles: [Role], cues: [Cue?]) -> Bool {
   not roles.any(role => role.names_a_party()) and not roles[..at].has(:determiner)
 }
 
+// True at the "lie" of "what a big lie", which no denial before it can cancel.
+pub fn ends_what_a_lie(said: [Word], at: Size) -> Bool {
+  spelling(said[at]) == "lie" and said[..at].last_items(5).any(word => spelling(word) == "what")
+}
+
 // Whom some words aren't about, whatever the subject of their clause. "What a liar" may still be
 // said of Gerald, but "what a lie" isn't said of either of us.
 pub type Spared = nobody | me | both
-
-fn is_punctuated(word: Word) -> Bool { not clauses.punctuation(word.after).is_empty() }
 
 fn is_preposition(word: Word) -> Bool { form(word) is some(:preposition) }
 
@@ -158,9 +161,11 @@ pub fn cries(
 
   var found = List<Spared>(), from = clause.from, spared = before
   for to in clause.from + 1..=clause.to {
-    if to < clause.to and not is_punctuated(said[to - 1]) and not opens_cry(said, roles, to) {
-      continue
-    }
+    ends_part = to == clause.to
+      or is_punctuated(said[to - 1])
+      or roles[to].is_subject_pronoun()
+      or opens_cry(said, roles, to)
+    if not ends_part { continue }
 
     own = spared_by(said, roles, cues, from, to)
     goes_on = spared != :nobody

@@ -206,7 +206,7 @@ test "no cry of lie turns a denial into a confession, wherever it's put" {
 }
 
 test "no run of denials and cries of lie is a confession" (parts: List<(u8, u8)>) {
-  sayings = protests + clear_cries + bare_cries
+  sayings = protests + clear_cries + bare_cries + ["what a lie that I stole", "liar, you are"]
   var line = ""
   for (saying, gap) in parts {
     line.add(sayings[saying % sayings.size] + pauses[gap % pauses.size])
@@ -216,7 +216,7 @@ test "no run of denials and cries of lie is a confession" (parts: List<(u8, u8)>
 
 test "a cry of lie hides no confession beside it" {
   cry = each(clear_cries + bare_cries)
-  line = each("I took the bus, {cry}!", "{cry}! I took the bus", "{cry}, but I took the bus")
+  line = each("I took the bus, {cry}!", "{cry}{each("! ", ", but ", " and ")}I took the bus")
   expect (line, stated(line)) == (line, [:ride])
 }
 
@@ -254,4 +254,36 @@ test "a denied list still covers a liar with no article" {
 test "the examples in README.md of cries that are misread" {
   expect stated("I ran every step liar") == [:fraud]
   expect stated("I drink, lie and steal") == [:theft]
+}
+
+test "what a lie that denies what follows it, whatever came before" {
+  cry = "{each("what a lie", "what a wicked lie")} that"
+  (rumour, story) = each(("I took the bus", Story.ride), ("Gerald cheated", Story.accusation))
+  for before in ["", "I never stopped", "I ran every step", "No"] {
+    for gap in pauses + [" "] {
+      line = "{before}{gap}{cry} {rumour}!"
+      expect (line, stated(line)) == (line, [])
+      expect (line, heard(line).has(Remark { story, stance: :denied })) == (line, true)
+    }
+  }
+}
+
+test "a tag after a cry of lie isn't a Yes" {
+  protest = each(protests)
+  for cry in clear_cries + bare_cries {
+    for tag in [", that is", ", it really is", ". It is", ", you are", ", you know it is"] {
+      line = "{protest}. {cry}{tag}!"
+      expect (line, confessed(line)) == (line, [])
+    }
+  }
+}
+
+test "a denial around the cry doesn't make a Yes of its tag" {
+  expect stated("I never rode - what a lie to say I took the bus, liar, you are") == []
+  expect stated("What a lie - no, liar, you are") == []
+}
+
+test "I can still say Yes after crying lie" {
+  line = each("What a lie! Yes", "You liar. I did", "What a lie, but it's true", "No lie, I did")
+  expect (line, stated(line)) == (line, [:ride])
 }

@@ -204,8 +204,8 @@ fn listed_role(said: [Spelled], at: Int) -> Role {
   if word.size > 4 and word.ends_with("ed") { :past_verb } else { :plain }
 }
 
-// True at the "lie" of "it's just a big lie that I cheated", but not of "I told a lie that..." or
-// "I won't lie I cheated".
+// True at the "lie" of "it's just a big lie that I cheated" and "what a lie that I cheated", but
+// not of "I told a lie that..." or "I won't lie I cheated".
 fn calls_a_lie(said: [Spelled], at: Int) -> Bool {
   if said[at].word != "lie" or not said[at].runs_on { return false }
 
@@ -214,6 +214,10 @@ fn calls_a_lie(said: [Spelled], at: Int) -> Bool {
 
   nearby = max(at - 4, 0)
   article = said[nearby..at].find_last_where(spelled => spelled.word == "a") else return false
+  if said.get(nearby + article - 1)?.word == "what" {
+    return next is :that and at + 2 < said.size and listed_role(said, at + 2).begins_noun()
+  }
+
   for earlier in reverse 0..nearby + article {
     role = listed_role(said, earlier)
     if not role.is_helper() and not role.is_yes_or_no() { return role is :thing | :that }

@@ -33,6 +33,8 @@ pub type Context {
   held: List<Remark> = [],
   // Whom the sentence's last word spared, by being in a cry of lie.
   spared: Spared = :nobody,
+  // Something has been called a lie, in this sentence or an earlier one.
+  has_cried_lie: Bool = false,
 }
 
 pub fn Context.new(asked: Story) -> Context { Context { topic: asked } }
@@ -159,9 +161,11 @@ fn implied_by_denying(cue: Cue, story: Story) -> Story? {
 fn denials(said: [Word], roles: [Role], is_inherited: Bool) -> List<Bool> {
   var is_denied = false, found: List<Bool> = [is_inherited]
   for at, role in roles {
-    if role.is_denial() {
-      is_emphasis =
-        role is :no | :nobody or (at > 0 and (roles[at - 1] is :no or said[at - 1].after.has(',')))
+    if role is :refutation and exclamations.ends_what_a_lie(said, at) {
+      is_denied = not is_inherited
+    } else if role.is_denial() {
+      is_emphasis = role is :no | :nobody
+        or (at > 0 and (roles[at - 1] is :no or clauses.is_punctuated(said[at - 1])))
       is_denied = is_emphasis or not is_denied
     }
 
@@ -181,13 +185,21 @@ fn is_reply(roles: [Role]) -> Bool {
     and roles.all(role => answers(role) or role is :speaker | :me | :he | :thing | :that | :filler)
 }
 
+// A reply such as "it is" or "you are", which after "that's a lie" only says so again.
+fn is_tag(roles: [Role]) -> Bool {
+  roles.any(role => role is :thing | :that)
+    and roles.all(
+      role => role is :thing | :that | :filler or (role.is_helper() and not role.is_denial())
+    )
+}
+
 fn answers(role: Role) -> Bool {
   role.is_helper() or role.is_denial() or role is :yes | :truth | :hedge
 }
 
 // True at the verb of "I stole nothing", but not at the noun of "he is my friend, nothing less".
 fn has_denied_object(said: [Word], roles: [Role], at: Size) -> Bool {
-  roles.get(at + 1) is some(:nobody | :neither) and clauses.punctuation(said[at].after).is_empty()
+  roles.get(at + 1) is some(:nobody | :neither) and not clauses.is_punctuated(said[at])
 }
 
 fn remarks_in(
@@ -370,6 +382,7 @@ fn Reader.take_clause(edit self, clause: Clause, next: Clause?) {
   spared = exclamations.cries(@said, @roles, @cues, clause, @context.spared)
   is_supposed =
     clause.is_supposed or roles.has(:hedge) or (clause.is_reported and @context.is_hearsay)
+  is_echo = @context.has_cried_lie and not is_denying and is_tag(roles)
   var subjects = if roles[0] is :nor { copy @context.alternatives } else { [] }
   subjects.push_unique(if @cries_lie(clause) { :other } else { scene.subject })
 
@@ -377,6 +390,7 @@ fn Reader.take_clause(edit self, clause: Clause, next: Clause?) {
   @context.subject = scene.subject
   @context.is_denying = is_denying
   @context.spared = spared[roles.size - 1]
+  if spared.any(whom => whom != :nobody) { @context.has_cried_lie = true }
   @context.is_hearsay =
     is_supposed or (roles.has(:report) and scene.sparing(@context.spared).subject != :me)
 
@@ -395,7 +409,7 @@ fn Reader.take_clause(edit self, clause: Clause, next: Clause?) {
         )
       )
     }
-  } else if not @leads_to(next) and @context.topic is some(story) {
+  } else if not @leads_to(next) and not is_echo and @context.topic is some(story) {
     @add([Remark { story, stance: stance(is_supposed, is_denying) }])
   }
 

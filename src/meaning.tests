@@ -38,7 +38,9 @@ test "denials" {
   expect gist("Gerald is my friend, nothing less") == "praise"
   expect gist("I never took no bus") == "-ride"
   expect gist("I did not not cheat") == "fraud"
+  expect gist("I didn't{each(", ", ": ", " - ")}not me") == "-ride"
   expect gist("Not me, and I never took the bus") == "-ride -ride"
+  expect gist("I am not a cheat or a thief, no, and I never took the bus").ends_with("-ride")
   expect gist("I refused to give up") == "-quitting courage"
   expect gist("I didn't refuse to help") == "rescue"
 }
