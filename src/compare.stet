@@ -1,10 +1,12 @@
 // For students of the news: the transcript, and each article set beside it.
 import ./article { Article, Exchange, Passage }
+import ./friends { Friend }
 import ./meaning
 import ./newsprint
 import ./page { Page }
 import ./speech
-import ./stories { Remark, Stance }
+import ./stories { Remark, Stance, Story }
+import ./week { Day }
 
 fn answer_text(exchange: Exchange) -> Text {
   if exchange.answer.is_empty() { "(silence)" } else { speech.text(exchange.answer) }
@@ -20,12 +22,46 @@ pub fn print_transcript(edit page: Page, interview: [Exchange]) {
 // What the whole answer did with the story that a paper reported, if it did something else.
 pub type Verdict = fair | changed_from(Stance) | invented
 
+// `in_full` is all that the answer says, in order. If it didn't say the news, what counts is its
+// last word on that story.
+pub spec fn is_right(given: Verdict, news: Remark, in_full: [Remark]) -> Bool {
+  match given {
+    :fair => in_full.has(news)
+    :invented => every remark in in_full { remark.story != news.story }
+    :changed_from(stance) => not in_full.has(news) and any at, remark in in_full {
+      remark.story == news.story
+        and remark.stance == stance
+        and every later in at + 1..in_full.size { in_full[later].story != news.story }
+    }
+  }
+}
+
 pub fn verdict(news: Remark, exchange: Exchange) -> Verdict {
+  claim is_right(result, news, meaning.understand(exchange.answer, exchange.asked))
+
   in_full = meaning.understand(exchange.answer, exchange.asked)
   if in_full.has(news) { return :fair }
 
   said = in_full.last_where(remark => remark.story == news.story) else return :invented
   :changed_from(said.stance)
+}
+
+// /compare and a friend who was in the room agree. The friend believes whatever it finds that you
+// really said, and comes away with no idea that it would call twisted in every answer.
+pub proof fn a_guest_agrees(story: Story, day: Day, guest: Friend, before: [Story]) {
+  claim if friends.revise(before, friends.evidence(guest, day, guest)) returns after {
+    every exchange in day.interview {
+      if verdict(Remark { story, stance: :stated }, exchange) returns :fair { after.has(story) }
+    }
+  }
+
+  claim if friends.revise(before, friends.evidence(guest, day, guest)) returns after {
+    if after.has(story) and not before.has(story) {
+      any exchange in day.interview {
+        if verdict(Remark { story, stance: :stated }, exchange) returns given { given == :fair }
+      }
+    }
+  }
 }
 
 table past_tense(stance: Stance) -> Str {
@@ -35,6 +71,15 @@ table past_tense(stance: Stance) -> Str {
 }
 
 fn explanation(news: Remark, exchange: Exchange) -> Text {
+  // The student reads "Fair" just when the whole answer says what the paper reported.
+  claim result.starts_with(
+    if meaning.understand(exchange.answer, exchange.asked).has(news) {
+      "Fair. "
+    } else {
+      "Twisted. "
+    }
+  )
+
   gist = stories.to_your_face(news.story)
   match verdict(news, exchange) {
     :fair => "Fair. You {past_tense(news.stance)} that {gist}."

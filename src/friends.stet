@@ -15,6 +15,17 @@ pub table Friend | title: Str | paper: Paper | who: Str {
 pub data Evidence { paper: Article, heard: List<Remark>? }
 
 pub fn remarks_of(interview: [Exchange]) -> List<Remark> {
+  // A guest hears all that each answer says, and nothing else.
+  claim every exchange in interview {
+    every remark in meaning.understand(exchange.answer, exchange.asked) { result.has(remark) }
+  }
+
+  claim every remark in result {
+    any exchange in interview {
+      meaning.understand(exchange.answer, exchange.asked).has(remark)
+    }
+  }
+
   interview.flat_map(exchange => meaning.understand(exchange.answer, exchange.asked))
 }
 
@@ -44,6 +55,28 @@ pub fn revise(beliefs: [Story], seen: Evidence) -> List<Story> {
   // Someone who stayed away forgets nothing.
   claim if seen.heard is none {
     every story in beliefs { result.has(story) }
+  }
+
+  // They believe all that their paper's quotations state.
+  claim if seen.heard is none {
+    every passage in seen.paper.passages {
+      if passage.remarks() returns remarks {
+        every story: Story {
+          if stories.states(remarks, story) { result.has(story) }
+        }
+      }
+    }
+  }
+
+  // A guest believes all that was stated, and gives up a belief just when it was only denied.
+  claim if seen.heard is some(heard) {
+    every story: Story {
+      if heard.has(Remark { story, stance: :stated }) {
+        result.has(story)
+      } else if beliefs.has(story) {
+        result.has(story) != heard.has(Remark { story, stance: :denied })
+      }
+    }
   }
 
   if seen.heard is some(heard) {
