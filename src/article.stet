@@ -37,7 +37,9 @@ pub spec fn suits(exchange: Exchange, taste: Taste) -> Bool {
 
 fn passage_from(source: Size, exchange: Exchange, taste: Taste) -> Passage? {
   claim if result is some(passage) {
-    passage.source == source and is_best_quote(passage, exchange, taste)
+    passage.source == source
+      and passage.asked == exchange.asked
+      and is_best_quote(passage, exchange, taste)
   }
 
   claim if result is some(passage) {
@@ -66,7 +68,23 @@ fn passage_from(source: Size, exchange: Exchange, taste: Taste) -> Passage? {
   Passage { source, asked: exchange.asked, excerpt: chosen, quote: clipped, news }
 }
 
+// The headline is the strongest story in the passages, over the quotation that it came from. There
+// is none only if they have no story.
+spec fn is_strongest(lead: Lead?, passages: [Passage], taste: Taste) -> Bool {
+  if lead is some(top) {
+    (any passage in passages { passage.quote == top.quote and passage.news.has(top.news) })
+      and top.is_old_news == taste.old_news.has(top.news.story)
+      and every passage in passages {
+        every news in passage.news { taste.points(news) <= taste.points(top.news) }
+      }
+  } else {
+    every passage in passages { passage.news.is_empty() }
+  }
+}
+
 fn lead_of(passages: [Passage], taste: Taste) -> Lead? {
+  claim is_strongest(result, passages, taste)
+
   leads = passages.flat_map(passage => passage.news.map(news => Lead {
     news,
     quote: passage.quote,
@@ -76,13 +94,26 @@ fn lead_of(passages: [Passage], taste: Taste) -> Lead? {
   leads.max_by(lead => taste.points(lead.news))
 }
 
+// Each quotation is the best excerpt of the answer that it's credited to, they're in the order of
+// the answers, and the headline is the strongest story in them.
+pub spec fn is_best_coverage(written: Article, interview: [Exchange], taste: Taste) -> Bool {
+  opaque
+  passages = written.passages
+  (every passage in passages {
+    passage.source < interview.size
+      and passage.asked == interview[passage.source].asked
+      and is_best_quote(passage, interview[passage.source], taste)
+  })
+    and (every i in 1..passages.size { passages[i - 1].source < passages[i].source })
+    and is_strongest(written.lead, passages, taste)
+}
+
 // A paper quotes each answer that suits its angle, and the answer to its own question regardless.
 pub fn write(interview: [Exchange], taste: Taste) -> Article {
   require interview.any(exchange => exchange.asked.paper == taste.paper)
-  claim result.paper == taste.paper
-  claim every passage in result.passages {
-    passage.source < interview.size and is_best_quote(passage, interview[passage.source], taste)
-  }
+  claim result.paper == taste.paper and result.asked.paper == taste.paper
+  claim any exchange in interview { exchange.asked == result.asked }
+  claim is_best_coverage(result, interview, taste)
 
   // A paper reports only what a quotation says as it's printed.
   claim every passage in result.passages {
@@ -91,24 +122,18 @@ pub fn write(interview: [Exchange], taste: Taste) -> Article {
     }
   }
 
-  claim every i in 1..result.passages.size {
-    result.passages[i - 1].source < result.passages[i].source
-  }
-
   claim every source, exchange in interview {
     if suits(exchange, taste) {
       any passage in result.passages { passage.source == source }
     }
   }
 
-  claim if result.lead is some(lead) {
-    any passage in result.passages { passage.quote == lead.quote and passage.news.has(lead.news) }
-  }
-
   var passages = List<Passage>()
   for source, exchange in interview {
     invariant every kept in passages {
-      kept.source < source and is_best_quote(kept, interview[kept.source], taste)
+      kept.source < source
+        and kept.asked == interview[kept.source].asked
+        and is_best_quote(kept, interview[kept.source], taste)
     }
 
     passage = passage_from(source, exchange, taste) else continue
@@ -130,5 +155,10 @@ pub fn Passage.remarks(self) -> List<Remark> {
 
 // The stories that the paper reports as fact.
 pub fn Article.revelations(self) -> List<Story> {
+  claim every story: Story {
+    result.has(story)
+      == any passage in @passages { passage.news.has(Remark { story, stance: :stated }) }
+  }
+
   Story.all.filter(story => @passages.any(passage => stories.states(passage.news, story)))
 }

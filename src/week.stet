@@ -10,7 +10,8 @@ import ./taste { Taste }
 pub const day_names: List<Text> = ["Sunday", "Monday", "Tuesday", "Wednesday", "Thursday"]
 pub const interview_count = 4
 
-pub data Day { interview: List<Exchange>, articles: List<Article> }
+// `old_news` has the stories that were printed as fact before that day's articles.
+pub data Day { interview: List<Exchange>, articles: List<Article>, old_news: List<Story> = [] }
 
 spec fn quotes_faithfully(written: Article, interview: [Exchange]) -> Bool {
   every passage in written.passages {
@@ -19,11 +20,52 @@ spec fn quotes_faithfully(written: Article, interview: [Exchange]) -> Bool {
   }
 }
 
+// Each article is just what its paper writes, so all that `article.write` claims is true of it.
+spec fn is_covered(day: Day) -> Bool {
+  every written in day.articles {
+    day.interview.any(exchange => exchange.asked.paper == written.paper)
+      and written
+        == article.write(day.interview, Taste { paper: written.paper, old_news: day.old_news })
+  }
+}
+
+spec fn has_every_paper(day: Day) -> Bool {
+  day.articles.size == Paper.all.size
+    and every at, written in day.articles { written.paper == Paper.all[at] }
+}
+
+spec fn reveals(day: Day, story: Story) -> Bool {
+  any written in day.articles {
+    any passage in written.passages { stories.states(passage.news, story) }
+  }
+}
+
 pub type Week { pub readonly days: List<Day> = [] }
   // Every quotation on file is faithful to the transcript that's filed with it.
   claim every day in @days {
     every written in day.articles { quotes_faithfully(written, day.interview) }
   }
+
+  // Each paper came out once a day, with its own article on that day's interview.
+  claim every day in @days { has_every_paper(day) and is_covered(day) }
+
+  // A paper counts as old news just what was printed as fact on an earlier day.
+  claim every at, day in @days {
+    every story: Story {
+      day.old_news.has(story) == any earlier in 0..at { reveals(@days[earlier], story) }
+    }
+  }
+
+// Every quotation on file is its paper's best, of the answer and the day that it's credited to.
+pub proof fn quotations_on_file_are_best(week: Week, day: Size, at: Size) {
+  require day < week.days.size and at < week.days[day].articles.size
+
+  spec filed = week.days[day]
+  spec taste = Taste { paper: Paper.all[at], old_news: filed.old_news }
+  claim if article.write(filed.interview, taste) returns _ {
+    article.is_best_coverage(filed.articles[at], filed.interview, taste)
+  }
+}
 
 pub fn Week.new() -> Week { Week {} }
 
@@ -35,14 +77,28 @@ pub fn Week.back_issues(self, paper: Paper) -> List<Article> {
 
 pub fn Week.question(self, paper: Paper) -> Question { questions.next(paper, @back_issues(paper)) }
 
-// The stories that were printed as fact before a day's articles.
-fn Week.old_news(self, day: Size) -> List<Story> {
-  @days[..day].flat_map(earlier => earlier.articles.flat_map(written => written.revelations()))
+// The stories that have been printed as fact.
+fn revealed(days: [Day]) -> List<Story> {
+  claim every story: Story {
+    result.has(story) == any day in days { reveals(day, story) }
+  }
+
+  days.flat_map(day => day.articles.flat_map(written => written.revelations()))
+}
+
+fn cover(interview: [Exchange], old_news: [Story]) -> Day {
+  claim result.interview == interview and result.old_news == old_news
+  claim has_every_paper(result) and is_covered(result)
+  claim every written in result.articles { quotes_faithfully(written, interview) }
+
+  articles =
+    Paper.all.map(paper => article.write(interview, Taste { paper, old_news: copy old_news }))
+  Day { interview, articles, old_news }
 }
 
 // What each paper's readers gave, or took back, on reading a day's articles.
 pub fn Week.responses(self, day: Size) -> List<(Paper, Int)> {
-  @days[day].articles.map(written => (written.paper, fund.response(written, @old_news(day))))
+  @days[day].articles.map(written => (written.paper, fund.response(written, @days[day].old_news)))
 }
 
 pub fn Week.raised(self) -> Int {
@@ -56,8 +112,5 @@ pub fn Week.go_to_press(edit self, interview: [Exchange]) {
   claim @days.size == (old @days).size + 1 and @days[..@days.size - 1] == old @days
   claim @days[@days.size - 1].interview == interview
 
-  old_news = @old_news(@days.size)
-  articles =
-    Paper.all.map(paper => article.write(interview, Taste { paper, old_news: copy old_news }))
-  @days.push(Day { interview, articles })
+  @days.push(cover(interview, revealed(@days)))
 }
