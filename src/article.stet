@@ -48,6 +48,10 @@ fn passage_from(source: Size, exchange: Exchange, taste: Taste) -> Passage? {
     }
   }
 
+  claim if result is some(passage) {
+    every news in passage.news { news.story.paper == taste.paper }
+  }
+
   claim if suits(exchange, taste) { result is some(passage) and not passage.news.is_empty() }
 
   editor = Editor { said: exchange.answer, asked: exchange.asked, taste }
@@ -108,12 +112,21 @@ pub spec fn is_best_coverage(written: Article, interview: [Exchange], taste: Tas
     and is_strongest(written.lead, passages, taste)
 }
 
+// A paper reports only the stories that it wants, so it learns nothing from the others' old news.
+pub spec fn is_on_angle(written: Article) -> Bool {
+  (if written.lead is some(lead) { lead.news.story.paper == written.paper })
+    and every passage in written.passages {
+      every news in passage.news { news.story.paper == written.paper }
+    }
+}
+
 // A paper quotes each answer that suits its angle, and the answer to its own question regardless.
 pub fn write(interview: [Exchange], taste: Taste) -> Article {
   require interview.any(exchange => exchange.asked.paper == taste.paper)
   claim result.paper == taste.paper and result.asked.paper == taste.paper
   claim any exchange in interview { exchange.asked == result.asked }
   claim is_best_coverage(result, interview, taste)
+  claim is_on_angle(result)
 
   // A paper reports only what a quotation says as it's printed.
   claim every passage in result.passages {

@@ -16,6 +16,7 @@ pub data Opening { news: Remark?, appeal: Appeal, context: Context }
 // With no cut after it, a fragment keeps its punctuation, which may be a question mark.
 pub fn Editor.opening(self, first: Fragment, is_cut: Bool) -> Opening {
   claim result.appeal == @taste.appeal_as(first, result.news)
+  claim if result.news is some(news) { news.story.paper == @taste.paper }
 
   reading = meaning.read_on(quote.words_before(@said, first.places, is_cut), Context(@asked))
   news = @taste.news_in(reading.remarks)
@@ -25,6 +26,8 @@ pub fn Editor.opening(self, first: Fragment, is_cut: Bool) -> Opening {
 // A second fragment adds nothing if it undoes the opening, or if the opening turns it into an echo
 // of itself, as "Gerald is lovely" does to "helped a boy".
 pub fn Editor.news_after(self, opening: Opening, second: Fragment) -> Remark? {
+  claim if result is some(news) { news.story.paper == @taste.paper }
+
   reading = meaning.read_on(quote.clip(@said, second.places).words, opening.context)
   if reading.undoes_earlier { return none }
 

@@ -204,6 +204,7 @@ pub fn best(fragments: [Fragment], editor: Editor) -> Excerpt? {
 // What the paper reports the excerpt as saying.
 pub fn Excerpt.news(self, editor: Editor) -> List<Remark> {
   claim if appeal_of(self, editor) >= least_useful { not result.is_empty() }
+  claim every news in result { news.story.paper == editor.taste.paper }
 
   // With `quote.halves`, this shows that the news is in the words as they're printed.
   claim if @second is some(second) {

@@ -1,7 +1,7 @@
 // What the reporters ask. They're given the coverage so far, and no transcript.
 import ./article { Article, Lead }
 import ./quote { Quote }
-import ./stories { Paper, Story, to_your_face }
+import ./stories { Paper, Remark, Story, to_your_face }
 
 // A yes to `wording` would confirm `asked`. `cited` is a quotation that the reporter reads back.
 pub data Question { asked: Story, preamble: Text, cited: Quote?, wording: Text }
@@ -53,21 +53,86 @@ table follow_up(story: Story) -> FollowUp {
 
 fn then(asked: Story, wording: Str) -> FollowUp { FollowUp { asked, wording } }
 
-fn times_asked(story: Story, past: [Article]) -> Int { past.count(old => old.asked == story) }
+fn times_asked(story: Story, past: [Article]) -> Int {
+  claim result == askings(story, past)
+
+  past.count(old => old.asked == story)
+}
 
 fn is_printed(story: Story, past: [Article]) -> Bool {
+  claim result == was_printed(story, past)
+
   past.any(old => old.revelations().has(story))
+}
+
+spec fn was_printed(story: Story, past: [Article]) -> Bool {
+  opaque
+  any written in past {
+    any passage in written.passages { passage.news.has(Remark { story, stance: :stated }) }
+  }
+}
+
+spec fn askings(story: Story, past: [Article]) -> Int {
+  past.count(written => written.asked == story)
+}
+
+// A story that hasn't been printed is fresher than one that has, and then one that's asked less.
+spec fn is_no_staler(story: Story, other: Story, past: [Article]) -> Bool {
+  if was_printed(story, past) == was_printed(other, past) {
+    askings(story, past) <= askings(other, past)
+  } else {
+    was_printed(other, past)
+  }
+}
+
+spec fn is_freshest(asked: Story, paper: Paper, past: [Article]) -> Bool {
+  asked.paper == paper and every other: Story {
+    if other.paper == paper { is_no_staler(asked, other, past) }
+  }
+}
+
+// A reporter follows up a story that was printed, presses once on a denial or a hint, and otherwise
+// moves to a fresh story.
+spec fn follows_from(asked: Story, news: Remark, paper: Paper, past: [Article]) -> Bool {
+  (lead_on, most) = if news.stance == :stated {
+    (follow_up(news.story).asked, 0)
+  } else {
+    (news.story, 1)
+  }
+
+  if not was_printed(lead_on, past) and askings(lead_on, past) <= most {
+    asked == lead_on
+  } else {
+    is_freshest(asked, paper, past)
+  }
+}
+
+// The words put to me are those that a yes would confirm.
+spec fn is_well_put(question: Question) -> Bool {
+  question.wording.ends_with(plain_question(question.asked)) or any story: Story {
+    follow_up(story).asked == question.asked and follow_up(story).wording == question.wording
+  }
 }
 
 // The paper's first story of those that it has done least with.
 fn freshest(paper: Paper, past: [Article]) -> Story {
-  Story.all
-      .filter(story => story.paper == paper)
-      .min_by(story => (is_printed(story, past), times_asked(story, past)))
+  claim is_freshest(result, paper, past)
+
+  own = Story.all.filter(story => story.paper == paper)
+  chosen = own.min_by(story => (is_printed(story, past), times_asked(story, past)))
     else panic("every paper has stories")
+  prove every story: Story {
+    if story.paper == paper { own.has(story) }
+  }
+
+  prove every other in own { is_no_staler(chosen, other, past) }
+  chosen
 }
 
 fn following(paper: Paper, lead: Lead, past: [Article]) -> Question {
+  claim follows_from(result.asked, lead.news, paper, past) and is_well_put(result)
+  claim result.cited == lead.quote
+
   story = lead.news.story
   next = follow_up(story)
   var asked = freshest(paper, past), wording = "Moving on. {plain_question(asked)}"
@@ -92,6 +157,21 @@ fn following(paper: Paper, lead: Lead, past: [Article]) -> Question {
 
 // `past` has the paper's own articles, oldest first.
 pub fn next(paper: Paper, past: [Article]) -> Question {
+  proved require every written in past { written.paper == paper and article.is_on_angle(written) }
+  claim result.asked.paper == paper and is_well_put(result)
+  claim if past.last() is some(last) and last.lead is some(lead) {
+    follows_from(result.asked, lead.news, paper, past)
+  } else {
+    is_freshest(result.asked, paper, past)
+  }
+
+  // Nobody asks about what the paper has already printed as fact, while it has any other story.
+  claim if was_printed(result.asked, past) {
+    every story: Story {
+      if story.paper == paper { was_printed(story, past) }
+    }
+  }
+
   // A reporter reads back the quotation under the last headline, and never any other.
   claim result.cited
     == if past.last() is some(last) and last.lead is some(lead) { some(lead.quote) } else { none }

@@ -30,8 +30,9 @@ spec fn is_covered(day: Day) -> Bool {
 }
 
 spec fn has_every_paper(day: Day) -> Bool {
-  day.articles.size == Paper.all.size
-    and every at, written in day.articles { written.paper == Paper.all[at] }
+  day.articles.size == Paper.all.size and every at, written in day.articles {
+    written.paper == Paper.all[at] and article.is_on_angle(written)
+  }
 }
 
 spec fn reveals(day: Day, story: Story) -> Bool {
@@ -72,10 +73,33 @@ pub fn Week.new() -> Week { Week {} }
 pub fn Week.is_over(self) -> Bool { @days.size >= interview_count }
 
 pub fn Week.back_issues(self, paper: Paper) -> List<Article> {
-  @days.flat_map(day => day.articles).filter(written => written.paper == paper)
+  // These are the paper's own articles, one for each day, and oldest first.
+  claim result.size == @days.size
+  claim every at, written in result {
+    written.paper == paper and @days[at].articles.has(written) and article.is_on_angle(written)
+  }
+
+  @days.map(day => day.articles[Int(paper)])
 }
 
-pub fn Week.question(self, paper: Paper) -> Question { questions.next(paper, @back_issues(paper)) }
+pub fn Week.question(self, paper: Paper) -> Question {
+  claim result.asked.paper == paper
+
+  questions.next(paper, @back_issues(paper))
+}
+
+// Change anything about a week but a paper's own articles, such as what was really said, or the
+// other papers. Its reporter asks the same, word for word.
+pub proof fn reporters_know_only_their_paper(paper: Paper, one: Week, another: Week) {
+  require one.days.size == another.days.size
+  require every day in 0..one.days.size {
+    one.days[day].articles[Int(paper)] == another.days[day].articles[Int(paper)]
+  }
+
+  claim if one.question(paper) returns first {
+    if another.question(paper) returns second { first == second }
+  }
+}
 
 // The stories that have been printed as fact.
 fn revealed(days: [Day]) -> List<Story> {
