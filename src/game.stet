@@ -1,4 +1,6 @@
 // The flow of a game: a line comes in, and a page goes out.
+part turns
+
 import ./article { Article, Exchange }
 import ./commands { Command, Verb }
 import ./compare
@@ -10,7 +12,7 @@ import ./page { Page }
 import ./reactions
 import ./speech
 import ./stories { Paper, Story }
-import ./week { Week, day_names }
+import ./week { Day, Week, day_names }
 
 type Stage = inviting | answering(so_far: List<Exchange>) | studying | finished
 
@@ -21,8 +23,17 @@ pub type Game {
   guest: Friend? = none,
   beliefs: Map<Friend, List<Story>> = Map.of(Friend.all, friend => (friend, List<Story>())),
 }
+  // An interview in progress has had the right questions, and has one still to come.
+  claim if @stage is :answering(so_far) { so_far.size < Paper.all.size and @week.has_asked(so_far) }
 
-pub fn Game.new() -> Game { Game {} }
+pub fn Game.new() -> Game {
+  claim result.guest is none and result.week.days.is_empty() and result.stage == :answering([])
+  claim every friend: Friend {
+    result.beliefs.get(friend) is some(believed) and believed.is_empty()
+  }
+
+  Game {}
+}
 
 const introduction = """
   You have just run a marathon dressed as a rhinoceros, in aid of a rhino sanctuary. Your training
@@ -85,6 +96,9 @@ fn Game.prompt(self, edit page: Page) {
 }
 
 fn Game.answer(edit self, edit page: Page, take interview: List<Exchange>, line: Str) {
+  proved require @stage == :answering(interview)
+  claim took_answer(old self, self, old interview, line)
+
   question = @week.question(Paper.all[interview.size])
   answer = speech.words(line)
   interview.push(Exchange { asked: question.asked, question: question.text(), answer })
@@ -94,11 +108,11 @@ fn Game.answer(edit self, edit page: Page, take interview: List<Exchange>, line:
   }
 
   @week.go_to_press(interview)
+  @stage = if @week.is_over() { :studying } else { :inviting }
   @print_papers(edit page, @week.days.size - 1, none)
   @hear_from_friends(edit page)
   @print_appeal(edit page)
   if @week.is_over() { ending.print(edit page, @week, @beliefs) }
-  @stage = if @week.is_over() { :studying } else { :inviting }
 }
 
 fn Game.print_appeal(self, edit page: Page) {
@@ -109,6 +123,10 @@ fn Game.print_appeal(self, edit page: Page) {
 }
 
 fn Game.hear_from_friends(edit self, edit page: Page) {
+  proved require @week.days.size > 0
+  claim have_reacted(old @beliefs, @beliefs, @week.days[@week.days.size - 1], @guest)
+  claim identical(self, Game { ..old self, beliefs: @beliefs })
+
   page.heading("YOUR PHONE BUZZES", "-")
   for friend, edit beliefs in @beliefs {
     reaction = reactions.react(friend, beliefs, @week.days[@week.days.size - 1], @guest)
@@ -118,6 +136,8 @@ fn Game.hear_from_friends(edit self, edit page: Page) {
 }
 
 fn Game.invite(edit self, edit page: Page, line: Str) {
+  claim took_invitation(old self, self, line)
+
   words = speech.words(line).map(word => word.text.lower_ascii())
   named = Friend.all.filter(friend => words.has(friend.name))
   is_alone = words.is_empty() or words == ["nobody"] or words == ["none"] or words == ["no", "one"]
@@ -174,6 +194,8 @@ fn print_help(edit page: Page) {
 }
 
 fn Game.obey(edit self, edit page: Page, command: Command) {
+  claim took_command(old self, self)
+
   day = command.day else max(@week.days.size - 1, 0)
   match command.verb {
     :compare | :papers if day >= @week.days.size => page.paragraph("That isn't in print yet.")
@@ -186,6 +208,8 @@ fn Game.obey(edit self, edit page: Page, command: Command) {
 }
 
 fn Game.take_line(edit self, edit page: Page, line: Str) {
+  claim took_line(old self, self, line)
+
   command = commands.parse(line) catch mistake {
     page.paragraph("I don't know what {speech.text(speech.words(mistake.word))} means. Try /help.")
     return
@@ -203,6 +227,8 @@ fn Game.take_line(edit self, edit page: Page, line: Str) {
 pub fn Game.is_finished(self) -> Bool { @stage is :finished }
 
 pub fn Game.respond(edit self, line: Str) -> Page {
+  claim took_line(old self, self, line)
+
   var page = Page()
   @take_line(edit page, line)
   @prompt(edit page)

@@ -99,6 +99,8 @@ fn respond(friend: Friend, before: [Story], seen: Evidence) -> Reaction {
 }
 
 pub fn react(friend: Friend, beliefs: [Story], day: Day, guest: Friend?) -> Reaction {
+  claim result.beliefs == friends.revise(beliefs, friends.evidence(friend, day, guest))
+
   respond(friend, beliefs, friends.evidence(friend, day, guest))
 }
 

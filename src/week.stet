@@ -131,7 +131,17 @@ pub fn Week.raised(self) -> Int {
   total
 }
 
+// The reporters have asked in turn, each the question that follows from the coverage so far.
+pub spec fn Week.has_asked(self, interview: [Exchange]) -> Bool {
+  interview.size <= Paper.all.size and every at, exchange in interview {
+    exchange.asked == @question(Paper.all[at]).asked
+      and exchange.question == @question(Paper.all[at]).text()
+  }
+}
+
 pub fn Week.go_to_press(edit self, interview: [Exchange]) {
+  proved require interview.size == Paper.all.size and @has_asked(interview)
+
   // The interview is filed whole, and nothing that's already on file changes.
   claim @days.size == (old @days).size + 1 and @days[..@days.size - 1] == old @days
   claim @days[@days.size - 1].interview == interview

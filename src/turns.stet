@@ -1,0 +1,81 @@
+// What one line of input may do to a game. `Game.respond` is proved to do just this.
+part of game
+
+// Each friend has made up their mind from the day's papers or its interview, and only `guest` was
+// let in to hear that.
+spec fn have_reacted(
+  before: Map<Friend, List<Story>>,
+  after: Map<Friend, List<Story>>,
+  day: Day,
+  guest: Friend?,
+) -> Bool {
+  every friend: Friend {
+    if before.get(friend) is some(believed) {
+      after.get(friend) == reactions.react(friend, believed, day, guest).beliefs
+    } else {
+      not after.has(friend)
+    }
+  }
+}
+
+// The guest is the one friend that the line names, or nobody if it names none.
+spec fn is_invited(guest: Friend?, line: Str) -> Bool {
+  every friend: Friend {
+    (guest == friend) == any word in speech.words(line) { word.text.lower_ascii() == friend.name }
+  }
+}
+
+// The interview has one more exchange than it had, whose answer is the whole line.
+spec fn is_answered(before: [Exchange], after: [Exchange], line: Str) -> Bool {
+  after.size == before.size + 1
+    and after[..before.size] == before
+    and after[before.size].answer == speech.words(line)
+}
+
+// The line went on the record. If it was the day's last answer, the day went to press, the friends
+// reacted, and the next interview needs an invitation of its own.
+spec fn took_answer(before: Game, after: Game, so_far: [Exchange], line: Str) -> Bool {
+  days = after.week.days
+  after.guest == before.guest
+    and if after.stage is :answering(longer) {
+      is_answered(so_far, longer, line) and keeps_record(before, after)
+    } else {
+      days.size == before.week.days.size + 1
+        and days[..days.size - 1] == before.week.days
+        and is_answered(so_far, days[days.size - 1].interview, line)
+        and have_reacted(before.beliefs, after.beliefs, days[days.size - 1], before.guest)
+        and after.stage
+          == if days.size < week.interview_count { Stage.inviting } else { Stage.studying }
+    }
+}
+
+spec fn keeps_record(before: Game, after: Game) -> Bool {
+  identical(after.week, before.week) and identical(after.beliefs, before.beliefs)
+}
+
+// An invitation begins an interview. It can be refused only if it doesn't name just one friend, and
+// then it changes nothing.
+spec fn took_invitation(before: Game, after: Game, line: Str) -> Bool {
+  (keeps_record(before, after) and after.stage == :answering([]) and is_invited(after.guest, line))
+    or (identical(after, before) and every friend: Friend { not is_invited(friend, line) })
+}
+
+// A command can end the game, but changes nothing else.
+spec fn took_command(before: Game, after: Game) -> Bool {
+  keeps_record(before, after)
+    and after.guest == before.guest
+    and (after.stage == before.stage or after.stage is :finished)
+}
+
+// All that one line of input does to a game.
+spec fn took_line(before: Game, after: Game, line: Str) -> Bool {
+  if commands.parse(line) returns none {
+    match before.stage {
+      :answering(so_far) => took_answer(before, after, so_far, line)
+      :inviting => took_invitation(before, after, line)
+      :studying | :finished => identical(after, before)
+    }
+  } else {
+    took_command(before, after)
+  }
+}
