@@ -3,7 +3,15 @@ import unicode
 
 const width = 76
 
-pub type Page { pub readonly lines: List<Text> = [] }
+// Some text as it was put on a page, before it was wrapped.
+pub data Block { label: Text, text: Text }
+
+// `blocks` is for claims about what's printed. It has all that's in `lines` but the headings.
+pub type Page {
+  pub readonly lines: List<Text> = [],
+  pub readonly blocks: ProofOnly<List<Block>> = proof_only([]),
+}
+  claim every method { (old @lines).is_prefix_of(@lines) }
 
 pub fn Page.new() -> Page { Page {} }
 
@@ -15,30 +23,63 @@ pub fn Page.heading(edit self, title: Str, rule: Str) {
   @lines.push(start + rule.repeat(max(width - unicode.display_width(start), 0)))
 }
 
-// Wraps the text at its spaces. The label begins the first line, and the others are indented to
-// match. A word that's wider than the page is never broken.
-pub fn Page.add(edit self, text: Str, label: Str = "") {
-  indent = unicode.display_width(label)
-  var line: Text = label, used = indent, is_fresh = true
-  for word in text.words() {
+// Breaks the text at its spaces, into rows that fit in `room`. A wider word is never broken.
+fn wrap(text: Str, room: Int) -> List<Text> {
+  // Every word is kept, in order, and nothing is added.
+  claim result.size > 0 and result.join(" ") == text.bytes.word_list().join(" ")
+
+  words = text.words().list()
+  var rows = List<Text>(), row = "", used = 0
+  for at, word in words {
+    invariant (rows + [row]).join(" ") == words[..at].join(" ")
+    invariant if at == 0 { rows.is_empty() }
+
     size = unicode.display_width(word)
-    if not is_fresh and used + 1 + size > width {
-      @lines.push(replace(edit line, " ".repeat(indent)))
-      used = indent
-    } else if not is_fresh {
-      line.push(' ')
+    if at > 0 and used + 1 + size > room {
+      rows.push(replace(edit row, ""))
+      used = 0
+    } else if at > 0 {
+      row.push(' ')
       used += 1
     }
 
-    line.add(word)
+    row.add(word)
     used += size
-    is_fresh = false
   }
 
-  @lines.push(line)
+  rows.push(row)
+  rows
+}
+
+// The label begins the first line of the text, and the others are indented to match.
+fn laid_out(text: Str, label: Str) -> List<Text> {
+  spec margin = unicode.display_width(label)
+  claim result.size == wrap(text, width - margin).size
+  claim every at, row in wrap(text, width - margin) {
+    result[at]
+      == if at == 0 { label.bytes + row.bytes } else { repeated_byte(' ', margin) + row.bytes }
+  }
+
+  indent = unicode.display_width(label)
+  rows = wrap(text, width - indent)
+  List.filled_by(rows.size, at => if at == 0 {
+    label + rows[at]
+  } else {
+    " ".repeat(indent) + rows[at]
+  })
+}
+
+pub fn Page.add(edit self, text: Str, label: Str = "") {
+  claim @lines == old @lines + laid_out(text, label)
+  claim @blocks == old @blocks + [Block { label, text }]
+
+  @lines.append(laid_out(text, label))
+  @blocks = proof_only(@blocks + [Block { label, text }])
 }
 
 pub fn Page.paragraph(edit self, text: Str, label: Str = "") {
+  claim @blocks == old @blocks + [Block { label, text }]
+
   @blank()
   @add(text, label)
 }

@@ -66,13 +66,32 @@ fn gap_after(said: [Word], place: Size, next_place: Size?) -> Text {
 
 pub fn Quote.cuts(self) -> Int { @words.count(word => word.after == cut_mark) }
 
-pub fn Quote.text(self) -> Text { "\"{speech.text(@words)}\"" }
+pub fn Quote.text(self) -> Text {
+  claim result == ['"'] + @words.flat_map(word => word.text.bytes + word.after.bytes) + ['"']
+
+  "\"{speech.text(@words)}\""
+}
+
+// A word of an answer, with a bracket on any side where a run of quoted words begins or ends.
+spec fn bracketed(said: [Word], at: Int, places: [Size]) -> [u8] {
+  word = said.get(at) else return []
+  opens = (any place in places { place == at }) and not any place in places { place == at - 1 }
+  closes = (any place in places { place == at }) and not any place in places { place == at + 1 }
+  (if opens { "[".bytes } else { [] })
+    + word.text.bytes
+    + (if closes { "]".bytes } else { [] })
+    + word.after.bytes
+}
 
 // The whole answer, with square brackets around each run of words that was quoted.
 pub fn Quote.in_context(self, said: [Word]) -> Text {
+  claim result == range_list(0, said.size).flat_map(at => bracketed(said, at, @places))
+
   kept = Set.of(@places)
   var marked = ""
   for at, word in said {
+    invariant marked == range_list(0, at).flat_map(done => bracketed(said, done, @places))
+
     if kept.has(at) and (at == 0 or not kept.has(at - 1)) { marked.push('[') }
     marked.add(word.text)
     if kept.has(at) and not kept.has(at + 1) { marked.push(']') }

@@ -64,4 +64,8 @@ fn without_stray_marks(take found: List<Word>) -> List<Word> {
   kept
 }
 
-pub fn text(said: [Word]) -> Text { said.map(word => word.text + word.after).join("") }
+pub fn text(said: [Word]) -> Text {
+  claim result == said.flat_map(word => word.text.bytes + word.after.bytes)
+
+  said.map(word => word.text + word.after).join("")
+}
