@@ -9,10 +9,20 @@ import ./stories { Remark, Stance, Story }
 import ./week { Day }
 
 fn answer_text(exchange: Exchange) -> Text {
+  claim exchange.answer.is_empty() or result == speech.text(exchange.answer)
+
   if exchange.answer.is_empty() { "(silence)" } else { speech.text(exchange.answer) }
 }
 
 pub fn print_transcript(edit page: Page, interview: [Exchange]) {
+  // Each question is followed by all of its answer.
+  spec start = (old page).blocks.size
+  claim page.blocks.size == start + 2 * interview.size
+  claim every at, exchange in interview {
+    page.blocks[start + 2 * at].text == exchange.question
+      and page.blocks[start + 2 * at + 1].text == answer_text(exchange)
+  }
+
   for exchange in interview {
     page.paragraph(exchange.question, "{exchange.asked.paper.reporter}: ".pad_end(13))
     page.add(answer_text(exchange), "You: ".pad_end(13))
@@ -89,22 +99,62 @@ fn explanation(news: Remark, exchange: Exchange) -> Text {
 }
 
 fn print_passage(edit page: Page, passage: Passage, exchange: Exchange) {
+  // The whole answer comes first, then the quotation, and then a verdict on each story in it.
+  spec start = (old page).blocks.size
+  claim page.blocks.size == start + 2 + passage.news.size
+  claim page.blocks[start].text == passage.quote.in_context(exchange.answer)
+  claim page.blocks[start + 1].text == passage.quote.text()
+  claim every at, news in passage.news {
+    page.blocks[start + 2 + at].text == explanation(news, exchange)
+  }
+
   page.add(passage.quote.in_context(exchange.answer), "  You said: ")
   page.add(passage.quote.text(), "  Printed:  ")
   for news in passage.news { page.add(explanation(news, exchange), "  Verdict:  ") }
 }
 
-// Every answer is shown, including those that the paper passed over.
+// `passage` is what the paper quoted from the answer, if anything.
+fn print_exchange(edit page: Page, exchange: Exchange, passage: Passage?) {
+  spec start = (old page).blocks.size
+  claim page.blocks.size > start + 2 and page.blocks[start].text == exchange.question
+  claim before print_passage(_, quoted, judged) { passage == quoted and judged == exchange }
+  claim if passage is none {
+    page.blocks[start + 1].text == answer_text(exchange)
+  } else {
+    print_passage.calls.size == 1
+  }
+
+  page.paragraph(exchange.question, "  Asked:    ")
+  if passage is some(quoted) {
+    print_passage(edit page, quoted, exchange)
+  } else {
+    page.add(answer_text(exchange), "  You said: ")
+    page.add("(nothing)", "  Printed:  ")
+  }
+}
+
 pub fn print_comparison(edit page: Page, written: Article, interview: [Exchange]) {
+  // Every answer is shown in turn, including those that the paper passed over, and a quotation is
+  // set beside the answer that it came from.
+  claim print_exchange.calls.size == interview.size
+  claim before print_exchange(_, exchange, passage) {
+    source = print_exchange.calls.size
+    source < interview.size
+      and exchange == interview[source]
+      and if passage is some(quoted) {
+        quoted.source == source and written.passages.has(quoted)
+      } else {
+        every other in written.passages { other.source != source }
+      }
+  }
+
   page.heading(written.paper.title.upper_ascii(), "-")
   page.add(newsprint.headline(written), "  ")
   for source, exchange in interview {
-    page.paragraph(exchange.question, "  Asked:    ")
-    if written.passages.first_where(passage => passage.source == source) is some(passage) {
-      print_passage(edit page, passage, exchange)
-    } else {
-      page.add(answer_text(exchange), "  You said: ")
-      page.add("(nothing)", "  Printed:  ")
-    }
+    print_exchange(
+      edit page,
+      exchange,
+      written.passages.first_where(passage => passage.source == source),
+    )
   }
 }

@@ -55,6 +55,8 @@ fn print_friends(edit page: Page) {
 }
 
 pub fn Game.opening(self) -> Page {
+  claim @asks(result)
+
   var page = Page()
   page.heading("THE RHINOCEROS SPEAKS OUT", "#")
   page.paragraph(introduction)
@@ -77,7 +79,16 @@ fn Game.print_venue(self, edit page: Page) {
   if @guest is some(friend) { page.paragraph("{friend.title} takes a seat at the back.") }
 }
 
+// During an interview, the page ends with the question that the next answer will be filed under.
+spec fn Game.asks(self, page: Page) -> Bool {
+  if @stage is :answering(so_far) {
+    page.blocks.last() is some(last) and last.text == @week.question(Paper.all[so_far.size]).text()
+  }
+}
+
 fn Game.prompt(self, edit page: Page) {
+  claim @asks(page)
+
   match @stage {
     :inviting => page.paragraph(
       "Who will you bring to hear today's interview: Gran, Gerald, Priya or nobody? "
@@ -98,6 +109,12 @@ fn Game.prompt(self, edit page: Page) {
 fn Game.answer(edit self, edit page: Page, take interview: List<Exchange>, line: Str) {
   proved require @stage == :answering(interview)
   claim took_answer(old self, self, old interview, line)
+
+  // The morning's papers are all printed, and they're about the interview that has just ended.
+  claim Game.print_papers.calls.size == @week.days.size - (old @week).days.size
+  claim before Game.print_papers(game, _, day, only) {
+    day == game.week.days.size - 1 and only is none
+  }
 
   question = @week.question(Paper.all[interview.size])
   answer = speech.words(line)
@@ -151,15 +168,40 @@ fn Game.invite(edit self, edit page: Page, line: Str) {
 }
 
 fn Game.articles(self, day: Size, only: Paper?) -> List<Article> {
+  require day < @week.days.size
+  claim every written in result { @week.days[day].articles.has(written) }
+  claim every written in @week.days[day].articles {
+    if only is none or only == written.paper { result.has(written) }
+  }
+
   @week.days[day].articles.filter(written => only is none or only == written.paper)
 }
 
 fn Game.print_papers(self, edit page: Page, day: Size, only: Paper?) {
+  require day < @week.days.size
+
+  // It prints that day's articles, and all that were asked for.
+  claim before newsprint.print(_, written) { @week.days[day].articles.has(written) }
+  claim every written in @week.days[day].articles {
+    if only is none or only == written.paper { newsprint.print(article: written) called }
+  }
+
   page.heading("{day_names[day + 1].upper_ascii()}: THE PAPERS", "=")
   for written in @articles(day, only) { newsprint.print(edit page, written) }
 }
 
 fn Game.print_comparisons(self, edit page: Page, day: Size, only: Paper?) {
+  require day < @week.days.size
+
+  // Each article that was asked for is compared, and only with the interview that it came from.
+  claim before compare.print_comparison(_, written, interview) {
+    @week.days[day].articles.has(written) and interview == @week.days[day].interview
+  }
+
+  claim every wanted in @week.days[day].articles {
+    if only is none or only == wanted.paper { compare.print_comparison(written: wanted) called }
+  }
+
   page.heading("INTERVIEW {day + 1}: SAID AND PRINTED", "=")
   page.paragraph("The words that a paper kept are in [square brackets].")
   for written in @articles(day, only) {
@@ -227,7 +269,7 @@ fn Game.take_line(edit self, edit page: Page, line: Str) {
 pub fn Game.is_finished(self) -> Bool { @stage is :finished }
 
 pub fn Game.respond(edit self, line: Str) -> Page {
-  claim took_line(old self, self, line)
+  claim took_line(old self, self, line) and @asks(result)
 
   var page = Page()
   @take_line(edit page, line)

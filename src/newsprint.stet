@@ -1,6 +1,6 @@
 // The papers' own words, which go around the quotations.
 import ./article { Article, Passage }
-import ./page { Page }
+import ./page { Block, Page }
 import ./stories { Paper, Stance, Story }
 
 table subject(story: Story) -> Str {
@@ -94,6 +94,8 @@ table replied(paper: Paper, stance: Stance?) -> Str {
 }
 
 pub fn headline(article: Article) -> Text {
+  claim not result.has('"')
+
   lead = article.lead else return empty_handed(article.paper)
   story = lead.news.story
   match lead.news.stance {
@@ -105,6 +107,8 @@ pub fn headline(article: Article) -> Text {
 }
 
 fn introduction(paper: Paper, passage: Passage) -> Text {
+  claim not result.has('"')
+
   first = passage.news.first()
   var text = if first is some(news) and news.story != passage.asked {
     "{reported(paper, news.stance)} that {news.story.gist}"
@@ -116,19 +120,50 @@ fn introduction(paper: Paper, passage: Passage) -> Text {
   text + ":"
 }
 
-pub fn print(edit page: Page, article: Article) {
+fn print_top(edit page: Page, article: Article) {
+  claim page.quoted() == (old page).quoted()
+
   page.heading(article.paper.title.upper_ascii(), "-")
   page.add(headline(article), "  ")
   if article.lead is some(lead) and lead.news.stance == :stated and not lead.is_old_news {
+    prove not standfirst(lead.news.story).has('"')
     page.add(standfirst(lead.news.story), "  ")
   }
+}
 
-  for passage in article.passages {
-    page.paragraph(introduction(article.paper, passage), "  ")
-    page.add(passage.quote.text(), "      ")
+fn print_passage(edit page: Page, paper: Paper, passage: Passage) {
+  claim page.quoted()
+    == (old page).quoted() + [Block { label: "      ", text: passage.quote.text() }]
+
+  page.paragraph(introduction(paper, passage), "  ")
+  page.add(passage.quote.text(), "      ")
+}
+
+fn silence(asked: Story) -> Text {
+  claim not result.has('"')
+
+  "Asked whether {asked.gist}, the rhino said nothing at all."
+}
+
+pub fn print(edit page: Page, article: Article) {
+  // All that's printed with quotation marks is the article's quotations, each once and in order.
+  spec start = (old page).quoted().size
+  claim page.quoted().size == start + article.passages.size
+  claim every at, passage in article.passages {
+    page.quoted()[start + at].text == passage.quote.text()
+  }
+
+  print_top(edit page, article)
+  for at, passage in article.passages {
+    invariant page.quoted().size == start + at
+    invariant every done in 0..at {
+      page.quoted()[start + done].text == article.passages[done].quote.text()
+    }
+
+    print_passage(edit page, article.paper, passage)
   }
 
   if not article.passages.any(passage => passage.asked == article.asked) {
-    page.paragraph("Asked whether {article.asked.gist}, the rhino said nothing at all.", "  ")
+    page.paragraph(silence(article.asked), "  ")
   }
 }

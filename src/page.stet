@@ -15,6 +15,9 @@ pub type Page {
 
 pub fn Page.new() -> Page { Page {} }
 
+// The blocks that have a quotation mark in them.
+pub spec fn Page.quoted(self) -> [Block] { @blocks.filter(block => block.text.has('"')) }
+
 pub fn Page.blank(edit self) { @lines.push("") }
 
 pub fn Page.heading(edit self, title: Str, rule: Str) {

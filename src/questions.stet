@@ -129,13 +129,33 @@ fn freshest(paper: Paper, past: [Article]) -> Story {
   chosen
 }
 
+fn reminder(news: Remark) -> Text {
+  claim not result.has('"')
+
+  gist = to_your_face(news.story)
+  match news.stance {
+    :stated => "Our readers now know that {gist}. You said"
+    :supposed => "Our readers saw you hint that {gist}. You said"
+    :denied => "Our readers saw you deny that {gist}. You said"
+  }
+}
+
+// The reporters' own words have no quotation marks.
+proof fn is_unquoted(story: Story) {
+  claim not plain_question(story).has('"')
+  claim not follow_up(story).wording.has('"')
+  claim not to_your_face(story).has('"')
+}
+
 fn following(paper: Paper, lead: Lead, past: [Article]) -> Question {
   claim follows_from(result.asked, lead.news, paper, past) and is_well_put(result)
-  claim result.cited == lead.quote
+  claim result.cited == lead.quote and not result.preamble.has('"') and not result.wording.has('"')
 
   story = lead.news.story
   next = follow_up(story)
   var asked = freshest(paper, past), wording = "Moving on. {plain_question(asked)}"
+  proof is_unquoted(asked)
+  proof is_unquoted(story)
   if lead.news.stance == :stated {
     if not is_printed(next.asked, past) and times_asked(next.asked, past) == 0 {
       asked = next.asked
@@ -146,13 +166,7 @@ fn following(paper: Paper, lead: Lead, past: [Article]) -> Question {
     wording = "That won't satisfy them, so in your own words, please. {plain_question(story)}"
   }
 
-  preamble = match lead.news.stance {
-    :stated => "Our readers now know that {to_your_face(story)}. You said"
-    :supposed => "Our readers saw you hint that {to_your_face(story)}. You said"
-    :denied => "Our readers saw you deny that {to_your_face(story)}. You said"
-  }
-
-  Question { asked, preamble, cited: lead.quote, wording }
+  Question { asked, preamble: reminder(lead.news), cited: lead.quote, wording }
 }
 
 // `past` has the paper's own articles, oldest first.
@@ -175,11 +189,14 @@ pub fn next(paper: Paper, past: [Article]) -> Question {
   // A reporter reads back the quotation under the last headline, and never any other.
   claim result.cited
     == if past.last() is some(last) and last.lead is some(lead) { some(lead.quote) } else { none }
+  claim not result.preamble.has('"') and not result.wording.has('"')
 
   if past.last() is some(last) and last.lead is some(lead) { return following(paper, lead, past) }
 
   asked = freshest(paper, past)
+  proof is_unquoted(asked)
   preamble = if past.last() is some(last) {
+    proof is_unquoted(last.asked)
     "Our readers still don't know whether {to_your_face(last.asked)}. Let's try another."
   } else {
     ""
@@ -189,6 +206,13 @@ pub fn next(paper: Paper, past: [Article]) -> Question {
 }
 
 pub fn Question.text(self) -> Text {
+  // The quotation is read back exactly, and no other is added.
+  claim if @cited is some(quote) {
+    result == "{@preamble} {quote.text()}. {@wording}"
+  } else if result.has('"') {
+    @preamble.has('"') or @wording.has('"')
+  }
+
   if @cited is some(quote) {
     "{@preamble} {quote.text()}. {@wording}"
   } else {
