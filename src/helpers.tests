@@ -20,3 +20,49 @@ pub fn coverage(exchanges: [Exchange]) -> List<Article> {
 
 // The words on a page, without its line breaks.
 pub fn flattened(page: Page) -> Text { page.lines.join(" ").words().list().join(" ") }
+
+pub table Scrap | text: Str {
+  me            | "I "
+  gerald        | "Gerald "
+  he            | "he "
+  hill          | "the hill "
+  did           | "did "
+  was           | "was "
+  denial        | "not "
+  never         | "never "
+  hedge         | "maybe "
+  said          | "said that "
+  cheated       | "cheated "
+  bus           | "took the bus "
+  home          | "home "
+  slow          | "slow "
+  rhinos        | "love rhinos "
+  yes           | "yes, "
+  but           | "but "
+  condition     | "if "
+  stop          | "now. "
+  question      | "right? "
+  quoted        | "\"so\" "
+  short         | "that's "
+  bare          | "theyre "
+  fake_cut      | "oh [...] "
+}
+
+// Stands in for the reader: each run between cut marks must be found whole in the answer, after the
+// run before it, with at least one word left out between them.
+pub fn was_said(quotation: Str, answer: Str) -> Bool {
+  var rest = " {answer}", is_after_cut = false
+  for run in quotation.split_text(" [...] ") {
+    if is_after_cut {
+      (_, some(skipped)) = rest.cut(' ') else return false
+      (_, some(after_word)) = skipped.cut(' ') else return false
+      rest = " {after_word}"
+    }
+
+    (_, some(after_run)) = rest.cut_text(" {run}") else return false
+    rest = after_run
+    is_after_cut = true
+  }
+
+  true
+}

@@ -1,5 +1,6 @@
 // These tests run the real main on a simulated machine.
 import server/scenarios { run_command }
+import ./helpers { Scrap, was_said }
 
 // All that the game prints for these lines of input, without its line breaks.
 fn output_for(lines: [Text]) -> Text {
@@ -64,52 +65,6 @@ test "a guest comes for one day only" with scenarios {
 test "an unclear invitation is asked for again" with scenarios {
   output = output_for(["", "", "", "Gran and Priya", "the mayor"])
   expect output.count("There is one spare chair.") == 2 and not output.contains("INTERVIEW 2")
-}
-
-table Scrap | text: Str {
-  me        | "I "
-  gerald    | "Gerald "
-  he        | "he "
-  hill      | "the hill "
-  did       | "did "
-  was       | "was "
-  denial    | "not "
-  never     | "never "
-  hedge     | "maybe "
-  said      | "said that "
-  cheated   | "cheated "
-  bus       | "took the bus "
-  home      | "home "
-  slow      | "slow "
-  rhinos    | "love rhinos "
-  yes       | "yes, "
-  but       | "but "
-  condition | "if "
-  stop      | "now. "
-  question  | "right? "
-  quoted    | "\"so\" "
-  short     | "that's "
-  bare      | "theyre "
-  fake_cut  | "oh [...] "
-}
-
-// Stands in for the reader: each run between cut marks must be found whole in the answer, after the
-// run before it, with at least one word left out between them.
-fn was_said(quotation: Str, answer: Str) -> Bool {
-  var rest = " {answer}", is_after_cut = false
-  for run in quotation.split_text(" [...] ") {
-    if is_after_cut {
-      (_, some(skipped)) = rest.cut(' ') else return false
-      (_, some(after_word)) = skipped.cut(' ') else return false
-      rest = " {after_word}"
-    }
-
-    (_, some(after_run)) = rest.cut_text(" {run}") else return false
-    rest = after_run
-    is_after_cut = true
-  }
-
-  true
 }
 
 test "all that a whole game prints in quotation marks was said" (answers: [List<Scrap>; 6])

@@ -1,0 +1,201 @@
+// Plays whole weeks, and reads what's printed as a player would, with no help from the record.
+import ./helpers { Scrap, flattened, was_said }
+
+// Marks each word with its answer's number, so that no other answer could be the source of a
+// quotation. The game reads past these marks, except that a marked "I" can't be spliced.
+fn marked(scraps: [Scrap], number: Int) -> Text {
+  mark = number.to_radix(2, 4).replace("0", "_").replace("1", "*")
+  typed = scraps.map(scrap => scrap.text).join("")
+  typed.words()
+    .map(word => {
+      last = word.bytes.find_last_where(byte => byte.is_letter()) else return copy word
+      if word == "I" { copy word } else { "{word[..last + 1]}{mark}{word[last + 1..]}" }
+    })
+    .join(" ")
+}
+
+// The line as the record has it.
+fn spoken(typed: Str) -> Text { typed.replace("\"", "'").replace("[", "(").replace("]", ")") }
+
+fn after(text: Str, start: Str) -> Text { text.cut_text(start).1 else panic("no {start}") }
+
+fn between(text: Str, start: Str, end: Str) -> Text { after(text, start).cut_text(end).0.trim() }
+
+fn pieces(text: Str, separator: Str) -> List<Text> {
+  text.split_text(separator).map(piece => copy piece)
+}
+
+fn quotations(text: Str) -> List<Text> {
+  parts = pieces(text, "\"")
+  expect parts.size % 2 == 1
+  List.filled_by(parts.size / 2, at => parts[2 * at + 1])
+}
+
+// What comes under a paper's name, as far as the next heading.
+fn column(text: Str, paper: Paper) -> Text {
+  after(text, "--- {paper.title.upper_ascii()} -")
+    .trim_chars("-")
+    .cut_text(" --- ").0
+    .cut_text(" The archive is open").0
+}
+
+// One day, as the player saw it. `morning` is the page that followed the last answer.
+data Played { guest: Friend?, questions: List<Text>, answers: List<Text>, morning: Text }
+
+fn play(edit game: Game, typed: [Text], guests: [Friend?]) -> List<Played> {
+  var days = List<Played>(), shown = flattened(game.opening())
+  for day, guest in guests {
+    if day > 0 { shown = flattened(game.respond(guest?.title else "nobody")) }
+    var questions = List<Text>()
+    for at, paper in Paper.all {
+      questions.push(after(shown, "{paper.reporter}, {paper.title}: "))
+      shown = flattened(game.respond(typed[3 * day + at]))
+    }
+
+    days.push(Played {
+      guest,
+      questions,
+      answers: typed[3 * day..3 * day + 3].map(spoken),
+      morning: shown,
+    })
+  }
+
+  days
+}
+
+fn or_silence(answer: Str) -> Text {
+  if answer.is_empty() { "(silence)" } else { answer }
+}
+
+// A quotation, and the position of the answer that /compare sets it beside.
+data Credit { source: Size, quotation: Text, is_twisted: Bool }
+
+// Checks one paper's part of /compare against the day that was played.
+fn credits(comparison: Str, day: Played) -> List<Credit> {
+  exchanges = pieces(comparison, " Asked: ")[1..]
+  expect exchanges.size == 3
+
+  var found = List<Credit>()
+  for source, exchange in exchanges {
+    expect exchange.starts_with("{day.questions[source]} You said: ")
+    said = between(exchange, " You said: ", " Printed: ")
+    expect said.replace("[", "").replace("]", "") == or_silence(day.answers[source])
+
+    printed = after(exchange, " Printed: ")
+    if printed == "(nothing)" {
+      expect not said.has('[')
+      continue
+    }
+
+    [quotation] = quotations(printed) else panic("not one quotation")
+    expect was_said(quotation, day.answers[source])
+    expect pieces(said, "[")[1..].map(run => copy run.cut(']').0).join(" [...] ") == quotation
+    found.push(Credit { source, quotation, is_twisted: printed.contains("Verdict: Twisted.") })
+  }
+
+  found
+}
+
+// The article has these quotations in this order, and none is put to another reporter's question.
+fn expect_article(article: Str, credited: [Credit]) {
+  expect quotations(article) == credited.map(credit => credit.quotation)
+  parts = pieces(article, "\"")
+  for at, credit in credited {
+    for story in Story.all {
+      if parts[2 * at].contains("Asked whether {story.gist},") {
+        expect story.paper == Paper.all[credit.source]
+      }
+    }
+  }
+}
+
+// What a friend says about a morning's papers.
+fn speech_of(friend: Friend, morning: Str) -> Text {
+  next = Friend.all.get(Int(friend) + 1).map(other => " {other.title}: ") else " --- THE APPEAL"
+  between(after(morning, "YOUR PHONE BUZZES"), " {friend.title}: ", next)
+}
+
+type Scraps = List<Scrap> where it.size <= 16
+
+test "every quotation of a week is from the answer and the day that it's credited to" (
+  answers: [Scraps; 12],
+  invited: [Friend?; 3],
+) {
+  set_time_limit(120s)
+  var game = Game()
+  days = play(edit game, List.filled_by(12, at => marked(answers[at], at)), [
+    none,
+    invited[0],
+    invited[1],
+    invited[2],
+  ])
+  var all = List<Credit>()
+  for at, day in days {
+    compared = flattened(game.respond("/compare {at + 1}"))
+    reprinted = flattened(game.respond("/papers {at + 1}"))
+    var accounted_for = 0
+    for friend in Friend.all {
+      paper = friend.paper
+      credited = credits(column(compared, paper), day)
+      expect_article(column(day.morning, paper), credited)
+      expect column(reprinted, paper) == column(day.morning, paper)
+
+      // The paper's reader and its reporter quote only this article.
+      said = speech_of(friend, day.morning)
+      question = days.get(at + 1).map(next => next.questions[Int(paper)]) else ""
+      for cited in quotations(said) + quotations(question) {
+        expect credited.any(credit => credit.quotation == cited)
+      }
+
+      expect said.starts_with(
+        if day.guest == friend { "I was there" } else { "I've read {paper.title}." }
+      )
+      accounted_for += credited.size + quotations(said).size
+      all.append(credited)
+    }
+
+    expect quotations(day.morning).size == accounted_for
+  }
+
+  expect days[0].questions.all(question => not question.has('"'))
+  expect days[3].morning.contains(
+    "Quotations printed: {all.size}. Twisted: {all.count(credit => credit.is_twisted)}."
+  )
+}
+
+test "the transcript of each day has just its own questions and answers, in order" (
+  answers: [Scraps; 12],
+) {
+  set_time_limit(120s)
+  var game = Game()
+  days = play(edit game, List.filled_by(12, at => marked(answers[at], at)), [none; 4])
+  whole = flattened(game.respond("/transcript"))
+  for at, day in days {
+    expected = List
+      .filled_by(3, turn => {
+        "{Paper.all[turn].reporter}: {day.questions[turn]} You: {or_silence(day.answers[turn])}"
+      })
+      .join(" ")
+
+    alone = flattened(game.respond("/transcript {at + 1}"))
+    expect alone.count("THE TRANSCRIPT") == 1
+    for shown in [whole, alone] {
+      listed = after(shown, "INTERVIEW {at + 1}: THE TRANSCRIPT ").trim_chars("=").trim()
+      expect listed.cut_text(" === ").0.cut_text(" The archive is open").0 == expected
+    }
+  }
+}
+
+test "marked words are still understood, and can't pass for another answer's" {
+  scraps: List<Scrap> = [:me, :never, :bus]
+  var game = Game()
+  days = play(edit game, ["", "", marked(scraps, 5)], [none])
+  quotation = "I [...] took_*_* the_*_* bus_*_*"
+  expect quotations(column(days[0].morning, :snoop)) == [quotation]
+  expect was_said(quotation, marked(scraps, 5)) and not was_said(quotation, marked(scraps, 2))
+}
+
+test "an interview that hasn't been given isn't on the record" {
+  var game = Game()
+  expect flattened(game.respond("/transcript 2")).starts_with("That isn't on the record yet.")
+}
