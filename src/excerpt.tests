@@ -1,5 +1,6 @@
-import ./speech
-import ./stories { Paper }
+import ./lexicon
+import ./speech { Word }
+import ./stories { Paper, Story }
 import ./taste { Taste }
 
 fn clipping(line: Str, taste: Taste) -> Text {
@@ -102,4 +103,127 @@ test "trying every pair finds nothing better" (phrases: List<Phrase>, paper: Pap
   }
 
   expect best(all, editor).map(excerpt => score(excerpt, editor)) == scores.max()
+}
+
+// The rest is a slow editor, written from NOTES.md. It shares neither `Editor` nor `Taste` with the
+// search, and knows what an excerpt says only by typing it back in and reading it straight through.
+data Reader { said: List<Word>, asked: Story, paper: Paper, old_news: List<Story> }
+
+fn Reader.points(self, remark: Remark) -> Int {
+  if remark.story.paper != @paper { return 0 }
+  if remark.stance == :supposed { return 10 }
+  if remark.stance == :denied {
+    return if @paper == :beacon { 0 } else { 8 }
+  }
+
+  remark.story.weight * 20 / if @old_news.has(remark.story) { 2 } else { 1 }
+}
+
+fn Reader.typed(self, fragment: Fragment) -> Text {
+  var text = ""
+  for at, place in fragment.places {
+    if at > 0 {
+      text.add(if fragment.places[at - 1] + 1 == place { @said[place - 1].after } else { " " })
+    }
+
+    text.add(@said[place].text)
+  }
+
+  text
+}
+
+fn Reader.hear(self, text: Str) -> List<Remark> { meaning.understand(speech.words(text), @asked) }
+
+// What a fragment is worth where it makes these remarks.
+fn Reader.worth(self, fragment: Fragment, remarks: [Remark]) -> Int {
+  alone = @hear(@typed(fragment))
+  var worth = min(
+    remarks.map(remark => @points(remark)).max() else 0,
+    alone.map(remark => @points(remark)).max() else 0,
+  )
+
+  if alone.all(remark => remark.stance != :stated or remark.story.paper == @paper) { worth += 4 }
+  if fragment.has_subject { worth += 2 }
+  if every at in 1..fragment.places.size { fragment.places[at - 1] + 1 == fragment.places[at] } {
+    worth += 1
+  }
+
+  worth
+}
+
+fn Reader.score(self, first: Fragment, then: Fragment?) -> Int {
+  second = then else return @worth(first, @hear(@typed(first)))
+
+  // A cut between two fragments ends a clause, but not the sentence.
+  gap = if first.last() + 1 == second.start() {
+    copy @said[first.last()].after
+  } else if lexicon.roles_of(@said)[second.start()].begins_noun() {
+    ", "
+  } else {
+    " but "
+  }
+
+  opening = @hear(@typed(first) + gap)
+  whole = @hear(@typed(first) + gap + @typed(second))
+  if whole.first_items(opening.size) != opening { return 0 }  // The second has undone the first.
+
+  lead = opening.max_by(remark => @points(remark))
+  rest = whole[opening.size..].filter(remark => lead != remark or @hear(@typed(second)).has(remark))
+  @worth(first, opening) + @worth(second, rest) - 18
+}
+
+table Saying | text: Str {
+  cheat      | "I never cheated"
+  bus        | "I took the bus home"
+  borrowed   | "had a beer"
+  stole      | "did I steal"
+  quit       | "I nearly gave up"
+  grit       | "I never gave up"
+  friend     | "Gerald is lovely"
+  dislike    | "I don't like Gerald"
+  hill       | "the hill was awful"
+  rude       | "he was rude"
+  rematch    | "I want a rematch"
+  boy        | "I helped a boy"
+  brave      | "he was brave"
+  helped     | "helped a runner"
+  rhinos     | "I love rhinos"
+  yes        | "yes"
+  no         | "no"
+  toast      | "I ate toast"
+  cry        | "what a lie"
+}
+
+table Pause | text: Str {
+  stop      | ". "
+  question  | "? "
+  comma     | ", "
+  both      | " and "
+  but       | ", but "
+  condition | ", if "
+}
+
+test "an editor who types every excerpt back in finds nothing better" (
+  parts: List<(Saying, Pause)>,
+  asked: Story,
+  old_news: List<Story>,
+) {
+  line = parts.first_items(5).map(((saying, pause)) => saying.text + pause.text).join("")
+  said = speech.words(line)
+  all = fragments.available(said, asked)
+  for paper in Paper.all {
+    taste = Taste { paper, old_news: copy old_news.first_items(6) }
+    reader = Reader { said, asked, paper, old_news: taste.old_news }
+    chosen = best(all, Editor { said, asked, taste }) else return
+    var highest = 0
+    for first in all {
+      highest = max(highest, reader.score(first, none))
+      for second in all.filter(later => first.last() < later.start()) {
+        highest = max(highest, reader.score(first, copy second))
+      }
+    }
+
+    printed = "{paper.name} takes {quote.clip(said, chosen.places()).text()} from {line}"
+    expect "{printed}: {reader.score(chosen.first, chosen.second)}" == "{printed}: {highest}"
+  }
 }
