@@ -9,10 +9,14 @@ data Options {}
 Options is cli.Cli {}
 
 fn show(page: Page) {
+  claim io.printed() == page.lines.flat_map(line => "{line}\n".bytes)
+
   for line in page.lines { Console.print(line) }
 }
 
 fn play() {
+  claim never uses Console except [show]
+
   var input = io.stdin(), game = Game()
   show(game.opening())
   while not game.is_finished() {

@@ -39,3 +39,24 @@ test "a stray bracket or quotation mark isn't a word that a quotation could begi
   expect texts("oh [...] the hill") == ["oh", "the", "hill"]
   expect texts(`"No," I said`) == ["'No", "I", "said"]
 }
+
+// What's left of a line without its spaces, and without the marks that the record may change.
+fn ink(line: Str) -> List<Char> {
+  line.char_list().filter(c => {
+    not c.is_space()
+      and not c.is_unsafe_to_print()
+      and not "\"'“”„\u{201f}«»\u{ff02}‘’[]()".char_list().has(c)
+  })
+}
+
+test "whatever is typed, nothing is added, lost or moved after the first word" (
+  parts: List<(Text, Piece)>,
+) {
+  line = "I" + parts.map(((any_text, piece)) => any_text + piece.text).join("")
+  expect ink(text(words(line))) == ink(line)
+}
+
+test "words that were typed apart are never run together" (parts: List<Text>) {
+  found = texts("I " + parts.join(" rhino ") + " end")
+  expect found.count(word => word == "rhino") >= parts.size - 1 and found[0] == "I"
+}
