@@ -147,6 +147,11 @@ test "every quotation of a week is from the answer and the day that it's credite
         expect credited.any(credit => credit.quotation == cited)
       }
 
+      // Both quote what's under the headline, so they never pick different words.
+      if not question.is_empty() and said.has('"') {
+        expect quotations(said) == quotations(question)
+      }
+
       expect said.starts_with(
         if day.guest == friend { "I was there" } else { "I've read {paper.title}." }
       )

@@ -14,6 +14,13 @@ test "a reader reacts to the clipping" {
     .contains("It says you deny that you have a score to settle with me.")
 }
 
+test "a friend quotes the words behind the headline, and not just the first in the article" {
+  exchanges = interview("I had a beer", "", "I never took the bus")
+  day = Day { interview: exchanges, articles: coverage(exchanges) }
+  expect react(:priya, [], day, each(none, some(Friend.priya))).speech
+    .contains(`"I [...] took the bus"`)
+}
+
 test "a guest sees through the clipping, and takes back what they believed" {
   expect gerald_says([:grudge], "I don't hate Gerald", :gerald)
     == "I was there, and I heard it all. "
