@@ -124,7 +124,7 @@ const full_stops = ascii_set(".!?")
 
 // The marks in the gap between two words. A cut isn't one.
 pub fn punctuation(gap: Str) -> Text {
-  if gap == " " { "" } else { gap.replace("[...]", "").trim() }
+  if gap is "" | " " or gap == quote.cut_mark { "" } else { gap.replace("[...]", "").trim() }
 }
 
 pub fn is_punctuated(word: Word) -> Bool { not punctuation(word.after).is_empty() }

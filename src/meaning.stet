@@ -310,6 +310,8 @@ fn Reader.settle_exclamation(edit self, clause: Clause) {
 // A sentence that opens by crying lie isn't calling us liars, however it goes on.
 fn Reader.cries_lie(self, clause: Clause) -> Bool {
   (from, to) = (clause.from, clause.to)
+  if not @cues[from..to].has(some(:cheat)) { return false }
+
   is_first = if from > 0 { clauses.ends_sentence(@said[from - 1].after) } else { @begins_sentence }
   (@context.is_exclaiming or is_first)
     and exclamations.cries_lie(@said[from..to], @roles[from..to], @cues[from..to])
@@ -341,14 +343,18 @@ fn Reader.is_inside_report(self, clause: Clause) -> Bool {
   clause.is_reported and @roles[clause.from] is not :nor
 }
 
-fn is_lie(word: Word) -> Bool { lexicon.spelling(word) == "lie" }
+// Every fragment of an answer is read afresh, so most words are ruled out without spelling them.
+fn is_lie(word: Word) -> Bool {
+  (word.text.has('l') or word.text.has('L')) and lexicon.spelling(word) == "lie"
+}
 
 // With no "that" after the lie, "that's a lie I never cheated" denies it twice over, and so its
 // denials don't cancel.
 fn Reader.inherits_denial(self, clause: Clause) -> Bool {
+  if not @context.is_denying or not @is_inside_report(clause) { return false }
+
   follows_lie = if clause.from > 0 { is_lie(@said[clause.from - 1]) } else { @follows_lie }
-  repeats_denial = follows_lie and @roles[clause.from..clause.to].any(role => role.is_denial())
-  @context.is_denying and @is_inside_report(clause) and not repeats_denial
+  not (follows_lie and @roles[clause.from..clause.to].any(role => role.is_denial()))
 }
 
 // Takes the items that a clause adds to a denied list, and returns what's left of the clause.
