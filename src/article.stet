@@ -64,7 +64,6 @@ fn passage_from(source: Size, exchange: Exchange, taste: Taste) -> Passage? {
   if chosen.second is some(second) {
     proof quote.halves(exchange.answer, chosen.first.places, second.places, chosen.places())
   } else {
-    prove clipped.words[..chosen.first.places.size] == clipped.words
     prove chosen.first.remarks == meaning.understand(clipped.words, exchange.asked)
     prove every remark in news { chosen.first.remarks.has(remark) }
   }

@@ -131,6 +131,11 @@ fn best_pair(fragments: [Fragment], editor: Editor, to_beat: Int) -> Choice? {
       if cut[i].appeal > needed and is_cut_between(fragments[i], second) { openings.has(cut[i]) }
     }
 
+    // So is that of every fragment that ends just before it.
+    prove every i in 0..fragments.size {
+      if fragments[i].last() + 1 == second.start() { firsts.has(i) }
+    }
+
     prove every i in 0..fragments.size {
       if fragments[i].last() + 1 == second.start() { openings.has(uncut[i]) }
     }

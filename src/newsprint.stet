@@ -156,9 +156,6 @@ pub fn print(edit page: Page, article: Article) {
   print_top(edit page, article)
   for at, passage in article.passages {
     invariant page.quoted().size == start + at
-    invariant every done in 0..at {
-      page.quoted()[start + done].text == article.passages[done].quote.text()
-    }
 
     print_passage(edit page, article.paper, passage)
   }

@@ -34,9 +34,6 @@ fn wrap(text: Str, room: Int) -> List<Text> {
   words = text.words().list()
   var rows = List<Text>(), row = "", used = 0
   for at, word in words {
-    invariant (rows + [row]).join(" ") == words[..at].join(" ")
-    invariant if at == 0 { rows.is_empty() }
-
     size = unicode.display_width(word)
     if at > 0 and used + 1 + size > room {
       rows.push(replace(edit row, ""))

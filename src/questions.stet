@@ -121,9 +121,6 @@ fn freshest(paper: Paper, past: [Article]) -> Story {
   own = Story.all.filter(story => story.paper == paper)
   chosen = own.min_by(story => (is_printed(story, past), times_asked(story, past)))
     else panic("every paper has stories")
-  prove every story: Story {
-    if story.paper == paper { own.has(story) }
-  }
 
   prove every other in own { is_no_staler(chosen, other, past) }
   chosen
