@@ -4,6 +4,8 @@
 - How far does rule 11 reach? It's taken to cover an exclamation anywhere in a sentence, unless it's
   said to Gerald or of him. So "Gerald, what a lie!" and "Gerald won, what a liar!" accuse him. With no
   punctuation, "what" or "you" to show where a cry begins, "I ran every step liar" still confesses.
+- Should /compare judge all that a quotation says? It judges only the stories that the paper reports,
+  though a friend who stayed away believes everything that the quotation states.
 
 ## Rules that must always hold
 1. Everything inside quotation marks is something I really said, in the order I said it.
@@ -24,7 +26,8 @@
 ## Other rules
 - An excerpt comes from one answer, and is one fragment or two. A fragment is a clause, which may have
   lost its ifs, its denials or its ending, or have been given a name from earlier in the answer as its
-  subject.
+  subject. Its ending is what follows its first ride, money or drink. The name is the latest "I", Gerald
+  or charity, and goes only before a past or modal verb, or if it isn't "I", before "is", "has" or "does".
 - The order holds for a whole article. Quotations appear in the order of the answers, so a headline is
   always in the paper's own words.
 - The cut mark is `[...]`. Words left off either end of a quotation aren't marked, and the punctuation
@@ -34,7 +37,8 @@
   and a line with no words is a silence.
 - A paper prefers a statement to a hint, and a hint to a denial. The Beacon has no use for denials. A
   story that it has already printed counts half. After that it prefers a fragment that gives no other
-  paper a story, that has a subject, and that has no cut.
+  paper a story, that has a subject, and that has no cut. In points, a statement is 20 times its story's
+  weight, a hint 10 and a denial 8. Those three preferences add 4, 2 and 1, and a second fragment costs 18.
 - In a quotation of two fragments, the second is read on from the first. A cut between them ends a
   clause, but not the sentence. Each is worth what it says there, and never more than it's worth alone,
   so a paper doesn't join two to make a story that neither has. A second fragment adds nothing if the
@@ -51,13 +55,17 @@
 - "What a lie" or "Liar" isn't about us however the sentence goes on, and nor is "What a lie about me!"
   or "Fake news!" "What a liar" and "what a fraud" are about me only if they end with "I am". A bare
   "and" doesn't begin a cry, so "I told a joke and a lie" confesses, as does "I won, lying to them all".
-- Two denials in a clause cancel, unless the second is for emphasis or follows punctuation. An "if" covers its sentence, as
-  far as a "but".
+- Two denials in a clause cancel, unless the second is for emphasis or follows punctuation. An "if"
+  covers its sentence, as far as a "but".
 - A list is only joined by commas, "or" and "and", so a dash, a colon or a "because" ends it too. Its
   things share the denial's subject and verb: "I never took the money or the train" denies the ride.
 - "Couldn't be" is a denial, except before a comparison, as in "I couldn't be prouder".
 - A reporter follows up a story that was printed, presses once on a denial or a hint, and otherwise
-  moves to a fresh story.
+  moves to a fresh story. There's no follow-up that has been asked before, and no pressing on a story
+  that has been asked twice. Neither is about a story that's already been printed as fact. The freshest
+  story is one that hasn't been, and then the one that has been asked least.
+- If an answer says a thing and also denies it, /compare calls a report of either fair, and a friend in
+  the room believes it.
 - A friend gives up a belief only on hearing it denied in person. Friends don't talk to each other.
 - Only the articles move the appeal. A repeated story counts for little, and any day without a new
   scandal still costs something with The Snoop's readers.
