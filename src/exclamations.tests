@@ -287,3 +287,7 @@ test "I can still say Yes after crying lie" {
   line = each("What a lie! Yes", "You liar. I did", "What a lie, but it's true", "No lie, I did")
   expect (line, stated(line)) == (line, [:ride])
 }
+
+test "the lie of that's a lie isn't the subject of a verb after it" {
+  expect stated("That's a lie{each(", ", " ")}had a beer") == []
+}

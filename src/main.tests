@@ -197,3 +197,8 @@ test "an exclamation after a denial doesn't cost me Priya" with scenarios {
       `saying "I [...] took the bus", and I know you meant no such thing. Nothing we can't survive.`
     )
 }
+
+test "a verb after a cry of lie doesn't make a Yes of it" with scenarios {
+  line = each("It's a lie. Did Gerald tell you that?", "That's a lie! Didn't take the bus.")
+  expect not output_with_guest("Priya", 2, line).contains("I have an auditor in my office")
+}
