@@ -291,3 +291,13 @@ test "I can still say Yes after crying lie" {
 test "the lie of that's a lie isn't the subject of a verb after it" {
   expect stated("That's a lie{each(", ", " ")}had a beer") == []
 }
+
+test "a verb after a cry of lie doesn't make a confession of it" {
+  cry = each(clear_cries + bare_cries)
+  for gap in pauses {
+    for sequel in ["didn't take the bus", "had a nap", "is that clear", "do you hear"] {
+      line = "{cry}{gap}{sequel}"
+      expect (line, confessed(line)) == (line, [])
+    }
+  }
+}

@@ -207,3 +207,30 @@ test "that's a lie needs no punctuation around it" {
   expect gist("It's a lie that I never took the bus") == "ride"
   expect gist("I told a story that was a lie") == "fraud"
 }
+
+// Any word that the game knows, or one of the few that most answers are made of.
+type Token = known(Role, u8) | hint(Cue, u8) | common(u8)
+
+fn Token.text(self) -> Text {
+  (spellings, at) = match self {
+    :known(role, at) => (role.spellings, at)
+    :hint(cue, at) => (cue.spellings, at)
+    :common(at) => ("I Gerald it that is did not a the lie so and toast", at)
+  }
+
+  choices = spellings.words().list()
+  choices[at % choices.size].replace("_", " ")
+}
+
+test "a sentence is heard the same whatever comes next, unless it's taken back as a joke" (
+  sentence: List<Token>,
+  next: List<Token>,
+) {
+  first = sentence.map(token => token.text()).join(" ") + each(".", "?")
+  rest = next.map(token => token.text()).join(" ")
+  if lexicon.roles_of(speech.words(rest)).first() is some(:jest) { return }
+
+  alone = understand(speech.words(first), :ride)
+  whole = understand(speech.words("{first} {rest}"), :ride)
+  expect (first, rest, copy whole.first_items(alone.size)) == (first, rest, alone)
+}
