@@ -1,5 +1,5 @@
 // Divides an answer into clauses, and works out how far each "if" reaches.
-import ./lexicon { Role }
+import ./lexicon { Role, form }
 import ./quote
 import ./speech { Word }
 
@@ -15,6 +15,8 @@ pub data Clause {
 
 // A scope is the part of a sentence that one "if" covers. It ends at a "but" or an "and if".
 type Splitter {
+  said: [Word],
+  roles: [Role],
   clauses: List<Clause> = [],
   scope_start: Size = 0,
   is_scope_supposed: Bool = false,
@@ -59,40 +61,49 @@ fn Splitter.end_scope(edit self) {
   @is_scope_supposed = false
 }
 
-fn begins_noun(roles: [Role], at: Int) -> Bool {
-  roles.get(at) is some(role) and role.begins_noun()
+// True if a noun comes after the word at `at`, in the same sentence.
+fn Splitter.is_before_noun(self, at: Size) -> Bool {
+  @roles.get(at + 1) is some(next) and next.begins_noun() and not ends_sentence(@said[at].after)
 }
 
-// True at "the judges would" or "Gerald is".
-fn begins_subject_and_verb(roles: [Role], at: Int) -> Bool {
-  verb_at = if roles[at] is :determiner { at + 2 } else { at + 1 }
-  roles[at].begins_noun() and roles.get(verb_at) is some(verb) and verb.is_helper()
+// True at "the judges would" or "Gerald is", but not at the "a lie" of "that's a lie. Did".
+fn Splitter.begins_subject_and_verb(self, at: Size) -> Bool {
+  verb_at = if @roles[at] is :determiner { at + 2 } else { at + 1 }
+  @roles[at].begins_noun()
+    and @roles.get(verb_at) is some(verb)
+    and verb.is_helper()
+    and not @said[at..verb_at].any(is_punctuated)
 }
 
-// Players often leave out punctuation, so a new subject is enough to begin a clause.
-fn OpenClause.is_ended_by(self, roles: [Role], at: Size) -> Bool {
-  if at == @from or @is_only_hedges { return false }
+// Players often leave out punctuation, so a new subject is enough to begin a clause. "A lie" isn't,
+// since in "that's a lie did you hear" it's far more likely to be ending one.
+fn Splitter.begins_clause(self, at: Size) -> Bool {
+  if at == @open.from or @open.is_only_hedges { return false }
 
-  previous = roles[at - 1]
-  if roles[at] is :nor | :jest { return true }
-  if previous.reports() { return roles[at].begins_noun() }
-  if previous is :yes | :no and @is_only_yes_or_no { return roles[at].begins_noun() }
+  (previous, role) = (@roles[at - 1], @roles[at])
+  if role is :nor | :jest { return true }
+  if previous.reports() { return role.begins_noun() }
+  if previous is :yes | :no and @open.is_only_yes_or_no { return role.begins_noun() }
   if previous is :addition | :determiner { return false }
-  if roles[at].is_subject_pronoun() { return @has_subject or not previous.is_helper() }
-  @has_verb and @has_subject and begins_subject_and_verb(roles, at)
+  if role.is_subject_pronoun() { return @open.has_subject or not previous.is_helper() }
+  @open.has_verb
+    and @open.has_subject
+    and @begins_subject_and_verb(at)
+    and form(@said[at]) is not some(:indefinite)
 }
 
 // True at the "and" of "Not me, and I never cheated", which doesn't join two names.
-fn OpenClause.is_disclaimer(self, roles: [Role], at: Size) -> Bool {
-  next = roles.get(at + 1) else return false
-  @has_denial
-    and (next.is_subject_pronoun() or next.is_name() or begins_subject_and_verb(roles, at + 1))
+fn Splitter.ends_disclaimer(self, at: Size) -> Bool {
+  if not @open.has_denial or not @is_before_noun(at) { return false }
+
+  next = @roles[at + 1]
+  next.is_subject_pronoun() or next.is_name() or @begins_subject_and_verb(at + 1)
 }
 
-fn Splitter.take_word(edit self, roles: [Role], at: Size) {
-  role = roles[at]
+fn Splitter.take_word(edit self, at: Size) {
+  role = @roles[at]
   is_first = at == @open.from
-  is_reporting = @open.has_report or (not is_first and roles[at - 1].is_denial())
+  is_reporting = @open.has_report or (not is_first and @roles[at - 1].is_denial())
   match role {
     :contrast => {
       @close(at, at + 1)
@@ -100,17 +111,17 @@ fn Splitter.take_word(edit self, roles: [Role], at: Size) {
     }
     :condition => {
       @close(at, at + 1)
-      if roles.get(at - 1) is some(:addition) { @end_scope() }
+      if @roles.get(at - 1) is some(:addition) { @end_scope() }
       @is_scope_supposed = true
     }
     // The "and" in "Gerald and I" joins two names, and not two clauses.
     :addition if @open.has_verb or not @open.has_subject => @close(at, at + 1)
-    :addition if @open.is_disclaimer(roles, at) => @close(at, at + 1)
-    :weak_joint if is_first or begins_noun(roles, at + 1) => @close(at, at + 1)
-    :that if is_reporting and begins_noun(roles, at + 1) => @close(at, at + 1, true)
+    :addition if @ends_disclaimer(at) => @close(at, at + 1)
+    :weak_joint if is_first or @is_before_noun(at) => @close(at, at + 1)
+    :that if is_reporting and @is_before_noun(at) => @close(at, at + 1, true)
     else => {
-      if @open.is_ended_by(roles, at) {
-        @close(at, at, @open.has_report and roles[at - 1] is not :yes)
+      if @begins_clause(at) {
+        @close(at, at, @open.has_report and @roles[at - 1] is not :yes)
       }
 
       if role is :jest { @is_scope_supposed = true }
@@ -138,15 +149,16 @@ pub fn is_full_stop(gap: Str) -> Bool { punctuation(gap).bytes.find_in(full_stop
 
 // A comma only ends a clause before a new subject or a "nor", or after a yes or a no, so that the
 // denial in "I never, ever cheated" keeps its reach.
-fn Splitter.take_punctuation(edit self, gap: Str, roles: [Role], next: Size) {
+fn Splitter.take_punctuation(edit self, at: Size) {
+  (gap, next) = (@said[at].after[..], at + 1)
   mark = punctuation(gap)
   if mark.is_empty() { return }
 
   if ends_sentence(gap) {
     @close(next, next)
     if mark.has('?') { @is_scope_supposed = true }
-    if roles.get(next) is not some(:jest) { @end_scope() }
-  } else if begins_noun(roles, next) or roles.get(next) is some(:nor) or @open.is_only_yes_or_no {
+    if @roles.get(next) is not some(:jest) { @end_scope() }
+  } else if @is_before_noun(at) or @roles.get(next) is some(:nor) or @open.is_only_yes_or_no {
     @close(next, next)
   }
 }
@@ -158,14 +170,19 @@ pub fn Clause.breaks_off_report(self, said: [Word], roles: [Role]) -> Bool {
   gap == " " and last is not :yes and roles[@from..@to].any(role => role.reports() or role is :yes)
 }
 
+// True if the next clause begins with a "nor", in the same sentence.
+pub fn Clause.is_before_nor(self, next: Clause, said: [Word], roles: [Role]) -> Bool {
+  roles[next.from] is :nor and not said[@to - 1..next.from].any(word => ends_sentence(word.after))
+}
+
 // With `is_reported`, the words complete a clause that came before them.
 pub fn split(said: [Word], roles: [Role], is_reported: Bool = false) -> List<Clause> {
   require roles.size == said.size
 
-  var splitter = Splitter { open: OpenClause { from: 0, is_reported } }
-  for at, word in said {
-    splitter.take_word(roles, at)
-    splitter.take_punctuation(word.after, roles, at + 1)
+  var splitter = Splitter { said, roles, open: OpenClause { from: 0, is_reported } }
+  for at in 0..said.size {
+    splitter.take_word(at)
+    splitter.take_punctuation(at)
   }
 
   splitter.close(said.size, said.size)

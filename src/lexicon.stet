@@ -182,14 +182,21 @@ fn is_comparative(spelled: Spelled) -> Bool {
   spelled.word == "more" or (spelled.word.ends_with("er") and not cues.has(spelled.word))
 }
 
+// True if one of the two words after `at` is a comparative, with no punctuation before it.
+fn runs_into_comparison(said: [Spelled], at: Int) -> Bool {
+  for last in at..at + 2 {
+    if not said[last].runs_on { return false }
+    if is_comparative(said[last + 1]) { return true }
+  }
+
+  false
+}
+
 fn role_of_phrase(said: [Spelled], at: Int) -> Role? {
   pair = try said.get(at)?.phrase
 
   // "I couldn't be prouder" is a turn of phrase, but "I couldn't be a cheat" is a denial.
-  if pair is "couldn't_be" | "couldnt_be"
-      and not said[at + 2..].first_items(2).any(is_comparative) {
-    return none
-  }
+  if pair is "couldn't_be" | "couldnt_be" and not runs_into_comparison(said, at + 1) { return none }
 
   roles.get(pair)
 }

@@ -127,7 +127,7 @@ pub fn items(said: [Word], roles: [Role], cues: [Cue?], clause: Clause) -> (List
 pub fn with_alternatives_whole(parts: [Clause], said: [Word], roles: [Role]) -> List<Clause> {
   var whole = List<Clause>()
   for index, clause in parts {
-    is_before_nor = parts.get(index + 1) is some(next) and roles[next.from] is :nor
+    is_before_nor = parts.get(index + 1) is some(next) and clause.is_before_nor(next, said, roles)
     if whole.last() is some(last)
         and last.to == clause.from
         and (roles[last.to - 1] is :nor or (roles[last.to - 1] is :neither and is_before_nor))

@@ -179,10 +179,12 @@ fn stance(is_supposed: Bool, is_denied: Bool) -> Stance {
   if is_supposed { :supposed } else if is_denied { :denied } else { :stated }
 }
 
-// A short reply, such as "Yes", "Maybe" or "I did not", which has no news of its own.
+// A short reply, such as "Yes", "Not yet" or "I did not", which has no news of its own.
 fn is_reply(roles: [Role]) -> Bool {
   roles.any(role => answers(role))
-    and roles.all(role => answers(role) or role is :speaker | :me | :he | :thing | :that | :filler)
+    and roles.all(
+      role => answers(role) or role is :speaker | :me | :he | :thing | :that | :filler | :weak_joint
+    )
 }
 
 // A reply such as "it is" or "you are", which after "that's a lie" only says so again.
@@ -369,11 +371,11 @@ fn Reader.take_items(edit self, clause: Clause) -> Clause {
 
 // True if the next clause has the point of this one, as in "I do say | I won" or
 // "Neither I | nor Gerald cheated".
-fn Reader.leads_to(self, following: Clause?) -> Bool {
+fn Reader.leads_to(self, clause: Clause, following: Clause?) -> Bool {
   next = following else return @context.is_reporting
   next.is_reported
     or (not @context.alternatives.is_empty()
-      and @roles[next.from] is :nor
+      and clause.is_before_nor(next, @said, @roles)
       and @cues[next.from..next.to].any(cue => cue is not none))
 }
 
@@ -415,7 +417,7 @@ fn Reader.take_clause(edit self, clause: Clause, next: Clause?) {
         )
       )
     }
-  } else if not @leads_to(next) and not is_echo and @context.topic is some(story) {
+  } else if not @leads_to(clause, next) and not is_echo and @context.topic is some(story) {
     @add([Remark { story, stance: stance(is_supposed, is_denying) }])
   }
 

@@ -234,3 +234,11 @@ test "a sentence is heard the same whatever comes next, unless it's taken back a
   whole = understand(speech.words("{first} {rest}"), :ride)
   expect (first, rest, copy whole.first_items(alone.size)) == (first, rest, alone)
 }
+
+test "the next sentence doesn't reach back into this one" {
+  expect gist("I love Gerald. Is that a crime?") == "praise"
+  expect gist("I deny that. Is that clear?") == "-ride"
+  expect gist("I couldn't be. Never.").starts_with("-ride")
+  expect gist("Neither nor. Nor").starts_with("-ride")
+  expect gist(each("Not yet", "Not yet. I ran")) == "-ride"
+}

@@ -110,7 +110,7 @@ fn runs_into_lie(words: [Word], at: Size) -> Bool {
 // True where "that is" begins a clause, as "that's" does. Straight after a noun, as in "a man that
 // is a cheat", it only describes it, unless it calls something a lie.
 fn is_that_a_subject(words: [Word], roles: [Role], at: Size) -> Bool {
-  if roles[at] is not :that { return false }
+  if roles[at] is not :that or not runs_on(words, at) { return false }
 
   verb = words.get(at + 1) else return false
   if spelling(verb) is not "is" | "has" | "are" | "have" | "would" | "had" | "will" { return false }
