@@ -199,3 +199,15 @@ test "saying that it's a lie leaves a denial standing, before it or after it" {
   if line.contains("lying Gerald") or line.contains("liar Gerald") { return }
   expect (line, heard.has(Remark { story: protest.story, stance: :denied })) == (line, true)
 }
+
+test "a denial isn't lost partway through its clause" {
+  (line, denied) = each(
+    ("I never had a beer or a gin or took the bus", copy [Story.doping, :ride][..]),
+    ("I did not, I repeat, take the bus", [:ride]),
+    ("I do not see myself as a cheat", [:fraud]),
+    ("I never asked anyone to help me take the bus", [:rescue, :ride]),
+    ("I am not a cheat, a liar, or, frankly, a thief", [:fraud, :theft]),
+  )
+
+  expect_heard(line, denied, [])
+}
