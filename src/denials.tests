@@ -211,3 +211,43 @@ test "a denial isn't lost partway through its clause" {
 
   expect_heard(line, denied, [])
 }
+
+table Aside | text: Str {
+  nothing   | ""
+  ever      | " ever"
+  frankly   | ", frankly,"
+  repeated  | ", I repeat,"
+  sworn     | " - I swear -"
+  promised  | ", I promise,"
+}
+
+// Things to deny doing. Each comes with its own verb, and some with a second thing or person.
+table Act  | text: Str                                 | story: Story? {
+  cheat    | "cheat"                                   | :fraud
+  ride     | "take the bus or the train"               | :ride
+  drink    | "have a nap, a beer, or, honestly, a gin" | :doping
+  steal    | "steal the bucket"                        | :theft
+  hate     | "hate Gerald"                             | :grudge
+  hail     | "hail a cab or a taxi"                    | none
+  pose     | "pose as a hero"                          | :glory
+  regard   | "see myself as a thief"                   | :theft
+  ask      | "ask anyone to take me by bus"            | :ride
+  pay      | "pay someone to hand me steroids"         | :doping
+  allow    | "let people buy me gin"                   | :doping
+  drink_to | "drink to everyone in my pub with me"     | :doping
+}
+
+test "a denial covers each thing that I didn't do, and nothing after them" (
+  aside: Aside,
+  first: Act,
+  more: List<Act>,
+) {
+  acts = [first] + more
+  deeds = acts.map(act => act.text).join(each(" or ", ", or "))
+  (sequel, stated) = each(
+    (".", List<Story>()),
+    (", but I love the rhinos", [:devotion]),
+    (". Helped a boy", [:rescue]),
+  )
+  expect_heard("I did not{aside.text} {deeds}{sequel}", acts.filter_map(act => act.story), stated)
+}
