@@ -1,5 +1,5 @@
 // Divides an answer into clauses, and works out how far each "if" reaches.
-import ./lexicon { Role, form }
+import ./lexicon { Role, form, spelling }
 import ./quote
 import ./speech { Word }
 
@@ -38,7 +38,7 @@ fn OpenClause.add(edit self, role: Role) {
   if role.begins_noun() { @has_subject = true }
   if role.is_verb() or role is :speaker | :he { @has_verb = true }
   if role.reports() or role is :yes { @has_report = true }
-  if role is :denial | :no | :refutation { @has_denial = true }
+  if role.is_denial() and role is not :neither | :nor { @has_denial = true }
   if role is not :hedge | :filler { @is_only_hedges = false }
   if not role.is_yes_or_no() { @is_only_yes_or_no = false }
 }
@@ -75,6 +75,27 @@ fn Splitter.begins_subject_and_verb(self, at: Size) -> Bool {
     and not @said[at..verb_at].any(is_punctuated)
 }
 
+// True at the "as" of "I don't see myself as a cheat", which joins no two clauses.
+pub fn is_likening(said: [Word], at: Size) -> Bool {
+  spelling(said[at]) == "as" and said.get(at + 1) is some(next) and form(next) is some(:indefinite)
+}
+
+// True at the "so" of "so I ran", but not of "so tired". In "as a boy was hurt", the verb shows
+// that a clause follows after all.
+fn Splitter.joins_clause(self, at: Size) -> Bool {
+  @is_before_noun(at) and (not is_likening(@said, at) or @begins_subject_and_verb(at + 1))
+}
+
+// True at the "anyone" of "I never asked anyone" and the "people" of "I don't pay people to lie".
+// A clause that began there would escape the denial.
+fn Splitter.is_denied_object(self, at: Size) -> Bool {
+  if @roles[at] is not :stranger or not @open.has_denial { return false }
+
+  spelling(@said[at]) == "anyone"
+    or spelling(@said[at - 1]) is "let" | "to"
+    or (@said.get(at + 1) is some(next) and spelling(next) == "to")
+}
+
 // Players often leave out punctuation, so a new subject is enough to begin a clause. "A lie" isn't,
 // since in "that's a lie did you hear" it's far more likely to be ending one.
 fn Splitter.begins_clause(self, at: Size) -> Bool {
@@ -85,6 +106,7 @@ fn Splitter.begins_clause(self, at: Size) -> Bool {
   if previous.reports() { return role.begins_noun() }
   if previous is :yes | :no and @open.is_only_yes_or_no { return role.begins_noun() }
   if previous is :addition | :determiner { return false }
+  if @is_denied_object(at) { return false }
   if role.is_subject_pronoun() { return @open.has_subject or not previous.is_helper() }
   @open.has_verb
     and @open.has_subject
@@ -117,7 +139,7 @@ fn Splitter.take_word(edit self, at: Size) {
     // The "and" in "Gerald and I" joins two names, and not two clauses.
     :addition if @open.has_verb or not @open.has_subject => @close(at, at + 1)
     :addition if @ends_disclaimer(at) => @close(at, at + 1)
-    :weak_joint if is_first or @is_before_noun(at) => @close(at, at + 1)
+    :weak_joint if is_first or @joins_clause(at) => @close(at, at + 1)
     :that if is_reporting and @is_before_noun(at) => @close(at, at + 1, true)
     else => {
       if @begins_clause(at) {

@@ -281,6 +281,7 @@ test "a tag after a cry of lie isn't a Yes" {
 test "a denial around the cry doesn't make a Yes of its tag" {
   expect stated("I never rode - what a lie to say I took the bus, liar, you are") == []
   expect stated("What a lie - no, liar, you are") == []
+  expect stated("Liar, you are so") == []
 }
 
 test "I can still say Yes after crying lie" {

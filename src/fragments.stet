@@ -80,7 +80,7 @@ fn note_names(edit names: List<Name>, said: [Word], roles: [Role], clause: Claus
   for at in clause.from..clause.to {
     role = roles[at]
     is_bare = not said[at].text.has('\'')
-    is_i = said[at].text.equals_no_case_ascii("i")
+    is_i = role is :speaker and said[at].text.equals_no_case_ascii("i")
     if not (is_i or (role is :rival | :charity and is_bare)) { continue }
 
     has_determiner = not is_i and at > clause.from and roles[at - 1] is :determiner

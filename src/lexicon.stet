@@ -43,7 +43,8 @@ pub table Role    | spellings: Str {
   weak_joint      | "so then when or yet as since until"
   that            | "that"
   filler
-    | "well oh um honestly really ever just even quite actually frankly no_doubt " + "at_all once"
+    | "well oh um honestly really ever just even quite actually frankly no_doubt at_all once "
+      + "i_repeat i_swear i_promise"
   plain
     | "no_comment no_idea not_only can't_thank cant_thank can't_wait cant_wait couldn't_be "
       + "couldnt_be"

@@ -17,20 +17,22 @@ pub fn is_joined(said: [Word], last: Size, next: Size) -> Bool {
     and not said[last..next].any(word => is_ended_by(word.after))
 }
 
-fn is_joint(roles: [Role], at: Size) -> Bool {
-  roles[at] is :addition | :weak_joint and roles.get(at - 1) is not some(:determiner)
+fn is_joint(said: [Word], roles: [Role], at: Size) -> Bool {
+  roles[at] is :addition | :weak_joint
+    and roles.get(at - 1) is not some(:determiner)
+    and not clauses.is_likening(said, at)
 }
 
 // Where the part that begins at `from` meets punctuation, a joint or the end of its clause.
 fn end_of_part(said: [Word], roles: [Role], from: Size, limit: Size) -> Size {
   for at in from + 1..limit {
-    if is_joint(roles, at) or clauses.punctuation(said[at - 1].after) != "" { return at }
+    if is_joint(said, roles, at) or clauses.punctuation(said[at - 1].after) != "" { return at }
   }
 
   limit
 }
 
-fn follows_or(said: [Word], at: Size) -> Bool {
+pub fn follows_or(said: [Word], at: Size) -> Bool {
   said.get(at - 1) is some(word) and form(word) is some(:or_joint)
 }
 
@@ -74,6 +76,8 @@ fn is_preamble(word: Word, role: Role) -> Bool {
 
 // True if the words from..to name a thing, with no verb of their own.
 fn is_thing(said: [Word], roles: [Role], cues: [Cue?], from: Size, to: Size) -> Bool {
+  if roles[from..to].all(role => role is :filler) { return true }  // An aside doesn't end a list.
+
   var start = from
   while start < to and is_preamble(said[start], roles[start]) { start += 1 }
 
@@ -112,7 +116,7 @@ pub fn items(said: [Word], roles: [Role], cues: [Cue?], clause: Clause) -> (List
     to = end_of_part(said, roles, from, clause.to)
     if not is_thing(said, roles, cues, from, to) { break }
     found.push(Clause { ..clause, from, to })
-    from = if to < clause.to and is_joint(roles, to) { to + 1 } else { to }
+    from = if to < clause.to and is_joint(said, roles, to) { to + 1 } else { to }
   }
 
   if from < clause.to and found.last() is some(last) and begins_subject(said, roles, last, from) {

@@ -191,7 +191,8 @@ fn is_reply(roles: [Role]) -> Bool {
 fn is_tag(roles: [Role]) -> Bool {
   roles.any(role => role is :thing | :that)
     and roles.all(
-      role => role is :thing | :that | :filler or (role.is_helper() and not role.is_denial())
+      role => role is :thing | :that | :filler | :weak_joint
+        or (role.is_helper() and not role.is_denial())
     )
 }
 
@@ -350,6 +351,16 @@ fn is_lie(word: Word) -> Bool {
   (word.text.has('l') or word.text.has('L')) and lexicon.spelling(word) == "lie"
 }
 
+// True of the "took the bus" of "I never had a beer or a gin or took the bus". An "and" may begin
+// something that I did do, but an "or" with no subject only goes on with the denial.
+fn Reader.is_alternative(self, clause: Clause) -> Bool {
+  roles = @roles[clause.from..clause.to]
+  @context.list is not none
+    and lists.follows_or(@said, clause.from)
+    and not roles[0].begins_noun()
+    and not roles.any(role => role.is_denial())
+}
+
 // With no "that" after the lie, "that's a lie I never cheated" denies it twice over, and so its
 // denials don't cancel.
 fn Reader.inherits_denial(self, clause: Clause) -> Bool {
@@ -384,14 +395,20 @@ fn Reader.take_clause(edit self, clause: Clause, next: Clause?) {
   roles = @roles[clause.from..clause.to]
   cues = @cues[clause.from..clause.to]
   parties = roles.map(role => @context.party(role))
-  scene = @context.scene(roles, cues)
-  denied = denials(said, roles, @inherits_denial(clause))
+  var scene = @context.scene(roles, cues)
+  var subjects = if roles[0] is :nor { copy @context.alternatives } else { [] }
+  is_alternative = @is_alternative(clause)
+  if is_alternative and @context.list is some(list) {
+    subjects = copy list.subjects
+    scene.subject = subjects[subjects.size - 1]
+  }
+
+  denied = denials(said, roles, is_alternative or @inherits_denial(clause))
   is_denying = denied[roles.size]
   spared = exclamations.cries(@said, @roles, @cues, clause, @context.spared)
   is_supposed =
     clause.is_supposed or roles.has(:hedge) or (clause.is_reported and @context.is_hearsay)
   is_echo = @context.has_cried_lie and not is_denying and is_tag(roles)
-  var subjects = if roles[0] is :nor { copy @context.alternatives } else { [] }
   subjects.push_unique(if @cries_lie(clause) { :other } else { scene.subject })
 
   @context.note(roles, cues)

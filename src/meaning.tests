@@ -107,8 +107,10 @@ test "neither and nor" {
   expect gist("neither i love rhinos") == "-ride devotion"
 }
 
-test "the example in README.md of a denial that's still misread" {
-  expect gist("I never hailed a cab or a taxi or took the bus") == "ride"
+test "after a list, a verb is still denied if it follows an or, but not an and" {
+  expect gist("I never hailed a cab or a taxi or took the bus") == "-ride"
+  expect gist("I never hailed a cab or a taxi and took the bus") == "ride"
+  expect gist("Neither Gerald nor I had a nap or a rest or cheated") == "-accusation -fraud"
 }
 
 test "some denials are news" {
@@ -241,4 +243,8 @@ test "the next sentence doesn't reach back into this one" {
   expect gist("I couldn't be. Never.").starts_with("-ride")
   expect gist("Neither nor. Nor").starts_with("-ride")
   expect gist(each("Not yet", "Not yet. I ran")) == "-ride"
+}
+
+test "the example in README.md of a denial that's still misread" {
+  expect gist("I never... took the bus") == "-ride ride"
 }
