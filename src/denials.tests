@@ -251,3 +251,14 @@ test "a denial covers each thing that I didn't do, and nothing after them" (
   )
   expect_heard("I did not{aside.text} {deeds}{sequel}", acts.filter_map(act => act.story), stated)
 }
+
+test "saying no twice isn't saying yes" {
+  (line, denied) = each(
+    ("No never not once", copy [Story.ride][..]),
+    ("I never never took the bus", [:ride]),
+    ("I didnt cheat didnt take the bus", [:fraud, :ride]),
+    ("I do not hate him, am not jealous of him", [:grudge]),
+  )
+
+  expect_heard(line, denied, [])
+}
