@@ -262,3 +262,43 @@ test "saying no twice isn't saying yes" {
 
   expect_heard(line, denied, [])
 }
+
+table Refusal | text: Str {
+  no          | "no"
+  never       | "never"
+  not_once    | "not once"
+  not_ever    | "not ever"
+  not_me      | "not me"
+  not_at_all  | "not at all"
+  no_way      | "no way"
+  certainly   | "certainly not"
+  did_not     | "I did not"
+  contracted  | "I didn't"
+  would_never | "I would never"
+}
+
+test "however many ways I say no, it's still no" (first: Refusal, more: List<(Bool, Refusal)>) {
+  rest = more.map(((has_comma, next)) => (if has_comma { ", " } else { " " }) + next.text)
+  expect_heard(first.text + rest.join(""), [:ride], [])
+}
+
+table Negative | text: Str {
+  never        | "never"
+  never_ever   | "never ever never"
+  did_not      | "did not"
+  contracted   | "didn't"
+  would_never  | "would never"
+  wont_ever    | "wont ever"
+}
+
+test "each deed with its own denial is denied, with or without punctuation" (
+  first: (Negative, Deed),
+  more: List<(Negative, Deed)>,
+) {
+  parts = [first] + more
+  line =
+    parts.map(((negative, deed)) => "{negative.text} {deed.text}").join(each(" ", ", ", " or "))
+  heard = friends.remarks_of(interview("", "", "I {line}"))
+  expect (line, heard.filter(remark => remark.stance != :denied)) == (line, [])
+  expect heard.has(Remark { story: first.1.story, stance: :denied })
+}
