@@ -55,8 +55,9 @@
 - "What a lie" or "Liar" isn't about us however the sentence goes on, and nor is "What a lie about me!"
   or "Fake news!" "What a liar" and "what a fraud" are about me only if they end with "I am". A bare
   "and" doesn't begin a cry, so "I told a joke and a lie" confesses, as does "I won, lying to them all".
-- Two denials in a clause cancel, unless the second is for emphasis or follows punctuation. An "if"
-  covers its sentence, as far as a "but".
+- A second denial in a clause only says it again, unless it's a word such as "deny", "refuse to" or
+  "without", or the "not" of "I can't not go". Those cancel the first, unless they follow punctuation.
+- An "if" covers its sentence, as far as a "but".
 - A list is only joined by commas, "or" and "and", so a dash, a colon or a "because" ends it too. Its
   things share the denial's subject and verb: "I never took the money or the train" denies the ride.
 - "Couldn't be" is a denial, except before a comparison, as in "I couldn't be prouder".

@@ -29,6 +29,8 @@ type OpenClause {
   has_subject: Bool = false,
   has_verb: Bool = false,
   has_report: Bool = false,
+  // It has an "of course" or the like, with no denial after it, as "certainly not" has.
+  is_affirming: Bool = false,
   has_denial: Bool = false,
   is_only_hedges: Bool = true,
   is_only_yes_or_no: Bool = true,
@@ -37,11 +39,15 @@ type OpenClause {
 fn OpenClause.add(edit self, role: Role) {
   if role.begins_noun() { @has_subject = true }
   if role.is_verb() or role is :speaker | :he { @has_verb = true }
-  if role.reports() or role is :yes { @has_report = true }
+  if role.reports() { @has_report = true }
+  if role is :yes or role.is_denial() { @is_affirming = role is :yes }
   if role.is_denial() and role is not :neither | :nor { @has_denial = true }
   if role is not :hedge | :filler { @is_only_hedges = false }
   if not role.is_yes_or_no() { @is_only_yes_or_no = false }
 }
+
+// True if a clause that ran straight on from this one would complete it.
+fn OpenClause.can_report(self) -> Bool { @has_report or @is_affirming }
 
 // Ends the open clause before `to`, and opens another at `next`.
 fn Splitter.close(edit self, to: Size, next: Size, is_reported: Bool = false) {
@@ -125,7 +131,7 @@ fn Splitter.ends_disclaimer(self, at: Size) -> Bool {
 fn Splitter.take_word(edit self, at: Size) {
   role = @roles[at]
   is_first = at == @open.from
-  is_reporting = @open.has_report or (not is_first and @roles[at - 1].is_denial())
+  is_reporting = @open.can_report() or (not is_first and @roles[at - 1].is_denial())
   match role {
     :contrast => {
       @close(at, at + 1)
@@ -143,7 +149,7 @@ fn Splitter.take_word(edit self, at: Size) {
     :that if is_reporting and @is_before_noun(at) => @close(at, at + 1, true)
     else => {
       if @begins_clause(at) {
-        @close(at, at, @open.has_report and @roles[at - 1] is not :yes)
+        @close(at, at, @open.can_report() and @roles[at - 1] is not :yes)
       }
 
       if role is :jest { @is_scope_supposed = true }
@@ -189,7 +195,11 @@ fn Splitter.take_punctuation(edit self, at: Size) {
 pub fn Clause.breaks_off_report(self, said: [Word], roles: [Role]) -> Bool {
   (gap, last) = (said[@to - 1].after, roles[@to - 1])
   if gap == quote.cut_mark { return last.reports() }
-  gap == " " and last is not :yes and roles[@from..@to].any(role => role.reports() or role is :yes)
+  if gap != " " or last is :yes { return false }
+
+  var open = OpenClause { from: @from }
+  for role in roles[@from..@to] { open.add(role) }
+  open.can_report()
 }
 
 // True if the next clause begins with a "nor", in the same sentence.

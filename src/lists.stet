@@ -23,9 +23,17 @@ fn is_joint(said: [Word], roles: [Role], at: Size) -> Bool {
     and not clauses.is_likening(said, at)
 }
 
-// Where the part that begins at `from` meets punctuation, a joint or the end of its clause.
+// True at the start of "never took", "didn't take" and "did not take".
+fn begins_denial(roles: [Role], at: Size) -> Bool {
+  roles[at] is :denial | :denying_verb or (roles[at].is_helper() and roles.get(at + 1) == :denial)
+}
+
+// Where the part that begins at `from` meets punctuation, a joint or the end of its clause. After
+// an "or", it also ends at a new denial, as in "or a gin never cheated".
 fn end_of_part(said: [Word], roles: [Role], from: Size, limit: Size) -> Size {
+  is_alternative = follows_or(said, from)
   for at in from + 1..limit {
+    if is_alternative and begins_denial(roles, at) { return at }
     if is_joint(said, roles, at) or clauses.punctuation(said[at - 1].after) != "" { return at }
   }
 

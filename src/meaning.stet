@@ -19,11 +19,10 @@ pub type Context {
   // The words broke off in the middle of a sentence, or just before a reported clause.
   is_mid_sentence: Bool = false,
   is_reporting: Bool = false,
-  // Their last word was "lie".
-  ends_in_lie: Bool = false,
   // These apply to the next clause if it's a reported one.
   is_denying: Bool = false,
   is_hearsay: Bool = false,
+  is_retorting: Bool = false,
   list: DeniedList? = none,
   // Those named by a "neither" that's still waiting for the verb after its "nor".
   alternatives: List<Party> = [],
@@ -156,17 +155,31 @@ fn implied_by_denying(cue: Cue, story: Story) -> Story? {
   }
 }
 
-// For each word, and for the clause's end, says whether a denial is in force there. Two denials
-// cancel, unless the second is only for emphasis, as in "never took no bus" or "no never".
+// True if the denial at `at` undoes an earlier one in its clause, as in "I can't not go", "I don't
+// deny it" and "I never run without gin". Most only say it again, as in "never took no bus", "never
+// not once" and "didn't cheat didn't steal".
+fn cancels(said: [Word], roles: [Role], at: Size) -> Bool {
+  if at == 0 or roles[at - 1] is :no or clauses.is_punctuated(said[at - 1]) { return false }
+
+  match lexicon.spelling(said[at]) {
+    "not" => roles[at - 1].is_denial()
+      and not clauses.is_punctuated(said[at])
+      and roles.get(at + 1) is some(next)
+      and not next.is_yes_or_no()
+      and not next.begins_noun()
+    "never" | "no" => false
+    else => roles[at] is :denial | :refusal | :refutation
+  }
+}
+
+// For each word, and for the clause's end, says whether a denial is in force there.
 fn denials(said: [Word], roles: [Role], is_inherited: Bool) -> List<Bool> {
   var is_denied = false, found: List<Bool> = [is_inherited]
   for at, role in roles {
     if role is :refutation and exclamations.ends_what_a_lie(said, at) {
       is_denied = not is_inherited
     } else if role.is_denial() {
-      is_emphasis = role is :no | :nobody
-        or (at > 0 and (roles[at - 1] is :no or clauses.is_punctuated(said[at - 1])))
-      is_denied = is_emphasis or not is_denied
+      is_denied = not (is_denied and cancels(said, roles, at))
     }
 
     found.push(is_denied != is_inherited)
@@ -270,9 +283,7 @@ type Reader {
   roles: [Role],
   cues: [Cue?],
   context: Context,
-  // How the words before these ended.
   begins_sentence: Bool,
-  follows_lie: Bool,
   remarks: List<Remark> = [],
 }
 
@@ -346,9 +357,13 @@ fn Reader.is_inside_report(self, clause: Clause) -> Bool {
   clause.is_reported and @roles[clause.from] is not :nor
 }
 
-// Every fragment of an answer is read afresh, so most words are ruled out without spelling them.
-fn is_lie(word: Word) -> Bool {
-  (word.text.has('l') or word.text.has('L')) and lexicon.spelling(word) == "lie"
+// True of "that's a lie", "not true" and "no way", unless a "that" comes next. "I deny" isn't one,
+// since it can't stand alone.
+fn Reader.is_retort(self, clause: Clause) -> Bool {
+  @roles.get(clause.to) != :that and any at in clause.from..clause.to {
+    @roles[at] is :truth | :refutation
+      and lexicon.spelling(@said[at]) is not "deny" | "denies" | "denied" | "doubt"
+  }
 }
 
 // True of the "took the bus" of "I never had a beer or a gin or took the bus". An "and" may begin
@@ -361,13 +376,12 @@ fn Reader.is_alternative(self, clause: Clause) -> Bool {
     and not roles.any(role => role.is_denial())
 }
 
-// With no "that" after the lie, "that's a lie I never cheated" denies it twice over, and so its
+// With no "that" after the retort, "that's a lie I never cheated" denies it twice over, and so its
 // denials don't cancel.
 fn Reader.inherits_denial(self, clause: Clause) -> Bool {
-  if not @context.is_denying or not @is_inside_report(clause) { return false }
-
-  follows_lie = if clause.from > 0 { is_lie(@said[clause.from - 1]) } else { @follows_lie }
-  not (follows_lie and @roles[clause.from..clause.to].any(role => role.is_denial()))
+  @context.is_denying
+    and @is_inside_report(clause)
+    and not (@context.is_retorting and @roles[clause.from..clause.to].any(role => role.is_denial()))
 }
 
 // Takes the items that a clause adds to a denied list, and returns what's left of the clause.
@@ -414,6 +428,7 @@ fn Reader.take_clause(edit self, clause: Clause, next: Clause?) {
   @context.note(roles, cues)
   @context.subject = scene.subject
   @context.is_denying = is_denying
+  @context.is_retorting = is_denying and @is_retort(clause)
   @context.spared = spared[roles.size - 1]
   if spared.any(whom => whom != :nobody) { @context.has_cried_lie = true }
   @context.is_hearsay =
@@ -462,19 +477,11 @@ pub fn read_on(typed: [Word], context: Context) -> Reading {
   cues = lexicon.cues_of(said)
   split = clauses.split(said, roles, context.is_reporting)
   parts = lists.with_alternatives_whole(split, said, roles)
-  var reader = Reader {
-    said,
-    roles,
-    cues,
-    begins_sentence: not context.is_mid_sentence,
-    follows_lie: context.ends_in_lie,
-    context,
-  }
+  var reader = Reader { said, roles, cues, begins_sentence: not context.is_mid_sentence, context }
 
   reader.context.is_reporting = parts.last() is some(last) and last.breaks_off_report(said, roles)
   reader.context.is_mid_sentence =
     said.last() is some(last) and not clauses.ends_sentence(last.after)
-  reader.context.ends_in_lie = said.last() is some(last) and is_lie(last)
   for index, clause in parts {
     next = parts.get(index + 1).map(part => copy part)
     reader.settle_exclamation(clause)
