@@ -310,3 +310,14 @@ test "each deed with its own denial is denied, with or without punctuation" (
   if ["Gerald w", "Gerald d", "bus w", "bus d"].any(words => line.contains(words)) { return }
   expect heard.has(Remark { story: first.1.story, stance: :denied })
 }
+
+test "denying that I said something isn't saying it" {
+  (line, denied) = each(
+    (`I never said, "I cheated"`, copy [Story.fraud][..]),
+    ("I never claimed I was a hero", [:glory]),
+    ("I never told you that I took the bus", [:ride]),
+    ("I never said that Gerald is slow or that I hate him", [:insult, :grudge]),
+  )
+
+  expect_heard(line, denied, [])
+}
