@@ -321,3 +321,50 @@ test "denying that I said something isn't saying it" {
 
   expect_heard(line, denied, [])
 }
+
+const disavowals: List<Text> = [
+  "I never said",
+  "I never said to anyone",
+  "I never claimed",
+  "I am not claiming",
+  "I never suggested",
+  "I never believed",
+  "I never pretended",
+  "I have never written",
+  "I never told you",
+  "I didn't tell Gran",
+  "I am not telling the press",
+  "I never told anyone",
+  "I never admitted",
+  "I never confessed to Priya",
+  "I never implied",
+  "I never mentioned",
+  "I don't accept",
+  "I don't feel",
+  "I never meant",
+  "That doesn't mean",
+]
+
+const introductions: List<Text> = [" that ", " ", ": ", ", \"", " \""]
+
+test "a denial covers each clause that it reports, and nothing after them" (
+  opening: u8,
+  first: Rumour,
+  more: List<Rumour>,
+  joint: u8,
+) {
+  rumours = [first] + more
+  joints = [" or that ", ", or that ", " and that ", ", that "]
+  reported = rumours.map(rumour => rumour.text).join(joints[joint % joints.size])
+  (sequel, stated) = each((".", List<Story>()), (", and I love the rhinos", [:devotion]))
+  for introduction in introductions {
+    line = disavowals[opening % disavowals.size] + introduction + reported + sequel
+    expect_heard(line, rumours.map(rumour => rumour.story), stated)
+  }
+}
+
+test "a clause that's reported with no denial is said" {
+  opening = each("I said", "I told you", "I admit", "I confess to Priya", "I claimed", "I feel")
+  introduction = each(introductions)
+  expect_heard("{opening}{introduction}I never cheated and that I took the bus", [:fraud], [:ride])
+}
