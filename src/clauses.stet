@@ -1,6 +1,7 @@
 // Divides an answer into clauses, and works out how far each "if" reaches.
 import ./lexicon { Role, form, spelling }
 import ./quote
+import ./reports { Lead }
 import ./speech { Word }
 
 // The words from..to of an answer. The "and", "but" or "if" before them belongs to no clause.
@@ -9,6 +10,8 @@ pub data Clause {
   to: Size,
   // It completes the clause before it, as in "I never said | I cheated".
   is_reported: Bool = false,
+  // It's reported along with an earlier one, as in "I never said I cheated | or that I stole".
+  is_also_reported: Bool = false,
   // It's under an "if", in a question, or taken back as a joke.
   is_supposed: Bool = false,
 }
@@ -20,12 +23,15 @@ type Splitter {
   clauses: List<Clause> = [],
   scope_start: Size = 0,
   is_scope_supposed: Bool = false,
+  // A clause of this scope has been reported, and none since has had a verb of its own.
+  was_in_report: Bool = false,
   open: OpenClause,
 }
 
 type OpenClause {
   from: Size,
   is_reported: Bool = false,
+  is_also_reported: Bool = false,
   has_subject: Bool = false,
   has_verb: Bool = false,
   has_report: Bool = false,
@@ -49,10 +55,21 @@ fn OpenClause.add(edit self, role: Role) {
 // True if a clause that ran straight on from this one would complete it.
 fn OpenClause.can_report(self) -> Bool { @has_report or @is_affirming }
 
+fn Splitter.is_in_report(self) -> Bool {
+  @open.is_reported or @open.is_also_reported or (@was_in_report and not @open.has_verb)
+}
+
 // Ends the open clause before `to`, and opens another at `next`.
 fn Splitter.close(edit self, to: Size, next: Size, is_reported: Bool = false) {
   if @open.from < to {
-    @clauses.push(Clause { from: @open.from, to, is_reported: @open.is_reported })
+    @clauses.push(Clause {
+      from: @open.from,
+      to,
+      is_reported: @open.is_reported,
+      is_also_reported: @open.is_also_reported,
+    })
+
+    @was_in_report = @is_in_report()
   }
 
   @open = OpenClause { from: next, is_reported }
@@ -65,6 +82,7 @@ fn Splitter.end_scope(edit self) {
 
   @scope_start = @clauses.size
   @is_scope_supposed = false
+  @was_in_report = false
 }
 
 // True if a noun comes after the word at `at`, in the same sentence.
@@ -99,6 +117,7 @@ fn Splitter.is_denied_object(self, at: Size) -> Bool {
 
   spelling(@said[at]) == "anyone"
     or spelling(@said[at - 1]) is "let" | "to"
+    or reports.is_telling(@said[at - 1])
     or (@said.get(at + 1) is some(next) and spelling(next) == "to")
 }
 
@@ -114,10 +133,12 @@ fn Splitter.begins_clause(self, at: Size) -> Bool {
   if previous is :addition | :determiner { return false }
   if @is_denied_object(at) { return false }
   if role.is_subject_pronoun() { return @open.has_subject or not previous.is_helper() }
-  @open.has_verb
-    and @open.has_subject
-    and @begins_subject_and_verb(at)
-    and form(@said[at]) is not some(:indefinite)
+  if not @begins_subject_and_verb(at) {
+    return role.is_name() and @roles.get(at + 1) == :past_verb and @ends_in_report(at)
+  }
+
+  (@open.has_verb and @open.has_subject and form(@said[at]) is not some(:indefinite))
+    or @ends_in_report(at)
 }
 
 // True at the "and" of "Not me, and I never cheated", which doesn't join two names.
@@ -128,10 +149,41 @@ fn Splitter.ends_disclaimer(self, at: Size) -> Bool {
   next.is_subject_pronoun() or next.is_name() or @begins_subject_and_verb(at + 1)
 }
 
+// What the open clause would leave open, if it ended before `to`.
+fn Splitter.lead(self, to: Size) -> Lead {
+  (gap, last) = (@said[to - 1].after[..], @roles[to - 1])
+  if gap == " " and last is not :yes and @open.can_report() { return :report }
+  if gap == quote.cut_mark and last.reports() { return :report }
+  if gap != "" and @ends_in_report(to) { reports.lead_across(punctuation(gap)) } else { :nothing }
+}
+
+// True if the open clause, as far as `to`, ends with words such as "said" or "told you".
+fn Splitter.ends_in_report(self, to: Size) -> Bool {
+  reports.ends_in_verb(@said[@open.from..to], @roles[@open.from..to])
+}
+
+// True if a clause after a "that" at `at` would complete the open one.
+fn Splitter.reports_that(self, at: Size) -> Bool {
+  @open.can_report() or (at > @open.from and @roles[at - 1].is_denial()) or @ends_in_report(at)
+}
+
+// True at the second "that" of "I never said that I cheated or that I stole", and at an "or" with
+// no "that" before a pronoun. It isn't at the "that" of "and that giraffe is a fool".
+fn Splitter.goes_on_reporting(self, at: Size) -> Bool {
+  if at == 0 or not @is_in_report() or not @is_before_noun(at) { return false }
+  if @roles[at] is not :that {
+    return form(@said[at]) is some(:or_joint) and @roles[at + 1].is_subject_pronoun()
+  }
+
+  (is_listing(@said[at - 1]) or punctuation(@said[at - 1].after) == ",")
+    and (not @roles[at + 1].is_name() or spelling(@said[at + 1]) == "gerald")
+}
+
+fn is_listing(word: Word) -> Bool { form(word) is some(:or_joint | :and_joint) }
+
 fn Splitter.take_word(edit self, at: Size) {
   role = @roles[at]
   is_first = at == @open.from
-  is_reporting = @open.can_report() or (not is_first and @roles[at - 1].is_denial())
   match role {
     :contrast => {
       @close(at, at + 1)
@@ -145,12 +197,14 @@ fn Splitter.take_word(edit self, at: Size) {
     // The "and" in "Gerald and I" joins two names, and not two clauses.
     :addition if @open.has_verb or not @open.has_subject => @close(at, at + 1)
     :addition if @ends_disclaimer(at) => @close(at, at + 1)
+    :that | :weak_joint if @goes_on_reporting(at) => {
+      @close(if not is_first and is_listing(@said[at - 1]) { at - 1 } else { at }, at + 1)
+      @open.is_also_reported = true
+    }
     :weak_joint if is_first or @joins_clause(at) => @close(at, at + 1)
-    :that if is_reporting and @is_before_noun(at) => @close(at, at + 1, true)
+    :that if @is_before_noun(at) and @reports_that(at) => @close(at, at + 1, true)
     else => {
-      if @begins_clause(at) {
-        @close(at, at, @open.can_report() and @roles[at - 1] is not :yes)
-      }
+      if @begins_clause(at) { @close(at, at, @lead(at) is :report) }
 
       if role is :jest { @is_scope_supposed = true }
       @open.add(role)
@@ -187,19 +241,15 @@ fn Splitter.take_punctuation(edit self, at: Size) {
     if mark.has('?') { @is_scope_supposed = true }
     if @roles.get(next) is not some(:jest) { @end_scope() }
   } else if @is_before_noun(at) or @roles.get(next) is some(:nor) or @open.is_only_yes_or_no {
-    @close(next, next)
+    @close(next, next, next < @said.size and @lead(next).reports(@said[next]))
   }
 }
 
-// True if a clause that came straight after this one, or after a cut, would be reported by it.
-pub fn Clause.breaks_off_report(self, said: [Word], roles: [Role]) -> Bool {
-  (gap, last) = (said[@to - 1].after, roles[@to - 1])
-  if gap == quote.cut_mark { return last.reports() }
-  if gap != " " or last is :yes { return false }
-
+// What this clause leaves open for one that comes straight after it, or after a cut.
+pub fn Clause.lead(self, said: [Word], roles: [Role]) -> Lead {
   var open = OpenClause { from: @from }
   for role in roles[@from..@to] { open.add(role) }
-  open.can_report()
+  Splitter { said, roles, open }.lead(@to)
 }
 
 // True if the next clause begins with a "nor", in the same sentence.

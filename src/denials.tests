@@ -332,7 +332,7 @@ const disavowals: List<Text> = [
   "I never pretended",
   "I have never written",
   "I never told you",
-  "I didn't tell Gran",
+  "I didn't tell Rex",
   "I am not telling the press",
   "I never told anyone",
   "I never admitted",

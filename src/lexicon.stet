@@ -36,7 +36,8 @@ pub table Role    | spellings: Str {
   jest            | "just_kidding only_kidding just_joking only_joking"
   report
     | "say says said think thinks thought believe claim claims wrote call called saw "
-      + "saying claiming calling suggest suggesting pretend heard"
+      + "saying claiming calling suggest suggesting pretend heard "
+      + "believes believed claimed suggests suggested pretended written"
   condition       | "if unless whether suppose supposing provided imagine"
   contrast        | "but however although though whereas"
   addition        | "and because while"

@@ -4,6 +4,7 @@ import ./clauses { Clause }
 import ./exclamations { Spared }
 import ./lexicon { Cue, Role }
 import ./lists
+import ./reports { Lead }
 import ./short_forms
 import ./speech { Word }
 import ./stories { Remark, Stance, Story }
@@ -18,11 +19,9 @@ pub type Context {
   he: Party = :rival,
   // The words broke off in the middle of a sentence, or just before a reported clause.
   is_mid_sentence: Bool = false,
-  is_reporting: Bool = false,
-  // These apply to the next clause if it's a reported one.
-  is_denying: Bool = false,
-  is_hearsay: Bool = false,
-  is_retorting: Bool = false,
+  lead: Lead = :nothing,
+  // This applies to the next clause if it's a reported one.
+  reporter: Reporter = Reporter {},
   list: DeniedList? = none,
   // Those named by a "neither" that's still waiting for the verb after its "nor".
   alternatives: List<Party> = [],
@@ -37,6 +36,9 @@ pub type Context {
 }
 
 pub fn Context.new(asked: Story) -> Context { Context { topic: asked } }
+
+// What a clause does to one that it reports. A retort is a denial that can stand alone.
+data Reporter { is_denying: Bool = false, is_hearsay: Bool = false, is_retorting: Bool = false }
 
 // A denial that further items can join. They share its subjects and its verb, as in "I never took
 // the money or the train".
@@ -284,6 +286,8 @@ type Reader {
   cues: [Cue?],
   context: Context,
   begins_sentence: Bool,
+  // The last clause that reported another, for any that it goes on to report.
+  last_reporter: Reporter = Reporter {},
   remarks: List<Remark> = [],
 }
 
@@ -338,7 +342,7 @@ fn Reader.take_item(edit self, item: Clause, list: DeniedList) {
   parties = roles.map(role => @context.party(role))
   denied = List.filled(roles.size, true)
   spared = List.filled(roles.size, Spared.nobody)
-  is_supposed = item.is_supposed or roles.has(:hedge) or @context.is_hearsay
+  is_supposed = item.is_supposed or roles.has(:hedge) or @context.reporter.is_hearsay
   alone = @context.scene(roles, cues)
   for subject in list.subjects {
     scene = Scene { ..alone, subject, has_taking: alone.has_taking or list.verb == :taking }
@@ -354,7 +358,7 @@ fn Reader.take_item(edit self, item: Clause, list: DeniedList) {
 
 // A "nor" stands beside the clause before it, even after a "said", so their denials don't cancel.
 fn Reader.is_inside_report(self, clause: Clause) -> Bool {
-  clause.is_reported and @roles[clause.from] is not :nor
+  (clause.is_reported or clause.is_also_reported) and @roles[clause.from] is not :nor
 }
 
 // True of "that's a lie", "not true" and "no way", unless a "that" comes next. "I deny" isn't one,
@@ -379,9 +383,10 @@ fn Reader.is_alternative(self, clause: Clause) -> Bool {
 // With no "that" after the retort, "that's a lie I never cheated" denies it twice over, and so its
 // denials don't cancel.
 fn Reader.inherits_denial(self, clause: Clause) -> Bool {
-  @context.is_denying
+  @context.reporter.is_denying
     and @is_inside_report(clause)
-    and not (@context.is_retorting and @roles[clause.from..clause.to].any(role => role.is_denial()))
+    and not (@context.reporter.is_retorting
+      and @roles[clause.from..clause.to].any(role => role.is_denial()))
 }
 
 // Takes the items that a clause adds to a denied list, and returns what's left of the clause.
@@ -397,7 +402,7 @@ fn Reader.take_items(edit self, clause: Clause) -> Clause {
 // True if the next clause has the point of this one, as in "I do say | I won" or
 // "Neither I | nor Gerald cheated".
 fn Reader.leads_to(self, clause: Clause, following: Clause?) -> Bool {
-  next = following else return @context.is_reporting
+  next = following else return @context.lead is :report
   next.is_reported
     or (not @context.alternatives.is_empty()
       and clause.is_before_nor(next, @said, @roles)
@@ -420,19 +425,22 @@ fn Reader.take_clause(edit self, clause: Clause, next: Clause?) {
   denied = denials(said, roles, is_alternative or @inherits_denial(clause))
   is_denying = denied[roles.size]
   spared = exclamations.cries(@said, @roles, @cues, clause, @context.spared)
-  is_supposed =
-    clause.is_supposed or roles.has(:hedge) or (clause.is_reported and @context.is_hearsay)
+  is_supposed = clause.is_supposed
+    or roles.has(:hedge)
+    or ((clause.is_reported or clause.is_also_reported) and @context.reporter.is_hearsay)
   is_echo = @context.has_cried_lie and not is_denying and is_tag(roles)
   subjects.push_unique(if @cries_lie(clause) { :other } else { scene.subject })
 
   @context.note(roles, cues)
   @context.subject = scene.subject
-  @context.is_denying = is_denying
-  @context.is_retorting = is_denying and @is_retort(clause)
   @context.spared = spared[roles.size - 1]
   if spared.any(whom => whom != :nobody) { @context.has_cried_lie = true }
-  @context.is_hearsay =
-    is_supposed or (roles.has(:report) and scene.sparing(@context.spared).subject != :me)
+  @context.reporter = Reporter {
+    is_denying,
+    is_hearsay: is_supposed
+      or (roles.has(:report) and scene.sparing(@context.spared).subject != :me),
+    is_retorting: is_denying and @is_retort(clause),
+  }
 
   if not is_reply(roles) {
     for subject in subjects {
@@ -475,15 +483,20 @@ pub fn read_on(typed: [Word], context: Context) -> Reading {
   said = if longhand is some(words) { words[..] } else { typed }
   roles = short_forms.roles_of(said)
   cues = lexicon.cues_of(said)
-  split = clauses.split(said, roles, context.is_reporting)
+  split = clauses.split(said, roles, said.first() is some(first) and context.lead.reports(first))
   parts = lists.with_alternatives_whole(split, said, roles)
   var reader = Reader { said, roles, cues, begins_sentence: not context.is_mid_sentence, context }
 
-  reader.context.is_reporting = parts.last() is some(last) and last.breaks_off_report(said, roles)
+  reader.context.lead = parts.last().map(last => last.lead(said, roles)) else :nothing
   reader.context.is_mid_sentence =
     said.last() is some(last) and not clauses.ends_sentence(last.after)
   for index, clause in parts {
     next = parts.get(index + 1).map(part => copy part)
+    if clause.is_reported { reader.last_reporter = reader.context.reporter }
+    if clause.is_also_reported {
+      reader.context.reporter = Reporter { ..reader.last_reporter, is_retorting: false }
+    }
+
     reader.settle_exclamation(clause)
     rest = reader.take_items(clause)
     if rest.from < rest.to { reader.take_clause(rest, next) }

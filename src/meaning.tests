@@ -53,6 +53,14 @@ test "a denial reaches through what's reported" {
   expect gist("I would not call Gerald a cheat") == "-accusation"
 }
 
+test "a verb such as told only reports a clause that comes straight after it" {
+  expect gist("I never told a lie I love the rhinos") == "-fraud devotion"
+  expect gist("I never felt better I love the rhinos") == "devotion"
+  expect gist("Gerald is not mean I love him") == "-insult praise"
+  expect gist("I can't say, I love Gerald") == "praise"
+  expect gist("I never said I cheated, and that giraffe is a fool") == "-fraud insult"
+}
+
 test "a lie only denies what it's said of" {
   expect gist("It's not a lie that I took the bus") == "ride"
   expect gist("It's a lie. I took the bus") == "ride"
@@ -187,6 +195,9 @@ table Piece | text: Str {
   short     | "it's stupid"
   outburst  | "what a hero"
   cry       | "what a lie"
+  told      | "I never told you"
+  said      | "I never said"
+  quoted    | "'I stole'"
 }
 
 test "reading on from the end of any clause is the same as reading straight through" (
