@@ -368,3 +368,8 @@ test "a clause that's reported with no denial is said" {
   introduction = each(introductions)
   expect_heard("{opening}{introduction}I never cheated and that I took the bus", [:fraud], [:ride])
 }
+
+test "a mark next to a denial doesn't hide it" {
+  line = each("I ran--never took the bus", "I didn´t take the bus", "I couldn't've taken the bus")
+  expect_heard(line, [:ride], [])
+}
