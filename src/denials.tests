@@ -373,3 +373,24 @@ test "a mark next to a denial doesn't hide it" {
   line = each("I ran--never took the bus", "I didn´t take the bus", "I couldn't've taken the bus")
   expect_heard(line, [:ride], [])
 }
+
+test "no mark around a denial hides it" {
+  mark = each("-*_~<>()[]\{}/\\|+=#@&^%$\"'`´‘’“”«»🙄❌".char_list())
+  marks = "{mark}".repeat(each(1, 2))
+  for (before, after) in [(marks, ""), ("", marks), (marks, marks)] {
+    expect_heard("I did {before}not{after} take the bus", [:ride], [])
+    expect_heard("I {before}didn't{after} cheat", [:fraud], [])
+  }
+}
+
+test "a dash parts two words, however it's typed" {
+  dash = each("--", "---", " -- ", " --", "-- ", " -", "—", " – ")
+  expect_heard("I ran{dash}never took the bus", [:ride], [])
+}
+
+test "any apostrophe will do, and a have can follow" {
+  word = each(contractions.words().list()) + each("", "'ve")
+  for apostrophe in ["'", "’", "‘", "´", "`", "ʼ", "′"] {
+    expect_heard("I {word.replace("'", apostrophe)} cheated", [:fraud], [])
+  }
+}
