@@ -32,9 +32,11 @@
   always in the paper's own words.
 - The cut mark is `[...]`. Words left off either end of a quotation aren't marked, and the punctuation
   at its end or before a cut goes with them, even a question mark.
-- The record turns typed double quotation marks into single ones, square brackets into round ones, and
-  control characters and runs of spaces into one space. Punctuation before the first word is dropped,
-  and a line with no words is a silence.
+- The record turns typed quotation marks and apostrophes of any kind into `'`, square brackets into
+  round ones, and control characters and runs of spaces into one space. Punctuation before the first
+  word is dropped, and a line with no words is a silence.
+- Marks around a word, as in `*not*`, are printed but make no difference to its meaning. Two hyphens
+  are a dash, but one between letters makes a single word.
 - A paper prefers a statement to a hint, and a hint to a denial. The Beacon has no use for denials. A
   story that it has already printed counts half. After that it prefers a fragment that gives no other
   paper a story, that has a subject, and that has no cut. In points, a statement is 20 times its story's

@@ -1,4 +1,5 @@
 // The words that the game knows. In these lists, an underscore joins a phrase of two words.
+import unicode
 import ./speech { Word }
 
 // A word's part in the grammar. A helper is a verb such as "did", which can answer a question
@@ -152,9 +153,19 @@ pub fn Role.begins_noun(self) -> Bool {
   @is_subject_pronoun() or @is_name() or self is :me | :him | :thing | :determiner
 }
 
-pub fn spelling(word: Word) -> Text { word.text.trim_chars(decoration).lower_ascii() }
+// The word in lower case, without any brackets, stars, emoji or other marks around it.
+pub fn spelling(word: Word) -> Text {
+  if word.text.is_ascii() { return word.text.trim_chars(decoration).lower_ascii() }
 
-const decoration = ascii_set("'()*_")
+  chars = word.text.char_list()
+  first = chars.find_where(is_spelled) else return ""
+  last = chars.find_last_where(is_spelled) else first
+  Text.from_chars(chars[first..last + 1]).lower_ascii()
+}
+
+const decoration = ascii_set_where(byte => not byte.is_letter() and not byte.is_digit())
+
+fn is_spelled(c: Char) -> Bool { unicode.is_letter(c) or c.is_digit() }
 
 const phrase_starts: Set<Text> = Set.of(
   (roles.keys() + cues.keys()).filter(known => known.has('_')).map(pair => copy pair.cut('_').0)
@@ -209,7 +220,12 @@ fn listed_role(said: [Spelled], at: Int) -> Role {
 
   word = said[at].word
   if roles.get(word) is some(role) { return role }
-  if word.ends_with("n't") { return :denying_verb }
+
+  verb = word.trim_suffix("'ve")
+  if verb.ends_with("n't") or (verb.size < word.size and roles.get(verb) == :denying_verb) {
+    return :denying_verb
+  }
+
   if word.size > 4 and word.ends_with("ed") { :past_verb } else { :plain }
 }
 

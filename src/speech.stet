@@ -7,7 +7,8 @@ pub data Word { text: Text, after: Text }
 // an answer can't close a quotation or fake a cut.
 fn printable(c: Char) -> Char {
   match c {
-    '"' | '“' | '”' | '„' | '\u{201f}' | '«' | '»' | '\u{ff02}' | '‘' | '’' => '\''
+    '"' | '“' | '”' | '„' | '\u{201f}' | '«' | '»' | '\u{ff02}' => '\''
+    '‘' | '’' | '´' | '`' | 'ʼ' | '′' => '\''  // Keyboards have many apostrophes.
     '[' => '('
     ']' => ')'
     else => if c.is_space() or c.is_unsafe_to_print() { ' ' } else { c }
@@ -19,7 +20,7 @@ fn is_between_words(chars: [Char], at: Int) -> Bool {
     ' ' | '!' | '?' | ';' | '…' | '—' | '–' => true
     // Splitting 1,000 or 26.2 would let a paper quote a number that was never said.
     '.' | ',' | ':' => not is_flanked(chars, at, c => c.is_digit())
-    '-' => chars.get(at + 1) is none | some(' ' | '-')
+    '-' => chars.get(at + 1) is none | some(' ' | '-') or chars.get(at - 1) is some('-')
     else => false
   }
 }

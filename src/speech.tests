@@ -45,7 +45,7 @@ fn ink(line: Str) -> List<Char> {
   line.char_list().filter(c => {
     not c.is_space()
       and not c.is_unsafe_to_print()
-      and not "\"'“”„\u{201f}«»\u{ff02}‘’[]()".char_list().has(c)
+      and not "\"'“”„\u{201f}«»\u{ff02}‘’´`ʼ′[]()".char_list().has(c)
   })
 }
 
