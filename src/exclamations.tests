@@ -302,3 +302,14 @@ test "a verb after a cry of lie doesn't make a confession of it" {
     }
   }
 }
+
+test "calling someone else a liar is no confession" {
+  line = each(
+    "I ran every step liar",
+    "I ran every step. The paper lied.",
+    "I ran every step, Ivy is a liar",
+    "I ran every step, that was a lie",
+  )
+
+  expect (line, stated(line)) == (line, [])
+}
