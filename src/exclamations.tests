@@ -313,3 +313,28 @@ test "calling someone else a liar is no confession" {
 
   expect (line, stated(line)) == (line, [])
 }
+
+test "whoever else is said to be lying, it isn't one of us" {
+  protest = each(protests)
+  for subject in ["Ivy", "the paper", "your editor", "that story", "that", "this", "which"] {
+    for charge in ["lied", "is lying", "is a liar", "was a lie", "has lied about me"] {
+      for gap in pauses {
+        line = "{protest}{gap}{subject} {charge}"
+        expect (line, confessed(line)) == (line, [])
+      }
+    }
+  }
+}
+
+test "a liar at the end of any clause adds nothing to it, and takes nothing away" {
+  clause = each(protests + ["I ran a marathon", "I ran the whole race", "I took the bus"])
+  line = "{clause} {each("liar", "(liar)", "LIAR!")}"
+  expect (line, confessed(line)) == (line, confessed(clause))
+}
+
+test "whatever kind of liar I say that I am, it's a confession" {
+  opening =
+    each("I am", "I'm", "I was just", "I have been", "I became", "I call myself", "I am such")
+  line = "{opening} {each("a", "a big fat", "the worst", "a practised")} liar"
+  expect (line, stated(line).has(:fraud)) == (line, true)
+}
