@@ -3,7 +3,7 @@
 ## Open questions about the spec
 - How far does rule 11 reach? It's taken to cover an exclamation anywhere in a sentence, unless it's
   said to Gerald or of him. So "Gerald, what a lie!" and "Gerald won, what a liar!" accuse him. With no
-  punctuation, "what" or "you" to show where a cry begins, "I ran every step liar" still confesses.
+  punctuation to show where a cry begins, "I ran every step Ivy lied" still confesses.
 - Should /compare judge all that a quotation says? It judges only the stories that the paper reports,
   though a friend who stayed away believes everything that the quotation states.
 

@@ -77,9 +77,55 @@ fn opens_cry(said: [Word], roles: [Role], at: Size) -> Bool {
   next = roles.get(at + 1) else return false
   if is_punctuated(said[at]) { return false }
   if roles[at] is :plain { return spelling(said[at]) == "what" }
+  if roles[at] is :determiner { return next.is_helper() and spelling(said[at]) == "this" }
 
   roles[at] is :thing
     and (next.is_helper() or (spelling(said[at]) == "you" and next is not :determiner))
+}
+
+// True if what comes next says what someone is, as it does after "am", "I'm" and "call myself".
+fn is_equating(word: Word, role: Role) -> Bool {
+  role.is_helper()
+    or role.is_denial()
+    or role.names_a_party()
+    or role is :addition | :weak_joint | :filler
+    or spelling(word) is "be" | "been" | "being" | "became" | "become" | "like" | "such"
+}
+
+// True at the "liar" of "I ran every step liar" and "I ran a marathon liar", but not of "I am a big
+// liar". The words from..at lead up to it with no punctuation.
+fn is_tacked_on(said: [Word], roles: [Role], from: Size, at: Size) -> Bool {
+  if spelling(said[at]) != "liar" or roles[from] is :thing | :stranger | :plain { return false }
+  if roles[at - 1] is :determiner | :speaker or roles[at - 1].is_helper() { return false }
+
+  for earlier in reverse max(from, at - 5)..at {
+    if spelling(said[earlier]) is "a" | "an" | "the" {
+      return earlier > from and not is_equating(said[earlier - 1], roles[earlier - 1])
+    }
+
+    if roles[earlier] is not :plain | :past_verb { break }
+  }
+
+  true
+}
+
+// True of "Ivy is a liar" and "the paper lied", which have a subject of their own. The words end
+// with the "liar" or "lied".
+fn blames_another(said: [Word], roles: [Role]) -> Bool {
+  last = said.size - 1
+  label = spelling(said[last])
+  if label is not "lie" | "lied" | "lying" | "liar" { return false }
+  if roles.any(role => role.names_a_party()) { return false }
+
+  verb = roles.find_where(role => role.is_verb()) else if label == "lied" { last } else { 0 }
+  any at in 0..verb {
+    roles[at] is :determiner | :that or (roles[at] is :plain and not is_adverb(said[at]))
+  }
+}
+
+fn is_adverb(word: Word) -> Bool {
+  spelled = spelling(word)
+  spelled.ends_with("ly") or spelled is "also" | "always" | "often" | "sometimes" | "later"
 }
 
 // True at the "I am" that ends "what a liar I am".
@@ -127,6 +173,7 @@ fn spared_by(said: [Word], roles: [Role], cues: [Cue?], from: Size, to: Size) ->
     return if at < topic or roles[from + 1].is_helper() { spared } else { :nobody }
   }
 
+  if blames_another(said[from..at + 1], roles[from..at + 1]) { return spared }
   if named.has(:me) or has_verb(said[from..at + 1], roles[from..at + 1], cues[from..at + 1]) {
     return :nobody
   }
@@ -165,6 +212,7 @@ pub fn cries(
       or is_punctuated(said[to - 1])
       or roles[to].is_subject_pronoun()
       or opens_cry(said, roles, to)
+      or (cues[to] == :cheat and is_tacked_on(said, roles, from, to))
     if not ends_part { continue }
 
     own = spared_by(said, roles, cues, from, to)

@@ -239,6 +239,8 @@ test "I can still own up to lying" {
     "I finished, lying to them all",
     "I fooled you by lying",
     "I sat down, and lied",
+    "I sat down, happily lied",
+    "I sat down. Also lied",
     "I ran. Me, a liar!",
     "I ran, lying little me",
     "I ran. What a liar I am!",
@@ -252,7 +254,7 @@ test "a denied list still covers a liar with no article" {
 }
 
 test "the examples in README.md of cries that are misread" {
-  expect stated("I ran every step liar") == [:fraud]
+  expect stated("I ran every step {each("Ivy lied", "that was a lie")}") == [:fraud]
   expect stated("I drink, lie and steal") == [:theft]
 }
 
