@@ -202,3 +202,7 @@ test "a verb after a cry of lie doesn't make a Yes of it" with scenarios {
   line = each("It's a lie. Did Gerald tell you that?", "That's a lie! Didn't take the bus.")
   expect not output_with_guest("Priya", 2, line).contains("I have an auditor in my office")
 }
+
+test "lying in a hedge doesn't make me a liar" with scenarios {
+  expect not output_for(["", "", "No, I was just lying in a hedge"]).contains("it is a cheat")
+}
