@@ -259,3 +259,16 @@ test "the next sentence doesn't reach back into this one" {
 test "the example in README.md of a denial that's still misread" {
   expect gist("I never... took the bus") == "-ride ride"
 }
+
+test "lying down is no more news than sitting down" {
+  (before, verb, other) = each(
+    ("I was", "lying", "sitting"),
+    ("Gerald was only", "lying", "sitting"),
+    ("I never gave up, I had to", "lie", "sit"),
+    ("Thanks to the crowd I could", "lie", "sit"),
+  )
+
+  place =
+    each("down", "down for a bit", "in a hedge", "on the grass", "there", "flat", "under a tree")
+  expect gist("{before} {verb} {place}") == gist("{before} {other} {place}")
+}
