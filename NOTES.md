@@ -64,6 +64,7 @@
 - An "if" covers its sentence, as far as a "but".
 - A list is only joined by commas, "or" and "and", so a dash, a colon or a "because" ends it too. Its
   things share the denial's subject and verb: "I never took the money or the train" denies the ride.
+- To lie down, flat or there, or in, on or under something, isn't to tell a lie.
 - "Couldn't be" is a denial, except before a comparison, as in "I couldn't be prouder".
 - A reporter follows up a story that was printed, presses once on a denial or a hint, and otherwise
   moves to a fresh story. There's no follow-up that has been asked before, and no pressing on a story

@@ -94,6 +94,9 @@ pub table Cue | spellings: Str {
   source      | "from"
   other_man   | "man boy marshal steward runner doctor driver mayor"
   idiom       | "felt_like looked_like looks_like would_like hate_to hate_seeing kind_of i_mean"
+  resting
+    | "lie_down lie_flat lie_in lie_on lie_there lie_under "
+      + "lying_down lying_flat lying_in lying_on lying_there lying_under"
 }
 
 // What else it takes to tell a thing, such as "half a pint", from a part with a verb of its own.
