@@ -206,3 +206,8 @@ test "a verb after a cry of lie doesn't make a Yes of it" with scenarios {
 test "lying in a hedge doesn't make me a liar" with scenarios {
   expect not output_for(["", "", "No, I was just lying in a hedge"]).contains("it is a cheat")
 }
+
+test "a friend whom I rule out doesn't get the chair" with scenarios {
+  output = output_for(["", "", "", each("Anyone but Gerald", "not Gerald")])
+  expect output.contains("There is one spare chair.") and not output.contains("takes a seat")
+}
