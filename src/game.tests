@@ -204,3 +204,42 @@ test "an interview that hasn't been given isn't on the record" {
   var game = Game()
   expect flattened(game.respond("/transcript 2")).starts_with("That isn't on the record yet.")
 }
+
+// The game after its first day, and an invitation.
+fn inviting(line: Str) -> Game {
+  var game = Game()
+  for typed in ["", "", "", line] { _ = game.respond(typed) }
+  game
+}
+
+test "a friend comes if I ask for them, and never if I rule them out" {
+  friend = each(Friend.all)
+  for line in ["X", "X, please", "I'll bring X today", "I would like X to come"] {
+    game = inviting(line.replace("X", friend.title))
+    expect (line, game.guest, game.stage) == (line, friend, :answering([]))
+  }
+
+  for objection in [
+    "not",
+    "No",
+    "never",
+    "anyone but",
+    "anybody except",
+    "someone other than",
+    "anyone apart from",
+    "someone instead of",
+    "I don't want",
+    "I wont bring",
+    "I refuse to bring",
+    "nobody, least of all",
+    "I'll go without",
+  ] {
+    game = inviting("{objection} {friend.title}")
+    expect (objection, game.guest, game.stage) == (objection, none, :inviting)
+  }
+}
+
+test "I can always go alone" {
+  game = inviting(each("", "nobody", "Nobody.", "none", "no one"))
+  expect game.guest is none and game.stage == :answering([])
+}
