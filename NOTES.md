@@ -72,6 +72,8 @@
   story is one that hasn't been, and then the one that has been asked least.
 - If an answer says a thing and also denies it, /compare calls a report of either fair, and a friend in
   the room believes it.
+- An invitation is asked for again if it has a denial, a "but" or an "except" beside the name, as in
+  "anyone but Gerald", or names no friend or several. An empty line means nobody.
 - A friend gives up a belief only on hearing it denied in person. Friends don't talk to each other.
 - Only the articles move the appeal. A repeated story counts for little, and any day without a new
   scandal still costs something with The Snoop's readers.

@@ -7,6 +7,7 @@ import ./compare
 import ./ending
 import ./friends { Friend }
 import ./fund { pounds }
+import ./invitations
 import ./newsprint
 import ./page { Page }
 import ./reactions
@@ -157,8 +158,8 @@ fn Game.invite(edit self, edit page: Page, line: Str) {
 
   words = speech.words(line).map(word => word.text.lower_ascii())
   named = Friend.all.filter(friend => words.has(friend.name))
-  is_alone = words.is_empty() or words == ["nobody"] or words == ["none"] or words == ["no", "one"]
-  if named.size != 1 and not is_alone {
+  is_clear = named.size == 1 and not invitations.has_objection(line)
+  if not is_clear and not (named.is_empty() and invitations.means_nobody(line)) {
     page.paragraph("There is one spare chair. Type one name, or nobody.")
     return
   }

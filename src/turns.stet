@@ -53,11 +53,22 @@ spec fn keeps_record(before: Game, after: Game) -> Bool {
   identical(after.week, before.week) and identical(after.beliefs, before.beliefs)
 }
 
-// An invitation begins an interview. It can be refused only if it doesn't name just one friend, and
-// then it changes nothing.
+// The line asks for this friend and nobody else, or with no guest, says to go alone.
+spec fn asks_for(guest: Friend?, line: Str) -> Bool {
+  is_invited(guest, line)
+    and if guest is none {
+      invitations.means_nobody(line)
+    } else {
+      not invitations.has_objection(line)
+    }
+}
+
+// An invitation begins an interview. It's refused just when it's unclear, and then changes nothing.
 spec fn took_invitation(before: Game, after: Game, line: Str) -> Bool {
-  (keeps_record(before, after) and after.stage == :answering([]) and is_invited(after.guest, line))
-    or (identical(after, before) and every friend: Friend { not is_invited(friend, line) })
+  (keeps_record(before, after) and after.stage == :answering([]) and asks_for(after.guest, line))
+    or (identical(after, before)
+      and not asks_for(none, line)
+      and every friend: Friend { not asks_for(friend, line) })
 }
 
 // A command can end the game, but changes nothing else.
