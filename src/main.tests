@@ -211,3 +211,9 @@ test "a friend whom I rule out doesn't get the chair" with scenarios {
   output = output_for(["", "", "", each("Anyone but Gerald", "not Gerald")])
   expect output.contains("There is one spare chair.") and not output.contains("takes a seat")
 }
+
+test "Gran doesn't take an I did for the answer to a question that she never saw" with scenarios {
+  output = output_for(["", "", "I did, that is for the rhinos"])
+  beacon = output.cut_text("--- THE DAILY CLASH").0.cut_text("--- THE BEACON").1 else ""
+  expect output.contains("So you rode part of the way.") == beacon.contains("rode part of the way")
+}
