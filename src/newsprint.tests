@@ -45,3 +45,33 @@ test "the papers' own words have no quotation marks" {
   story = each(Story.all)
   expect not (subject(story) + splash(story) + standfirst(story) + story.gist).has('"')
 }
+
+const replies: List<Text> = ["Yes", "I did", "No", "Of course", "Maybe", "It was not", "Not yet"]
+const gaps: List<Text> = [" ", ", ", ". ", " and ", ", that is ", " youre ", ", theyre ", " well "]
+
+const tales: List<Text> = [
+  "for the rhinos", "I helped a boy", "Gerald is slow", "I had a beer", "I took the bus", "toast",
+]
+
+test "a reader needs nothing that isn't on the page" (answers: [List<(u8, u8, u8)>; 3]) {
+  lines = answers.map(parts => {
+    parts.first_items(3)
+      .map(((reply, gap, tale)) => {
+        replies[reply % replies.size] + gaps[gap % gaps.size] + tales[tale % tales.size]
+      })
+      .join(". ")
+  })
+
+  for written in coverage(interview(lines[0], lines[1], lines[2])) {
+    between_quotations = printed(written).split('"').map(part => copy part)
+    for at, passage in written.passages {
+      if between_quotations[2 * at].contains("whether {passage.asked.gist}") { continue }
+
+      // The question wasn't printed, so it can't matter which it was.
+      for asked in Story.all {
+        expect (passage.quote.text(), Passage { ..passage, asked }.remarks())
+          == (passage.quote.text(), passage.remarks())
+      }
+    }
+  }
+}
