@@ -45,7 +45,8 @@
   clause, but not the sentence. Each is worth what it says there, and never more than it's worth alone,
   so a paper doesn't join two to make a story that neither has. A second fragment adds nothing if the
   first has turned it into a repeat of the first's own story.
-- A paper quotes the answer to its own question even if it can make nothing of it.
+- A paper quotes the answer to its own question even if it can make nothing of it. It gives the question
+  behind any quotation that has a short reply in it.
 - A short reply, such as Yes or I did not, answers the question that was asked. "He" means Gerald,
   unless another man has been mentioned since in the words being read.
 - "That is", like "that's", begins a clause of its own, even after a comma or "I think". Straight after

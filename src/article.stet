@@ -159,11 +159,16 @@ pub fn write(interview: [Exchange], taste: Taste) -> Article {
 
 // All that the quotation says, read through as it's printed, whether or not the paper draws
 // attention to it. A cut between two fragments ends a clause, but not the sentence.
-pub fn Passage.remarks(self) -> List<Remark> {
+pub fn Passage.remarks(self) -> List<Remark> { @read_through(Context(@asked)) }
+
+fn Passage.read_through(self, context: Context) -> List<Remark> {
   join = @excerpt.first.places.size
-  opening = meaning.read_on(@quote.words[..join], Context(@asked))
+  opening = meaning.read_on(@quote.words[..join], context)
   opening.remarks + meaning.read_on(@quote.words[join..], opening.context).remarks
 }
+
+// True if the quotation has a reply such as "I did" in it, which says nothing without its question.
+pub fn Passage.needs_question(self) -> Bool { @remarks() != @read_through(Context(none)) }
 
 // The stories that the paper reports as fact.
 pub fn Article.revelations(self) -> List<Story> {

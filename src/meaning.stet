@@ -35,7 +35,7 @@ pub type Context {
   has_cried_lie: Bool = false,
 }
 
-pub fn Context.new(asked: Story) -> Context { Context { topic: asked } }
+pub fn Context.new(asked: Story?) -> Context { Context { topic: asked } }
 
 // What a clause does to one that it reports. A retort is a denial that can stand alone.
 data Reporter { is_denying: Bool = false, is_hearsay: Bool = false, is_retorting: Bool = false }

@@ -111,7 +111,13 @@ fn introduction(paper: Paper, passage: Passage) -> Text {
 
   first = passage.news.first()
   var text = if first is some(news) and news.story != passage.asked {
-    "{reported(paper, news.stance)} that {news.story.gist}"
+    question = if passage.needs_question() {
+      "The rhino was asked whether {passage.asked.gist}. "
+    } else {
+      ""
+    }
+
+    "{question}{reported(paper, news.stance)} that {news.story.gist}"
   } else {
     "Asked whether {passage.asked.gist}, the rhino {replied(paper, first.map(news => news.stance))}"
   }
