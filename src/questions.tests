@@ -37,3 +37,24 @@ test "a follow-up stays on the paper's angle, and has no quotation marks of its 
   expect follow_up(story).asked.paper == story.paper
   expect not (plain_question(story) + follow_up(story).wording + to_your_face(story)).has('"')
 }
+
+fn clash_after(asked: Story, answers: [Text; 3]) -> Article {
+  Article { ..coverage(interview(answers[0], answers[1], answers[2]))[1], asked }
+}
+
+const four_feuds: [Text; 3] = ["I hate Gerald. Gerald is slow", "Yes", "Gerald cheated"]
+
+test "a reporter doesn't forget what their own paper printed" {
+  past = [
+    clash_after(:challenge, four_feuds),
+    clash_after(:scuffle, ["Gerald tripped me", "", ""]),
+    clash_after(:insult, ["", "", ""]),
+  ]
+
+  expect not next(:clash, past).text().contains("still don't know whether you think Gerald a fool")
+}
+
+test "a reporter with one story left doesn't call it another" {
+  past = [clash_after(:challenge, four_feuds), clash_after(:scuffle, ["", "", ""])]
+  expect next(:clash, past).asked == :scuffle and not next(:clash, past).text().contains("another")
+}
