@@ -1,3 +1,4 @@
+import arrays
 import ./helpers { coverage, interview }
 
 fn snoop_after(answer: Str) -> Article { coverage(interview("", "", answer))[2] }
@@ -57,4 +58,34 @@ test "a reporter doesn't forget what their own paper printed" {
 test "a reporter with one story left doesn't call it another" {
   past = [clash_after(:challenge, four_feuds), clash_after(:scuffle, ["", "", ""])]
   expect next(:clash, past).asked == :scuffle and not next(:clash, past).text().contains("another")
+}
+
+type Feud = challenge | insult | grudge | scuffle | accusation | denial | silence
+
+table told(feud: Feud) -> Str {
+  :challenge  => "I want a rematch"
+  :insult     => "Gerald is slow"
+  :grudge     => "I hate Gerald"
+  :scuffle    => "Gerald tripped me"
+  :accusation => "Gerald cheated"
+  :denial     => "No"
+  :silence    => ""
+}
+
+test "what a reporter says about the coverage so far is true" (days: List<[Feud; 3]>) {
+  var past = List<Article>()
+  for feuds in days.first_items(8) {
+    question = next(:clash, past)
+    text = question.text()
+    for story in past.flat_map(written => written.revelations()) {
+      expect (text, text.contains("still don't know whether {to_your_face(story)}"))
+        == (text, false)
+    }
+
+    if past.last()?.asked == question.asked {
+      expect (text, text.contains("try another") or text.contains("Moving on")) == (text, false)
+    }
+
+    past.push(clash_after(question.asked, arrays.map(feuds, feud => copy told(feud))))
+  }
 }
