@@ -144,13 +144,18 @@ proof fn is_unquoted(story: Story) {
   claim not to_your_face(story).has('"')
 }
 
+// A paper that's short of stories can come straight back to the one that it last asked about.
+fn is_repeat(asked: Story, past: [Article]) -> Bool { past.last()?.asked == asked }
+
 fn following(paper: Paper, lead: Lead, past: [Article]) -> Question {
   claim follows_from(result.asked, lead.news, paper, past) and is_well_put(result)
   claim result.cited == lead.quote and not result.preamble.has('"') and not result.wording.has('"')
 
   story = lead.news.story
   next = follow_up(story)
-  var asked = freshest(paper, past), wording = "Moving on. {plain_question(asked)}"
+  var asked = freshest(paper, past)
+  opening = if is_repeat(asked, past) { "Once more." } else { "Moving on." }
+  var wording = "{opening} {plain_question(asked)}"
   proof is_unquoted(asked)
   proof is_unquoted(story)
   if lead.news.stance == :stated {
@@ -164,6 +169,21 @@ fn following(paper: Paper, lead: Lead, past: [Article]) -> Question {
   }
 
   Question { asked, preamble: reminder(lead.news), cited: lead.quote, wording }
+}
+
+// What's said before asking about `asked`, when the last question, about `wasted`, made no
+// headline.
+fn regret(wasted: Story, asked: Story, past: [Article]) -> Text {
+  claim not result.has('"')
+
+  proof is_unquoted(wasted)
+  complaint = if is_printed(wasted, past) {
+    "Our readers learned nothing new."
+  } else {
+    "Our readers still don't know whether {to_your_face(wasted)}."
+  }
+
+  complaint + if is_repeat(asked, past) { " Let's try again." } else { " Let's try another." }
 }
 
 // `past` has the paper's own articles, oldest first.
@@ -192,13 +212,7 @@ pub fn next(paper: Paper, past: [Article]) -> Question {
 
   asked = freshest(paper, past)
   proof is_unquoted(asked)
-  preamble = if past.last() is some(last) {
-    proof is_unquoted(last.asked)
-    "Our readers still don't know whether {to_your_face(last.asked)}. Let's try another."
-  } else {
-    ""
-  }
-
+  preamble = if past.last() is some(last) { regret(last.asked, asked, past) } else { "" }
   Question { asked, preamble, cited: none, wording: plain_question(asked) }
 }
 
