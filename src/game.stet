@@ -237,7 +237,7 @@ fn print_help(edit page: Page) {
 }
 
 fn Game.obey(edit self, edit page: Page, command: Command) {
-  claim took_command(old self, self)
+  claim took_command(old self, self, command.verb == :quit)
 
   day = command.day else max(@week.days.size - 1, 0)
   match command.verb {

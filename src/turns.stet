@@ -71,11 +71,11 @@ spec fn took_invitation(before: Game, after: Game, line: Str) -> Bool {
       and every friend: Friend { not asks_for(friend, line) })
 }
 
-// A command can end the game, but changes nothing else.
-spec fn took_command(before: Game, after: Game) -> Bool {
+// Quitting ends the game, and no other command changes anything.
+spec fn took_command(before: Game, after: Game, is_quitting: Bool) -> Bool {
   keeps_record(before, after)
     and after.guest == before.guest
-    and (after.stage == before.stage or after.stage is :finished)
+    and after.stage == if is_quitting { Stage.finished } else { before.stage }
 }
 
 // All that one line of input does to a game.
@@ -87,6 +87,6 @@ spec fn took_line(before: Game, after: Game, line: Str) -> Bool {
       :studying | :finished => identical(after, before)
     }
   } else {
-    took_command(before, after)
+    took_command(before, after, commands.parse(line) returns some(Command { verb: :quit, .. }))
   }
 }
