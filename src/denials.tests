@@ -394,3 +394,22 @@ test "any apostrophe will do, and a have can follow" {
     expect_heard("I {word.replace("'", apostrophe)} cheated", [:fraud], [])
   }
 }
+
+test "not having told anyone a thing is no confession of its opposite" {
+  opening = each(
+    "I never told anyone that",
+    "I didn't tell Rex",
+    "I never mentioned that",
+    "I never told anyone that I said",
+    "I can't say:",
+    "I never said I cheated or",
+    "That's a lie",
+    "No way",
+  )
+
+  for rest in ["I love the rhinos", "Gerald is my friend", "I am not a cheat or a liar"] {
+    heard = friends.remarks_of(interview("", "", "{opening} {rest}"))
+    confessed = heard.filter(remark => remark.stance == :stated and remark.story.paper != :beacon)
+    expect (opening, rest, confessed) == (opening, rest, [])
+  }
+}
