@@ -60,6 +60,8 @@
   "and" doesn't begin a cry, so "I told a joke and a lie" confesses, as does "I won, lying to them all".
 - A second denial in a clause only says it again, unless it's a word such as "deny", "refuse to" or
   "without", or the "not" of "I can't not go". Those cancel the first, unless they follow punctuation.
+- "I don't like Gerald" is a grudge, and so is "I never said that I like Gerald". But "I never told
+  anyone that I like Gerald" and "No way I like Gerald" only deny the praise.
 - A comma ends what's reported, unless a "that" or a quotation mark comes next. So does an "and" with
   no "that": "I never said that I cheated and took the bus" is heard as taking the bus.
 - An "if" covers its sentence, as far as a "but".

@@ -37,8 +37,9 @@ pub type Context {
 
 pub fn Context.new(asked: Story?) -> Context { Context { topic: asked } }
 
-// What a clause does to one that it reports. A retort is a denial that can stand alone.
-data Reporter { is_denying: Bool = false, is_hearsay: Bool = false, is_retorting: Bool = false }
+// What a clause does to one that it reports. If its denial is unsure, that never
+// makes a confession of the clause.
+data Reporter { is_denying: Bool = false, is_hearsay: Bool = false, is_unsure: Bool = false }
 
 // A denial that further items can join. They share its subjects and its verb, as in "I never took
 // the money or the train".
@@ -145,6 +146,10 @@ fn Scene.sparing(self, spared: Spared) -> Scene {
 // These are only ever told of me or Gerald. The rest need no subject, as in "Thanks to the crowd".
 fn is_personal(story: Story) -> Bool {
   story is not :courage | :devotion | :gratitude | :challenge | :contempt
+}
+
+fn is_confession(remark: Remark) -> Bool {
+  remark.stance == :stated and remark.story.paper != :beacon
 }
 
 // Some denials are news in themselves, as in "I never gave up" or "I don't like Gerald".
@@ -361,12 +366,16 @@ fn Reader.is_inside_report(self, clause: Clause) -> Bool {
   (clause.is_reported or clause.is_also_reported) and @roles[clause.from] is not :nor
 }
 
-// True of "that's a lie", "not true" and "no way", unless a "that" comes next. "I deny" isn't one,
-// since it can't stand alone.
-fn Reader.is_retort(self, clause: Clause) -> Bool {
-  @roles.get(clause.to) != :that and any at in clause.from..clause.to {
-    @roles[at] is :truth | :refutation
-      and lexicon.spelling(@said[at]) is not "deny" | "denies" | "denied" | "doubt"
+// True of a denial that may leave the next clause standing. "That's a lie", "no way" and "I can't
+// say:" can stand alone, and what "I never told anyone" can still be true.
+fn Reader.is_unsure(self, clause: Clause) -> Bool {
+  (said, roles) = (@said[clause.from..clause.to], @roles[clause.from..clause.to])
+  if not roles.any(role => role.reports()) { return reports.ends_in_verb(said, roles) }
+  if clauses.punctuation(said[said.size - 1].after) == ":" { return true }
+
+  @roles.get(clause.to) != :that and any at, role in roles {
+    role is :truth | :refutation
+      and lexicon.spelling(said[at]) is not "deny" | "denies" | "denied" | "doubt"
   }
 }
 
@@ -380,12 +389,12 @@ fn Reader.is_alternative(self, clause: Clause) -> Bool {
     and not roles.any(role => role.is_denial())
 }
 
-// With no "that" after the retort, "that's a lie I never cheated" denies it twice over, and so its
-// denials don't cancel.
+// With no "that" after the lie, "that's a lie I never cheated" denies it twice over. So an unsure
+// denial doesn't cancel one in the clause after it.
 fn Reader.inherits_denial(self, clause: Clause) -> Bool {
   @context.reporter.is_denying
     and @is_inside_report(clause)
-    and not (@context.reporter.is_retorting
+    and not (@context.reporter.is_unsure
       and @roles[clause.from..clause.to].any(role => role.is_denial()))
 }
 
@@ -422,7 +431,9 @@ fn Reader.take_clause(edit self, clause: Clause, next: Clause?) {
     scene.subject = subjects[subjects.size - 1]
   }
 
-  denied = denials(said, roles, is_alternative or @inherits_denial(clause))
+  is_inherited = @inherits_denial(clause)
+  is_unsurely_denied = is_inherited and @context.reporter.is_unsure
+  denied = denials(said, roles, is_alternative or is_inherited)
   is_denying = denied[roles.size]
   spared = exclamations.cries(@said, @roles, @cues, clause, @context.spared)
   is_supposed = clause.is_supposed
@@ -439,23 +450,15 @@ fn Reader.take_clause(edit self, clause: Clause, next: Clause?) {
     is_denying,
     is_hearsay: is_supposed
       or (roles.has(:report) and scene.sparing(@context.spared).subject != :me),
-    is_retorting: is_denying and @is_retort(clause),
+    is_unsure: is_denying and (is_unsurely_denied or @is_unsure(clause)),
   }
 
   if not is_reply(roles) {
     for subject in subjects {
-      @tell(
-        remarks_in(
-          Scene { ..scene, subject },
-          parties,
-          said,
-          roles,
-          cues,
-          denied,
-          spared,
-          is_supposed,
-        )
-      )
+      here = Scene { ..scene, subject }
+      var remarks = remarks_in(here, parties, said, roles, cues, denied, spared, is_supposed)
+      if is_unsurely_denied { remarks.retain(remark => not is_confession(remark)) }
+      @tell(remarks)
     }
   } else if not @leads_to(clause, next) and not is_echo and @context.topic is some(story) {
     @add([Remark { story, stance: stance(is_supposed, is_denying) }])
@@ -494,7 +497,7 @@ pub fn read_on(typed: [Word], context: Context) -> Reading {
     next = parts.get(index + 1).map(part => copy part)
     if clause.is_reported { reader.last_reporter = reader.context.reporter }
     if clause.is_also_reported {
-      reader.context.reporter = Reporter { ..reader.last_reporter, is_retorting: false }
+      reader.context.reporter = Reporter { ..reader.last_reporter, is_unsure: true }
     }
 
     reader.settle_exclamation(clause)
