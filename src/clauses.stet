@@ -118,7 +118,7 @@ fn Splitter.is_denied_object(self, at: Size) -> Bool {
   spelling(@said[at]) == "anyone"
     or spelling(@said[at - 1]) is "let" | "to"
     or reports.is_telling(@said[at - 1])
-    or (@said.get(at + 1) is some(next) and spelling(next) == "to")
+    or (not is_punctuated(@said[at]) and @said.get(at + 1) is some(next) and spelling(next) == "to")
 }
 
 // Players often leave out punctuation, so a new subject is enough to begin a clause. "A lie" isn't,
@@ -154,7 +154,9 @@ fn Splitter.lead(self, to: Size) -> Lead {
   (gap, last) = (@said[to - 1].after[..], @roles[to - 1])
   if gap == " " and last is not :yes and @open.can_report() { return :report }
   if gap == quote.cut_mark and last.reports() { return :report }
-  if gap != "" and @ends_in_report(to) { reports.lead_across(punctuation(gap)) } else { :nothing }
+
+  across = reports.lead_across(punctuation(gap))
+  if across is :nothing or gap == "" or not @ends_in_report(to) { :nothing } else { across }
 }
 
 // True if the open clause, as far as `to`, ends with words such as "said" or "told you".

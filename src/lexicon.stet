@@ -158,12 +158,16 @@ pub fn Role.begins_noun(self) -> Bool {
 
 // The word in lower case, without any brackets, stars, emoji or other marks around it.
 pub fn spelling(word: Word) -> Text {
-  if word.text.is_ascii() { return word.text.trim_chars(decoration).lower_ascii() }
+  trimmed = word.text.trim_chars(decoration)
+  has_plain_ends = trimmed.is_empty() or (trimmed[0] < 128 and trimmed[trimmed.size - 1] < 128)
+  if has_plain_ends { trimmed.lower_ascii() } else { without_symbols(trimmed).lower_ascii() }
+}
 
-  chars = word.text.char_list()
+fn without_symbols(text: Str) -> Text {
+  chars = text.char_list()
   first = chars.find_where(is_spelled) else return ""
   last = chars.find_last_where(is_spelled) else first
-  Text.from_chars(chars[first..last + 1]).lower_ascii()
+  Text.from_chars(chars[first..last + 1])
 }
 
 const decoration = ascii_set_where(byte => not byte.is_letter() and not byte.is_digit())

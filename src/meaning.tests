@@ -228,7 +228,7 @@ fn Token.text(self) -> Text {
   (spellings, at) = match self {
     :known(role, at) => (role.spellings, at)
     :hint(cue, at) => (cue.spellings, at)
-    :common(at) => ("I Gerald it that is did not a the lie so and toast", at)
+    :common(at) => ("I Gerald it that is did not a the lie so and toast to as told people", at)
   }
 
   choices = spellings.words().list()

@@ -39,3 +39,14 @@ grep -qF 'Twisted. In full, you denied that you are a cheat.' out
 
 "$PROGRAM" < answers > out
 grep -qF 'Twisted. In full, you denied that you are a cheat.' out
+
+# Here are a report that never ends, a great many denials, and a great many cries of liar.
+{
+  printf "I never told you I ran"; repeat 40000 " or that I ran"; echo
+  repeat 60000 "never not once "; echo
+  printf "I never cheated or ran"; repeat 30000 " or a nap or ran a race liar"; echo
+  echo /compare 1 snoop
+} > answers
+
+"$PROGRAM" < answers > out
+grep -qF 'Twisted. In full, you denied that you are a cheat.' out
