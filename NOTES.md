@@ -5,7 +5,15 @@
   said to Gerald or of him. So "Gerald, what a lie!" and "Gerald won, what a liar!" accuse him. With no
   punctuation to show where a cry begins, "I ran every step Ivy lied" still confesses.
 - Should /compare judge all that a quotation says? It judges only the stories that the paper reports,
-  though a friend who stayed away believes everything that the quotation states.
+  though a friend who stayed away believes everything that the quotation states. After "I cheated. If I
+  cheated for a beer", every verdict is Fair and nothing counts as twisted, but Priya believes in the beer.
+- How much more English should a friend in the room follow? These are all heard as confessions, and
+  README.md promises nothing about them:
+  - what didn't happen, with no "if": "I could have taken the bus but I didn't"
+  - a word that's only mentioned: "I ran past the pub", "I was accused of cheating"
+  - a tag, which is taken for a Yes: "I ran every step, I did"
+  - someone else's name after a comma: "I ran, Priya took the bus"
+  - a denial that comes last: "The idea that I cheated is nonsense"
 
 ## Rules that must always hold
 1. Everything inside quotation marks is something I really said, in the order I said it.

@@ -256,7 +256,8 @@ test "the next sentence doesn't reach back into this one" {
   expect gist(each("Not yet", "Not yet. I ran")) == "-ride"
 }
 
-test "the example in README.md of a denial that's still misread" {
+test "the examples in README.md of denials that are still misread" {
+  expect gist("It's a lie, that I cheated") == "fraud"
   expect gist("I never... took the bus") == "-ride ride"
 }
 
