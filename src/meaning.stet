@@ -37,8 +37,7 @@ pub type Context {
 
 pub fn Context.new(asked: Story?) -> Context { Context { topic: asked } }
 
-// What a clause does to one that it reports. If its denial is unsure, that never
-// makes a confession of the clause.
+// What a clause does to one that it reports. An unsure denial never makes a confession of it.
 data Reporter { is_denying: Bool = false, is_hearsay: Bool = false, is_unsure: Bool = false }
 
 // A denial that further items can join. They share its subjects and its verb, as in "I never took
@@ -173,7 +172,8 @@ fn cancels(said: [Word], roles: [Role], at: Size) -> Bool {
       and not clauses.is_punctuated(said[at])
       and roles.get(at + 1) is some(next)
       and not next.is_yes_or_no()
-      and not next.begins_noun()
+      and not next.names_a_party()
+      and (next is not :determiner or lexicon.spelling(said[at - 1]) == "not")
     "never" | "no" => false
     else => roles[at] is :denial | :refusal | :refutation
   }

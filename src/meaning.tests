@@ -37,7 +37,8 @@ test "denials" {
   expect gist("I stole nothing") == "-theft"
   expect gist("Gerald is my friend, nothing less") == "praise"
   expect gist("I never took no bus") == "-ride"
-  expect gist("I did not not cheat") == "fraud"
+  expect gist(each("I did not not cheat", "I am not not a cheat")) == "fraud"
+  expect gist("I never drank beer never not a pint") == "-doping"
   expect gist("I didn't{each(", ", ": ", " - ")}not me") == "-ride"
   expect gist("Not me, and I never took the bus") == "-ride -ride"
   expect gist("I am not a cheat or a thief, no, and I never took the bus").ends_with("-ride")
