@@ -110,6 +110,7 @@ fn best_pair(fragments: [Fragment], editor: Editor, to_beat: Int) -> Choice? {
   neighbors = by_last_word(fragments)
   var chosen: Choice? = none
   for index, second in fragments {
+    // Any pair chosen so far is available, has its true appeal, and beats the single fragments.
     invariant if chosen is some(pair) {
       is_sound(pair, fragments, editor) and pair.appeal > to_beat
     }

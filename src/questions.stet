@@ -176,7 +176,6 @@ fn following(paper: Paper, lead: Lead, past: [Article]) -> Question {
 fn regret(wasted: Story, asked: Story, past: [Article]) -> Text {
   claim not result.has('"')
 
-  proof is_unquoted(wasted)
   complaint = if is_printed(wasted, past) {
     "Our readers learned nothing new."
   } else {
