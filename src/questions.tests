@@ -1,4 +1,3 @@
-import arrays
 import ./helpers { coverage, interview }
 
 fn snoop_after(answer: Str) -> Article { coverage(interview("", "", answer))[2] }
@@ -39,11 +38,11 @@ test "a follow-up stays on the paper's angle, and has no quotation marks of its 
   expect not (plain_question(story) + follow_up(story).wording + to_your_face(story)).has('"')
 }
 
-fn clash_after(asked: Story, answers: [Text; 3]) -> Article {
+fn clash_after(asked: Story, answers: [Text]) -> Article {
   Article { ..coverage(interview(answers[0], answers[1], answers[2]))[1], asked }
 }
 
-const four_feuds: [Text; 3] = ["I hate Gerald. Gerald is slow", "Yes", "Gerald cheated"]
+const four_feuds: List<Text> = ["I hate Gerald. Gerald is slow", "Yes", "Gerald cheated"]
 
 test "a reporter doesn't forget what their own paper printed" {
   past = [
@@ -86,6 +85,6 @@ test "what a reporter says about the coverage so far is true" (days: List<[Feud;
       expect (text, text.contains("try another") or text.contains("Moving on")) == (text, false)
     }
 
-    past.push(clash_after(question.asked, arrays.map(feuds, feud => copy told(feud))))
+    past.push(clash_after(question.asked, feuds.map(feud => copy told(feud))))
   }
 }
