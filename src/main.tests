@@ -217,3 +217,32 @@ test "Gran doesn't take an I did for the answer to a question that she never saw
   beacon = output.cut_text("--- THE DAILY CLASH").0.cut_text("--- THE BEACON").1 else ""
   expect output.contains("So you rode part of the way.") == beacon.contains("rode part of the way")
 }
+
+test "/compare explains the beer that Priya read about" with scenarios {
+  expect output_for(["", "", "I never spent the donations on beer.", "/compare 1 snoop"]).contains(
+    `Printed: "I [...] spent the donations on beer" `
+      + "Verdict: Twisted. In full, you denied that you dipped into the donations. "
+      + "Verdict: Twisted. It has you saying that you ran on more than water, which you denied. Who"
+  )
+}
+
+test "/compare judges another paper's story in a quotation" with scenarios {
+  expect output_for(["I never cheated to help a runner.", "", "", "/compare 1 beacon"]).contains(
+    "Verdict: Twisted. In full, you denied that you went to another runner's aid. "
+      + "Verdict: Twisted. It has you saying that you are a cheat, which you denied. Asked:"
+  )
+}
+
+test "a fair report doesn't hide a twisted quotation from the ending" with scenarios {
+  week: List<Text> = ["", "", "I cheated. If I cheated for a beer"] + List.filled(12, "")
+  output = output_for(week + ["/compare 1 snoop"])
+  expect output.contains(
+    "You never said that you ran on more than water, but Priya believes it. "
+      + "Quotations printed: 1. Twisted: 1."
+  )
+
+  expect output.contains(
+    "Verdict: Fair. You said that you are a cheat. Verdict: Twisted. "
+      + "It has you saying that you ran on more than water, which you only supposed."
+  )
+}
