@@ -243,3 +243,57 @@ test "I can always go alone" {
   game = inviting(each("", "nobody", "Nobody.", "none", "no one"))
   expect game.guest is none and game.stage == :answering([])
 }
+
+table Framing | text: Str {
+  stated      | "I "
+  denied      | "I never "
+  supposed    | "If I "
+  others      | "I ran. The marshal "
+}
+
+// Most of these tell several stories, for one paper or for two.
+table Deed | text: Str {
+  cheated  | "cheated"
+  spent    | "spent the donations on beer"
+  rode     | "took the bus to the pub"
+  helped   | "cheated to help a runner"
+  shoved   | "shoved that stupid giraffe"
+  quit     | "quit in agony for a gin"
+  raised   | "raised money to beat Gerald"
+}
+
+type Sentences = List<(Framing, Deed)> where it.size <= 2
+
+test "/compare explains each false belief, and the ending counts what it calls twisted" (
+  answers: [Sentences; 4],
+  position: u8,
+  invited: [Friend?; 3],
+) {
+  set_time_limit(120s)
+  var game = Game(), typed: List<Text> = List.filled(12, "")
+  for day, sentences in answers {
+    typed[3 * day + position % 3] =
+      sentences.map(((framing, deed)) => "{framing.text}{deed.text}.").join(" ")
+  }
+
+  days = play(edit game, typed, [none, invited[0], invited[1], invited[2]])
+  compared = List.filled_by(4, at => flattened(game.respond("/compare {at + 1}")))
+  var twisted = 0
+  for friend in Friend.all {
+    columns = compared.map(comparison => column(comparison, friend.paper))
+    for at, day in days {
+      twisted += credits(columns[at], day).count(credit => credit.is_twisted)
+    }
+
+    objections = columns
+      .flat_map(text => pieces(text, "Verdict: Twisted. ")[1..])
+      .map(verdict => copy verdict.cut('.').0)
+    for gist in Story.all.map(stories.to_your_face) {
+      if days[3].morning.contains("You never said that {gist}, but {friend.title} believes it.") {
+        expect (typed, gist, objections.any(text => text.contains(gist))) == (typed, gist, true)
+      }
+    }
+  }
+
+  expect days[3].morning.contains(" Twisted: {twisted}.")
+}
