@@ -4,9 +4,6 @@
 - How far does rule 11 reach? It's taken to cover an exclamation anywhere in a sentence, unless it's
   said to Gerald or of him. So "Gerald, what a lie!" and "Gerald won, what a liar!" accuse him. With no
   punctuation to show where a cry begins, "I ran every step Ivy lied" still confesses.
-- Should /compare judge all that a quotation says? It judges only the stories that the paper reports,
-  though a friend who stayed away believes everything that the quotation states. After "I cheated. If I
-  cheated for a beer", every verdict is Fair and nothing counts as twisted, but Priya believes in the beer.
 - How much more English should a friend in the room follow? These are all heard as confessions, and
   README.md promises nothing about them:
   - what didn't happen, with no "if": "I could have taken the bus but I didn't"
@@ -30,6 +27,9 @@
    there take me to have said the same things about myself and Gerald.
 10. A quotation has my words as I typed them, and a short form is never split or written out.
 11. Calling a story a lie, with a short form or an exclamation, never turns my denial into a confession.
+12. Whenever the ending says that a friend believes something I never said, /compare has a Twisted
+    verdict on that story in that friend's paper.
+13. The ending's count of twisted quotations is the number that have a Twisted verdict in /compare.
 
 ## Other rules
 - An excerpt comes from one answer, and is one fragment or two. A fragment is a clause, which may have
@@ -81,6 +81,9 @@
   moves to a fresh story. There's no follow-up that has been asked before, and no pressing on a story
   that has been asked twice. Neither is about a story that's already been printed as fact. The freshest
   story is one that hasn't been, and then the one that has been asked least.
+- After its verdicts on what a paper reported, /compare adds a Twisted one for each other story, of any
+  paper, that the quotation states and its whole answer doesn't. They're in the order of /help, whoever
+  was in the room, and each says what the answer's last word on that story was.
 - If an answer says a thing and also denies it, /compare calls a report of either fair, and a friend in
   the room believes it.
 - An invitation is asked for again if it has a denial, a "but" or an "except" beside the name, as in

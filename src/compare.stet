@@ -46,14 +46,60 @@ pub spec fn is_right(given: Verdict, news: Remark, in_full: [Remark]) -> Bool {
   }
 }
 
-pub fn verdict(news: Remark, exchange: Exchange) -> Verdict {
-  claim is_right(result, news, meaning.understand(exchange.answer, exchange.asked))
+fn verdict_against(news: Remark, in_full: [Remark]) -> Verdict {
+  claim is_right(result, news, in_full)
 
-  in_full = meaning.understand(exchange.answer, exchange.asked)
   if in_full.has(news) { return :fair }
 
   said = in_full.last_where(remark => remark.story == news.story) else return :invented
   :changed_from(said.stance)
+}
+
+pub fn verdict(news: Remark, exchange: Exchange) -> Verdict {
+  claim is_right(result, news, meaning.understand(exchange.answer, exchange.asked))
+
+  verdict_against(news, meaning.understand(exchange.answer, exchange.asked))
+}
+
+// A story that a quotation has me stating, though neither the paper nor the whole answer says so.
+data Insinuation { story: Story, verdict: Verdict }
+
+// A reader believes all that a quotation states, whichever paper's story it is.
+fn insinuations(passage: Passage, exchange: Exchange) -> List<Insinuation> {
+  spec said = meaning.understand(exchange.answer, exchange.asked)
+  claim result.map(found => found.story) == Story.all.filter(story => {
+    stories.states(passage.remarks(), story)
+      and not stories.states(passage.news, story)
+      and not stories.states(said, story)
+  })
+
+  claim every story: Story {
+    if stories.states(passage.remarks(), story) and not stories.states(said, story) {
+      stories.states(passage.news, story) or any found in result { found.story == story }
+    }
+  }
+
+  claim every found in result {
+    is_right(found.verdict, Remark { story: found.story, stance: :stated }, said)
+  }
+
+  printed = passage.remarks()
+  in_full = meaning.understand(exchange.answer, exchange.asked)
+  Story.all
+    .filter(story => {
+      stories.states(printed, story)
+        and not stories.states(passage.news, story)
+        and not stories.states(in_full, story)
+    })
+    .map(story => Insinuation {
+      story,
+      verdict: verdict_against(Remark { story, stance: :stated }, in_full),
+    })
+}
+
+pub fn is_twisted(passage: Passage, exchange: Exchange) -> Bool {
+  in_full = meaning.understand(exchange.answer, exchange.asked)
+  passage.news.any(news => not in_full.has(news)) or not insinuations(passage, exchange).is_empty()
 }
 
 // /compare and a friend who was in the room agree. The friend believes whatever it finds that you
@@ -74,6 +120,27 @@ pub proof fn a_guest_agrees(story: Story, day: Day, guest: Friend, before: [Stor
   }
 }
 
+// Whoever was in the room, a friend who comes to believe what I didn't say that day has read it in
+// a quotation in their own paper. So `explanation` or `objection` calls it twisted.
+pub proof fn a_false_belief_was_printed(
+  story: Story,
+  day: Day,
+  friend: Friend,
+  guest: Friend?,
+  before: [Story],
+) {
+  spec news = Remark { story, stance: :stated }
+  claim if friends.evidence(friend, day, guest) returns seen {
+    if friends.revise(before, seen).has(story)
+        and not before.has(story)
+        and not friends.remarks_of(day.interview).has(news) {
+      any passage in seen.paper.passages {
+        if passage.remarks() returns printed { printed.has(news) }
+      }
+    }
+  }
+}
+
 table past_tense(stance: Stance) -> Str {
   :stated   => "said"
   :denied   => "denied"
@@ -82,13 +149,9 @@ table past_tense(stance: Stance) -> Str {
 
 fn explanation(news: Remark, exchange: Exchange) -> Text {
   // The student reads "Fair" just when the whole answer says what the paper reported.
-  claim result.starts_with(
-    if meaning.understand(exchange.answer, exchange.asked).has(news) {
-      "Fair. "
-    } else {
-      "Twisted. "
-    }
-  )
+  spec is_fair = meaning.understand(exchange.answer, exchange.asked).has(news)
+  claim result.starts_with(if is_fair { "Fair. " } else { "Twisted. " })
+  claim result.starts_with("Twisted. ") != is_fair
 
   gist = stories.to_your_face(news.story)
   match verdict(news, exchange) {
@@ -98,19 +161,36 @@ fn explanation(news: Remark, exchange: Exchange) -> Text {
   }
 }
 
+fn objection(found: Insinuation) -> Text {
+  claim result.starts_with("Twisted. ")
+
+  really = if found.verdict is :changed_from(stance) { past_tense(stance) } else { "never said" }
+  "Twisted. It has you saying that {stories.to_your_face(found.story)}, which you {really}."
+}
+
 fn print_passage(edit page: Page, passage: Passage, exchange: Exchange) {
-  // The whole answer comes first, then the quotation, and then a verdict on each story in it.
+  // The whole answer comes first, then the quotation, then a verdict on each story that the paper
+  // reported, and then one on each that it only insinuated.
   spec start = (old page).blocks.size
-  claim page.blocks.size == start + 2 + passage.news.size
+  claim page.blocks.size == start + 2 + passage.news.size + insinuations(passage, exchange).size
   claim page.blocks[start].text == passage.quote.in_context(exchange.answer)
   claim page.blocks[start + 1].text == passage.quote.text()
   claim every at, news in passage.news {
     page.blocks[start + 2 + at].text == explanation(news, exchange)
   }
 
+  claim every at, found in insinuations(passage, exchange) {
+    page.blocks[start + 2 + passage.news.size + at].text == objection(found)
+  }
+
+  // The ending counts the quotation as twisted just when one of these verdicts says so.
+  claim is_twisted(passage, exchange)
+    == any at in start + 2..page.blocks.size { page.blocks[at].text.starts_with("Twisted. ") }
+
   page.add(passage.quote.in_context(exchange.answer), "  You said: ")
   page.add(passage.quote.text(), "  Printed:  ")
   for news in passage.news { page.add(explanation(news, exchange), "  Verdict:  ") }
+  for found in insinuations(passage, exchange) { page.add(objection(found), "  Verdict:  ") }
 }
 
 // `passage` is what the paper quoted from the answer, if anything.

@@ -78,3 +78,34 @@ test "to refuse to do something is to deny doing it" {
   expect judged(:snoop, "I refused to give up.")
     == `"I [...] give up" ` + "{denied} you gave up along the way."
 }
+
+const insinuated = "Verdict: Twisted. It has you saying that"
+
+test "each story that's only insinuated gets one verdict, in the order of /help" {
+  expect judged(:snoop, "I never drank gin in agony or beer on the bus").ends_with(
+    "{denied} you rode part of the way. "
+      + "{insinuated} you ran through agony, which you denied. "
+      + "{insinuated} you ran on more than water, which you denied."
+  )
+}
+
+test "that verdict goes by the answer's last word on the story" {
+  (line, last_word) = each(
+    ("I never stole gin. If I stole beer", "only supposed"),
+    ("If I stole gin. I stole no beer", "denied"),
+    ("I ran. The marshal stole gin", "never said"),
+  )
+
+  expect judged(:snoop, line).ends_with("you ran on more than water, which you {last_word}.")
+}
+
+test "a quotation with no reported story can still be twisted" {
+  expect judged(:snoop, "If I love Gerald")
+    == `"I love Gerald" ` + "{insinuated} you think the world of Gerald, which you only supposed."
+}
+
+test "what was really said, or is only hinted in print, needs no verdict of its own" {
+  expect judged(:snoop, "I stole gin")
+    == `"I stole gin" Verdict: Fair. You said that you dipped into the donations.`
+  expect judged(:snoop, "Maybe I love Gerald") == `"Maybe I love Gerald"`
+}

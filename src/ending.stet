@@ -35,14 +35,13 @@ fn outcome(total: Int) -> Text {
   }
 }
 
-// Counts the quotations that were printed, and those whose story the whole answer doesn't bear out.
+// Counts the quotations that were printed, and those that /compare calls twisted.
 fn tally(week: Week) -> (Int, Int) {
   var printed = 0, twisted = 0
   for day in week.days {
     for passage in day.articles.flat_map(written => written.passages) {
       printed += 1
-      exchange = day.interview[passage.source]
-      if passage.news.any(news => compare.verdict(news, exchange) != :fair) { twisted += 1 }
+      if compare.is_twisted(passage, day.interview[passage.source]) { twisted += 1 }
     }
   }
 
