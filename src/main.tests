@@ -246,3 +246,27 @@ test "a fair report doesn't hide a twisted quotation from the ending" with scena
       + "It has you saying that you ran on more than water, which you only supposed."
   )
 }
+
+test "a bus that I could have taken isn't one that I took" with scenarios {
+  line = "I could have taken the bus, but I didn't."
+  expect output_for(["", "", line, "/compare 1 snoop"]).contains(
+    `You said: [I] could [have taken the bus], but I didn't. Printed: "I [...] have taken the bus" `
+      + "Verdict: Twisted. In full, you denied that you rode part of the way."
+  )
+}
+
+test "Priya hears that I only would have given up" with scenarios {
+  output = output_with_guest("Priya", 0, "I would have given up, but I kept going.")
+  expect output.contains(
+    `saying "I [...] have given up", and I know you meant no such thing. Nothing we can't survive.`
+  )
+
+  expect output.contains("Twisted. In full, you only supposed that you gave up along the way.")
+}
+
+test "a blow that I should have struck is only supposed" with scenarios {
+  expect output_for(["", "I should have hit Gerald.", "", "/compare 1 clash"]).contains(
+    `Printed: "I [...] have hit Gerald" `
+      + "Verdict: Twisted. In full, you only supposed that you came to blows with Gerald."
+  )
+}
