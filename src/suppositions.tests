@@ -1,0 +1,131 @@
+// Draws things that only could have happened. What each one is about is known from how it was
+// built, and is checked against /compare and a friend who was in the room.
+import ./compare
+import ./friends
+import ./helpers { coverage, interview }
+import ./stories { Remark, Stance, Story }
+import ./week { Day }
+
+// All that /compare and a friend in the room have to go on.
+fn heard(line: Str) -> List<Remark> { friends.remarks_of(interview("", "", line)) }
+
+// The line states nothing, and its last word on the story is as given.
+fn expect_unsaid(line: Str, story: Story, last_word: Stance) {
+  exchanges = interview("", "", line)
+  verdict = compare.verdict(Remark { story, stance: :stated }, exchanges[2])
+  expect (line, verdict) == (line, :changed_from(last_word))
+
+  day = Day { interview: exchanges, articles: coverage(exchanges) }
+  expect (line, friends.revise([], friends.evidence(:priya, day, :priya))) == (line, [])
+}
+
+// What each paper quotes from a line, and reports it as saying.
+fn clippings(line: Str) -> List<(Text, List<Remark>)> {
+  coverage(interview("", "", line))
+    .flat_map(written => written.passages)
+    .map(passage => (passage.quote.text(), copy passage.news))
+}
+
+table Deed | done: Str          | story: Story {
+  ride     | "taken the bus"    | :ride
+  theft    | "stolen the money" | :theft
+  drink    | "had a beer"       | :doping
+  quit     | "given up"         | :quitting
+  cheat    | "cheated"          | :fraud
+  blow     | "hit Gerald"       | :scuffle
+  rescue   | "helped a boy"     | :rescue
+}
+
+const modals: List<Text> = ["could", "would", "should"]
+
+const short_openings: List<Text> = [
+  "I could've",
+  "I would’ve",
+  "I SHOULD'VE",
+  "I might've",
+  "I couldve",
+  "I'd have",
+  "we'd have",
+  "I'd've",
+]
+
+test "what could have happened is only supposed, until I deny it" {
+  opening = each(modals.map(modal => "I {modal} have") + short_openings)
+  deed = each(Deed.all)
+  for before in ["", "I sat down. ", "I sat down, and ", "Honestly, ", "I think "] {
+    expect_unsaid("{before}{opening} {deed.done}.", deed.story, :supposed)
+    expect_unsaid("{before}{opening} {deed.done}, but I didn't.", deed.story, :denied)
+  }
+}
+
+test "the same goes for Gerald, and for a short reply" {
+  opening = each("Gerald could have", "Gerald should've", "He'd have", "he'd've")
+  expect_unsaid("{opening} {each("cheated", "taken the bus")}", :accusation, :supposed)
+  expect_unsaid(each("I could have", "I could've", "I would have."), :ride, :supposed)
+}
+
+table Sentence | text: Str {
+  rival        | "Gerald sat down"
+  me           | "I love the rhinos"
+  reply        | "I didn't"
+  ride         | "I might have taken the bus home"
+  blow         | "I might have tripped Gerald"
+  cheat        | "he might have cheated"
+  borrowed     | "might have had a beer"
+  report       | "I might have said that I stole"
+}
+
+test "listeners and papers take it just as they take might have" (parts: List<(Sentence, u8)>) {
+  gaps = [". ", ", but ", " and ", "? "]
+  line = parts.first_items(5).map(((sentence, gap)) => sentence.text + gaps[gap % 4]).join("")
+  for modal in modals {
+    reworded = line.replace("might", modal)
+    expect (reworded, heard(reworded)) == (reworded, heard(line))
+    expect clippings(reworded).map(((text, news)) => (text.replace(modal, "might"), copy news))
+      == clippings(line)
+  }
+}
+
+test "a paper can only print a short form whole, as a hint" {
+  line = "{each(short_openings)} taken the bus".replace("’", "'")
+  expect clippings(line) == [("\"{line}\"", [Remark { story: :ride, stance: :supposed }])]
+}
+
+test "a denial in it or over it is still a denial" {
+  deed = each(Deed.all.filter(deed => deed != :quit))  // To deny quitting is to claim courage.
+  for opening in [
+    "I would never have",
+    "I would have never",
+    "I couldn't have",
+    "I'd have never",
+    "I might've never",
+    "No way could have",
+    "I never said I could have",
+    "It is not true that I should've",
+    "I never said I sat down or that I would have",
+    "I never had a nap or a rest or could have",
+  ] {
+    expect_unsaid("{opening} {deed.done}", deed.story, :denied)
+  }
+}
+
+test "a paper that cuts the never out of it still has a confession" {
+  expect clippings("I would never have cheated")
+    == [(`"I would [...] have cheated"`, [Remark { story: :fraud, stance: :stated }])]
+}
+
+test "what I must have done, or would have to do, is still said" {
+  line = each("I must have cheated", "I would have to cheat", "I'd have to cheat")
+  expect heard(line) == [Remark { story: :fraud, stance: :stated }]
+}
+
+test "it hides no confession in another clause" {
+  line = each(
+    "I could have cheated, but I took the bus",
+    "I took the bus and I should've cheated",
+    "I took the bus the judges would have seen it",
+  )
+
+  expect heard(line).filter(remark => remark.stance == :stated)
+    == [Remark { story: :ride, stance: :stated }]
+}
