@@ -6,7 +6,6 @@
   punctuation to show where a cry begins, "I ran every step Ivy lied" still confesses.
 - How much more English should a friend in the room follow? These are all heard as confessions, and
   README.md promises nothing about them:
-  - what didn't happen, with no "if": "I could have taken the bus but I didn't"
   - a word that's only mentioned: "I ran past the pub", "I was accused of cheating"
   - a tag, which is taken for a Yes: "I ran every step, I did"
   - someone else's name after a comma: "I ran, Priya took the bus"
@@ -76,6 +75,9 @@
 - A list is only joined by commas, "or" and "and", so a dash, a colon or a "because" ends it too. Its
   things share the denial's subject and verb: "I never took the money or the train" denies the ride.
 - To lie down, flat or there, or in, on or under something, isn't to tell a lie.
+- A paper may cut the "would" of "would have" even where there's a denial, so "I would have never
+  cheated" gives "I [...] have [...] cheated". With a cut between them, as in "I would [...] have
+  cheated", the two words suppose nothing. "Couldve" and its like need no apostrophe.
 - "Couldn't be" is a denial, except before a comparison, as in "I couldn't be prouder".
 - A reporter follows up a story that was printed, presses once on a denial or a hint, and otherwise
   moves to a fresh story. There's no follow-up that has been asked before, and no pressing on a story

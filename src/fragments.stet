@@ -6,6 +6,7 @@ import ./meaning
 import ./quote { Places }
 import ./speech { Word }
 import ./stories { Remark, Story }
+import ./suppositions
 
 // The remarks are what the fragment says to someone who sees nothing else of the answer.
 pub data Fragment { places: Places, remarks: List<Remark>, has_subject: Bool }
@@ -89,20 +90,29 @@ fn note_names(edit names: List<Name>, said: [Word], roles: [Role], clause: Claus
   }
 }
 
+// The scissors take the "could" of "could have" for a hedge, but never the "I'd" of "I'd have".
+fn with_modals_as_hedges(said: [Word], roles: [Role]) -> List<Role> {
+  List.filled_by(roles.size, at => {
+    is_modal = roles[at] is :helper and suppositions.begins_could_have(said, roles, at)
+    if is_modal { :hedge } else { roles[at] }
+  })
+}
+
 // Less altered fragments of a clause come before more altered ones.
 fn cuttings(said: [Word], roles: [Role]) -> List<List<Size>> {
   cues = lexicon.cues_of(said)
   parts = clauses.split(said, roles)
   if parts.is_empty() and not said.is_empty() { return [span(0, said.size)] }  // Only ifs and buts.
 
+  to_cut = with_modals_as_hedges(said, roles)
   var found = List<List<Size>>(), names = List<Name>()
   for index, clause in parts {
-    own = lengths(clause, cues).flat_map(places => thinnings(places, roles))
+    own = lengths(clause, cues).flat_map(places => thinnings(places, to_cut))
     found.extend(own)
 
     // Some clauses only make their point with the one before, as in "I doubt | Gerald is honest".
     if index > 0 and clause.is_reported { found.push(span(parts[index - 1].from, clause.to)) }
-    found.append(own.flat_map(places => splices(places, roles, names)))
+    found.append(own.flat_map(places => splices(places, to_cut, names)))
     note_names(edit names, said, roles, clause)
   }
 

@@ -8,6 +8,7 @@ import ./reports { Lead }
 import ./short_forms
 import ./speech { Word }
 import ./stories { Remark, Stance, Story }
+import ./suppositions
 
 type Party = me | rival | cause | other
 
@@ -436,8 +437,10 @@ fn Reader.take_clause(edit self, clause: Clause, next: Clause?) {
   denied = denials(said, roles, is_alternative or is_inherited)
   is_denying = denied[roles.size]
   spared = exclamations.cries(@said, @roles, @cues, clause, @context.spared)
+  has_denial = denied[0] or roles.any(role => role.is_denial())
   is_supposed = clause.is_supposed
     or roles.has(:hedge)
+    or (not has_denial and suppositions.has_could_have(said, roles))
     or ((clause.is_reported or clause.is_also_reported) and @context.reporter.is_hearsay)
   is_echo = @context.has_cried_lie and not is_denying and is_tag(roles)
   subjects.push_unique(if @cries_lie(clause) { :other } else { scene.subject })

@@ -129,3 +129,9 @@ test "it hides no confession in another clause" {
   expect heard(line).filter(remark => remark.stance == :stated)
     == [Remark { story: :ride, stance: :stated }]
 }
+
+test "the examples in README.md of suppositions that are misread" {
+  expect heard("I could have taken the bus without paying")
+    == [Remark { story: :ride, stance: :stated }]
+  expect heard("I could easily have cheated") == [Remark { story: :fraud, stance: :stated }]
+}
