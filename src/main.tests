@@ -270,3 +270,12 @@ test "a blow that I should have struck is only supposed" with scenarios {
       + "Verdict: Twisted. In full, you only supposed that you came to blows with Gerald."
   )
 }
+
+test "Priya's ride isn't mine" with scenarios {
+  output = output_with_guest("Priya", 2, "I ran, Priya took the bus.")
+  expect output.contains(
+    `saying "I [...] took the bus", and I know you meant no such thing. Nothing we can't survive.`
+  )
+
+  expect output.contains("Twisted. In full, you never said that you rode part of the way.")
+}
