@@ -1,0 +1,84 @@
+// Draws things that someone else did, and checks that none of them is laid at my door.
+import ./friends
+import ./helpers { interview }
+import ./stories { Remark, Story }
+
+// All that /compare and a friend in the room have to go on.
+fn heard(line: Str) -> List<Remark> { friends.remarks_of(interview("", "", line)) }
+
+// What the line says for the Clash or the Snoop, whether it's stated, denied or supposed.
+fn dirt(line: Str) -> List<Remark> { heard(line).filter(remark => remark.story.paper != :beacon) }
+
+const names: List<Text> = ["Gran", "Priya", "hope", "REX", "Ivy"]
+
+const openings: List<Text> = [
+  "I ran",
+  "I never took the train",
+  "I am not a cheat or a thief",
+  "I didn't",
+  "Gerald sat down",
+  "I could have cheated",
+  "I had a gin",
+  "I sat down. What a cheat",
+]
+
+const deeds: List<Text> = [
+  "took the bus",
+  "cheated",
+  "cheats",
+  "lied",
+  "quit",
+  "is a cheat",
+  "didn't steal",
+  "drinks beer",
+  "used steroids",
+  "bought a pint",
+  "hates the charity",
+  "might have cheated",
+  "could've taken the bus",
+  "wanted to cheat",
+  "denied cheating",
+  "sat down and had a beer",
+  "left me and took the bus",
+  "tripped Gerald",
+  "fought Gerald",
+  "doesn't like Gerald",
+  "can't wait to beat Gerald",
+  "wants a rematch",
+  "stopped and shoved Gerald",
+]
+
+test "what someone else did adds nothing against me or Gerald" {
+  (opening, name) = (each(openings), each(names))
+  for deed in deeds {
+    for joint in [", ", " and ", ". "] {
+      line = "{opening}{joint}{name} {deed}."
+      expect (line, dirt(line)) == (line, dirt(opening))
+    }
+  }
+}
+
+test "a comma before them is heard as an and" (opening: u8, others: List<(u8, u8)>) {
+  parts = [openings[opening % openings.size]]
+    + others.map(((name, deed)) => "{names[name % names.size]} {deeds[deed % deeds.size]}")
+  expect (parts, heard(parts.join(", "))) == (parts, heard(parts.join(" and ")))
+}
+
+test "a name that isn't the subject of the deed leaves it with me" {
+  line = each(
+    "I ran, X, and took the bus",
+    "I ran, X, took the bus",
+    "I ran, X dear, and took the bus",
+    "I met X and took the bus",
+    "I ran, X sat down, I took the bus",
+    "I ran, X left the park and I took the bus",
+  ).replace("X", each(names))
+  expect (line, dirt(line)) == (line, [Remark { story: :ride, stance: :stated }])
+}
+
+test "I can still own up, or insult Gerald, in a clause about someone else" {
+  expect dirt("I ran, Priya made me shove Gerald") == [Remark { story: :scuffle, stance: :stated }]
+  expect dirt("I ran, Ivy passed that stupid giraffe")
+    == [Remark { story: :insult, stance: :stated }]
+  expect dirt("Rex sat down. A rematch!") == [Remark { story: :challenge, stance: :stated }]
+}
