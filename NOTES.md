@@ -8,7 +8,6 @@
   README.md promises nothing about them:
   - a word that's only mentioned: "I ran past the pub", "I was accused of cheating"
   - a tag, which is taken for a Yes: "I ran every step, I did"
-  - someone else's name after a comma: "I ran, Priya took the bus"
   - a denial that comes last: "The idea that I cheated is nonsense"
 
 ## Rules that must always hold
@@ -65,6 +64,9 @@
 - "What a lie" or "Liar" isn't about us however the sentence goes on, and nor is "What a lie about me!"
   or "Fake news!" "What a liar" and "what a fraud" are about me only if they end with "I am". A bare
   "and" doesn't begin a cry, so "I told a joke and a lie" confesses, as does "I won, lying to them all".
+- Wherever a clause begins with Gran, Priya, Hope, Rex or Ivy and a verb, it's about them, as "Priya
+  quit" is. Unless it has a "me" or a "my", what it does or feels is theirs. But any mention of Gran is
+  still thanks, of the rhinos devotion, and of "that stupid giraffe" an insult.
 - A second denial in a clause only says it again, unless it's a word such as "deny", "refuse to" or
   "without", or the "not" of "I can't not go". Those cancel the first, unless they follow punctuation.
 - "I don't like Gerald" is a grudge, and so is "I never said that I like Gerald". But "I never told

@@ -16,10 +16,9 @@ const openings: List<Text> = [
   "I never took the train",
   "I am not a cheat or a thief",
   "I didn't",
-  "Gerald sat down",
+  "Gerald won",
   "I could have cheated",
   "I had a gin",
-  "I sat down. What a cheat",
 ]
 
 const deeds: List<Text> = [
@@ -58,10 +57,33 @@ test "what someone else did adds nothing against me or Gerald" {
   }
 }
 
+test "nor do I get the credit for it" {
+  deed = each("crawled", "was exhausted", "raised a fortune", "loves Gerald", "helped a boy")
+  expect heard("I ran, {each(names[1..])} {deed}") == []
+}
+
+test "a mention of Gran, the rhinos or my own trouble still counts" {
+  (line, story) = each(
+    ("I ran, Gran took the bus", Story.gratitude),
+    ("I ran, Gran tripped Gerald", Story.gratitude),
+    ("I ran, Priya loves the rhinos", Story.devotion),
+    ("I ran, Priya bandaged my blisters", Story.courage),
+  )
+
+  expect heard(line) == [Remark { story, stance: :stated }]
+}
+
 test "a comma before them is heard as an and" (opening: u8, others: List<(u8, u8)>) {
   parts = [openings[opening % openings.size]]
     + others.map(((name, deed)) => "{names[name % names.size]} {deeds[deed % deeds.size]}")
   expect (parts, heard(parts.join(", "))) == (parts, heard(parts.join(" and ")))
+}
+
+// An "and" after these would join two subjects, since they have no verb that the splitter knows.
+test "a comma is enough even after an exclamation or an unknown verb" {
+  opening = each("I sat down. What a cheat", "I sat down. Drunk", "Gerald sat down")
+  line = "{opening}, {each(names)} {each(deeds)}."
+  expect (line, dirt(line)) == (line, [])
 }
 
 test "a name that isn't the subject of the deed leaves it with me" {

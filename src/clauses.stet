@@ -1,4 +1,5 @@
 // Divides an answer into clauses, and works out how far each "if" reaches.
+import ./bystanders
 import ./lexicon { Role, form, spelling }
 import ./quote
 import ./reports { Lead }
@@ -209,6 +210,12 @@ fn Splitter.take_word(edit self, at: Size) {
       if @begins_clause(at) { @close(at, at, @lead(at) is :report) }
 
       if role is :jest { @is_scope_supposed = true }
+
+      // The verb of "Priya left me" has no role, but an "and" after it still ends the clause.
+      if (is_first or @roles[at - 1] is :addition) and bystanders.begins_clause(@said, @roles, at) {
+        @open.has_verb = true
+      }
+
       @open.add(role)
     }
   }
@@ -242,7 +249,10 @@ fn Splitter.take_punctuation(edit self, at: Size) {
     @close(next, next)
     if mark.has('?') { @is_scope_supposed = true }
     if @roles.get(next) is not some(:jest) { @end_scope() }
-  } else if @is_before_noun(at) or @roles.get(next) is some(:nor) or @open.is_only_yes_or_no {
+  } else if @is_before_noun(at)
+      or (mark.has(',') and bystanders.begins_clause(@said, @roles, next))
+      or @roles.get(next) is some(:nor)
+      or @open.is_only_yes_or_no {
     @close(next, next, next < @said.size and @lead(next).reports(@said[next]))
   }
 }

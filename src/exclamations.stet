@@ -21,7 +21,7 @@ fn is_adjective(said: [Word], roles: [Role], at: Size) -> Bool {
 }
 
 // The lexicon leaves these out, since in a list it tells them by their place.
-fn is_other_past_verb(word: Word) -> Bool {
+pub fn is_other_past_verb(word: Word) -> Bool {
   spelling(word) is "lied" | "used" | "ate" | "drove" | "sank" | "slept" | "sold" | "swam" | "threw"
 }
 
@@ -123,7 +123,7 @@ fn blames_another(said: [Word], roles: [Role]) -> Bool {
   }
 }
 
-fn is_adverb(word: Word) -> Bool {
+pub fn is_adverb(word: Word) -> Bool {
   spelled = spelling(word)
   spelled.ends_with("ly") or spelled is "also" | "always" | "often" | "sometimes" | "later"
 }

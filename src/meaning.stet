@@ -1,5 +1,6 @@
 // Works out what some words say. The same reading serves for a whole answer and for a clipping of
 // it, so a paper gains only by the words that it leaves out.
+import ./bystanders
 import ./clauses { Clause }
 import ./exclamations { Spared }
 import ./lexicon { Cue, Role }
@@ -10,7 +11,7 @@ import ./speech { Word }
 import ./stories { Remark, Stance, Story }
 import ./suppositions
 
-type Party = me | rival | cause | other
+type Party = me | rival | cause | bystander | other
 
 // What earlier clauses have settled. It holds none of their words, so few contexts are possible.
 pub type Context {
@@ -48,6 +49,8 @@ type DeniedList { subjects: List<Party>, verb: Cue? }
 // The facts about a clause that decide which story a cue in it tells.
 type Scene {
   subject: Party,
+  // It only says what a bystander did or feels.
+  is_anothers: Bool,
   has_rival: Bool,
   has_cause: Bool,
   has_taking: Bool,
@@ -66,10 +69,14 @@ fn Context.party(self, role: Role) -> Party? {
 }
 
 // A clause with no subject, as in "and took the bus", borrows that of the clause before.
-fn Context.subject_of(self, roles: [Role]) -> Party {
+fn Context.subject_of(self, said: [Word], roles: [Role]) -> Party {
   verb_at = roles.find_where(role => role.is_verb())
+  is_bystander = bystanders.begins_clause(said, roles, 0)
+  if is_bystander and verb_at is none { return :bystander }  // As in "Priya left me".
+
   before_verb = roles[..verb_at else roles.size]
   if before_verb.filter_map(role => @party(role)).first() is some(party) { return party }
+  if is_bystander { return :bystander }
 
   at = verb_at else return @subject else :other
   if before_verb.any(role => role.begins_noun() or role is :plain | :that) { return :other }
@@ -80,10 +87,17 @@ fn Context.subject_of(self, roles: [Role]) -> Party {
   @subject else :me
 }
 
-fn Context.scene(self, roles: [Role], cues: [Cue?]) -> Scene {
+fn mentions_me(said: [Word], roles: [Role]) -> Bool {
+  roles.any(role => role is :speaker | :me)
+    or said.any(word => lexicon.spelling(word) is "my" | "our")
+}
+
+fn Context.scene(self, said: [Word], roles: [Role], cues: [Cue?]) -> Scene {
   cause_at = roles.find_last_where(role => @party(role) == :cause)
+  subject = @subject_of(said, roles)
   Scene {
-    subject: @subject_of(roles),
+    subject,
+    is_anothers: subject == :bystander and not @is_exclaiming and not mentions_me(said, roles),
     has_rival: roles.any(role => @party(role) == :rival),
     has_cause: cause_at is not none,
     has_taking: cues.has(:taking),
@@ -97,7 +111,7 @@ fn Scene.blame(self, scandal: Story) -> Story? {
   match @subject {
     :me => scandal
     :rival => :accusation
-    :cause | :other => none
+    :cause | :bystander | :other => none
   }
 }
 
@@ -109,6 +123,8 @@ fn Scene.story(self, cue: Cue, next: Party?) -> Story? {
     :ordeal | :abuse if target == :rival => :insult
     :ordeal | :abuse | :cheat if target == :cause => :contempt
     :help | :merit if target == :rival and not is_mine => :praise
+    :thanks if @is_anothers => :gratitude  // "Gran" is such a cue.
+    _ if @is_anothers => none
     :grit | :ordeal if target != :rival and target != :cause => :courage
     :quitting if is_mine => :quitting
     :help if is_mine and not @has_cause => :rescue
@@ -316,9 +332,15 @@ fn Reader.tell(edit self, remarks: [Remark]) {
 }
 
 // What was held back is said after all if the sentence has a verb, as in "Drunk, | I fell", or
-// names the subject that it borrowed, as in "What a cheat, | Gerald".
+// names the subject that it borrowed, as in "What a cheat, | Gerald". It isn't in
+// "What a cheat, | Priya took the bus".
 fn Reader.settle_exclamation(edit self, clause: Clause) {
   if not @context.is_exclaiming { return }
+  if bystanders.begins_clause(@said, @roles, clause.from) {
+    @context.held.clear()
+    @context.is_exclaiming = false
+    return
+  }
 
   roles = @roles[clause.from..clause.to]
   has_verb =
@@ -349,7 +371,7 @@ fn Reader.take_item(edit self, item: Clause, list: DeniedList) {
   denied = List.filled(roles.size, true)
   spared = List.filled(roles.size, Spared.nobody)
   is_supposed = item.is_supposed or roles.has(:hedge) or @context.reporter.is_hearsay
-  alone = @context.scene(roles, cues)
+  alone = @context.scene(said, roles, cues)
   for subject in list.subjects {
     scene = Scene { ..alone, subject, has_taking: alone.has_taking or list.verb == :taking }
     if list.verb is some(verb) and scene.story(verb, none) is some(story) {
@@ -424,7 +446,7 @@ fn Reader.take_clause(edit self, clause: Clause, next: Clause?) {
   roles = @roles[clause.from..clause.to]
   cues = @cues[clause.from..clause.to]
   parties = roles.map(role => @context.party(role))
-  var scene = @context.scene(roles, cues)
+  var scene = @context.scene(said, roles, cues)
   var subjects = if roles[0] is :nor { copy @context.alternatives } else { [] }
   is_alternative = @is_alternative(clause)
   if is_alternative and @context.list is some(list) {

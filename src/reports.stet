@@ -1,4 +1,5 @@
 // Finds the words that lead up to a reported clause, such as "told you" and "admitted to Gran".
+import ./bystanders
 import ./lexicon { Role, form, spelling }
 import ./speech { Word }
 
@@ -32,7 +33,8 @@ fn start_of_hearer(said: [Word], roles: [Role], last: Size) -> Size? {
   if last > 0 and form(said[last - 1]) is some(:article) { return last - 1 }
 
   is_person = roles[last] is :me | :him | :stranger | :rival
-    or spelling(said[last]) is "you" | "her" | "them" | "gran" | "priya" | "ivy" | "rex" | "hope"
+    or spelling(said[last]) is "you" | "her" | "them"
+    or bystanders.is_name(said[last])
   if is_person { last } else { none }
 }
 

@@ -30,7 +30,7 @@ fn may_be_short(word: Word) -> Bool {
 
 // The two words that "could've" or "I'd've" is heard as. "Might've" is heard as "could have", since
 // unlike "might have" it gives way to a denial.
-fn could_have(word: Word) -> List<Text>? {
+pub fn could_have(word: Word) -> List<Text>? {
   if not word.text.has('v') and not word.text.has('V') { return none }
 
   spelled = spelling(word)
