@@ -279,3 +279,10 @@ test "Priya's ride isn't mine" with scenarios {
 
   expect output.contains("Twisted. In full, you never said that you rode part of the way.")
 }
+
+test "being accused of cheating isn't cheating" with scenarios {
+  expect output_for(["", "", "I was accused of cheating.", "/compare 1 snoop"]).contains(
+    `You said: [I was] accused of [cheating]. Printed: "I was [...] cheating" `
+      + "Verdict: Twisted. In full, you only supposed that you are a cheat."
+  )
+}
