@@ -1,5 +1,5 @@
-// Draws things that only could have happened. What each one is about is known from how it was
-// built, and is checked against /compare and a friend who was in the room.
+// Draws things that only could have happened, or that one of us was accused of. What each is about
+// is known from how it was built, and is checked against /compare and a friend who was in the room.
 import ./compare
 import ./friends
 import ./helpers { coverage, interview }
@@ -26,14 +26,14 @@ fn clippings(line: Str) -> List<(Text, List<Remark>)> {
     .map(passage => (passage.quote.text(), copy passage.news))
 }
 
-table Deed | done: Str          | story: Story {
-  ride     | "taken the bus"    | :ride
-  theft    | "stolen the money" | :theft
-  drink    | "had a beer"       | :doping
-  quit     | "given up"         | :quitting
-  cheat    | "cheated"          | :fraud
-  blow     | "hit Gerald"       | :scuffle
-  rescue   | "helped a boy"     | :rescue
+table Deed | done: Str          | doing: Str            | story: Story {
+  ride     | "taken the bus"    | "taking the bus"      | :ride
+  theft    | "stolen the money" | "stealing the money"  | :theft
+  drink    | "had a beer"       | "having a beer"       | :doping
+  quit     | "given up"         | "giving up"           | :quitting
+  cheat    | "cheated"          | "being a cheat"       | :fraud
+  blow     | "hit Gerald"       | "a fight with Gerald" | :scuffle
+  rescue   | "helped a boy"     | "helping a boy"       | :rescue
 }
 
 const modals: List<Text> = ["could", "would", "should"]
@@ -134,4 +134,28 @@ test "the examples in README.md of suppositions that are misread" {
   expect heard("I could have taken the bus without paying")
     == [Remark { story: :ride, stance: :stated }]
   expect heard("I could easily have cheated") == [Remark { story: :fraud, stance: :stated }]
+}
+
+test "what I was accused of is only supposed, until I deny it" {
+  opening = each("I was", "I'm", "I have been falsely", "I sat down and got", "I stand")
+  deed = each(Deed.all)
+  expect_unsaid("{opening} accused of {deed.doing}.", deed.story, :supposed)
+  expect_unsaid("{opening} ACCUSED OF {deed.doing}, but I didn't.", deed.story, :denied)
+}
+
+test "so is what Gerald was accused of" {
+  line = "{each("Gerald was", "He is")} accused of {each("cheating", "taking the bus")}"
+  expect_unsaid(line, :accusation, :supposed)
+}
+
+test "listeners and papers take accused of just as they take allegedly" {
+  before = each("I was", "Gerald was", "I was never", "I won. The giraffe is", "People say I was")
+  after = each("", ", but I love the rhinos", ". No", " and I had a gin")
+  for deed in Deed.all {
+    line = "{before} allegedly {deed.doing}{after}"
+    reworded = line.replace("allegedly", "accused of")
+    expect (reworded, heard(reworded)) == (reworded, heard(line))
+    expect clippings(reworded)
+      == clippings(line).map(((text, news)) => (text.replace("allegedly", "accused of"), copy news))
+  }
 }
