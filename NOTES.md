@@ -6,7 +6,7 @@
   punctuation to show where a cry begins, "I ran every step Ivy lied" still confesses.
 - How much more English should a friend in the room follow? These are all heard as confessions, and
   README.md promises nothing about them:
-  - a word that's only mentioned: "I ran past the pub", "I was accused of cheating"
+  - a word that's only mentioned: "I ran past the pub"
   - a tag, which is taken for a Yes: "I ran every step, I did"
   - a denial that comes last: "The idea that I cheated is nonsense"
 
@@ -28,6 +28,8 @@
 12. Whenever the ending says that a friend believes something I never said, /compare has a Twisted
     verdict on that story in that friend's paper.
 13. The ending's count of twisted quotations is the number that have a Twisted verdict in /compare.
+14. When I only say, in a way that README.md lists, what could have happened, what someone else did or
+    what I was accused of, neither /compare nor a friend who was there takes it that I did it.
 
 ## Other rules
 - An excerpt comes from one answer, and is one fragment or two. A fragment is a clause, which may have

@@ -33,7 +33,7 @@ pub table Role    | spellings: Str {
   truth           | "true"
   hedge
     | "maybe perhaps possibly might may nearly almost allegedly supposedly "
-      + "why_would how_could thought_about wanted_to tempted_to"
+      + "why_would how_could thought_about wanted_to tempted_to accused_of"
   jest            | "just_kidding only_kidding just_joking only_joking"
   report
     | "say says said think thinks thought believe claim claims wrote call called saw "
