@@ -159,3 +159,13 @@ test "listeners and papers take accused of just as they take allegedly" {
       == clippings(line).map(((text, news)) => (text.replace("allegedly", "accused of"), copy news))
   }
 }
+
+test "the second thing in a list is no more a confession than the first" {
+  (line, story) = each(
+    ("I was accused of being a cheat and a liar", Story.fraud),
+    ("I was accused of cheating and stealing", Story.theft),
+    ("I could have had a beer or a gin", Story.doping),
+  )
+
+  expect_unsaid(line, story, :supposed)
+}
