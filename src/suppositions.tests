@@ -169,3 +169,65 @@ test "the second thing in a list is no more a confession than the first" {
 
   expect_unsaid(line, story, :supposed)
 }
+
+table Thing | text: Str     | story: Story {
+  gin       | "a gin"       | :doping
+  pint      | "half a pint" | :doping
+  pills     | "those pills" | :doping
+  revenge   | "my revenge"  | :challenge
+}
+
+table Sequel | text: Str                  | stated: Story? {
+  stop       | "."                        | none
+  but        | ", but a hero"             | :glory
+  sentence   | ". The rhinos!"            | :devotion
+  pronoun    | " and I love the rhinos"   | :devotion
+  name       | ", the giraffe is a cheat" | :accusation
+}
+
+const joints: List<Text> = [", ", " or ", " and ", ", or ", ", and "]
+
+// The line supposes each of the stories, and says nothing else but its sequel.
+fn expect_supposed(line: Str, supposed: [Story], sequel: Sequel) {
+  expected = supposed.map(story => Remark { story, stance: :supposed })
+    + [sequel].filter_map(said => said.stated).map(story => Remark { story, stance: :stated })
+  expect (line, Set.of(heard(line + sequel.text))) == (line, Set.of(expected))
+}
+
+test "a supposition covers a list of things, and nothing after it" (
+  first: Thing,
+  more: List<(u8, Thing)>,
+  sequel: Sequel,
+) {
+  list =
+    first.text + more.map(((joint, thing)) => joints[joint % joints.size] + thing.text).join("")
+  supposed = [first.story] + more.map(((_, thing)) => thing.story)
+  for opening in [
+    "I could have had",
+    "I might have had",
+    "I'd have had",
+    "I was accused of having",
+  ] {
+    expect_supposed("{opening} {list}", supposed, sequel)
+  }
+}
+
+test "it covers another deed too, if that is only a participle" {
+  (joint, sequel) = (each(joints), each(Sequel.all))
+  for (opening, deed, story) in [
+    ("I was accused of cheating", "stealing", Story.theft),
+    ("I was accused of cheating", "of stealing", Story.theft),
+    ("I was accused of cheating", "taking the bus", Story.ride),
+    ("I was accused of cheating", "giving up", Story.quitting),
+    ("I could have cheated", "taken the bus", Story.ride),
+    ("I should've cheated", "given up", Story.quitting),
+  ] {
+    expect_supposed("{opening}{joint}{deed}", [:fraud, story], sequel)
+  }
+}
+
+test "a past verb is still supposed after an or, but not after an and" {
+  expect_supposed("I could have had a nap or a rest or quit", [:quitting], :stop)
+  expect heard("I was accused of cheating and had a beer").last()
+    == Remark { story: :doping, stance: :stated }
+}
