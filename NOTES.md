@@ -78,6 +78,8 @@
 - An "if" covers its sentence, as far as a "but".
 - A list is only joined by commas, "or" and "and", so a dash, a colon or a "because" ends it too. Its
   things share the denial's subject and verb: "I never took the money or the train" denies the ride.
+- What's supposed by "could have", "might have" or "accused of" takes a list in the same way, and its
+  items can also be deeds such as "taking the bus". Other hedges, even "allegedly", end with their clause.
 - To lie down, flat or there, or in, on or under something, isn't to tell a lie.
 - A paper may cut the "would" of "would have" even where there's a denial, so "I would have never
   cheated" gives "I [...] have [...] cheated". With a cut between them, as in "I would [...] have

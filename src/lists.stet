@@ -2,7 +2,7 @@
 // so that it can print either, but to a listener "a liar" is still part of the denial.
 import ./bystanders
 import ./clauses { Clause }
-import ./lexicon { Cue, Role, form }
+import ./lexicon { Cue, Role, form, spelling }
 import ./speech { Word }
 
 const list_enders = ascii_set(".!?;:-")
@@ -106,6 +106,14 @@ fn is_thing(said: [Word], roles: [Role], cues: [Cue?], from: Size, to: Size) -> 
   true
 }
 
+// True of "taking the bus" and "taken the bus", which can't say by themselves that I did it.
+fn is_participle_phrase(said: [Word], roles: [Role], cues: [Cue?]) -> Bool {
+  first = spelling(said[0])
+  roles[0] is :plain
+    and (first.ends_with("ing") or first is "taken" | "stolen" | "given" | "beaten" | "been")
+    and not any at in 1..said.size { is_verb_at(said, roles, cues, at, true) }
+}
+
 // True if the item really belongs to the subject of the rest, as in "Gerald and I are friends" or
 // "nor the marshal, honestly, cheated".
 fn begins_subject(said: [Word], roles: [Role], item: Clause, rest: Size) -> Bool {
@@ -117,14 +125,23 @@ fn begins_subject(said: [Word], roles: [Role], item: Clause, rest: Size) -> Bool
     and roles[rest].begins_noun()
 }
 
-// The things that a clause begins with, and where the rest of it begins.
-pub fn items(said: [Word], roles: [Role], cues: [Cue?], clause: Clause) -> (List<Clause>, Size) {
+// The things that a clause begins with, and where the rest of it begins. A list that's only
+// supposed can have deeds too, as in "I was accused of cheating and taking the bus".
+pub fn items(
+  said: [Word],
+  roles: [Role],
+  cues: [Cue?],
+  clause: Clause,
+  is_supposed: Bool,
+) -> (List<Clause>, Size) {
   var found = List<Clause>(), from = clause.from
   while from < clause.to {
     if found.last() is some(last) and not is_joined(said, last.to - 1, from) { break }
 
     to = end_of_part(said, roles, from, clause.to)
-    if not is_thing(said, roles, cues, from, to) { break }
+    is_deed = is_supposed and is_participle_phrase(said[from..to], roles[from..to], cues[from..to])
+    if not is_deed and not is_thing(said, roles, cues, from, to) { break }
+
     found.push(Clause { ..clause, from, to })
     from = if to < clause.to and is_joint(said, roles, to) { to + 1 } else { to }
   }

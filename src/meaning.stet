@@ -24,7 +24,7 @@ pub type Context {
   lead: Lead = :nothing,
   // This applies to the next clause if it's a reported one.
   reporter: Reporter = Reporter {},
-  list: DeniedList? = none,
+  list: OpenList? = none,
   // Those named by a "neither" that's still waiting for the verb after its "nor".
   alternatives: List<Party> = [],
   // The sentence so far has no verb and names nobody. What it would say of the subject that it
@@ -42,9 +42,9 @@ pub fn Context.new(asked: Story?) -> Context { Context { topic: asked } }
 // What a clause does to one that it reports. An unsure denial never makes a confession of it.
 data Reporter { is_denying: Bool = false, is_hearsay: Bool = false, is_unsure: Bool = false }
 
-// A denial that further items can join. They share its subjects and its verb, as in "I never took
-// the money or the train".
-type DeniedList { subjects: List<Party>, verb: Cue? }
+// A denial or a supposition that further items can join. They share its subjects and its verb, as
+// in "I never took the money or the train".
+type OpenList { subjects: List<Party>, verb: Cue?, is_supposed: Bool }
 
 // The facts about a clause that decide which story a cue in it tells.
 type Scene {
@@ -363,14 +363,15 @@ fn Reader.cries_lie(self, clause: Clause) -> Bool {
     and exclamations.cries_lie(@said[from..to], @roles[from..to], @cues[from..to])
 }
 
-fn Reader.take_item(edit self, item: Clause, list: DeniedList) {
+fn Reader.take_item(edit self, item: Clause, list: OpenList) {
   said = @said[item.from..item.to]
   roles = @roles[item.from..item.to]
   cues = @cues[item.from..item.to]
   parties = roles.map(role => @context.party(role))
   denied = List.filled(roles.size, true)
   spared = List.filled(roles.size, Spared.nobody)
-  is_supposed = item.is_supposed or roles.has(:hedge) or @context.reporter.is_hearsay
+  is_supposed =
+    list.is_supposed or item.is_supposed or roles.has(:hedge) or @context.reporter.is_hearsay
   alone = @context.scene(said, roles, cues)
   for subject in list.subjects {
     scene = Scene { ..alone, subject, has_taking: alone.has_taking or list.verb == :taking }
@@ -403,7 +404,7 @@ fn Reader.is_unsure(self, clause: Clause) -> Bool {
 }
 
 // True of the "took the bus" of "I never had a beer or a gin or took the bus". An "and" may begin
-// something that I did do, but an "or" with no subject only goes on with the denial.
+// something that I did do, but an "or" with no subject only goes on with the list.
 fn Reader.is_alternative(self, clause: Clause) -> Bool {
   roles = @roles[clause.from..clause.to]
   @context.list is not none
@@ -421,12 +422,12 @@ fn Reader.inherits_denial(self, clause: Clause) -> Bool {
       and @roles[clause.from..clause.to].any(role => role.is_denial()))
 }
 
-// Takes the items that a clause adds to a denied list, and returns what's left of the clause.
+// Takes the items that a clause adds to an open list, and returns what's left of the clause.
 fn Reader.take_items(edit self, clause: Clause) -> Clause {
   list = @context.list else return clause
   if @is_inside_report(clause) { return clause }
 
-  (items, from) = lists.items(@said, @roles, @cues, clause)
+  (items, from) = lists.items(@said, @roles, @cues, clause, list.is_supposed)
   for item in items { @take_item(item, list) }
   Clause { ..clause, from }
 }
@@ -449,6 +450,7 @@ fn Reader.take_clause(edit self, clause: Clause, next: Clause?) {
   var scene = @context.scene(said, roles, cues)
   var subjects = if roles[0] is :nor { copy @context.alternatives } else { [] }
   is_alternative = @is_alternative(clause)
+  goes_on_supposing = is_alternative and @context.list?.is_supposed == true
   if is_alternative and @context.list is some(list) {
     subjects = copy list.subjects
     scene.subject = subjects[subjects.size - 1]
@@ -456,13 +458,16 @@ fn Reader.take_clause(edit self, clause: Clause, next: Clause?) {
 
   is_inherited = @inherits_denial(clause)
   is_unsurely_denied = is_inherited and @context.reporter.is_unsure
-  denied = denials(said, roles, is_alternative or is_inherited)
+  denied = denials(said, roles, (is_alternative and not goes_on_supposing) or is_inherited)
   is_denying = denied[roles.size]
   spared = exclamations.cries(@said, @roles, @cues, clause, @context.spared)
   has_denial = denied[0] or roles.any(role => role.is_denial())
-  is_supposed = clause.is_supposed
-    or roles.has(:hedge)
+  is_unreal = goes_on_supposing
+    or suppositions.has_far_reaching_hedge(said, roles)
     or (not has_denial and suppositions.has_could_have(said, roles))
+  is_supposed = clause.is_supposed
+    or is_unreal
+    or roles.has(:hedge)
     or ((clause.is_reported or clause.is_also_reported) and @context.reporter.is_hearsay)
   is_echo = @context.has_cried_lie and not is_denying and is_tag(roles)
   subjects.push_unique(if @cries_lie(clause) { :other } else { scene.subject })
@@ -489,9 +494,9 @@ fn Reader.take_clause(edit self, clause: Clause, next: Clause?) {
     @add([Remark { story, stance: stance(is_supposed, is_denying) }])
   }
 
-  starts_list = is_denying and not roles.all(role => role.is_yes_or_no())
+  starts_list = (is_denying or is_unreal) and not roles.all(role => role.is_yes_or_no())
   @context.list = if starts_list {
-    DeniedList { subjects, verb: verb_of(roles, cues) }
+    OpenList { subjects, verb: verb_of(roles, cues), is_supposed: not is_denying }
   } else {
     none
   }

@@ -1,5 +1,5 @@
-// Finds the words that say what only could have happened. Unlike a hedge, they give way to a
-// denial, and "could" is still a verb that can begin a clause, so they have no role of their own.
+// Finds the words that say what only could have happened. Unlike a hedge, "could have" gives way to
+// a denial, and is still a verb that shows where a clause begins, so it has no role of its own.
 import ./lexicon { Role, spelling }
 import ./speech { Word }
 
@@ -18,4 +18,14 @@ pub fn begins_could_have(said: [Word], roles: [Role], at: Size) -> Bool {
 
 pub fn has_could_have(said: [Word], roles: [Role]) -> Bool {
   any at in 0..said.size { begins_could_have(said, roles, at) }
+}
+
+// True if the words have a "might have" or an "accused of". Unlike other hedges, these reach as far
+// as "could have" does, over a list that follows them.
+pub fn has_far_reaching_hedge(said: [Word], roles: [Role]) -> Bool {
+  any at, role in roles {
+    role is :hedge
+      and (spelling(said[at]) == "accused"
+        or (spelling(said[at]) == "might" and is_followed_by(said, at, "have")))
+  }
 }

@@ -133,6 +133,8 @@ test "it hides no confession in another clause" {
 test "the examples in README.md of suppositions that are misread" {
   expect heard("I could have taken the bus without paying")
     == [Remark { story: :ride, stance: :stated }]
+  expect heard("I could have taken the bus and had a beer").last()
+    == Remark { story: :doping, stance: :stated }
   expect heard("I could easily have cheated") == [Remark { story: :fraud, stance: :stated }]
 }
 
@@ -182,6 +184,7 @@ table Sequel | text: Str                  | stated: Story? {
   but        | ", but a hero"             | :glory
   sentence   | ". The rhinos!"            | :devotion
   pronoun    | " and I love the rhinos"   | :devotion
+  gerund     | ", and running hurts"      | :courage
   name       | ", the giraffe is a cheat" | :accusation
 }
 
