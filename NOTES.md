@@ -1,14 +1,11 @@
 # Notes
 
 ## Open questions about the spec
-- How far does rule 11 reach? It's taken to cover an exclamation anywhere in a sentence, unless it's
-  said to Gerald or of him. So "Gerald, what a lie!" and "Gerald won, what a liar!" accuse him. With no
-  punctuation to show where a cry begins, "I ran every step Ivy lied" still confesses.
-- How much more English should a friend in the room follow? These are all heard as confessions, and
-  README.md promises nothing about them:
-  - a word that's only mentioned: "I ran past the pub"
-  - a tag, which is taken for a Yes: "I ran every step, I did"
-  - a denial that comes last: "The idea that I cheated is nonsense"
+- How far does "could have" or "accused of" reach? Today's hedges end with their clause, but rule 14
+  would then fail on "I was accused of cheating and stealing". So it's taken to cover a list too, and so
+  is "might have". "I could have taken the bus and had a beer" still confesses to the beer.
+- May a paper cut "could've" out whole, as it does "didn't"? "Never split" is taken to mean no, so the
+  most that it can make of "I could've cheated" is a hint.
 
 ## Rules that must always hold
 1. Everything inside quotation marks is something I really said, in the order I said it.

@@ -262,6 +262,14 @@ test "the examples in README.md of denials that are still misread" {
   expect gist("I never... took the bus") == "-ride ride"
 }
 
+test "the examples in README.md of other limits" {
+  expect gist("I ran past the pub") == "doping"
+  expect gist("I ran every step, I did") == "ride"
+  expect gist("The idea that I cheated is nonsense") == "fraud"
+  expect gist("I ran, Bob took the bus") == "ride"
+  expect gist("Gerald, what a lie!") == "accusation"
+}
+
 test "lying down is no more news than sitting down" {
   (before, verb, other) = each(
     ("I was", "lying", "sitting"),
