@@ -50,3 +50,15 @@ grep -qF 'Twisted. In full, you denied that you are a cheat.' out
 
 "$PROGRAM" < answers > out
 grep -qF 'Twisted. In full, you denied that you are a cheat.' out
+
+# Here are a great many suppositions, a supposed list, and a great many deeds of other people.
+{
+  repeat 14000 "I could have spent the money on beer, but I'd have quit, and I should've. "; echo
+  printf "I was accused of cheating"; repeat 35000 ", a gin and taking the bus"; echo
+  printf "I ran"; repeat 25000 ", Priya took the bus to the pub, Rex quit"; echo
+  echo /compare 1 snoop
+} > answers
+
+"$PROGRAM" < answers > out
+grep -qF 'Twisted. In full, you never said that you rode part of the way.' out
+grep -qF 'Twisted. It has you saying that you ran on more than water,' out
