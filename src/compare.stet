@@ -83,7 +83,10 @@ fn insinuations(passage: Passage, exchange: Exchange) -> List<Insinuation> {
     is_right(found.verdict, Remark { story: found.story, stance: :stated }, said)
   }
 
+  // Most quotations state only what was reported, and a long answer is slow to read.
   printed = passage.remarks()
+  if printed.all(remark => remark.stance != :stated or passage.news.has(remark)) { return [] }
+
   in_full = meaning.understand(exchange.answer, exchange.asked)
   Story.all
     .filter(story => {
@@ -191,6 +194,16 @@ fn print_passage(edit page: Page, passage: Passage, exchange: Exchange) {
   page.add(passage.quote.text(), "  Printed:  ")
   for news in passage.news { page.add(explanation(news, exchange), "  Verdict:  ") }
   for found in insinuations(passage, exchange) { page.add(objection(found), "  Verdict:  ") }
+
+  // If the quotation insinuates anything, the last verdict is a Twisted one.
+  prove if page.blocks.size > start + 2 + passage.news.size {
+    page.blocks[page.blocks.size - 1].text.starts_with("Twisted. ")
+  }
+
+  prove every at, news in passage.news {
+    page.blocks[start + 2 + at].text.starts_with("Twisted. ")
+      != meaning.understand(exchange.answer, exchange.asked).has(news)
+  }
 }
 
 // `passage` is what the paper quoted from the answer, if anything.

@@ -28,10 +28,14 @@ fn may_be_short(word: Word) -> Bool {
       and last.lower_ascii() is 's' | 'e')
 }
 
+fn ends_in_e(word: Word) -> Bool {
+  word.text.bytes.last_where(byte => byte.is_letter()) is some('e' | 'E')
+}
+
 // The two words that "could've" or "I'd've" is heard as. "Might've" is heard as "could have", since
 // unlike "might have" it gives way to a denial.
 pub fn could_have(word: Word) -> List<Text>? {
-  if not word.text.has('v') and not word.text.has('V') { return none }
+  if word.text.size < "I'd've".size or not ends_in_e(word) { return none }
 
   spelled = spelling(word)
   modal = (try spelled.strip_suffix("ve")).trim_suffix("'")
