@@ -234,3 +234,10 @@ test "a past verb is still supposed after an or, but not after an and" {
   expect heard("I was accused of cheating and had a beer").last()
     == Remark { story: :doping, stance: :stated }
 }
+
+test "a cry of lie isn't one of the things supposed" {
+  opening = each("I could have taken the bus", "I was accused of taking the bus or a taxi")
+  cry = each("you liar", "what a lie", "the liar")
+  expect heard("{opening}, {cry}, you are") == heard(opening)
+  expect_unsaid("{opening}, {cry}, but I didn't", :ride, :denied)
+}
