@@ -422,13 +422,22 @@ fn Reader.inherits_denial(self, clause: Clause) -> Bool {
       and @roles[clause.from..clause.to].any(role => role.is_denial()))
 }
 
+// A cry of lie ends a supposed list, as in "I could have quit, you liar".
+fn Reader.has_cry(self, item: Clause) -> Bool {
+  exclamations.cries(@said, @roles, @cues, item, :nobody).any(whom => whom != :nobody)
+}
+
 // Takes the items that a clause adds to an open list, and returns what's left of the clause.
 fn Reader.take_items(edit self, clause: Clause) -> Clause {
   list = @context.list else return clause
   if @is_inside_report(clause) { return clause }
 
   (items, from) = lists.items(@said, @roles, @cues, clause, list.is_supposed)
-  for item in items { @take_item(item, list) }
+  for item in items {
+    if list.is_supposed and @has_cry(item) { return Clause { ..clause, from: item.from } }
+    @take_item(item, list)
+  }
+
   Clause { ..clause, from }
 }
 
