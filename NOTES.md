@@ -5,7 +5,9 @@
   would then fail on "I was accused of cheating and stealing". So it's taken to cover a list too, and so
   is "might have". "I could have taken the bus and had a beer" still confesses to the beer.
 - May a paper cut "could've" out whole, as it does "didn't"? "Never split" is taken to mean no, so the
-  most that it can make of "I could've cheated" is a hint.
+  most that it can make of "I could've cheated" alone is a hint.
+- Should rule 9 cover "might've"? It's taken to cover only the short forms of "that", "it" and the like.
+  With a denial, "I might've never cheated" denies it, and "I might have never cheated" only supposes.
 
 ## Rules that must always hold
 1. Everything inside quotation marks is something I really said, in the order I said it.
