@@ -1,13 +1,7 @@
 # Notes
 
 ## Open questions about the spec
-- How far does "could have" or "accused of" reach? Today's hedges end with their clause, but rule 14
-  would then fail on "I was accused of cheating and stealing". So it's taken to cover a list too, and so
-  is "might have". "I could have taken the bus and had a beer" still confesses to the beer.
-- May a paper cut "could've" out whole, as it does "didn't"? "Never split" is taken to mean no, so the
-  most that it can make of "I could've cheated" alone is a hint.
-- Should rule 9 cover "might've"? It's taken to cover only the short forms of "that", "it" and the like.
-  With a denial, "I might've never cheated" denies it, and "I might have never cheated" only supposes.
+None.
 
 ## Rules that must always hold
 1. Everything inside quotation marks is something I really said, in the order I said it.
@@ -20,8 +14,8 @@
    takes it that I said it.
 8. A paper reports, and a friend who stayed away believes, only what the quotations say, read through
    as they were printed.
-9. Whether I type a short form that README.md lists or write it out, /compare and a friend who was
-   there take me to have said the same things about myself and Gerald.
+9. Whether I type a short form that README.md lists under "Who a clause is about" or write it out,
+   /compare and a friend who was there take me to have said the same things about myself and Gerald.
 10. A quotation has my words as I typed them, and a short form is never split or written out.
 11. Calling a story a lie, with a short form or an exclamation, never turns my denial into a confession.
 12. Whenever the ending says that a friend believes something I never said, /compare has a Twisted
@@ -79,6 +73,11 @@
   things share the denial's subject and verb: "I never took the money or the train" denies the ride.
 - What's supposed by "could have", "might have" or "accused of" takes a list in the same way, and its
   items can also be deeds such as "taking the bus". Other hedges, even "allegedly", end with their clause.
+  A past verb after an "and" is said: "I could have taken the bus and had a beer" confesses to the beer.
+- A paper can't cut "could've" out whole, as it does "didn't". So the most that it can make of "I
+  could've cheated" alone is a hint.
+- Rule 9 doesn't cover "might've". "I might've never cheated" denies it, and "I might have never
+  cheated" only supposes.
 - To lie down, flat or there, or in, on or under something, isn't to tell a lie.
 - A paper may cut the "would" of "would have" even where there's a denial, so "I would have never
   cheated" gives "I [...] have [...] cheated". With a cut between them, as in "I would [...] have
