@@ -1,7 +1,8 @@
 # Notes
 
 ## Open questions about the spec
-None.
+- If The Beacon withdraws a scandal that The Snoop also ran that morning, do The Snoop's readers give
+  half of it back? Rule 17 is taken to mean no, so a correction undoes only what its own article moved.
 
 ## Rules that must always hold
 1. Everything inside quotation marks is something I really said, in the order I said it.
@@ -23,6 +24,10 @@ None.
 13. The ending's count of twisted quotations is the number that have a Twisted verdict in /compare.
 14. When I only say, in a way that README.md lists, what could have happened, what someone else did or
     what I was accused of, neither /compare nor a friend who was there takes it that I did it.
+15. A correction gives each answer whole, and never withdraws something that I really said in that
+    interview.
+16. A complaint is upheld exactly when /compare calls something in that article twisted.
+17. Only that paper's own reporter and readers react to a correction, and only to what it prints.
 
 ## Other rules
 - An excerpt comes from one answer, and is one fragment or two. A fragment is a clause, which may have
@@ -94,8 +99,25 @@ None.
   the room believes it.
 - An invitation is asked for again if it has a denial, a "but" or an "except" beside the name, as in
   "anyone but Gerald", or names no friend or several. An empty line means nobody.
-- A friend gives up a belief only on hearing it denied in person. Friends don't talk to each other.
-- Only the articles move the appeal. A repeated story counts for little, and any day without a new
-  scandal still costs something with The Snoop's readers.
+- A friend gives up a belief only on hearing it denied in person, or on reading it withdrawn. Friends
+  don't talk to each other.
+- Only the articles and their corrections move the appeal. A repeated story counts for little, and any
+  day without a new scandal still costs something with The Snoop's readers.
+- A refused complaint changes nothing. An unknown word is refused first, and then a complaint when I
+  have none in hand. After that it has to name just one paper, however often, and no interview but the
+  latest. A complaint that I don't use isn't carried over.
+- A correction reprints the answer behind each twisted quotation, in order, with what was asked. Then it
+  withdraws each story, of any paper, that the article's quotations state and no answer of that
+  interview does, in the order of /help. There may be none.
+- Its reader keeps a withdrawn story that they believed just before that morning's papers. They say "It
+  changes nothing" if they have no words for what they gave up or learned.
+- A correction undoes half the amount of each withdrawn story that its article ran as new. A withdrawn
+  story still counts as already printed, for later excerpts, money and questions. A story that's only
+  in a reprinted answer doesn't, and moves no money.
+- If the headline's own quotation was corrected, the reporter doesn't read it back, and asks about the
+  freshest story. The same words quoted from another answer are another quotation.
+- /papers shows a correction after its article, and /compare and /transcript don't show it. The ending
+  counts the corrected quotations if there are any, and doesn't count reprinted answers as quotations.
+  A complaint that's upheld on Thursday prints the ending again.
 - A command's name alone on a line, such as quit, is a command and not an answer. The end of the input
   ends the game, with exit code 0.
