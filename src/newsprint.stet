@@ -1,6 +1,8 @@
 // The papers' own words, which go around the quotations.
 import ./article { Article, Passage }
+import ./council { Correction }
 import ./page { Block, Page }
+import ./quote
 import ./stories { Paper, Stance, Story }
 
 table subject(story: Story) -> Str {
@@ -169,4 +171,16 @@ pub fn print(edit page: Page, article: Article) {
   if not article.passages.any(passage => passage.asked == article.asked) {
     page.paragraph(silence(article.asked), "  ")
   }
+}
+
+pub fn print_correction(edit page: Page, correction: Correction) {
+  page.heading("{correction.paper.title.upper_ascii()}: A CORRECTION", "-")
+  page.add("This appears on page 31, under the crossword.", "  ")
+  for reprint in correction.reprints {
+    page.paragraph("Asked whether {reprint.asked.gist}, the rhino said in full:", "  ")
+    page.add(quote.in_full(reprint.answer), "      ")
+  }
+
+  if not correction.withdrawn.is_empty() { page.blank() }
+  for story in correction.withdrawn { page.add("We withdraw the claim that {story.gist}.", "  ") }
 }

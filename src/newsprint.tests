@@ -1,3 +1,4 @@
+import ./council
 import ./helpers { coverage, flattened, interview }
 import ./taste { Taste }
 
@@ -74,4 +75,40 @@ test "a reader needs nothing that isn't on the page" (answers: [List<(u8, u8, u8
       }
     }
   }
+}
+
+fn snoop_correction(first: Str, third: Str) -> List<Text> {
+  exchanges = interview(first, "No.", third)
+  var page = Page()
+  correction = council.correction_of(coverage(exchanges)[2], exchanges) else panic("thrown out")
+  print_correction(edit page, correction)
+  page.lines
+}
+
+test "a correction gives each question and its whole answer, and then what's withdrawn" {
+  first = "My legs were in agony but I never gave up."
+  expect snoop_correction(first, "No, I never took the bus. I ran every step!") == [
+    "",
+    "--- THE SNOOP: A CORRECTION ------------------------------------------------",
+    "  This appears on page 31, under the crossword.",
+    "",
+    "  Asked whether it ran through agony, the rhino said in full:",
+    `      "My legs were in agony but I never gave up."`,
+    "",
+    "  Asked whether it rode part of the way, the rhino said in full:",
+    `      "No, I never took the bus. I ran every step!"`,
+    "",
+    "  We withdraw the claim that it rode part of the way.",
+    "  We withdraw the claim that it gave up along the way.",
+  ]
+}
+
+test "a correction that withdraws nothing ends with its last answer" {
+  expect snoop_correction("I took the bus.", "I never took the bus.").last()
+    == `      "I never took the bus."`
+}
+
+test "a reprinted answer can't close its quotation or fake a cut" {
+  expect snoop_correction("", `I never took the bus, "honest" [...] guv`)
+    .has(`      "I never took the bus, 'honest' (...) guv"`)
 }

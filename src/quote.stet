@@ -72,6 +72,13 @@ pub fn Quote.text(self) -> Text {
   "\"{speech.text(@words)}\""
 }
 
+// A whole answer as a quotation, down to the punctuation at its end.
+pub fn in_full(said: [Word]) -> Text {
+  claim result == ['"'] + said.flat_map(word => word.text.bytes + word.after.bytes) + ['"']
+
+  "\"{speech.text(said)}\""
+}
+
 // A word of an answer, with a bracket on any side where a run of quoted words begins or ends.
 spec fn bracketed(said: [Word], at: Int, places: [Size]) -> [u8] {
   word = said.get(at) else return []
