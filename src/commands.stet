@@ -10,8 +10,8 @@ pub table Verb | summary: Str {
   quit         | "leave the game"
 }
 
-// `day` counts interviews from 0.
-pub data Command { verb: Verb, day: Size? = none, paper: Paper? = none }
+// These are all the interviews and papers that it names, in order. `days` counts from 0.
+pub data Command { verb: Verb, days: List<Size> = [], papers: List<Paper> = [] }
 
 pub type Mistake { pub readonly word: Text }
 
@@ -24,9 +24,9 @@ pub fn parse(line: Str) -> Command? {
   var command = Command { verb: Verb.from_name(first) else fail Mistake { word: first } }
   for word in words[1..] {
     if word.to_int() is some(number) and 1 <= number <= interview_count {
-      command.day = number - 1
+      command.days.push(number - 1)
     } else if Paper.from_name(word) is some(paper) {
-      command.paper = paper
+      command.papers.push(paper)
     } else {
       fail Mistake { word }
     }
@@ -36,7 +36,11 @@ pub fn parse(line: Str) -> Command? {
 }
 
 expect parse(" QUIT ") == Command { verb: :quit }
-expect parse("/compare snoop 2") == Command { verb: :compare, day: 1, paper: :snoop }
+expect parse("/compare snoop 2") == Command { verb: :compare, days: [1], papers: [:snoop] }
+
+expect parse("/papers snoop 3 clash 1")
+  == Command { verb: :papers, days: [2, 0], papers: [:snoop, :clash] }
+
 expect parse("quit is not a word I know") is none
 expect parse("/comprae") fails Mistake { word: "comprae" }
 expect parse("/papers 5") fails Mistake { word: "5" }

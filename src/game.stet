@@ -239,12 +239,14 @@ fn print_help(edit page: Page) {
 fn Game.obey(edit self, edit page: Page, command: Command) {
   claim took_command(old self, self, command.verb == :quit)
 
-  day = command.day else max(@week.days.size - 1, 0)
+  named_day = command.days.last()
+  paper = command.papers.last()
+  day = named_day else max(@week.days.size - 1, 0)
   match command.verb {
     :compare | :papers if day >= @week.days.size => page.paragraph("That isn't in print yet.")
-    :compare => @print_comparisons(edit page, day, command.paper)
-    :papers => @print_papers(edit page, day, command.paper)
-    :transcript => @print_transcripts(edit page, command.day)
+    :compare => @print_comparisons(edit page, day, paper)
+    :papers => @print_papers(edit page, day, paper)
+    :transcript => @print_transcripts(edit page, named_day)
     :help => print_help(edit page)
     :quit => @stage = :finished
   }

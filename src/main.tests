@@ -286,3 +286,10 @@ test "being accused of cheating isn't cheating" with scenarios {
       + "Verdict: Twisted. In full, you only supposed that you are a cheat."
   )
 }
+
+test "the archive goes by the last interview and the last paper that a command names"
+    with scenarios {
+  verb = each("/compare", "/papers", "/transcript")
+  week: List<Text> = ["It hurt", "Yes", "Yes", "nobody", "No", "No", "No"]
+  expect output_for(week + ["{verb} 2 snoop 1 clash"]) == output_for(week + ["{verb} 1 clash"])
+}
