@@ -1,4 +1,4 @@
-// Lines that look something up, in place of answering.
+// Lines that look something up or complain, in place of answering.
 import ./stories { Paper }
 import ./week { interview_count }
 
@@ -6,6 +6,7 @@ pub table Verb | summary: Str {
   compare      | "set each article beside all that you said"
   transcript   | "show the questions and your answers in full"
   papers       | "read the papers again"
+  complain     | "ask the Press Council for a correction"
   help         | "show this"
   quit         | "leave the game"
 }

@@ -11,6 +11,8 @@ pub data Reprint { source: Size, asked: Story, answer: List<Word> }
 // A correction holds nothing of the interview that it doesn't print.
 pub data Correction { paper: Paper, reprints: List<Reprint>, withdrawn: List<Story> }
 
+pub type Ruling = thrown_out | upheld(Correction)
+
 // This is none if the complaint is thrown out.
 pub fn correction_of(written: Article, interview: [Exchange]) -> Correction? {
   reprints = written.passages

@@ -1,5 +1,5 @@
 // The flow of a game: a line comes in, and a page goes out.
-part turns
+part complaints, turns
 
 import ./article { Article, Exchange }
 import ./commands { Command, Verb }
@@ -89,6 +89,10 @@ spec fn Game.asks(self, page: Page) -> Bool {
 
 fn Game.prompt(self, edit page: Page) {
   claim @asks(page)
+
+  if @has_complaint() {
+    page.paragraph("Misquoted? You can complain about one paper, as in /complain snoop.")
+  }
 
   match @stage {
     :inviting => page.paragraph(
@@ -247,6 +251,7 @@ fn Game.obey(edit self, edit page: Page, command: Command) {
     :compare => @print_comparisons(edit page, day, paper)
     :papers => @print_papers(edit page, day, paper)
     :transcript => @print_transcripts(edit page, named_day)
+    :complain => @complain(edit page, command)
     :help => print_help(edit page)
     :quit => @stage = :finished
   }

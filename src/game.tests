@@ -36,6 +36,7 @@ fn column(text: Str, paper: Paper) -> Text {
   after(text, "--- {paper.title.upper_ascii()} -")
     .trim_chars("-")
     .cut_text(" --- ").0
+    .cut_text(" Misquoted? ").0
     .cut_text(" The archive is open").0
 }
 
@@ -186,7 +187,7 @@ test "the transcript of each day has just its own questions and answers, in orde
     expect alone.count("THE TRANSCRIPT") == 1
     for shown in [whole, alone] {
       listed = after(shown, "INTERVIEW {at + 1}: THE TRANSCRIPT ").trim_chars("=").trim()
-      expect listed.cut_text(" === ").0.cut_text(" The archive is open").0 == expected
+      expect listed.cut_text(" === ").0.cut_text(" Misquoted? ").0 == expected
     }
   }
 }

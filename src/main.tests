@@ -222,7 +222,8 @@ test "/compare explains the beer that Priya read about" with scenarios {
   expect output_for(["", "", "I never spent the donations on beer.", "/compare 1 snoop"]).contains(
     `Printed: "I [...] spent the donations on beer" `
       + "Verdict: Twisted. In full, you denied that you dipped into the donations. "
-      + "Verdict: Twisted. It has you saying that you ran on more than water, which you denied. Who"
+      + "Verdict: Twisted. It has you saying that you ran on more than water, which you denied. "
+      + "Misquoted?"
   )
 }
 

@@ -1,5 +1,6 @@
-// The record of the week so far: each day's interview, and the articles that were written from it.
+// The record of the week so far: each day's interview, its articles, and any ruling on one of them.
 import ./article { Article, Exchange }
+import ./council { Correction, Ruling }
 import ./fund
 import ./questions { Question }
 import ./quote
@@ -11,7 +12,17 @@ pub const day_names: List<Text> = ["Sunday", "Monday", "Tuesday", "Wednesday", "
 pub const interview_count = 4
 
 // `old_news` has the stories that were printed as fact before that day's articles.
-pub data Day { interview: List<Exchange>, articles: List<Article>, old_news: List<Story> = [] }
+// `ruling` is none unless I have complained about one of them.
+pub data Day {
+  interview: List<Exchange>,
+  articles: List<Article>,
+  old_news: List<Story> = [],
+  ruling: Ruling? = none,
+}
+
+pub fn Day.correction_in(self, paper: Paper) -> read Correction? {
+  if @ruling is some(:upheld(correction)) and correction.paper == paper { correction } else { none }
+}
 
 spec fn quotes_faithfully(written: Article, interview: [Exchange]) -> Bool {
   every passage in written.passages {
@@ -147,4 +158,15 @@ pub fn Week.go_to_press(edit self, interview: [Exchange]) {
   claim @days[@days.size - 1].interview == interview
 
   @days.push(cover(interview, revealed(@days)))
+}
+
+// Files the ruling on that paper's latest article.
+pub fn Week.hear_complaint(edit self, paper: Paper) {
+  require @days.last() is some(latest) and latest.ruling is none
+
+  edit day = @days[@days.size - 1]
+  day.ruling = match council.correction_of(day.articles[Int(paper)], day.interview) {
+    some(correction) => Ruling.upheld(correction)
+    none => Ruling.thrown_out
+  }
 }

@@ -1,0 +1,102 @@
+import ./helpers { flattened }
+
+const reminder = "Misquoted? You can complain about one paper, as in /complain snoop."
+const none_in_hand = "You can make one complaint each morning, before the interview."
+const name_one = "Name one of this morning's papers, as in /complain snoop."
+
+fn game_after(lines: [Text]) -> Game {
+  var game = Game()
+  for line in lines { _ = game.respond(line) }
+  game
+}
+
+// What the last of these lines prints.
+fn reply_to(lines: [Text]) -> Text {
+  var game = game_after(lines[..lines.size - 1])
+  flattened(game.respond(lines[lines.size - 1]))
+}
+
+// The Beacon and The Daily Clash are fair to these answers, and The Snoop twists the last.
+const sunday: List<Text> = ["It hurt.", "Yes.", "I never took the bus."]
+
+// The lines that lead up to the papers about that interview, which counts from 1.
+fn up_to_morning(number: Size) -> List<Text> { List.filled<Text>(4 * (number - 1), "") + sunday }
+
+fn expect_refusal(lines: [Text], line: Str, refusal: Str) {
+  before = game_after(lines)
+  var game = copy before
+  expect flattened(game.respond(line)).starts_with(refusal)
+  expect game == before
+}
+
+test "there's no complaint before the first papers, or once an interview has begun" {
+  so_far = each(0, 1, 2, 4, 5, 6)
+  lines = (sunday + ["nobody", "Yes.", "Yes."])[..so_far]
+  expect_refusal(
+    lines,
+    each("/complain snoop", "complain", "/complain 3 snoop clash"),
+    none_in_hand,
+  )
+  expect not reply_to(lines + ["/help"]).contains("Misquoted?")
+}
+
+test "a complaint has to name one of this morning's papers" {
+  line = each(
+    "complain",
+    "/complain 2",
+    "/complain snoop clash",
+    "/complain snoop clash snoop",
+    "/complain 1 snoop",
+    "/complain 3 snoop",
+    "/complain 1 2 snoop",
+    "/complain 2 1 snoop",
+  )
+
+  expect_refusal(up_to_morning(2), line, "{name_one} {reminder} Who will you bring")
+}
+
+test "an unknown word is refused before anything else" {
+  word = each("times", "5", "0")
+  expect_refusal(sunday[..each(0, 3)], "/complain {word}", "I don't know what {word} means.")
+}
+
+test "a paper or the latest interview can be named twice" {
+  line = each("/complain snoop snoop", "/COMPLAIN 2 Snoop 2", "/complain snoop 2")
+  expect reply_to(up_to_morning(2) + [line]).contains("TUESDAY: THE PRESS COUNCIL")
+}
+
+test "each morning brings one complaint, whether it's upheld or thrown out" {
+  morning = up_to_morning(each(1..5))
+  expect reply_to(morning).contains(reminder)
+  expect reply_to(morning + ["/papers", "the mayor"]).contains(reminder)
+
+  complained = morning + ["/complain {each(Paper.all).name}"]
+  expect not reply_to(complained).contains("Misquoted?")
+  expect_refusal(complained, "/complain snoop", none_in_hand)
+}
+
+test "a complaint isn't carried over, and the next morning brings another" {
+  tuesday = sunday + [each("/complain snoop", "/help"), "nobody"] + sunday + ["/complain snoop"]
+  expect reply_to(tuesday).contains("Your complaint against The Snoop is upheld.")
+  expect_refusal(tuesday, "/complain clash", none_in_hand)
+}
+
+test "quitting with a complaint in hand prints nothing" {
+  expect reply_to(up_to_morning(each(1, 4)) + ["/quit"]) == ""
+}
+
+test "a complaint that's thrown out changes nothing that comes after it" {
+  expect reply_to(sunday + ["/complain 1 beacon"])
+    .contains("= Your complaint against The Beacon is thrown out. Who will you bring")
+
+  var complained = game_after(sunday + ["/complain beacon"]), quiet = game_after(sunday)
+  for line in ["Gran"] + up_to_morning(3) + ["/papers 1", "/compare 1"] {
+    expect complained.respond(line).lines == quiet.respond(line).lines
+  }
+}
+
+test "the help lists the command" {
+  expect game_after([])
+    .respond("/help").lines
+    .has("  /complain     ask the Press Council for a correction")
+}
