@@ -100,3 +100,23 @@ test "the help lists the command" {
     .respond("/help").lines
     .has("  /complain     ask the Press Council for a correction")
 }
+
+test "/papers shows a correction after its own article, and the rest of the archive is unchanged" {
+  before: List<Text> = ["I am no hero. I took the bus.", "", ""]
+  tuesday = ["nobody"] + sunday
+  var game = game_after(before + ["/complain beacon"] + tuesday)
+  var quiet = game_after(before + tuesday)
+  correction = "--- THE BEACON: A CORRECTION {"-".repeat(47)} "
+    + "This appears on page 31, under the crossword. "
+    + "Asked whether it ran through agony, the rhino said in full: "
+    + `"I am no hero. I took the bus." We withdraw the claim that it is a hero. `
+  expect flattened(game.respond("/papers 1"))
+    == flattened(quiet.respond("/papers 1")).replace("--- THE DAILY", "{correction}--- THE DAILY")
+  expect flattened(game.respond("/papers 1 beacon")).contains(correction)
+
+  for line in ["/papers 1 snoop", "/papers 2 snoop", "/compare 1", "/transcript 1"] {
+    expect game.respond(line).lines == quiet.respond(line).lines
+  }
+
+  expect not flattened(game.respond("/papers 2")).contains("CORRECTION")
+}

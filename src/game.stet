@@ -192,7 +192,12 @@ fn Game.print_papers(self, edit page: Page, day: Size, only: Paper?) {
   }
 
   page.heading("{day_names[day + 1].upper_ascii()}: THE PAPERS", "=")
-  for written in @articles(day, only) { newsprint.print(edit page, written) }
+  for written in @articles(day, only) {
+    newsprint.print(edit page, written)
+    if @week.days[day].correction_in(written.paper) is some(correction) {
+      newsprint.print_correction(edit page, correction)
+    }
+  }
 }
 
 fn Game.print_comparisons(self, edit page: Page, day: Size, only: Paper?) {
