@@ -13,6 +13,18 @@ fn defendant(command: Command, latest: Size) -> Paper? {
   if is_clear { paper } else { none }
 }
 
+fn Game.hear_from_reader(edit self, edit page: Page, correction: Correction) {
+  page.heading("YOUR PHONE BUZZES", "-")
+  for friend, edit beliefs in @beliefs {
+    if friend.paper != correction.paper { continue }
+
+    overnight = @overnight_beliefs.get(friend) else panic("every friend had the morning's paper")
+    reaction = reactions.react_to_correction(friend, beliefs, overnight, correction)
+    print_reaction(edit page, reaction)
+    beliefs = reaction.beliefs
+  }
+}
+
 fn Game.complain(edit self, edit page: Page, command: Command) {
   if not @has_complaint() {
     page.paragraph("You can make one complaint each morning, before the interview.")
@@ -34,4 +46,5 @@ fn Game.complain(edit self, edit page: Page, command: Command) {
 
   page.paragraph("Your complaint against {paper.title} is upheld.")
   newsprint.print_correction(edit page, correction)
+  @hear_from_reader(edit page, correction)
 }

@@ -120,3 +120,49 @@ test "/papers shows a correction after its own article, and the rest of the arch
 
   expect not flattened(game.respond("/papers 2")).contains("CORRECTION")
 }
+
+// All that's said on the phone in reply to the last of these lines.
+fn phone_after(lines: [Text]) -> Text {
+  rest = reply_to(lines).cut_text("YOUR PHONE BUZZES ").1 else panic("nobody rang")
+  rest.trim_chars("-").cut_text(" --- ").0.cut_text(" Who will you bring").0.trim()
+}
+
+test "the paper's reader gives up what's withdrawn, and nobody else does" {
+  lines: List<Text> = ["I never cheated to help a runner.", "", "", "/complain beacon"]
+  expect phone_after(lines)
+    == "Gran: I've read the correction. "
+      + "So it isn't true that you went to another runner's aid. I believe you. "
+      + "So it isn't true that you are a cheat. I believe you."
+  expect game_after(lines).beliefs.values() == [[], [], [:rescue, :fraud]]
+}
+
+test "a complaint backfires with what a reprinted answer states, but not with the other answers" {
+  expect phone_after(["I am no hero. I took the bus.", "I stole.", "", "/complain beacon"])
+    == "Gran: I've read the correction. So it isn't true that you are a hero. I believe you. "
+      + "So you rode part of the way. I didn't bring you up for that."
+}
+
+test "a short reply in a reprinted answer is read with its question" {
+  expect phone_after(["", "", "Yes. I am no hero.", "/complain beacon"])
+    .ends_with("So you rode part of the way. I didn't bring you up for that.")
+}
+
+test "a friend keeps what they believed before that morning, unless it was corrected then" {
+  again = ["nobody"] + sunday + ["/complain snoop"]
+  expect phone_after(sunday + again) == "Priya: I've read the correction. It changes nothing."
+  expect game_after(sunday + again).beliefs.get(:priya) == [:ride]
+  expect phone_after(sunday + ["/complain snoop"] + again)
+    .ends_with("So it isn't true that you rode part of the way. I believe you.")
+}
+
+test "a correction doesn't bring back what a guest gave up in person" {
+  lines = sunday + ["Priya"] + sunday + ["/complain snoop"]
+  expect phone_after(lines) == "Priya: I've read the correction. It changes nothing."
+  expect game_after(lines).beliefs.get(:priya) is some(believed) and not believed.has(:ride)
+}
+
+test "a friend has no words for a story that they don't care about" {
+  lines: List<Text> = ["It hurt. I never gave up.", "I gave up.", "", "/complain snoop"]
+  expect phone_after(lines) == "Priya: I've read the correction. It changes nothing."
+  expect game_after(lines).beliefs.get(:priya) == [:courage, :quitting]
+}

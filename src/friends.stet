@@ -1,6 +1,7 @@
 // What the people in your life know. Each reads one paper, and hears only the interviews that they
 // come to.
 import ./article { Article, Exchange }
+import ./council { Correction }
 import ./meaning
 import ./stories { Paper, Remark, Story }
 import ./week { Day }
@@ -88,6 +89,16 @@ pub fn revise(beliefs: [Story], seen: Evidence) -> List<Story> {
 
   printed = seen.paper.passages.flat_map(passage => passage.remarks())
   Story.all.filter(story => beliefs.has(story) or stories.states(printed, story))
+}
+
+// `overnight` is what they believed before that morning, which didn't come from the article.
+pub fn reconsider(beliefs: [Story], overnight: [Story], correction: Correction) -> List<Story> {
+  reprinted =
+    correction.reprints.flat_map(reprint => meaning.understand(reprint.answer, reprint.asked))
+  Story.all.filter(story => {
+    stories.states(reprinted, story)
+      or (beliefs.has(story) and (overnight.has(story) or not correction.withdrawn.has(story)))
+  })
 }
 
 // How believing a story changes what a friend thinks of you.

@@ -4,13 +4,14 @@ part complaints, turns
 import ./article { Article, Exchange }
 import ./commands { Command, Verb }
 import ./compare
+import ./council { Correction }
 import ./ending
 import ./friends { Friend }
 import ./fund { pounds }
 import ./invitations
 import ./newsprint
 import ./page { Page }
-import ./reactions
+import ./reactions { Reaction }
 import ./speech
 import ./stories { Paper, Story }
 import ./week { Day, Week, day_names }
@@ -23,6 +24,8 @@ pub type Game {
   // Who has come to today's interview. On the day of the race, nobody can get through the crowd.
   guest: Friend? = none,
   beliefs: Map<Friend, List<Story>> = Map.of(Friend.all, friend => (friend, List<Story>())),
+  // What they believed before the latest interview and its papers. A correction leaves that alone.
+  overnight_beliefs: Map<Friend, List<Story>> = Map(),
 }
   // An interview in progress has had the right questions, and has one still to come.
   claim if @stage is :answering(so_far) { so_far.size < Paper.all.size and @week.has_asked(so_far) }
@@ -132,6 +135,7 @@ fn Game.answer(edit self, edit page: Page, take interview: List<Exchange>, line:
   @week.go_to_press(interview)
   @stage = if @week.is_over() { :studying } else { :inviting }
   @print_papers(edit page, @week.days.size - 1, none)
+  @overnight_beliefs = @beliefs
   @hear_from_friends(edit page)
   @print_appeal(edit page)
   if @week.is_over() { ending.print(edit page, @week, @beliefs) }
@@ -144,6 +148,10 @@ fn Game.print_appeal(self, edit page: Page) {
   }
 }
 
+fn print_reaction(edit page: Page, reaction: Reaction) {
+  page.paragraph(reaction.speech, "  {reaction.friend.title}:".pad_end(10))
+}
+
 fn Game.hear_from_friends(edit self, edit page: Page) {
   proved require @week.days.size > 0
   claim have_reacted(old @beliefs, @beliefs, @week.days[@week.days.size - 1], @guest)
@@ -152,7 +160,7 @@ fn Game.hear_from_friends(edit self, edit page: Page) {
   page.heading("YOUR PHONE BUZZES", "-")
   for friend, edit beliefs in @beliefs {
     reaction = reactions.react(friend, beliefs, @week.days[@week.days.size - 1], @guest)
-    page.paragraph(reaction.speech, "  {friend.title}:".pad_end(10))
+    print_reaction(edit page, reaction)
     beliefs = reaction.beliefs
   }
 }

@@ -1,4 +1,5 @@
-// What a friend says to you once the papers are out.
+// What a friend says to you once the papers are out, or a correction.
+import ./council { Correction }
 import ./friends { Evidence, Friend, feeling }
 import ./stories { Story, to_your_face }
 import ./week { Day }
@@ -72,16 +73,14 @@ fn on_the_paper(friend: Friend, seen: Evidence) -> Text {
   }
 }
 
-fn respond(friend: Friend, before: [Story], seen: Evidence) -> Reaction {
-  claim result.beliefs == friends.revise(before, seen)
-
-  beliefs = friends.revise(before, seen)
+// What a friend says about the stories that they've given up or learned, of those they care about.
+fn on_changes(friend: Friend, before: [Story], beliefs: [Story]) -> List<Text> {
   dropped = before.filter(story => not beliefs.has(story) and feeling(friend, story) != 0)
   learned = beliefs
     .filter(story => not before.has(story) and feeling(friend, story) != 0)
     .sorted_by(story => (-feeling(friend, story).abs(), -story.weight))
 
-  var sentences: List<Text> = [on_the_paper(friend, seen)]
+  var sentences = List<Text>()
   for story in dropped {
     sentences.push("So it isn't true that {in_their_words(friend, story)}. I believe you.")
   }
@@ -91,17 +90,37 @@ fn respond(friend: Friend, before: [Story], seen: Evidence) -> Reaction {
     sentences.push(line else "So {in_their_words(friend, story)}. I didn't bring you up for that.")
   }
 
-  if dropped.is_empty() and learned.is_empty() {
+  sentences
+}
+
+fn respond(friend: Friend, before: [Story], seen: Evidence) -> Reaction {
+  claim result.beliefs == friends.revise(before, seen)
+
+  beliefs = friends.revise(before, seen)
+  var sentences = on_changes(friend, before, beliefs)
+  if sentences.is_empty() {
     sentences.push(small_talk(friend, friends.warmth(friend, beliefs) < 0))
   }
 
-  Reaction { friend, beliefs, speech: sentences.join(" ") }
+  Reaction { friend, beliefs, speech: "{on_the_paper(friend, seen)} {sentences.join(" ")}" }
 }
 
 pub fn react(friend: Friend, beliefs: [Story], day: Day, guest: Friend?) -> Reaction {
   claim result.beliefs == friends.revise(beliefs, friends.evidence(friend, day, guest))
 
   respond(friend, beliefs, friends.evidence(friend, day, guest))
+}
+
+pub fn react_to_correction(
+  friend: Friend,
+  before: [Story],
+  overnight: [Story],
+  correction: Correction,
+) -> Reaction {
+  beliefs = friends.reconsider(before, overnight, correction)
+  var sentences = on_changes(friend, before, beliefs)
+  if sentences.is_empty() { sentences.push("It changes nothing.") }
+  Reaction { friend, beliefs, speech: "I've read the correction. {sentences.join(" ")}" }
 }
 
 // Change anything about a day but a friend's own paper, such as what was really said, or the other
