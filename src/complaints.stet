@@ -47,4 +47,5 @@ fn Game.complain(edit self, edit page: Page, command: Command) {
   page.paragraph("Your complaint against {paper.title} is upheld.")
   newsprint.print_correction(edit page, correction)
   @hear_from_reader(edit page, correction)
+  @print_appeal(edit page, [(paper, @week.days[day].second_thoughts())])
 }

@@ -166,3 +166,42 @@ test "a friend has no words for a story that they don't care about" {
   expect phone_after(lines) == "Priya: I've read the correction. It changes nothing."
   expect game_after(lines).beliefs.get(:priya) == [:courage, :quitting]
 }
+
+// The appeal's total and what moved it, in reply to the last of these lines.
+fn appeal_after(lines: [Text]) -> Text {
+  rest = reply_to(lines).cut_text("THE APPEAL: ").1 else panic("no appeal")
+  rest.cut('.').0.words().filter(word => not word.starts_with("--")).join(" ")
+}
+
+test "a correction undoes half of what its withdrawn stories moved, for better or worse" {
+  expect appeal_after(["I never gave up.", "", "I never took the bus.", "/complain snoop"])
+    == "£2,900 OF £5,000 Readers of The Snoop give £400"
+  expect appeal_after(["I am no hero. I took the bus.", "", "", "/complain beacon"])
+    == "£2,650 OF £5,000 Readers of The Beacon take back £150"
+  expect appeal_after([
+    "Gerald cheated.",
+    "I never said that Gerald is a fool.",
+    "",
+    "/complain clash",
+  ]) == "£3,250 OF £5,000 Readers of The Daily Clash take back £100"
+}
+
+test "a story that stands, or was only insinuated, brings nothing back" {
+  expect appeal_after(["I took the bus.", "", "I never took the bus.", "/complain snoop"])
+    == "£2,500 OF £5,000 Readers of The Snoop turn the page"
+  expect appeal_after(["", "", "I never spent the donations on beer.", "/complain snoop"])
+    == "£2,750 OF £5,000 Readers of The Snoop give £250"
+}
+
+test "The Snoop's readers never see that The Beacon has withdrawn a scandal" {
+  expect appeal_after(["I never cheated to help a runner.", "", "", "/complain beacon"])
+    == "£2,850 OF £5,000 Readers of The Beacon take back £250"
+}
+
+test "a withdrawn story is still old news, which costs little and brings nothing back" {
+  tuesday = sunday + ["/complain snoop", "nobody", "", "", "I never took the bus."]
+  expect reply_to(tuesday).contains("MID-RACE RIDE: THE RHINO SAYS IT AGAIN")
+  expect reply_to(tuesday).contains("Readers of The Snoop take back £150.")
+  expect appeal_after(tuesday + ["/complain snoop"])
+    == "£3,050 OF £5,000 Readers of The Snoop turn the page"
+}

@@ -1,4 +1,4 @@
-// The sanctuary's appeal, in pounds. Donors are readers, so only the articles move it.
+// The sanctuary's appeal, in pounds. Donors are readers, so only what's printed moves it.
 import ./article { Article }
 import ./stories { Paper, Story }
 
@@ -23,11 +23,24 @@ fn without_news(written: Article) -> Int {
   }
 }
 
+fn worth(story: Story, paper: Paper) -> Int { story.weight * pounds_per_weight(paper) }
+
+// The stories that an article is the first to print as fact.
+fn fresh_stories(written: Article, old_news: [Story]) -> List<Story> {
+  written.revelations().filter(story => not old_news.has(story))
+}
+
 // What readers give, or take back, over an article. `old_news` is what they had already been told.
 pub fn response(written: Article, old_news: [Story]) -> Int {
-  fresh = written.revelations().filter(story => not old_news.has(story))
+  fresh = fresh_stories(written, old_news)
   if fresh.is_empty() { return without_news(written) }
-  fresh.sum(story => story.weight * pounds_per_weight(written.paper))
+  fresh.sum(story => worth(story, written.paper))
+}
+
+// What they do on reading that some of the article is withdrawn. Only half of them find it.
+pub fn second_thoughts(written: Article, old_news: [Story], withdrawn: [Story]) -> Int {
+  undone = fresh_stories(written, old_news).filter(story => withdrawn.has(story))
+  -undone.sum(story => worth(story, written.paper) / 2)
 }
 
 pub fn pounds(amount: Int) -> Text { "£{amount.with_commas()}" }

@@ -21,3 +21,8 @@ test "the worst possible week can't take back more than was pledged" {
   scandals = Story.all.filter(story => story.paper == :snoop).sum(story => Int(story.weight))
   expect scandals * 100 + 3 * 150 <= pledged
 }
+
+test "every story's amount halves to a whole pound" {
+  story = each(Story.all)
+  expect worth(story, story.paper) % 2 == 0
+}

@@ -137,15 +137,13 @@ fn Game.answer(edit self, edit page: Page, take interview: List<Exchange>, line:
   @print_papers(edit page, @week.days.size - 1, none)
   @overnight_beliefs = @beliefs
   @hear_from_friends(edit page)
-  @print_appeal(edit page)
+  @print_appeal(edit page, @week.responses(@week.days.size - 1))
   if @week.is_over() { ending.print(edit page, @week, @beliefs) }
 }
 
-fn Game.print_appeal(self, edit page: Page) {
+fn Game.print_appeal(self, edit page: Page, responses: [(Paper, Int)]) {
   page.heading("THE APPEAL: {pounds(@week.raised())} OF {pounds(fund.target)}", "-")
-  for (paper, amount) in @week.responses(@week.days.size - 1) {
-    page.add(fund.describe(paper, amount), "  ")
-  }
+  for (paper, amount) in responses { page.add(fund.describe(paper, amount), "  ") }
 }
 
 fn print_reaction(edit page: Page, reaction: Reaction) {

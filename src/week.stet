@@ -136,9 +136,18 @@ pub fn Week.responses(self, day: Size) -> List<(Paper, Int)> {
   @days[day].articles.map(written => (written.paper, fund.response(written, @days[day].old_news)))
 }
 
+// What the readers of that day's correction gave, or took back, if it had one.
+pub fn Day.second_thoughts(self) -> Int {
+  some(:upheld(correction)) = @ruling else return 0
+  fund.second_thoughts(@articles[Int(correction.paper)], @old_news, correction.withdrawn)
+}
+
 pub fn Week.raised(self) -> Int {
   var total = fund.pledged
-  for day in 0..@days.size { total += @responses(day).sum(((_, amount)) => amount) }
+  for at, day in @days {
+    total += @responses(at).sum(((_, amount)) => amount) + day.second_thoughts()
+  }
+
   total
 }
 
