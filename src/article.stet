@@ -14,8 +14,8 @@ pub data Exchange { asked: Story, question: Text, answer: List<Word> }
 // A quotation from the answer at position `source`. `news` is what the paper reports it as saying.
 pub data Passage { source: Size, asked: Story, excerpt: Excerpt, quote: Quote, news: List<Remark> }
 
-// The story in the headline, and the quotation that it rests on.
-pub data Lead { news: Remark, quote: Quote, is_old_news: Bool }
+// The story in the headline, and the quotation that it rests on, from the answer at `source`.
+pub data Lead { news: Remark, source: Size, quote: Quote, is_old_news: Bool }
 
 // An article holds no word of an answer that it doesn't print. `asked` is its reporter's question.
 pub data Article { paper: Paper, asked: Story, passages: List<Passage>, lead: Lead? }
@@ -75,7 +75,9 @@ fn passage_from(source: Size, exchange: Exchange, taste: Taste) -> Passage? {
 // is none only if they have no story.
 spec fn is_strongest(lead: Lead?, passages: [Passage], taste: Taste) -> Bool {
   if lead is some(top) {
-    (any passage in passages { passage.quote == top.quote and passage.news.has(top.news) })
+    (any passage in passages {
+      passage.source == top.source and passage.quote == top.quote and passage.news.has(top.news)
+    })
       and top.is_old_news == taste.old_news.has(top.news.story)
       and every passage in passages {
         every news in passage.news { taste.points(news) <= taste.points(top.news) }
@@ -90,6 +92,7 @@ fn lead_of(passages: [Passage], taste: Taste) -> Lead? {
 
   leads = passages.flat_map(passage => passage.news.map(news => Lead {
     news,
+    source: passage.source,
     quote: passage.quote,
     is_old_news: taste.old_news.has(news.story),
   }))

@@ -205,3 +205,49 @@ test "a withdrawn story is still old news, which costs little and brings nothing
   expect appeal_after(tuesday + ["/complain snoop"])
     == "£3,050 OF £5,000 Readers of The Snoop turn the page"
 }
+
+const afresh = "We have had to print a correction, so let's start afresh."
+
+// What each reporter will ask next, after these lines.
+fn questions_after(lines: [Text]) -> List<Text> {
+  game = game_after(lines)
+  Paper.all.map(paper => game.week.question(paper).text())
+}
+
+test "a reporter whose headline was corrected starts afresh, and the others carry on" {
+  lines: List<Text> = ["I am no hero.", "I don't hate Gerald.", "I never took the bus."]
+  (paper, wording) = each(
+    (Paper.beacon, "What drives you? Was it all for the rhinos?"),
+    (Paper.clash, "Be honest. Is Gerald a bit ridiculous?"),
+    (Paper.snoop, "Your collecting bucket came back rather light. Did you take the money?"),
+  )
+
+  var expected = questions_after(lines)
+  expected[Int(paper)] = "{afresh} {wording}"
+  expect questions_after(lines + ["/complain {paper.name}"]) == expected
+}
+
+test "a reporter follows up a headline whose own quotation stands" {
+  (first, second, paper) = each(
+    ("Gerald cheated.", "I never said that Gerald is a fool.", "clash"),
+    ("I took the bus.", "I never took the bus.", "snoop"),
+    // The paper quotes the same words, from the same places, of both answers.
+    ("I took the bus.", "I took the bus if you like.", "snoop"),
+  )
+
+  lines: List<Text> = [first, second, ""]
+  expect reply_to(lines + ["/complain {paper}"]).contains("is upheld.")
+  expect questions_after(lines + ["/complain {paper}"]) == questions_after(lines)
+}
+
+test "a reporter starts afresh if the headline's quotation was corrected, though its story stands" {
+  expect questions_after(["I never took the bus.", "I took the bus.", "", "/complain snoop"])[2]
+    .starts_with(afresh)
+}
+
+test "a reporter starts afresh for one day only, and doesn't ask about a withdrawn story" {
+  lines: List<Text> = ["", "", "I never stole the money.", "/complain snoop"]
+  expect questions_after(lines)[2]
+    == "{afresh} The course passes eleven pubs. Did you stop for a beer?"
+  expect questions_after(lines + ["nobody"] + sunday)[2].contains(`You said "I [...] took the bus"`)
+}

@@ -1,5 +1,6 @@
 // What the reporters ask. They're given the coverage so far, and no transcript.
 import ./article { Article, Lead }
+import ./council { Correction }
 import ./quote { Quote }
 import ./stories { Paper, Remark, Story, to_your_face }
 
@@ -185,8 +186,13 @@ fn regret(wasted: Story, asked: Story, past: [Article]) -> Text {
   complaint + if is_repeat(asked, past) { " Let's try again." } else { " Let's try another." }
 }
 
-// `past` has the paper's own articles, oldest first.
-pub fn next(paper: Paper, past: [Article]) -> Question {
+// Two answers can give the same quotation, so this goes by the answer and not by the words.
+fn is_corrected(lead: Lead, correction: Correction?) -> Bool {
+  correction is some(printed) and printed.reprints.any(reprint => reprint.source == lead.source)
+}
+
+// `past` has the paper's own articles, oldest first, and `correction` is of the last of them.
+pub fn next(paper: Paper, past: [Article], correction: Correction? = none) -> Question {
   proved require every written in past { written.paper == paper and article.is_on_angle(written) }
   claim result.asked.paper == paper and is_well_put(result)
   claim if past.last() is some(last) and last.lead is some(lead) {
@@ -207,11 +213,18 @@ pub fn next(paper: Paper, past: [Article]) -> Question {
     == if past.last() is some(last) and last.lead is some(lead) { some(lead.quote) } else { none }
   claim not result.preamble.has('"') and not result.wording.has('"')
 
-  if past.last() is some(last) and last.lead is some(lead) { return following(paper, lead, past) }
+  if past.last() is some(last) and last.lead is some(lead) and not is_corrected(lead, correction) {
+    return following(paper, lead, past)
+  }
 
   asked = freshest(paper, past)
   proof is_unquoted(asked)
-  preamble = if past.last() is some(last) { regret(last.asked, asked, past) } else { "" }
+  preamble = match past.last() {
+    some(last) if last.lead is none => regret(last.asked, asked, past)
+    some(_) => "We have had to print a correction, so let's start afresh."
+    none => ""
+  }
+
   Question { asked, preamble, cited: none, wording: plain_question(asked) }
 }
 

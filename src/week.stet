@@ -96,7 +96,8 @@ pub fn Week.back_issues(self, paper: Paper) -> List<Article> {
 pub fn Week.question(self, paper: Paper) -> Question {
   claim result.asked.paper == paper
 
-  questions.next(paper, @back_issues(paper))
+  correction = if @days.last() is some(day) { day.correction_in(paper) } else { none }
+  questions.next(paper, @back_issues(paper), correction)
 }
 
 // Change anything about a week but a paper's own articles, such as what was really said, or the
