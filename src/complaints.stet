@@ -48,4 +48,5 @@ fn Game.complain(edit self, edit page: Page, command: Command) {
   newsprint.print_correction(edit page, correction)
   @hear_from_reader(edit page, correction)
   @print_appeal(edit page, [(paper, @week.days[day].second_thoughts())])
+  if @week.is_over() { ending.print(edit page, @week, @beliefs) }
 }

@@ -251,3 +251,25 @@ test "a reporter starts afresh for one day only, and doesn't ask about a withdra
     == "{afresh} The course passes eleven pubs. Did you stop for a beer?"
   expect questions_after(lines + ["nobody"] + sunday)[2].contains(`You said "I [...] took the bus"`)
 }
+
+test "the ending counts the corrected quotations, if there are any" {
+  first_day: List<Text> = ["I never gave up.", "", "I never took the bus."]
+  rest = List.filled<Text>(12, "")
+  expect reply_to(first_day + ["/complain snoop"] + rest)
+    .contains("Quotations printed: 3. Twisted: 2. Corrected: 2. Made up: not one word.")
+  expect reply_to(first_day + ["/complain beacon"] + rest)
+    .contains("Quotations printed: 3. Twisted: 2. Made up: not one word.")
+}
+
+test "only a complaint that's upheld on Thursday prints the ending again" {
+  thursday = up_to_morning(4)
+  expect reply_to(thursday).contains("The appeal closes at £2,750,")
+  expect reply_to(thursday).contains("but Priya believes it.")
+
+  again = reply_to(thursday + ["/complain snoop"])
+  expect again.contains("The appeal closes at £3,000,") and not again.contains("Priya believes it.")
+  expect again.contains("Corrected: 1. Made up: not one word. The archive is open")
+
+  expect not reply_to(thursday + ["/complain beacon"]).contains("THE ZIP COMES FREE")
+  expect not reply_to(up_to_morning(3) + ["/complain snoop"]).contains("THE ZIP COMES FREE")
+}

@@ -48,6 +48,14 @@ fn tally(week: Week) -> (Int, Int) {
   (printed, twisted)
 }
 
+fn count_corrected(week: Week) -> Int {
+  week.days.sum(day => if day.ruling is some(:upheld(correction)) {
+    correction.reprints.size
+  } else {
+    0
+  })
+}
+
 pub fn print(edit page: Page, week: Week, beliefs: Map<Friend, List<Story>>) {
   page.heading("THE ZIP COMES FREE", "=")
   page.paragraph(outcome(week.raised()))
@@ -65,5 +73,9 @@ pub fn print(edit page: Page, week: Week, beliefs: Map<Friend, List<Story>>) {
   }
 
   (printed, twisted) = tally(week)
-  page.paragraph("Quotations printed: {printed}. Twisted: {twisted}. Made up: not one word.")
+  corrected = count_corrected(week)
+  corrections = if corrected > 0 { " Corrected: {corrected}." } else { "" }
+  page.paragraph(
+    "Quotations printed: {printed}. Twisted: {twisted}.{corrections} Made up: not one word."
+  )
 }
