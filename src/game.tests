@@ -40,10 +40,22 @@ fn column(text: Str, paper: Paper) -> Text {
     .cut_text(" The archive is open").0
 }
 
-// One day, as the player saw it. `morning` is the page that followed the last answer.
-data Played { guest: Friend?, questions: List<Text>, answers: List<Text>, morning: Text }
+// One day, as the player saw it. `morning` is the page that followed the last answer, and `hearing`
+// the one that followed a complaint, if there was one.
+data Played {
+  guest: Friend?,
+  questions: List<Text>,
+  answers: List<Text>,
+  morning: Text,
+  hearing: Text,
+}
 
-fn play(edit game: Game, typed: [Text], guests: [Friend?]) -> List<Played> {
+fn play(
+  edit game: Game,
+  typed: [Text],
+  guests: [Friend?],
+  complaints: [Paper] = [],
+) -> List<Played> {
   var days = List<Played>(), shown = flattened(game.opening())
   for day, guest in guests {
     if day > 0 { shown = flattened(game.respond(guest?.title else "nobody")) }
@@ -58,6 +70,8 @@ fn play(edit game: Game, typed: [Text], guests: [Friend?]) -> List<Played> {
       questions,
       answers: typed[3 * day..3 * day + 3].map(spoken),
       morning: shown,
+      hearing: complaints.get(day).map(paper => flattened(game.respond("/complain {paper.name}")))
+        else "",
     })
   }
 
@@ -265,20 +279,23 @@ table Deed | text: Str {
 
 type Sentences = List<(Framing, Deed)> where it.size <= 2
 
+fn as_line(sentences: Sentences) -> Text {
+  sentences.map(((framing, deed)) => "{framing.text}{deed.text}.").join(" ")
+}
+
 test "/compare explains each false belief, and the ending counts what it calls twisted" (
   answers: [Sentences; 4],
   position: u8,
   invited: [Friend?; 3],
+  complaints: List<Paper>,
 ) {
   set_time_limit(120s)
   var game = Game(), typed: List<Text> = List.filled(12, "")
-  for day, sentences in answers {
-    typed[3 * day + position % 3] =
-      sentences.map(((framing, deed)) => "{framing.text}{deed.text}.").join(" ")
-  }
+  for day, sentences in answers { typed[3 * day + position % 3] = as_line(sentences) }
 
-  days = play(edit game, typed, [none, invited[0], invited[1], invited[2]])
+  days = play(edit game, typed, [none, invited[0], invited[1], invited[2]], complaints)
   compared = List.filled_by(4, at => flattened(game.respond("/compare {at + 1}")))
+  endings = days[3].morning + days[3].hearing
   var twisted = 0
   for friend in Friend.all {
     columns = compared.map(comparison => column(comparison, friend.paper))
@@ -290,11 +307,74 @@ test "/compare explains each false belief, and the ending counts what it calls t
       .flat_map(text => pieces(text, "Verdict: Twisted. ")[1..])
       .map(verdict => copy verdict.cut('.').0)
     for gist in Story.all.map(stories.to_your_face) {
-      if days[3].morning.contains("You never said that {gist}, but {friend.title} believes it.") {
+      if endings.contains("You never said that {gist}, but {friend.title} believes it.") {
         expect (typed, gist, objections.any(text => text.contains(gist))) == (typed, gist, true)
       }
     }
   }
 
   expect days[3].morning.contains(" Twisted: {twisted}.")
+}
+
+// All that the readers gave on a page, less all that they took back.
+fn takings(shown: Str) -> Int {
+  pounds_after(shown, " give £") - pounds_after(shown, " take back £")
+}
+
+fn pounds_after(shown: Str, words: Str) -> Int {
+  pieces(shown, words)[1..]
+    .sum(rest => rest.cut('.').0.replace(",", "").to_int() else panic("no amount"))
+}
+
+// Checks a complaint's page against what /compare and the day's own papers showed.
+fn expect_hearing(day: Played, paper: Paper, twisted: [Credit]) {
+  ruling = if twisted.is_empty() { "thrown out" } else { "upheld" }
+  expect day.hearing.contains("Your complaint against {paper.title} is {ruling}.")
+  expect quotations(day.hearing) == twisted.map(credit => day.answers[credit.source])
+  for friend in Friend.all {
+    is_reader = friend.paper == paper and not twisted.is_empty()
+    expect day.hearing.contains("{friend.title}: I've read the correction.") == is_reader
+    expect day.hearing.contains("Readers of {friend.paper.title}") == is_reader
+  }
+
+  // A correction only undoes what its article did, and never more than half of it.
+  moved = takings(after(day.morning, "Readers of {paper.title}").cut('.').0)
+  undone = -takings(day.hearing)
+  expect min(moved, 0) <= 2 * undone <= max(moved, 0)
+}
+
+test "the rulings, the corrections, the reporters and the ending agree with /compare" (
+  answers: [Sentences; 12],
+  invited: [Friend?; 3],
+  complaints: [Paper; 4],
+) {
+  set_time_limit(120s)
+  var game = Game(), corrected = 0, total = 3000
+  days =
+    play(edit game, answers.map(as_line), [none, invited[0], invited[1], invited[2]], complaints)
+  for at, day in days {
+    paper = complaints[at]
+    compared = column(flattened(game.respond("/compare {at + 1}")), paper)
+    twisted = credits(compared, day).filter(credit => credit.is_twisted)
+    expect_hearing(day, paper, twisted)
+
+    for story in Story.all {
+      if compared.contains("Fair. You said that {stories.to_your_face(story)}.") {
+        expect not day.hearing.contains("We withdraw the claim that {story.gist}.")
+      }
+    }
+
+    for reporter, question in days.get(at + 1).map(next => next.questions) else [] {
+      if question.contains("correction") {
+        expect reporter == Int(paper) and not twisted.is_empty() and not question.has('"')
+      }
+    }
+
+    corrected += twisted.size
+    total += takings(day.morning) + takings(day.hearing)
+  }
+
+  last = if days[3].hearing.contains("upheld") { days[3].hearing } else { days[3].morning }
+  expect last.contains("The appeal closes at £{total.with_commas()}")
+  expect last.contains(" Corrected: {corrected}.") == (corrected > 0)
 }
