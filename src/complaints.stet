@@ -14,6 +14,9 @@ fn defendant(command: Command, latest: Size) -> Paper? {
 }
 
 fn Game.hear_from_reader(edit self, edit page: Page, correction: Correction) {
+  claim have_reconsidered(old self, self, correction)
+  claim identical(self, Game { ..old self, beliefs: @beliefs })
+
   page.heading("YOUR PHONE BUZZES", "-")
   for friend, edit beliefs in @beliefs {
     if friend.paper != correction.paper { continue }
@@ -26,6 +29,8 @@ fn Game.hear_from_reader(edit self, edit page: Page, correction: Correction) {
 }
 
 fn Game.complain(edit self, edit page: Page, command: Command) {
+  claim took_complaint(old self, self, command)
+
   if not @has_complaint() {
     page.paragraph("You can make one complaint each morning, before the interview.")
     return

@@ -93,8 +93,22 @@ pub fn revise(beliefs: [Story], seen: Evidence) -> List<Story> {
 
 // `overnight` is what they believed before that morning, which didn't come from the article.
 pub fn reconsider(beliefs: [Story], overnight: [Story], correction: Correction) -> List<Story> {
-  reprinted =
-    correction.reprints.flat_map(reprint => meaning.understand(reprint.answer, reprint.asked))
+  // They believe all that the reprinted answers state, and get no idea from anywhere else.
+  spec in_full = correction.remarks()
+  claim every story: Story {
+    if stories.states(in_full, story) { result.has(story) }
+  }
+
+  claim every story in result { beliefs.has(story) or stories.states(in_full, story) }
+
+  // Otherwise they give up a belief just when it's withdrawn, and is new that morning.
+  claim every story in beliefs {
+    if not stories.states(in_full, story) {
+      result.has(story) == (overnight.has(story) or not correction.withdrawn.has(story))
+    }
+  }
+
+  reprinted = correction.remarks()
   Story.all.filter(story => {
     stories.states(reprinted, story)
       or (beliefs.has(story) and (overnight.has(story) or not correction.withdrawn.has(story)))

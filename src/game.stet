@@ -252,7 +252,11 @@ fn print_help(edit page: Page) {
 }
 
 fn Game.obey(edit self, edit page: Page, command: Command) {
-  claim took_command(old self, self, command.verb == :quit)
+  claim if command.verb == :complain {
+    took_complaint(old self, self, command)
+  } else {
+    took_command(old self, self, command.verb == :quit)
+  }
 
   named_day = command.days.last()
   paper = command.papers.last()

@@ -1,6 +1,6 @@
 // The papers' own words, which go around the quotations.
 import ./article { Article, Passage }
-import ./council { Correction }
+import ./council { Correction, Reprint }
 import ./page { Block, Page }
 import ./quote
 import ./stories { Paper, Stance, Story }
@@ -173,14 +173,49 @@ pub fn print(edit page: Page, article: Article) {
   }
 }
 
+fn reintroduction(asked: Story) -> Text {
+  claim not result.has('"')
+
+  "Asked whether {asked.gist}, the rhino said in full:"
+}
+
+fn withdrawal(story: Story) -> Text {
+  claim not result.has('"')
+
+  "We withdraw the claim that {story.gist}."
+}
+
+fn print_reprint(edit page: Page, reprint: Reprint) {
+  claim page.quoted()
+    == (old page).quoted() + [Block { label: "      ", text: quote.in_full(reprint.answer) }]
+
+  page.paragraph(reintroduction(reprint.asked), "  ")
+  page.add(quote.in_full(reprint.answer), "      ")
+}
+
+fn print_withdrawals(edit page: Page, withdrawn: [Story]) {
+  claim page.quoted() == (old page).quoted()
+
+  if not withdrawn.is_empty() { page.blank() }
+  for story in withdrawn { page.add(withdrawal(story), "  ") }
+}
+
 pub fn print_correction(edit page: Page, correction: Correction) {
-  page.heading("{correction.paper.title.upper_ascii()}: A CORRECTION", "-")
-  page.add("This appears on page 31, under the crossword.", "  ")
-  for reprint in correction.reprints {
-    page.paragraph("Asked whether {reprint.asked.gist}, the rhino said in full:", "  ")
-    page.add(quote.in_full(reprint.answer), "      ")
+  // All that's printed with quotation marks is the reprinted answers, each whole, once and in
+  // order.
+  spec start = (old page).quoted().size
+  claim page.quoted().size == start + correction.reprints.size
+  claim every at, reprint in correction.reprints {
+    page.quoted()[start + at].text == quote.in_full(reprint.answer)
   }
 
-  if not correction.withdrawn.is_empty() { page.blank() }
-  for story in correction.withdrawn { page.add("We withdraw the claim that {story.gist}.", "  ") }
+  page.heading("{correction.paper.title.upper_ascii()}: A CORRECTION", "-")
+  page.add("This appears on page 31, under the crossword.", "  ")
+  for at, reprint in correction.reprints {
+    invariant page.quoted().size == start + at
+
+    print_reprint(edit page, reprint)
+  }
+
+  print_withdrawals(edit page, correction.withdrawn)
 }

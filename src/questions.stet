@@ -186,6 +186,13 @@ fn regret(wasted: Story, asked: Story, past: [Article]) -> Text {
   complaint + if is_repeat(asked, past) { " Let's try again." } else { " Let's try another." }
 }
 
+// No correction has reprinted the answer behind the headline.
+spec fn stands(lead: Lead, correction: Correction?) -> Bool {
+  if correction is some(printed) {
+    every reprint in printed.reprints { reprint.source != lead.source }
+  }
+}
+
 // Two answers can give the same quotation, so this goes by the answer and not by the words.
 fn is_corrected(lead: Lead, correction: Correction?) -> Bool {
   correction is some(printed) and printed.reprints.any(reprint => reprint.source == lead.source)
@@ -195,7 +202,7 @@ fn is_corrected(lead: Lead, correction: Correction?) -> Bool {
 pub fn next(paper: Paper, past: [Article], correction: Correction? = none) -> Question {
   proved require every written in past { written.paper == paper and article.is_on_angle(written) }
   claim result.asked.paper == paper and is_well_put(result)
-  claim if past.last() is some(last) and last.lead is some(lead) {
+  claim if past.last() is some(last) and last.lead is some(lead) and stands(lead, correction) {
     follows_from(result.asked, lead.news, paper, past)
   } else {
     is_freshest(result.asked, paper, past)
@@ -208,9 +215,15 @@ pub fn next(paper: Paper, past: [Article], correction: Correction? = none) -> Qu
     }
   }
 
-  // A reporter reads back the quotation under the last headline, and never any other.
+  // A reporter reads back the quotation under the last headline, unless it has been corrected, and
+  // never any other.
   claim result.cited
-    == if past.last() is some(last) and last.lead is some(lead) { some(lead.quote) } else { none }
+    == if past.last() is some(last) and last.lead is some(lead) and stands(lead, correction) {
+      some(lead.quote)
+    } else {
+      none
+    }
+
   claim not result.preamble.has('"') and not result.wording.has('"')
 
   if past.last() is some(last) and last.lead is some(lead) and not is_corrected(lead, correction) {

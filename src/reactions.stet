@@ -117,6 +117,8 @@ pub fn react_to_correction(
   overnight: [Story],
   correction: Correction,
 ) -> Reaction {
+  claim result.beliefs == friends.reconsider(before, overnight, correction)
+
   beliefs = friends.reconsider(before, overnight, correction)
   var sentences = on_changes(friend, before, beliefs)
   if sentences.is_empty() { sentences.push("It changes nothing.") }

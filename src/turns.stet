@@ -43,6 +43,8 @@ spec fn took_answer(before: Game, after: Game, so_far: [Exchange], line: Str) ->
       days.size == before.week.days.size + 1
         and days[..days.size - 1] == before.week.days
         and is_answered(so_far, days[days.size - 1].interview, line)
+        and days[days.size - 1].ruling is none
+        and identical(after.overnight_beliefs, before.beliefs)
         and have_reacted(before.beliefs, after.beliefs, days[days.size - 1], before.guest)
         and after.stage
           == if days.size < week.interview_count { Stage.inviting } else { Stage.studying }
@@ -50,7 +52,9 @@ spec fn took_answer(before: Game, after: Game, so_far: [Exchange], line: Str) ->
 }
 
 spec fn keeps_record(before: Game, after: Game) -> Bool {
-  identical(after.week, before.week) and identical(after.beliefs, before.beliefs)
+  identical(after.week, before.week)
+    and identical(after.beliefs, before.beliefs)
+    and identical(after.overnight_beliefs, before.overnight_beliefs)
 }
 
 // The line asks for this friend and nobody else, or with no guest, says to go alone.
@@ -71,7 +75,45 @@ spec fn took_invitation(before: Game, after: Game, line: Str) -> Bool {
       and every friend: Friend { not asks_for(friend, line) })
 }
 
-// Quitting ends the game, and no other command changes anything.
+// The friend who takes the paper has read its correction, and the others believe what they did.
+spec fn have_reconsidered(before: Game, after: Game, correction: Correction) -> Bool {
+  every friend: Friend {
+    if friend.paper == correction.paper and before.beliefs.get(friend) is some(believed) {
+      before.overnight_beliefs.get(friend) is some(overnight)
+        and after.beliefs.get(friend) == friends.reconsider(believed, overnight, correction)
+    } else {
+      after.beliefs.get(friend) == before.beliefs.get(friend)
+    }
+  }
+}
+
+// It's a morning with no ruling yet, and the command names this paper alone, and no other
+// interview.
+spec fn is_admissible(game: Game, command: Command, paper: Paper) -> Bool {
+  game.stage is :inviting | :studying
+    and (game.week.days.last() is some(latest) and latest.ruling is none)
+    and command.papers.has(paper)
+    and (every other in command.papers { other == paper })
+    and every day in command.days { day == game.week.days.size - 1 }
+}
+
+// A complaint gets its ruling, and changes a friend's mind only by a correction. One that isn't
+// admissible changes nothing.
+spec fn took_complaint(before: Game, after: Game, command: Command) -> Bool {
+  if command.papers.first() is some(paper) and is_admissible(before, command, paper) {
+    week.has_ruled(before.week, after.week, paper)
+      and identical(after, Game { ..before, week: after.week, beliefs: after.beliefs })
+      and if after.week.days[after.week.days.size - 1].ruling is some(:upheld(correction)) {
+        correction.paper == paper and have_reconsidered(before, after, correction)
+      } else {
+        identical(after.beliefs, before.beliefs)
+      }
+  } else {
+    identical(after, before)
+  }
+}
+
+// Quitting ends the game, and no other command but a complaint changes anything.
 spec fn took_command(before: Game, after: Game, is_quitting: Bool) -> Bool {
   keeps_record(before, after)
     and after.guest == before.guest
@@ -86,6 +128,8 @@ spec fn took_line(before: Game, after: Game, line: Str) -> Bool {
       :inviting => took_invitation(before, after, line)
       :studying | :finished => identical(after, before)
     }
+  } else if commands.parse(line) returns some(command) and command.verb == :complain {
+    took_complaint(before, after, command)
   } else {
     took_command(before, after, commands.parse(line) returns some(Command { verb: :quit, .. }))
   }

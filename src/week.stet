@@ -21,6 +21,9 @@ pub data Day {
 }
 
 pub fn Day.correction_in(self, paper: Paper) -> read Correction? {
+  claim if result is some(found) { found.paper == paper and @ruling == Ruling.upheld(found) }
+  claim if @ruling is some(:upheld(filed)) and filed.paper == paper { result is not none }
+
   if @ruling is some(:upheld(correction)) and correction.paper == paper { correction } else { none }
 }
 
@@ -96,16 +99,25 @@ pub fn Week.back_issues(self, paper: Paper) -> List<Article> {
 pub fn Week.question(self, paper: Paper) -> Question {
   claim result.asked.paper == paper
 
+  // The last headline's quotation is read back just when this paper hasn't corrected it.
+  claim if @days.last() is some(day) and day.articles[Int(paper)].lead is some(lead) {
+    (result.cited is none)
+      == (day.ruling is some(:upheld(filed))
+        and filed.paper == paper
+        and any reprint in filed.reprints { reprint.source == lead.source })
+  }
+
   correction = if @days.last() is some(day) { day.correction_in(paper) } else { none }
   questions.next(paper, @back_issues(paper), correction)
 }
 
-// Change anything about a week but a paper's own articles, such as what was really said, or the
-// other papers. Its reporter asks the same, word for word.
+// Change anything about a week but a paper's own articles and corrections, such as what was really
+// said, or the other papers. Its reporter asks the same, word for word.
 pub proof fn reporters_know_only_their_paper(paper: Paper, one: Week, another: Week) {
   require one.days.size == another.days.size
   require every day in 0..one.days.size {
     one.days[day].articles[Int(paper)] == another.days[day].articles[Int(paper)]
+      and one.days[day].correction_in(paper) == another.days[day].correction_in(paper)
   }
 
   claim if one.question(paper) returns first {
@@ -123,7 +135,7 @@ fn revealed(days: [Day]) -> List<Story> {
 }
 
 fn cover(interview: [Exchange], old_news: [Story]) -> Day {
-  claim result.interview == interview and result.old_news == old_news
+  claim result.interview == interview and result.old_news == old_news and result.ruling is none
   claim has_every_paper(result) and is_covered(result)
   claim every written in result.articles { quotes_faithfully(written, interview) }
 
@@ -165,14 +177,32 @@ pub fn Week.go_to_press(edit self, interview: [Exchange]) {
 
   // The interview is filed whole, and nothing that's already on file changes.
   claim @days.size == (old @days).size + 1 and @days[..@days.size - 1] == old @days
-  claim @days[@days.size - 1].interview == interview
+  claim @days[@days.size - 1].interview == interview and @days[@days.size - 1].ruling is none
 
   @days.push(cover(interview, revealed(@days)))
 }
 
-// Files the ruling on that paper's latest article.
+// The latest day has gained the ruling on that paper's article, and nothing else on file has
+// changed.
+pub spec fn has_ruled(before: Week, after: Week, paper: Paper) -> Bool {
+  last = before.days.size - 1
+  last >= 0
+    and after.days.size == before.days.size
+    and after.days[..last] == before.days[..last]
+    and after.days[last] == Day { ..before.days[last], ruling: after.days[last].ruling }
+    and after.days[last].ruling
+      == match council.correction_of(
+        before.days[last].articles[Int(paper)],
+        before.days[last].interview,
+      ) {
+        some(correction) => Ruling.upheld(correction)
+        none => Ruling.thrown_out
+      }
+}
+
 pub fn Week.hear_complaint(edit self, paper: Paper) {
-  require @days.last() is some(latest) and latest.ruling is none
+  proved require @days.last() is some(latest) and latest.ruling is none
+  claim has_ruled(old self, self, paper)
 
   edit day = @days[@days.size - 1]
   day.ruling = match council.correction_of(day.articles[Int(paper)], day.interview) {
