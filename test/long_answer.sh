@@ -62,3 +62,19 @@ grep -qF 'Twisted. In full, you denied that you are a cheat.' out
 "$PROGRAM" < answers > out
 grep -qF 'Twisted. In full, you never said that you rode part of the way.' out
 grep -qF 'Twisted. It has you saying that you ran on more than water,' out
+
+# Here are three huge answers that are all twisted, and so are all reprinted whole.
+{
+  repeat 55000 "I never gave up. "; echo "The first ends here!"
+  repeat 45000 "I never had a beer. "; echo "The second ends here?"
+  repeat 45000 "I never took the bus. "; echo "The third ends here."
+} > said
+
+{ cat said; echo /complain snoop; echo nobody; echo; echo; } > answers
+"$PROGRAM" < answers > out
+grep -qF 'We withdraw the claim that it rode part of the way.' out
+grep -qF 'We have had to print a correction' out
+
+sed 's/.*/"&"/' said | tr -d ' \n' > expected
+sed -n '/A CORRECTION/,/We withdraw/p' out | grep '^      ' | tr -d ' \n' > reprinted
+cmp expected reprinted
