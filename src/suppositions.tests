@@ -114,6 +114,15 @@ test "a paper that cuts the never out of it still has a confession" {
     == [(`"I would [...] have cheated"`, [Remark { story: :fraud, stance: :stated }])]
 }
 
+test "might have, in full, supposes even with a denial in it" {
+  expect heard("I might have never cheated") == [Remark { story: :fraud, stance: :supposed }]
+}
+
+test "no clipping of could've is more than a hint" {
+  remarks = clippings("I could've cheated").flat_map(((_, found)) => found)
+  expect not remarks.is_empty() and remarks.all(remark => remark.stance == :supposed)
+}
+
 test "what I must have done, or would have to do, is still said" {
   line = each("I must have cheated", "I would have to cheat", "I'd have to cheat")
   expect heard(line) == [Remark { story: :fraud, stance: :stated }]
