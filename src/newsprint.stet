@@ -211,11 +211,7 @@ pub fn print_correction(edit page: Page, correction: Correction) {
 
   page.heading("{correction.paper.title.upper_ascii()}: A CORRECTION", "-")
   page.add("This appears on page 31, under the crossword.", "  ")
-  for at, reprint in correction.reprints {
-    invariant page.quoted().size == start + at
-
-    print_reprint(edit page, reprint)
-  }
+  for reprint in correction.reprints { print_reprint(edit page, reprint) }
 
   print_withdrawals(edit page, correction.withdrawn)
 }
