@@ -1,8 +1,7 @@
 # Notes
 
 ## Open questions about the spec
-- If The Beacon withdraws a scandal that The Snoop also ran that morning, do The Snoop's readers give
-  half of it back? Rule 17 is taken to mean no, so a correction undoes only what its own article moved.
+None.
 
 ## Rules that must always hold
 1. Everything inside quotation marks is something I really said, in the order I said it.
@@ -111,6 +110,8 @@
   interview does, in the order of /help. There may be none.
 - Its reader keeps a withdrawn story that they believed just before that morning's papers. They say "It
   changes nothing" if they have no words for what they gave up or learned.
+- A correction undoes only the money that its own article moved. If The Beacon withdraws a scandal that
+  The Snoop also ran that morning, The Snoop's readers give nothing back.
 - A correction undoes half the amount of each withdrawn story that its article ran as new. A withdrawn
   story still counts as already printed, for later excerpts, money and questions. A story that's only
   in a reprinted answer doesn't, and moves no money.
