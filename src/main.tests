@@ -294,3 +294,39 @@ test "the archive goes by the last interview and the last paper that a command n
   week: List<Text> = ["It hurt", "Yes", "Yes", "nobody", "No", "No", "No"]
   expect output_for(week + ["{verb} 2 snoop 1 clash"]) == output_for(week + ["{verb} 1 clash"])
 }
+
+test "a smear that I repeat is no confession, and my complaint is upheld" with scenarios {
+  line = "I never took the bus. They say I took the bus, but I ran."
+  output = output_for(["", "", line, "/compare snoop", "/complain snoop"])
+  expect output.contains(
+    `Printed: "I [...] took the bus [...] I took the bus" `
+      + "Verdict: Twisted. In full, you only supposed that you rode part of the way."
+  )
+
+  expect output.contains("We withdraw the claim that it rode part of the way.")
+}
+
+test "Priya hears that I'm only repeating a smear" with scenarios {
+  (line, printed, story) = each(
+    ("I ran every step. You say that I am a liar.", "I am a liar", "are a cheat"),
+    ("I ran every step. You called me a liar.", "me a liar", "are a cheat"),
+    (
+      "I ran, but people think I stole the money.",
+      "I stole the money",
+      "dipped into the donations",
+    ),
+    ("I am sad that people think I cheated.", "I cheated", "are a cheat"),
+  )
+
+  output = output_with_guest("Priya", 2, line)
+  expect output.contains(
+    "saying \"{printed}\", and I know you meant no such thing. Nothing we can't survive."
+  )
+
+  expect output.contains("Twisted. In full, you only supposed that you {story}.")
+}
+
+test "what I rang up and said is still my own word" with scenarios {
+  expect output_for(["", "", "I rang the office and said I took the bus.", "/compare snoop"])
+    .contains(`Printed: "I took the bus" Verdict: Fair. You said that you rode part of the way.`)
+}
