@@ -1,0 +1,147 @@
+// Draws smears that I only repeat, and puts them in each place that README.md lists. What each is
+// about is known from how it was built, and is checked against /compare and a friend in the room.
+import ./friends
+import ./helpers { interview }
+import ./stories { Remark, Story }
+
+// All that /compare and a friend in the room have to go on.
+fn heard(line: Str) -> List<Remark> { friends.remarks_of(interview("", "", line)) }
+
+const plural_sources: List<Text> = [
+  "you",
+  "they",
+  "people",
+  "some people",
+  "the people",
+  "the papers",
+  "all the papers",
+  "some of you",
+  "reporters",
+]
+
+const singular_sources: List<Text> = [
+  "she",
+  "he",
+  "everyone",
+  "someone else",
+  "somebody",
+  "everyone around me",
+  "The Snoop",
+  "the Daily Clash",
+  "Snoop",
+  "that paper",
+  "your editor",
+  "her mum",
+  "a man in the crowd",
+  "Gerald",
+  "Gran",
+  "Ivy Grubb",
+]
+
+// After a comma, these aren't known to be names.
+const other_names: List<Text> = ["Bob", "bob", "Bob Smith", "Sally", "Ahmed"]
+
+table Smear | plural: Str                 | singular: Str               | story: Story {
+  say       | "say I took the bus"        | "says I took the bus"       | :ride
+  said      | "said that I stole"         | "said that I stole"         | :theft
+  think     | "think I gave up"           | "thinks I gave up"          | :quitting
+  claim     | "claim that I had a gin"    | "claims that I had a gin"   | :doping
+  wrote     | "wrote, \"I cheated\""      | "wrote: I cheated"          | :fraud
+  call      | "call me a liar"            | "calls me a liar"           | :fraud
+  called    | "called me a thief"         | "called me a thief"         | :theft
+  to_me     | "said to me that I cheated" | "said to me that I cheated" | :fraud
+  still     | "still think I cheated"     | "really thinks I cheated"   | :fraud
+  keep      | "keep saying I cheated"     | "keeps saying I cheated"    | :fraud
+  seem      | "seem to think I cheated"   | "seems to think I cheated"  | :fraud
+  have      | "have said I took the bus"  | "has said I took the bus"   | :ride
+}
+
+// Each way for one of these sources to spread a smear.
+fn repeated(smear: Smear, singular: [Text], plural: [Text] = []) -> List<Text> {
+  singular.map(source => "{source} {smear.singular}")
+    + plural.map(source => "{source} {smear.plural}")
+}
+
+const openings: List<Text> = [
+  "I ran every step",
+  "I am sad",
+  "I never took the train",
+  "I am not a cheat or a thief",
+  "I had a pint",
+  "I love the rhinos",
+  "I ran. Love the crowd",
+  "Gerald won",
+]
+
+const joints: List<Text> = [
+  ". ", "! ", "; ", ": ", " - ", "... ", " and ", ", and ", " but ", ", but ", " because ",
+  " while ", " although ", " so ", ", so now ", " yet ", " when ", " then ", " or ", " that ",
+]
+
+// The smear adds a supposition of its story, and changes nothing else.
+fn expect_only_supposed(before: Str, joint: Str, hearsay: Str, story: Story) {
+  line = "{before}{joint}{hearsay}."
+  expect (line, heard(line)) == (line, heard(before) + [Remark { story, stance: :supposed }])
+}
+
+test "what anyone else says of me is only supposed, wherever it comes" {
+  (opening, smear) = (each(openings), each(Smear.all))
+  for hearsay in repeated(smear, singular_sources, plural_sources) {
+    expect_only_supposed("", "", hearsay, smear.story)
+    for joint in joints + [", "] { expect_only_supposed(opening, joint, hearsay, smear.story) }
+  }
+}
+
+test "so is what any other name says, unless it follows a comma" {
+  (opening, smear) = (each(openings), each(Smear.all))
+  for hearsay in repeated(smear, other_names) {
+    expect_only_supposed("", "", hearsay, smear.story)
+    for joint in joints { expect_only_supposed(opening, joint, hearsay, smear.story) }
+  }
+}
+
+test "no run of smears is a confession" (parts: List<(u8, Smear, u8)>) {
+  var line = "I ran"
+  for (joint, smear, source) in parts {
+    choices = repeated(smear, singular_sources, plural_sources)
+    line.add(joints[joint % joints.size] + choices[source % choices.size])
+  }
+
+  expect (line, heard(line).filter(remark => remark.stance != :supposed)) == (line, [])
+}
+
+test "a source that the game knows needs nothing before it" {
+  (opening, smear) = (each("I know", "I cried after", "I ran every step"), each(Smear.all))
+  for hearsay in repeated(smear, ["Gerald", "Ivy", "the Snoop"], ["you", "they", "the papers"]) {
+    expect_only_supposed(opening, " ", hearsay, smear.story)
+  }
+}
+
+test "what I or we say, or what's said with no subject, is my own word" {
+  opening = each("I rang the office", "I rang Rex and the office", "I sat down. Rang the office")
+  verb = each("said", "claimed that", "wrote that", "think", "keep saying", "rang Bob to say")
+  for joint in [" and ", ", but ", ". "] {
+    for subject in ["", "I ", "we ", "then ", "later ", "finally ", "still ", "in the end "] {
+      line = "{opening}{joint}{subject}{verb} I took the bus"
+      expect (line, heard(line)) == (line, [Remark { story: :ride, stance: :stated }])
+    }
+  }
+}
+
+test "a smear hides no confession after it" {
+  line = "I ran. They say I cheated{each(", and ", ", but ", ". ")}I took the bus"
+  expect heard(line)
+    == [Remark { story: :fraud, stance: :supposed }, Remark { story: :ride, stance: :stated }]
+}
+
+test "a word such as says doesn't part a denial from what it denies" {
+  line = each(
+    "I never took that bus the Snoop says I caught",
+    "I never took that bus Bob says I caught",
+    "I did not, as Bob says, take the bus",
+    "I never, ever said I took the bus",
+    "I never, in my whole life, said I took the bus",
+  )
+
+  expect (line, heard(line)) == (line, [Remark { story: :ride, stance: :denied }])
+}
