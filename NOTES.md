@@ -1,7 +1,9 @@
 # Notes
 
 ## Open questions about the spec
-None.
+- Should what others say cover a list, as "accused of" does? "They say I am a fool and a liar" confesses
+  to lying even at the start of an answer, and the ticket has it heard everywhere as it is there. It's
+  left as it was, and README.md gives it as a limit, along with "They told me I cheated".
 
 ## Rules that must always hold
 1. Everything inside quotation marks is something I really said, in the order I said it.
@@ -27,6 +29,8 @@ None.
     interview.
 16. A complaint is upheld exactly when /compare calls something in that article twisted.
 17. Only that paper's own reporter and readers react to a correction, and only to what it prints.
+18. When I only repeat what somebody else says about me, in a way that README.md lists, neither /compare
+    nor a friend who was there takes it as my confession, wherever it comes in my answer.
 
 ## Other rules
 - An excerpt comes from one answer, and is one fragment or two. A fragment is a clause, which may have
@@ -72,6 +76,9 @@ None.
   anyone that I like Gerald" and "No way I like Gerald" only deny the praise.
 - A comma ends what's reported, unless a "that" or a quotation mark comes next. So does an "and" with
   no "that": "I never said that I cheated and took the bus" is heard as taking the bus.
+- What others believe, suggest, saw or heard is only supposed, like what they say, and so is what they
+  said "to me". Before such a verb, a word that the game doesn't know is taken for a name, unless it's an
+  adverb such as "later". "Nobody says I cheated", after a clause about me, is a denial.
 - An "if" covers its sentence, as far as a "but".
 - A list is only joined by commas, "or" and "and", so a dash, a colon or a "because" ends it too. Its
   things share the denial's subject and verb: "I never took the money or the train" denies the ride.

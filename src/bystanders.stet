@@ -8,7 +8,7 @@ import ./speech { Word }
 pub fn is_name(word: Word) -> Bool { spelling(word) is "gran" | "priya" | "hope" | "rex" | "ivy" }
 
 // Straight after a name, even a verb that the game doesn't know can show by its ending.
-fn is_verb(word: Word, role: Role) -> Bool {
+pub fn is_verb(word: Word, role: Role) -> Bool {
   if role.is_verb() or role is :report or form(word) is some(:verb) { return true }
   if exclamations.is_other_past_verb(word) or short_forms.could_have(word) is not none {
     return true

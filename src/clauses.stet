@@ -1,5 +1,6 @@
 // Divides an answer into clauses, and works out how far each "if" reaches.
 import ./bystanders
+import ./hearsay
 import ./lexicon { Role, form, spelling }
 import ./quote
 import ./reports { Lead }
@@ -41,6 +42,7 @@ type OpenClause {
   has_denial: Bool = false,
   is_only_hedges: Bool = true,
   is_only_yes_or_no: Bool = true,
+  fits_reply: Bool = true,
 }
 
 fn OpenClause.add(edit self, role: Role) {
@@ -51,6 +53,7 @@ fn OpenClause.add(edit self, role: Role) {
   if role.is_denial() and role is not :neither | :nor { @has_denial = true }
   if role is not :hedge | :filler { @is_only_hedges = false }
   if not role.is_yes_or_no() { @is_only_yes_or_no = false }
+  if not role.fits_reply() { @fits_reply = false }
 }
 
 // True if a clause that ran straight on from this one would complete it.
@@ -91,6 +94,12 @@ fn Splitter.is_before_noun(self, at: Size) -> Bool {
   @roles.get(at + 1) is some(next) and next.begins_noun() and not ends_sentence(@said[at].after)
 }
 
+// True if what somebody else says begins straight after the word at `at`.
+fn Splitter.is_before_hearsay(self, at: Size) -> Bool {
+  mark = punctuation(@said[at].after)
+  not ends_sentence(mark) and hearsay.begins_clause(@said, @roles, at + 1, mark.has(','))
+}
+
 // True at "the judges would" or "Gerald is", but not at the "a lie" of "that's a lie. Did".
 fn Splitter.begins_subject_and_verb(self, at: Size) -> Bool {
   verb_at = if @roles[at] is :determiner { at + 2 } else { at + 1 }
@@ -108,7 +117,8 @@ pub fn is_likening(said: [Word], at: Size) -> Bool {
 // True at the "so" of "so I ran", but not of "so tired". In "as a boy was hurt", the verb shows
 // that a clause follows after all.
 fn Splitter.joins_clause(self, at: Size) -> Bool {
-  @is_before_noun(at) and (not is_likening(@said, at) or @begins_subject_and_verb(at + 1))
+  (@is_before_noun(at) and (not is_likening(@said, at) or @begins_subject_and_verb(at + 1)))
+    or @is_before_hearsay(at)
 }
 
 // True at the "anyone" of "I never asked anyone" and the "people" of "I don't pay people to lie".
@@ -122,6 +132,21 @@ fn Splitter.is_denied_object(self, at: Size) -> Bool {
     or (not is_punctuated(@said[at]) and @said.get(at + 1) is some(next) and spelling(next) == "to")
 }
 
+const linking_verbs: Set<Text> = lexicon.set_of(
+  "am im aint is isnt its thats theres hes are arent youre was wasnt were werent "
+    + "has hasnt have havent ive weve had hadnt"
+)
+
+// True if the open clause, ended before `to`, would pass for a Yes or a No when it's only
+// unfinished, as "it was not" and "it's just that" are.
+fn Splitter.is_unfinished(self, to: Size) -> Bool {
+  if not @open.fits_reply { return false }
+
+  last = @roles[@open.from..to].find_last_where(role => role is not :filler | :denial | :that)
+    else return false
+  linking_verbs.has(spelling(@said[@open.from + last]).replace("'", ""))
+}
+
 // Players often leave out punctuation, so a new subject is enough to begin a clause. "A lie" isn't,
 // since in "that's a lie did you hear" it's far more likely to be ending one.
 fn Splitter.begins_clause(self, at: Size) -> Bool {
@@ -132,6 +157,10 @@ fn Splitter.begins_clause(self, at: Size) -> Bool {
   if previous.reports() { return role.begins_noun() }
   if previous is :yes | :no and @open.is_only_yes_or_no { return role.begins_noun() }
   if previous is :addition | :determiner { return false }
+  if previous is :that and at - 1 > @open.from and @is_before_hearsay(at - 1) {
+    return not @is_unfinished(at)
+  }
+
   if @is_denied_object(at) { return false }
   if role.is_subject_pronoun() { return @open.has_subject or not previous.is_helper() }
   if not @begins_subject_and_verb(at) {
@@ -148,6 +177,12 @@ fn Splitter.ends_disclaimer(self, at: Size) -> Bool {
 
   next = @roles[at + 1]
   next.is_subject_pronoun() or next.is_name() or @begins_subject_and_verb(at + 1)
+}
+
+// True at the "and" of "it hurts and Gerald says", but not of "the Snoop and Gerald say".
+fn Splitter.joins_hearsay(self, at: Size) -> Bool {
+  @is_before_hearsay(at)
+    and (@open.has_report or @said[@open.from..at].any(word => form(word) is some(:verb)))
 }
 
 // What the open clause would leave open, if it ended before `to`.
@@ -199,13 +234,15 @@ fn Splitter.take_word(edit self, at: Size) {
     }
     // The "and" in "Gerald and I" joins two names, and not two clauses.
     :addition if @open.has_verb or not @open.has_subject => @close(at, at + 1)
-    :addition if @ends_disclaimer(at) => @close(at, at + 1)
+    :addition if @ends_disclaimer(at) or @joins_hearsay(at) => @close(at, at + 1)
     :that | :weak_joint if @goes_on_reporting(at) => {
       @close(if not is_first and is_listing(@said[at - 1]) { at - 1 } else { at }, at + 1)
       @open.is_also_reported = true
     }
     :weak_joint if is_first or @joins_clause(at) => @close(at, at + 1)
-    :that if @is_before_noun(at) and @reports_that(at) => @close(at, at + 1, true)
+    :that if @reports_that(at) and (@is_before_noun(at) or @is_before_hearsay(at)) => {
+      @close(at, at + 1, true)
+    }
     else => {
       if @begins_clause(at) { @close(at, at, @lead(at) is :report) }
 
@@ -251,6 +288,7 @@ fn Splitter.take_punctuation(edit self, at: Size) {
     if @roles.get(next) is not some(:jest) { @end_scope() }
   } else if @is_before_noun(at)
       or (mark.has(',') and bystanders.begins_clause(@said, @roles, next))
+      or @is_before_hearsay(at)
       or @roles.get(next) is some(:nor)
       or @open.is_only_yes_or_no {
     @close(next, next, next < @said.size and @lead(next).reports(@said[next]))

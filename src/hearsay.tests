@@ -17,6 +17,7 @@ const plural_sources: List<Text> = [
   "all the papers",
   "some of you",
   "reporters",
+  "the Snoop and the Clash",
 ]
 
 const singular_sources: List<Text> = [
@@ -31,10 +32,10 @@ const singular_sources: List<Text> = [
   "Snoop",
   "that paper",
   "your editor",
-  "her mum",
-  "a man in the crowd",
+  "her boss",
+  "a man in the street",
   "Gerald",
-  "Gran",
+  "Priya",
   "Ivy Grubb",
 ]
 
@@ -69,7 +70,7 @@ const openings: List<Text> = [
   "I am not a cheat or a thief",
   "I had a pint",
   "I love the rhinos",
-  "I ran. Love the crowd",
+  "I ran. Love the hat",
   "Gerald won",
 ]
 
@@ -126,6 +127,28 @@ test "what I or we say, or what's said with no subject, is my own word" {
       expect (line, heard(line)) == (line, [Remark { story: :ride, stance: :stated }])
     }
   }
+}
+
+test "believe me is said to the reporter, and takes nothing back" {
+  line = "I am a cheat and a thief"
+  expect heard("{line}, believe me") == heard(line)
+}
+
+test "what comes before a smear doesn't become a Yes" {
+  line = "{each("It's just", "It is")} that {each("you say", "Bob says")} I cheated"
+  expect (line, heard(line)) == (line, [Remark { story: :fraud, stance: :supposed }])
+}
+
+test "the examples in README.md of smears that are still misread" {
+  line = each(
+    "I ran, Bob says I cheated",
+    "I know Bob says I cheated",
+    "They told me I cheated",
+    "I cheated, they say",
+    "They say I am a fool and a liar",
+  )
+
+  expect (line, heard(line)) == (line, [Remark { story: :fraud, stance: :stated }])
 }
 
 test "a smear hides no confession after it" {

@@ -36,7 +36,7 @@ pub table Role    | spellings: Str {
       + "why_would how_could thought_about wanted_to tempted_to accused_of"
   jest            | "just_kidding only_kidding just_joking only_joking"
   report
-    | "say says said think thinks thought believe claim claims wrote call called saw "
+    | "say says said think thinks thought believe claim claims wrote call calls called saw "
       + "saying claiming calling suggest suggesting pretend heard "
       + "believes believed claimed suggests suggested pretended written"
   condition       | "if unless whether suppose supposing provided imagine"
@@ -132,6 +132,8 @@ fn index<T: Plain>(kinds: [T], spellings: fn(T) -> Text) -> Map<Text, T> {
   by_spelling
 }
 
+pub fn set_of(spellings: Str) -> Set<Text> { Set.of(spellings.words().map(word => copy word)) }
+
 pub fn Role.is_helper(self) -> Bool {
   self is :helper | :singular_helper | :other_helper | :denying_verb | :refusal
 }
@@ -144,7 +146,20 @@ pub fn Role.is_denial(self) -> Bool {
 
 pub fn Role.is_yes_or_no(self) -> Bool { @is_denial() or self is :yes | :truth | :hedge | :filler }
 
+pub fn Role.answers(self) -> Bool {
+  @is_helper() or @is_denial() or self is :yes | :truth | :hedge
+}
+
+// True of any word that a short reply can have in it.
+pub fn Role.fits_reply(self) -> Bool {
+  @answers() or self is :speaker | :me | :he | :thing | :that | :filler | :weak_joint
+}
+
 pub fn Role.reports(self) -> Bool { self is :report | :refutation | :truth }
+
+pub fn Role.is_joint(self) -> Bool {
+  self is :contrast | :condition | :addition | :weak_joint | :that
+}
 
 pub fn Role.is_subject_pronoun(self) -> Bool { self is :speaker | :he | :stranger }
 

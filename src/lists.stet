@@ -2,6 +2,7 @@
 // so that it can print either, but to a listener "a liar" is still part of the denial.
 import ./bystanders
 import ./clauses { Clause }
+import ./hearsay
 import ./lexicon { Cue, Role, form, spelling }
 import ./speech { Word }
 
@@ -86,7 +87,9 @@ fn is_preamble(word: Word, role: Role) -> Bool {
 // True if the words from..to name a thing, with no verb of their own.
 fn is_thing(said: [Word], roles: [Role], cues: [Cue?], from: Size, to: Size) -> Bool {
   if roles[from..to].all(role => role is :filler) { return true }  // An aside doesn't end a list.
-  if bystanders.begins_clause(said, roles, from) { return false }
+  if bystanders.begins_clause(said, roles, from) or hearsay.begins_clause(said, roles, from) {
+    return false
+  }
 
   var start = from
   while start < to and is_preamble(said[start], roles[start]) { start += 1 }

@@ -3,6 +3,7 @@
 import ./bystanders
 import ./clauses { Clause }
 import ./exclamations { Spared }
+import ./hearsay
 import ./lexicon { Cue, Role }
 import ./lists
 import ./reports { Lead }
@@ -75,8 +76,11 @@ fn Context.subject_of(self, said: [Word], roles: [Role]) -> Party {
   if is_bystander and verb_at is none { return :bystander }  // As in "Priya left me".
 
   before_verb = roles[..verb_at else roles.size]
-  if before_verb.filter_map(role => @party(role)).first() is some(party) { return party }
-  if is_bystander { return :bystander }
+  named = before_verb.filter_map(role => @party(role)).first()
+  if named is some(party) and (party != :me or before_verb.has(:speaker)) { return party }
+  if named is none and is_bystander { return :bystander }
+  if hearsay.has_other_subject(said, roles) { return :other }  // Even in "they said to me".
+  if named is not none { return :me }
 
   at = verb_at else return @subject else :other
   if before_verb.any(role => role.begins_noun() or role is :plain | :that) { return :other }
@@ -218,10 +222,7 @@ fn stance(is_supposed: Bool, is_denied: Bool) -> Stance {
 
 // A short reply, such as "Yes", "Not yet" or "I did not", which has no news of its own.
 fn is_reply(roles: [Role]) -> Bool {
-  roles.any(role => answers(role))
-    and roles.all(
-      role => answers(role) or role is :speaker | :me | :he | :thing | :that | :filler | :weak_joint
-    )
+  roles.any(role => role.answers()) and roles.all(role => role.fits_reply())
 }
 
 // A reply such as "it is" or "you are", which after "that's a lie" only says so again.
@@ -231,10 +232,6 @@ fn is_tag(roles: [Role]) -> Bool {
       role => role is :thing | :that | :filler | :weak_joint
         or (role.is_helper() and not role.is_denial())
     )
-}
-
-fn answers(role: Role) -> Bool {
-  role.is_helper() or role.is_denial() or role is :yes | :truth | :hedge
 }
 
 // True at the verb of "I stole nothing", but not at the noun of "he is my friend, nothing less".
@@ -410,6 +407,7 @@ fn Reader.is_alternative(self, clause: Clause) -> Bool {
   @context.list is not none
     and lists.follows_or(@said, clause.from)
     and not roles[0].begins_noun()
+    and not hearsay.has_other_subject(@said[clause.from..clause.to], roles)
     and not roles.any(role => role.is_denial())
 }
 
@@ -488,7 +486,8 @@ fn Reader.take_clause(edit self, clause: Clause, next: Clause?) {
   @context.reporter = Reporter {
     is_denying,
     is_hearsay: is_supposed
-      or (roles.has(:report) and scene.sparing(@context.spared).subject != :me),
+      or (roles.has(:report) and scene.sparing(@context.spared).subject != :me)
+      or hearsay.ends_with_source(said, roles),
     is_unsure: is_denying and (is_unsurely_denied or @is_unsure(clause)),
   }
 
