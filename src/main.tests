@@ -330,3 +330,52 @@ test "what I rang up and said is still my own word" with scenarios {
   expect output_for(["", "", "I rang the office and said I took the bus.", "/compare snoop"])
     .contains(`Printed: "I took the bus" Verdict: Fair. You said that you rode part of the way.`)
 }
+
+test "someone else at the bus stop isn't a Yes" with scenarios {
+  output = output_for(["Thank you to everyone.", "", "It was someone else.", "/compare"])
+  expect output.contains(
+    `You said: [Thank you to everyone]. Printed: "Thank you to everyone" `
+      + "Verdict: Fair. You said that you owe everything to your supporters."
+  )
+
+  expect output.contains(`the rhino squirmed: "It was someone else"`)
+  expect output.contains(
+    `You said: [It was someone else]. Printed: "It was someone else" Misquoted?`
+  )
+}
+
+test "hating everyone at the sanctuary isn't devotion" with scenarios {
+  expect output_for(["", "", "I hate everyone at the sanctuary.", "/compare snoop"]).contains(
+    `Printed: "I hate everyone at the sanctuary" `
+      + "Verdict: Fair. You said that you have no time for the charity."
+  )
+}
+
+test "what someone else did still says nothing against me" with scenarios {
+  output = output_for([
+    "I helped someone who gave up.",
+    "",
+    "I bet someone else took the bus.",
+    "/compare",
+  ])
+  expect output.contains(
+    `You said: [I helped someone] who gave up. Printed: "I helped someone" Verdict: Fair.`
+  )
+
+  expect output.contains(
+    `You said: [I] helped someone who [gave up]. Printed: "I [...] gave up" `
+      + "Verdict: Twisted. In full, you never said that you gave up along the way."
+  )
+
+  expect output.contains(
+    `You said: [I] bet someone else [took the bus]. Printed: "I [...] took the bus" `
+      + "Verdict: Twisted. In full, you never said that you rode part of the way."
+  )
+}
+
+test "a paper quotes someone and their who together, if that suits it better" with scenarios {
+  expect output_for(["I am just someone who loves rhinos.", "", "", "/compare beacon"]).contains(
+    `Printed: "I am just someone who loves rhinos" `
+      + "Verdict: Fair. You said that you did it all for the rhinos."
+  )
+}
