@@ -1,0 +1,154 @@
+// Puts "someone" and its like in the middle of a clause. "Somebody" has no part in the game's
+// grammar, so it shows how the same words are heard and quoted when nothing is cut off.
+import ./friends
+import ./helpers { coverage, interview }
+import ./stories { Remark, Stance }
+
+// All that /compare and a friend in the room have to go on.
+fn heard(line: Str) -> List<Remark> { friends.remarks_of(interview("", "", line)) }
+
+// What each paper quotes from a line, and reports it as saying.
+fn clippings(line: Str) -> List<(Text, List<Remark>)> {
+  coverage(interview("", "", line))
+    .flat_map(written => written.passages)
+    .map(passage => (passage.quote.text(), copy passage.news))
+}
+
+// What the line states against me or Gerald.
+fn confessed(line: Str) -> List<Remark> {
+  heard(line).filter(remark => remark.stance == :stated and remark.story.paper != :beacon)
+}
+
+const people: List<Text> = ["everyone", "everybody", "someone", "anyone", "people"]
+
+// Each of these would be a Yes or a No if it stood alone.
+const unfinished_replies: List<Text> = [
+  "It was",
+  "It's",
+  "It was just",
+  "That was not",
+  "It wasn't",
+  "There is",
+  "I am",
+  "I'm not",
+  "I had",
+  "Not",
+  "Hardly",
+  "Absolutely",
+  "Definitely",
+]
+
+const openings: List<Text> = [
+  "I did",
+  "Thank you to",
+  "I hate",
+  "I love",
+  "I helped",
+  "I saw",
+  "I never told",
+  "I could have tripped",
+  "I took the bus with",
+  "Gerald is rude to",
+]
+
+const endings: List<Text> = [
+  "",
+  " else",
+  " involved",
+  " at the sanctuary",
+  " outside the charity",
+  " like Gerald",
+  " wearing grey",
+  " for their kind help",
+  " a chilled beer",
+  " to the finish",
+  ", honestly",
+]
+
+test "with no verb of their own, they're heard and quoted as somebody is" {
+  (opening, person) = (each(unfinished_replies + openings), each(people))
+  for ending in endings {
+    line = "{opening} {person}{ending}."
+    plain = line.replace(person, "somebody")
+    expect (line, heard(line)) == (line, heard(plain))
+    expect clippings(line).map(((text, news)) => (text.replace(person, "somebody"), copy news))
+      == clippings(plain)
+  }
+}
+
+const predicates: List<Text> = [
+  "called Bob",
+  "dressed as a rhino",
+  "else took it",
+  "in the street saw it",
+  "who fell",
+  "that fell",
+  "I know",
+  "knows",
+]
+
+test "nothing becomes a Yes or a No because they come next, even with a verb" {
+  (opening, person) = (each(unfinished_replies + ["It's just that"]), each(people))
+  for predicate in predicates {
+    line = "{opening} {person} {predicate}."
+    expect (line, heard(line)) == (line, [])
+    expect (line, clippings(line).flat_map(((_, news)) => news)) == (line, [])
+  }
+}
+
+test "a finished reply is still a reply" {
+  (reply, stance) =
+    each(("Yes", Stance.stated), ("I did", :stated), ("No", :denied), ("I didn't", :denied))
+  line = "{reply}{each(" ", ", ")}{each("everyone", "someone", "people")} saw it"
+  expect (line, heard(line)) == (line, [Remark { story: :ride, stance }])
+}
+
+const deeds: List<Text> = [
+  "took the bus", "gave up", "cheated", "had a beer", "is a cheat", "never stole", "said I stole",
+]
+
+test "a verb of their own makes the deed theirs" {
+  (opening, person) = (each("I bet", "I think", "I ran", "I had", "I never stopped"), each(people))
+  for more in [
+    "", " else", " really", ", frankly,", " in the street", " on that hill", " my size",
+  ] {
+    for deed in deeds {
+      line = "{opening} {person}{more} {deed}."
+      expect (line, confessed(line)) == (line, [])
+    }
+  }
+}
+
+test "so does a who" {
+  (opening, person) = (each("I helped", "I am", "It was", "I met the", "I never met"), each(people))
+  for link in [" who", ", who", " else who", " in the street who", " that"] {
+    for deed in deeds + ["steals", "hates the charity", "fell and took the bus"] {
+      line = "{opening} {person}{link} {deed}."
+      expect (line, confessed(line)) == (line, [])
+    }
+  }
+
+  expect confessed("{opening} {person} {each("who's a cheat", "whose son cheats")}") == []
+}
+
+test "a who is left out of a quotation that it adds nothing to" {
+  person = each(people)
+  expect clippings("I helped {person} who {each(deeds)}")[0]
+    == ("\"I helped {person}\"", [Remark { story: :rescue, stance: :stated }])
+}
+
+test "a denial or a supposition reaches over a who" {
+  opening = each("I never met", "I am not", "I could have met", "They say I met")
+  line = "{opening} {each(people)} who {each("hates", "tripped")} Gerald"
+  expect (line, confessed(line)) == (line, [])
+}
+
+test "what I do next is mine" {
+  line = "I thanked {each(people)}{each(" and", " and then", " but", ".")} took the bus"
+  expect (line, confessed(line)) == (line, [Remark { story: :ride, stance: :stated }])
+}
+
+test "after punctuation or a joining word, they begin a clause" {
+  line = "It hurt{each(", ", ". ", " and ", " so ", " but ")}{each(people)} at the line"
+  expect clippings(line)[0].0 == `"It hurt"`
+}
