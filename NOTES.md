@@ -4,6 +4,8 @@
 - Should what others say cover a list, as "accused of" does? "They say I am a fool and a liar" confesses
   to lying even at the start of an answer, and the ticket has it heard everywhere as it is there. It's
   left as it was, and README.md gives it as a limit, along with "They told me I cheated".
+- Should "I am not someone who cheats" deny that I cheat? The ticket has the "who" begin a clause about
+  that other person, so it now says nothing about me.
 
 ## Rules that must always hold
 1. Everything inside quotation marks is something I really said, in the order I said it.
@@ -31,6 +33,7 @@
 17. Only that paper's own reporter and readers react to a correction, and only to what it prints.
 18. When I only repeat what somebody else says about me, in a way that README.md lists, neither /compare
     nor a friend who was there takes it as my confession, wherever it comes in my answer.
+19. No clause of mine is heard as a Yes or a No just because "someone" or "everyone" comes next.
 
 ## Other rules
 - An excerpt comes from one answer, and is one fragment or two. A fragment is a clause, which may have
@@ -62,6 +65,11 @@
   a noun it describes the noun, as in "a man that's cheated", unless it goes on to "lie" or "lying".
 - "Its" isn't a short form where it plainly owns something, as in "I took its money". Nor is a short
   form that the words break off at, so a paper can't clip "It's" from "It's nonsense" as a Yes.
+- The verb of "someone" and its like can come after a description, as in "someone in the street took it",
+  and a word in -ing isn't one, apart from the likes of "saying". Even with a verb, they stay with an
+  unfinished reply, such as "It was", "I had", "Not" or "Absolutely". "Yes", "No" and "I did" are finished.
+- Their "who" can come after a comma or a description, and "whose", or a "that" before a verb, will do for
+  it. A denial or a supposition reaches over it, as in "I never met anyone who hates Gerald".
 - An exclamation can still tell a story that needs no subject, as "Agony!" and "Thanks to the crowd!"
   do. A semicolon doesn't begin one: "I am no cheat; a hero" is about me.
 - "What a lie" or "Liar" isn't about us however the sentence goes on, and nor is "What a lie about me!"

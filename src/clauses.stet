@@ -5,17 +5,21 @@ import ./lexicon { Role, form, spelling }
 import ./quote
 import ./reports { Lead }
 import ./speech { Word }
+import ./strangers
 
 // The words from..to of an answer. The "and", "but" or "if" before them belongs to no clause.
 pub data Clause {
   from: Size,
   to: Size,
-  // It completes the clause before it, as in "I never said | I cheated".
+  // It completes the clause before it, as in "I never said | I cheated" and "I helped someone | who
+  // gave up".
   is_reported: Bool = false,
   // It's reported along with an earlier one, as in "I never said I cheated | or that I stole".
   is_also_reported: Bool = false,
   // It's under an "if", in a question, or taken back as a joke.
   is_supposed: Bool = false,
+  // It has a "someone" or the like after its start, whom a "who" can go on to describe.
+  has_stranger: Bool = false,
 }
 
 // A scope is the part of a sentence that one "if" covers. It ends at a "but" or an "and if".
@@ -37,6 +41,7 @@ type OpenClause {
   has_subject: Bool = false,
   has_verb: Bool = false,
   has_report: Bool = false,
+  has_stranger: Bool = false,
   // It has an "of course" or the like, with no denial after it, as "certainly not" has.
   is_affirming: Bool = false,
   has_denial: Bool = false,
@@ -71,6 +76,7 @@ fn Splitter.close(edit self, to: Size, next: Size, is_reported: Bool = false) {
       to,
       is_reported: @open.is_reported,
       is_also_reported: @open.is_also_reported,
+      has_stranger: @open.has_stranger,
     })
 
     @was_in_report = @is_in_report()
@@ -132,19 +138,43 @@ fn Splitter.is_denied_object(self, at: Size) -> Bool {
     or (not is_punctuated(@said[at]) and @said.get(at + 1) is some(next) and spelling(next) == "to")
 }
 
-const linking_verbs: Set<Text> = lexicon.set_of(
+const needs_more: Set<Text> = lexicon.set_of(
   "am im aint is isnt its thats theres hes are arent youre was wasnt were werent "
-    + "has hasnt have havent ive weve had hadnt"
+    + "has hasnt have havent ive weve had hadnt not hardly without absolutely definitely certainly"
 )
 
 // True if the open clause, ended before `to`, would pass for a Yes or a No when it's only
-// unfinished, as "it was not" and "it's just that" are.
+// unfinished, as "it was not", "it's just that" and the "not" of "not everyone" are.
 fn Splitter.is_unfinished(self, to: Size) -> Bool {
   if not @open.fits_reply { return false }
 
-  last = @roles[@open.from..to].find_last_where(role => role is not :filler | :denial | :that)
-    else return false
-  linking_verbs.has(spelling(@said[@open.from + last]).replace("'", ""))
+  last = @roles[@open.from..to].find_last_where(
+    role => role is not :filler and (@open.is_only_yes_or_no or role is not :denial | :that)
+  ) else return false
+  needs_more.has(spelling(@said[@open.from + last]).replace("'", ""))
+}
+
+// True at a "someone" or the like that stays with the words before it. "No" is whole without it.
+fn Splitter.is_object(self, at: Size) -> Bool {
+  if not strangers.may_be_object(@said[at], @roles[at]) { return false }
+  if @is_unfinished(at) { return true }
+
+  previous = @roles[at - 1]
+  previous is not :that | :nor
+    and not (previous is :yes | :no and @open.is_only_yes_or_no)
+    and not strangers.is_subject(@said, @roles, at)
+}
+
+// True if more than "maybe" or "all the" has come before `at` in the open clause.
+fn Splitter.is_past_start(self, at: Size) -> Bool {
+  if @open.is_only_hedges or @roles[at - 1] is :addition { return false }
+
+  for earlier in reverse @open.from..at {
+    is_preamble = @roles[earlier] is :determiner or form(@said[earlier]) is some(:quantity | :of)
+    if not is_preamble { return true }
+  }
+
+  false
 }
 
 // Players often leave out punctuation, so a new subject is enough to begin a clause. "A lie" isn't,
@@ -154,6 +184,7 @@ fn Splitter.begins_clause(self, at: Size) -> Bool {
 
   (previous, role) = (@roles[at - 1], @roles[at])
   if role is :nor | :jest { return true }
+  if @is_object(at) { return false }
   if previous.reports() { return role.begins_noun() }
   if previous is :yes | :no and @open.is_only_yes_or_no { return role.begins_noun() }
   if previous is :addition | :determiner { return false }
@@ -244,9 +275,20 @@ fn Splitter.take_word(edit self, at: Size) {
       @close(at, at + 1, true)
     }
     else => {
-      if @begins_clause(at) { @close(at, at, @lead(at) is :report) }
+      if @open.has_stranger and strangers.is_relative(@said, @roles, at) {
+        @close(at, at, true)
+      } else if @begins_clause(at) {
+        @close(at, at, @lead(at) is :report)
+      }
 
       if role is :jest { @is_scope_supposed = true }
+      if strangers.may_be_object(@said[at], role) and @is_past_start(at) {
+        @open.has_stranger = true
+      }
+
+      if at == @open.from and @open.is_reported and strangers.is_relative(@said, @roles, at) {
+        @open.has_subject = true
+      }
 
       // The verb of "Priya left me" has no role, but an "and" after it still ends the clause.
       if (is_first or @roles[at - 1] is :addition) and bystanders.begins_clause(@said, @roles, at) {

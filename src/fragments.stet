@@ -110,7 +110,8 @@ fn cuttings(said: [Word], roles: [Role]) -> List<List<Size>> {
     own = lengths(clause, cues).flat_map(places => thinnings(places, to_cut))
     found.extend(own)
 
-    // Some clauses only make their point with the one before, as in "I doubt | Gerald is honest".
+    // Some clauses only make their point with the one before, as in "I doubt | Gerald is honest"
+    // and "I am someone | who loves rhinos".
     if index > 0 and clause.is_reported { found.push(span(parts[index - 1].from, clause.to)) }
     found.append(own.flat_map(places => splices(places, to_cut, names)))
     note_names(edit names, said, roles, clause)

@@ -17,6 +17,12 @@ test "a clause can lose its if, or whoever said it" {
   expect texts("They say we lie") == ["They say", "we lie", "They say we lie"]
 }
 
+test "someone and their who can be quoted apart or together" {
+  expect texts("We met someone who fell")
+    == ["We met someone", "who fell", "We met someone who fell"]
+  expect texts("All those people who fell") == ["All those people who fell"]
+}
+
 test "an earlier name can take over a later verb that agrees with it" {
   expect texts("I like the giraffe but the hill is awful")
     == ["I like the giraffe", "the hill is awful", "the giraffe [...] is awful"]

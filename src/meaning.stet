@@ -10,6 +10,7 @@ import ./reports { Lead }
 import ./short_forms
 import ./speech { Word }
 import ./stories { Remark, Stance, Story }
+import ./strangers
 import ./suppositions
 
 type Party = me | rival | cause | bystander | other
@@ -23,6 +24,8 @@ pub type Context {
   // The words broke off in the middle of a sentence, or just before a reported clause.
   is_mid_sentence: Bool = false,
   lead: Lead = :nothing,
+  // They broke off where a "who" would describe somebody else, as after "I helped someone".
+  awaits_who: Bool = false,
   // This applies to the next clause if it's a reported one.
   reporter: Reporter = Reporter {},
   list: OpenList? = none,
@@ -71,6 +74,8 @@ fn Context.party(self, role: Role) -> Party? {
 
 // A clause with no subject, as in "and took the bus", borrows that of the clause before.
 fn Context.subject_of(self, said: [Word], roles: [Role]) -> Party {
+  if strangers.find_subject(said, roles) is some(at) { return @subject_of(said[at..], roles[at..]) }
+
   verb_at = roles.find_where(role => role.is_verb())
   is_bystander = bystanders.begins_clause(said, roles, 0)
   if is_bystander and verb_at is none { return :bystander }  // As in "Priya left me".
@@ -455,6 +460,12 @@ fn Reader.take_clause(edit self, clause: Clause, next: Clause?) {
   cues = @cues[clause.from..clause.to]
   parties = roles.map(role => @context.party(role))
   var scene = @context.scene(said, roles, cues)
+  if clause.is_reported
+      and strangers.is_relative(said, roles, 0)
+      and parties.get(1) is not some(some(_)) {
+    scene.subject = :other  // Unless it names its own subject, as "who Gerald tripped" does.
+  }
+
   var subjects = if roles[0] is :nor { copy @context.alternatives } else { [] }
   is_alternative = @is_alternative(clause)
   goes_on_supposing = is_alternative and @context.list?.is_supposed == true
@@ -524,13 +535,20 @@ pub fn read_on(typed: [Word], context: Context) -> Reading {
   said = if longhand is some(words) { words[..] } else { typed }
   roles = short_forms.roles_of(said)
   cues = lexicon.cues_of(said)
-  split = clauses.split(said, roles, said.first() is some(first) and context.lead.reports(first))
+  is_reported = said.first() is some(first)
+    and (context.lead.reports(first)
+      or (context.awaits_who and strangers.is_relative(said, roles, 0)))
+  split = clauses.split(said, roles, is_reported)
   parts = lists.with_alternatives_whole(split, said, roles)
   var reader = Reader { said, roles, cues, begins_sentence: not context.is_mid_sentence, context }
 
   reader.context.lead = parts.last().map(last => last.lead(said, roles)) else :nothing
   reader.context.is_mid_sentence =
     said.last() is some(last) and not clauses.ends_sentence(last.after)
+  reader.context.awaits_who = reader.context.is_mid_sentence
+    and parts.last() is some(last)
+    and last.has_stranger
+    and last.to == said.size
   for index, clause in parts {
     next = parts.get(index + 1).map(part => copy part)
     if clause.is_reported { reader.last_reporter = reader.context.reporter }

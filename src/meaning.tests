@@ -199,6 +199,9 @@ table Piece | text: Str {
   told      | "I never told you"
   said      | "I never said"
   quoted    | "'I stole'"
+  someone   | "I never met someone"
+  who       | "who hates the charity"
+  hearsay   | "people say"
 }
 
 test "reading on from the end of any clause is the same as reading straight through" (

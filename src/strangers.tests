@@ -71,6 +71,10 @@ test "with no verb of their own, they're heard and quoted as somebody is" {
     line = "{opening} {person}{ending}."
     plain = line.replace(person, "somebody")
     expect (line, heard(line)) == (line, heard(plain))
+
+    // A paper likes a fragment with a noun in its first two words, and "somebody" isn't known as
+    // one.
+    if not opening.has(' ') { continue }
     expect clippings(line).map(((text, news)) => (text.replace(person, "somebody"), copy news))
       == clippings(plain)
   }
@@ -111,6 +115,7 @@ test "a verb of their own makes the deed theirs" {
   (opening, person) = (each("I bet", "I think", "I ran", "I had", "I never stopped"), each(people))
   for more in [
     "", " else", " really", ", frankly,", " in the street", " on that hill", " my size",
+    " or other",
   ] {
     for deed in deeds {
       line = "{opening} {person}{more} {deed}."
@@ -120,7 +125,8 @@ test "a verb of their own makes the deed theirs" {
 }
 
 test "so does a who" {
-  (opening, person) = (each("I helped", "I am", "It was", "I met the", "I never met"), each(people))
+  (opening, person) =
+    (each("I helped", "I am", "It was", "I met the", "I met some", "I never met"), each(people))
   for link in [" who", ", who", " else who", " in the street who", " that"] {
     for deed in deeds + ["steals", "hates the charity", "fell and took the bus"] {
       line = "{opening} {person}{link} {deed}."
