@@ -379,3 +379,20 @@ test "a paper quotes someone and their who together, if that suits it better" wi
       + "Verdict: Fair. You said that you did it all for the rhinos."
   )
 }
+
+test "a quotation doesn't end on a that or an even" with scenarios {
+  (line, printed) = each(
+    ("It hurt so much that I cried.", "It hurt so much"),
+    ("I kept going even though my legs hurt.", "I kept going [...] my legs hurt"),
+  )
+
+  expect output_for([line, "", "", "/compare beacon"])
+    .contains("Printed: \"{printed}\" Verdict: Fair. You said that you ran through agony.")
+}
+
+test "a denial before an even when is still a denial" with scenarios {
+  expect output_for(["", "", "I never took the bus, even when I was last.", "/compare snoop"])
+    .contains(
+      `Printed: "I [...] took the bus" Verdict: Twisted. In full, you denied that you rode part `
+    )
+}
