@@ -35,6 +35,57 @@ test "the scissors take a short form as one word" {
   expect texts("Gerald won, youre slow") == ["Gerald won, youre slow"]
 }
 
+const first_clauses: List<Text> = [
+  "It hurt so much",
+  "I am glad",
+  "I never ran so fast",
+  "I took the bus home",
+  "I nearly quit",
+]
+
+const second_clauses: List<Text> = [
+  "I cried",
+  "he never cheated",
+  "everyone stared",
+  "Gerald was rude",
+  "the hill is awful",
+  "you say I stole",
+]
+
+fn remarks(line: Str) -> List<Remark> { meaning.understand(speech.words(line), :ride) }
+
+test "a that or an even before a clause is left out as an and is, and changes no meaning" {
+  (first, second) = (each(first_clauses), each(second_clauses))
+  for (joint, plain) in [
+    ("that", "and"),
+    ("even though", "though"),
+    ("even if", "if"),
+    ("even when", "when"),
+  ] {
+    (line, bare) = ("{first} {joint} {second}", "{first} {plain} {second}")
+    expect (line, texts(line)) == (line, texts(bare))
+    expect (line, remarks(line)) == (line, remarks(bare))
+  }
+}
+
+test "nor is either quoted on its own" {
+  expect texts("{each("Even if", "Even though", "That")} I cried") == ["I cried"]
+}
+
+test "a that or an even with no clause straight after it is kept" {
+  (line, kept) = each(
+    ("I did that. I ran", "I did that"),
+    ("I did that, I ran", "I did that"),
+    ("I did that and I ran", "I did that"),
+    ("I did that nor did I run", "I did that"),
+    ("We are even, though I lost", "We are even"),
+    ("We are even though. I lost", "We are even"),
+    ("I ran even when tired", "I ran even when tired"),
+  )
+
+  expect texts(line)[0] == kept
+}
+
 test "a fragment means what it says alone" {
   fragments = available(speech.words("I never cheated"), :ride)
   expect fragments.map(fragment => fragment.remarks)
@@ -104,14 +155,17 @@ table Ending | text: Str {
 }
 
 // `is_reporting` is true if the joint's words are a clause that reports the next.
-table Joint | mark: Str | words: Str   | is_reporting: Bool {
-  stop      | "."       | ""           | false
-  question  | "?"       | ""           | false
-  comma     | ","       | ""           | false
-  but       | ","       | "but"        | false
-  because   | ""        | "because"    | false
-  condition | ""        | "if"         | false
-  hearsay   | "."       | "people say" | true
+table Joint | mark: Str | words: Str    | is_reporting: Bool {
+  stop      | "."       | ""            | false
+  question  | "?"       | ""            | false
+  comma     | ","       | ""            | false
+  but       | ","       | "but"         | false
+  because   | ""        | "because"     | false
+  condition | ""        | "if"          | false
+  though    | ""        | "even though" | false
+  even_if   | ","       | "even if"     | false
+  even_when | ""        | "even when"   | false
+  hearsay   | "."       | "people say"  | true
 }
 
 data Token { place: Size, part: Part? }
