@@ -40,6 +40,8 @@
   lost its ifs, its denials or its ending, or have been given a name from earlier in the answer as its
   subject. Its ending is what follows its first ride, money or drink. The name is the latest "I", Gerald
   or charity, and goes only before a past or modal verb, or if it isn't "I", before "is", "has" or "does".
+- A "that" stays in its clause if punctuation or a joining word comes next, as in "I'd do that if I could".
+  So does the "so" of "so that".
 - The order holds for a whole article. Quotations appear in the order of the answers, so a headline is
   always in the paper's own words.
 - The cut mark is `[...]`. Words left off either end of a quotation aren't marked, and the punctuation

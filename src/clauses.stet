@@ -349,6 +349,31 @@ pub fn Clause.is_before_nor(self, next: Clause, said: [Word], roles: [Role]) -> 
   roles[next.from] is :nor and not said[@to - 1..next.from].any(word => ends_sentence(word.after))
 }
 
+// True if the clause ends with the "that" of "it hurt so much that | I cried", or the "even" of "I
+// ran even | though | it hurt".
+fn Clause.ends_in_joint(self, next: Clause, said: [Word], roles: [Role]) -> Bool {
+  last = @to - 1
+  if said[last].after != " " { return false }
+  if roles[last] is :that { return next.from == @to and roles[@to] is not :nor | :jest }
+
+  spelling(said[last]) == "even"
+    and spelling(said[@to]) is "though" | "if" | "when"
+    and not said[@to..next.from].any(word => ends_sentence(word.after))
+}
+
+// The clauses as the scissors take them, with no such word at their ends. A listener still takes it
+// with the words before it, so that it changes nothing in what's heard.
+pub fn without_last_joints(parts: [Clause], said: [Word], roles: [Role]) -> List<Clause> {
+  var trimmed = List<Clause>()
+  for index, clause in parts {
+    has_joint = parts.get(index + 1) is some(next) and clause.ends_in_joint(next, said, roles)
+    to = if has_joint { clause.to - 1 } else { clause.to }
+    if clause.from < to { trimmed.push(Clause { ..clause, to }) }
+  }
+
+  trimmed
+}
+
 // With `is_reported`, the words complete a clause that came before them.
 pub fn split(said: [Word], roles: [Role], is_reported: Bool = false) -> List<Clause> {
   require roles.size == said.size

@@ -101,7 +101,7 @@ fn with_modals_as_hedges(said: [Word], roles: [Role]) -> List<Role> {
 // Less altered fragments of a clause come before more altered ones.
 fn cuttings(said: [Word], roles: [Role]) -> List<List<Size>> {
   cues = lexicon.cues_of(said)
-  parts = clauses.split(said, roles)
+  parts = clauses.without_last_joints(clauses.split(said, roles), said, roles)
   if parts.is_empty() and not said.is_empty() { return [span(0, said.size)] }  // Only ifs and buts.
 
   to_cut = with_modals_as_hedges(said, roles)
