@@ -149,6 +149,15 @@ test "a denial or a supposition reaches over a who" {
   expect (line, confessed(line)) == (line, [])
 }
 
+test "a denial still covers a description that another's words follow" {
+  line = "I did not meet {each(people)} at the pub that {each("Bob said I quit in", "Bob owned")}"
+  expect (line, confessed(line)) == (line, [])
+}
+
+test "the not of not everyone doesn't make a No of the words before it" {
+  expect heard("I did, not {each(people)} knows") == []
+}
+
 test "what I do next is mine" {
   line = "I thanked {each(people)}{each(" and", " and then", " but", ".")} took the bus"
   expect (line, confessed(line)) == (line, [Remark { story: :ride, stance: :stated }])
