@@ -138,9 +138,9 @@ fn Splitter.is_denied_object(self, at: Size) -> Bool {
     or (not is_punctuated(@said[at]) and @said.get(at + 1) is some(next) and spelling(next) == "to")
 }
 
-const needs_more: Set<Text> = lexicon.set_of(
+const linking_verbs: Set<Text> = lexicon.set_of(
   "am im aint is isnt its thats theres hes are arent youre was wasnt were werent "
-    + "has hasnt have havent ive weve had hadnt not hardly without absolutely definitely certainly"
+    + "has hasnt have havent ive weve had hadnt"
 )
 
 // True if the open clause, ended before `to`, would pass for a Yes or a No when it's only
@@ -148,10 +148,19 @@ const needs_more: Set<Text> = lexicon.set_of(
 fn Splitter.is_unfinished(self, to: Size) -> Bool {
   if not @open.fits_reply { return false }
 
-  last = @roles[@open.from..to].find_last_where(
-    role => role is not :filler and (@open.is_only_yes_or_no or role is not :denial | :that)
-  ) else return false
-  needs_more.has(spelling(@said[@open.from + last]).replace("'", ""))
+  for at in reverse @open.from..to {
+    if @roles[at] is :filler { continue }
+
+    word = spelling(@said[at]).replace("'", "")
+    if word is "not" | "hardly" | "without" | "absolutely" | "definitely" | "certainly"
+        and (@open.is_only_yes_or_no or (at > @open.from and is_punctuated(@said[at - 1]))) {
+      return true
+    }
+
+    if @roles[at] is not :denial | :that { return linking_verbs.has(word) }
+  }
+
+  false
 }
 
 // True at a "someone" or the like that stays with the words before it. "No" is whole without it.

@@ -150,7 +150,8 @@ pub fn ends_with_source(said: [Word], roles: [Role]) -> Bool {
 fn find_verb(said: [Word], roles: [Role], from: Size) -> Size? {
   for at in from + 1..said.size {
     if said[at - 1].after != " " or roles[at].is_joint() or roles[at] is :nor { break }
-    if roles[at].is_subject_pronoun() and roles[at - 1] is not :determiner { break }
+    if roles[at] is :speaker | :he { break }
+    if roles[at] is :stranger and roles[at - 1] is not :determiner { break }
     if roles[at] is :report { return at }
   }
 

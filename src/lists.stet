@@ -88,11 +88,12 @@ fn is_preamble(word: Word, role: Role) -> Bool {
 // True if the words from..to name a thing, with no verb of their own.
 fn is_thing(said: [Word], roles: [Role], cues: [Cue?], from: Size, to: Size) -> Bool {
   if roles[from..to].all(role => role is :filler) { return true }  // An aside doesn't end a list.
-  if bystanders.begins_clause(said, roles, from)
-      or hearsay.begins_clause(said, roles, from)
-      or strangers.is_subject(said, roles, from) {
+  if bystanders.begins_clause(said, roles, from) or hearsay.begins_clause(said, roles, from) {
     return false
   }
+
+  // The verb can come after the part has ended, as in "people, frankly, say".
+  if to == from + 1 and strangers.is_subject(said, roles, from) { return false }
 
   var start = from
   while start < to and is_preamble(said[start], roles[start]) { start += 1 }
