@@ -13,10 +13,10 @@ const adverbs: Set<Text> = lexicon.set_of(
     + "too twice very yesterday"
 )
 
-// These have no role, but they can't be mistaken for a name or a verb.
+// These have no role, but they are known to be somebody, unlike "Bob" or "rang".
 const sources: Set<Text> = lexicon.set_of(
   "beacon clash snoop paper papers newspaper newspapers press reporter reporters journalists "
-    + "somebody anybody family others many most several"
+    + "barker grubb lovell somebody anybody family others many most several"
 )
 
 fn is_capitalized(word: Word) -> Bool {

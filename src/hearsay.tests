@@ -113,7 +113,8 @@ test "no run of smears is a confession" (parts: List<(u8, Smear, u8)>) {
 
 test "a source that the game knows needs nothing before it" {
   (opening, smear) = (each("I know", "I cried after", "I ran every step"), each(Smear.all))
-  for hearsay in repeated(smear, ["Gerald", "Ivy", "the Snoop"], ["you", "they", "the papers"]) {
+  known: List<Text> = ["he", "she", "Gerald", "Ivy", "Rex Barker", "the Daily Clash"]
+  for hearsay in repeated(smear, known, ["you", "they", "people", "the papers"]) {
     expect_only_supposed(opening, " ", hearsay, smear.story)
   }
 }
