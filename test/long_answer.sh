@@ -78,3 +78,15 @@ grep -qF 'We have had to print a correction' out
 sed 's/.*/"&"/' said | tr -d ' \n' > expected
 sed -n '/A CORRECTION/,/We withdraw/p' out | grep '^      ' | tr -d ' \n' > reprinted
 cmp expected reprinted
+
+# Here are a great many smears, other people and joining words, and some that never find a verb.
+{
+  repeat 12000 "I ran so Bob says I quit, and I am sad that you call me a liar even if I ran. "; echo
+  printf "I met"; repeat 20000 " someone in the street who"; repeat 50000 " the people x"; echo
+  printf "The hill"; repeat 30000 " and Bob says x"; repeat 30000 " that x, so x"
+  echo ". They say I took the bus"
+  echo /compare 1 snoop
+} > answers
+
+"$PROGRAM" < answers > out
+grep -qF 'Twisted. In full, you only supposed that you rode part of the way.' out
