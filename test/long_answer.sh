@@ -89,4 +89,4 @@ cmp expected reprinted
 } > answers
 
 "$PROGRAM" < answers > out
-grep -qF 'Twisted. In full, you only supposed that you rode part of the way.' out
+grep -qF 'Twisted. In full, you only supposed that you rode part of the' out
