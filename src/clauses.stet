@@ -295,6 +295,7 @@ fn Splitter.take_word(edit self, at: Size) {
         @open.has_stranger = true
       }
 
+      // An "and" goes on with "who fell", as it does with "someone fell".
       if at == @open.from and @open.is_reported and strangers.is_relative(@said, @roles, at) {
         @open.has_subject = true
       }

@@ -121,7 +121,7 @@ pub fn has_other_subject(said: [Word], roles: [Role]) -> Bool {
 fn is_source(word: Word, role: Role) -> Bool {
   role is :rival
     or bystanders.is_name(word)
-    or spelling(word) == "you"
+    or spelling(word) is "you" | "people"
     or sources.has(spelling(word))
 }
 

@@ -114,7 +114,7 @@ test "no run of smears is a confession" (parts: List<(u8, Smear, u8)>) {
 test "a source that the game knows needs nothing before it" {
   (opening, smear) = (each("I know", "I cried after", "I ran every step"), each(Smear.all))
   known: List<Text> = ["he", "she", "Gerald", "Ivy", "Rex Barker", "the Daily Clash"]
-  for hearsay in repeated(smear, known, ["you", "they", "people", "the papers"]) {
+  for hearsay in repeated(smear, known, ["you", "they", "people", "the people", "the papers"]) {
     expect_only_supposed(opening, " ", hearsay, smear.story)
   }
 }
@@ -133,6 +133,10 @@ test "what I or we say, or what's said with no subject, is my own word" {
 test "believe me is said to the reporter, and takes nothing back" {
   line = "I am a cheat and a thief"
   expect heard("{line}, believe me") == heard(line)
+}
+
+test "what nobody says is denied" {
+  expect heard("I ran. Nobody says I cheated") == [Remark { story: :fraud, stance: :denied }]
 }
 
 test "what comes before a smear doesn't become a Yes" {

@@ -39,8 +39,8 @@ fn ends_description(said: [Word], roles: [Role], at: Size) -> Bool {
   is_aside = (roles[at - 1] is :filler or roles[at] is :filler) and not clauses.ends_sentence(gap)
   if clauses.is_punctuated(said[at - 1]) and not is_aside { return true }
   if roles[at] is :that {
-    return form(said[at - 1]) is not some(:preposition | :of) and is_before_noun(said, roles, at)
-      or is_relative(said, roles, at)
+    is_pointing = form(said[at - 1]) is some(:preposition | :of)  // As in "on that hill".
+    return is_relative(said, roles, at) or (not is_pointing and is_before_noun(said, roles, at))
   }
 
   is_or_other = spelling(said[at]) == "or" and said.get(at + 1).map(spelling) == "other"
@@ -51,7 +51,7 @@ fn ends_description(said: [Word], roles: [Role], at: Size) -> Bool {
     or (spelling(said[at - 1]) == "to" and form(said[at]) is some(:verb))
 }
 
-// True if the verb has to be one, unlike the "help" of "everyone for their kind help".
+// True at a word that has to be a verb, unlike the "chilled" of "a chilled beer".
 fn is_sure_verb(said: [Word], roles: [Role], at: Size) -> Bool {
   (roles[at].is_verb() or roles[at] is :report)
     and not (roles[at - 1] is :determiner and form(said[at - 1]) is some(:article | :indefinite))
@@ -77,6 +77,8 @@ pub fn is_subject(said: [Word], roles: [Role], at: Size) -> Bool {
     if ends_description(said, roles, next) { return false }
     if is_sure_verb(said, roles, next) { return true }
 
+    // A word such as "help" may be a noun, as in "everyone for their kind help". It's a verb if
+    // it's next to the person or a name, or has an object.
     (word, role) = (said[next], roles[next])
     if is_near and role is not :past_verb {
       if bystanders.is_verb(word, role) or other_verbs.has(spelling(word)) { return true }
