@@ -1,11 +1,10 @@
 # Notes
 
 ## Open questions about the spec
-- Should what others say cover a list, as "accused of" does? "They say I am a fool and a liar" confesses
-  to lying even at the start of an answer, and the ticket has it heard everywhere as it is there. It's
-  left as it was, and README.md gives it as a limit, along with "They told me I cheated".
-- Should "I am not someone who cheats" deny that I cheat? The ticket has the "who" begin a clause about
-  that other person, so it now says nothing about me.
+- Should a correction leave out my swearing too? The papers don't print it when they quote me, but rule 15
+  has a correction give each answer whole. Rule 15 is kept, so a complaint can put swearing in Gran's paper.
+- Should a swear word in the middle of a quotation go unmarked? The ticket says that it "just goes", but
+  rule 2 has every cut marked. Rule 2 is kept, so "I took the bloody bus" is "I took the [...] bus".
 
 ## Rules that must always hold
 1. Everything inside quotation marks is something I really said, in the order I said it.
@@ -34,12 +33,16 @@
 18. When I only repeat what somebody else says about me, in a way that README.md lists, neither /compare
     nor a friend who was there takes it as my confession, wherever it comes in my answer.
 19. No clause of mine is heard as a Yes or a No just because "someone" or "everyone" comes next.
+20. No article quotes me using one of the swear words that README.md lists.
+21. The rule on swearing changes nothing that's printed in a game in which I don't swear.
 
 ## Other rules
 - An excerpt comes from one answer, and is one fragment or two. A fragment is a clause, which may have
   lost its ifs, its denials or its ending, or have been given a name from earlier in the answer as its
   subject. Its ending is what follows its first ride, money or drink. The name is the latest "I", Gerald
   or charity, and goes only before a past or modal verb, or if it isn't "I", before "is", "has" or "does".
+- A fragment loses its swearing before it's read or scored, so a gap in its middle counts as a cut. A
+  clause that's all swearing gives no fragment, and "damned" is never the verb that a name goes before.
 - A "that" stays in its clause if punctuation or a joining word comes next, as in "I'd do that if I could".
   So does the "so" of "so that".
 - The order holds for a whole article. Quotations appear in the order of the answers, so a headline is
@@ -59,8 +62,8 @@
   clause, but not the sentence. Each is worth what it says there, and never more than it's worth alone,
   so a paper doesn't join two to make a story that neither has. A second fragment adds nothing if the
   first has turned it into a repeat of the first's own story.
-- A paper quotes the answer to its own question even if it can make nothing of it. It gives the question
-  behind any quotation that has a short reply in it.
+- A paper quotes the answer to its own question even if it can make nothing of it, unless its clauses are
+  all swearing. It gives the question behind any quotation that has a short reply in it.
 - A short reply, such as Yes or I did not, answers the question that was asked. "He" means Gerald,
   unless another man has been mentioned since in the words being read.
 - "That is", like "that's", begins a clause of its own, even after a comma or "I think". Straight after
