@@ -167,3 +167,7 @@ test "after punctuation or a joining word, they begin a clause" {
   line = "It hurt{each(", ", ". ", " and ", " so ", " but ")}{each(people)} at the line"
   expect clippings(line)[0].0 == `"It hurt"`
 }
+
+test "a denial of what someone does says nothing about me" {
+  expect heard("I am not someone who cheats") == []
+}
