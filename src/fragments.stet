@@ -7,6 +7,7 @@ import ./quote { Places }
 import ./speech { Word }
 import ./stories { Remark, Story }
 import ./suppositions
+import ./swearing
 
 // The remarks are what the fragment says to someone who sees nothing else of the answer.
 pub data Fragment { places: Places, remarks: List<Remark>, has_subject: Bool }
@@ -90,11 +91,13 @@ fn note_names(edit names: List<Name>, said: [Word], roles: [Role], clause: Claus
   }
 }
 
-// The scissors take the "could" of "could have" for a hedge, but never the "I'd" of "I'd have".
-fn with_modals_as_hedges(said: [Word], roles: [Role]) -> List<Role> {
-  List.filled_by(roles.size, at => {
-    is_modal = roles[at] is :helper and suppositions.begins_could_have(said, roles, at)
-    if is_modal { :hedge } else { roles[at] }
+// The scissors take the "could" of "could have" for a hedge, but never the "I'd" of "I'd have". Nor
+// do they take "damned" for a verb, since it won't be there to follow a name.
+fn roles_to_cut(said: [Word], roles: [Role]) -> List<Role> {
+  List.filled_by(roles.size, at => match roles[at] {
+    :helper if suppositions.begins_could_have(said, roles, at) => :hedge
+    :past_verb if swearing.is_swear_word(said[at]) => :plain
+    else => roles[at]
   })
 }
 
@@ -104,7 +107,7 @@ fn cuttings(said: [Word], roles: [Role]) -> List<List<Size>> {
   parts = clauses.without_last_joints(clauses.split(said, roles), said, roles)
   if parts.is_empty() and not said.is_empty() { return [span(0, said.size)] }  // Only ifs and buts.
 
-  to_cut = with_modals_as_hedges(said, roles)
+  to_cut = roles_to_cut(said, roles)
   var found = List<List<Size>>(), names = List<Name>()
   for index, clause in parts {
     own = lengths(clause, cues).flat_map(places => thinnings(places, to_cut))
@@ -120,13 +123,21 @@ fn cuttings(said: [Word], roles: [Role]) -> List<List<Size>> {
   found
 }
 
+// The swearing goes before a fragment is read or scored, so it's judged as it will be printed.
+fn printable_cuttings(said: [Word], roles: [Role]) -> List<List<Size>> {
+  is_printable = swearing.printable(said)
+  cuttings(said, roles)
+    .map(places => places.filter(at => is_printable[at]))
+    .filter(places => not places.is_empty())
+}
+
 pub fn available(said: [Word], asked: Story) -> List<Fragment> {
   claim every fragment in result {
     fragment.remarks == meaning.understand(quote.clip(said, fragment.places).words, asked)
   }
 
   roles = lexicon.roles_of(said)
-  cuttings(said, roles).map(places => Fragment {
+  printable_cuttings(said, roles).map(places => Fragment {
     places: Places(places),
     remarks: meaning.understand(quote.clip(said, Places(places)).words, asked),
     has_subject: places.first_items(2).any(at => roles[at].begins_noun()),
