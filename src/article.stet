@@ -17,8 +17,15 @@ pub data Passage { source: Size, asked: Story, excerpt: Excerpt, quote: Quote, n
 // The story in the headline, and the quotation that it rests on, from the answer at `source`.
 pub data Lead { news: Remark, source: Size, quote: Quote, is_old_news: Bool }
 
-// An article holds no word of an answer that it doesn't print. `asked` is its reporter's question.
-pub data Article { paper: Paper, asked: Story, passages: List<Passage>, lead: Lead? }
+// An article holds no word of an answer that it doesn't print. `asked` is its reporter's question,
+// and `is_unprintable` is true if that had an answer, but swearing left nothing of it to quote.
+pub data Article {
+  paper: Paper,
+  asked: Story,
+  is_unprintable: Bool,
+  passages: List<Passage>,
+  lead: Lead?,
+}
 
 // The passage quotes the best excerpt of that answer, and quotes it faithfully.
 pub spec fn is_best_quote(passage: Passage, exchange: Exchange, taste: Taste) -> Bool {
@@ -157,7 +164,10 @@ pub fn write(interview: [Exchange], taste: Taste) -> Article {
 
   own = interview.first_where(exchange => exchange.asked.paper == taste.paper)
     else panic("every reporter asks a question")
-  Article { paper: taste.paper, asked: own.asked, lead: lead_of(passages, taste), passages }
+  is_unprintable =
+    not own.answer.is_empty() and not passages.any(passage => passage.asked == own.asked)
+  lead = lead_of(passages, taste)
+  Article { paper: taste.paper, asked: own.asked, is_unprintable, passages, lead }
 }
 
 // All that the quotation says, read through as it's printed, whether or not the paper draws

@@ -147,10 +147,11 @@ fn print_passage(edit page: Page, paper: Paper, passage: Passage) {
   page.add(passage.quote.text(), "      ")
 }
 
-fn silence(asked: Story) -> Text {
+fn silence(article: Article) -> Text {
   claim not result.has('"')
 
-  "Asked whether {asked.gist}, the rhino said nothing at all."
+  nothing = if article.is_unprintable { "nothing that we can print" } else { "nothing at all" }
+  "Asked whether {article.asked.gist}, the rhino said {nothing}."
 }
 
 pub fn print(edit page: Page, article: Article) {
@@ -169,7 +170,7 @@ pub fn print(edit page: Page, article: Article) {
   }
 
   if not article.passages.any(passage => passage.asked == article.asked) {
-    page.paragraph(silence(article.asked), "  ")
+    page.paragraph(silence(article), "  ")
   }
 }
 
