@@ -73,6 +73,7 @@
 - The verb of "someone" and its like can come after a description, as in "someone in the street took it",
   and a word in -ing isn't one, apart from the likes of "saying". Even with a verb, they stay with an
   unfinished reply, such as "It was", "I had", "Not" or "Absolutely". "Yes", "No" and "I did" are finished.
+  A paper judges that without the swearing, so "It bloody was someone called Bob" gives it no Yes.
 - Their "who" can come after a comma or a description, and "whose", or a "that" before a verb, will do for
   it. A denial or a supposition reaches over it, as in "I never met anyone who hates Gerald".
 - An exclamation can still tell a story that needs no subject, as "Agony!" and "Thanks to the crowd!"

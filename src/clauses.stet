@@ -384,6 +384,44 @@ pub fn without_last_joints(parts: [Clause], said: [Word], roles: [Role]) -> List
   trimmed
 }
 
+// True if the clause would be an unfinished reply without the words that a paper can't print.
+fn Clause.is_left_unfinished(self, said: [Word], roles: [Role], is_printable: [Bool]) -> Bool {
+  var words = List<Word>(), kept = List<Role>(), open = OpenClause { from: 0 }
+  for at in @from..@to {
+    if not is_printable[at] { continue }
+    words.push(said[at])
+    kept.push(roles[at])
+    open.add(roles[at])
+  }
+
+  Splitter { said: words, roles: kept, open }.is_unfinished(words.size)
+}
+
+// For the scissors, "It bloody was | someone called Bob" is one clause, as it is with no swearing.
+// Otherwise a paper could print "It [...] was" as a Yes.
+pub fn with_replies_whole(
+  parts: [Clause],
+  said: [Word],
+  roles: [Role],
+  is_printable: [Bool],
+) -> List<Clause> {
+  var joined = List<Clause>()
+  for clause in parts {
+    if joined.last() is some(last)
+        and last.to == clause.from
+        and is_printable[last.from..last.to].has(false)
+        and not is_punctuated(said[last.to - 1])
+        and strangers.may_be_object(said[clause.from], roles[clause.from])
+        and last.is_left_unfinished(said, roles, is_printable) {
+      joined[joined.size - 1].to = clause.to
+    } else {
+      joined.push(clause)
+    }
+  }
+
+  joined
+}
+
 // With `is_reported`, the words complete a clause that came before them.
 pub fn split(said: [Word], roles: [Role], is_reported: Bool = false) -> List<Clause> {
   require roles.size == said.size

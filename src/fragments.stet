@@ -102,9 +102,10 @@ fn roles_to_cut(said: [Word], roles: [Role]) -> List<Role> {
 }
 
 // Less altered fragments of a clause come before more altered ones.
-fn cuttings(said: [Word], roles: [Role]) -> List<List<Size>> {
+fn cuttings(said: [Word], roles: [Role], is_printable: [Bool]) -> List<List<Size>> {
   cues = lexicon.cues_of(said)
-  parts = clauses.without_last_joints(clauses.split(said, roles), said, roles)
+  split = clauses.with_replies_whole(clauses.split(said, roles), said, roles, is_printable)
+  parts = clauses.without_last_joints(split, said, roles)
   if parts.is_empty() and not said.is_empty() { return [span(0, said.size)] }  // Only ifs and buts.
 
   to_cut = roles_to_cut(said, roles)
@@ -126,7 +127,7 @@ fn cuttings(said: [Word], roles: [Role]) -> List<List<Size>> {
 // The swearing goes before a fragment is read or scored, so it's judged as it will be printed.
 fn printable_cuttings(said: [Word], roles: [Role]) -> List<List<Size>> {
   is_printable = swearing.printable(said)
-  cuttings(said, roles)
+  cuttings(said, roles, is_printable)
     .map(places => places.filter(at => is_printable[at]))
     .filter(places => not places.is_empty())
 }

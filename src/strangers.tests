@@ -100,6 +100,32 @@ test "nothing becomes a Yes or a No because they come next, even with a verb" {
   }
 }
 
+test "nor does a paper make a Yes or a No of it by leaving out my swearing" {
+  (opening, person) = (each(unfinished_replies), each(people))
+  for sworn in [
+    "{opening} bloody",
+    "Damn {opening}",
+    "Shit, {opening}",
+    opening.replace(" ", " bloody "),
+  ] {
+    for predicate in predicates {
+      line = "{sworn} {person} {predicate}."
+      expect (line, clippings(line).flat_map(((_, news)) => news)) == (line, [])
+    }
+  }
+}
+
+test "with swearing, an unfinished reply is quoted with its someone, and a finished one without" {
+  (line, printed) = each(
+    ("It bloody was someone called Bob", `"It [...] was someone called Bob"`),
+    ("Not bloody everyone took the bus", `"everyone took the bus"`),  // It cuts the denial.
+    ("I bloody did someone saw it", `"I [...] did"`),
+    ("It bloody was. Someone saw it", `"It [...] was"`),
+  )
+
+  expect clippings(line).map(((text, _)) => copy text) == [printed]
+}
+
 test "a finished reply is still a reply" {
   (reply, stance) =
     each(("Yes", Stance.stated), ("I did", :stated), ("No", :denied), ("I didn't", :denied))
