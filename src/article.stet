@@ -6,6 +6,7 @@ import ./meaning { Context }
 import ./quote { Quote }
 import ./speech { Word }
 import ./stories { Paper, Remark, Story }
+import ./swearing
 import ./taste { Taste, least_useful }
 
 // One question, which asks whether a story is true, and all of its answer. Every reporter hears it.
@@ -59,6 +60,7 @@ fn passage_from(source: Size, exchange: Exchange, taste: Taste) -> Passage? {
     every news in passage.news { news.story.paper == taste.paper }
   }
 
+  claim if result is some(passage) { swearing.is_clean(exchange.answer, passage.quote.places) }
   claim if suits(exchange, taste) { result is some(passage) and not passage.news.is_empty() }
 
   editor = Editor { said: exchange.answer, asked: exchange.asked, taste }
@@ -136,6 +138,12 @@ pub fn write(interview: [Exchange], taste: Taste) -> Article {
   claim any exchange in interview { exchange.asked == result.asked }
   claim is_best_coverage(result, interview, taste)
   claim is_on_angle(result)
+
+  // No quotation has a swear word in it.
+  claim every passage in result.passages {
+    passage.source < interview.size
+      and swearing.is_clean(interview[passage.source].answer, passage.quote.places)
+  }
 
   // A paper reports only what a quotation says as it's printed.
   claim every passage in result.passages {

@@ -126,6 +126,8 @@ fn cuttings(said: [Word], roles: [Role], is_printable: [Bool]) -> List<List<Size
 
 // The swearing goes before a fragment is read or scored, so it's judged as it will be printed.
 fn printable_cuttings(said: [Word], roles: [Role]) -> List<List<Size>> {
+  claim every places in result { swearing.is_clean(said, places) }
+
   is_printable = swearing.printable(said)
   cuttings(said, roles, is_printable)
     .map(places => places.filter(at => is_printable[at]))
@@ -133,6 +135,7 @@ fn printable_cuttings(said: [Word], roles: [Role]) -> List<List<Size>> {
 }
 
 pub fn available(said: [Word], asked: Story) -> List<Fragment> {
+  claim every fragment in result { swearing.is_clean(said, fragment.places) }
   claim every fragment in result {
     fragment.remarks == meaning.understand(quote.clip(said, fragment.places).words, asked)
   }

@@ -17,8 +17,21 @@ fn is_mark_on_swear_word(said: [Word], at: Size) -> Bool {
 
 // For each word, says whether a paper may print it.
 pub fn printable(said: [Word]) -> List<Bool> {
+  claim result.size == said.size
+  claim every at, word in said {
+    if is_swear_word(word) { not result[at] }
+  }
+
+  // Nothing is held back from an answer with no swearing.
+  claim if not said.any(is_swear_word) { not result.has(false) }
+
   List.filled_by(
     said.size,
     at => not is_swear_word(said[at]) and not is_mark_on_swear_word(said, at),
   )
+}
+
+// None of the words at these places is a swear word.
+pub spec fn is_clean(said: [Word], places: [Size]) -> Bool {
+  every at in places { at < said.size and not is_swear_word(said[at]) }
 }
