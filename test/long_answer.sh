@@ -90,3 +90,16 @@ cmp expected reprinted
 
 "$PROGRAM" < answers > out
 grep -qF 'Twisted. In full, you only supposed that you rode part of the' out
+
+# Here are an answer that's all swearing, one that's full of it, and a great many unfinished replies.
+{
+  repeat 50000 "Damn and *bugger!* "; echo
+  printf "Gerald is a"; repeat 140000 " bloody"; echo " fool"
+  repeat 25000 "Shit, it bloody was someone called Bob. "; echo "I never took the damned bus"
+} > answers
+
+"$PROGRAM" < answers > out
+grep -qF 'the rhino said nothing that we can' out
+grep -qF '"Gerald is a [...] fool"' out
+grep -qF '"I [...] took the [...] bus"' out
+if grep -qiE 'damn|bugger|bloody|shit' out; then exit 1; fi
