@@ -1,10 +1,7 @@
 # Notes
 
 ## Open questions about the spec
-- Should a correction leave out my swearing too? The papers don't print it when they quote me, but rule 15
-  has a correction give each answer whole. Rule 15 is kept, so a complaint can put swearing in Gran's paper.
-- Should a swear word in the middle of a quotation go unmarked? The ticket says that it "just goes", but
-  rule 2 has every cut marked. Rule 2 is kept, so "I took the bloody bus" is "I took the [...] bus".
+None.
 
 ## Rules that must always hold
 1. Everything inside quotation marks is something I really said, in the order I said it.
