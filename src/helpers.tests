@@ -1,5 +1,6 @@
 // Shared by the tests of several modules.
 import ./article { Article, Exchange }
+import ./game { Game }
 import ./page { Page }
 import ./speech
 import ./stories { Paper, Story }
@@ -20,6 +21,13 @@ pub fn coverage(exchanges: [Exchange]) -> List<Article> {
 
 // The words on a page, without its line breaks.
 pub fn flattened(page: Page) -> Text { page.lines.join(" ").words().list().join(" ") }
+
+// All that a new game prints for these lines, without its line breaks.
+pub fn played(lines: [Text]) -> Text {
+  var game = Game(), shown = List<Text>()
+  for line in lines { shown.push(flattened(game.respond(line))) }
+  shown.join(" ")
+}
 
 pub table Scrap | text: Str {
   me            | "I "
