@@ -1,10 +1,13 @@
 // Shared by the tests of several modules.
 import ./article { Article, Exchange }
+import ./compare
+import ./friends
 import ./game { Game }
 import ./page { Page }
 import ./speech
-import ./stories { Paper, Story }
+import ./stories { Paper, Remark, Story }
 import ./taste { Taste }
+import ./week { Day }
 
 // Answers to questions about the pain, a score to settle and the bus.
 pub fn interview(first: Str, second: Str, third: Str) -> List<Exchange> {
@@ -17,6 +20,20 @@ fn exchange(asked: Story, line: Str) -> Exchange {
 
 pub fn coverage(exchanges: [Exchange]) -> List<Article> {
   Paper.all.map(paper => article.write(exchanges, Taste { paper }))
+}
+
+// Given as the answer about the bus, the line tells just these stories. /compare would call them
+// fair and no others, and they're all that a friend in the room comes to believe.
+pub fn expect_told(line: Str, told: [Story]) {
+  exchanges = interview("", "", line)
+  expected = Story.all.filter(story => told.has(story))
+  fair = Story.all.filter(
+    story => compare.verdict(Remark { story, stance: :stated }, exchanges[2]) == :fair
+  )
+  expect (line, fair) == (line, expected)
+
+  day = Day { interview: exchanges, articles: coverage(exchanges) }
+  expect (line, friends.revise([], friends.evidence(:priya, day, :priya))) == (line, expected)
 }
 
 // The words on a page, without its line breaks.
