@@ -6,6 +6,7 @@ import ./exclamations { Spared }
 import ./hearsay
 import ./lexicon { Cue, Role }
 import ./lists
+import ./replies
 import ./reports { Lead }
 import ./short_forms
 import ./speech { Word }
@@ -39,6 +40,8 @@ pub type Context {
   spared: Spared = :nobody,
   // Something has been called a lie, in this sentence or an earlier one.
   has_cried_lie: Bool = false,
+  // The last clause was only an "indeed" or the like, and its sentence goes on.
+  is_after_emphasis: Bool = false,
 }
 
 pub fn Context.new(asked: Story?) -> Context { Context { topic: asked } }
@@ -221,22 +224,32 @@ fn denials(said: [Word], roles: [Role], is_inherited: Bool) -> List<Bool> {
   found
 }
 
+// For each word, and for the end, says whether a denial comes there or later in the sentence, with
+// no joining word before it. Two that cancel, as in "without a doubt", are no denial, and nor is
+// "no question".
+fn denials_ahead(said: [Word], roles: [Role], parts: [Clause]) -> List<Bool> {
+  var found = List.filled(said.size + 1, false)
+  for clause in parts {
+    (from, to) = (clause.from, clause.to)
+    if denials(said[from..to], roles[from..to], false)[to - from] {
+      for at in from..to {
+        found[at] = roles[at].is_denial() and said.get(at + 1).map(lexicon.spelling) != "question"
+      }
+    }
+  }
+
+  for at in reverse 0..said.size {
+    is_joining = roles[at].is_joint() and roles[at] is not :that
+    if found[at + 1] and not is_joining and not clauses.ends_sentence(said[at].after) {
+      found[at] = true
+    }
+  }
+
+  found
+}
+
 fn stance(is_supposed: Bool, is_denied: Bool) -> Stance {
   if is_supposed { :supposed } else if is_denied { :denied } else { :stated }
-}
-
-// A short reply, such as "Yes", "Not yet" or "I did not", which has no news of its own.
-fn is_reply(roles: [Role]) -> Bool {
-  roles.any(role => role.answers()) and roles.all(role => role.fits_reply())
-}
-
-// A reply such as "it is" or "you are", which after "that's a lie" only says so again.
-fn is_tag(roles: [Role]) -> Bool {
-  roles.any(role => role is :thing | :that)
-    and roles.all(
-      role => role is :thing | :that | :filler | :weak_joint
-        or (role.is_helper() and not role.is_denial())
-    )
 }
 
 // True at the verb of "I stole nothing", but not at the noun of "he is my friend, nothing less".
@@ -308,6 +321,7 @@ type Reader {
   said: [Word],
   roles: [Role],
   cues: [Cue?],
+  is_denial_ahead: List<Bool>,
   context: Context,
   begins_sentence: Bool,
   // The last clause that reported another, for any that it goes on to report.
@@ -487,11 +501,17 @@ fn Reader.take_clause(edit self, clause: Clause, next: Clause?) {
     or is_unreal
     or roles.has(:hedge)
     or ((clause.is_reported or clause.is_also_reported) and @context.reporter.is_hearsay)
-  is_echo = @context.has_cried_lie and not is_denying and is_tag(roles)
+  is_reply =
+    replies.is_reply(roles) or replies.is_emphatic_no(said, roles, cues, @context.is_after_emphasis)
+  is_echo = @context.has_cried_lie and not is_denying and replies.is_tag(roles)
+  is_emphasis =
+    replies.is_only_emphasis(said, roles) and not clauses.ends_sentence(said[said.size - 1].after)
+  is_answer = not is_echo and not (is_emphasis and @is_denial_ahead[clause.to])
   subjects.push_unique(if @cries_lie(clause) { :other } else { scene.subject })
 
   @context.note(roles, cues)
   @context.subject = scene.subject
+  @context.is_after_emphasis = is_emphasis
   @context.spared = spared[roles.size - 1]
   if spared.any(whom => whom != :nobody) { @context.has_cried_lie = true }
   @context.reporter = Reporter {
@@ -502,14 +522,14 @@ fn Reader.take_clause(edit self, clause: Clause, next: Clause?) {
     is_unsure: is_denying and (is_unsurely_denied or @is_unsure(clause)),
   }
 
-  if not is_reply(roles) {
+  if not is_reply {
     for subject in subjects {
       here = Scene { ..scene, subject }
       var remarks = remarks_in(here, parties, said, roles, cues, denied, spared, is_supposed)
       if is_unsurely_denied { remarks.retain(remark => not is_confession(remark)) }
       @tell(remarks)
     }
-  } else if not @leads_to(clause, next) and not is_echo and @context.topic is some(story) {
+  } else if is_answer and not @leads_to(clause, next) and @context.topic is some(story) {
     @add([Remark { story, stance: stance(is_supposed, is_denying) }])
   }
 
@@ -524,7 +544,8 @@ fn Reader.take_clause(edit self, clause: Clause, next: Clause?) {
 pub data Reading {
   remarks: List<Remark>,
   context: Context,
-  // The words turn the sentence that they continue into a question, an "if" or a joke.
+  // The words turn the sentence that they continue into a question, an "if" or a joke, or show that
+  // it was no Yes.
   undoes_earlier: Bool,
 }
 
@@ -540,7 +561,14 @@ pub fn read_on(typed: [Word], context: Context) -> Reading {
       or (context.awaits_who and strangers.is_relative(said, roles, 0)))
   split = clauses.split(said, roles, is_reported)
   parts = lists.with_alternatives_whole(split, said, roles)
-  var reader = Reader { said, roles, cues, begins_sentence: not context.is_mid_sentence, context }
+  var reader = Reader {
+    said,
+    roles,
+    cues,
+    is_denial_ahead: denials_ahead(said, roles, parts),
+    begins_sentence: not context.is_mid_sentence,
+    context,
+  }
 
   reader.context.lead = parts.last().map(last => last.lead(said, roles)) else :nothing
   reader.context.is_mid_sentence =
@@ -569,7 +597,8 @@ pub fn read_on(typed: [Word], context: Context) -> Reading {
     }
   }
 
-  undoes_earlier = context.is_mid_sentence and parts.first() is some(first) and first.is_supposed
+  undoes_earlier = (context.is_mid_sentence and parts.first() is some(first) and first.is_supposed)
+    or (context.is_after_emphasis and reader.is_denial_ahead[0])
   Reading { remarks: take reader.remarks, context: take reader.context, undoes_earlier }
 }
 
