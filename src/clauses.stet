@@ -1,5 +1,6 @@
 // Divides an answer into clauses, and works out how far each "if" reaches.
 import ./bystanders
+import ./guesses
 import ./hearsay
 import ./lexicon { Role, form, spelling }
 import ./quote
@@ -26,6 +27,7 @@ pub data Clause {
 type Splitter {
   said: [Word],
   roles: [Role],
+  is_listening: Bool = false,
   clauses: List<Clause> = [],
   scope_start: Size = 0,
   is_scope_supposed: Bool = false,
@@ -186,6 +188,13 @@ fn Splitter.is_past_start(self, at: Size) -> Bool {
   false
 }
 
+// True at the word after "I'm sure", which is heard as if a "that" came before it.
+fn Splitter.runs_on_from_assurance(self, at: Size) -> Bool {
+  @said[at - 1].after == " "
+    and guesses.ends_in_assurance(@said[@open.from..at], @roles[@open.from..at])
+    and not (@roles.get(at) is some(role) and role.is_joint())
+}
+
 // Players often leave out punctuation, so a new subject is enough to begin a clause. "A lie" isn't,
 // since in "that's a lie did you hear" it's far more likely to be ending one.
 fn Splitter.begins_clause(self, at: Size) -> Bool {
@@ -193,6 +202,10 @@ fn Splitter.begins_clause(self, at: Size) -> Bool {
 
   (previous, role) = (@roles[at - 1], @roles[at])
   if role is :nor | :jest { return true }
+  if @is_listening and @runs_on_from_assurance(at) {
+    return role.begins_noun() or @is_before_hearsay(at - 1)
+  }
+
   if @is_object(at) { return false }
   if previous.reports() { return role.begins_noun() }
   if previous is :yes | :no and @open.is_only_yes_or_no { return role.begins_noun() }
@@ -230,6 +243,7 @@ fn Splitter.lead(self, to: Size) -> Lead {
   (gap, last) = (@said[to - 1].after[..], @roles[to - 1])
   if gap == " " and last is not :yes and @open.can_report() { return :report }
   if gap == quote.cut_mark and last.reports() { return :report }
+  if @runs_on_from_assurance(to) { return :report }
 
   across = reports.lead_across(punctuation(gap))
   if across is :nothing or gap == "" or not @ends_in_report(to) { :nothing } else { across }
@@ -422,11 +436,39 @@ pub fn with_replies_whole(
   joined
 }
 
-// With `is_reported`, the words complete a clause that came before them.
-pub fn split(said: [Word], roles: [Role], is_reported: Bool = false) -> List<Clause> {
+// True at the "however" of "I did not, however, take the bus", which joins no two clauses.
+fn interrupts_denial(said: [Word], roles: [Role], at: Size) -> Bool {
+  next = said.get(at + 1) else return false
+  (word, has_pause) = (spelling(said[at]), is_punctuated(said[at]))
+  if word != "however" and not (word == "though" and has_pause) { return false }
+
+  may_be_object = roles[at + 1] is :determiner and (has_pause or form(next) is some(:indefinite))
+  if roles[at + 1].begins_noun() and not may_be_object { return false }
+
+  before = roles[..at].find_last_where(role => role is not :filler) else return false
+  roles[before] is :denial | :denying_verb
+    and not said[before..at + 1].any(earlier => ends_sentence(earlier.after))
+}
+
+// A listener takes such a word for an aside, like "frankly". The scissors still cut there.
+pub fn with_asides(said: [Word], roles: [Role]) -> List<Role> {
+  List.filled_by(roles.size, at => match roles[at] {
+    :contrast if interrupts_denial(said, roles, at) => :filler
+    else => roles[at]
+  })
+}
+
+// With `is_reported`, the words complete a clause that came before them. A listener finds a clause
+// in "I'm sure | it hurt", but the scissors don't, or a paper could print its start as a Yes.
+pub fn split(
+  said: [Word],
+  roles: [Role],
+  is_reported: Bool = false,
+  is_listening: Bool = false,
+) -> List<Clause> {
   require roles.size == said.size
 
-  var splitter = Splitter { said, roles, open: OpenClause { from: 0, is_reported } }
+  var splitter = Splitter { said, roles, is_listening, open: OpenClause { from: 0, is_reported } }
   for at in 0..said.size {
     splitter.take_word(at)
     splitter.take_punctuation(at)

@@ -554,12 +554,12 @@ pub data Reading {
 pub fn read_on(typed: [Word], context: Context) -> Reading {
   longhand = short_forms.written_out(typed)
   said = if longhand is some(words) { words[..] } else { typed }
-  roles = short_forms.roles_of(said)
+  roles = clauses.with_asides(said, short_forms.roles_of(said))
   cues = lexicon.cues_of(said)
   is_reported = said.first() is some(first)
     and (context.lead.reports(first)
       or (context.awaits_who and strangers.is_relative(said, roles, 0)))
-  split = clauses.split(said, roles, is_reported)
+  split = clauses.split(said, roles, is_reported, is_listening: true)
   parts = lists.with_alternatives_whole(split, said, roles)
   var reader = Reader {
     said,

@@ -92,7 +92,11 @@ test "a however or a though straight after a denial is only an aside" {
     ("I am not", "a thief", Story.theft),
   )
 
-  expect_denied("{start}{aside} {rest}", story)
+  line = "{start}{aside} {rest}"
+  expect heard(line) == heard(line.replace("however", "frankly").replace("though", "frankly"))
+
+  // A dash ends a list, so it parts "not" from a thing whatever the aside.
+  if not line.ends_with("- a thief") { expect_denied(line, story) }
 }
 
 test "before a clause of its own, it still ends a denial or an if" {
