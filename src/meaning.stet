@@ -27,6 +27,8 @@ pub type Context {
   lead: Lead = :nothing,
   // They broke off where a "who" would describe somebody else, as after "I helped someone".
   awaits_who: Bool = false,
+  // They broke off before the end of a comparison, as after "I did what".
+  awaits_comparison: Bool = false,
   // This applies to the next clause if it's a reported one.
   reporter: Reporter = Reporter {},
   list: OpenList? = none,
@@ -47,7 +49,12 @@ pub type Context {
 pub fn Context.new(asked: Story?) -> Context { Context { topic: asked } }
 
 // What a clause does to one that it reports. An unsure denial never makes a confession of it.
-data Reporter { is_denying: Bool = false, is_hearsay: Bool = false, is_unsure: Bool = false }
+data Reporter {
+  is_denying: Bool = false,
+  is_hearsay: Bool = false,
+  is_unsure: Bool = false,
+  is_comparing: Bool = false,
+}
 
 // A denial or a supposition that further items can join. They share its subjects and its verb, as
 // in "I never took the money or the train".
@@ -468,6 +475,15 @@ fn Reader.leads_to(self, clause: Clause, following: Clause?) -> Bool {
       and @cues[next.from..next.to].any(cue => cue is not none))
 }
 
+// True of the "I could" of "as fast as I could", and the "I would" of "what I said I would".
+fn Reader.ends_comparison(self, clause: Clause) -> Bool {
+  (clause.from == 0 and @context.awaits_comparison)
+    or replies.ends_in_comparison(@said[..clause.from])
+    or (clause.is_reported
+      and @context.reporter.is_comparing
+      and replies.is_conditional(@said[clause.from..clause.to]))
+}
+
 fn Reader.take_clause(edit self, clause: Clause, next: Clause?) {
   said = @said[clause.from..clause.to]
   roles = @roles[clause.from..clause.to]
@@ -506,7 +522,8 @@ fn Reader.take_clause(edit self, clause: Clause, next: Clause?) {
   is_echo = @context.has_cried_lie and not is_denying and replies.is_tag(roles)
   is_emphasis =
     replies.is_only_emphasis(said, roles) and not clauses.ends_sentence(said[said.size - 1].after)
-  is_answer = not is_echo and not (is_emphasis and @is_denial_ahead[clause.to])
+  is_comparing = @ends_comparison(clause)
+  is_answer = not is_echo and not is_comparing and not (is_emphasis and @is_denial_ahead[clause.to])
   subjects.push_unique(if @cries_lie(clause) { :other } else { scene.subject })
 
   @context.note(roles, cues)
@@ -520,6 +537,7 @@ fn Reader.take_clause(edit self, clause: Clause, next: Clause?) {
       or (roles.has(:report) and scene.sparing(@context.spared).subject != :me)
       or hearsay.ends_with_source(said, roles),
     is_unsure: is_denying and (is_unsurely_denied or @is_unsure(clause)),
+    is_comparing,
   }
 
   if not is_reply {
@@ -597,6 +615,7 @@ pub fn read_on(typed: [Word], context: Context) -> Reading {
     }
   }
 
+  reader.context.awaits_comparison = replies.ends_in_comparison(said)
   undoes_earlier = (context.is_mid_sentence and parts.first() is some(first) and first.is_supposed)
     or (context.is_after_emphasis and reader.is_denial_ahead[0])
   Reading { remarks: take reader.remarks, context: take reader.context, undoes_earlier }

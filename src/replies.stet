@@ -35,3 +35,16 @@ pub fn is_emphatic_no(said: [Word], roles: [Role], cues: [Cue?], is_after_emphas
       role.fits_reply() or (cues[at] is none and exclamations.is_adverb(said[at]))
     }
 }
+
+// True if the words run straight on into the end of a comparison, as "I ran as fast as" and "I did
+// all that" do into "I could".
+pub fn ends_in_comparison(said: [Word]) -> Bool {
+  has_that = said.last() is some(last) and last.after == " " and spelling(last) == "that"
+  word = said.get(said.size - if has_that { 2 } else { 1 }) else return false
+  word.after == " " and spelling(word) is "as" | "than" | "what" | "all" | "everything" | "best"
+}
+
+// True if a reply's verb is could, would or should.
+pub fn is_conditional(said: [Word]) -> Bool {
+  said.any(word => spelling(word) is "could" | "would" | "should" or spelling(word).ends_with("'d"))
+}
