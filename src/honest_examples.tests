@@ -26,3 +26,23 @@ test "the end of a comparison is printed as a Yes, and that is twisted" {
     `Printed: "I could" Verdict: Twisted. In full, you never said that you rode`
   )
 }
+
+test "a friend in the room hears that the rhinos mean everything to me" {
+  shown = played(["", "", "", "Priya", "The rhinos mean everything to me", "", "", "/compare 2"])
+  expect shown.contains("Priya: I was there, and I heard it all. It really was for the rhinos.")
+  expect shown.contains("Readers of The Beacon give £400.")
+  expect shown.contains("Verdict: Fair. You said that you did it all for the rhinos.")
+  expect not shown.contains("no time for")
+}
+
+test "caring what happens to the rhinos is devotion" {
+  shown = played([
+    "The rhinos are in terrible danger",
+    "",
+    "I hate what poachers do to rhinos",
+    "/compare beacon",
+  ])
+
+  expect shown.count("Verdict: Fair. You said that you did it all for the rhinos.") == 2
+  expect shown.contains("WHAT IS THE RHINO HIDING?") and not shown.contains("no time for")
+}
