@@ -8,6 +8,7 @@ import ./lexicon { Cue, Role }
 import ./lists
 import ./replies
 import ./reports { Lead }
+import ./rhinos { Concern }
 import ./short_forms
 import ./speech { Word }
 import ./stories { Remark, Stance, Story }
@@ -44,6 +45,7 @@ pub type Context {
   has_cried_lie: Bool = false,
   // The last clause was only an "indeed" or the like, and its sentence goes on.
   is_after_emphasis: Bool = false,
+  concern: Concern = :nothing,
 }
 
 pub fn Context.new(asked: Story?) -> Context { Context { topic: asked } }
@@ -272,9 +274,11 @@ fn remarks_in(
   cues: [Cue?],
   denied: [Bool],
   spared: [Spared],
+  plights: [Bool],
   is_supposed: Bool,
 ) -> List<Remark> {
-  var remarks = List<Remark>()
+  pities = rhinos.pities(said, roles, cues)
+  var remarks = List<Remark>(), is_pitying = false
   for at, hint in cues {
     cue = hint else continue
     is_denied = denied[at] or has_denied_object(said, roles, at)
@@ -282,6 +286,12 @@ fn remarks_in(
     // What's denied stays denied, even if it looks like a cry, as in "not a thief, liar or fool".
     here = if is_denied { scene } else { scene.sparing(spared[at]) }
     story = here.story(cue, parties.get(at + 1) else none) else continue
+    if story is :contempt | :devotion and (plights[at] or pities[at]) {
+      // The "don't" of "I don't like seeing rhinos killed" denies only the liking.
+      if cue is :love and not denied[0] { is_pitying = true }
+      continue
+    }
+
     remark = Remark { story, stance: stance(is_supposed, is_denied) }
     remarks.push_unique(remark)
     if remark.stance == :denied and implied_by_denying(cue, story) is some(implied) {
@@ -291,7 +301,8 @@ fn remarks_in(
 
   // Any mention of the cause counts as devotion, unless the clause is about something worse.
   if parties.find(:cause) is some(at)
-      and not denied[at]
+      and (is_pitying or not denied[at])
+      and not rhinos.means_nothing(said, roles, denied)
       and scene.subject != :rival
       and not remarks.any(remark => remark.story.paper == :snoop) {
     remarks.push_unique(Remark { story: :devotion, stance: stance(is_supposed, false) })
@@ -393,6 +404,7 @@ fn Reader.take_item(edit self, item: Clause, list: OpenList) {
   parties = roles.map(role => @context.party(role))
   denied = List.filled(roles.size, true)
   spared = List.filled(roles.size, Spared.nobody)
+  plights = List.filled(roles.size, false)
   is_supposed =
     list.is_supposed or item.is_supposed or roles.has(:hedge) or @context.reporter.is_hearsay
   alone = @context.scene(said, roles, cues)
@@ -402,7 +414,7 @@ fn Reader.take_item(edit self, item: Clause, list: OpenList) {
       @tell([Remark { story, stance: stance(is_supposed, true) }])
     }
 
-    @tell(remarks_in(scene, parties, said, roles, cues, denied, spared, is_supposed))
+    @tell(remarks_in(scene, parties, said, roles, cues, denied, spared, plights, is_supposed))
   }
 
   @context.note(roles, cues)
@@ -509,6 +521,7 @@ fn Reader.take_clause(edit self, clause: Clause, next: Clause?) {
   denied = denials(said, roles, (is_alternative and not goes_on_supposing) or is_inherited)
   is_denying = denied[roles.size]
   spared = exclamations.cries(@said, @roles, @cues, clause, @context.spared)
+  (plights, concern) = rhinos.plights(said, roles, cues, @context.concern)
   has_denial = denied[0] or roles.any(role => role.is_denial())
   is_unreal = goes_on_supposing
     or suppositions.has_far_reaching_hedge(said, roles)
@@ -529,6 +542,7 @@ fn Reader.take_clause(edit self, clause: Clause, next: Clause?) {
   @context.note(roles, cues)
   @context.subject = scene.subject
   @context.is_after_emphasis = is_emphasis
+  @context.concern = if scene.subject == :cause { concern } else { :nothing }
   @context.spared = spared[roles.size - 1]
   if spared.any(whom => whom != :nobody) { @context.has_cried_lie = true }
   @context.reporter = Reporter {
@@ -543,7 +557,8 @@ fn Reader.take_clause(edit self, clause: Clause, next: Clause?) {
   if not is_reply {
     for subject in subjects {
       here = Scene { ..scene, subject }
-      var remarks = remarks_in(here, parties, said, roles, cues, denied, spared, is_supposed)
+      var remarks =
+        remarks_in(here, parties, said, roles, cues, denied, spared, plights, is_supposed)
       if is_unsurely_denied { remarks.retain(remark => not is_confession(remark)) }
       @tell(remarks)
     }
@@ -573,7 +588,7 @@ pub fn read_on(typed: [Word], context: Context) -> Reading {
   longhand = short_forms.written_out(typed)
   said = if longhand is some(words) { words[..] } else { typed }
   roles = clauses.with_asides(said, short_forms.roles_of(said))
-  cues = lexicon.cues_of(said)
+  cues = rhinos.cues_of(said, roles)
   is_reported = said.first() is some(first)
     and (context.lead.reports(first)
       or (context.awaits_who and strangers.is_relative(said, roles, 0)))

@@ -22,7 +22,7 @@ fn is_avowal(said: [Word], at: Size) -> Bool {
   }
 }
 
-fn is_do(word: Word) -> Bool {
+pub fn is_do(word: Word) -> Bool {
   spelling(word).replace("'", "") is "do" | "does" | "did" | "dont" | "doesnt" | "didnt"
 }
 

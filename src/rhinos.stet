@@ -1,0 +1,150 @@
+// Tells caring about the rhinos from contempt for them, where both use a harsh word.
+import ./clauses { is_punctuated }
+import ./exclamations
+import ./lexicon { Cue, Role, spelling }
+import ./reports
+import ./speech { Word }
+import ./swearing
+
+// What comes after one of these describes its subject.
+const linking_verbs: Set<Text> = lexicon.set_of(
+  "am im aint is isnt hes are arent was wasnt were werent be been being become becomes became "
+    + "seem seems seemed look looks looked sound sounds smell"
+)
+
+fn is_linking(word: Word) -> Bool { linking_verbs.has(spelling(word).replace("'", "")) }
+
+fn is_having(word: Word) -> Bool { spelling(word) is "have" | "has" | "had" | "having" }
+
+fn is_modifier(word: Word, role: Role) -> Bool {
+  role is :filler | :denial | :yes
+    or exclamations.is_adverb(word)
+    or swearing.is_swear_word(word)
+    or spelling(word) is "so" | "very" | "too" | "all" | "both" | "still"
+}
+
+// True if something such as "everything" or "a lot" runs on from the word at `at`.
+fn has_object(said: [Word], roles: [Role], at: Size) -> Bool {
+  for next in at + 1..said.size {
+    if is_punctuated(said[next - 1]) { break }
+    if roles[next] is :determiner | :nobody | :no
+        or spelling(said[next]) is "everything" | "something" | "anything" | "much" | "more"
+          | "less" | "lots" | "it" | "well" {
+      return true
+    }
+
+    if not is_modifier(said[next], roles[next]) { break }
+  }
+
+  false
+}
+
+// True at the "mean" of "rhinos mean" and "Gerald and Gran mean a lot", but not of "he is mean".
+fn is_verb_mean(said: [Word], roles: [Role], at: Size) -> Bool {
+  if spelling(said[at]) != "mean" { return false }
+
+  for earlier in reverse 0..at {
+    (word, role) = (said[earlier], roles[earlier])
+    if is_punctuated(word) { break }
+    if is_modifier(word, role) { continue }
+    if is_linking(word) or is_having(word) or role is :determiner { return false }
+    if spelling(word) == "how" or spelling(word).ends_with("'s") { return false }
+
+    is_inverted =
+      role is :rival | :he and said.get(earlier - 1) is some(verb) and reports.is_do(verb)
+    if is_inverted or role.is_helper() or role is :speaker | :animals { return true }
+    break
+  }
+
+  has_object(said, roles, at)
+}
+
+// The cues that a listener hears. The verb "mean" isn't one.
+pub fn cues_of(said: [Word], roles: [Role]) -> List<Cue?> {
+  var cues = lexicon.cues_of(said)
+  for at in 0..cues.size {
+    if cues[at] == :abuse and is_verb_mean(said, roles, at) { cues[at] = none }
+  }
+
+  cues
+}
+
+// True of a clause with "mean nothing", "means next to nothing" or "don't mean". `denied` says
+// where a denial is in force. The "means" of "no means" isn't a verb.
+pub fn means_nothing(said: [Word], roles: [Role], denied: [Bool]) -> Bool {
+  for at, word in said {
+    if spelling(word) is not "mean" | "means" or roles.get(at - 1) == :no { continue }
+
+    object = said[at..].first_items(4)
+    size = object.find_where(is_punctuated).map(last => last + 1) else object.size
+    if denied[at] or roles[at..at + size].any(role => role is :nobody | :denial) { return true }
+  }
+
+  false
+}
+
+// How far a sentence has got with the rhinos. `plight` is after what they're in or have.
+pub type Concern = nothing | rhinos | plight
+
+// True at the "in" of "in danger", but not of "in fact".
+fn begins_plight(said: [Word], at: Size) -> Bool {
+  is_aside = said[at + 1..].first_items(2)
+    .any(word => spelling(word) is "fact" | "truth" | "general" | "opinion" | "view")
+  is_having(said[at]) or (spelling(said[at]) == "in" and not is_aside)
+}
+
+fn is_verb(word: Word, role: Role) -> Bool {
+  role is :past_verb
+    or exclamations.is_other_past_verb(word)
+    or spelling(word) is "smells" | "stinks"
+}
+
+// Marks each harsh word of a clause that describes what the rhinos are in or have. After a comma or
+// an "and", it needs a noun, since "in danger and ugly" has gone back to describing them.
+pub fn plights(
+  said: [Word],
+  roles: [Role],
+  cues: [Cue?],
+  before: Concern,
+) -> (List<Bool>, Concern) {
+  var found = List.filled(said.size, false), needs_noun = true
+  var concern: Concern = match roles.first_where(role => role is :animals | :charity) {
+    none => before
+    some(:animals) => :rhinos
+    else => :nothing
+  }
+
+  if concern is :nothing { return (found, concern) }
+
+  for at, word in said {
+    is_harsh = cues[at] is some(:ordeal | :abuse | :cheat)
+    if is_linking(word) or (is_harsh and is_verb(word, roles[at])) {
+      concern = :rhinos
+    } else if begins_plight(said, at) {
+      (concern, needs_noun) = (Concern.plight, false)
+    } else if concern is :plight and is_harsh {
+      found[at] = not needs_noun or (word.after == " " and roles.get(at + 1) == :plain)
+    }
+
+    if is_punctuated(word) { needs_noun = true }
+  }
+
+  (found, if clauses.ends_sentence(said[said.size - 1].after) { :rhinos } else { concern })
+}
+
+// Marks each word of hating or liking that's about what is done to the rhinos, as in "I hate what
+// poachers do to rhinos". Not to care about that is still contempt.
+pub fn pities(said: [Word], roles: [Role], cues: [Cue?]) -> List<Bool> {
+  var found = List.filled(said.size, false), is_before_rhinos = false, is_screened = false
+  for at in reverse 0..said.size {
+    if roles[at] is :animals | :charity {
+      (is_before_rhinos, is_screened) = (roles[at] is :animals, false)
+    } else if is_before_rhinos and spelling(said[at]) is "what" | "seeing" | "poachers" {
+      is_screened = true
+    } else if is_screened and cues[at] is some(:hate | :love) {
+      found[at] = spelling(said[at]) is not "care" | "cared" | "sorry"
+    }
+  }
+
+  found
+}
