@@ -46,3 +46,14 @@ test "caring what happens to the rhinos is devotion" {
   expect shown.count("Verdict: Fair. You said that you did it all for the rhinos.") == 2
   expect shown.contains("WHAT IS THE RHINO HIDING?") and not shown.contains("no time for")
 }
+
+test "raising money isn't stealing it" {
+  shown = played(["I took part to raise money", "", "I raised money by running", "/compare snoop"])
+  expect shown.contains(`that it did it all for the rhinos: "I raised money by running"`)
+  expect shown.contains("WHAT IS THE RHINO HIDING?") and not shown.contains("dipped into")
+}
+
+test "nor is handing it over" {
+  shown = played(["", "", "I gave the money to Priya on Monday", "/compare snoop"])
+  expect not shown.contains("dipped into")
+}
