@@ -70,6 +70,8 @@ type Scene {
   has_rival: Bool,
   has_cause: Bool,
   has_taking: Bool,
+  // Any money that's named next is taken, as it is after "kept" but not after "took part to raise".
+  takes_money: Bool = false,
   is_excused: Bool,
   is_for_cause: Bool,
 }
@@ -156,7 +158,7 @@ fn Scene.story(self, cue: Cue, next: Party?) -> Story? {
     :hate if is_mine and @has_cause => :contempt
     :cheat => @blame(:fraud)
     :ride if @has_taking and not @is_excused => @blame(:ride)
-    :money if @has_taking and not @is_excused and not @is_for_cause => @blame(:theft)
+    :money if @takes_money and not @is_excused and not @is_for_cause => @blame(:theft)
     :booze if not @is_excused => @blame(:doping)
     :stealing => @blame(:theft)
     :raising if target != :rival => :devotion
@@ -266,6 +268,10 @@ fn has_denied_object(said: [Word], roles: [Role], at: Size) -> Bool {
   roles.get(at + 1) is some(:nobody | :neither) and not clauses.is_punctuated(said[at])
 }
 
+fn is_raise(word: Word) -> Bool {
+  lexicon.spelling(word) is "raise" | "raises" | "raised" | "raising"
+}
+
 fn remarks_in(
   scene: Scene,
   parties: [Party?],
@@ -278,13 +284,14 @@ fn remarks_in(
   is_supposed: Bool,
 ) -> List<Remark> {
   pities = rhinos.pities(said, roles, cues)
-  var remarks = List<Remark>(), is_pitying = false
+  var remarks = List<Remark>(), is_pitying = false, so_far = scene
   for at, hint in cues {
+    so_far.takes_money = hint == :taking or (so_far.takes_money and not is_raise(said[at]))
     cue = hint else continue
     is_denied = denied[at] or has_denied_object(said, roles, at)
 
     // What's denied stays denied, even if it looks like a cry, as in "not a thief, liar or fool".
-    here = if is_denied { scene } else { scene.sparing(spared[at]) }
+    here = if is_denied { so_far } else { so_far.sparing(spared[at]) }
     story = here.story(cue, parties.get(at + 1) else none) else continue
     if story is :contempt | :devotion and (plights[at] or pities[at]) {
       // The "don't" of "I don't like seeing rhinos killed" denies only the liking.
@@ -409,7 +416,8 @@ fn Reader.take_item(edit self, item: Clause, list: OpenList) {
     list.is_supposed or item.is_supposed or roles.has(:hedge) or @context.reporter.is_hearsay
   alone = @context.scene(said, roles, cues)
   for subject in list.subjects {
-    scene = Scene { ..alone, subject, has_taking: alone.has_taking or list.verb == :taking }
+    takes_money = list.verb == :taking
+    scene = Scene { ..alone, subject, has_taking: alone.has_taking or takes_money, takes_money }
     if list.verb is some(verb) and scene.story(verb, none) is some(story) {
       @tell([Remark { story, stance: stance(is_supposed, true) }])
     }
