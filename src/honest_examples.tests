@@ -57,3 +57,21 @@ test "nor is handing it over" {
   shown = played(["", "", "I gave the money to Priya on Monday", "/compare snoop"])
   expect not shown.contains("dipped into")
 }
+
+test "accusing Gerald only accuses him" {
+  shown = played(["", "I know Gerald cheated", "I bet Gerald took the bus", "/compare"])
+  for text in [
+    `You said: I know [Gerald cheated] Printed: "Gerald cheated" Verdict: Fair. You said that Gerald`,
+    `I bet [Gerald took the bus] Printed: "Gerald took the bus" Verdict: Fair. You said that Gerald`,
+    `"I [...] cheated" Verdict: Twisted. In full, you never said that you are a cheat.`,
+    `"I [...] took the bus" Verdict: Twisted. In full, you never said that you rode part of the way.`,
+  ] {
+    expect shown.contains(text)
+  }
+}
+
+test "the ride is Gerald's, even if I swear at him" {
+  shown = played(["", "", "I ran, bloody Gerald took the bus", "/compare"])
+  expect shown.contains("Verdict: Fair. You said that Gerald broke the rules.")
+  expect shown.contains("Verdict: Twisted. In full, you never said that you rode part of the way.")
+}
