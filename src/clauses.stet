@@ -127,6 +127,9 @@ pub fn is_likening(said: [Word], at: Size) -> Bool {
 fn Splitter.joins_clause(self, at: Size) -> Bool {
   (@is_before_noun(at) and (not is_likening(@said, at) or @begins_subject_and_verb(at + 1)))
     or @is_before_hearsay(at)
+    or (spelling(@said[at]) == "then"
+      and not ends_sentence(@said[at].after)
+      and guesses.begins_with_bystander(@said, @roles, at + 1))
 }
 
 // True at the "anyone" of "I never asked anyone" and the "people" of "I don't pay people to lie".
@@ -244,6 +247,7 @@ fn Splitter.lead(self, to: Size) -> Lead {
   if gap == " " and last is not :yes and @open.can_report() { return :report }
   if gap == quote.cut_mark and last.reports() { return :report }
   if @runs_on_from_assurance(to) { return :report }
+  if @ends_in_guess(to) { return :guess }
 
   across = reports.lead_across(punctuation(gap))
   if across is :nothing or gap == "" or not @ends_in_report(to) { :nothing } else { across }
@@ -252,6 +256,19 @@ fn Splitter.lead(self, to: Size) -> Lead {
 // True if the open clause, as far as `to`, ends with words such as "said" or "told you".
 fn Splitter.ends_in_report(self, to: Size) -> Bool {
   reports.ends_in_verb(@said[@open.from..to], @roles[@open.from..to])
+}
+
+// True if the open clause, as far as `to`, ends with words such as "I bet" and runs on.
+fn Splitter.ends_in_guess(self, to: Size) -> Bool {
+  to > @open.from
+    and not is_punctuated(@said[to - 1])
+    and guesses.ends_in_guess(@said[@open.from..to], @roles[@open.from..to])
+}
+
+// True at the "Gerald" of "I know Gerald cheated", and at the "that" of "I know that Priya quit".
+fn Splitter.begins_guess(self, at: Size) -> Bool {
+  has_that = @roles[at] is :that and not is_punctuated(@said[at])
+  guesses.begins_clause(@said, @roles, if has_that { at + 1 } else { at }) and @ends_in_guess(at)
 }
 
 // True if a clause after a "that" at `at` would complete the open one.
@@ -297,8 +314,9 @@ fn Splitter.take_word(edit self, at: Size) {
     :that if @reports_that(at) and (@is_before_noun(at) or @is_before_hearsay(at)) => {
       @close(at, at + 1, true)
     }
+    :that if @begins_guess(at) => @close(at, at + 1, true)
     else => {
-      if @open.has_stranger and strangers.is_relative(@said, @roles, at) {
+      if (@open.has_stranger and strangers.is_relative(@said, @roles, at)) or @begins_guess(at) {
         @close(at, at, true)
       } else if @begins_clause(at) {
         @close(at, at, @lead(at) is :report)

@@ -1,15 +1,22 @@
-// Finds the words that only say how sure I am of what comes next, as "I'm sure" does.
+// Finds the words that only say how sure I am of what comes next, as "I bet" and "I'm sure" do.
+// Unlike "say", most can also take a person, as in "I bet Gerald a pint", so a verb has to follow.
+import ./bystanders
+import ./clauses { is_punctuated }
 import ./exclamations
-import ./lexicon { Role, spelling }
+import ./lexicon { Role, form, spelling }
 import ./speech { Word }
+import ./swearing
 
-fn is_guessing(word: Word) -> Bool { spelling(word) == "sure" }
+fn is_guessing(word: Word) -> Bool {
+  spelling(word) is "know" | "knew" | "bet" | "suspect" | "suspected" | "sure" | "think" | "thought"
+}
 
 // True of what can come between a subject and its verb, as in "I really don't know".
 fn is_modifier(word: Word, role: Role) -> Bool {
   role.is_helper()
     or role.is_yes_or_no()
     or exclamations.is_adverb(word)
+    or swearing.is_swear_word(word)
     or spelling(word) is "so" | "very" | "pretty" | "still"
 }
 
@@ -25,9 +32,57 @@ fn find_speaker(said: [Word], roles: [Role]) -> Size? {
   none
 }
 
+pub fn ends_in_guess(said: [Word], roles: [Role]) -> Bool { find_speaker(said, roles) is not none }
+
 // True if they end with "I'm sure" or "I am quite sure", which would pass for a Yes.
 pub fn ends_in_assurance(said: [Word], roles: [Role]) -> Bool {
   roles.last() is some(:yes)
     and find_speaker(said, roles) is some(at)
     and not roles[at..].any(role => role.is_denial() or role is :hedge)
+}
+
+// True at the word after "Gerald's" if that's short for "Gerald is", as it isn't before "mum".
+fn is_complement(said: [Word], roles: [Role], at: Size) -> Bool {
+  roles[at] is :determiner
+    or spelling(said[at]) == "been"
+    or spelling(said[at]).ends_with("ing")
+    or lexicon.cues_of(said[at..at + 1])[0] is some(:abuse | :cheat | :booze | :taking | :stealing)
+}
+
+// A verb that the game doesn't know shows by what follows it, as in "broke the" and "snuck on".
+fn is_unknown_verb(said: [Word], roles: [Role], at: Size) -> Bool {
+  next = said.get(at + 1) else return false
+  roles[at] is :plain
+    and form(said[at]) is none
+    and said[at].after == " "
+    and (roles[at + 1] is :determiner or form(next) == :preposition)
+}
+
+// True if the name at `at` goes on to a verb, as in "Gerald never cheated" and "Ivy's a cheat".
+fn has_verb(said: [Word], roles: [Role], at: Size) -> Bool {
+  is_short = spelling(said[at]).ends_with("'s")
+  for next in at + 1..said.size {
+    (word, role) = (said[next], roles[next])
+    if is_punctuated(said[next - 1]) { break }
+    if is_short and is_complement(said, roles, next) { return true }
+    if role is :hedge or bystanders.is_verb(word, role) { return true }
+    if not is_modifier(word, role) { return not is_short and is_unknown_verb(said, roles, next) }
+  }
+
+  false
+}
+
+// True at Gran, Priya, Hope, Rex or Ivy and a verb.
+pub fn begins_with_bystander(said: [Word], roles: [Role], at: Size) -> Bool {
+  word = said.get(at) else return false
+  roles[at] is :plain
+    and bystanders.is_name(Word { text: spelling(word).trim_suffix("'s"), after: "" })
+    and has_verb(said, roles, at)
+}
+
+// True at Gerald, "the giraffe" or one of those others, and a verb.
+pub fn begins_clause(said: [Word], roles: [Role], at: Size) -> Bool {
+  name = if roles.get(at) == :determiner and not is_punctuated(said[at]) { at + 1 } else { at }
+  (roles.get(name) == :rival and has_verb(said, roles, name))
+    or begins_with_bystander(said, roles, at)
 }

@@ -62,8 +62,9 @@ test "a denial or a supposition reaches over it, as it does over a thought" {
     ("They say I know", "They say I think"),
   )
 
+  name = each("Gerald", "that Gerald")
   for deed in Deed.all {
-    rest = "{each("", "that ")}Gerald{deed.text}"
+    rest = name + deed.text
     expect (opening, rest, heard("{opening} {rest}")) == (opening, rest, heard("{plain} {rest}"))
   }
 }
@@ -117,9 +118,8 @@ test "what I think or guess that someone else did is theirs" {
 
 test "so is what they then did" {
   opening = each("I ran, then ", "I ran then ", "I ran and then ")
-  for deed in Deed.all {
-    expect_told("{opening}{each("Priya", "Rex")}{deed.text}", [])
-  }
+  name = each("Priya", "Rex")
+  for deed in Deed.all { expect_told("{opening}{name}{deed.text}", []) }
 }
 
 test "my own part is still confessed" {

@@ -3,6 +3,7 @@
 import ./bystanders
 import ./clauses { Clause }
 import ./exclamations { Spared }
+import ./guesses
 import ./hearsay
 import ./lexicon { Cue, Role }
 import ./lists
@@ -100,6 +101,8 @@ fn Context.subject_of(self, said: [Word], roles: [Role]) -> Party {
   if named is none and is_bystander { return :bystander }
   if hearsay.has_other_subject(said, roles) { return :other }  // Even in "they said to me".
   if named is not none { return :me }
+
+  if verb_at is none and guesses.begins_with_bystander(said, roles, 0) { return :bystander }
 
   at = verb_at else return @subject else :other
   if before_verb.any(role => role.begins_noun() or role is :plain | :that) { return :other }
@@ -597,8 +600,10 @@ pub fn read_on(typed: [Word], context: Context) -> Reading {
   said = if longhand is some(words) { words[..] } else { typed }
   roles = clauses.with_asides(said, short_forms.roles_of(said))
   cues = rhinos.cues_of(said, roles)
+  is_guess = context.lead is :guess and guesses.begins_clause(said, roles, 0)
   is_reported = said.first() is some(first)
     and (context.lead.reports(first)
+      or is_guess
       or (context.awaits_who and strangers.is_relative(said, roles, 0)))
   split = clauses.split(said, roles, is_reported, is_listening: true)
   parts = lists.with_alternatives_whole(split, said, roles)
@@ -641,6 +646,7 @@ pub fn read_on(typed: [Word], context: Context) -> Reading {
   reader.context.awaits_comparison = replies.ends_in_comparison(said)
   undoes_earlier = (context.is_mid_sentence and parts.first() is some(first) and first.is_supposed)
     or (context.is_after_emphasis and reader.is_denial_ahead[0])
+    or is_guess
   Reading { remarks: take reader.remarks, context: take reader.context, undoes_earlier }
 }
 

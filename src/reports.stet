@@ -8,6 +8,7 @@ pub type Lead =
   | nothing
   | report     // The next clause is reported, as it is after "I never said".
   | quotation  // It's reported if it opens a quotation, as it may after "I never said,".
+  | guess      // It's reported if it begins with someone's name and a verb, as after "I bet".
 
 // Unlike "say", these only report a clause that comes straight after them and their hearer, so
 // "I told a lie" and "I felt awful" report nothing.
