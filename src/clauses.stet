@@ -99,7 +99,9 @@ fn Splitter.end_scope(edit self) {
 
 // True if a noun comes after the word at `at`, in the same sentence.
 fn Splitter.is_before_noun(self, at: Size) -> Bool {
-  @roles.get(at + 1) is some(next) and next.begins_noun() and not ends_sentence(@said[at].after)
+  @roles.get(at + 1) is some(next)
+    and (next.begins_noun() or guesses.begins_with_that_giraffe(@said, @roles, at + 1))
+    and not ends_sentence(@said[at].after)
 }
 
 // True if what somebody else says begins straight after the word at `at`.

@@ -101,11 +101,22 @@ fn roles_to_cut(said: [Word], roles: [Role]) -> List<Role> {
   })
 }
 
+// The clauses that the words would have with no swearing before Gerald's name. It goes with him.
+fn split(said: [Word], roles: [Role]) -> List<Clause> {
+  unsworn = swearing.unsworn(said, roles) else return clauses.split(said, roles)
+  places = unsworn.places
+  clauses.split(unsworn.words, places.map(at => roles[at])).map(clause => Clause {
+    ..clause,
+    from: if clause.from == 0 { 0 } else { places[clause.from - 1] + 1 },
+    to: places[clause.to - 1] + 1,
+  })
+}
+
 // Less altered fragments of a clause come before more altered ones.
 fn cuttings(said: [Word], roles: [Role], is_printable: [Bool]) -> List<List<Size>> {
   cues = lexicon.cues_of(said)
-  split = clauses.with_replies_whole(clauses.split(said, roles), said, roles, is_printable)
-  parts = clauses.without_last_joints(split, said, roles)
+  whole = clauses.with_replies_whole(split(said, roles), said, roles, is_printable)
+  parts = clauses.without_last_joints(whole, said, roles)
   if parts.is_empty() and not said.is_empty() { return [span(0, said.size)] }  // Only ifs and buts.
 
   to_cut = roles_to_cut(said, roles)

@@ -80,9 +80,19 @@ pub fn begins_with_bystander(said: [Word], roles: [Role], at: Size) -> Bool {
     and has_verb(said, roles, at)
 }
 
-// True at Gerald, "the giraffe" or one of those others, and a verb.
+// True at "that giraffe" and a verb. Its "that" has the role of one that joins two clauses.
+pub fn begins_with_that_giraffe(said: [Word], roles: [Role], at: Size) -> Bool {
+  roles.get(at) == :that
+    and roles.get(at + 1) == :rival
+    and not is_punctuated(said[at])
+    and spelling(said[at + 1]).starts_with("giraffe")
+    and has_verb(said, roles, at + 1)
+}
+
+// True at Gerald, by any of his names, or at one of those others, and a verb.
 pub fn begins_clause(said: [Word], roles: [Role], at: Size) -> Bool {
   name = if roles.get(at) == :determiner and not is_punctuated(said[at]) { at + 1 } else { at }
   (roles.get(name) == :rival and has_verb(said, roles, name))
+    or begins_with_that_giraffe(said, roles, at)
     or begins_with_bystander(said, roles, at)
 }

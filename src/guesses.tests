@@ -74,21 +74,29 @@ const joints: List<Text> = [
   "I think ", "I know ", "I'm sure ", "I bet that ", "I never said ", "I never told you ",
 ]
 
-test "swearing at him, or calling him that giraffe, changes nothing in who is meant" {
+test "swearing at him changes nothing in who is meant" {
   (joint, deed) = (each(joints), each(Deed.all))
-  for name in [
-    "bloody Gerald",
-    "Damned Gerald",
-    "*fucking* Gerald",
-    "damn bloody Gerald",
-    "shit Gerald",
-    "the bloody giraffe",
-    "that giraffe",
-    "that damned giraffe",
+  for (name, plain) in [
+    ("bloody Gerald", "Gerald"),
+    ("Damned Gerald", "Gerald"),
+    ("*fucking* Gerald", "Gerald"),
+    ("damn bloody Gerald", "Gerald"),
+    ("shit Gerald", "Gerald"),
+    ("the bloody giraffe", "the giraffe"),
+    ("that damned giraffe", "that giraffe"),
   ] {
     line = "{joint}{name}{deed.text}"
-    expect (line, heard(line)) == (line, heard("{joint}Gerald{deed.text}"))
+    expect (line, heard(line)) == (line, heard("{joint}{plain}{deed.text}"))
   }
+}
+
+test "nor does calling him that giraffe" {
+  (joint, deed) = (each(joints), each(Deed.all))
+  line = "{joint}that giraffe{deed.text}"
+
+  // After "told you", the "that" also shows where the report begins.
+  expect (line, heard(line))
+    == (line, heard("{joint.replace("told you", "told you that")}Gerald{deed.text}"))
 }
 
 test "nor does a swear word before his name anywhere else" {

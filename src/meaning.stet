@@ -15,6 +15,7 @@ import ./speech { Word }
 import ./stories { Remark, Stance, Story }
 import ./strangers
 import ./suppositions
+import ./swearing
 
 type Party = me | rival | cause | bystander | other
 
@@ -598,7 +599,13 @@ pub data Reading {
 pub fn read_on(typed: [Word], context: Context) -> Reading {
   longhand = short_forms.written_out(typed)
   said = if longhand is some(words) { words[..] } else { typed }
-  roles = clauses.with_asides(said, short_forms.roles_of(said))
+  roles = short_forms.roles_of(said)
+  unsworn = swearing.unsworn(said, roles) else return read_words(said, roles, context)
+  read_words(unsworn.words, short_forms.roles_of(unsworn.words), context)
+}
+
+fn read_words(said: [Word], listed: [Role], context: Context) -> Reading {
+  roles = clauses.with_asides(said, listed)
   cues = rhinos.cues_of(said, roles)
   is_guess = context.lead is :guess and guesses.begins_clause(said, roles, 0)
   is_reported = said.first() is some(first)
