@@ -75,3 +75,24 @@ test "the ride is Gerald's, even if I swear at him" {
   expect shown.contains("Verdict: Fair. You said that Gerald broke the rules.")
   expect shown.contains("Verdict: Twisted. In full, you never said that you rode part of the way.")
 }
+
+test "what I didn't do stays supposed" {
+  line =
+    each("You say I took the bus. Well, you would.", "I could have taken the bus. I really could.")
+
+  shown = played(["I nearly gave up, but I did it", "", line, "/compare snoop"])
+  expect shown.contains("Verdict: Twisted. In full, you only supposed that you gave up along the")
+  expect shown.contains("Verdict: Twisted. In full, you only supposed that you rode part of the")
+}
+
+test "a plain confession is still fair" {
+  answers: List<Text> = [
+    "I kept the money I raised",
+    "Gerald is mean",
+    "They say I took the bus, and I did",
+  ]
+  shown = played(answers + ["/compare"])
+  for said in ["dipped into the donations", "think Gerald a fool", "rode part of the way"] {
+    expect shown.contains("Verdict: Fair. You said that you {said}.")
+  }
+}
