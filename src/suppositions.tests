@@ -2,7 +2,7 @@
 // is known from how it was built, and is checked against /compare and a friend who was in the room.
 import ./compare
 import ./friends
-import ./helpers { coverage, interview }
+import ./helpers { coverage, expect_told, interview }
 import ./stories { Remark, Stance, Story }
 import ./week { Day }
 
@@ -249,4 +249,75 @@ test "a cry of lie isn't one of the things supposed" {
   cry = each("you liar", "what a lie", "the liar")
   expect heard("{opening}, {cry}, you are") == heard(opening)
   expect_unsaid("{opening}, {cry}, but I didn't", :ride, :denied)
+}
+
+table Supposition | text: Str                     | story: Story? | is_mine: Bool {
+  nearly          | "I nearly gave up"            | :quitting     | true
+  could           | "I could have taken the bus"  | :ride         | true
+  smear           | "You say I had a gin"         | :doping       | true
+  rumour          | "Gerald says I stole"         | :theft        | true
+  accused         | "I was accused of cheating"   | :fraud        | true
+  list            | "I might have had tea or gin" | :doping       | true
+  no_story        | "I nearly fell"               | none          | true
+  charity         | "He says the charity is bad"  | :contempt     | true
+  rival           | "They say Gerald cheated"     | :accusation   | false
+}
+
+// None of these says that it happened.
+table Shrug | text: Str                     | is_about_another: Bool {
+  did_it    | ", but I did it"              | false
+  at_last   | ". But in the end, we did it" | false
+  could     | ". I really could"            | false
+  would     | ", and I would"               | false
+  should    | ". Yes, I should"             | false
+  indeed    | ". Indeed I could"            | false
+  you_would | ". Well, you would"           | false
+  you_do    | ". You do"                    | true
+  he_does   | ". Of course he does"         | true
+  yes_he    | ". Yes he did"                | true
+  aside     | ". It rained"                 | false
+}
+
+test "no run of shrugs confirms what was supposed, or answers the question" (
+  supposition: Supposition,
+  shrugs: List<Shrug>,
+) {
+  fitting = shrugs.filter(shrug => supposition.is_mine or not shrug.is_about_another)
+  line = supposition.text + fitting.map(shrug => copy shrug.text).join("")
+  expect_told(line, [])
+  expect (line, heard(line)) == (line, heard(supposition.text))
+
+  // It's still there to be denied or owned up to.
+  story = supposition.story else :ride
+  expect heard("{line}. I wouldn't").last() == Remark { story, stance: :denied }
+  expect_told("{line}. I did", [story])
+}
+
+test "any other reply still settles what was supposed" {
+  supposition = each(Supposition.all)
+  story = supposition.story else :ride
+  for reply in [", and I did", ", but I did", ". I did it", ". Yes", ". I would not deny that"] {
+    expect_told(supposition.text + reply, [story])
+  }
+
+  for reply in [", but I wouldn't", ". I could not", ". He didn't", ", but I never did it"] {
+    expect heard(supposition.text + reply).last() == Remark { story, stance: :denied }
+  }
+}
+
+test "a but only counts between the supposition and a did it, in the same sentence" {
+  line =
+    each("I ran, but they say I stole, and I did it", "They say I stole, but it rained. I did it")
+
+  expect_told(line, [:theft])
+}
+
+test "a reply about he confirms what was supposed of Gerald" {
+  expect_told("{each("They say", "Maybe")} Gerald cheated. {each("He", "Yes, he")} did", [
+    :accusation,
+  ])
+}
+
+test "with nothing supposed, the same words answer the question" {
+  expect_told(each("I could", "Yes, I would", "It rained, but I did it", "Me? I would"), [:ride])
 }
