@@ -7,7 +7,7 @@ import ./guesses
 import ./hearsay
 import ./lexicon { Cue, Role }
 import ./lists
-import ./replies
+import ./replies { Supposition }
 import ./reports { Lead }
 import ./rhinos { Concern }
 import ./short_forms
@@ -23,6 +23,7 @@ type Party = me | rival | cause | bystander | other
 pub type Context {
   // What a short reply would answer.
   topic: Story?,
+  supposition: Supposition? = none,
   subject: Party? = none,
   he: Party = :rival,
   // The words broke off in the middle of a sentence, or just before a reported clause.
@@ -362,6 +363,12 @@ type Reader {
 fn Reader.add(edit self, remarks: [Remark]) {
   last = remarks.last() else return
   @context.topic = if last.stance == :supposed { last.story } else { none }
+  if last.stance == :supposed {
+    @context.supposition = Supposition {
+      is_mine: @context.subject == :me or last.story.paper == :snoop,
+    }
+  }
+
   @remarks.extend(remarks)
 }
 
@@ -508,6 +515,21 @@ fn Reader.ends_comparison(self, clause: Clause) -> Bool {
       and replies.is_conditional(@said[clause.from..clause.to]))
 }
 
+// True of a reply that doesn't confirm what was supposed, and of a Yes that only leads into one, as
+// in "Yes, I could".
+fn Reader.leaves_open(self, clause: Clause, following: Clause?) -> Bool {
+  supposition = @context.supposition else return false
+  var reply = clause
+  if following is some(next)
+      and next.from == clause.to
+      and @roles[clause.from..clause.to].all(role => role is :yes | :filler)
+      and not clauses.ends_sentence(@said[clause.to - 1].after) {
+    reply = next
+  }
+
+  supposition.is_left_open(@said[reply.from..reply.to], @roles[reply.from..reply.to])
+}
+
 fn Reader.take_clause(edit self, clause: Clause, next: Clause?) {
   said = @said[clause.from..clause.to]
   roles = @roles[clause.from..clause.to]
@@ -548,7 +570,10 @@ fn Reader.take_clause(edit self, clause: Clause, next: Clause?) {
   is_emphasis =
     replies.is_only_emphasis(said, roles) and not clauses.ends_sentence(said[said.size - 1].after)
   is_comparing = @ends_comparison(clause)
-  is_answer = not is_echo and not is_comparing and not (is_emphasis and @is_denial_ahead[clause.to])
+  is_answer = not is_echo
+    and not is_comparing
+    and not (is_emphasis and @is_denial_ahead[clause.to])
+    and (is_supposed or is_denying or not @leaves_open(clause, next))
   subjects.push_unique(if @cries_lie(clause) { :other } else { scene.subject })
 
   @context.note(roles, cues)
@@ -567,6 +592,11 @@ fn Reader.take_clause(edit self, clause: Clause, next: Clause?) {
   }
 
   if not is_reply {
+    // It needn't tell a story, as "I nearly fell" doesn't.
+    if is_supposed and @context.supposition is none and exclamations.has_verb(said, roles, cues) {
+      @context.supposition = Supposition { is_mine: scene.subject == :me }
+    }
+
     for subject in subjects {
       here = Scene { ..scene, subject }
       var remarks =
@@ -643,6 +673,11 @@ fn read_words(said: [Word], listed: [Role], context: Context) -> Reading {
 
     next_from = next?.from else said.size
     if not lists.is_joined(said, clause.to - 1, next_from) { reader.context.list = none }
+    if edit reader.context.supposition is some(supposition) {
+      supposition.has_but = roles[clause.to..next_from].has(:contrast)
+        or (supposition.has_but and not clauses.ends_sentence(said[clause.to - 1].after))
+    }
+
     if said[clause.to - 1..next_from].any(word => clauses.is_full_stop(word.after)) {
       reader.context.is_exclaiming = true
       reader.context.held.clear()
