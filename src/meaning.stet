@@ -570,8 +570,10 @@ fn Reader.take_clause(edit self, clause: Clause, next: Clause?) {
   is_emphasis =
     replies.is_only_emphasis(said, roles) and not clauses.ends_sentence(said[said.size - 1].after)
   is_comparing = @ends_comparison(clause)
-  is_answer = not is_echo
+  is_answer = is_reply
+    and not is_echo
     and not is_comparing
+    and not replies.begins_comparison(@said, clause.to)
     and not (is_emphasis and @is_denial_ahead[clause.to])
     and (is_supposed or is_denying or not @leaves_open(clause, next))
   subjects.push_unique(if @cries_lie(clause) { :other } else { scene.subject })

@@ -39,9 +39,23 @@ pub fn is_emphatic_no(said: [Word], roles: [Role], cues: [Cue?], is_after_emphas
 // True if the words run straight on into the end of a comparison, as "I ran as fast as" and "I did
 // all that" do into "I could".
 pub fn ends_in_comparison(said: [Word]) -> Bool {
-  has_that = said.last() is some(last) and last.after == " " and spelling(last) == "that"
-  word = said.get(said.size - if has_that { 2 } else { 1 }) else return false
-  word.after == " " and spelling(word) is "as" | "than" | "what" | "all" | "everything" | "best"
+  for word in reverse said.last_items(2) {
+    if word.after != " " { break }
+    match spelling(word) {
+      "as" | "than" | "what" | "all" | "everything" | "best" => return true
+      "that" => continue
+      else => break
+    }
+  }
+
+  false
+}
+
+// True if a reply that ends before `to` only begins one, as "I did as well | as I could" does.
+pub fn begins_comparison(said: [Word], to: Size) -> Bool {
+  2 <= to < said.size
+    and said[to - 1].after == " "
+    and said[to - 2..to + 1].map(spelling).join(" ") == "as well as"
 }
 
 // True if a reply's verb is could, would or should.

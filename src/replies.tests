@@ -112,6 +112,7 @@ const comparisons: List<Text> = [
   "I did everything",
   "I did the best",
   "I did all that",
+  "I did as well as",
   "I never took the train. I did as much as",
 ]
 
@@ -128,15 +129,18 @@ test "the end of a comparison is neither a Yes nor a No" {
     "I said I would",
   ] {
     line = "{opening} {ending}"
-    expect (line, heard(line)) == (line, heard(opening))
+    expect (line, heard(line)) == (line, if opening.has('.') { heard(opening) } else { [] })
   }
 }
 
 test "a reply or a confession after a comparison is still heard" {
-  opening = "{each(comparisons[..7])} I could"
+  opening = "{each(comparisons[..8])} I could"
   expect_told(opening + each(". Yes", ", but yes", ", I did", " and I took the bus"), [:ride])
   expect_denied("{opening}. No", :ride)
-  expect_told(each("That is all, I did", "As I said I did", "As I took the bus I sang"), [:ride])
+  expect_told(
+    each("That is all, I did", "As I said I did", "I did as well", "As I took the bus I sang"),
+    [:ride],
+  )
 }
 
 test "a paper joins no two fragments into a Yes that isn't there when they're read through" {
