@@ -123,7 +123,8 @@ pub fn plights(
     } else if begins_plight(said, at) {
       (concern, needs_noun) = (Concern.plight, false)
     } else if concern is :plight and is_harsh {
-      found[at] = not needs_noun or (word.after == " " and roles.get(at + 1) == :plain)
+      is_in_run = cues.get(at + 1) is some(some(:ordeal | :abuse))  // The last of them decides.
+      found[at] = not needs_noun or is_in_run or (word.after == " " and roles.get(at + 1) == :plain)
     }
 
     if is_punctuated(word) { needs_noun = true }

@@ -19,6 +19,7 @@ test "a harsh word for what they're in or have is devotion" {
     "live in such X conditions",
     "have been in a truly X, X state",
     "have X lives",
+    "have X, X, X lives",
     "have had the most X year",
     "are in danger and X pain",
     "are young and have X wounds",
@@ -42,7 +43,7 @@ test "a harsh word for the rhinos themselves is contempt" {
     expect_told("{subject} {insult.replace("X", harsh)}", [:contempt])
   }
 
-  for insult in ["are in danger and X", "have horns. X things, rhinos"] {
+  for insult in ["are in danger and X", "are in danger and X, X", "have horns. X things, rhinos"] {
     expect_told("{subject} {insult.replace("X", harsh)}", [:devotion, :contempt])
   }
 }
