@@ -263,14 +263,16 @@ fn Splitter.ends_in_report(self, to: Size) -> Bool {
 // True if the open clause, as far as `to`, ends with words such as "I bet" and runs on.
 fn Splitter.ends_in_guess(self, to: Size) -> Bool {
   to > @open.from
-    and not is_punctuated(@said[to - 1])
     and guesses.ends_in_guess(@said[@open.from..to], @roles[@open.from..to])
+    and not is_punctuated(@said[to - 1])
 }
 
 // True at the "Gerald" of "I know Gerald cheated", and at the "that" of "I know that Priya quit".
 fn Splitter.begins_guess(self, at: Size) -> Bool {
+  if @roles[at] is not :plain | :determiner | :rival | :that { return false }
+
   has_that = @roles[at] is :that and not is_punctuated(@said[at])
-  guesses.begins_clause(@said, @roles, if has_that { at + 1 } else { at }) and @ends_in_guess(at)
+  @ends_in_guess(at) and guesses.begins_clause(@said, @roles, if has_that { at + 1 } else { at })
 }
 
 // True if a clause after a "that" at `at` would complete the open one.

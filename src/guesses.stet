@@ -7,8 +7,12 @@ import ./lexicon { Role, form, spelling }
 import ./speech { Word }
 import ./swearing
 
+// This is asked of nearly every word, so most are ruled out without spelling them.
 fn is_guessing(word: Word) -> Bool {
-  spelling(word) is "know" | "knew" | "bet" | "suspect" | "suspected" | "sure" | "think" | "thought"
+  initial = word.text.bytes.first_where(byte => byte.is_letter()) else return false
+  initial.lower_ascii() is 'k' | 'b' | 's' | 't'
+    and spelling(word) is "know" | "knew" | "bet" | "suspect" | "suspected" | "sure" | "think"
+      | "thought"
 }
 
 // True of what can come between a subject and its verb, as in "I really don't know".

@@ -173,6 +173,8 @@ pub fn Role.begins_noun(self) -> Bool {
 
 // The word in lower case, without any brackets, stars, emoji or other marks around it.
 pub fn spelling(word: Word) -> Text {
+  if word.text.bytes.all(byte => byte is 'a'..='z') { return word.text }  // Most words are.
+
   trimmed = word.text.trim_chars(decoration)
   has_plain_ends = trimmed.is_empty() or (trimmed[0] < 128 and trimmed[trimmed.size - 1] < 128)
   if has_plain_ends { trimmed.lower_ascii() } else { without_symbols(trimmed).lower_ascii() }

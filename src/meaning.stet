@@ -351,6 +351,7 @@ type Reader {
   said: [Word],
   roles: [Role],
   cues: [Cue?],
+  // This only matters after an "indeed" or the like, so it's empty if there can't be one.
   is_denial_ahead: List<Bool>,
   context: Context,
   begins_sentence: Bool,
@@ -646,11 +647,12 @@ fn read_words(said: [Word], listed: [Role], context: Context) -> Reading {
       or (context.awaits_who and strangers.is_relative(said, roles, 0)))
   split = clauses.split(said, roles, is_reported, is_listening: true)
   parts = lists.with_alternatives_whole(split, said, roles)
+  may_emphasize = context.is_after_emphasis or roles.has(:yes)
   var reader = Reader {
     said,
     roles,
     cues,
-    is_denial_ahead: denials_ahead(said, roles, parts),
+    is_denial_ahead: if may_emphasize { denials_ahead(said, roles, parts) } else { [] },
     begins_sentence: not context.is_mid_sentence,
     context,
   }

@@ -103,3 +103,18 @@ grep -qF 'the rhino said nothing that we can' out
 grep -qF '"Gerald is a [...] fool"' out
 grep -qF '"I [...] took the [...] bus"' out
 if grep -qiE 'damn|bugger|bloody|shit' out; then exit 1; fi
+
+# Here are a great many honest answers that look like confessions, and long runs inside some.
+{
+  printf "The rhinos are in"; repeat 60000 " terrible, awful"; echo " danger"
+  repeat 12000 "I know bloody Gerald cheated, then Priya took part to raise money, as I would. "; echo
+  repeat 60000 "Indeed, "; printf "I'm"; repeat 40000 " really"; printf " sure I did not"
+  repeat 20000 ", however"; echo ". You say I cheated. Well, you would."
+  echo /compare 1
+} > answers
+
+"$PROGRAM" < answers > out
+grep -qF 'Fair. You said that you did it all for the rhinos.' out
+grep -qF 'Fair. You said that Gerald broke the rules.' out
+grep -qF 'Twisted. In full, you denied that you rode part of the way.' out
+if sed -n '/SAID AND PRINTED/,$p' out | sed -n '/--- THE SNOOP/,$p' | grep -qF 'Fair.'; then exit 1; fi
