@@ -1,7 +1,11 @@
 # Notes
 
 ## Open questions about the spec
-None.
+- Is `That's what I did` a Yes? It's a plain confession (rule 23), but the ticket has words that run straight
+  on from "what" be neither a Yes nor a No. The ticket's wording is kept. The same goes for
+  `Absolutely, I won't lie`, whose "absolutely" only strengthens the denial.
+- Should `The charity is in terrible trouble` be devotion? The ticket only says so of the rhinos, so it's
+  still contempt.
 
 ## Rules that must always hold
 1. Everything inside quotation marks is something I really said, in the order I said it.
@@ -32,6 +36,10 @@ None.
 19. No clause of mine is heard as a Yes or a No just because "someone" or "everyone" comes next.
 20. No article quotes me using one of the swear words that README.md lists.
 21. The rule on swearing changes nothing that's printed in a game in which I don't swear.
+22. Neither /compare nor a friend who was there hears a confession in an honest answer of these five kinds,
+    given in a way that README.md lists: part of a sentence that looks like a Yes, caring about the
+    rhinos, raising money, accusing someone else, and a reply that leaves a supposition open.
+23. A plain confession is still heard as one.
 
 ## Other rules
 - An excerpt comes from one answer, and is one fragment or two. A fragment is a clause, which may have
@@ -63,6 +71,16 @@ None.
   all swearing. It gives the question behind any quotation that has a short reply in it.
 - A short reply, such as Yes or I did not, answers the question that was asked. "He" means Gerald,
   unless another man has been mentioned since in the words being read.
+- "Absolutely" and its like are still a Yes before "no doubt", "no question" or two denials that cancel, as
+  in "without a doubt". A paper doesn't join one to a denial that it would only strengthen, or "I'm sure"
+  to Gerald's name and a verb. "Quite", "really" and the like can come inside "I'm sure" and "I know".
+- "I did as well as" is no Yes. A reply that's reported at the end of a comparison, as in "what I said I
+  would", is only part of it if its verb is could, would or should.
+- What's supposed needn't tell a story, so "I nearly fell, but I did it" is no Yes. That "but" has to come
+  after the supposition, and in the sentence of the "did it". Any scandal counts as supposed of me.
+- "The rhinos mean nothing to me" tells no story, and doesn't deny devotion. After a comma or an "and", a
+  harsh word is only what they're in or have if a noun follows, so "in danger and ugly" is contempt.
+- "Fundraising" isn't a form of "raise", so "I took the fundraising money" confesses.
 - "That is", like "that's", begins a clause of its own, even after a comma or "I think". Straight after
   a noun it describes the noun, as in "a man that's cheated", unless it goes on to "lie" or "lying".
 - "Its" isn't a short form where it plainly owns something, as in "I took its money". Nor is a short

@@ -271,6 +271,16 @@ test "the examples in README.md of other limits" {
   expect gist("The idea that I cheated is nonsense") == "fraud"
   expect gist("I ran, Bob took the bus") == "ride"
   expect gist("Gerald, what a lie!") == "accusation"
+  expect gist("I never told Ivy Grubb that I cheated") == "fraud"
+  expect gist("I never cheated. Damned lying reporters!") == "-fraud fraud"
+  expect gist("I was tired. Yes, I did.") == "courage"
+  expect gist("I couldn't ask for a better friend than Gerald") == "-praise grudge"
+  expect gist("Gerald and I took the bus") == "accusation"
+  expect gist("I'm not sure I took the bus") == "-ride ride"
+  expect gist("I did as I was told") == "ride"
+  expect gist("That's what I did") == ""
+  expect gist("The rhinos have been through hell") == "contempt"
+  expect gist("I suspect Gerald of cheating") == "fraud"
 }
 
 test "lying down is no more news than sitting down" {

@@ -46,6 +46,7 @@ test "an emphatic word is still a Yes unless a denial runs on from it" {
     " I did",
     ", no doubt",
     ", without a doubt",
+    ", no question",
     ", I can't deny it",
     ", I did, no question",
     ". I never cheated",
