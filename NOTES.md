@@ -1,12 +1,5 @@
 # Notes
 
-## Open questions about the spec
-- Is `That's what I did` a Yes? It's a plain confession (rule 23), but the ticket has words that run straight
-  on from "what" be neither a Yes nor a No. The ticket's wording is kept. The same goes for
-  `Absolutely, I won't lie`, whose "absolutely" only strengthens the denial.
-- Should `The charity is in terrible trouble` be devotion? The ticket only says so of the rhinos, so it's
-  still contempt.
-
 ## Rules that must always hold
 1. Everything inside quotation marks is something I really said, in the order I said it.
 2. Wherever words were taken out of the middle of a quotation, I can see a cut mark.

@@ -270,6 +270,7 @@ test "the examples in README.md of other limits" {
   expect gist("I ran every step, I did") == "ride"
   expect gist("The idea that I cheated is nonsense") == "fraud"
   expect gist("I ran, Bob took the bus") == "ride"
+  expect gist("I ran, Priya snuck on the bus") == "ride"
   expect gist("Gerald, what a lie!") == "accusation"
   expect gist("I never told Ivy Grubb that I cheated") == "fraud"
   expect gist("I never cheated. Damned lying reporters!") == "-fraud fraud"
@@ -279,6 +280,8 @@ test "the examples in README.md of other limits" {
   expect gist("I'm not sure I took the bus") == "-ride ride"
   expect gist("I did as I was told") == "ride"
   expect gist("That's what I did") == ""
+  expect gist("Absolutely, I won't lie") == "-fraud"
+  expect gist("The charity is in terrible trouble") == "contempt"
   expect gist("The rhinos have been through hell") == "contempt"
   expect gist("I suspect Gerald of cheating") == "fraud"
 }
