@@ -1,10 +1,6 @@
 // Draws things that someone else did, and checks that none of them is laid at my door.
-import ./friends
-import ./helpers { interview }
+import ./helpers { heard }
 import ./stories { Remark, Story }
-
-// All that /compare and a friend in the room have to go on.
-fn heard(line: Str) -> List<Remark> { friends.remarks_of(interview("", "", line)) }
 
 // What the line says for the Clash or the Snoop, whether it's stated, denied or supposed.
 fn dirt(line: Str) -> List<Remark> { heard(line).filter(remark => remark.story.paper != :beacon) }

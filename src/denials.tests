@@ -1,22 +1,12 @@
 // Draws denials of each kind that the game promises to understand. What each one denies is known
 // from how it was built, and is checked against /compare and a friend who was in the room.
-import ./compare
-import ./friends
-import ./helpers { coverage, interview }
+import ./helpers { clippings, expect_told, heard, stories_judged }
 import ./stories { Remark, Story }
-import ./week { Day }
 
 // The line denies all of `denied`, and states `stated` and nothing else.
 fn expect_heard(line: Str, denied: [Story], stated: [Story]) {
-  exchanges = interview("", "", line)
-  for story in Story.all {
-    verdict = compare.verdict(Remark { story, stance: :stated }, exchanges[2])
-    expect (line, story, verdict == :fair) == (line, story, stated.has(story))
-    expect (line, story, verdict == :changed_from(:denied)) == (line, story, denied.has(story))
-  }
-
-  day = Day { interview: exchanges, articles: coverage(exchanges) }
-  expect Set.of(friends.revise(denied, friends.evidence(:priya, day, :priya))) == Set.of(stated)
+  expect_told(line, stated, believed_before: denied)
+  expect (line, Set.of(stories_judged(line, :changed_from(:denied)))) == (line, Set.of(denied))
 }
 
 table Denial | text: Str {
@@ -129,17 +119,11 @@ test "every n't word denies, with or without its apostrophe" {
   expect_heard("I {word} {deed.text}.", [deed.story], [])
 }
 
-// What each paper quotes from a line, without its apostrophes, and reports it as saying.
-fn clippings(line: Str) -> List<(Text, List<Remark>)> {
-  coverage(interview("", "", line))
-    .flat_map(written => written.passages)
-    .map(passage => (passage.quote.text().replace("'", ""), copy passage.news))
-}
-
 test "an apostrophe makes no difference to the papers" {
   word = each(contractions.words().list())
   rest = each("", "take the bus", "wait to beat Gerald", "thank Gran enough", "be more proud")
-  expect clippings("I {word.replace("'", "")} {rest}") == clippings("I {word} {rest}")
+  expect clippings("I {word.replace("'", "")} {rest}")
+    == clippings("I {word} {rest}").map(((text, news)) => (text.replace("'", ""), copy news))
 }
 
 test "refusing denies, in any tense" {
@@ -191,13 +175,13 @@ test "saying that it's a lie leaves a denial standing, before it or after it" {
 
   gap = each(". ", ", ", " ", "; ", " - ", " and ", " but ")
   line = each("{protest.text}{gap}{retort}", "{retort}{gap}{protest.text}")
-  heard = friends.remarks_of(interview("", "", line))
-  expect (line, heard.filter(remark => remark.stance == :stated)) == (line, [])
+  remarks = heard(line)
+  expect (line, remarks.filter(remark => remark.stance == :stated)) == (line, [])
 
   // Without punctuation, nothing shows that this Gerald begins a clause, so nothing is heard of
   // him.
   if line.contains("lying Gerald") or line.contains("liar Gerald") { return }
-  expect (line, heard.has(Remark { story: protest.story, stance: :denied })) == (line, true)
+  expect (line, remarks.has(Remark { story: protest.story, stance: :denied })) == (line, true)
 }
 
 test "a denial isn't lost partway through its clause" {
@@ -303,12 +287,12 @@ test "each deed with its own denial is denied, with or without punctuation" (
   parts = [first] + more
   line =
     parts.map(((negative, deed)) => "{negative.text} {deed.text}").join(each(" ", ", ", " or "))
-  heard = friends.remarks_of(interview("", "", "I {line}"))
-  expect (line, heard.filter(remark => remark.stance != :denied)) == (line, [])
+  remarks = heard("I {line}")
+  expect (line, remarks.filter(remark => remark.stance != :denied)) == (line, [])
 
   // With no punctuation, "Gerald" or "the bus" may fairly be taken for the next verb's subject.
   if ["Gerald w", "Gerald d", "bus w", "bus d"].any(words => line.contains(words)) { return }
-  expect heard.has(Remark { story: first.1.story, stance: :denied })
+  expect remarks.has(Remark { story: first.1.story, stance: :denied })
 }
 
 test "denying that I said something isn't saying it" {
@@ -411,8 +395,8 @@ test "not having told anyone a thing is no confession of its opposite" {
     // "No way Gerald is my friend" is one clause, and does mean that he isn't.
     if opening == "No way" and rest.starts_with("Gerald") { continue }
 
-    heard = friends.remarks_of(interview("", "", "{opening} {rest}"))
-    confessed = heard.filter(remark => remark.stance == :stated and remark.story.paper != :beacon)
+    remarks = heard("{opening} {rest}")
+    confessed = remarks.filter(remark => remark.stance == :stated and remark.story.paper != :beacon)
     expect (opening, rest, confessed) == (opening, rest, [])
   }
 }

@@ -1,10 +1,6 @@
 // Draws sentences with neither a subject nor a verb, and the sentences that are nearest to them.
-import ./friends
-import ./helpers { interview }
+import ./helpers { heard }
 import ./stories { Remark, Story }
-
-// All that /compare and a friend in the room have to go on.
-fn heard(line: Str) -> List<Remark> { friends.remarks_of(interview("", "", line)) }
 
 fn stated(line: Str) -> List<Story> {
   heard(line).filter(remark => remark.stance == :stated).map(remark => remark.story)

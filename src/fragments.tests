@@ -1,38 +1,38 @@
-fn texts(line: Str) -> List<Text> {
-  said = speech.words(line)
-  available(said, :ride).map(fragment => speech.text(quote.clip(said, fragment.places).words))
-}
+import ./helpers { fragment_texts }
 
 test "a clause can lose its denial, its hedge or its ending" {
-  expect texts("I did not win") == ["I did not win", "I did [...] win"]
-  expect texts("I nearly quit") == ["I nearly quit", "I [...] quit"]
-  expect texts("I wanted to quit") == ["I wanted to quit", "I [...] quit"]
-  expect texts("I took the bus home") == ["I took the bus home", "I took the bus"]
-  expect texts("I can't not go") == ["I can't not go", "I [...] go", "I [...] not go"]
-  expect texts("I refuse to not go") == ["I refuse to not go", "I [...] go", "I [...] not go"]
+  expect fragment_texts("I did not win") == ["I did not win", "I did [...] win"]
+  expect fragment_texts("I nearly quit") == ["I nearly quit", "I [...] quit"]
+  expect fragment_texts("I wanted to quit") == ["I wanted to quit", "I [...] quit"]
+  expect fragment_texts("I took the bus home") == ["I took the bus home", "I took the bus"]
+  expect fragment_texts("I can't not go") == ["I can't not go", "I [...] go", "I [...] not go"]
+  expect fragment_texts("I refuse to not go")
+    == ["I refuse to not go", "I [...] go", "I [...] not go"]
 }
 
 test "a clause can lose its if, or whoever said it" {
-  expect texts("If pigs fly, they fly") == ["pigs fly", "they fly"]
-  expect texts("They say we lie") == ["They say", "we lie", "They say we lie"]
+  expect fragment_texts("If pigs fly, they fly") == ["pigs fly", "they fly"]
+  expect fragment_texts("They say we lie") == ["They say", "we lie", "They say we lie"]
 }
 
 test "someone and their who can be quoted apart or together" {
-  expect texts("We met someone who fell")
+  expect fragment_texts("We met someone who fell")
     == ["We met someone", "who fell", "We met someone who fell"]
-  expect texts("All those people who fell") == ["All those people who fell"]
+  expect fragment_texts("All those people who fell") == ["All those people who fell"]
 }
 
 test "an earlier name can take over a later verb that agrees with it" {
-  expect texts("I like the giraffe but the hill is awful")
+  expect fragment_texts("I like the giraffe but the hill is awful")
     == ["I like the giraffe", "the hill is awful", "the giraffe [...] is awful"]
-  expect texts("I ran. Gran took the bus").has("I [...] took the bus")
-  expect not texts("The hill is awful but I like Gerald").any(text => text.contains("[...]"))
+  expect fragment_texts("I ran. Gran took the bus").has("I [...] took the bus")
+  expect not fragment_texts("The hill is awful but I like Gerald")
+    .any(text => text.contains("[...]"))
 }
 
 test "the scissors take a short form as one word" {
-  expect texts("I ran. That's not fair") == ["I ran", "That's not fair", "That's [...] fair"]
-  expect texts("Gerald won, youre slow") == ["Gerald won, youre slow"]
+  expect fragment_texts("I ran. That's not fair")
+    == ["I ran", "That's not fair", "That's [...] fair"]
+  expect fragment_texts("Gerald won, youre slow") == ["Gerald won, youre slow"]
 }
 
 const first_clauses: List<Text> = [
@@ -63,13 +63,13 @@ test "a that or an even before a clause is left out as an and is, and changes no
     ("even when", "when"),
   ] {
     (line, bare) = ("{first} {joint} {second}", "{first} {plain} {second}")
-    expect (line, texts(line)) == (line, texts(bare))
+    expect (line, fragment_texts(line)) == (line, fragment_texts(bare))
     expect (line, remarks(line)) == (line, remarks(bare))
   }
 }
 
 test "nor is either quoted on its own" {
-  expect texts("{each("Even if", "Even though", "That")} I cried") == ["I cried"]
+  expect fragment_texts("{each("Even if", "Even though", "That")} I cried") == ["I cried"]
 }
 
 test "a that or an even with no clause straight after it is kept" {
@@ -83,7 +83,7 @@ test "a that or an even with no clause straight after it is kept" {
     ("I ran even when tired", "I ran even when tired"),
   )
 
-  expect texts(line)[0] == kept
+  expect fragment_texts(line)[0] == kept
 }
 
 test "a fragment means what it says alone" {
@@ -98,7 +98,7 @@ test "any words can be cut up, and any at all give a fragment" (roles: List<Role
 }
 
 test "an answer that's all ifs and buts can still be quoted" {
-  expect texts("But... if") == ["But... if"]
+  expect fragment_texts("But... if") == ["But... if"]
 }
 
 // The answers below are built from words whose parts are known, so that their fragments can be

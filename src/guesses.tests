@@ -1,17 +1,7 @@
 // Draws things that someone else did, behind each way of leading up to them. None is laid at my
 // door, and each is quoted and heard as it is after the plainest way.
-import ./friends
-import ./helpers { coverage, expect_told, interview }
+import ./helpers { clippings_in, expect_told, heard }
 import ./stories { Remark, Story }
-
-// All that /compare and a friend in the room have to go on.
-fn heard(line: Str) -> List<Remark> { friends.remarks_of(interview("", "", line)) }
-
-// What The Daily Clash quotes from the line, and reports it as saying.
-fn in_the_clash(line: Str) -> List<(Text, List<Remark>)> {
-  coverage(interview("", line, ""))[1].passages
-    .map(passage => (passage.quote.text(), copy passage.news))
-}
 
 table Deed | text: Str                 | is_done: Bool {
   cheated  | " cheated"                | true
@@ -48,7 +38,7 @@ test "a guess about Gerald only accuses him, as a thought does" {
     expect_told(line, if deed.is_done { [:accusation] } else { [] })
     expect (line, heard(line)) == (line, heard(thought))
     if deed.is_done {
-      expect (line, in_the_clash(line)) == (line, in_the_clash(thought))
+      expect (line, clippings_in(:clash, line)) == (line, clippings_in(:clash, thought))
     }
   }
 }

@@ -1,11 +1,7 @@
 // Draws smears that I only repeat, and puts them in each place that README.md lists. What each is
 // about is known from how it was built, and is checked against /compare and a friend in the room.
-import ./friends
-import ./helpers { interview }
+import ./helpers { heard }
 import ./stories { Remark, Story }
-
-// All that /compare and a friend in the room have to go on.
-fn heard(line: Str) -> List<Remark> { friends.remarks_of(interview("", "", line)) }
 
 const plural_sources: List<Text> = [
   "you",

@@ -1,9 +1,11 @@
 // Shared by the tests of several modules.
 import ./article { Article, Exchange }
-import ./compare
+import ./compare { Verdict }
+import ./fragments
 import ./friends
 import ./game { Game }
 import ./page { Page }
+import ./quote
 import ./speech
 import ./stories { Paper, Remark, Story }
 import ./taste { Taste }
@@ -22,18 +24,55 @@ pub fn coverage(exchanges: [Exchange]) -> List<Article> {
   Paper.all.map(paper => article.write(exchanges, Taste { paper }))
 }
 
-// Given as the answer about the bus, the line tells just these stories. /compare would call them
-// fair and no others, and they're all that a friend in the room comes to believe.
-pub fn expect_told(line: Str, told: [Story]) {
-  exchanges = interview("", "", line)
-  expected = Story.all.filter(story => told.has(story))
-  fair = Story.all.filter(
-    story => compare.verdict(Remark { story, stance: :stated }, exchanges[2]) == :fair
-  )
-  expect (line, fair) == (line, expected)
+// What a paper writes when the line is the answer to its own question, and the rest is silence.
+pub fn article_on(paper: Paper, line: Str) -> Article {
+  var answers: List<Text> = ["", "", ""]
+  answers[Int(paper)] = line
+  article.write(interview(answers[0], answers[1], answers[2]), Taste { paper })
+}
 
+// What the line says as the answer about the bus. It's all that /compare and a friend in the room
+// have to go on.
+pub fn heard(line: Str) -> List<Remark> { friends.remarks_of(interview("", "", line)) }
+
+// The stories that get this verdict from /compare, if they're reported as stated in the answer
+// about the bus.
+pub fn stories_judged(line: Str, verdict: Verdict) -> List<Story> {
+  answer = exchange(:ride, line)
+  Story.all.filter(story => compare.verdict(Remark { story, stance: :stated }, answer) == verdict)
+}
+
+// Given as the answer about the bus, the line tells just these stories. /compare would call them
+// fair and no others, and they're all that a friend in the room is left believing.
+pub fn expect_told(line: Str, told: [Story], believed_before: [Story] = []) {
+  expected = Story.all.filter(story => told.has(story))
+  expect (line, stories_judged(line, :fair)) == (line, expected)
+
+  exchanges = interview("", "", line)
   day = Day { interview: exchanges, articles: coverage(exchanges) }
-  expect (line, friends.revise([], friends.evidence(:priya, day, :priya))) == (line, expected)
+  believed = friends.revise(believed_before, friends.evidence(:priya, day, :priya))
+  expect (line, believed) == (line, expected)
+}
+
+// All that the scissors can cut from the line.
+pub fn fragment_texts(line: Str) -> List<Text> {
+  said = speech.words(line)
+  fragments.available(said, :ride)
+    .map(fragment => speech.text(quote.clip(said, fragment.places).words))
+}
+
+// What each paper quotes from the answer about the bus, and reports it as saying.
+pub fn clippings(line: Str) -> List<(Text, List<Remark>)> {
+  coverage(interview("", "", line)).flat_map(quoted_in)
+}
+
+// The same for one paper, and the answer to its own question.
+pub fn clippings_in(paper: Paper, line: Str) -> List<(Text, List<Remark>)> {
+  quoted_in(article_on(paper, line))
+}
+
+fn quoted_in(written: Article) -> List<(Text, List<Remark>)> {
+  written.passages.map(passage => (passage.quote.text(), copy passage.news))
 }
 
 // The words on a page, without its line breaks.

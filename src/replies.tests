@@ -1,13 +1,9 @@
 // Draws answers that have a short reply's words in them. Whether each is a Yes, a No or neither is
 // known from how it was built.
-import ./friends
-import ./helpers { coverage, expect_told, interview }
+import ./helpers { coverage, expect_told, heard, interview }
 import ./meaning
 import ./speech
 import ./stories { Remark, Story }
-
-// All that /compare and a friend in the room have to go on.
-fn heard(line: Str) -> List<Remark> { friends.remarks_of(interview("", "", line)) }
 
 const emphatic: List<Text> = ["Indeed", "certainly", "Definitely", "ABSOLUTELY"]
 

@@ -1,6 +1,6 @@
 // A listener hears "that's" as "that is". The scissors still take it as one word, so only the
 // reading of an answer uses these words, and they're never printed.
-import ./lexicon { Cue, Role, form, spelling }
+import ./lexicon { Role, form, spelling }
 import ./speech { Word }
 
 const pronouns: Set<Text> = Set.of(["that", "it", "there", "you", "they", "she"])

@@ -1,10 +1,6 @@
-import ./friends
-import ./helpers { interview }
+import ./helpers { heard }
 import ./speech
 import ./stories { Remark }
-
-// All that /compare and a friend in the room have to go on.
-fn heard(line: Str) -> List<Remark> { friends.remarks_of(interview("", "", line)) }
 
 table Ending | short: Str | long: Str {
   be         | "'s"       | "is"

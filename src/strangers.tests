@@ -1,18 +1,7 @@
 // Puts "someone" and its like in the middle of a clause. "Somebody" has no part in the game's
 // grammar, so it shows how the same words are heard and quoted when nothing is cut off.
-import ./friends
-import ./helpers { coverage, interview }
+import ./helpers { clippings, heard }
 import ./stories { Remark, Stance }
-
-// All that /compare and a friend in the room have to go on.
-fn heard(line: Str) -> List<Remark> { friends.remarks_of(interview("", "", line)) }
-
-// What each paper quotes from a line, and reports it as saying.
-fn clippings(line: Str) -> List<(Text, List<Remark>)> {
-  coverage(interview("", "", line))
-    .flat_map(written => written.passages)
-    .map(passage => (passage.quote.text(), copy passage.news))
-}
 
 // What the line states against me or Gerald.
 fn confessed(line: Str) -> List<Remark> {

@@ -1,29 +1,12 @@
 // Draws things that only could have happened, or that one of us was accused of. What each is about
 // is known from how it was built, and is checked against /compare and a friend who was in the room.
-import ./compare
-import ./friends
-import ./helpers { coverage, expect_told, interview }
+import ./helpers { clippings, expect_told, heard, stories_judged }
 import ./stories { Remark, Stance, Story }
-import ./week { Day }
-
-// All that /compare and a friend in the room have to go on.
-fn heard(line: Str) -> List<Remark> { friends.remarks_of(interview("", "", line)) }
 
 // The line states nothing, and its last word on the story is as given.
 fn expect_unsaid(line: Str, story: Story, last_word: Stance) {
-  exchanges = interview("", "", line)
-  verdict = compare.verdict(Remark { story, stance: :stated }, exchanges[2])
-  expect (line, verdict) == (line, :changed_from(last_word))
-
-  day = Day { interview: exchanges, articles: coverage(exchanges) }
-  expect (line, friends.revise([], friends.evidence(:priya, day, :priya))) == (line, [])
-}
-
-// What each paper quotes from a line, and reports it as saying.
-fn clippings(line: Str) -> List<(Text, List<Remark>)> {
-  coverage(interview("", "", line))
-    .flat_map(written => written.passages)
-    .map(passage => (passage.quote.text(), copy passage.news))
+  expect_told(line, [])
+  expect (line, stories_judged(line, :changed_from(last_word)).has(story)) == (line, true)
 }
 
 table Deed | done: Str          | doing: Str            | story: Story {

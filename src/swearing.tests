@@ -1,8 +1,6 @@
 // Swears at the papers, and reads what they print.
-import ./fragments
-import ./helpers { Scrap, coverage, interview, was_said }
+import ./helpers { Scrap, article_on, coverage, fragment_texts, interview, was_said }
 import ./meaning
-import ./quote
 import ./stories { Paper, Remark }
 
 const swear_words: List<Text> = [
@@ -11,16 +9,7 @@ const swear_words: List<Text> = [
 
 // What a paper quotes, when the line is the answer to its own question.
 fn quoted(paper: Paper, line: Str) -> Text? {
-  var answers: List<Text> = ["", "", ""]
-  answers[Int(paper)] = line
-  written = coverage(interview(answers[0], answers[1], answers[2]))[Int(paper)]
-  written.passages.first().map(passage => speech.text(passage.quote.words))
-}
-
-fn texts(line: Str) -> List<Text> {
-  said = speech.words(line)
-  fragments.available(said, :ride)
-    .map(fragment => speech.text(quote.clip(said, fragment.places).words))
+  article_on(paper, line).passages.first().map(passage => speech.text(passage.quote.words))
 }
 
 test "each word goes, in any capitals and with any marks around it" {
@@ -28,7 +17,7 @@ test "each word goes, in any capitals and with any marks around it" {
   for spelled in [word, word.upper_ascii(), word[..1].upper_ascii() + word[1..]] {
     for marked in ["X", "X!", "*X*", "(X)", `"X"`, "_X_,", "😡X😡", "*X!*", "**...X**", "X!😡"] {
       oath = marked.replace("X", spelled)
-      expect (oath, texts(oath)) == (oath, [])
+      expect (oath, fragment_texts(oath)) == (oath, [])
       expect (oath, quoted(:clash, "{oath} Gerald cheated")) == (oath, "Gerald cheated")
       expect (oath, quoted(:clash, "Gerald is a fool, {oath}")) == (oath, "Gerald is a fool")
     }
@@ -41,8 +30,8 @@ test "only a whole word counts" {
 }
 
 test "a word or a mark that's only next to the swearing stays" {
-  expect texts("Damn,toast") == ["toast"]
-  expect texts("Toast & bloody jam") == ["Toast & [...] jam"]
+  expect fragment_texts("Damn,toast") == ["toast"]
+  expect fragment_texts("Toast & bloody jam") == ["Toast & [...] jam"]
 }
 
 test "swearing in the middle of a quotation leaves a cut mark" {
@@ -50,7 +39,7 @@ test "swearing in the middle of a quotation leaves a cut mark" {
   expect quoted(:snoop, "I never took the damn fucking bus") == "I [...] took the [...] bus"
   expect quoted(:snoop, "I never bloody cheated") == "I [...] cheated"
   expect quoted(:snoop, "I cheated. Damn! I stole.") == "I cheated [...] I stole"
-  expect texts("They say we bloody lie").has("They say we [...] lie")
+  expect fragment_texts("They say we bloody lie").has("They say we [...] lie")
 }
 
 test "a paper picks the best of what it can print" {
@@ -67,7 +56,7 @@ test "a paper reports what the words say once the swearing has gone" {
 }
 
 test "a name goes before a verb, and not before where a damned was" {
-  expect texts("I ran. Damned fool.") == ["I ran", "fool"]
+  expect fragment_texts("I ran. Damned fool.") == ["I ran", "fool"]
   expect quoted(:clash, "Gerald is lovely, but the damned hill was a disgrace")
     == "Gerald [...] was a disgrace"
 }
