@@ -1,12 +1,5 @@
 // The owner's examples of complaints, with the wording and layout that were asked for.
-import ./game { Game }
-
-// The last of these lines brings a page that has this text, line for line.
-fn expect_page(lines: [Text], text: Str) {
-  var game = Game(), shown = ""
-  for line in lines { shown = game.respond(line).lines.join("\n") }
-  expect shown.contains(text)
-}
+import ./helpers { expect_page }
 
 test "two misquotes are corrected, and Ivy starts afresh" {
   var lines: List<Text> = [

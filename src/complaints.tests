@@ -1,20 +1,8 @@
-import ./helpers { flattened }
+import ./helpers { flattened, game_after, reply_to }
 
 const reminder = "Misquoted? You can complain about one paper, as in /complain snoop."
 const none_in_hand = "You can make one complaint each morning, before the interview."
 const name_one = "Name one of this morning's papers, as in /complain snoop."
-
-fn game_after(lines: [Text]) -> Game {
-  var game = Game()
-  for line in lines { _ = game.respond(line) }
-  game
-}
-
-// What the last of these lines prints.
-fn reply_to(lines: [Text]) -> Text {
-  var game = game_after(lines[..lines.size - 1])
-  flattened(game.respond(lines[lines.size - 1]))
-}
 
 // The Beacon and The Daily Clash are fair to these answers, and The Snoop twists the last.
 const sunday: List<Text> = ["It hurt.", "Yes.", "I never took the bus."]

@@ -1,5 +1,5 @@
 // Plays whole weeks, and reads what's printed as a player would, with no help from the record.
-import ./helpers { Scrap, flattened, was_said }
+import ./helpers { Scrap, flattened, game_after, was_said }
 
 // Marks each word with its answer's number, so that no other answer could be the source of a
 // quotation. The game reads past these marks, except that a marked "I" can't be spliced.
@@ -221,11 +221,7 @@ test "an interview that hasn't been given isn't on the record" {
 }
 
 // The game after its first day, and an invitation.
-fn inviting(line: Str) -> Game {
-  var game = Game()
-  for typed in ["", "", "", line] { _ = game.respond(typed) }
-  game
-}
+fn inviting(line: Str) -> Game { game_after(["", "", "", line]) }
 
 test "a friend comes if I ask for them, and never if I rule them out" {
   friend = each(Friend.all)

@@ -78,11 +78,33 @@ fn quoted_in(written: Article) -> List<(Text, List<Remark>)> {
 // The words on a page, without its line breaks.
 pub fn flattened(page: Page) -> Text { page.lines.join(" ").words().list().join(" ") }
 
-// All that a new game prints for these lines, without its line breaks.
-pub fn played(lines: [Text]) -> Text {
-  var game = Game(), shown = List<Text>()
-  for line in lines { shown.push(flattened(game.respond(line))) }
-  shown.join(" ")
+// A new game after these lines, and the page that each of them brought.
+fn play(lines: [Text]) -> (Game, List<Page>) {
+  var game = Game(), shown = List<Page>()
+  for line in lines { shown.push(game.respond(line)) }
+  (game, shown)
+}
+
+pub fn game_after(lines: [Text]) -> Game { play(lines).0 }
+
+// The page that each of these lines brings, without its line breaks.
+pub fn pages(lines: [Text]) -> List<Text> { play(lines).1.map(flattened) }
+
+// All of those pages together.
+pub fn played(lines: [Text]) -> Text { pages(lines).join(" ") }
+
+// The last of those pages.
+pub fn reply_to(lines: [Text]) -> Text { pages(lines)[lines.size - 1] }
+
+// The pages that these lines bring have each of these texts, line for line.
+pub fn expect_shown(lines: [Text], texts: [Text]) {
+  shown = play(lines).1.map(page => page.lines.join("\n") + "\n").join("")
+  for text in texts { expect shown.contains(text) }
+}
+
+// The last of these lines brings a page that has this text, line for line.
+pub fn expect_page(lines: [Text], text: Str) {
+  expect play(lines).1[lines.size - 1].lines.join("\n").contains(text)
 }
 
 pub table Scrap | text: Str {

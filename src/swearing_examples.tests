@@ -1,21 +1,6 @@
 // The owner's examples of swearing, and what it does to the rest of a game.
-import ./game { Game }
-import ./helpers { flattened }
+import ./helpers { expect_shown, pages }
 import ./stories { Paper }
-
-// The pages that these lines bring have each of these texts, line for line.
-fn expect_shown(lines: [Text], texts: [Text]) {
-  var game = Game(), shown = ""
-  for line in lines { shown.add(game.respond(line).lines.join("\n") + "\n") }
-  for text in texts { expect shown.contains(text) }
-}
-
-// Each page that these lines bring, without its line breaks.
-fn pages(lines: [Text]) -> List<Text> {
-  var game = Game(), shown = List<Text>()
-  for line in lines { shown.push(flattened(game.respond(line))) }
-  shown
-}
 
 test "friends and reporters repeat a quotation as it was printed" {
   expect_shown(
