@@ -1,6 +1,6 @@
 // Draws things that someone else did, behind each way of leading up to them. None is laid at my
 // door, and each is quoted and heard as it is after the plainest way.
-import ./helpers { clippings_in, expect_told, heard }
+import ./helpers { clippings_in, expect_told, heard, played }
 import ./stories { Remark, Story }
 
 table Deed | text: Str                 | is_done: Bool {
@@ -134,4 +134,22 @@ test "my own part is still confessed" {
   )
 
   expect (line, heard(line).has(Remark { story, stance: :stated })) == (line, true)
+}
+
+test "accusing Gerald only accuses him" {
+  shown = played(["", "I know Gerald cheated", "I bet Gerald took the bus", "/compare"])
+  for text in [
+    `You said: I know [Gerald cheated] Printed: "Gerald cheated" Verdict: Fair. You said that Gerald`,
+    `I bet [Gerald took the bus] Printed: "Gerald took the bus" Verdict: Fair. You said that Gerald`,
+    `"I [...] cheated" Verdict: Twisted. In full, you never said that you are a cheat.`,
+    `"I [...] took the bus" Verdict: Twisted. In full, you never said that you rode part of the way.`,
+  ] {
+    expect shown.contains(text)
+  }
+}
+
+test "the ride is Gerald's, even if I swear at him" {
+  shown = played(["", "", "I ran, bloody Gerald took the bus", "/compare"])
+  expect shown.contains("Verdict: Fair. You said that Gerald broke the rules.")
+  expect shown.contains("Verdict: Twisted. In full, you never said that you rode part of the way.")
 }

@@ -1,3 +1,5 @@
+import ./helpers { played }
+
 // What a line says in answer to "Did you take the bus?", with - for denied and ? for supposed.
 fn gist(line: Str) -> Text {
   understand(speech.words(line), :ride)
@@ -297,4 +299,16 @@ test "lying down is no more news than sitting down" {
   place =
     each("down", "down for a bit", "in a hedge", "on the grass", "there", "flat", "under a tree")
   expect gist("{before} {verb} {place}") == gist("{before} {other} {place}")
+}
+
+test "a plain confession is still fair" {
+  answers: List<Text> = [
+    "I kept the money I raised",
+    "Gerald is mean",
+    "They say I took the bus, and I did",
+  ]
+  shown = played(answers + ["/compare"])
+  for said in ["dipped into the donations", "think Gerald a fool", "rode part of the way"] {
+    expect shown.contains("Verdict: Fair. You said that you {said}.")
+  }
 }

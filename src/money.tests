@@ -1,6 +1,6 @@
 // Draws every word of taking with every word for money. Whether the money was taken is known from
 // how the answer was built.
-import ./helpers { expect_told }
+import ./helpers { expect_told, played }
 import ./lexicon { Cue }
 
 const takings: List<Text> = Cue.taking.spellings.words().map(word => copy word)
@@ -32,4 +32,15 @@ test "nor money that was raised in between" {
   }
 
   expect_told("I {taking} whatever raises {money}", [])
+}
+
+test "raising money isn't stealing it" {
+  shown = played(["I took part to raise money", "", "I raised money by running", "/compare snoop"])
+  expect shown.contains(`that it did it all for the rhinos: "I raised money by running"`)
+  expect shown.contains("WHAT IS THE RHINO HIDING?") and not shown.contains("dipped into")
+}
+
+test "nor is handing it over" {
+  shown = played(["", "", "I gave the money to Priya on Monday", "/compare snoop"])
+  expect not shown.contains("dipped into")
 }

@@ -1,6 +1,6 @@
 // Draws answers that have a short reply's words in them. Whether each is a Yes, a No or neither is
 // known from how it was built.
-import ./helpers { coverage, expect_told, heard, interview }
+import ./helpers { coverage, expect_told, heard, interview, played }
 import ./meaning
 import ./speech
 import ./stories { Remark, Story }
@@ -154,4 +154,30 @@ test "a paper joins no two fragments into a Yes that isn't there when they're re
     printed = speech.words(speech.text(passage.quote.words))
     expect (line, passage.remarks()) == (line, meaning.understand(printed, passage.asked))
   }
+}
+
+test "a firm denial is a denial" {
+  line = each(
+    "I'm sure I never took the bus",
+    "Indeed I did not",
+    "Absolutely, categorically not",
+    "I did not, however, take the bus",
+  )
+
+  shown = played(["", "", line, "/compare snoop"])
+  expect shown.contains("Verdict: Twisted. In full, you denied that you rode part of the way.")
+}
+
+test "a complaint puts right a Yes that was cut from a denial" {
+  shown = played(["", "", "I'm sure I didn't", "/compare snoop", "/complain snoop"])
+  expect shown.contains(`Printed: "I'm sure" Verdict: Twisted. In full, you denied that you rode`)
+  expect shown.contains("We withdraw the claim that it rode part of the way.")
+  expect shown.contains("Priya: I've read the correction. So it isn't true that you rode")
+}
+
+test "the end of a comparison is printed as a Yes, and that is twisted" {
+  shown = played(["", "", each("I ran as fast as I could", "I did what I could"), "/compare snoop"])
+  expect shown.contains(
+    `Printed: "I could" Verdict: Twisted. In full, you never said that you rode`
+  )
 }

@@ -1,6 +1,6 @@
 // Draws things to say about the rhinos, with every harsh word that the game knows. Whether the word
 // is meant for them is known from how the answer was built.
-import ./helpers { expect_told }
+import ./helpers { expect_told, played }
 import ./lexicon { Cue }
 import ./stories { Story }
 
@@ -127,4 +127,24 @@ test "the adjective still insults" {
   )
 
   expect_told(line, [:insult])
+}
+
+test "a friend in the room hears that the rhinos mean everything to me" {
+  shown = played(["", "", "", "Priya", "The rhinos mean everything to me", "", "", "/compare 2"])
+  expect shown.contains("Priya: I was there, and I heard it all. It really was for the rhinos.")
+  expect shown.contains("Readers of The Beacon give £400.")
+  expect shown.contains("Verdict: Fair. You said that you did it all for the rhinos.")
+  expect not shown.contains("no time for")
+}
+
+test "caring what happens to the rhinos is devotion" {
+  shown = played([
+    "The rhinos are in terrible danger",
+    "",
+    "I hate what poachers do to rhinos",
+    "/compare beacon",
+  ])
+
+  expect shown.count("Verdict: Fair. You said that you did it all for the rhinos.") == 2
+  expect shown.contains("WHAT IS THE RHINO HIDING?") and not shown.contains("no time for")
 }

@@ -1,6 +1,6 @@
 // Draws things that only could have happened, or that one of us was accused of. What each is about
 // is known from how it was built, and is checked against /compare and a friend who was in the room.
-import ./helpers { clippings, expect_told, heard, stories_judged }
+import ./helpers { clippings, expect_told, heard, played, stories_judged }
 import ./stories { Remark, Stance, Story }
 
 // The line states nothing, and its last word on the story is as given.
@@ -303,4 +303,13 @@ test "a reply about he confirms what was supposed of Gerald" {
 
 test "with nothing supposed, the same words answer the question" {
   expect_told(each("I could", "Yes, I would", "It rained, but I did it", "Me? I would"), [:ride])
+}
+
+test "what I didn't do stays supposed" {
+  line =
+    each("You say I took the bus. Well, you would.", "I could have taken the bus. I really could.")
+
+  shown = played(["I nearly gave up, but I did it", "", line, "/compare snoop"])
+  expect shown.contains("Verdict: Twisted. In full, you only supposed that you gave up along the")
+  expect shown.contains("Verdict: Twisted. In full, you only supposed that you rode part of the")
 }
