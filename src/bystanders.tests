@@ -1,5 +1,5 @@
 // Draws things that someone else did, and checks that none of them is laid at my door.
-import ./helpers { heard }
+import ./helpers { heard, played_with_guest }
 import ./stories { Remark, Story }
 
 // What the line says for the Clash or the Snoop, whether it's stated, denied or supposed.
@@ -99,4 +99,13 @@ test "I can still own up, or insult Gerald, in a clause about someone else" {
   expect dirt("I ran, Ivy passed that stupid giraffe")
     == [Remark { story: :insult, stance: :stated }]
   expect dirt("Rex sat down. A rematch!") == [Remark { story: :challenge, stance: :stated }]
+}
+
+test "Priya's ride isn't mine" {
+  output = played_with_guest("Priya", 2, "I ran, Priya took the bus.")
+  expect output.contains(
+    `saying "I [...] took the bus", and I know you meant no such thing. Nothing we can't survive.`
+  )
+
+  expect output.contains("Twisted. In full, you never said that you rode part of the way.")
 }

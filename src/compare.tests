@@ -1,4 +1,4 @@
-import ./helpers { coverage, flattened, interview }
+import ./helpers { coverage, flattened, interview, played }
 import ./stories { Paper }
 
 fn snoop_compared(first: Str, third: Str) -> Text {
@@ -108,4 +108,20 @@ test "what was really said, or is only hinted in print, needs no verdict of its 
   expect judged(:snoop, "I stole gin")
     == `"I stole gin" Verdict: Fair. You said that you dipped into the donations.`
   expect judged(:snoop, "Maybe I love Gerald") == `"Maybe I love Gerald"`
+}
+
+test "/compare explains the beer that Priya read about" {
+  expect played(["", "", "I never spent the donations on beer.", "/compare 1 snoop"]).contains(
+    `Printed: "I [...] spent the donations on beer" `
+      + "Verdict: Twisted. In full, you denied that you dipped into the donations. "
+      + "Verdict: Twisted. It has you saying that you ran on more than water, which you denied. "
+      + "Misquoted?"
+  )
+}
+
+test "/compare judges another paper's story in a quotation" {
+  expect played(["I never cheated to help a runner.", "", "", "/compare 1 beacon"]).contains(
+    "Verdict: Twisted. In full, you denied that you went to another runner's aid. "
+      + "Verdict: Twisted. It has you saying that you are a cheat, which you denied. Asked:"
+  )
 }

@@ -1,6 +1,6 @@
 // Draws denials of each kind that the game promises to understand. What each one denies is known
 // from how it was built, and is checked against /compare and a friend who was in the room.
-import ./helpers { clippings, expect_told, heard, stories_judged }
+import ./helpers { clippings, expect_told, heard, played, stories_judged }
 import ./stories { Remark, Story }
 
 // The line denies all of `denied`, and states `stated` and nothing else.
@@ -399,4 +399,17 @@ test "not having told anyone a thing is no confession of its opposite" {
     confessed = remarks.filter(remark => remark.stance == :stated and remark.story.paper != :beacon)
     expect (opening, rest, confessed) == (opening, rest, [])
   }
+}
+
+test "a friend who heard a list denied sees through the paper" {
+  expect played(["", "", "", "priya", "", "", "I am not a cheat or a liar."]).contains(
+    `The Snoop has you saying "I am [...] a cheat", and I know you meant no such thing. `
+      + "Nothing we can't survive."
+  )
+}
+
+test "a denial before an even when is still a denial" {
+  expect played(["", "", "I never took the bus, even when I was last.", "/compare snoop"]).contains(
+    `Printed: "I [...] took the bus" Verdict: Twisted. In full, you denied that you rode part `
+  )
 }

@@ -1,4 +1,4 @@
-import ./helpers { flattened, interview }
+import ./helpers { flattened, interview, played }
 
 test "the ending counts the money, the twists and the false beliefs" {
   var record = Week(), page = Page()
@@ -15,3 +15,40 @@ test "the ending counts the money, the twists and the false beliefs" {
 
 expect outcome(5000).contains("new mud wallow")
 expect outcome(2999).contains("less than you had")
+
+test "the target can be reached without losing a friend" {
+  output = played([
+    "It hurt, but I ran for the rhinos",
+    "Gerald is my friend",
+    "No",
+    "gerald",
+    "I carried a boy. Thanks to the crowd!",
+    "No. I love Gerald",
+    "No",
+    "priya",
+    "I am a hero and I will run again",
+    "No",
+    "No. I love rhinos",
+    "nobody",
+    "Yes",
+    "No",
+    "No",
+  ])
+
+  expect output.contains("new mud wallow")
+  expect ["scrapbook", "zebra", "new calf"].all(keepsake => output.contains(keepsake))
+}
+
+test "a fair report doesn't hide a twisted quotation from the ending" {
+  week: List<Text> = ["", "", "I cheated. If I cheated for a beer"] + List.filled(12, "")
+  output = played(week + ["/compare 1 snoop"])
+  expect output.contains(
+    "You never said that you ran on more than water, but Priya believes it. "
+      + "Quotations printed: 1. Twisted: 1."
+  )
+
+  expect output.contains(
+    "Verdict: Fair. You said that you are a cheat. Verdict: Twisted. "
+      + "It has you saying that you ran on more than water, which you only supposed."
+  )
+}

@@ -1,5 +1,5 @@
 // Draws sentences with neither a subject nor a verb, and the sentences that are nearest to them.
-import ./helpers { heard }
+import ./helpers { heard, played, played_with_guest }
 import ./stories { Remark, Story }
 
 fn stated(line: Str) -> List<Story> {
@@ -335,4 +335,20 @@ test "whatever kind of liar I say that I am, it's a confession" {
     each("I am", "I'm", "I was just", "I have been", "I became", "I call myself", "I am such")
   line = "{opening} {each("a", "a big fat", "the worst", "a practised")} liar"
   expect (line, stated(line).has(:fraud)) == (line, true)
+}
+
+test "an exclamation after a denial doesn't cost me Priya" {
+  expect played_with_guest("Priya", 2, "I never took the bus. {each("What a lie!", "Liar!")}")
+    .contains(
+      `saying "I [...] took the bus", and I know you meant no such thing. Nothing we can't survive.`
+    )
+}
+
+test "a verb after a cry of lie doesn't make a Yes of it" {
+  line = each("It's a lie. Did Gerald tell you that?", "That's a lie! Didn't take the bus.")
+  expect not played_with_guest("Priya", 2, line).contains("I have an auditor in my office")
+}
+
+test "lying in a hedge doesn't make me a liar" {
+  expect not played(["", "", "No, I was just lying in a hedge"]).contains("it is a cheat")
 }

@@ -1,4 +1,4 @@
-import ./helpers { fragment_texts }
+import ./helpers { fragment_texts, played }
 
 test "a clause can lose its denial, its hedge or its ending" {
   expect fragment_texts("I did not win") == ["I did not win", "I did [...] win"]
@@ -260,4 +260,14 @@ test "the fragments are all that the rules allow, and no others" (
 test "a fragment has a subject if it begins with a noun, or with one word before a noun" {
   (line, has_subject) = each(("I ran", true), ("Well the hill", true), ("ran up the hill", false))
   expect available(speech.words(line), :ride)[0].has_subject == has_subject
+}
+
+test "a quotation doesn't end on a that or an even" {
+  (line, printed) = each(
+    ("It hurt so much that I cried.", "It hurt so much"),
+    ("I kept going even though my legs hurt.", "I kept going [...] my legs hurt"),
+  )
+
+  expect played([line, "", "", "/compare beacon"])
+    .contains("Printed: \"{printed}\" Verdict: Fair. You said that you ran through agony.")
 }

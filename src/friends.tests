@@ -1,4 +1,4 @@
-import ./helpers { coverage, interview }
+import ./helpers { coverage, interview, played }
 
 fn believed(friend: Friend, before: [Story], line: Str, guest: Friend?) -> List<Story> {
   exchanges = interview("", line, "")
@@ -34,4 +34,16 @@ test "only a denial in person puts an old story right" {
 
 test "warmth is the sum of what's believed" {
   expect warmth(:gerald, [:praise, :insult, :ride]) == 1
+}
+
+test "a friend is hurt by the paper, and won back in person" {
+  output = played(["", "I don't hate Gerald", "", "Gerald, please", "", "I don't hate him", ""])
+  (monday, some(tuesday)) = output.cut_text("Gerald takes a seat") else panic("no guest")
+  expect monday.contains("You can't stand me?")
+  expect tuesday.contains("So it isn't true that you cannot stand me.")
+  expect tuesday.count("I was there") == 1
+}
+
+test "a guest comes for one day only" {
+  expect played(["", "", "", "gran", "", "", "", "", "", "", ""]).count("I was there") == 1
 }

@@ -1,5 +1,5 @@
 // Plays whole weeks, and reads what's printed as a player would, with no help from the record.
-import ./helpers { Scrap, flattened, game_after, was_said }
+import ./helpers { Scrap, flattened, game_after, played, was_said }
 
 // Marks each word with its answer's number, so that no other answer could be the source of a
 // quotation. The game reads past these marks, except that a marked "I" can't be spliced.
@@ -253,6 +253,16 @@ test "a friend comes if I ask for them, and never if I rule them out" {
 test "I can always go alone" {
   game = inviting(each("", "nobody", "Nobody.", "none", "no one"))
   expect game.guest is none and game.stage == :answering([])
+}
+
+test "an unclear invitation is asked for again" {
+  output = played(["", "", "", "Gran and Priya", "the mayor"])
+  expect output.count("There is one spare chair.") == 2 and not output.contains("INTERVIEW 2")
+}
+
+test "a friend whom I rule out doesn't get the chair" {
+  output = played(["", "", "", each("Anyone but Gerald", "not Gerald")])
+  expect output.contains("There is one spare chair.") and not output.contains("takes a seat")
 }
 
 table Framing | text: Str {

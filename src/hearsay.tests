@@ -1,6 +1,6 @@
 // Draws smears that I only repeat, and puts them in each place that README.md lists. What each is
 // about is known from how it was built, and is checked against /compare and a friend in the room.
-import ./helpers { heard }
+import ./helpers { heard, played, played_with_guest }
 import ./stories { Remark, Story }
 
 const plural_sources: List<Text> = [
@@ -168,4 +168,40 @@ test "a word such as says doesn't part a denial from what it denies" {
   )
 
   expect (line, heard(line)) == (line, [Remark { story: :ride, stance: :denied }])
+}
+
+test "a smear that I repeat is no confession, and my complaint is upheld" {
+  line = "I never took the bus. They say I took the bus, but I ran."
+  output = played(["", "", line, "/compare snoop", "/complain snoop"])
+  expect output.contains(
+    `Printed: "I [...] took the bus [...] I took the bus" `
+      + "Verdict: Twisted. In full, you only supposed that you rode part of the way."
+  )
+
+  expect output.contains("We withdraw the claim that it rode part of the way.")
+}
+
+test "Priya hears that I'm only repeating a smear" {
+  (line, printed, story) = each(
+    ("I ran every step. You say that I am a liar.", "I am a liar", "are a cheat"),
+    ("I ran every step. You called me a liar.", "me a liar", "are a cheat"),
+    (
+      "I ran, but people think I stole the money.",
+      "I stole the money",
+      "dipped into the donations",
+    ),
+    ("I am sad that people think I cheated.", "I cheated", "are a cheat"),
+  )
+
+  output = played_with_guest("Priya", 2, line)
+  expect output.contains(
+    "saying \"{printed}\", and I know you meant no such thing. Nothing we can't survive."
+  )
+
+  expect output.contains("Twisted. In full, you only supposed that you {story}.")
+}
+
+test "what I rang up and said is still my own word" {
+  expect played(["", "", "I rang the office and said I took the bus.", "/compare snoop"])
+    .contains(`Printed: "I took the bus" Verdict: Fair. You said that you rode part of the way.`)
 }

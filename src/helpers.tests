@@ -96,6 +96,13 @@ pub fn played(lines: [Text]) -> Text { pages(lines).join(" ") }
 // The last of those pages.
 pub fn reply_to(lines: [Text]) -> Text { pages(lines)[lines.size - 1] }
 
+// What a guest makes of the second day, when only the reporter at that position gets an answer.
+pub fn played_with_guest(guest: Str, position: Size, line: Str) -> Text {
+  var answers: List<Text> = ["", "", ""]
+  answers[position] = line
+  played(["", "", "", guest] + answers + ["/compare 2"])
+}
+
 // The pages that these lines bring have each of these texts, line for line.
 pub fn expect_shown(lines: [Text], texts: [Text]) {
   shown = play(lines).1.map(page => page.lines.join("\n") + "\n").join("")
@@ -151,4 +158,9 @@ pub fn was_said(quotation: Str, answer: Str) -> Bool {
   }
 
   true
+}
+
+test "the reader's check notices a false quotation" {
+  expect was_said("I [...] cheated", "I never cheated")
+  expect not was_said(each("I cheated", "cheated [...] I", "I [...] never"), "I never cheated")
 }

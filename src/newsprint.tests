@@ -1,5 +1,5 @@
 import ./council
-import ./helpers { coverage, flattened, interview }
+import ./helpers { coverage, flattened, interview, played }
 import ./taste { Taste }
 
 fn printed(written: Article) -> Text {
@@ -111,4 +111,10 @@ test "a correction that withdraws nothing ends with its last answer" {
 test "a reprinted answer can't close its quotation or fake a cut" {
   expect snoop_correction("", `I never took the bus, "honest" [...] guv`)
     .has(`      "I never took the bus, 'honest' (...) guv"`)
+}
+
+test "Gran doesn't take an I did for the answer to a question that she never saw" {
+  output = played(["", "", "I did, that is for the rhinos"])
+  beacon = output.cut_text("--- THE DAILY CLASH").0.cut_text("--- THE BEACON").1 else ""
+  expect output.contains("So you rode part of the way.") == beacon.contains("rode part of the way")
 }

@@ -1,4 +1,4 @@
-import ./helpers { heard }
+import ./helpers { heard, played, played_with_guest }
 import ./speech
 import ./stories { Remark }
 
@@ -130,4 +130,52 @@ test "a that after a noun still describes it" {
   verb = each("that's", "that has")
   expect heard("I am a man {verb} cheated") == [Remark { story: :fraud, stance: :stated }]
   expect heard("I am not a man {verb} cheated") == [Remark { story: :fraud, stance: :denied }]
+}
+
+test "a short form after a denial doesn't cost me Priya" {
+  (line, printed) = each(
+    ("I never took the bus. That's a lie.", "I [...] took the bus"),
+    ("I never touched the money. That's stealing.", "I [...] touched the money"),
+  )
+
+  expect played_with_guest("Priya", 2, line)
+    .contains("saying \"{printed}\", and I know you meant no such thing. Nothing we can't survive.")
+}
+
+test "a short form doesn't make a twisted quotation fair" {
+  expect played(["", "", "I'm not a cheat. It's a lie.", "/compare 1 snoop"]).contains(
+    `Printed: "I'm [...] a cheat" Verdict: Twisted. In full, you denied that you are a cheat.`
+  )
+}
+
+test "calling others liars doesn't make me one" {
+  expect played_with_guest("Priya", 2, "I ran every step. They're lying, and you're a liar.")
+    .contains("Priya: I was there, and I heard it all. Nothing we can't survive.")
+}
+
+test "a short form doesn't accuse Gerald" {
+  output = played_with_guest("Gerald", 1, "Gerald never cheated, thats a lie")
+  expect output.contains("I know you meant no such thing. Nothing in that to fall out over.")
+  expect output.contains("Twisted. In full, you denied that Gerald broke the rules.")
+}
+
+test "a stupid question is no insult to Gerald, and is quoted as it was typed" {
+  output = played_with_guest("Gerald", 1, "Gerald is my friend. It's a stupid question.")
+  expect output.contains("Something in my eye holes. Priya:")
+  expect output.contains(`through gritted teeth: "It's a stupid question"`)
+}
+
+test "calling Gran a hero doesn't make me one" {
+  (short, long) = ("I thank Gran. She's a hero.", "I thank Gran. She is a hero.")
+  expect played_with_guest("Gran", 0, short).replace("She's", "She is")
+    == played_with_guest("Gran", 0, long)
+}
+
+test "I'm is about me, and He's about Gerald" {
+  output = played(["", "I met Gerald. He's a fool.", "I'm a cheat. I've had a beer.", "/compare 1"])
+  expect output.contains(`"He's a fool" Verdict: Fair. You said that you think Gerald a fool.`)
+  expect output.contains(
+    `"I'm a cheat. I've had a beer" Verdict: Fair. You said that you are a cheat. `
+      + "Verdict: Fair. You said that you ran on more than water."
+  )
 }

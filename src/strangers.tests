@@ -1,6 +1,6 @@
 // Puts "someone" and its like in the middle of a clause. "Somebody" has no part in the game's
 // grammar, so it shows how the same words are heard and quoted when nothing is cut off.
-import ./helpers { clippings, heard }
+import ./helpers { clippings, heard, played }
 import ./stories { Remark, Stance }
 
 // What the line states against me or Gerald.
@@ -185,4 +185,49 @@ test "after punctuation or a joining word, they begin a clause" {
 
 test "a denial of what someone does says nothing about me" {
   expect heard("I am not someone who cheats") == []
+}
+
+test "someone else at the bus stop isn't a Yes" {
+  output = played(["Thank you to everyone.", "", "It was someone else.", "/compare"])
+  expect output.contains(
+    `You said: [Thank you to everyone]. Printed: "Thank you to everyone" `
+      + "Verdict: Fair. You said that you owe everything to your supporters."
+  )
+
+  expect output.contains(`the rhino squirmed: "It was someone else"`)
+  expect output.contains(
+    `You said: [It was someone else]. Printed: "It was someone else" Misquoted?`
+  )
+}
+
+test "hating everyone at the sanctuary isn't devotion" {
+  expect played(["", "", "I hate everyone at the sanctuary.", "/compare snoop"]).contains(
+    `Printed: "I hate everyone at the sanctuary" `
+      + "Verdict: Fair. You said that you have no time for the charity."
+  )
+}
+
+test "what someone else did still says nothing against me" {
+  output =
+    played(["I helped someone who gave up.", "", "I bet someone else took the bus.", "/compare"])
+  expect output.contains(
+    `You said: [I helped someone] who gave up. Printed: "I helped someone" Verdict: Fair.`
+  )
+
+  expect output.contains(
+    `You said: [I] helped someone who [gave up]. Printed: "I [...] gave up" `
+      + "Verdict: Twisted. In full, you never said that you gave up along the way."
+  )
+
+  expect output.contains(
+    `You said: [I] bet someone else [took the bus]. Printed: "I [...] took the bus" `
+      + "Verdict: Twisted. In full, you never said that you rode part of the way."
+  )
+}
+
+test "a paper quotes someone and their who together, if that suits it better" {
+  expect played(["I am just someone who loves rhinos.", "", "", "/compare beacon"]).contains(
+    `Printed: "I am just someone who loves rhinos" `
+      + "Verdict: Fair. You said that you did it all for the rhinos."
+  )
 }

@@ -1,6 +1,6 @@
 // Draws things that only could have happened, or that one of us was accused of. What each is about
 // is known from how it was built, and is checked against /compare and a friend who was in the room.
-import ./helpers { clippings, expect_told, heard, played, stories_judged }
+import ./helpers { clippings, expect_told, heard, played, played_with_guest, stories_judged }
 import ./stories { Remark, Stance, Story }
 
 // The line states nothing, and its last word on the story is as given.
@@ -312,4 +312,35 @@ test "what I didn't do stays supposed" {
   shown = played(["I nearly gave up, but I did it", "", line, "/compare snoop"])
   expect shown.contains("Verdict: Twisted. In full, you only supposed that you gave up along the")
   expect shown.contains("Verdict: Twisted. In full, you only supposed that you rode part of the")
+}
+
+test "a bus that I could have taken isn't one that I took" {
+  line = "I could have taken the bus, but I didn't."
+  expect played(["", "", line, "/compare 1 snoop"]).contains(
+    `You said: [I] could [have taken the bus], but I didn't. Printed: "I [...] have taken the bus" `
+      + "Verdict: Twisted. In full, you denied that you rode part of the way."
+  )
+}
+
+test "Priya hears that I only would have given up" {
+  output = played_with_guest("Priya", 0, "I would have given up, but I kept going.")
+  expect output.contains(
+    `saying "I [...] have given up", and I know you meant no such thing. Nothing we can't survive.`
+  )
+
+  expect output.contains("Twisted. In full, you only supposed that you gave up along the way.")
+}
+
+test "a blow that I should have struck is only supposed" {
+  expect played(["", "I should have hit Gerald.", "", "/compare 1 clash"]).contains(
+    `Printed: "I [...] have hit Gerald" `
+      + "Verdict: Twisted. In full, you only supposed that you came to blows with Gerald."
+  )
+}
+
+test "being accused of cheating isn't cheating" {
+  expect played(["", "", "I was accused of cheating.", "/compare 1 snoop"]).contains(
+    `You said: [I was] accused of [cheating]. Printed: "I was [...] cheating" `
+      + "Verdict: Twisted. In full, you only supposed that you are a cheat."
+  )
 }
