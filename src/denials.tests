@@ -1,6 +1,6 @@
 // Draws denials of each kind that the game promises to understand. What each one denies is known
 // from how it was built, and is checked against /compare and a friend who was in the room.
-import ./helpers { clippings, expect_told, heard, played, stories_judged }
+import ./helpers { clippings, expect_told, gist, heard, played, stories_judged }
 import ./stories { Remark, Story }
 
 // The line denies all of `denied`, and states `stated` and nothing else.
@@ -412,4 +412,62 @@ test "a denial before an even when is still a denial" {
   expect played(["", "", "I never took the bus, even when I was last.", "/compare snoop"]).contains(
     `Printed: "I [...] took the bus" Verdict: Twisted. In full, you denied that you rode part `
   )
+}
+
+test "denials" {
+  expect gist("I didn't cheat or take the bus") == "-fraud -ride"
+  expect gist("I did not cheat but I took the bus") == "-fraud ride"
+  expect gist("I neither cheated nor stole") == "-fraud -theft"
+  expect gist("I stole nothing") == "-theft"
+  expect gist("Gerald is my friend, nothing less") == "praise"
+  expect gist("I never took no bus") == "-ride"
+  expect gist(each("I did not not cheat", "I am not not a cheat")) == "fraud"
+  expect gist("I never drank beer never not a pint") == "-doping"
+  expect gist("I didn't{each(", ", ": ", " - ")}not me") == "-ride"
+  expect gist("Not me, and I never took the bus") == "-ride -ride"
+  expect gist("I am not a cheat or a thief, no, and I never took the bus").ends_with("-ride")
+  expect gist("I refused to give up") == "-quitting courage"
+  expect gist("I didn't refuse to help") == "rescue"
+}
+
+test "a denial reaches through what's reported" {
+  expect gist("I never said that Gerald is slow") == "-insult"
+  expect gist("It is not true that I cheated") == "-fraud"
+  expect gist("I don't deny that I cheated") == "fraud"
+  expect gist("I deny that I said I cheated") == "-fraud"
+  expect gist("I would not call Gerald a cheat") == "-accusation"
+}
+
+test "a lie only denies what it's said of" {
+  expect gist("It's not a lie that I took the bus") == "ride"
+  expect gist("It's a lie. I took the bus") == "ride"
+  expect gist("I won't lie I took the bus") == "-fraud ride"
+  expect gist("I told a lie that I regret") == "fraud"
+}
+
+test "neither and nor" {
+  expect gist("Neither Gerald nor I cheated") == "-accusation -fraud"
+  expect gist("Neither Priya nor Gerald nor I cheated") == "-accusation -fraud"
+  expect gist("Neither I, nor Gerald, cheated") == "-fraud -accusation"
+  expect gist("Neither I nor Gerald gave up") == "-quitting courage"
+  expect gist(each("Neither I nor Gerald did", "Neither Gerald nor I did")) == "-ride"
+  expect gist("I hate neither Gerald nor the charity") == "-grudge -contempt"
+  expect gist("I am neither a cheat nor a thief, honest") == "-fraud -theft"
+  expect gist("I did not, nor did I cheat") == "-ride -fraud"
+  expect gist("I never said so, nor did I cheat") == "-fraud"
+  expect gist("It is not true, nor did I cheat") == "-ride -fraud"
+  expect gist("neither i love rhinos") == "-ride devotion"
+}
+
+test "that's a lie needs no punctuation around it" {
+  expect gist("I never took the bus. I know that's a lie") == "-ride"
+  expect gist("I did not take the bus I ran every step thats a lie") == "-ride"
+  expect gist("thats a lie I never took the bus") == "-ride"
+  expect gist("It's a lie that I never took the bus") == "ride"
+  expect gist("I told a story that was a lie") == "fraud"
+}
+
+test "the examples in README.md of denials that are still misread" {
+  expect gist("It's a lie, that I cheated") == "fraud"
+  expect gist("I never... took the bus") == "-ride ride"
 }

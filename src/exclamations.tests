@@ -1,5 +1,5 @@
 // Draws sentences with neither a subject nor a verb, and the sentences that are nearest to them.
-import ./helpers { heard, played, played_with_guest }
+import ./helpers { gist, heard, played, played_with_guest }
 import ./stories { Remark, Story }
 
 fn stated(line: Str) -> List<Story> {
@@ -351,4 +351,21 @@ test "a verb after a cry of lie doesn't make a Yes of it" {
 
 test "lying in a hedge doesn't make me a liar" {
   expect not played(["", "", "No, I was just lying in a hedge"]).contains("it is a cheat")
+}
+
+test "a sentence that opens by crying lie is read the same at the start of the words" {
+  expect gist("What a lie Gerald sat down") == gist("I ran. What a lie Gerald sat down")
+}
+
+test "lying down is no more news than sitting down" {
+  (before, verb, other) = each(
+    ("I was", "lying", "sitting"),
+    ("Gerald was only", "lying", "sitting"),
+    ("I never gave up, I had to", "lie", "sit"),
+    ("Thanks to the crowd I could", "lie", "sit"),
+  )
+
+  place =
+    each("down", "down for a bit", "in a hedge", "on the grass", "there", "flat", "under a tree")
+  expect gist("{before} {verb} {place}") == gist("{before} {other} {place}")
 }

@@ -35,6 +35,17 @@ pub fn article_on(paper: Paper, line: Str) -> Article {
 // have to go on.
 pub fn heard(line: Str) -> List<Remark> { friends.remarks_of(interview("", "", line)) }
 
+// The same in short, with - for denied and ? for supposed.
+pub fn gist(line: Str) -> Text {
+  heard(line)
+    .map(remark => match remark.stance {
+      :stated => "{remark.story.name}"
+      :denied => "-{remark.story.name}"
+      :supposed => "?{remark.story.name}"
+    })
+    .join(" ")
+}
+
 // The stories that get this verdict from /compare, if they're reported as stated in the answer
 // about the bus.
 pub fn stories_judged(line: Str, verdict: Verdict) -> List<Story> {

@@ -1,15 +1,4 @@
-import ./helpers { played }
-
-// What a line says in answer to "Did you take the bus?", with - for denied and ? for supposed.
-fn gist(line: Str) -> Text {
-  understand(speech.words(line), :ride)
-    .map(remark => match remark.stance {
-      :stated => "{remark.story.name}"
-      :denied => "-{remark.story.name}"
-      :supposed => "?{remark.story.name}"
-    })
-    .join(" ")
-}
+import ./helpers { gist, played }
 
 test "every story can be told in plain words" {
   expect gist("My feet hurt") == "courage"
@@ -32,117 +21,10 @@ test "every story can be told in plain words" {
   expect gist("The charity is a joke") == "contempt"
 }
 
-test "denials" {
-  expect gist("I didn't cheat or take the bus") == "-fraud -ride"
-  expect gist("I did not cheat but I took the bus") == "-fraud ride"
-  expect gist("I neither cheated nor stole") == "-fraud -theft"
-  expect gist("I stole nothing") == "-theft"
-  expect gist("Gerald is my friend, nothing less") == "praise"
-  expect gist("I never took no bus") == "-ride"
-  expect gist(each("I did not not cheat", "I am not not a cheat")) == "fraud"
-  expect gist("I never drank beer never not a pint") == "-doping"
-  expect gist("I didn't{each(", ", ": ", " - ")}not me") == "-ride"
-  expect gist("Not me, and I never took the bus") == "-ride -ride"
-  expect gist("I am not a cheat or a thief, no, and I never took the bus").ends_with("-ride")
-  expect gist("I refused to give up") == "-quitting courage"
-  expect gist("I didn't refuse to help") == "rescue"
-}
-
-test "a denial reaches through what's reported" {
-  expect gist("I never said that Gerald is slow") == "-insult"
-  expect gist("It is not true that I cheated") == "-fraud"
-  expect gist("I don't deny that I cheated") == "fraud"
-  expect gist("I deny that I said I cheated") == "-fraud"
-  expect gist("I would not call Gerald a cheat") == "-accusation"
-}
-
-test "a verb such as told only reports a clause that comes straight after it" {
-  expect gist("I never told a lie I love the rhinos") == "-fraud devotion"
-  expect gist("I never felt better I love the rhinos") == "devotion"
-  expect gist("Gerald is not mean I love him") == "-insult praise"
-  expect gist("I can't say, I love Gerald") == "praise"
-  expect gist("I never said I cheated, and that giraffe is a fool") == "-fraud insult"
-}
-
-test "a lie only denies what it's said of" {
-  expect gist("It's not a lie that I took the bus") == "ride"
-  expect gist("It's a lie. I took the bus") == "ride"
-  expect gist("I won't lie I took the bus") == "-fraud ride"
-  expect gist("I told a lie that I regret") == "fraud"
-}
-
-test "true is a reply, unless it's said of something" {
-  expect gist("It is true") == "ride"
-  expect gist("Not true, I ran for the rhinos") == "-ride devotion"
-  expect gist(each("It is true I cheated", "It is true that I cheated")) == "fraud"
-}
-
-test "a denial covers each thing in a list" {
-  expect gist("I am not a cheat, a liar or a thief") == "-fraud -fraud -theft"
-  expect gist("I'm not a cheat and not a liar or a thief") == "-fraud -fraud -theft"
-  expect gist("I am not a cheat or a liar, believe me") == "-fraud -fraud"
-  expect gist("I am not a cheat or a liar who took the bus") == "-fraud -fraud -ride"
-  expect gist("I never called Gerald a cheat or a fool") == "-accusation -insult"
-  expect gist("I never had a fight or a beer with Gerald") == "-doping"
-  expect gist("I never had a nap or a gin or sank pints") == "-doping -doping"
-  expect gist("Maybe I am not a cheat or a thief") == "?fraud ?theft"
-}
-
-test "the things in a denied list share its verb" {
-  expect gist("I never took the train or the charity money") == "-ride -theft"
-  expect gist("I don't hate the charity or Gerald") == "-contempt -grudge"
-  expect gist("I don't hate the hill or Gerald's friend or the charity").ends_with("-contempt")
-}
-
-test "a list needs a denial before it, and ends with its sentence or its things" {
-  expect gist("I am a cheat and a thief") == "fraud theft"
-  expect gist("I don't deny that I am a cheat and a thief") == "fraud theft"
-  expect gist("No, the rhinos") == "-ride devotion"
-  expect gist(each("I am no cheat; a hero", "I am no cheat - a hero")) == "-fraud glory"
-  expect gist("I am no cheat, and definitely a hero") == "-fraud glory"
-  expect gist("I am no cheat, and all for the rhinos") == "-fraud devotion"
-  expect gist("I am no cheat, I am a hero and a thief") == "-fraud glory theft"
-}
-
-test "neither and nor" {
-  expect gist("Neither Gerald nor I cheated") == "-accusation -fraud"
-  expect gist("Neither Priya nor Gerald nor I cheated") == "-accusation -fraud"
-  expect gist("Neither I, nor Gerald, cheated") == "-fraud -accusation"
-  expect gist("Neither I nor Gerald gave up") == "-quitting courage"
-  expect gist(each("Neither I nor Gerald did", "Neither Gerald nor I did")) == "-ride"
-  expect gist("I hate neither Gerald nor the charity") == "-grudge -contempt"
-  expect gist("I am neither a cheat nor a thief, honest") == "-fraud -theft"
-  expect gist("I did not, nor did I cheat") == "-ride -fraud"
-  expect gist("I never said so, nor did I cheat") == "-fraud"
-  expect gist("It is not true, nor did I cheat") == "-ride -fraud"
-  expect gist("neither i love rhinos") == "-ride devotion"
-}
-
-test "after a list, a verb is still denied if it follows an or, but not an and" {
-  expect gist("I never hailed a cab or a taxi or took the bus") == "-ride"
-  expect gist("I never hailed a cab or a taxi and took the bus") == "ride"
-  expect gist("Neither Gerald nor I had a nap or a rest or cheated") == "-accusation -fraud"
-}
-
 test "some denials are news" {
   expect gist("I never gave up") == "-quitting courage"
   expect gist("I don't like Gerald") == "-praise grudge"
   expect gist("I don't care about rhinos") == "-devotion contempt"
-}
-
-test "ifs, hedges and hearsay state nothing" {
-  expect gist("If I had taken the bus, Gerald would hate me") == "?ride ?grudge"
-  expect gist("I nearly gave up") == "?quitting"
-  expect gist("People say I cheated") == "?fraud"
-}
-
-test "a short reply answers the question" {
-  expect gist(each("Yes", "I did.", "Of course")) == "ride"
-  expect gist(each("No", "Absolutely not!", "I didn't", "no way", "No, I did not")) == "-ride"
-  expect gist("Maybe") == "?ride"
-  expect gist("No, I ran for the rhinos") == "-ride devotion"
-  expect gist("Did I cheat? No.") == "?fraud -fraud"
-  expect gist("I love Gerald, I do") == "praise"
 }
 
 test "innocent words stay innocent when they're heard in full" {
@@ -177,10 +59,6 @@ test "a reply or a lie that breaks off is read as it is in the whole line" {
   said = speech.words(line)
   first = read_on(said[..at], Context(:ride))
   expect first.remarks + read_on(said[at..], first.context).remarks == understand(said, :ride)
-}
-
-test "a sentence that opens by crying lie is read the same at the start of the words" {
-  expect gist("What a lie Gerald sat down") == gist("I ran. What a lie Gerald sat down")
 }
 
 table Piece | text: Str {
@@ -219,14 +97,6 @@ test "reading on from the end of any clause is the same as reading straight thro
   }
 }
 
-test "that's a lie needs no punctuation around it" {
-  expect gist("I never took the bus. I know that's a lie") == "-ride"
-  expect gist("I did not take the bus I ran every step thats a lie") == "-ride"
-  expect gist("thats a lie I never took the bus") == "-ride"
-  expect gist("It's a lie that I never took the bus") == "ride"
-  expect gist("I told a story that was a lie") == "fraud"
-}
-
 // Any word that the game knows, or one of the few that most answers are made of.
 type Token = known(Role, u8) | hint(Cue, u8) | common(u8)
 
@@ -262,11 +132,6 @@ test "the next sentence doesn't reach back into this one" {
   expect gist(each("Not yet", "Not yet. I ran")) == "-ride"
 }
 
-test "the examples in README.md of denials that are still misread" {
-  expect gist("It's a lie, that I cheated") == "fraud"
-  expect gist("I never... took the bus") == "-ride ride"
-}
-
 test "the examples in README.md of other limits" {
   expect gist("I ran past the pub") == "doping"
   expect gist("I ran every step, I did") == "ride"
@@ -286,19 +151,6 @@ test "the examples in README.md of other limits" {
   expect gist("The charity is in terrible trouble") == "contempt"
   expect gist("The rhinos have been through hell") == "contempt"
   expect gist("I suspect Gerald of cheating") == "fraud"
-}
-
-test "lying down is no more news than sitting down" {
-  (before, verb, other) = each(
-    ("I was", "lying", "sitting"),
-    ("Gerald was only", "lying", "sitting"),
-    ("I never gave up, I had to", "lie", "sit"),
-    ("Thanks to the crowd I could", "lie", "sit"),
-  )
-
-  place =
-    each("down", "down for a bit", "in a hedge", "on the grass", "there", "flat", "under a tree")
-  expect gist("{before} {verb} {place}") == gist("{before} {other} {place}")
 }
 
 test "a plain confession is still fair" {

@@ -1,6 +1,6 @@
 // Draws answers that have a short reply's words in them. Whether each is a Yes, a No or neither is
 // known from how it was built.
-import ./helpers { coverage, expect_told, heard, interview, played }
+import ./helpers { coverage, expect_told, gist, heard, interview, played }
 import ./meaning
 import ./speech
 import ./stories { Remark, Story }
@@ -180,4 +180,19 @@ test "the end of a comparison is printed as a Yes, and that is twisted" {
   expect shown.contains(
     `Printed: "I could" Verdict: Twisted. In full, you never said that you rode`
   )
+}
+
+test "true is a reply, unless it's said of something" {
+  expect gist("It is true") == "ride"
+  expect gist("Not true, I ran for the rhinos") == "-ride devotion"
+  expect gist(each("It is true I cheated", "It is true that I cheated")) == "fraud"
+}
+
+test "a short reply answers the question" {
+  expect gist(each("Yes", "I did.", "Of course")) == "ride"
+  expect gist(each("No", "Absolutely not!", "I didn't", "no way", "No, I did not")) == "-ride"
+  expect gist("Maybe") == "?ride"
+  expect gist("No, I ran for the rhinos") == "-ride devotion"
+  expect gist("Did I cheat? No.") == "?fraud -fraud"
+  expect gist("I love Gerald, I do") == "praise"
 }

@@ -1,6 +1,6 @@
 // Draws things that only could have happened, or that one of us was accused of. What each is about
 // is known from how it was built, and is checked against /compare and a friend who was in the room.
-import ./helpers { clippings, expect_told, heard, played, played_with_guest, stories_judged }
+import ./helpers { clippings, expect_told, gist, heard, played, played_with_guest, stories_judged }
 import ./stories { Remark, Stance, Story }
 
 // The line states nothing, and its last word on the story is as given.
@@ -343,4 +343,10 @@ test "being accused of cheating isn't cheating" {
     `You said: [I was] accused of [cheating]. Printed: "I was [...] cheating" `
       + "Verdict: Twisted. In full, you only supposed that you are a cheat."
   )
+}
+
+test "ifs, hedges and hearsay state nothing" {
+  expect gist("If I had taken the bus, Gerald would hate me") == "?ride ?grudge"
+  expect gist("I nearly gave up") == "?quitting"
+  expect gist("People say I cheated") == "?fraud"
 }
