@@ -471,3 +471,16 @@ test "the examples in README.md of denials that are still misread" {
   expect gist("It's a lie, that I cheated") == "fraud"
   expect gist("I never... took the bus") == "-ride ride"
 }
+
+test "a paper can cut a refusal or a no way, and that is twisted" {
+  shown = played(["I refused to take the bus.", "", "No way I cheated.", "/compare snoop"])
+  expect shown.contains(
+    `You said: [I] refused to [take the bus]. Printed: "I [...] take the bus" `
+      + "Verdict: Twisted. In full, you denied that you rode part of the way."
+  )
+
+  expect shown.contains(
+    `You said: No way [I cheated]. Printed: "I cheated" `
+      + "Verdict: Twisted. In full, you denied that you are a cheat."
+  )
+}

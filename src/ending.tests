@@ -1,4 +1,4 @@
-import ./helpers { flattened, interview, played }
+import ./helpers { flattened, interview, pages, played }
 
 test "the ending counts the money, the twists and the false beliefs" {
   var record = Week(), page = Page()
@@ -50,5 +50,40 @@ test "a fair report doesn't hide a twisted quotation from the ending" {
   expect output.contains(
     "Verdict: Fair. You said that you are a cheat. Verdict: Twisted. "
       + "It has you saying that you ran on more than water, which you only supposed."
+  )
+}
+
+test "a week with a hint, a confession, a repeat and a denial, and no guests" {
+  shown = pages([
+    "I thank the crowd.",
+    "",
+    "Maybe.",
+    "nobody",
+    "",
+    "",
+    "Yes.",
+    "no one",
+    "",
+    "",
+    "I took the bus.",
+    "none",
+    "I hurt. I love rhinos.",
+    "",
+    "No.",
+  ])
+
+  expect shown[10].contains(`quotes you: "I took the bus". The trustees haven't forgotten the last`)
+  expect shown[10].contains("THE APPEAL: £2,550 OF £5,000")
+  expect shown[13].contains(`You said "I took the bus". Moving on. The course passes eleven pubs.`)
+  expect shown[14].contains(
+    `it ran through agony, adding that it did it all for the rhinos: "I hurt. I love rhinos"`
+  )
+
+  expect shown[14].contains(
+    "The appeal closes at £3,200, which is £1,800 short. The rhinos get a large puddle. "
+      + "Gran has started a scrapbook, and stops strangers to show it to them. "
+      + "Gerald nods to you in the park. At his height it is hard to miss. "
+      + "Priya would like the suit back, as soon as you can get out of it. "
+      + "Quotations printed: 6. Twisted: 0. Made up: not one word."
   )
 }

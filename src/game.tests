@@ -1,5 +1,5 @@
 // Plays whole weeks, and reads what's printed as a player would, with no help from the record.
-import ./helpers { Scrap, flattened, game_after, played, was_said }
+import ./helpers { Scrap, flattened, game_after, pages, played, was_said }
 
 // Marks each word with its answer's number, so that no other answer could be the source of a
 // quotation. The game reads past these marks, except that a marked "I" can't be spliced.
@@ -263,6 +263,15 @@ test "an unclear invitation is asked for again" {
 test "a friend whom I rule out doesn't get the chair" {
   output = played(["", "", "", each("Anyone but Gerald", "not Gerald")])
   expect output.contains("There is one spare chair.") and not output.contains("takes a seat")
+}
+
+test "the chair is offered until I name just one friend" {
+  shown = pages(["", "", "", "Anyone but Gerald", "Gran and Priya", "the mayor", "Priya, please"])
+  for again in shown[3..6] {
+    expect again.starts_with("There is one spare chair. Type one name, or nobody. Misquoted?")
+  }
+
+  expect shown[6].contains("= Priya takes a seat at the back. Hope Lovell, The Beacon:")
 }
 
 table Framing | text: Str {

@@ -153,3 +153,18 @@ test "the ride is Gerald's, even if I swear at him" {
   expect shown.contains("Verdict: Fair. You said that Gerald broke the rules.")
   expect shown.contains("Verdict: Twisted. In full, you never said that you rode part of the way.")
 }
+
+test "after a guess or a then, the name's verb can be one that the game doesn't know" {
+  shown = played([
+    "I ran, then Priya snuck on the bus.",
+    "I know Gerald snuck on the bus.",
+    "",
+    "/compare clash",
+  ])
+
+  expect shown.contains("WHAT IS THE RHINO HIDING?")
+  expect shown.contains(
+    `You said: I know [Gerald snuck on the bus]. Printed: "Gerald snuck on the bus" `
+      + "Verdict: Fair. You said that Gerald broke the rules."
+  )
+}

@@ -77,3 +77,16 @@ test "the archive goes by the last interview and the last paper that a command n
   week: List<Text> = ["It hurt", "Yes", "Yes", "nobody", "No", "No", "No"]
   expect output_for(week + ["{verb} 2 snoop 1 clash"]) == output_for(week + ["{verb} 1 clash"])
 }
+
+test "the archive has only what has been said or printed so far" with scenarios {
+  output =
+    output_for(["/compare", "/transcript", "It hurt.", "/transcript", "/papers 1", "quit", "No."])
+  expect output.contains("like. That isn't in print yet. === SUNDAY")
+  expect output.contains("like. That isn't on the record yet. === SUNDAY")
+  expect output.ends_with(
+    "You: It hurt. Rex Barker, The Daily Clash: "
+      + "Gerald the Giraffe beat you by a neck. Do you want a rematch? "
+      + "That isn't in print yet. Rex Barker, The Daily Clash: "
+      + "Gerald the Giraffe beat you by a neck. Do you want a rematch?"
+  )
+}

@@ -118,3 +118,14 @@ test "Gran doesn't take an I did for the answer to a question that she never saw
   beacon = output.cut_text("--- THE DAILY CLASH").0.cut_text("--- THE BEACON").1 else ""
   expect output.contains("So you rode part of the way.") == beacon.contains("rode part of the way")
 }
+
+test "a paper gives another reporter's question if its quotation has a reply to it" {
+  shown = played(["", "", "I did, that is for the rhinos", "/compare beacon"])
+  expect shown.contains(
+    "The rhino was asked whether it rode part of the way. "
+      + `The gentle giant revealed that it did it all for the rhinos: "I did, that is for the rhinos"`
+  )
+
+  expect shown.contains("So you rode part of the way. I didn't bring you up for that.")
+  expect shown.contains("Verdict: Fair. You said that you did it all for the rhinos. Misquoted?")
+}

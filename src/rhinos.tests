@@ -148,3 +148,17 @@ test "caring what happens to the rhinos is devotion" {
   expect shown.count("Verdict: Fair. You said that you did it all for the rhinos.") == 2
   expect shown.contains("WHAT IS THE RHINO HIDING?") and not shown.contains("no time for")
 }
+
+test "The Beacon can cut the nothing out of what the rhinos mean to me" {
+  shown =
+    played(["", "Gerald and Gran mean a lot.", "The rhinos mean nothing to me.", "/compare beacon"])
+  expect shown.contains(
+    `Printed: "Gerald and Gran mean a lot" `
+      + "Verdict: Fair. You said that you think the world of Gerald."
+  )
+
+  expect shown.contains(
+    `You said: [The rhinos mean] nothing [to me]. Printed: "The rhinos mean [...] to me" `
+      + "Verdict: Twisted. In full, you never said that you did it all for the rhinos."
+  )
+}

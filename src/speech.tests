@@ -1,3 +1,5 @@
+import ./helpers { expect_page }
+
 fn texts(line: Str) -> List<Text> { words(line).map(word => word.text) }
 
 test "punctuation separates words, with or without a space" {
@@ -59,4 +61,16 @@ test "whatever is typed, nothing is added, lost or moved after the first word" (
 test "words that were typed apart are never run together" (parts: List<Text>) {
   found = texts("I " + parts.join(" rhino ") + " end")
   expect found.count(word => word == "rhino") >= parts.size - 1 and found[0] == "I"
+}
+
+test "/compare shows my own marks as the record has them, and my numbers whole" {
+  expect_page(
+    [`They shouted "hero" [twice], and I raised £1,000 in 26.2 miles.`, "", "", "/compare beacon"],
+    """
+      You said: They shouted 'hero' (twice), and [I raised £1,000 in 26.2
+                  miles].
+        Printed:  "I raised £1,000 in 26.2 miles"
+        Verdict:  Fair. You said that you did it all for the rhinos.
+      """,
+  )
 }
