@@ -3,6 +3,7 @@ import ./bystanders
 import ./guesses
 import ./hearsay
 import ./lexicon { Role, form, spelling }
+import ./punctuation { ends_sentence, is_punctuated, marks_in }
 import ./quote
 import ./reports { Lead }
 import ./speech { Word }
@@ -106,7 +107,7 @@ fn Splitter.is_before_noun(self, at: Size) -> Bool {
 
 // True if what somebody else says begins straight after the word at `at`.
 fn Splitter.is_before_hearsay(self, at: Size) -> Bool {
-  mark = punctuation(@said[at].after)
+  mark = marks_in(@said[at].after)
   not ends_sentence(mark) and hearsay.begins_clause(@said, @roles, at + 1, mark.has(','))
 }
 
@@ -251,7 +252,7 @@ fn Splitter.lead(self, to: Size) -> Lead {
   if @runs_on_from_assurance(to) { return :report }
   if @ends_in_guess(to) { return :guess }
 
-  across = reports.lead_across(punctuation(gap))
+  across = reports.lead_across(marks_in(gap))
   if across is :nothing or gap == "" or not @ends_in_report(to) { :nothing } else { across }
 }
 
@@ -288,7 +289,7 @@ fn Splitter.goes_on_reporting(self, at: Size) -> Bool {
     return form(@said[at]) is some(:or_joint) and @roles[at + 1].is_subject_pronoun()
   }
 
-  (is_listing(@said[at - 1]) or punctuation(@said[at - 1].after) == ",")
+  (is_listing(@said[at - 1]) or marks_in(@said[at - 1].after) == ",")
     and (not @roles[at + 1].is_name() or spelling(@said[at + 1]) == "gerald")
 }
 
@@ -346,28 +347,11 @@ fn Splitter.take_word(edit self, at: Size) {
   }
 }
 
-const sentence_enders = ascii_set(".!?;")
-const full_stops = ascii_set(".!?")
-
-// The marks in the gap between two words. A cut isn't one.
-pub fn punctuation(gap: Str) -> Text {
-  if gap is "" | " " or gap == quote.cut_mark { "" } else { gap.replace("[...]", "").trim() }
-}
-
-pub fn is_punctuated(word: Word) -> Bool { not punctuation(word.after).is_empty() }
-
-pub fn ends_sentence(gap: Str) -> Bool {
-  punctuation(gap).bytes.find_in(sentence_enders) is not none
-}
-
-// A semicolon ends an "if" or a list, but the clause after it can still share a subject.
-pub fn is_full_stop(gap: Str) -> Bool { punctuation(gap).bytes.find_in(full_stops) is not none }
-
 // A comma only ends a clause before a new subject or a "nor", or after a yes or a no, so that the
 // denial in "I never, ever cheated" keeps its reach.
 fn Splitter.take_punctuation(edit self, at: Size) {
   (gap, next) = (@said[at].after[..], at + 1)
-  mark = punctuation(gap)
+  mark = marks_in(gap)
   if mark.is_empty() { return }
 
   if ends_sentence(gap) {

@@ -1,7 +1,8 @@
 // Tells an exclamation, such as "What a lie!", from a clause that has only left out its subject,
 // such as "Took the bus".
-import ./clauses { Clause, is_punctuated }
+import ./clauses { Clause }
 import ./lexicon { Cue, Role, form, spelling }
+import ./punctuation { is_full_stop, is_punctuated }
 import ./speech { Word }
 
 // As objects, these would need an article. So what comes before one without it is no verb.
@@ -147,9 +148,7 @@ fn is_next_item(said: [Word], at: Size) -> Bool {
 
 // True at the "you liar" of "Gerald, you liar".
 fn is_said_to_rival(said: [Word], roles: [Role], at: Size) -> Bool {
-  if roles.get(at - 1) is not some(:rival) or clauses.is_full_stop(said[at - 1].after) {
-    return false
-  }
+  if roles.get(at - 1) is not some(:rival) or is_full_stop(said[at - 1].after) { return false }
 
   for earlier in reverse 0..at - 1 {
     if is_punctuated(said[earlier]) { break }

@@ -1,9 +1,10 @@
 // Finds the words that only say how sure I am of what comes next, as "I bet" and "I'm sure" do.
 // Unlike "say", most can also take a person, as in "I bet Gerald a pint", so a verb has to follow.
 import ./bystanders
-import ./clauses { is_punctuated }
+import ./clauses
 import ./exclamations
 import ./lexicon { Role, form, spelling }
+import ./punctuation { is_punctuated }
 import ./speech { Word }
 import ./swearing
 

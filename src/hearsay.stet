@@ -4,6 +4,7 @@ import ./bystanders
 import ./clauses
 import ./exclamations
 import ./lexicon { Role, form, spelling }
+import ./punctuation { is_punctuated, marks_in }
 import ./reports
 import ./speech { Word }
 
@@ -89,7 +90,7 @@ fn Saying.has_subject(self) -> Bool {
 
   joint = @roles[start..].find(:addition).map(at => start + at)
   is_indirect = joint is not none
-    or (spelling(@said[verb]) == "believe" and clauses.is_punctuated(@said[verb - 1]))
+    or (spelling(@said[verb]) == "believe" and is_punctuated(@said[verb - 1]))
     or spelling(@said[verb - 1]) == "to"
     or (not is_known and spelling(@said[verb]).ends_with("ing"))
   not is_indirect or any at in start + 1..(joint else verb) { @is_leading_verb(at) }
@@ -162,7 +163,7 @@ fn find_verb(said: [Word], roles: [Role], from: Size) -> Size? {
 fn is_reporting(said: [Word], roles: [Role], verb: Size) -> Bool {
   next = said.get(verb + 1) else return false
   may_be_noun = spelling(said[verb]).trim_suffix("s") is "claim" | "call" | "thought"
-  reports.lead_across(clauses.punctuation(said[verb].after)).reports(next)
+  reports.lead_across(marks_in(said[verb].after)).reports(next)
     and (not may_be_noun or roles[verb + 1].begins_noun() or roles[verb + 1] is :that)
 }
 

@@ -4,13 +4,14 @@ import ./bystanders
 import ./clauses { Clause }
 import ./hearsay
 import ./lexicon { Cue, Role, form, spelling }
+import ./punctuation { marks_in }
 import ./speech { Word }
 import ./strangers
 
 const list_enders = ascii_set(".!?;:-")
 
 fn is_ended_by(gap: Str) -> Bool {
-  mark = clauses.punctuation(gap)
+  mark = marks_in(gap)
   mark.bytes.find_in(list_enders) is not none or not mark.is_ascii()
 }
 
@@ -37,7 +38,7 @@ fn end_of_part(said: [Word], roles: [Role], from: Size, limit: Size) -> Size {
   is_alternative = follows_or(said, from)
   for at in from + 1..limit {
     if is_alternative and begins_denial(roles, at) { return at }
-    if is_joint(said, roles, at) or clauses.punctuation(said[at - 1].after) != "" { return at }
+    if is_joint(said, roles, at) or marks_in(said[at - 1].after) != "" { return at }
   }
 
   limit
@@ -169,7 +170,7 @@ pub fn with_alternatives_whole(parts: [Clause], said: [Word], roles: [Role]) -> 
     if whole.last() is some(last)
         and last.to == clause.from
         and (roles[last.to - 1] is :nor or (roles[last.to - 1] is :neither and is_before_nor))
-        and clauses.punctuation(said[last.to - 1].after) == "" {
+        and marks_in(said[last.to - 1].after) == "" {
       whole[whole.size - 1].to = clause.to
     } else {
       whole.push(clause)

@@ -7,6 +7,7 @@ import ./guesses
 import ./hearsay
 import ./lexicon { Cue, Role }
 import ./lists
+import ./punctuation { ends_sentence, is_full_stop, is_punctuated, marks_in }
 import ./replies { Supposition }
 import ./reports { Lead }
 import ./rhinos { Concern }
@@ -210,11 +211,11 @@ fn implied_by_denying(cue: Cue, story: Story) -> Story? {
 // deny it" and "I never run without gin". Most only say it again, as in "never took no bus", "never
 // not once" and "didn't cheat didn't steal".
 fn cancels(said: [Word], roles: [Role], at: Size) -> Bool {
-  if at == 0 or roles[at - 1] is :no or clauses.is_punctuated(said[at - 1]) { return false }
+  if at == 0 or roles[at - 1] is :no or is_punctuated(said[at - 1]) { return false }
 
   match lexicon.spelling(said[at]) {
     "not" => roles[at - 1].is_denial()
-      and not clauses.is_punctuated(said[at])
+      and not is_punctuated(said[at])
       and roles.get(at + 1) is some(next)
       and not next.is_yes_or_no()
       and not next.names_a_party()
@@ -256,9 +257,7 @@ fn denials_ahead(said: [Word], roles: [Role], parts: [Clause]) -> List<Bool> {
 
   for at in reverse 0..said.size {
     is_joining = roles[at].is_joint() and roles[at] is not :that
-    if found[at + 1] and not is_joining and not clauses.ends_sentence(said[at].after) {
-      found[at] = true
-    }
+    if found[at + 1] and not is_joining and not ends_sentence(said[at].after) { found[at] = true }
   }
 
   found
@@ -270,7 +269,7 @@ fn stance(is_supposed: Bool, is_denied: Bool) -> Stance {
 
 // True at the verb of "I stole nothing", but not at the noun of "he is my friend, nothing less".
 fn has_denied_object(said: [Word], roles: [Role], at: Size) -> Bool {
-  roles.get(at + 1) is some(:nobody | :neither) and not clauses.is_punctuated(said[at])
+  roles.get(at + 1) is some(:nobody | :neither) and not is_punctuated(said[at])
 }
 
 fn is_raise(word: Word) -> Bool {
@@ -411,7 +410,7 @@ fn Reader.cries_lie(self, clause: Clause) -> Bool {
   (from, to) = (clause.from, clause.to)
   if not @cues[from..to].has(some(:cheat)) { return false }
 
-  is_first = if from > 0 { clauses.ends_sentence(@said[from - 1].after) } else { @begins_sentence }
+  is_first = if from > 0 { ends_sentence(@said[from - 1].after) } else { @begins_sentence }
   (@context.is_exclaiming or is_first)
     and exclamations.cries_lie(@said[from..to], @roles[from..to], @cues[from..to])
 }
@@ -450,7 +449,7 @@ fn Reader.is_inside_report(self, clause: Clause) -> Bool {
 fn Reader.is_unsure(self, clause: Clause) -> Bool {
   (said, roles) = (@said[clause.from..clause.to], @roles[clause.from..clause.to])
   if not roles.any(role => role.reports()) { return reports.ends_in_verb(said, roles) }
-  if clauses.punctuation(said[said.size - 1].after) == ":" { return true }
+  if marks_in(said[said.size - 1].after) == ":" { return true }
 
   @roles.get(clause.to) != :that and any at, role in roles {
     role is :truth | :refutation
@@ -524,7 +523,7 @@ fn Reader.leaves_open(self, clause: Clause, following: Clause?) -> Bool {
   if following is some(next)
       and next.from == clause.to
       and @roles[clause.from..clause.to].all(role => role is :yes | :filler)
-      and not clauses.ends_sentence(@said[clause.to - 1].after) {
+      and not ends_sentence(@said[clause.to - 1].after) {
     reply = next
   }
 
@@ -569,7 +568,7 @@ fn Reader.take_clause(edit self, clause: Clause, next: Clause?) {
     replies.is_reply(roles) or replies.is_emphatic_no(said, roles, cues, @context.is_after_emphasis)
   is_echo = @context.has_cried_lie and not is_denying and replies.is_tag(roles)
   is_emphasis =
-    replies.is_only_emphasis(said, roles) and not clauses.ends_sentence(said[said.size - 1].after)
+    replies.is_only_emphasis(said, roles) and not ends_sentence(said[said.size - 1].after)
   is_comparing = @ends_comparison(clause)
   is_answer = is_reply
     and not is_echo
@@ -658,8 +657,7 @@ fn read_words(said: [Word], listed: [Role], context: Context) -> Reading {
   }
 
   reader.context.lead = parts.last().map(last => last.lead(said, roles)) else :nothing
-  reader.context.is_mid_sentence =
-    said.last() is some(last) and not clauses.ends_sentence(last.after)
+  reader.context.is_mid_sentence = said.last() is some(last) and not ends_sentence(last.after)
   reader.context.awaits_who = reader.context.is_mid_sentence
     and parts.last() is some(last)
     and last.has_stranger
@@ -679,10 +677,10 @@ fn read_words(said: [Word], listed: [Role], context: Context) -> Reading {
     if not lists.is_joined(said, clause.to - 1, next_from) { reader.context.list = none }
     if edit reader.context.supposition is some(supposition) {
       supposition.has_but = roles[clause.to..next_from].has(:contrast)
-        or (supposition.has_but and not clauses.ends_sentence(said[clause.to - 1].after))
+        or (supposition.has_but and not ends_sentence(said[clause.to - 1].after))
     }
 
-    if said[clause.to - 1..next_from].any(word => clauses.is_full_stop(word.after)) {
+    if said[clause.to - 1..next_from].any(word => is_full_stop(word.after)) {
       reader.context.is_exclaiming = true
       reader.context.held.clear()
       reader.context.spared = :nobody

@@ -1,7 +1,8 @@
 // Tells caring about the rhinos from contempt for them, where both use a harsh word.
-import ./clauses { is_punctuated }
+import ./clauses
 import ./exclamations
 import ./lexicon { Cue, Role, spelling }
+import ./punctuation { ends_sentence, is_punctuated }
 import ./reports
 import ./speech { Word }
 import ./swearing
@@ -130,7 +131,7 @@ pub fn plights(
     if is_punctuated(word) { needs_noun = true }
   }
 
-  (found, if clauses.ends_sentence(said[said.size - 1].after) { :rhinos } else { concern })
+  (found, if ends_sentence(said[said.size - 1].after) { :rhinos } else { concern })
 }
 
 // Marks each word of hating or liking that's about what is done to the rhinos, as in "I hate what

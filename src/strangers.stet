@@ -4,6 +4,7 @@ import ./bystanders
 import ./clauses
 import ./exclamations
 import ./lexicon { Role, form, spelling }
+import ./punctuation { ends_sentence, is_punctuated }
 import ./reports
 import ./speech { Word }
 
@@ -36,8 +37,8 @@ fn is_before_noun(said: [Word], roles: [Role], at: Size) -> Bool {
 // `at`.
 fn ends_description(said: [Word], roles: [Role], at: Size) -> Bool {
   gap = said[at - 1].after[..]
-  is_aside = (roles[at - 1] is :filler or roles[at] is :filler) and not clauses.ends_sentence(gap)
-  if clauses.is_punctuated(said[at - 1]) and not is_aside { return true }
+  is_aside = (roles[at - 1] is :filler or roles[at] is :filler) and not ends_sentence(gap)
+  if is_punctuated(said[at - 1]) and not is_aside { return true }
   if roles[at] is :that {
     is_pointing = form(said[at - 1]) is some(:preposition | :of)  // As in "on that hill".
     return is_relative(said, roles, at) or (not is_pointing and is_before_noun(said, roles, at))
