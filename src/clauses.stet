@@ -142,14 +142,9 @@ fn Splitter.is_denied_object(self, at: Size) -> Bool {
 
   spelling(@said[at]) == "anyone"
     or spelling(@said[at - 1]) is "let" | "to"
-    or reports.is_telling(@said[at - 1])
+    or lexicon.is_telling(@said[at - 1])
     or (not is_punctuated(@said[at]) and @said.get(at + 1) is some(next) and spelling(next) == "to")
 }
-
-const linking_verbs: Set<Text> = lexicon.set_of(
-  "am im aint is isnt its thats theres hes are arent youre was wasnt were werent "
-    + "has hasnt have havent ive weve had hadnt"
-)
 
 // True if the open clause, ended before `to`, would pass for a Yes or a No when it's only
 // unfinished, as "it was not", "it's just that" and the "not" of "not everyone" are.
@@ -165,7 +160,7 @@ fn Splitter.is_unfinished(self, to: Size) -> Bool {
       return true
     }
 
-    if @roles[at] is not :denial | :that { return linking_verbs.has(word) }
+    if @roles[at] is not :denial | :that { return lexicon.is_be_or_have(@said[at]) }
   }
 
   false

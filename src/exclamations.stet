@@ -21,15 +21,10 @@ fn is_adjective(said: [Word], roles: [Role], at: Size) -> Bool {
   spelling(said[at]) == "mean"
 }
 
-// The lexicon leaves these out, since in a list it tells them by their place.
-pub fn is_other_past_verb(word: Word) -> Bool {
-  spelling(word) is "lied" | "used" | "ate" | "drove" | "sank" | "slept" | "sold" | "swam" | "threw"
-}
-
 // Many of these are nouns too, so they only count before a clause's first noun. A verb that the
 // game knows only as a cue shows by its object, as in "catch the bus".
 fn may_be_verb(said: [Word], roles: [Role], cues: [Cue?], at: Size) -> Bool {
-  if roles[at] is :report or is_other_past_verb(said[at]) { return true }
+  if roles[at] is :report or lexicon.is_other_past_verb(said[at]) { return true }
   if form(said[at]) is some(kind) { return kind is :verb }
   cues[at] is not none and said[at].after == " " and roles.get(at + 1) is some(:determiner)
 }
@@ -120,13 +115,9 @@ fn blames_another(said: [Word], roles: [Role]) -> Bool {
 
   verb = roles.find_where(role => role.is_verb()) else if label == "lied" { last } else { 0 }
   any at in 0..verb {
-    roles[at] is :determiner | :that or (roles[at] is :plain and not is_adverb(said[at]))
+    roles[at] is :determiner | :that
+      or (roles[at] is :plain and not lexicon.looks_like_adverb(said[at]))
   }
-}
-
-pub fn is_adverb(word: Word) -> Bool {
-  spelled = spelling(word)
-  spelled.ends_with("ly") or spelled is "also" | "always" | "often" | "sometimes" | "later"
 }
 
 // True at the "I am" that ends "what a liar I am".

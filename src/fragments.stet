@@ -96,7 +96,7 @@ fn note_names(edit names: List<Name>, said: [Word], roles: [Role], clause: Claus
 fn roles_to_cut(said: [Word], roles: [Role]) -> List<Role> {
   List.filled_by(roles.size, at => match roles[at] {
     :helper if suppositions.begins_could_have(said, roles, at) => :hedge
-    :past_verb if swearing.is_swear_word(said[at]) => :plain
+    :past_verb if lexicon.is_swear_word(said[at]) => :plain
     else => roles[at]
   })
 }

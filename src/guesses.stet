@@ -6,7 +6,6 @@ import ./exclamations
 import ./lexicon { Role, form, spelling }
 import ./punctuation { is_punctuated }
 import ./speech { Word }
-import ./swearing
 
 // This is asked of nearly every word, so most are ruled out without spelling them.
 fn is_guessing(word: Word) -> Bool {
@@ -16,22 +15,13 @@ fn is_guessing(word: Word) -> Bool {
       | "thought"
 }
 
-// True of what can come between a subject and its verb, as in "I really don't know".
-fn is_modifier(word: Word, role: Role) -> Bool {
-  role.is_helper()
-    or role.is_yes_or_no()
-    or exclamations.is_adverb(word)
-    or swearing.is_swear_word(word)
-    or spelling(word) is "so" | "very" | "pretty" | "still"
-}
-
 // Where the "I" is, if a clause's words end with such a phrase.
 fn find_speaker(said: [Word], roles: [Role]) -> Size? {
   if not is_guessing(try said.last()) { return none }
 
   for at in reverse 0..said.size - 1 {
     if roles[at] is :speaker { return at }
-    if not is_modifier(said[at], roles[at]) or is_guessing(said[at]) { break }
+    if not lexicon.is_modifier_or_helper(said[at], roles[at]) or is_guessing(said[at]) { break }
   }
 
   none
@@ -70,8 +60,10 @@ fn has_verb(said: [Word], roles: [Role], at: Size) -> Bool {
     (word, role) = (said[next], roles[next])
     if is_punctuated(said[next - 1]) { break }
     if is_short and is_complement(said, roles, next) { return true }
-    if role is :hedge or bystanders.is_verb(word, role) { return true }
-    if not is_modifier(word, role) { return not is_short and is_unknown_verb(said, roles, next) }
+    if role is :hedge or lexicon.is_verb_after_name(word, role) { return true }
+    if not lexicon.is_modifier_or_helper(word, role) {
+      return not is_short and is_unknown_verb(said, roles, next)
+    }
   }
 
   false
@@ -81,7 +73,7 @@ fn has_verb(said: [Word], roles: [Role], at: Size) -> Bool {
 pub fn begins_with_bystander(said: [Word], roles: [Role], at: Size) -> Bool {
   word = said.get(at) else return false
   roles[at] is :plain
-    and bystanders.is_name(Word { text: spelling(word).trim_suffix("'s"), after: "" })
+    and lexicon.is_bystander(Word { text: spelling(word).trim_suffix("'s"), after: "" })
     and has_verb(said, roles, at)
 }
 

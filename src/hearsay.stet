@@ -8,12 +8,6 @@ import ./punctuation { is_punctuated, marks_in }
 import ./reports
 import ./speech { Word }
 
-const adverbs: Set<Text> = lexicon.set_of(
-  "after afterwards again already also always anyway before eventually finally first having "
-    + "instead later like now often only please rather sadly somehow sometimes soon still today "
-    + "too twice very yesterday"
-)
-
 // These have no role, but they are known to be somebody, unlike "Bob" or "rang".
 const sources: Set<Text> = lexicon.set_of(
   "beacon clash snoop paper papers newspaper newspapers press reporter reporters journalists "
@@ -41,8 +35,8 @@ fn Saying.may_be_name(self, at: Size) -> Bool {
 fn Saying.is_aside(self, at: Size) -> Bool {
   (@roles[at].is_yes_or_no() and not @roles[at].is_verb())
     or @roles[at] is :weak_joint
-    or adverbs.has(spelling(@said[at]))
-    or (exclamations.is_adverb(@said[at]) and not @may_be_name(at))
+    or lexicon.is_known_adverb(@said[at])
+    or (lexicon.looks_like_adverb(@said[at]) and not @may_be_name(at))
 }
 
 // Where a subject would begin, after any words such as "later" or "in the end".
@@ -66,14 +60,14 @@ fn Saying.is_known(self, at: Size) -> Bool {
   @roles[at].begins_noun()
     or (@roles[at] is :that and at + 1 < @verb_at())
     or form(@said[at]) is some(:article | :quantity)
-    or bystanders.is_name(@said[at])
+    or lexicon.is_bystander(@said[at])
     or sources.has(spelling(@said[at]))
 }
 
 // True at a verb that leads up to the reporting one, as in "keeps saying" and "seem to think".
 fn Saying.is_leading_verb(self, at: Size) -> Bool {
   @roles[at - 1] is not :determiner
-    and (bystanders.is_verb(@said[at], @roles[at])
+    and (lexicon.is_verb_after_name(@said[at], @roles[at])
       or spelling(@said[at]) is "seem" | "try" | "like" | "rang")
 }
 
@@ -85,7 +79,7 @@ fn Saying.has_subject(self) -> Bool {
   is_known = @is_known(start)
   is_unknown = @roles[start] is :plain
     and form(@said[start]) is none
-    and not exclamations.is_other_past_verb(@said[start])
+    and not lexicon.is_other_past_verb(@said[start])
   if not is_known and not is_unknown and not @is_verb_like_name(start) { return false }
 
   joint = @roles[start..].find(:addition).map(at => start + at)
@@ -121,7 +115,7 @@ pub fn has_other_subject(said: [Word], roles: [Role]) -> Bool {
 
 fn is_source(word: Word, role: Role) -> Bool {
   role is :rival
-    or bystanders.is_name(word)
+    or lexicon.is_bystander(word)
     or spelling(word) is "you" | "people"
     or sources.has(spelling(word))
 }
@@ -174,7 +168,7 @@ fn Saying.begins_second_noun(self, at: Size) -> Bool {
   }
 
   @roles[at].begins_noun()
-    or bystanders.is_name(@said[at])
+    or lexicon.is_bystander(@said[at])
     or (is_capitalized(@said[at]) and not is_capitalized(@said[at - 1]))
 }
 

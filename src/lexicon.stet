@@ -1,4 +1,6 @@
-// The words that the game knows. In these lists, an underscore joins a phrase of two words.
+// The words that the game knows: first their roles, cues and forms, and then the other kinds of
+// word that several rules ask about. A few words that matter to just one rule stay with that rule.
+// In the tables, an underscore joins a phrase of two words.
 import unicode
 import ./speech { Word }
 
@@ -296,6 +298,112 @@ pub fn cues_of(said: [Word]) -> List<Cue?> {
 }
 
 pub fn form(word: Word) -> Form? { forms.get(spelling(word)) }
+
+pub fn is_swear_word(word: Word) -> Bool {
+  spelling(word) is "bloody" | "damn" | "damned" | "bugger" | "bollocks" | "crap" | "shit" | "fuck"
+    | "fucking"
+}
+
+// The game's other people. Their names have no role, since they're as likely to be who I'm talking
+// to as who I'm talking about.
+pub fn is_bystander(word: Word) -> Bool {
+  spelling(word) is "gran" | "priya" | "hope" | "rex" | "ivy"
+}
+
+// This mostly goes by the ending, so it's true of "Sally" too.
+pub fn looks_like_adverb(word: Word) -> Bool {
+  spelled = spelling(word)
+  spelled.ends_with("ly") or spelled is "also" | "always" | "often" | "sometimes" | "later"
+}
+
+const adverbs: Set<Text> = set_of(
+  "after afterwards again already also always anyway before eventually finally first having "
+    + "instead later like now often only please rather sadly somehow sometimes soon still today "
+    + "too twice very yesterday"
+)
+
+// This goes by a list of what can lead up to a subject or a verb, so it's never true of a name.
+pub fn is_known_adverb(word: Word) -> Bool { adverbs.has(spelling(word)) }
+
+// A word that only colours the next, as "really" and "never" do.
+fn is_modifier(word: Word, role: Role) -> Bool {
+  role is :filler | :denial | :yes
+    or looks_like_adverb(word)
+    or is_swear_word(word)
+    or spelling(word) is "so" | "very" | "still"
+}
+
+// What can come between a subject and its main verb, as in "I really don't know" and "I'm pretty
+// sure". That takes in hedges and any kind of denial.
+pub fn is_modifier_or_helper(word: Word, role: Role) -> Bool {
+  role.is_helper() or role.is_yes_or_no() or is_modifier(word, role) or spelling(word) == "pretty"
+}
+
+// What can come beside a word and leave it the same part of speech, as in "they all mean so much".
+// A helper can't, since it tells "is mean" from "do mean".
+pub fn is_modifier_or_quantity(word: Word, role: Role) -> Bool {
+  is_modifier(word, role) or spelling(word) is "too" | "all" | "both"
+}
+
+// These verbs are listed with no apostrophes, which players often leave out.
+fn bare_spelling(word: Word) -> Text { spelling(word).replace("'", "") }
+
+const forms_of_be = "am im aint is isnt hes are arent was wasnt were werent"
+
+const be_or_have: Set<Text> =
+  set_of("{forms_of_be} its thats theres youre has hasnt have havent ive weve had hadnt")
+
+const be_or_seem: Set<Text> = set_of(
+  "{forms_of_be} be been being become becomes became seem seems seemed look looks looked sound "
+    + "sounds smell"
+)
+
+// A short reply that ends with one of these may be waiting for a noun, as "it was" and "I had" are.
+pub fn is_be_or_have(word: Word) -> Bool { be_or_have.has(bare_spelling(word)) }
+
+// What comes after one of these describes its subject, as it doesn't after "have".
+pub fn is_be_or_seem(word: Word) -> Bool { be_or_seem.has(bare_spelling(word)) }
+
+pub fn is_do(word: Word) -> Bool {
+  bare_spelling(word) is "do" | "does" | "did" | "dont" | "doesnt" | "didnt"
+}
+
+pub fn is_telling(word: Word) -> Bool { spelling(word) is "tell" | "tells" | "telling" | "told" }
+
+fn ends_in_e(word: Word) -> Bool {
+  word.text.bytes.last_where(byte => byte.is_letter()) is some('e' | 'E')
+}
+
+// The two words that "could've" or "I'd've" is heard as. "Might've" is heard as "could have", since
+// unlike "might have" it gives way to a denial.
+pub fn could_have(word: Word) -> List<Text>? {
+  if word.text.size < "I'd've".size or not ends_in_e(word) { return none }
+
+  spelled = spelling(word)
+  modal = (try spelled.strip_suffix("ve")).trim_suffix("'")
+  match modal {
+    "could" | "would" | "should" | "i'd" | "we'd" | "he'd" => [modal, "have"]
+    "might" => ["could", "have"]
+    else => none
+  }
+}
+
+// These are in none of the tables as verbs, since in a list they're told by their place.
+pub fn is_other_past_verb(word: Word) -> Bool {
+  spelling(word) is "lied" | "used" | "ate" | "drove" | "sank" | "slept" | "sold" | "swam" | "threw"
+}
+
+// Straight after a name, even a verb that the game doesn't know can show by its ending.
+pub fn is_verb_after_name(word: Word, role: Role) -> Bool {
+  if role.is_verb() or role is :report or form(word) is some(:verb) { return true }
+  if is_other_past_verb(word) or could_have(word) is not none { return true }
+
+  spelled = spelling(word)
+  spelled is "might" | "may" | "thought" | "fought" | "denies" | "cant" | "couldnt"
+    or spelled.ends_with("ed")
+    or spelled.ends_with("n't")
+    or (role is :plain and spelled.ends_with("s") and not looks_like_adverb(word))
+}
 
 expect cues_of(speech.words("I carried on, carried him")) == [none, :grit, none, :help, none]
 

@@ -32,7 +32,7 @@ pub fn is_emphatic_no(said: [Word], roles: [Role], cues: [Cue?], is_after_emphas
   roles[roles.size - 1].is_denial()
     and (is_after_emphasis or said.any(is_emphatic))
     and every at, role in roles {
-      role.fits_reply() or (cues[at] is none and exclamations.is_adverb(said[at]))
+      role.fits_reply() or (cues[at] is none and lexicon.looks_like_adverb(said[at]))
     }
 }
 

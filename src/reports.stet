@@ -18,16 +18,10 @@ fn is_avowal(said: [Word], at: Size) -> Bool {
     "imply" | "implied" | "implying" | "mention" | "mentioned" | "means" | "meant" => true
     "accept" | "accepted" | "agree" | "agreed" | "feel" | "felt" | "reckon" => true
     // "Gerald isn't mean" has no "do" before it.
-    "mean" => said[..at].last_items(2).any(is_do)
+    "mean" => said[..at].last_items(2).any(lexicon.is_do)
     else => false
   }
 }
-
-pub fn is_do(word: Word) -> Bool {
-  spelling(word).replace("'", "") is "do" | "does" | "did" | "dont" | "doesnt" | "didnt"
-}
-
-pub fn is_telling(word: Word) -> Bool { spelling(word) is "tell" | "tells" | "telling" | "told" }
 
 // Where the "you", "Gran" or "the press" that ends at `last` begins.
 fn start_of_hearer(said: [Word], roles: [Role], last: Size) -> Size? {
@@ -35,7 +29,7 @@ fn start_of_hearer(said: [Word], roles: [Role], last: Size) -> Size? {
 
   is_person = roles[last] is :me | :him | :stranger | :rival
     or spelling(said[last]) is "you" | "her" | "them"
-    or bystanders.is_name(said[last])
+    or lexicon.is_bystander(said[last])
   if is_person { last } else { none }
 }
 
@@ -47,7 +41,7 @@ pub fn ends_in_verb(said: [Word], roles: [Role]) -> Bool {
   if roles[last] is :report or is_avowal(said, last) { return true }
 
   hearer = start_of_hearer(said, roles, last) else return false
-  (hearer > 0 and is_telling(said[hearer - 1]))
+  (hearer > 0 and lexicon.is_telling(said[hearer - 1]))
     or (hearer > 1
       and spelling(said[hearer - 1]) == "to"
       and (roles[hearer - 2] is :report or is_avowal(said, hearer - 2)))

@@ -5,24 +5,8 @@ import ./lexicon { Cue, Role, spelling }
 import ./punctuation { ends_sentence, is_punctuated }
 import ./reports
 import ./speech { Word }
-import ./swearing
-
-// What comes after one of these describes its subject.
-const linking_verbs: Set<Text> = lexicon.set_of(
-  "am im aint is isnt hes are arent was wasnt were werent be been being become becomes became "
-    + "seem seems seemed look looks looked sound sounds smell"
-)
-
-fn is_linking(word: Word) -> Bool { linking_verbs.has(spelling(word).replace("'", "")) }
 
 fn is_having(word: Word) -> Bool { spelling(word) is "have" | "has" | "had" | "having" }
-
-fn is_modifier(word: Word, role: Role) -> Bool {
-  role is :filler | :denial | :yes
-    or exclamations.is_adverb(word)
-    or swearing.is_swear_word(word)
-    or spelling(word) is "so" | "very" | "too" | "all" | "both" | "still"
-}
 
 // True if something such as "everything" or "a lot" runs on from the word at `at`.
 fn has_object(said: [Word], roles: [Role], at: Size) -> Bool {
@@ -34,7 +18,7 @@ fn has_object(said: [Word], roles: [Role], at: Size) -> Bool {
       return true
     }
 
-    if not is_modifier(said[next], roles[next]) { break }
+    if not lexicon.is_modifier_or_quantity(said[next], roles[next]) { break }
   }
 
   false
@@ -47,12 +31,12 @@ fn is_verb_mean(said: [Word], roles: [Role], at: Size) -> Bool {
   for earlier in reverse 0..at {
     (word, role) = (said[earlier], roles[earlier])
     if is_punctuated(word) { break }
-    if is_modifier(word, role) { continue }
-    if is_linking(word) or is_having(word) or role is :determiner { return false }
+    if lexicon.is_modifier_or_quantity(word, role) { continue }
+    if lexicon.is_be_or_seem(word) or is_having(word) or role is :determiner { return false }
     if spelling(word) == "how" or spelling(word).ends_with("'s") { return false }
 
     is_inverted =
-      role is :rival | :he and said.get(earlier - 1) is some(verb) and reports.is_do(verb)
+      role is :rival | :he and said.get(earlier - 1) is some(verb) and lexicon.is_do(verb)
     if is_inverted or role.is_helper() or role is :speaker | :animals { return true }
     break
   }
@@ -94,10 +78,9 @@ fn begins_plight(said: [Word], at: Size) -> Bool {
   is_having(said[at]) or (spelling(said[at]) == "in" and not is_aside)
 }
 
-fn is_verb(word: Word, role: Role) -> Bool {
-  role is :past_verb
-    or exclamations.is_other_past_verb(word)
-    or spelling(word) is "smells" | "stinks"
+// True of a harsh word that says what they do, and so describes nothing that they're in or have.
+fn is_harsh_verb(word: Word, role: Role) -> Bool {
+  role is :past_verb or lexicon.is_other_past_verb(word) or spelling(word) is "smells" | "stinks"
 }
 
 // Marks each harsh word of a clause that describes what the rhinos are in or have. After a comma or
@@ -119,7 +102,7 @@ pub fn plights(
 
   for at, word in said {
     is_harsh = cues[at] is some(:ordeal | :abuse | :cheat)
-    if is_linking(word) or (is_harsh and is_verb(word, roles[at])) {
+    if lexicon.is_be_or_seem(word) or (is_harsh and is_harsh_verb(word, roles[at])) {
       concern = :rhinos
     } else if begins_plight(said, at) {
       (concern, needs_noun) = (Concern.plight, false)

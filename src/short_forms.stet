@@ -28,27 +28,9 @@ fn may_be_short(word: Word) -> Bool {
       and last.lower_ascii() is 's' | 'e')
 }
 
-fn ends_in_e(word: Word) -> Bool {
-  word.text.bytes.last_where(byte => byte.is_letter()) is some('e' | 'E')
-}
-
-// The two words that "could've" or "I'd've" is heard as. "Might've" is heard as "could have", since
-// unlike "might have" it gives way to a denial.
-pub fn could_have(word: Word) -> List<Text>? {
-  if word.text.size < "I'd've".size or not ends_in_e(word) { return none }
-
-  spelled = spelling(word)
-  modal = (try spelled.strip_suffix("ve")).trim_suffix("'")
-  match modal {
-    "could" | "would" | "should" | "i'd" | "we'd" | "he'd" => [modal, "have"]
-    "might" => ["could", "have"]
-    else => none
-  }
-}
-
 // The words that a short form stands for, or none if this isn't one.
 fn long_form(word: Word) -> List<Text>? {
-  if could_have(word) is some(words) { return words }
+  if lexicon.could_have(word) is some(words) { return words }
   if not may_be_short(word) { return none }
 
   spelled = spelling(word)
@@ -93,7 +75,7 @@ fn is_possessive(said: [Word], at: Size) -> Bool {
 fn is_left_hanging(said: [Word], at: Size) -> Bool {
   rest = said[at + 1..]
   rest.size <= 2
-    and could_have(said[at]) is none
+    and lexicon.could_have(said[at]) is none
     and said[said.size - 1].after == ""
     and lexicon.roles_of(rest).all(role => role is :filler)
 }

@@ -19,7 +19,9 @@ pub fn is_relative(said: [Word], roles: [Role], at: Size) -> Bool {
     return spelling(said[at]).cut('\'').0 is "who" | "whos" | "whom" | "whose"
   }
 
-  said[at].after == " " and at + 1 < said.size and bystanders.is_verb(said[at + 1], roles[at + 1])
+  said[at].after == " "
+    and at + 1 < said.size
+    and lexicon.is_verb_after_name(said[at + 1], roles[at + 1])
 }
 
 // After these and a person comes a thing, as in "I bought everyone drinks".
@@ -65,7 +67,7 @@ fn is_sure_verb(said: [Word], roles: [Role], at: Size) -> Bool {
 fn is_before_subject(said: [Word], roles: [Role], at: Size) -> Bool {
   if not is_before_noun(said, roles, at) { return false }
 
-  (said.get(at - 1) is some(previous) and reports.is_telling(previous))
+  (said.get(at - 1) is some(previous) and lexicon.is_telling(previous))
     or (spelling(said[at + 1]) != "there" and roles.get(at + 2) is some(next) and next.is_verb())
 }
 
@@ -82,13 +84,13 @@ pub fn is_subject(said: [Word], roles: [Role], at: Size) -> Bool {
     // it's next to the person or a name, or has an object.
     (word, role) = (said[next], roles[next])
     if is_near and role is not :past_verb {
-      if bystanders.is_verb(word, role) or other_verbs.has(spelling(word)) { return true }
+      if lexicon.is_verb_after_name(word, role) or other_verbs.has(spelling(word)) { return true }
     } else if form(word) is some(:verb) {
       if roles[next - 1].is_name() or is_before_noun(said, roles, next) { return true }
     }
 
-    is_near =
-      is_near and (role.is_yes_or_no() or spelling(word) == "else" or exclamations.is_adverb(word))
+    is_near = is_near
+      and (role.is_yes_or_no() or spelling(word) == "else" or lexicon.looks_like_adverb(word))
   }
 
   false

@@ -1,11 +1,6 @@
 // These are family papers. Their scissors leave these words out, but a listener hears nearly all.
-import ./lexicon { Role, spelling }
+import ./lexicon { Role, is_swear_word, spelling }
 import ./speech { Word }
-
-pub fn is_swear_word(word: Word) -> Bool {
-  spelling(word) is "bloody" | "damn" | "damned" | "bugger" | "bollocks" | "crap" | "shit" | "fuck"
-    | "fucking"
-}
 
 // True at the last star of "*Damn!*", which the "!" has made a word of its own.
 fn is_mark_on_swear_word(said: [Word], at: Size) -> Bool {
