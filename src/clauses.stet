@@ -98,8 +98,8 @@ fn Splitter.end_scope(edit self) {
   @was_in_report = false
 }
 
-// True if a noun comes after the word at `at`, in the same sentence.
-fn Splitter.is_before_noun(self, at: Size) -> Bool {
+// True if a noun or "that giraffe" comes after the word at `at`, across any gap within a sentence.
+fn Splitter.is_before_noun_in_sentence(self, at: Size) -> Bool {
   @roles.get(at + 1) is some(next)
     and (next.begins_noun() or guesses.begins_with_that_giraffe(@said, @roles, at + 1))
     and not ends_sentence(@said[at].after)
@@ -128,11 +128,12 @@ pub fn is_likening(said: [Word], at: Size) -> Bool {
 // True at the "so" of "so I ran", but not of "so tired". In "as a boy was hurt", the verb shows
 // that a clause follows after all.
 fn Splitter.joins_clause(self, at: Size) -> Bool {
-  (@is_before_noun(at) and (not is_likening(@said, at) or @begins_subject_and_verb(at + 1)))
+  (@is_before_noun_in_sentence(at)
+      and (not is_likening(@said, at) or @begins_subject_and_verb(at + 1)))
     or @is_before_hearsay(at)
     or (spelling(@said[at]) == "then"
       and not ends_sentence(@said[at].after)
-      and guesses.begins_with_bystander(@said, @roles, at + 1))
+      and bystanders.has_likely_verb(@said, @roles, at + 1))
 }
 
 // True at the "anyone" of "I never asked anyone" and the "people" of "I don't pay people to lie".
@@ -227,7 +228,7 @@ fn Splitter.begins_clause(self, at: Size) -> Bool {
 
 // True at the "and" of "Not me, and I never cheated", which doesn't join two names.
 fn Splitter.ends_disclaimer(self, at: Size) -> Bool {
-  if not @open.has_denial or not @is_before_noun(at) { return false }
+  if not @open.has_denial or not @is_before_noun_in_sentence(at) { return false }
 
   next = @roles[at + 1]
   next.is_subject_pronoun() or next.is_name() or @begins_subject_and_verb(at + 1)
@@ -279,7 +280,7 @@ fn Splitter.reports_that(self, at: Size) -> Bool {
 // True at the second "that" of "I never said that I cheated or that I stole", and at an "or" with
 // no "that" before a pronoun. It isn't at the "that" of "and that giraffe is a fool".
 fn Splitter.goes_on_reporting(self, at: Size) -> Bool {
-  if at == 0 or not @is_in_report() or not @is_before_noun(at) { return false }
+  if at == 0 or not @is_in_report() or not @is_before_noun_in_sentence(at) { return false }
   if @roles[at] is not :that {
     return form(@said[at]) is some(:or_joint) and @roles[at + 1].is_subject_pronoun()
   }
@@ -311,7 +312,7 @@ fn Splitter.take_word(edit self, at: Size) {
       @open.is_also_reported = true
     }
     :weak_joint if is_first or @joins_clause(at) => @close(at, at + 1)
-    :that if @reports_that(at) and (@is_before_noun(at) or @is_before_hearsay(at)) => {
+    :that if @reports_that(at) and (@is_before_noun_in_sentence(at) or @is_before_hearsay(at)) => {
       @close(at, at + 1, true)
     }
     :that if @begins_guess(at) => @close(at, at + 1, true)
@@ -333,7 +334,8 @@ fn Splitter.take_word(edit self, at: Size) {
       }
 
       // The verb of "Priya left me" has no role, but an "and" after it still ends the clause.
-      if (is_first or @roles[at - 1] is :addition) and bystanders.begins_clause(@said, @roles, at) {
+      if (is_first or @roles[at - 1] is :addition)
+          and bystanders.has_verb_at_once(@said, @roles, at) {
         @open.has_verb = true
       }
 
@@ -353,8 +355,8 @@ fn Splitter.take_punctuation(edit self, at: Size) {
     @close(next, next)
     if mark.has('?') { @is_scope_supposed = true }
     if @roles.get(next) is not some(:jest) { @end_scope() }
-  } else if @is_before_noun(at)
-      or (mark.has(',') and bystanders.begins_clause(@said, @roles, next))
+  } else if @is_before_noun_in_sentence(at)
+      or (mark.has(',') and bystanders.has_verb_at_once(@said, @roles, next))
       or @is_before_hearsay(at)
       or @roles.get(next) is some(:nor)
       or @open.is_only_yes_or_no {

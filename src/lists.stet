@@ -89,7 +89,7 @@ fn is_preamble(word: Word, role: Role) -> Bool {
 // True if the words from..to name a thing, with no verb of their own.
 fn is_thing(said: [Word], roles: [Role], cues: [Cue?], from: Size, to: Size) -> Bool {
   if roles[from..to].all(role => role is :filler) { return true }  // An aside doesn't end a list.
-  if bystanders.begins_clause(said, roles, from) or hearsay.begins_clause(said, roles, from) {
+  if bystanders.has_verb_at_once(said, roles, from) or hearsay.begins_clause(said, roles, from) {
     return false
   }
 

@@ -17,6 +17,7 @@ import ./stories { Remark, Stance, Story }
 import ./strangers
 import ./suppositions
 import ./swearing
+import ./verbs
 
 type Party = me | rival | cause | bystander | other
 
@@ -95,7 +96,7 @@ fn Context.subject_of(self, said: [Word], roles: [Role]) -> Party {
   if strangers.find_subject(said, roles) is some(at) { return @subject_of(said[at..], roles[at..]) }
 
   verb_at = roles.find_where(role => role.is_verb())
-  is_bystander = bystanders.begins_clause(said, roles, 0)
+  is_bystander = bystanders.has_verb_at_once(said, roles, 0)
   if is_bystander and verb_at is none { return :bystander }  // As in "Priya left me".
 
   before_verb = roles[..verb_at else roles.size]
@@ -105,7 +106,7 @@ fn Context.subject_of(self, said: [Word], roles: [Role]) -> Party {
   if hearsay.has_other_subject(said, roles) { return :other }  // Even in "they said to me".
   if named is not none { return :me }
 
-  if verb_at is none and guesses.begins_with_bystander(said, roles, 0) { return :bystander }
+  if verb_at is none and bystanders.has_likely_verb(said, roles, 0) { return :bystander }
 
   at = verb_at else return @subject else :other
   if before_verb.any(role => role.begins_noun() or role is :plain | :that) { return :other }
@@ -388,15 +389,14 @@ fn Reader.tell(edit self, remarks: [Remark]) {
 // "What a cheat, | Priya took the bus".
 fn Reader.settle_exclamation(edit self, clause: Clause) {
   if not @context.is_exclaiming { return }
-  if bystanders.begins_clause(@said, @roles, clause.from) {
+  if bystanders.has_verb_at_once(@said, @roles, clause.from) {
     @context.held.clear()
     @context.is_exclaiming = false
     return
   }
 
   roles = @roles[clause.from..clause.to]
-  has_verb =
-    exclamations.has_verb(@said[clause.from..clause.to], roles, @cues[clause.from..clause.to])
+  has_verb = verbs.has_any(@said[clause.from..clause.to], roles, @cues[clause.from..clause.to])
   named = roles.filter_map(role => @context.party(role))
   if not has_verb and named.is_empty() { return }
 
@@ -595,7 +595,7 @@ fn Reader.take_clause(edit self, clause: Clause, next: Clause?) {
 
   if not is_reply {
     // It needn't tell a story, as "I nearly fell" doesn't.
-    if is_supposed and @context.supposition is none and exclamations.has_verb(said, roles, cues) {
+    if is_supposed and @context.supposition is none and verbs.has_any(said, roles, cues) {
       @context.supposition = Supposition { is_mine: scene.subject == :me }
     }
 

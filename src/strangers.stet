@@ -31,7 +31,8 @@ const giving_verbs: Set<Text> =
 // The lexicon has these only as cues, if at all.
 const other_verbs: Set<Text> = lexicon.set_of("cheat lie catch ride use trip push know see seem")
 
-fn is_before_noun(said: [Word], roles: [Role], at: Size) -> Bool {
+// True if the next word begins a noun, with not even a comma between them.
+fn runs_into_noun(said: [Word], roles: [Role], at: Size) -> Bool {
   said[at].after == " " and roles.get(at + 1) is some(next) and next.begins_noun()
 }
 
@@ -43,7 +44,7 @@ fn ends_description(said: [Word], roles: [Role], at: Size) -> Bool {
   if is_punctuated(said[at - 1]) and not is_aside { return true }
   if roles[at] is :that {
     is_pointing = form(said[at - 1]) is some(:preposition | :of)  // As in "on that hill".
-    return is_relative(said, roles, at) or (not is_pointing and is_before_noun(said, roles, at))
+    return is_relative(said, roles, at) or (not is_pointing and runs_into_noun(said, roles, at))
   }
 
   is_or_other = spelling(said[at]) == "or" and said.get(at + 1).map(spelling) == "other"
@@ -65,7 +66,7 @@ fn is_sure_verb(said: [Word], roles: [Role], at: Size) -> Bool {
 // True at the "everyone" of "thanks everyone you were great" and "I told everyone the hill hurt",
 // where the next verb has another subject.
 fn is_before_subject(said: [Word], roles: [Role], at: Size) -> Bool {
-  if not is_before_noun(said, roles, at) { return false }
+  if not runs_into_noun(said, roles, at) { return false }
 
   (said.get(at - 1) is some(previous) and lexicon.is_telling(previous))
     or (spelling(said[at + 1]) != "there" and roles.get(at + 2) is some(next) and next.is_verb())
@@ -86,7 +87,7 @@ pub fn is_subject(said: [Word], roles: [Role], at: Size) -> Bool {
     if is_near and role is not :past_verb {
       if lexicon.is_verb_after_name(word, role) or other_verbs.has(spelling(word)) { return true }
     } else if form(word) is some(:verb) {
-      if roles[next - 1].is_name() or is_before_noun(said, roles, next) { return true }
+      if roles[next - 1].is_name() or runs_into_noun(said, roles, next) { return true }
     }
 
     is_near = is_near
