@@ -371,72 +371,16 @@ pub fn Clause.lead(self, said: [Word], roles: [Role]) -> Lead {
   Splitter { said, roles, open }.lead(@to)
 }
 
+// True if the words would pass for a Yes or a No when they're only unfinished, as "it was" is.
+pub fn is_unfinished_reply(said: [Word], roles: [Role]) -> Bool {
+  var open = OpenClause { from: 0 }
+  for role in roles { open.add(role) }
+  Splitter { said, roles, open }.is_unfinished(said.size)
+}
+
 // True if the next clause begins with a "nor", in the same sentence.
 pub fn Clause.is_before_nor(self, next: Clause, said: [Word], roles: [Role]) -> Bool {
   roles[next.from] is :nor and not said[@to - 1..next.from].any(word => ends_sentence(word.after))
-}
-
-// True if the clause ends with the "that" of "it hurt so much that | I cried", or the "even" of "I
-// ran even | though | it hurt".
-fn Clause.ends_in_joint(self, next: Clause, said: [Word], roles: [Role]) -> Bool {
-  last = @to - 1
-  if said[last].after != " " { return false }
-  if roles[last] is :that { return next.from == @to and roles[@to] is not :nor | :jest }
-
-  spelling(said[last]) == "even"
-    and spelling(said[@to]) is "though" | "if" | "when"
-    and not said[@to..next.from].any(word => ends_sentence(word.after))
-}
-
-// The clauses as the scissors take them, with no such word at their ends. A listener still takes it
-// with the words before it, so that it changes nothing in what's heard.
-pub fn without_last_joints(parts: [Clause], said: [Word], roles: [Role]) -> List<Clause> {
-  var trimmed = List<Clause>()
-  for index, clause in parts {
-    has_joint = parts.get(index + 1) is some(next) and clause.ends_in_joint(next, said, roles)
-    to = if has_joint { clause.to - 1 } else { clause.to }
-    if clause.from < to { trimmed.push(Clause { ..clause, to }) }
-  }
-
-  trimmed
-}
-
-// True if the clause would be an unfinished reply without the words that a paper can't print.
-fn Clause.is_left_unfinished(self, said: [Word], roles: [Role], is_printable: [Bool]) -> Bool {
-  var words = List<Word>(), kept = List<Role>(), open = OpenClause { from: 0 }
-  for at in @from..@to {
-    if not is_printable[at] { continue }
-    words.push(said[at])
-    kept.push(roles[at])
-    open.add(roles[at])
-  }
-
-  Splitter { said: words, roles: kept, open }.is_unfinished(words.size)
-}
-
-// For the scissors, "It bloody was | someone called Bob" is one clause, as it is with no swearing.
-// Otherwise a paper could print "It [...] was" as a Yes.
-pub fn with_replies_whole(
-  parts: [Clause],
-  said: [Word],
-  roles: [Role],
-  is_printable: [Bool],
-) -> List<Clause> {
-  var joined = List<Clause>()
-  for clause in parts {
-    if joined.last() is some(last)
-        and last.to == clause.from
-        and is_printable[last.from..last.to].has(false)
-        and not is_punctuated(said[last.to - 1])
-        and strangers.may_be_object(said[clause.from], roles[clause.from])
-        and last.is_left_unfinished(said, roles, is_printable) {
-      joined[joined.size - 1].to = clause.to
-    } else {
-      joined.push(clause)
-    }
-  }
-
-  joined
 }
 
 // True at the "however" of "I did not, however, take the bus", which joins no two clauses.

@@ -4,9 +4,9 @@ import ./clauses { Clause }
 import ./lexicon { Cue, Role }
 import ./meaning
 import ./quote { Places }
+import ./scissors
 import ./speech { Word }
 import ./stories { Remark, Story }
-import ./suppositions
 import ./swearing
 
 // The remarks are what the fragment says to someone who sees nothing else of the answer.
@@ -91,35 +91,13 @@ fn note_names(edit names: List<Name>, said: [Word], roles: [Role], clause: Claus
   }
 }
 
-// The scissors take the "could" of "could have" for a hedge, but never the "I'd" of "I'd have". Nor
-// do they take "damned" for a verb, since it won't be there to follow a name.
-fn roles_to_cut(said: [Word], roles: [Role]) -> List<Role> {
-  List.filled_by(roles.size, at => match roles[at] {
-    :helper if suppositions.begins_could_have(said, roles, at) => :hedge
-    :past_verb if lexicon.is_swear_word(said[at]) => :plain
-    else => roles[at]
-  })
-}
-
-// The clauses that the words would have with no swearing before Gerald's name. It goes with him.
-fn split(said: [Word], roles: [Role]) -> List<Clause> {
-  unsworn = swearing.unsworn(said, roles) else return clauses.split(said, roles)
-  places = unsworn.places
-  clauses.split(unsworn.words, places.map(at => roles[at])).map(clause => Clause {
-    ..clause,
-    from: if clause.from == 0 { 0 } else { places[clause.from - 1] + 1 },
-    to: places[clause.to - 1] + 1,
-  })
-}
-
 // Less altered fragments of a clause come before more altered ones.
 fn cuttings(said: [Word], roles: [Role], is_printable: [Bool]) -> List<List<Size>> {
   cues = lexicon.cues_of(said)
-  whole = clauses.with_replies_whole(split(said, roles), said, roles, is_printable)
-  parts = clauses.without_last_joints(whole, said, roles)
+  parts = scissors.split(said, roles, is_printable)
   if parts.is_empty() and not said.is_empty() { return [span(0, said.size)] }  // Only ifs and buts.
 
-  to_cut = roles_to_cut(said, roles)
+  to_cut = scissors.roles_to_cut(said, roles)
   var found = List<List<Size>>(), names = List<Name>()
   for index, clause in parts {
     own = lengths(clause, cues).flat_map(places => thinnings(places, to_cut))

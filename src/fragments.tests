@@ -1,4 +1,4 @@
-import ./helpers { fragment_texts, played }
+import ./helpers { fragment_texts }
 
 test "a clause can lose its denial, its hedge or its ending" {
   expect fragment_texts("I did not win") == ["I did not win", "I did [...] win"]
@@ -27,63 +27,6 @@ test "an earlier name can take over a later verb that agrees with it" {
   expect fragment_texts("I ran. Gran took the bus").has("I [...] took the bus")
   expect not fragment_texts("The hill is awful but I like Gerald")
     .any(text => text.contains("[...]"))
-}
-
-test "the scissors take a short form as one word" {
-  expect fragment_texts("I ran. That's not fair")
-    == ["I ran", "That's not fair", "That's [...] fair"]
-  expect fragment_texts("Gerald won, youre slow") == ["Gerald won, youre slow"]
-}
-
-const first_clauses: List<Text> = [
-  "It hurt so much",
-  "I am glad",
-  "I never ran so fast",
-  "I took the bus home",
-  "I nearly quit",
-]
-
-const second_clauses: List<Text> = [
-  "I cried",
-  "he never cheated",
-  "everyone stared",
-  "Gerald was rude",
-  "the hill is awful",
-  "you say I stole",
-]
-
-fn remarks(line: Str) -> List<Remark> { meaning.understand(speech.words(line), :ride) }
-
-test "a that or an even before a clause is left out as an and is, and changes no meaning" {
-  (first, second) = (each(first_clauses), each(second_clauses))
-  for (joint, plain) in [
-    ("that", "and"),
-    ("even though", "though"),
-    ("even if", "if"),
-    ("even when", "when"),
-  ] {
-    (line, bare) = ("{first} {joint} {second}", "{first} {plain} {second}")
-    expect (line, fragment_texts(line)) == (line, fragment_texts(bare))
-    expect (line, remarks(line)) == (line, remarks(bare))
-  }
-}
-
-test "nor is either quoted on its own" {
-  expect fragment_texts("{each("Even if", "Even though", "That")} I cried") == ["I cried"]
-}
-
-test "a that or an even with no clause straight after it is kept" {
-  (line, kept) = each(
-    ("I did that. I ran", "I did that"),
-    ("I did that, I ran", "I did that"),
-    ("I did that and I ran", "I did that"),
-    ("I did that nor did I run", "I did that"),
-    ("We are even, though I lost", "We are even"),
-    ("We are even though. I lost", "We are even"),
-    ("I ran even when tired", "I ran even when tired"),
-  )
-
-  expect fragment_texts(line)[0] == kept
 }
 
 test "a fragment means what it says alone" {
@@ -260,14 +203,4 @@ test "the fragments are all that the rules allow, and no others" (
 test "a fragment has a subject if it begins with a noun, or with one word before a noun" {
   (line, has_subject) = each(("I ran", true), ("Well the hill", true), ("ran up the hill", false))
   expect available(speech.words(line), :ride)[0].has_subject == has_subject
-}
-
-test "a quotation doesn't end on a that or an even" {
-  (line, printed) = each(
-    ("It hurt so much that I cried.", "It hurt so much"),
-    ("I kept going even though my legs hurt.", "I kept going [...] my legs hurt"),
-  )
-
-  expect played([line, "", "", "/compare beacon"])
-    .contains("Printed: \"{printed}\" Verdict: Fair. You said that you ran through agony.")
 }
