@@ -1,4 +1,5 @@
-// Divides an answer into clauses, and works out how far each "if" reaches.
+// Divides an answer into clauses, and works out how far each "if" reaches. This is the part that
+// the papers and a listener share. What each does besides is in scissors.stet and hearing.stet.
 import ./bystanders
 import ./guesses
 import ./hearsay
@@ -28,7 +29,7 @@ pub data Clause {
 type Splitter {
   said: [Word],
   roles: [Role],
-  is_listening: Bool = false,
+  splits_assurances: Bool = false,
   clauses: List<Clause> = [],
   scope_start: Size = 0,
   is_scope_supposed: Bool = false,
@@ -204,7 +205,7 @@ fn Splitter.begins_clause(self, at: Size) -> Bool {
 
   (previous, role) = (@roles[at - 1], @roles[at])
   if role is :nor | :jest { return true }
-  if @is_listening and @runs_on_from_assurance(at) {
+  if @splits_assurances and @runs_on_from_assurance(at) {
     return role.begins_noun() or @is_before_hearsay(at - 1)
   }
 
@@ -383,39 +384,23 @@ pub fn Clause.is_before_nor(self, next: Clause, said: [Word], roles: [Role]) -> 
   roles[next.from] is :nor and not said[@to - 1..next.from].any(word => ends_sentence(word.after))
 }
 
-// True at the "however" of "I did not, however, take the bus", which joins no two clauses.
-fn interrupts_denial(said: [Word], roles: [Role], at: Size) -> Bool {
-  next = said.get(at + 1) else return false
-  (word, has_pause) = (spelling(said[at]), is_punctuated(said[at]))
-  if word != "however" and not (word == "though" and has_pause) { return false }
-
-  may_be_object = roles[at + 1] is :determiner and (has_pause or form(next) is some(:indefinite))
-  if roles[at + 1].begins_noun() and not may_be_object { return false }
-
-  before = roles[..at].find_last_where(role => role is not :filler) else return false
-  roles[before] is :denial | :denying_verb
-    and not said[before..at + 1].any(earlier => ends_sentence(earlier.after))
-}
-
-// A listener takes such a word for an aside, like "frankly". The scissors still cut there.
-pub fn with_asides(said: [Word], roles: [Role]) -> List<Role> {
-  List.filled_by(roles.size, at => match roles[at] {
-    :contrast if interrupts_denial(said, roles, at) => :filler
-    else => roles[at]
-  })
-}
-
-// With `is_reported`, the words complete a clause that came before them. A listener finds a clause
-// in "I'm sure | it hurt", but the scissors don't, or a paper could print its start as a Yes.
+// With `is_reported`, the words complete a clause that came before them. With `splits_assurances`,
+// "I'm sure | it hurt" is two clauses.
 pub fn split(
   said: [Word],
   roles: [Role],
   is_reported: Bool = false,
-  is_listening: Bool = false,
+  splits_assurances: Bool = false,
 ) -> List<Clause> {
   require roles.size == said.size
 
-  var splitter = Splitter { said, roles, is_listening, open: OpenClause { from: 0, is_reported } }
+  var splitter = Splitter {
+    said,
+    roles,
+    splits_assurances,
+    open: OpenClause { from: 0, is_reported },
+  }
+
   for at in 0..said.size {
     splitter.take_word(at)
     splitter.take_punctuation(at)

@@ -364,6 +364,8 @@ pub fn is_be_or_have(word: Word) -> Bool { be_or_have.has(bare_spelling(word)) }
 // What comes after one of these describes its subject, as it doesn't after "have".
 pub fn is_be_or_seem(word: Word) -> Bool { be_or_seem.has(bare_spelling(word)) }
 
+pub fn is_have(word: Word) -> Bool { spelling(word) is "have" | "has" | "had" | "having" }
+
 pub fn is_do(word: Word) -> Bool {
   bare_spelling(word) is "do" | "does" | "did" | "dont" | "doesnt" | "didnt"
 }

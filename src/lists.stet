@@ -160,22 +160,3 @@ pub fn items(
 
   (found, from)
 }
-
-// The scissors part "neither" and "nor" from a pronoun after them, so that a paper can print
-// "I cheated". This puts them back together.
-pub fn with_alternatives_whole(parts: [Clause], said: [Word], roles: [Role]) -> List<Clause> {
-  var whole = List<Clause>()
-  for index, clause in parts {
-    is_before_nor = parts.get(index + 1) is some(next) and clause.is_before_nor(next, said, roles)
-    if whole.last() is some(last)
-        and last.to == clause.from
-        and (roles[last.to - 1] is :nor or (roles[last.to - 1] is :neither and is_before_nor))
-        and marks_in(said[last.to - 1].after) == "" {
-      whole[whole.size - 1].to = clause.to
-    } else {
-      whole.push(clause)
-    }
-  }
-
-  whole
-}

@@ -4,6 +4,7 @@ import ./bystanders
 import ./clauses { Clause }
 import ./exclamations { Spared }
 import ./guesses
+import ./hearing
 import ./hearsay
 import ./lexicon { Cue, Role }
 import ./lists
@@ -11,12 +12,10 @@ import ./punctuation { ends_sentence, is_full_stop, is_punctuated, marks_in }
 import ./replies { Supposition }
 import ./reports { Lead }
 import ./rhinos { Concern }
-import ./short_forms
 import ./speech { Word }
 import ./stories { Remark, Stance, Story }
 import ./strangers
 import ./suppositions
-import ./swearing
 import ./verbs
 
 type Party = me | rival | cause | bystander | other
@@ -629,23 +628,15 @@ pub data Reading {
 // Reads on from where `context` was left. If more is to come, the last word's `after` has the
 // punctuation or the cut that comes before it.
 pub fn read_on(typed: [Word], context: Context) -> Reading {
-  longhand = short_forms.written_out(typed)
-  said = if longhand is some(words) { words[..] } else { typed }
-  roles = short_forms.roles_of(said)
-  unsworn = swearing.unsworn(said, roles) else return read_words(said, roles, context)
-  read_words(unsworn.words, short_forms.roles_of(unsworn.words), context)
-}
-
-fn read_words(said: [Word], listed: [Role], context: Context) -> Reading {
-  roles = clauses.with_asides(said, listed)
-  cues = rhinos.cues_of(said, roles)
+  prepared = hearing.prepare(typed)
+  words = prepared.words()
+  (said, roles, cues) = (words.said, words.roles, words.cues)
   is_guess = context.lead is :guess and guesses.begins_clause(said, roles, 0)
   is_reported = said.first() is some(first)
     and (context.lead.reports(first)
       or is_guess
       or (context.awaits_who and strangers.is_relative(said, roles, 0)))
-  split = clauses.split(said, roles, is_reported, is_listening: true)
-  parts = lists.with_alternatives_whole(split, said, roles)
+  parts = hearing.split(words, is_reported)
   may_emphasize = context.is_after_emphasis or roles.has(:yes)
   var reader = Reader {
     said,

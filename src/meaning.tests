@@ -89,8 +89,8 @@ test "reading on from the end of any clause is the same as reading straight thro
 ) {
   gaps = [" ", ", ", ". "]
   said = speech.words(pieces.map(((piece, gap)) => piece.text + gaps[gap % 3]).join(""))
-  roles = lexicon.roles_of(said)
-  for clause in lists.with_alternatives_whole(clauses.split(said, roles), said, roles) {
+  words = hearing.Words { said, roles: lexicon.roles_of(said), cues: lexicon.cues_of(said) }
+  for clause in hearing.split(words, false) {
     first = read_on(said[..clause.from], Context(:ride))
     expect first.remarks + read_on(said[clause.from..], first.context).remarks
       == understand(said, :ride)

@@ -6,54 +6,6 @@ import ./punctuation { ends_sentence, is_punctuated }
 import ./reports
 import ./speech { Word }
 
-fn is_having(word: Word) -> Bool { spelling(word) is "have" | "has" | "had" | "having" }
-
-// True if something such as "everything" or "a lot" runs on from the word at `at`.
-fn has_object(said: [Word], roles: [Role], at: Size) -> Bool {
-  for next in at + 1..said.size {
-    if is_punctuated(said[next - 1]) { break }
-    if roles[next] is :determiner | :nobody | :no
-        or spelling(said[next]) is "everything" | "something" | "anything" | "much" | "more"
-          | "less" | "lots" | "it" | "well" {
-      return true
-    }
-
-    if not lexicon.is_modifier_or_quantity(said[next], roles[next]) { break }
-  }
-
-  false
-}
-
-// True at the "mean" of "rhinos mean" and "Gerald and Gran mean a lot", but not of "he is mean".
-fn is_verb_mean(said: [Word], roles: [Role], at: Size) -> Bool {
-  if spelling(said[at]) != "mean" { return false }
-
-  for earlier in reverse 0..at {
-    (word, role) = (said[earlier], roles[earlier])
-    if is_punctuated(word) { break }
-    if lexicon.is_modifier_or_quantity(word, role) { continue }
-    if lexicon.is_be_or_seem(word) or is_having(word) or role is :determiner { return false }
-    if spelling(word) == "how" or spelling(word).ends_with("'s") { return false }
-
-    is_inverted =
-      role is :rival | :he and said.get(earlier - 1) is some(verb) and lexicon.is_do(verb)
-    if is_inverted or role.is_helper() or role is :speaker | :animals { return true }
-    break
-  }
-
-  has_object(said, roles, at)
-}
-
-// The cues that a listener hears. The verb "mean" isn't one.
-pub fn cues_of(said: [Word], roles: [Role]) -> List<Cue?> {
-  var cues = lexicon.cues_of(said)
-  for at in 0..cues.size {
-    if cues[at] == :abuse and is_verb_mean(said, roles, at) { cues[at] = none }
-  }
-
-  cues
-}
-
 // True of a clause with "mean nothing", "means next to nothing" or "don't mean". `denied` says
 // where a denial is in force. The "means" of "no means" isn't a verb.
 pub fn means_nothing(said: [Word], roles: [Role], denied: [Bool]) -> Bool {
@@ -75,7 +27,7 @@ pub type Concern = nothing | rhinos | plight
 fn begins_plight(said: [Word], at: Size) -> Bool {
   is_aside = said[at + 1..].first_items(2)
     .any(word => spelling(word) is "fact" | "truth" | "general" | "opinion" | "view")
-  is_having(said[at]) or (spelling(said[at]) == "in" and not is_aside)
+  lexicon.is_have(said[at]) or (spelling(said[at]) == "in" and not is_aside)
 }
 
 // True of a harsh word that says what they do, and so describes nothing that they're in or have.

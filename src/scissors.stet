@@ -1,5 +1,6 @@
 // How a paper's scissors divide an answer. They work on the words just as they were typed, so
-// "that's" is one word, and "however" always parts two clauses. hearing.stet has a listener's way.
+// "that's" is one word, and "however" always parts two clauses. They leave "I'm sure it hurt"
+// whole, or a paper could print its start as a Yes. hearing.stet has a listener's way.
 import ./clauses { Clause }
 import ./lexicon { Role, spelling }
 import ./punctuation { ends_sentence, is_punctuated }

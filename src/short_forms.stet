@@ -111,7 +111,7 @@ fn runs_into_lie(words: [Word], at: Size) -> Bool {
 
 // True where "that is" begins a clause, as "that's" does. Straight after a noun, as in "a man that
 // is a cheat", it only describes it, unless it calls something a lie.
-fn is_that_a_subject(words: [Word], roles: [Role], at: Size) -> Bool {
+pub fn is_that_a_subject(words: [Word], roles: [Role], at: Size) -> Bool {
   if roles[at] is not :that or not runs_on(words, at) { return false }
 
   verb = words.get(at + 1) else return false
@@ -119,14 +119,4 @@ fn is_that_a_subject(words: [Word], roles: [Role], at: Size) -> Bool {
   not runs_on(words, at - 1)
     or not (roles[at - 1].begins_noun() or roles[at - 1] is :plain | :nobody)
     or runs_into_lie(words, at + 1)
-}
-
-// The roles of words that have been written out.
-pub fn roles_of(words: [Word]) -> List<Role> {
-  var roles = lexicon.roles_of(words)
-  for at in 0..roles.size {
-    if is_that_a_subject(words, roles, at) { roles[at] = :thing }
-  }
-
-  roles
 }

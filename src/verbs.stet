@@ -1,6 +1,6 @@
 // Finds verbs by their place among other words, since the lexicon can't list them all. `has_any`
 // looks through a whole clause. `follows_name` only looks just after a name, where even a word that
-// the game has never met can be taken for one.
+// the game has never met can be taken for one. `is_verb_mean` tells that verb from the insult.
 import ./lexicon { Cue, Role, form, spelling }
 import ./punctuation { is_punctuated }
 import ./speech { Word }
@@ -78,4 +78,40 @@ pub fn follows_name(said: [Word], roles: [Role], at: Size) -> Bool {
   }
 
   false
+}
+
+// True if something such as "everything" or "a lot" runs on from the word at `at`.
+fn has_object(said: [Word], roles: [Role], at: Size) -> Bool {
+  for next in at + 1..said.size {
+    if is_punctuated(said[next - 1]) { break }
+    if roles[next] is :determiner | :nobody | :no
+        or spelling(said[next]) is "everything" | "something" | "anything" | "much" | "more"
+          | "less" | "lots" | "it" | "well" {
+      return true
+    }
+
+    if not lexicon.is_modifier_or_quantity(said[next], roles[next]) { break }
+  }
+
+  false
+}
+
+// True at the "mean" of "rhinos mean" and "Gerald and Gran mean a lot", but not of "he is mean".
+pub fn is_verb_mean(said: [Word], roles: [Role], at: Size) -> Bool {
+  if spelling(said[at]) != "mean" { return false }
+
+  for earlier in reverse 0..at {
+    (word, role) = (said[earlier], roles[earlier])
+    if is_punctuated(word) { break }
+    if lexicon.is_modifier_or_quantity(word, role) { continue }
+    if lexicon.is_be_or_seem(word) or lexicon.is_have(word) or role is :determiner { return false }
+    if spelling(word) == "how" or spelling(word).ends_with("'s") { return false }
+
+    is_inverted =
+      role is :rival | :he and said.get(earlier - 1) is some(verb) and lexicon.is_do(verb)
+    if is_inverted or role.is_helper() or role is :speaker | :animals { return true }
+    break
+  }
+
+  has_object(said, roles, at)
 }
