@@ -6,7 +6,7 @@ import ./hearsay
 import ./lexicon { Role, form, spelling }
 import ./punctuation { ends_sentence, is_punctuated, marks_in }
 import ./quote
-import ./reports { Lead }
+import ./reports { Awaited }
 import ./speech { Word }
 import ./strangers
 
@@ -242,14 +242,14 @@ fn Splitter.joins_hearsay(self, at: Size) -> Bool {
 }
 
 // What the open clause would leave open, if it ended before `to`.
-fn Splitter.lead(self, to: Size) -> Lead {
+fn Splitter.awaited(self, to: Size) -> Awaited {
   (gap, last) = (@said[to - 1].after[..], @roles[to - 1])
   if gap == " " and last is not :yes and @open.can_report() { return :report }
   if gap == quote.cut_mark and last.reports() { return :report }
   if @runs_on_from_assurance(to) { return :report }
   if @ends_in_guess(to) { return :guess }
 
-  across = reports.lead_across(marks_in(gap))
+  across = reports.awaited_across(marks_in(gap))
   if across is :nothing or gap == "" or not @ends_in_report(to) { :nothing } else { across }
 }
 
@@ -321,7 +321,7 @@ fn Splitter.take_word(edit self, at: Size) {
       if (@open.has_stranger and strangers.is_relative(@said, @roles, at)) or @begins_guess(at) {
         @close(at, at, true)
       } else if @begins_clause(at) {
-        @close(at, at, @lead(at) is :report)
+        @close(at, at, @awaited(at) is :report)
       }
 
       if role is :jest { @is_scope_supposed = true }
@@ -361,15 +361,15 @@ fn Splitter.take_punctuation(edit self, at: Size) {
       or @is_before_hearsay(at)
       or @roles.get(next) is some(:nor)
       or @open.is_only_yes_or_no {
-    @close(next, next, next < @said.size and @lead(next).reports(@said[next]))
+    @close(next, next, next < @said.size and @awaited(next).reports(@said[next]))
   }
 }
 
 // What this clause leaves open for one that comes straight after it, or after a cut.
-pub fn Clause.lead(self, said: [Word], roles: [Role]) -> Lead {
+pub fn Clause.awaited(self, said: [Word], roles: [Role]) -> Awaited {
   var open = OpenClause { from: @from }
   for role in roles[@from..@to] { open.add(role) }
-  Splitter { said, roles, open }.lead(@to)
+  Splitter { said, roles, open }.awaited(@to)
 }
 
 // True if the words would pass for a Yes or a No when they're only unfinished, as "it was" is.

@@ -107,9 +107,9 @@ test "trying every pair finds nothing better" (phrases: List<Phrase>, paper: Pap
 
 // The rest is a slow editor, written from NOTES.md. It shares neither `Editor` nor `Taste` with the
 // search, and knows what an excerpt says only by typing it back in and reading it straight through.
-data Reader { said: List<Word>, asked: Story, paper: Paper, old_news: List<Story> }
+data SlowEditor { said: List<Word>, asked: Story, paper: Paper, old_news: List<Story> }
 
-fn Reader.points(self, remark: Remark) -> Int {
+fn SlowEditor.points(self, remark: Remark) -> Int {
   if remark.story.paper != @paper { return 0 }
   if remark.stance == :supposed { return 10 }
   if remark.stance == :denied {
@@ -119,7 +119,7 @@ fn Reader.points(self, remark: Remark) -> Int {
   remark.story.weight * 20 / if @old_news.has(remark.story) { 2 } else { 1 }
 }
 
-fn Reader.typed(self, fragment: Fragment) -> Text {
+fn SlowEditor.typed(self, fragment: Fragment) -> Text {
   var text = ""
   for at, place in fragment.places {
     if at > 0 {
@@ -132,10 +132,12 @@ fn Reader.typed(self, fragment: Fragment) -> Text {
   text
 }
 
-fn Reader.hear(self, text: Str) -> List<Remark> { meaning.understand(speech.words(text), @asked) }
+fn SlowEditor.hear(self, text: Str) -> List<Remark> {
+  meaning.understand(speech.words(text), @asked)
+}
 
 // What a fragment is worth where it makes these remarks.
-fn Reader.worth(self, fragment: Fragment, remarks: [Remark]) -> Int {
+fn SlowEditor.worth(self, fragment: Fragment, remarks: [Remark]) -> Int {
   alone = @hear(@typed(fragment))
   var worth = min(
     remarks.map(remark => @points(remark)).max() else 0,
@@ -151,7 +153,7 @@ fn Reader.worth(self, fragment: Fragment, remarks: [Remark]) -> Int {
   worth
 }
 
-fn Reader.score(self, first: Fragment, then: Fragment?) -> Int {
+fn SlowEditor.score(self, first: Fragment, then: Fragment?) -> Int {
   second = then else return @worth(first, @hear(@typed(first)))
 
   // A cut between two fragments ends a clause, but not the sentence.
@@ -213,17 +215,17 @@ test "an editor who types every excerpt back in finds nothing better" (
   all = fragments.available(said, asked)
   for paper in Paper.all {
     taste = Taste { paper, old_news: copy old_news.first_items(6) }
-    reader = Reader { said, asked, paper, old_news: taste.old_news }
+    slow_editor = SlowEditor { said, asked, paper, old_news: taste.old_news }
     chosen = best(all, Editor { said, asked, taste }) else return
     var highest = 0
     for first in all {
-      highest = max(highest, reader.score(first, none))
+      highest = max(highest, slow_editor.score(first, none))
       for second in all.filter(later => first.last() < later.start()) {
-        highest = max(highest, reader.score(first, copy second))
+        highest = max(highest, slow_editor.score(first, copy second))
       }
     }
 
     printed = "{paper.name} takes {quote.clip(said, chosen.places()).text()} from {line}"
-    expect "{printed}: {reader.score(chosen.first, chosen.second)}" == "{printed}: {highest}"
+    expect "{printed}: {slow_editor.score(chosen.first, chosen.second)}" == "{printed}: {highest}"
   }
 }

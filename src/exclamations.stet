@@ -1,5 +1,10 @@
 // Tells an exclamation, such as "What a lie!", from a clause that has only left out its subject,
 // such as "Took the bus".
+//
+// A cry of lie is found in two ways. `spared_by_cries` goes word by word, since a cry can be tacked
+// on to a clause that's otherwise mine. `is_verbless_cry` is asked only of the opening of a
+// sentence, and takes the whole clause away from us, even words that are denied or come after the
+// cry.
 import ./clauses { Clause }
 import ./lexicon { Cue, Role, form, spelling }
 import ./punctuation { is_full_stop, is_punctuated }
@@ -8,7 +13,7 @@ import ./verbs
 
 // True of "what a lie about me" and "you liar", which answer back. It isn't of "Gerald, what a
 // lie", "lying giraffe" or "a liar", which may describe one of us.
-pub fn cries_lie(said: [Word], roles: [Role], cues: [Cue?]) -> Bool {
+pub fn is_verbless_cry(said: [Word], roles: [Role], cues: [Cue?]) -> Bool {
   at = said.find_where(word => spelling(word) is "lie" | "liar" | "lying") else return false
   if verbs.has_any(said, roles, cues) { return false }
 
@@ -145,7 +150,7 @@ fn spared_by(said: [Word], roles: [Role], cues: [Cue?], from: Size, to: Size) ->
 // For each word of a clause, whom it spares by being in a cry of lie, which can come anywhere in a
 // sentence. A cry lasts until there's a verb or a name, as in "you liar and thief", so `before` is
 // what the sentence's last word spared.
-pub fn cries(
+pub fn spared_by_cries(
   said: [Word],
   roles: [Role],
   cues: [Cue?],

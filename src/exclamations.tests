@@ -14,17 +14,17 @@ table Opening | text: Str {
   defence     | "Gerald never cheated"
 }
 
-table Lead | text: Str {
-  bare     | ""
-  what     | "what a "
-  such     | "such a "
-  you      | "you "
-  adverb   | "clearly a "
-  sworn    | "damned "
-  twisted  | "twisted little "
-  wicked   | "what a wicked, barefaced "
-  denied   | "not a "
-  mean     | "how mean, "
+table Preface | text: Str {
+  bare        | ""
+  what        | "what a "
+  such        | "such a "
+  you         | "you "
+  adverb      | "clearly a "
+  sworn       | "damned "
+  twisted     | "twisted little "
+  wicked      | "what a wicked, barefaced "
+  denied      | "not a "
+  mean        | "how mean, "
 }
 
 table Label | text: Str {
@@ -47,10 +47,10 @@ table Joint | text: Str {
 
 test "exclamations that name nobody add nothing to what was said" (
   opening: Opening,
-  outbursts: List<(Lead, Label, Joint)>,
+  outbursts: List<(Preface, Label, Joint)>,
 ) {
   line = "{opening.text}. "
-    + outbursts.map(((lead, label, joint)) => lead.text + label.text + joint.text).join("")
+    + outbursts.map(((preface, label, joint)) => preface.text + label.text + joint.text).join("")
   expect (line, heard(line)) == (line, heard(opening.text))
 }
 

@@ -157,7 +157,7 @@ fn find_verb(said: [Word], roles: [Role], from: Size) -> Size? {
 fn is_reporting(said: [Word], roles: [Role], verb: Size) -> Bool {
   next = said.get(verb + 1) else return false
   may_be_noun = spelling(said[verb]).trim_suffix("s") is "claim" | "call" | "thought"
-  reports.lead_across(marks_in(said[verb].after)).reports(next)
+  reports.awaited_across(marks_in(said[verb].after)).reports(next)
     and (not may_be_noun or roles[verb + 1].begins_noun() or roles[verb + 1] is :that)
 }
 

@@ -9,13 +9,13 @@ import ./hearsay
 import ./lexicon { Cue, Role }
 import ./lists
 import ./punctuation { ends_sentence, is_full_stop, is_punctuated, marks_in }
-import ./replies { Supposition }
-import ./reports { Lead }
+import ./replies
+import ./reports { Awaited }
 import ./rhinos { Concern }
 import ./speech { Word }
 import ./stories { Remark, Stance, Story }
 import ./strangers
-import ./suppositions
+import ./suppositions { Supposition }
 import ./verbs
 
 type Party = me | rival | cause | bystander | other
@@ -29,13 +29,13 @@ pub type Context {
   he: Party = :rival,
   // The words broke off in the middle of a sentence, or just before a reported clause.
   is_mid_sentence: Bool = false,
-  lead: Lead = :nothing,
+  awaited: Awaited = :nothing,
   // They broke off where a "who" would describe somebody else, as after "I helped someone".
   awaits_who: Bool = false,
   // They broke off before the end of a comparison, as after "I did what".
   awaits_comparison: Bool = false,
   // This applies to the next clause if it's a reported one.
-  reporter: Reporter = Reporter {},
+  reporting: ReportingClause = ReportingClause {},
   list: OpenList? = none,
   // Those named by a "neither" that's still waiting for the verb after its "nor".
   alternatives: List<Party> = [],
@@ -55,7 +55,7 @@ pub type Context {
 pub fn Context.new(asked: Story?) -> Context { Context { topic: asked } }
 
 // What a clause does to one that it reports. An unsure denial never makes a confession of it.
-data Reporter {
+data ReportingClause {
   is_denying: Bool = false,
   is_hearsay: Bool = false,
   is_unsure: Bool = false,
@@ -346,7 +346,7 @@ fn Context.note(edit self, roles: [Role], cues: [Cue?]) {
 }
 
 // Some words, and what has been made of them so far.
-type Reader {
+type Listener {
   said: [Word],
   roles: [Role],
   cues: [Cue?],
@@ -355,12 +355,12 @@ type Reader {
   context: Context,
   begins_sentence: Bool,
   // The last clause that reported another, for any that it goes on to report.
-  last_reporter: Reporter = Reporter {},
+  last_reporting: ReportingClause = ReportingClause {},
   remarks: List<Remark> = [],
 }
 
 // A reply settles what the speaker has just wondered aloud, or else answers the question.
-fn Reader.add(edit self, remarks: [Remark]) {
+fn Listener.add(edit self, remarks: [Remark]) {
   last = remarks.last() else return
   @context.topic = if last.stance == :supposed { last.story } else { none }
   if last.stance == :supposed {
@@ -373,7 +373,7 @@ fn Reader.add(edit self, remarks: [Remark]) {
 }
 
 // Adds what a clause says of its subject, apart from what an exclamation has to hold back.
-fn Reader.tell(edit self, remarks: [Remark]) {
+fn Listener.tell(edit self, remarks: [Remark]) {
   for remark in remarks {
     if @context.is_exclaiming and is_personal(remark.story) {
       @context.held.push_unique(remark)
@@ -386,7 +386,7 @@ fn Reader.tell(edit self, remarks: [Remark]) {
 // What was held back is said after all if the sentence has a verb, as in "Drunk, | I fell", or
 // names the subject that it borrowed, as in "What a cheat, | Gerald". It isn't in
 // "What a cheat, | Priya took the bus".
-fn Reader.settle_exclamation(edit self, clause: Clause) {
+fn Listener.settle_exclamation(edit self, clause: Clause) {
   if not @context.is_exclaiming { return }
   if bystanders.has_verb_at_once(@said, @roles, clause.from) {
     @context.held.clear()
@@ -405,16 +405,16 @@ fn Reader.settle_exclamation(edit self, clause: Clause) {
 }
 
 // A sentence that opens by crying lie isn't calling us liars, however it goes on.
-fn Reader.cries_lie(self, clause: Clause) -> Bool {
+fn Listener.opens_with_cry(self, clause: Clause) -> Bool {
   (from, to) = (clause.from, clause.to)
   if not @cues[from..to].has(some(:cheat)) { return false }
 
   is_first = if from > 0 { ends_sentence(@said[from - 1].after) } else { @begins_sentence }
   (@context.is_exclaiming or is_first)
-    and exclamations.cries_lie(@said[from..to], @roles[from..to], @cues[from..to])
+    and exclamations.is_verbless_cry(@said[from..to], @roles[from..to], @cues[from..to])
 }
 
-fn Reader.take_item(edit self, item: Clause, list: OpenList) {
+fn Listener.take_item(edit self, item: Clause, list: OpenList) {
   said = @said[item.from..item.to]
   roles = @roles[item.from..item.to]
   cues = @cues[item.from..item.to]
@@ -423,7 +423,7 @@ fn Reader.take_item(edit self, item: Clause, list: OpenList) {
   spared = List.filled(roles.size, Spared.nobody)
   plights = List.filled(roles.size, false)
   is_supposed =
-    list.is_supposed or item.is_supposed or roles.has(:hedge) or @context.reporter.is_hearsay
+    list.is_supposed or item.is_supposed or roles.has(:hedge) or @context.reporting.is_hearsay
   alone = @context.scene(said, roles, cues)
   for subject in list.subjects {
     takes_money = list.verb == :taking
@@ -439,13 +439,13 @@ fn Reader.take_item(edit self, item: Clause, list: OpenList) {
 }
 
 // A "nor" stands beside the clause before it, even after a "said", so their denials don't cancel.
-fn Reader.is_inside_report(self, clause: Clause) -> Bool {
+fn Listener.is_inside_report(self, clause: Clause) -> Bool {
   (clause.is_reported or clause.is_also_reported) and @roles[clause.from] is not :nor
 }
 
 // True of a denial that may leave the next clause standing. "That's a lie", "no way" and "I can't
 // say:" can stand alone, and what "I never told anyone" can still be true.
-fn Reader.is_unsure(self, clause: Clause) -> Bool {
+fn Listener.is_unsure(self, clause: Clause) -> Bool {
   (said, roles) = (@said[clause.from..clause.to], @roles[clause.from..clause.to])
   if not roles.any(role => role.reports()) { return reports.ends_in_verb(said, roles) }
   if marks_in(said[said.size - 1].after) == ":" { return true }
@@ -458,7 +458,7 @@ fn Reader.is_unsure(self, clause: Clause) -> Bool {
 
 // True of the "took the bus" of "I never had a beer or a gin or took the bus". An "and" may begin
 // something that I did do, but an "or" with no subject only goes on with the list.
-fn Reader.is_alternative(self, clause: Clause) -> Bool {
+fn Listener.is_alternative(self, clause: Clause) -> Bool {
   roles = @roles[clause.from..clause.to]
   @context.list is not none
     and lists.follows_or(@said, clause.from)
@@ -469,20 +469,20 @@ fn Reader.is_alternative(self, clause: Clause) -> Bool {
 
 // With no "that" after the lie, "that's a lie I never cheated" denies it twice over. So an unsure
 // denial doesn't cancel one in the clause after it.
-fn Reader.inherits_denial(self, clause: Clause) -> Bool {
-  @context.reporter.is_denying
+fn Listener.inherits_denial(self, clause: Clause) -> Bool {
+  @context.reporting.is_denying
     and @is_inside_report(clause)
-    and not (@context.reporter.is_unsure
+    and not (@context.reporting.is_unsure
       and @roles[clause.from..clause.to].any(role => role.is_denial()))
 }
 
 // A cry of lie ends a supposed list, as in "I could have quit, you liar".
-fn Reader.has_cry(self, item: Clause) -> Bool {
-  exclamations.cries(@said, @roles, @cues, item, :nobody).any(whom => whom != :nobody)
+fn Listener.has_cry(self, item: Clause) -> Bool {
+  exclamations.spared_by_cries(@said, @roles, @cues, item, :nobody).any(whom => whom != :nobody)
 }
 
 // Takes the items that a clause adds to an open list, and returns what's left of the clause.
-fn Reader.take_items(edit self, clause: Clause) -> Clause {
+fn Listener.take_items(edit self, clause: Clause) -> Clause {
   list = @context.list else return clause
   if @is_inside_report(clause) { return clause }
 
@@ -497,8 +497,8 @@ fn Reader.take_items(edit self, clause: Clause) -> Clause {
 
 // True if the next clause has the point of this one, as in "I do say | I won" or
 // "Neither I | nor Gerald cheated".
-fn Reader.leads_to(self, clause: Clause, following: Clause?) -> Bool {
-  next = following else return @context.lead is :report
+fn Listener.leads_to(self, clause: Clause, following: Clause?) -> Bool {
+  next = following else return @context.awaited is :report
   next.is_reported
     or (not @context.alternatives.is_empty()
       and clause.is_before_nor(next, @said, @roles)
@@ -506,17 +506,17 @@ fn Reader.leads_to(self, clause: Clause, following: Clause?) -> Bool {
 }
 
 // True of the "I could" of "as fast as I could", and the "I would" of "what I said I would".
-fn Reader.ends_comparison(self, clause: Clause) -> Bool {
+fn Listener.ends_comparison(self, clause: Clause) -> Bool {
   (clause.from == 0 and @context.awaits_comparison)
     or replies.ends_in_comparison(@said[..clause.from])
     or (clause.is_reported
-      and @context.reporter.is_comparing
+      and @context.reporting.is_comparing
       and replies.is_conditional(@said[clause.from..clause.to]))
 }
 
 // True of a reply that doesn't confirm what was supposed, and of a Yes that only leads into one, as
 // in "Yes, I could".
-fn Reader.leaves_open(self, clause: Clause, following: Clause?) -> Bool {
+fn Listener.leaves_open(self, clause: Clause, following: Clause?) -> Bool {
   supposition = @context.supposition else return false
   var reply = clause
   if following is some(next)
@@ -529,7 +529,7 @@ fn Reader.leaves_open(self, clause: Clause, following: Clause?) -> Bool {
   supposition.is_left_open(@said[reply.from..reply.to], @roles[reply.from..reply.to])
 }
 
-fn Reader.take_clause(edit self, clause: Clause, next: Clause?) {
+fn Listener.take_clause(edit self, clause: Clause, next: Clause?) {
   said = @said[clause.from..clause.to]
   roles = @roles[clause.from..clause.to]
   cues = @cues[clause.from..clause.to]
@@ -550,10 +550,10 @@ fn Reader.take_clause(edit self, clause: Clause, next: Clause?) {
   }
 
   is_inherited = @inherits_denial(clause)
-  is_unsurely_denied = is_inherited and @context.reporter.is_unsure
+  is_unsurely_denied = is_inherited and @context.reporting.is_unsure
   denied = denials(said, roles, (is_alternative and not goes_on_supposing) or is_inherited)
   is_denying = denied[roles.size]
-  spared = exclamations.cries(@said, @roles, @cues, clause, @context.spared)
+  spared = exclamations.spared_by_cries(@said, @roles, @cues, clause, @context.spared)
   (plights, concern) = rhinos.plights(said, roles, cues, @context.concern)
   has_denial = denied[0] or roles.any(role => role.is_denial())
   is_unreal = goes_on_supposing
@@ -562,7 +562,7 @@ fn Reader.take_clause(edit self, clause: Clause, next: Clause?) {
   is_supposed = clause.is_supposed
     or is_unreal
     or roles.has(:hedge)
-    or ((clause.is_reported or clause.is_also_reported) and @context.reporter.is_hearsay)
+    or ((clause.is_reported or clause.is_also_reported) and @context.reporting.is_hearsay)
   is_reply =
     replies.is_reply(roles) or replies.is_emphatic_no(said, roles, cues, @context.is_after_emphasis)
   is_echo = @context.has_cried_lie and not is_denying and replies.is_tag(roles)
@@ -575,7 +575,7 @@ fn Reader.take_clause(edit self, clause: Clause, next: Clause?) {
     and not replies.begins_comparison(@said, clause.to)
     and not (is_emphasis and @is_denial_ahead[clause.to])
     and (is_supposed or is_denying or not @leaves_open(clause, next))
-  subjects.push_unique(if @cries_lie(clause) { :other } else { scene.subject })
+  subjects.push_unique(if @opens_with_cry(clause) { :other } else { scene.subject })
 
   @context.note(roles, cues)
   @context.subject = scene.subject
@@ -583,7 +583,7 @@ fn Reader.take_clause(edit self, clause: Clause, next: Clause?) {
   @context.concern = if scene.subject == :cause { concern } else { :nothing }
   @context.spared = spared[roles.size - 1]
   if spared.any(whom => whom != :nobody) { @context.has_cried_lie = true }
-  @context.reporter = Reporter {
+  @context.reporting = ReportingClause {
     is_denying,
     is_hearsay: is_supposed
       or (roles.has(:report) and scene.sparing(@context.spared).subject != :me)
@@ -631,14 +631,14 @@ pub fn read_on(typed: [Word], context: Context) -> Reading {
   prepared = hearing.prepare(typed)
   words = prepared.words()
   (said, roles, cues) = (words.said, words.roles, words.cues)
-  is_guess = context.lead is :guess and guesses.begins_clause(said, roles, 0)
+  is_guess = context.awaited is :guess and guesses.begins_clause(said, roles, 0)
   is_reported = said.first() is some(first)
-    and (context.lead.reports(first)
+    and (context.awaited.reports(first)
       or is_guess
       or (context.awaits_who and strangers.is_relative(said, roles, 0)))
   parts = hearing.split(words, is_reported)
   may_emphasize = context.is_after_emphasis or roles.has(:yes)
-  var reader = Reader {
+  var listener = Listener {
     said,
     roles,
     cues,
@@ -647,42 +647,42 @@ pub fn read_on(typed: [Word], context: Context) -> Reading {
     context,
   }
 
-  reader.context.lead = parts.last().map(last => last.lead(said, roles)) else :nothing
-  reader.context.is_mid_sentence = said.last() is some(last) and not ends_sentence(last.after)
-  reader.context.awaits_who = reader.context.is_mid_sentence
+  listener.context.awaited = parts.last().map(last => last.awaited(said, roles)) else :nothing
+  listener.context.is_mid_sentence = said.last() is some(last) and not ends_sentence(last.after)
+  listener.context.awaits_who = listener.context.is_mid_sentence
     and parts.last() is some(last)
     and last.has_stranger
     and last.to == said.size
   for index, clause in parts {
     next = parts.get(index + 1).map(part => copy part)
-    if clause.is_reported { reader.last_reporter = reader.context.reporter }
+    if clause.is_reported { listener.last_reporting = listener.context.reporting }
     if clause.is_also_reported {
-      reader.context.reporter = Reporter { ..reader.last_reporter, is_unsure: true }
+      listener.context.reporting = ReportingClause { ..listener.last_reporting, is_unsure: true }
     }
 
-    reader.settle_exclamation(clause)
-    rest = reader.take_items(clause)
-    if rest.from < rest.to { reader.take_clause(rest, next) }
+    listener.settle_exclamation(clause)
+    rest = listener.take_items(clause)
+    if rest.from < rest.to { listener.take_clause(rest, next) }
 
     next_from = next?.from else said.size
-    if not lists.is_joined(said, clause.to - 1, next_from) { reader.context.list = none }
-    if edit reader.context.supposition is some(supposition) {
+    if not lists.is_joined(said, clause.to - 1, next_from) { listener.context.list = none }
+    if edit listener.context.supposition is some(supposition) {
       supposition.has_but = roles[clause.to..next_from].has(:contrast)
         or (supposition.has_but and not ends_sentence(said[clause.to - 1].after))
     }
 
     if said[clause.to - 1..next_from].any(word => is_full_stop(word.after)) {
-      reader.context.is_exclaiming = true
-      reader.context.held.clear()
-      reader.context.spared = :nobody
+      listener.context.is_exclaiming = true
+      listener.context.held.clear()
+      listener.context.spared = :nobody
     }
   }
 
-  reader.context.awaits_comparison = replies.ends_in_comparison(said)
+  listener.context.awaits_comparison = replies.ends_in_comparison(said)
   undoes_earlier = (context.is_mid_sentence and parts.first() is some(first) and first.is_supposed)
-    or (context.is_after_emphasis and reader.is_denial_ahead[0])
+    or (context.is_after_emphasis and listener.is_denial_ahead[0])
     or is_guess
-  Reading { remarks: take reader.remarks, context: take reader.context, undoes_earlier }
+  Reading { remarks: take listener.remarks, context: take listener.context, undoes_earlier }
 }
 
 // The remarks that the words make, in order, in answer to a question about `asked`.

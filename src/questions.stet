@@ -177,13 +177,13 @@ fn following(paper: Paper, lead: Lead, past: [Article]) -> Question {
 fn regret(wasted: Story, asked: Story, past: [Article]) -> Text {
   claim not result.has('"')
 
-  complaint = if is_printed(wasted, past) {
+  letdown = if is_printed(wasted, past) {
     "Our readers learned nothing new."
   } else {
     "Our readers still don't know whether {to_your_face(wasted)}."
   }
 
-  complaint + if is_repeat(asked, past) { " Let's try again." } else { " Let's try another." }
+  letdown + if is_repeat(asked, past) { " Let's try again." } else { " Let's try another." }
 }
 
 // No correction has reprinted the answer behind the headline.

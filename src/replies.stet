@@ -62,21 +62,3 @@ pub fn begins_comparison(said: [Word], to: Size) -> Bool {
 pub fn is_conditional(said: [Word]) -> Bool {
   said.any(word => spelling(word) is "could" | "would" | "should" or spelling(word).ends_with("'d"))
 }
-
-// Something has been supposed, and a reply may settle it. `has_but` is true if a "but" has come
-// since, in the sentence that's being read.
-pub data Supposition { is_mine: Bool, has_but: Bool = false }
-
-// True of a reply that doesn't say that it happened, as in "I nearly gave up, but | I did it", "I
-// could have quit. | I really could" and "Gerald says I quit. Of course | he does".
-pub fn Supposition.is_left_open(self, said: [Word], roles: [Role]) -> Bool {
-  if not is_reply(roles) or roles.any(role => role.is_denial()) { return false }
-
-  has_did_it = any at in 1..said.size {
-    spelling(said[at - 1]) == "did" and spelling(said[at]) == "it"
-  }
-
-  is_about_another = (roles.has(:he) or said.any(word => spelling(word) == "you"))
-    and not roles.any(role => role is :speaker | :me)
-  (@has_but and has_did_it) or is_conditional(said) or (@is_mine and is_about_another)
-}

@@ -4,7 +4,7 @@ import ./lexicon { Role, form, spelling }
 import ./speech { Word }
 
 // What the last words of a clause leave open.
-pub type Lead =
+pub type Awaited =
   | nothing
   | report     // The next clause is reported, as it is after "I never said".
   | quotation  // It's reported if it opens a quotation, as it may after "I never said,".
@@ -48,12 +48,12 @@ pub fn ends_in_verb(said: [Word], roles: [Role]) -> Bool {
 }
 
 // What such a verb leads to, across the mark after it.
-pub table lead_across(mark: Str) -> Lead {
+pub table awaited_across(mark: Str) -> Awaited {
   "" or ":" => :report
   ","       => :quotation
   else      => :nothing
 }
 
-pub fn Lead.reports(self, first: Word) -> Bool {
+pub fn Awaited.reports(self, first: Word) -> Bool {
   self is :report or (self is :quotation and first.text.starts_with("'"))
 }

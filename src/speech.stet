@@ -5,7 +5,7 @@ pub data Word { text: Text, after: Text }
 
 // Double quotation marks and square brackets are kept for the papers and the transcript, so that
 // an answer can't close a quotation or fake a cut.
-fn printable(c: Char) -> Char {
+fn as_recorded(c: Char) -> Char {
   match c {
     '"' | '“' | '”' | '„' | '\u{201f}' | '«' | '»' | '\u{ff02}' => '\''
     '‘' | '’' | '´' | '`' | 'ʼ' | '′' => '\''  // Keyboards have many apostrophes.
@@ -34,7 +34,7 @@ fn is_flanked(chars: [Char], at: Int, accepts: fn(Char) -> Bool) -> Bool {
 
 // Punctuation before the first word is dropped, so a line that has nothing else is a silence.
 pub fn words(line: Str) -> List<Word> {
-  spaced = Text.from_chars(line.char_list().map(printable))
+  spaced = Text.from_chars(line.char_list().map(as_recorded))
   chars = spaced.words().list().join(" ").char_list()
   var found = List<Word>(), is_in_word = false
   for at, c in chars {

@@ -234,16 +234,16 @@ test "a cry of lie isn't one of the things supposed" {
   expect_unsaid("{opening}, {cry}, but I didn't", :ride, :denied)
 }
 
-table Supposition | text: Str                     | story: Story? | is_mine: Bool {
-  nearly          | "I nearly gave up"            | :quitting     | true
-  could           | "I could have taken the bus"  | :ride         | true
-  smear           | "You say I had a gin"         | :doping       | true
-  rumour          | "Gerald says I stole"         | :theft        | true
-  accused         | "I was accused of cheating"   | :fraud        | true
-  list            | "I might have had tea or gin" | :doping       | true
-  no_story        | "I nearly fell"               | none          | true
-  charity         | "He says the charity is bad"  | :contempt     | true
-  rival           | "They say Gerald cheated"     | :accusation   | false
+table Supposed | text: Str                     | story: Story? | is_mine: Bool {
+  nearly       | "I nearly gave up"            | :quitting     | true
+  could        | "I could have taken the bus"  | :ride         | true
+  smear        | "You say I had a gin"         | :doping       | true
+  rumour       | "Gerald says I stole"         | :theft        | true
+  accused      | "I was accused of cheating"   | :fraud        | true
+  list         | "I might have had tea or gin" | :doping       | true
+  no_story     | "I nearly fell"               | none          | true
+  charity      | "He says the charity is bad"  | :contempt     | true
+  rival        | "They say Gerald cheated"     | :accusation   | false
 }
 
 // None of these says that it happened.
@@ -262,7 +262,7 @@ table Shrug | text: Str                     | is_about_another: Bool {
 }
 
 test "no run of shrugs confirms what was supposed, or answers the question" (
-  supposition: Supposition,
+  supposition: Supposed,
   shrugs: List<Shrug>,
 ) {
   fitting = shrugs.filter(shrug => supposition.is_mine or not shrug.is_about_another)
@@ -277,7 +277,7 @@ test "no run of shrugs confirms what was supposed, or answers the question" (
 }
 
 test "any other reply still settles what was supposed" {
-  supposition = each(Supposition.all)
+  supposition = each(Supposed.all)
   story = supposition.story else :ride
   for reply in [", and I did", ", but I did", ". I did it", ". Yes", ". I would not deny that"] {
     expect_told(supposition.text + reply, [story])
