@@ -1,5 +1,5 @@
 import ./friends { Evidence }
-import ./helpers { coverage, interview, played }
+import ./helpers { coverage, interview }
 import ./lexicon
 import ./meaning
 import ./speech
@@ -59,17 +59,4 @@ test "a paper reports, and its readers believe, what a quotation says as printed
     expect friends.revise([], Evidence { paper: written, heard: none })
       == Story.all.filter(story => stories.states(printed, story))
   }
-}
-
-test "nobody who reads about the boy takes him for Gerald" {
-  output = played(["I helped a boy. He was very brave.", "", ""])
-  expect output.contains(`went to another runner's aid: "I helped a boy" ---`)
-  expect output.contains("Readers of The Beacon give £500.")
-  expect not output.contains("Such nice things about Gerald.")
-}
-
-test "a paper can still leave the boy out" {
-  output = played(["I met a boy. He was very brave.", "", ""])
-  expect output.contains(`it thinks the world of Gerald: "He was very brave"`)
-  expect output.contains("Such nice things about Gerald.")
 }

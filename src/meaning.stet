@@ -4,7 +4,7 @@ import ./bystanders
 import ./clauses { Clause }
 import ./exclamations { Spared }
 import ./guesses
-import ./hearing
+import ./hearing { Words }
 import ./hearsay
 import ./lexicon { Cue, Role }
 import ./lists
@@ -15,18 +15,16 @@ import ./rhinos { Concern }
 import ./speech { Word }
 import ./stories { Remark, Stance, Story }
 import ./strangers
+import ./subjects { Cast, Party }
 import ./suppositions { Supposition }
 import ./verbs
-
-type Party = me | rival | cause | bystander | other
 
 // What earlier clauses have settled. It holds none of their words, so few contexts are possible.
 pub type Context {
   // What a short reply would answer.
   topic: Story?,
   supposition: Supposition? = none,
-  subject: Party? = none,
-  he: Party = :rival,
+  cast: Cast = Cast {},
   // The words broke off in the middle of a sentence, or just before a reported clause.
   is_mid_sentence: Bool = false,
   awaited: Awaited = :nothing,
@@ -37,8 +35,6 @@ pub type Context {
   // This applies to the next clause if it's a reported one.
   reporting: ReportingClause = ReportingClause {},
   list: OpenList? = none,
-  // Those named by a "neither" that's still waiting for the verb after its "nor".
-  alternatives: List<Party> = [],
   // The sentence so far has no verb and names nobody. What it would say of the subject that it
   // borrows is held back, until it turns out to be more than an exclamation.
   is_exclaiming: Bool = true,
@@ -80,54 +76,18 @@ type Scene {
   is_for_cause: Bool,
 }
 
-fn Context.party(self, role: Role) -> Party? {
-  match role {
-    :speaker | :me => :me
-    :he | :him => @he
-    :rival => :rival
-    :charity | :animals => :cause
-    else => none
-  }
-}
-
-// A clause with no subject, as in "and took the bus", borrows that of the clause before.
-fn Context.subject_of(self, said: [Word], roles: [Role]) -> Party {
-  if strangers.find_subject(said, roles) is some(at) { return @subject_of(said[at..], roles[at..]) }
-
-  verb_at = roles.find_where(role => role.is_verb())
-  is_bystander = bystanders.has_verb_at_once(said, roles, 0)
-  if is_bystander and verb_at is none { return :bystander }  // As in "Priya left me".
-
-  before_verb = roles[..verb_at else roles.size]
-  named = before_verb.filter_map(role => @party(role)).first()
-  if named is some(party) and (party != :me or before_verb.has(:speaker)) { return party }
-  if named is none and is_bystander { return :bystander }
-  if hearsay.has_other_subject(said, roles) { return :other }  // Even in "they said to me".
-  if named is not none { return :me }
-
-  if verb_at is none and bystanders.has_likely_verb(said, roles, 0) { return :bystander }
-
-  at = verb_at else return @subject else :other
-  if before_verb.any(role => role.begins_noun() or role is :plain | :that) { return :other }
-  if roles[at].is_helper() and roles.get(at + 1) is some(next) and @party(next) is some(party) {
-    return party
-  }
-
-  @subject else :me
-}
-
 fn mentions_me(said: [Word], roles: [Role]) -> Bool {
   roles.any(role => role is :speaker | :me)
     or said.any(word => lexicon.spelling(word) is "my" | "our")
 }
 
-fn Context.scene(self, said: [Word], roles: [Role], cues: [Cue?]) -> Scene {
-  cause_at = roles.find_last_where(role => @party(role) == :cause)
-  subject = @subject_of(said, roles)
+fn Context.scene(self, words: Words, subject: Party) -> Scene {
+  (said, roles, cues) = (words.said, words.roles, words.cues)
+  cause_at = roles.find_last_where(role => @cast.party(role) == :cause)
   Scene {
     subject,
     is_anothers: subject == :bystander and not @is_exclaiming and not mentions_me(said, roles),
-    has_rival: roles.any(role => @party(role) == :rival),
+    has_rival: roles.any(role => @cast.party(role) == :rival),
     has_cause: cause_at is not none,
     has_taking: cues.has(:taking),
     is_excused: cues.has(:excuse),
@@ -332,24 +292,9 @@ fn verb_of(roles: [Role], cues: [Cue?]) -> Cue? {
   none
 }
 
-// Keeps track of who has been named.
-fn Context.note(edit self, roles: [Role], cues: [Cue?]) {
-  alternative = roles.find_last_where(role => role is :neither | :nor)
-  if alternative is some(at) and not roles[at..].any(role => role.is_verb()) {
-    if roles[at] is :neither { @alternatives.clear() }
-    if @party(roles[roles.size - 1]) is some(party) { @alternatives.push_unique(party) }
-  } else {
-    @alternatives.clear()
-  }
-
-  if roles.has(:rival) { @he = :rival } else if cues.has(:other_man) { @he = :other }
-}
-
 // Some words, and what has been made of them so far.
 type Listener {
-  said: [Word],
-  roles: [Role],
-  cues: [Cue?],
+  words: Words,
   // This only matters after an "indeed" or the like, so it's empty if there can't be one.
   is_denial_ahead: List<Bool>,
   context: Context,
@@ -365,7 +310,7 @@ fn Listener.add(edit self, remarks: [Remark]) {
   @context.topic = if last.stance == :supposed { last.story } else { none }
   if last.stance == :supposed {
     @context.supposition = Supposition {
-      is_mine: @context.subject == :me or last.story.paper == :snoop,
+      is_mine: @context.cast.subject == :me or last.story.paper == :snoop,
     }
   }
 
@@ -388,43 +333,48 @@ fn Listener.tell(edit self, remarks: [Remark]) {
 // "What a cheat, | Priya took the bus".
 fn Listener.settle_exclamation(edit self, clause: Clause) {
   if not @context.is_exclaiming { return }
-  if bystanders.has_verb_at_once(@said, @roles, clause.from) {
+  if bystanders.has_verb_at_once(@words.said, @words.roles, clause.from) {
     @context.held.clear()
     @context.is_exclaiming = false
     return
   }
 
-  roles = @roles[clause.from..clause.to]
-  has_verb = verbs.has_any(@said[clause.from..clause.to], roles, @cues[clause.from..clause.to])
-  named = roles.filter_map(role => @context.party(role))
+  roles = @words.roles[clause.from..clause.to]
+  has_verb =
+    verbs.has_any(@words.said[clause.from..clause.to], roles, @words.cues[clause.from..clause.to])
+  named = roles.filter_map(role => @context.cast.party(role))
   if not has_verb and named.is_empty() { return }
 
   held = replace(edit @context.held, [])
-  if has_verb or named.any(party => party == @context.subject) { @add(held) }
+  if has_verb or named.any(party => party == @context.cast.subject) { @add(held) }
   @context.is_exclaiming = false
 }
 
 // A sentence that opens by crying lie isn't calling us liars, however it goes on.
 fn Listener.opens_with_cry(self, clause: Clause) -> Bool {
   (from, to) = (clause.from, clause.to)
-  if not @cues[from..to].has(some(:cheat)) { return false }
+  if not @words.cues[from..to].has(some(:cheat)) { return false }
 
-  is_first = if from > 0 { ends_sentence(@said[from - 1].after) } else { @begins_sentence }
+  is_first = if from > 0 { ends_sentence(@words.said[from - 1].after) } else { @begins_sentence }
   (@context.is_exclaiming or is_first)
-    and exclamations.is_verbless_cry(@said[from..to], @roles[from..to], @cues[from..to])
+    and exclamations.is_verbless_cry(
+      @words.said[from..to],
+      @words.roles[from..to],
+      @words.cues[from..to],
+    )
 }
 
 fn Listener.take_item(edit self, item: Clause, list: OpenList) {
-  said = @said[item.from..item.to]
-  roles = @roles[item.from..item.to]
-  cues = @cues[item.from..item.to]
-  parties = roles.map(role => @context.party(role))
+  said = @words.said[item.from..item.to]
+  roles = @words.roles[item.from..item.to]
+  cues = @words.cues[item.from..item.to]
+  parties = roles.map(role => @context.cast.party(role))
   denied = List.filled(roles.size, true)
   spared = List.filled(roles.size, Spared.nobody)
   plights = List.filled(roles.size, false)
   is_supposed =
     list.is_supposed or item.is_supposed or roles.has(:hedge) or @context.reporting.is_hearsay
-  alone = @context.scene(said, roles, cues)
+  alone = @context.scene(@words.within(item), @context.cast.subject_of(said, roles))
   for subject in list.subjects {
     takes_money = list.verb == :taking
     scene = Scene { ..alone, subject, has_taking: alone.has_taking or takes_money, takes_money }
@@ -435,22 +385,22 @@ fn Listener.take_item(edit self, item: Clause, list: OpenList) {
     @tell(remarks_in(scene, parties, said, roles, cues, denied, spared, plights, is_supposed))
   }
 
-  @context.note(roles, cues)
+  @context.cast.note_names(@words.within(item))
 }
 
 // A "nor" stands beside the clause before it, even after a "said", so their denials don't cancel.
 fn Listener.is_inside_report(self, clause: Clause) -> Bool {
-  (clause.is_reported or clause.is_also_reported) and @roles[clause.from] is not :nor
+  (clause.is_reported or clause.is_also_reported) and @words.roles[clause.from] is not :nor
 }
 
 // True of a denial that may leave the next clause standing. "That's a lie", "no way" and "I can't
 // say:" can stand alone, and what "I never told anyone" can still be true.
 fn Listener.is_unsure(self, clause: Clause) -> Bool {
-  (said, roles) = (@said[clause.from..clause.to], @roles[clause.from..clause.to])
+  (said, roles) = (@words.said[clause.from..clause.to], @words.roles[clause.from..clause.to])
   if not roles.any(role => role.reports()) { return reports.ends_in_verb(said, roles) }
   if marks_in(said[said.size - 1].after) == ":" { return true }
 
-  @roles.get(clause.to) != :that and any at, role in roles {
+  @words.roles.get(clause.to) != :that and any at, role in roles {
     role is :truth | :refutation
       and lexicon.spelling(said[at]) is not "deny" | "denies" | "denied" | "doubt"
   }
@@ -459,11 +409,11 @@ fn Listener.is_unsure(self, clause: Clause) -> Bool {
 // True of the "took the bus" of "I never had a beer or a gin or took the bus". An "and" may begin
 // something that I did do, but an "or" with no subject only goes on with the list.
 fn Listener.is_alternative(self, clause: Clause) -> Bool {
-  roles = @roles[clause.from..clause.to]
+  roles = @words.roles[clause.from..clause.to]
   @context.list is not none
-    and lists.follows_or(@said, clause.from)
+    and lists.follows_or(@words.said, clause.from)
     and not roles[0].begins_noun()
-    and not hearsay.has_other_subject(@said[clause.from..clause.to], roles)
+    and not hearsay.has_other_subject(@words.said[clause.from..clause.to], roles)
     and not roles.any(role => role.is_denial())
 }
 
@@ -473,12 +423,13 @@ fn Listener.inherits_denial(self, clause: Clause) -> Bool {
   @context.reporting.is_denying
     and @is_inside_report(clause)
     and not (@context.reporting.is_unsure
-      and @roles[clause.from..clause.to].any(role => role.is_denial()))
+      and @words.roles[clause.from..clause.to].any(role => role.is_denial()))
 }
 
 // A cry of lie ends a supposed list, as in "I could have quit, you liar".
 fn Listener.has_cry(self, item: Clause) -> Bool {
-  exclamations.spared_by_cries(@said, @roles, @cues, item, :nobody).any(whom => whom != :nobody)
+  exclamations.spared_by_cries(@words.said, @words.roles, @words.cues, item, :nobody)
+    .any(whom => whom != :nobody)
 }
 
 // Takes the items that a clause adds to an open list, and returns what's left of the clause.
@@ -486,7 +437,7 @@ fn Listener.take_items(edit self, clause: Clause) -> Clause {
   list = @context.list else return clause
   if @is_inside_report(clause) { return clause }
 
-  (items, from) = lists.items(@said, @roles, @cues, clause, list.is_supposed)
+  (items, from) = lists.items(@words.said, @words.roles, @words.cues, clause, list.is_supposed)
   for item in items {
     if list.is_supposed and @has_cry(item) { return Clause { ..clause, from: item.from } }
     @take_item(item, list)
@@ -500,18 +451,18 @@ fn Listener.take_items(edit self, clause: Clause) -> Clause {
 fn Listener.leads_to(self, clause: Clause, following: Clause?) -> Bool {
   next = following else return @context.awaited is :report
   next.is_reported
-    or (not @context.alternatives.is_empty()
-      and clause.is_before_nor(next, @said, @roles)
-      and @cues[next.from..next.to].any(cue => cue is not none))
+    or (not @context.cast.alternatives.is_empty()
+      and clause.is_before_nor(next, @words.said, @words.roles)
+      and @words.cues[next.from..next.to].any(cue => cue is not none))
 }
 
 // True of the "I could" of "as fast as I could", and the "I would" of "what I said I would".
 fn Listener.ends_comparison(self, clause: Clause) -> Bool {
   (clause.from == 0 and @context.awaits_comparison)
-    or replies.ends_in_comparison(@said[..clause.from])
+    or replies.ends_in_comparison(@words.said[..clause.from])
     or (clause.is_reported
       and @context.reporting.is_comparing
-      and replies.is_conditional(@said[clause.from..clause.to]))
+      and replies.is_conditional(@words.said[clause.from..clause.to]))
 }
 
 // True of a reply that doesn't confirm what was supposed, and of a Yes that only leads into one, as
@@ -521,39 +472,36 @@ fn Listener.leaves_open(self, clause: Clause, following: Clause?) -> Bool {
   var reply = clause
   if following is some(next)
       and next.from == clause.to
-      and @roles[clause.from..clause.to].all(role => role is :yes | :filler)
-      and not ends_sentence(@said[clause.to - 1].after) {
+      and @words.roles[clause.from..clause.to].all(role => role is :yes | :filler)
+      and not ends_sentence(@words.said[clause.to - 1].after) {
     reply = next
   }
 
-  supposition.is_left_open(@said[reply.from..reply.to], @roles[reply.from..reply.to])
+  supposition.is_left_open(@words.said[reply.from..reply.to], @words.roles[reply.from..reply.to])
 }
 
 fn Listener.take_clause(edit self, clause: Clause, next: Clause?) {
-  said = @said[clause.from..clause.to]
-  roles = @roles[clause.from..clause.to]
-  cues = @cues[clause.from..clause.to]
-  parties = roles.map(role => @context.party(role))
-  var scene = @context.scene(said, roles, cues)
-  if clause.is_reported
-      and strangers.is_relative(said, roles, 0)
-      and parties.get(1) is not some(some(_)) {
-    scene.subject = :other  // Unless it names its own subject, as "who Gerald tripped" does.
-  }
-
-  var subjects = if roles[0] is :nor { copy @context.alternatives } else { [] }
+  said = @words.said[clause.from..clause.to]
+  roles = @words.roles[clause.from..clause.to]
+  cues = @words.cues[clause.from..clause.to]
+  parties = roles.map(role => @context.cast.party(role))
   is_alternative = @is_alternative(clause)
   goes_on_supposing = is_alternative and @context.list?.is_supposed == true
-  if is_alternative and @context.list is some(list) {
-    subjects = copy list.subjects
-    scene.subject = subjects[subjects.size - 1]
-  }
+  shared = if is_alternative and @context.list is some(list) { list.subjects[..] } else { [] }
+  about = @context.cast.subjects_of(
+    @words.within(clause),
+    shared,
+    clause.is_reported,
+    @opens_with_cry(clause),
+  )
+  scene = Scene { ..@context.scene(@words.within(clause), about.own), subject: about.main }
 
   is_inherited = @inherits_denial(clause)
   is_unsurely_denied = is_inherited and @context.reporting.is_unsure
   denied = denials(said, roles, (is_alternative and not goes_on_supposing) or is_inherited)
   is_denying = denied[roles.size]
-  spared = exclamations.spared_by_cries(@said, @roles, @cues, clause, @context.spared)
+  spared =
+    exclamations.spared_by_cries(@words.said, @words.roles, @words.cues, clause, @context.spared)
   (plights, concern) = rhinos.plights(said, roles, cues, @context.concern)
   has_denial = denied[0] or roles.any(role => role.is_denial())
   is_unreal = goes_on_supposing
@@ -572,13 +520,12 @@ fn Listener.take_clause(edit self, clause: Clause, next: Clause?) {
   is_answer = is_reply
     and not is_echo
     and not is_comparing
-    and not replies.begins_comparison(@said, clause.to)
+    and not replies.begins_comparison(@words.said, clause.to)
     and not (is_emphasis and @is_denial_ahead[clause.to])
     and (is_supposed or is_denying or not @leaves_open(clause, next))
-  subjects.push_unique(if @opens_with_cry(clause) { :other } else { scene.subject })
 
-  @context.note(roles, cues)
-  @context.subject = scene.subject
+  @context.cast.note_names(@words.within(clause))
+  @context.cast.subject = scene.subject
   @context.is_after_emphasis = is_emphasis
   @context.concern = if scene.subject == :cause { concern } else { :nothing }
   @context.spared = spared[roles.size - 1]
@@ -598,7 +545,7 @@ fn Listener.take_clause(edit self, clause: Clause, next: Clause?) {
       @context.supposition = Supposition { is_mine: scene.subject == :me }
     }
 
-    for subject in subjects {
+    for subject in about.all {
       here = Scene { ..scene, subject }
       var remarks =
         remarks_in(here, parties, said, roles, cues, denied, spared, plights, is_supposed)
@@ -611,7 +558,7 @@ fn Listener.take_clause(edit self, clause: Clause, next: Clause?) {
 
   starts_list = (is_denying or is_unreal) and not roles.all(role => role.is_yes_or_no())
   @context.list = if starts_list {
-    OpenList { subjects, verb: verb_of(roles, cues), is_supposed: not is_denying }
+    OpenList { subjects: about.all, verb: verb_of(roles, cues), is_supposed: not is_denying }
   } else {
     none
   }
@@ -630,7 +577,7 @@ pub data Reading {
 pub fn read_on(typed: [Word], context: Context) -> Reading {
   prepared = hearing.prepare(typed)
   words = prepared.words()
-  (said, roles, cues) = (words.said, words.roles, words.cues)
+  (said, roles) = (words.said, words.roles)
   is_guess = context.awaited is :guess and guesses.begins_clause(said, roles, 0)
   is_reported = said.first() is some(first)
     and (context.awaited.reports(first)
@@ -639,9 +586,7 @@ pub fn read_on(typed: [Word], context: Context) -> Reading {
   parts = hearing.split(words, is_reported)
   may_emphasize = context.is_after_emphasis or roles.has(:yes)
   var listener = Listener {
-    said,
-    roles,
-    cues,
+    words,
     is_denial_ahead: if may_emphasize { denials_ahead(said, roles, parts) } else { [] },
     begins_sentence: not context.is_mid_sentence,
     context,

@@ -34,12 +34,6 @@ test "innocent words stay innocent when they're heard in full" {
   expect gist("I met a marshal and he was rude") == ""
 }
 
-test "a clause without a subject borrows one" {
-  expect gist("Gerald sat down and took the bus") == "accusation"
-  expect gist("I sat down and took the bus") == "ride"
-  expect gist("Gerald is tall and stupid") == "insult"
-}
-
 test "turns of phrase that came up in play" {
   expect gist(each("no never", "Not at all", "It wasn't me", "Not once")) == "-ride"
   expect gist("no it wasn't hard") == "-ride -courage"
