@@ -2,13 +2,15 @@
 // it, so a paper gains only by the words that it leaves out.
 import ./bystanders
 import ./clauses { Clause }
+import ./denials
 import ./exclamations { Spared }
 import ./guesses
 import ./hearing { Words }
 import ./hearsay
 import ./lexicon { Cue, Role }
 import ./lists
-import ./punctuation { ends_sentence, is_full_stop, is_punctuated, marks_in }
+import ./punctuation { ends_sentence, is_full_stop }
+import ./reach { OpenList, Reach, ReportingClause }
 import ./replies
 import ./reports { Awaited }
 import ./rhinos { Concern }
@@ -32,9 +34,9 @@ pub type Context {
   awaits_who: Bool = false,
   // They broke off before the end of a comparison, as after "I did what".
   awaits_comparison: Bool = false,
-  // This applies to the next clause if it's a reported one.
-  reporting: ReportingClause = ReportingClause {},
-  list: OpenList? = none,
+  reach: Reach = Reach {},
+  // The last clause was the end of a comparison, and so may be a reply that it reports.
+  is_after_comparison: Bool = false,
   // The sentence so far has no verb and names nobody. What it would say of the subject that it
   // borrows is held back, until it turns out to be more than an exclamation.
   is_exclaiming: Bool = true,
@@ -49,18 +51,6 @@ pub type Context {
 }
 
 pub fn Context.new(asked: Story?) -> Context { Context { topic: asked } }
-
-// What a clause does to one that it reports. An unsure denial never makes a confession of it.
-data ReportingClause {
-  is_denying: Bool = false,
-  is_hearsay: Bool = false,
-  is_unsure: Bool = false,
-  is_comparing: Bool = false,
-}
-
-// A denial or a supposition that further items can join. They share its subjects and its verb, as
-// in "I never took the money or the train".
-type OpenList { subjects: List<Party>, verb: Cue?, is_supposed: Bool }
 
 // The facts about a clause that decide which story a cue in it tells.
 type Scene {
@@ -167,69 +157,8 @@ fn implied_by_denying(cue: Cue, story: Story) -> Story? {
   }
 }
 
-// True if the denial at `at` undoes an earlier one in its clause, as in "I can't not go", "I don't
-// deny it" and "I never run without gin". Most only say it again, as in "never took no bus", "never
-// not once" and "didn't cheat didn't steal".
-fn cancels(said: [Word], roles: [Role], at: Size) -> Bool {
-  if at == 0 or roles[at - 1] is :no or is_punctuated(said[at - 1]) { return false }
-
-  match lexicon.spelling(said[at]) {
-    "not" => roles[at - 1].is_denial()
-      and not is_punctuated(said[at])
-      and roles.get(at + 1) is some(next)
-      and not next.is_yes_or_no()
-      and not next.names_a_party()
-      and (next is not :determiner or lexicon.spelling(said[at - 1]) == "not")
-    "never" | "no" => false
-    else => roles[at] is :denial | :refusal | :refutation
-  }
-}
-
-// For each word, and for the clause's end, says whether a denial is in force there.
-fn denials(said: [Word], roles: [Role], is_inherited: Bool) -> List<Bool> {
-  var is_denied = false, found: List<Bool> = [is_inherited]
-  for at, role in roles {
-    if role is :refutation and exclamations.ends_what_a_lie(said, at) {
-      is_denied = not is_inherited
-    } else if role.is_denial() {
-      is_denied = not (is_denied and cancels(said, roles, at))
-    }
-
-    found.push(is_denied != is_inherited)
-  }
-
-  found
-}
-
-// For each word, and for the end, says whether a denial comes there or later in the sentence, with
-// no joining word before it. Two that cancel, as in "without a doubt", are no denial, and nor is
-// "no question".
-fn denials_ahead(said: [Word], roles: [Role], parts: [Clause]) -> List<Bool> {
-  var found = List.filled(said.size + 1, false)
-  for clause in parts {
-    (from, to) = (clause.from, clause.to)
-    if denials(said[from..to], roles[from..to], false)[to - from] {
-      for at in from..to {
-        found[at] = roles[at].is_denial() and said.get(at + 1).map(lexicon.spelling) != "question"
-      }
-    }
-  }
-
-  for at in reverse 0..said.size {
-    is_joining = roles[at].is_joint() and roles[at] is not :that
-    if found[at + 1] and not is_joining and not ends_sentence(said[at].after) { found[at] = true }
-  }
-
-  found
-}
-
 fn stance(is_supposed: Bool, is_denied: Bool) -> Stance {
   if is_supposed { :supposed } else if is_denied { :denied } else { :stated }
-}
-
-// True at the verb of "I stole nothing", but not at the noun of "he is my friend, nothing less".
-fn has_denied_object(said: [Word], roles: [Role], at: Size) -> Bool {
-  roles.get(at + 1) is some(:nobody | :neither) and not is_punctuated(said[at])
 }
 
 fn is_raise(word: Word) -> Bool {
@@ -252,7 +181,7 @@ fn remarks_in(
   for at, hint in cues {
     so_far.takes_money = hint == :taking or (so_far.takes_money and not is_raise(said[at]))
     cue = hint else continue
-    is_denied = denied[at] or has_denied_object(said, roles, at)
+    is_denied = denied[at] or denials.has_denied_object(said, roles, at)
 
     // What's denied stays denied, even if it looks like a cry, as in "not a thief, liar or fool".
     here = if is_denied { so_far } else { so_far.sparing(spared[at]) }
@@ -280,16 +209,6 @@ fn remarks_in(
   }
 
   remarks
-}
-
-// The verb that things can be the objects of, if it's one that bears on a story.
-fn verb_of(roles: [Role], cues: [Cue?]) -> Cue? {
-  for at, cue in cues {
-    is_noun = roles.get(at - 1) is some(:determiner)
-    if cue is some(:taking | :love | :hate | :foul | :contest) and not is_noun { return cue }
-  }
-
-  none
 }
 
 // Some words, and what has been made of them so far.
@@ -372,8 +291,7 @@ fn Listener.take_item(edit self, item: Clause, list: OpenList) {
   denied = List.filled(roles.size, true)
   spared = List.filled(roles.size, Spared.nobody)
   plights = List.filled(roles.size, false)
-  is_supposed =
-    list.is_supposed or item.is_supposed or roles.has(:hedge) or @context.reporting.is_hearsay
+  is_supposed = @context.reach.supposes_item(item, @words)
   alone = @context.scene(@words.within(item), @context.cast.subject_of(said, roles))
   for subject in list.subjects {
     takes_money = list.verb == :taking
@@ -388,44 +306,6 @@ fn Listener.take_item(edit self, item: Clause, list: OpenList) {
   @context.cast.note_names(@words.within(item))
 }
 
-// A "nor" stands beside the clause before it, even after a "said", so their denials don't cancel.
-fn Listener.is_inside_report(self, clause: Clause) -> Bool {
-  (clause.is_reported or clause.is_also_reported) and @words.roles[clause.from] is not :nor
-}
-
-// True of a denial that may leave the next clause standing. "That's a lie", "no way" and "I can't
-// say:" can stand alone, and what "I never told anyone" can still be true.
-fn Listener.is_unsure(self, clause: Clause) -> Bool {
-  (said, roles) = (@words.said[clause.from..clause.to], @words.roles[clause.from..clause.to])
-  if not roles.any(role => role.reports()) { return reports.ends_in_verb(said, roles) }
-  if marks_in(said[said.size - 1].after) == ":" { return true }
-
-  @words.roles.get(clause.to) != :that and any at, role in roles {
-    role is :truth | :refutation
-      and lexicon.spelling(said[at]) is not "deny" | "denies" | "denied" | "doubt"
-  }
-}
-
-// True of the "took the bus" of "I never had a beer or a gin or took the bus". An "and" may begin
-// something that I did do, but an "or" with no subject only goes on with the list.
-fn Listener.is_alternative(self, clause: Clause) -> Bool {
-  roles = @words.roles[clause.from..clause.to]
-  @context.list is not none
-    and lists.follows_or(@words.said, clause.from)
-    and not roles[0].begins_noun()
-    and not hearsay.has_other_subject(@words.said[clause.from..clause.to], roles)
-    and not roles.any(role => role.is_denial())
-}
-
-// With no "that" after the lie, "that's a lie I never cheated" denies it twice over. So an unsure
-// denial doesn't cancel one in the clause after it.
-fn Listener.inherits_denial(self, clause: Clause) -> Bool {
-  @context.reporting.is_denying
-    and @is_inside_report(clause)
-    and not (@context.reporting.is_unsure
-      and @words.roles[clause.from..clause.to].any(role => role.is_denial()))
-}
-
 // A cry of lie ends a supposed list, as in "I could have quit, you liar".
 fn Listener.has_cry(self, item: Clause) -> Bool {
   exclamations.spared_by_cries(@words.said, @words.roles, @words.cues, item, :nobody)
@@ -434,8 +314,8 @@ fn Listener.has_cry(self, item: Clause) -> Bool {
 
 // Takes the items that a clause adds to an open list, and returns what's left of the clause.
 fn Listener.take_items(edit self, clause: Clause) -> Clause {
-  list = @context.list else return clause
-  if @is_inside_report(clause) { return clause }
+  list = @context.reach.list else return clause
+  if reach.is_inside_report(clause, @words) { return clause }
 
   (items, from) = lists.items(@words.said, @words.roles, @words.cues, clause, list.is_supposed)
   for item in items {
@@ -461,7 +341,7 @@ fn Listener.ends_comparison(self, clause: Clause) -> Bool {
   (clause.from == 0 and @context.awaits_comparison)
     or replies.ends_in_comparison(@words.said[..clause.from])
     or (clause.is_reported
-      and @context.reporting.is_comparing
+      and @context.is_after_comparison
       and replies.is_conditional(@words.said[clause.from..clause.to]))
 }
 
@@ -485,9 +365,9 @@ fn Listener.take_clause(edit self, clause: Clause, next: Clause?) {
   roles = @words.roles[clause.from..clause.to]
   cues = @words.cues[clause.from..clause.to]
   parties = roles.map(role => @context.cast.party(role))
-  is_alternative = @is_alternative(clause)
-  goes_on_supposing = is_alternative and @context.list?.is_supposed == true
-  shared = if is_alternative and @context.list is some(list) { list.subjects[..] } else { [] }
+  continued = @context.reach.list_continued_by(clause, @words)
+  force = @context.reach.force_of(clause, @words, continued)
+  shared = if continued is some(list) { list.subjects[..] } else { [] }
   about = @context.cast.subjects_of(
     @words.within(clause),
     shared,
@@ -496,21 +376,10 @@ fn Listener.take_clause(edit self, clause: Clause, next: Clause?) {
   )
   scene = Scene { ..@context.scene(@words.within(clause), about.own), subject: about.main }
 
-  is_inherited = @inherits_denial(clause)
-  is_unsurely_denied = is_inherited and @context.reporting.is_unsure
-  denied = denials(said, roles, (is_alternative and not goes_on_supposing) or is_inherited)
-  is_denying = denied[roles.size]
+  (is_denying, is_supposed) = (force.is_denying(), force.is_supposed)
   spared =
     exclamations.spared_by_cries(@words.said, @words.roles, @words.cues, clause, @context.spared)
   (plights, concern) = rhinos.plights(said, roles, cues, @context.concern)
-  has_denial = denied[0] or roles.any(role => role.is_denial())
-  is_unreal = goes_on_supposing
-    or suppositions.has_far_reaching_hedge(said, roles)
-    or (not has_denial and suppositions.has_could_have(said, roles))
-  is_supposed = clause.is_supposed
-    or is_unreal
-    or roles.has(:hedge)
-    or ((clause.is_reported or clause.is_also_reported) and @context.reporting.is_hearsay)
   is_reply =
     replies.is_reply(roles) or replies.is_emphatic_no(said, roles, cues, @context.is_after_emphasis)
   is_echo = @context.has_cried_lie and not is_denying and replies.is_tag(roles)
@@ -530,13 +399,10 @@ fn Listener.take_clause(edit self, clause: Clause, next: Clause?) {
   @context.concern = if scene.subject == :cause { concern } else { :nothing }
   @context.spared = spared[roles.size - 1]
   if spared.any(whom => whom != :nobody) { @context.has_cried_lie = true }
-  @context.reporting = ReportingClause {
-    is_denying,
-    is_hearsay: is_supposed
-      or (roles.has(:report) and scene.sparing(@context.spared).subject != :me)
-      or hearsay.ends_with_source(said, roles),
-    is_unsure: is_denying and (is_unsurely_denied or @is_unsure(clause)),
-    is_comparing,
+  @context.is_after_comparison = is_comparing
+  @context.reach = Reach {
+    reporting: force.reporting(clause, @words, scene.sparing(@context.spared).subject),
+    list: force.list(@words.within(clause), about.all),
   }
 
   if not is_reply {
@@ -548,19 +414,12 @@ fn Listener.take_clause(edit self, clause: Clause, next: Clause?) {
     for subject in about.all {
       here = Scene { ..scene, subject }
       var remarks =
-        remarks_in(here, parties, said, roles, cues, denied, spared, plights, is_supposed)
-      if is_unsurely_denied { remarks.retain(remark => not is_confession(remark)) }
+        remarks_in(here, parties, said, roles, cues, force.denied, spared, plights, is_supposed)
+      if force.is_unsurely_denied { remarks.retain(remark => not is_confession(remark)) }
       @tell(remarks)
     }
   } else if is_answer and not @leads_to(clause, next) and @context.topic is some(story) {
     @add([Remark { story, stance: stance(is_supposed, is_denying) }])
-  }
-
-  starts_list = (is_denying or is_unreal) and not roles.all(role => role.is_yes_or_no())
-  @context.list = if starts_list {
-    OpenList { subjects: about.all, verb: verb_of(roles, cues), is_supposed: not is_denying }
-  } else {
-    none
   }
 }
 
@@ -587,7 +446,7 @@ pub fn read_on(typed: [Word], context: Context) -> Reading {
   may_emphasize = context.is_after_emphasis or roles.has(:yes)
   var listener = Listener {
     words,
-    is_denial_ahead: if may_emphasize { denials_ahead(said, roles, parts) } else { [] },
+    is_denial_ahead: if may_emphasize { denials.ahead(said, roles, parts) } else { [] },
     begins_sentence: not context.is_mid_sentence,
     context,
   }
@@ -600,9 +459,12 @@ pub fn read_on(typed: [Word], context: Context) -> Reading {
     and last.to == said.size
   for index, clause in parts {
     next = parts.get(index + 1).map(part => copy part)
-    if clause.is_reported { listener.last_reporting = listener.context.reporting }
+    if clause.is_reported { listener.last_reporting = listener.context.reach.reporting }
     if clause.is_also_reported {
-      listener.context.reporting = ReportingClause { ..listener.last_reporting, is_unsure: true }
+      listener.context.reach.reporting = ReportingClause {
+        ..listener.last_reporting,
+        is_unsure: true,
+      }
     }
 
     listener.settle_exclamation(clause)
@@ -610,7 +472,7 @@ pub fn read_on(typed: [Word], context: Context) -> Reading {
     if rest.from < rest.to { listener.take_clause(rest, next) }
 
     next_from = next?.from else said.size
-    if not lists.is_joined(said, clause.to - 1, next_from) { listener.context.list = none }
+    if not lists.is_joined(said, clause.to - 1, next_from) { listener.context.reach.list = none }
     if edit listener.context.supposition is some(supposition) {
       supposition.has_but = roles[clause.to..next_from].has(:contrast)
         or (supposition.has_but and not ends_sentence(said[clause.to - 1].after))
