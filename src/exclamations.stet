@@ -9,6 +9,7 @@ import ./clauses { Clause }
 import ./lexicon { Cue, Role, form, spelling }
 import ./punctuation { is_full_stop, is_punctuated }
 import ./speech { Word }
+import ./subjects { Party }
 import ./verbs
 
 // True of "what a lie about me" and "you liar", which answer back. It isn't of "Gerald, what a
@@ -29,6 +30,11 @@ pub fn ends_what_a_lie(said: [Word], at: Size) -> Bool {
 // Whom some words aren't about, whatever the subject of their clause. "What a liar" may still be
 // said of Gerald, but "what a lie" isn't said of either of us.
 pub type Spared = nobody | me | both
+
+// Whom such a word is about, in a clause that's about `subject`.
+pub fn Spared.subject_left(self, subject: Party) -> Party {
+  if self == :both or (self == :me and subject == :me) { :other } else { subject }
+}
 
 fn is_preposition(word: Word) -> Bool { form(word) is some(:preposition) }
 

@@ -7,17 +7,18 @@ import ./exclamations { Spared }
 import ./guesses
 import ./hearing { Words }
 import ./hearsay
-import ./lexicon { Cue, Role }
+import ./lexicon
 import ./lists
 import ./punctuation { ends_sentence, is_full_stop }
 import ./reach { OpenList, Reach, ReportingClause }
 import ./replies
 import ./reports { Awaited }
 import ./rhinos { Concern }
+import ./scenes { Scene }
 import ./speech { Word }
-import ./stories { Remark, Stance, Story }
+import ./stories { Remark, Story }
 import ./strangers
-import ./subjects { Cast, Party }
+import ./subjects { Cast }
 import ./suppositions { Supposition }
 import ./verbs
 
@@ -52,163 +53,9 @@ pub type Context {
 
 pub fn Context.new(asked: Story?) -> Context { Context { topic: asked } }
 
-// The facts about a clause that decide which story a cue in it tells.
-type Scene {
-  subject: Party,
-  // It only says what a bystander did or feels.
-  is_anothers: Bool,
-  has_rival: Bool,
-  has_cause: Bool,
-  has_taking: Bool,
-  // Any money that's named next is taken, as it is after "kept" but not after "took part to raise".
-  takes_money: Bool = false,
-  is_excused: Bool,
-  is_for_cause: Bool,
-}
-
-fn mentions_me(said: [Word], roles: [Role]) -> Bool {
-  roles.any(role => role is :speaker | :me)
-    or said.any(word => lexicon.spelling(word) is "my" | "our")
-}
-
-fn Context.scene(self, words: Words, subject: Party) -> Scene {
-  (said, roles, cues) = (words.said, words.roles, words.cues)
-  cause_at = roles.find_last_where(role => @cast.party(role) == :cause)
-  Scene {
-    subject,
-    is_anothers: subject == :bystander and not @is_exclaiming and not mentions_me(said, roles),
-    has_rival: roles.any(role => @cast.party(role) == :rival),
-    has_cause: cause_at is not none,
-    has_taking: cues.has(:taking),
-    is_excused: cues.has(:excuse),
-    is_for_cause: cause_at is some(at) and cues[..at].has(:money) and not cues.has(:source),
-  }
-}
-
-// Wrongdoing is a scandal if it's mine, and an accusation if it's Gerald's.
-fn Scene.blame(self, scandal: Story) -> Story? {
-  match @subject {
-    :me => scandal
-    :rival => :accusation
-    :cause | :bystander | :other => none
-  }
-}
-
-// `next` is the party that the word after the cue names, as in "that stupid giraffe".
-fn Scene.story(self, cue: Cue, next: Party?) -> Story? {
-  target = if next is some(:rival) { Party.rival } else { @subject }
-  is_mine = @subject == :me
-  match cue {
-    :ordeal | :abuse if target == :rival => :insult
-    :ordeal | :abuse | :cheat if target == :cause => :contempt
-    :help | :merit if target == :rival and not is_mine => :praise
-    :thanks if @is_anothers => :gratitude  // "Gran" is such a cue.
-    _ if @is_anothers => none
-    :grit | :ordeal if target != :rival and target != :cause => :courage
-    :quitting if is_mine => :quitting
-    :help if is_mine and not @has_cause => :rescue
-    :merit if is_mine => :glory
-    :warmth | :love | :thanks if @has_rival => :praise
-    :love if is_mine and @has_cause => :devotion
-    :hate if @has_rival => :grudge
-    :hate if is_mine and @has_cause => :contempt
-    :cheat => @blame(:fraud)
-    :ride if @has_taking and not @is_excused => @blame(:ride)
-    :money if @takes_money and not @is_excused and not @is_for_cause => @blame(:theft)
-    :booze if not @is_excused => @blame(:doping)
-    :stealing => @blame(:theft)
-    :raising if target != :rival => :devotion
-    :foul if @has_rival => :scuffle
-    :contest if @has_rival => :challenge
-    :rematch => :challenge
-    :again if is_mine and not @has_rival => :encore
-    :thanks => :gratitude
-    else => none
-  }
-}
-
-// The scene for a word that may be in a cry of lie.
-fn Scene.sparing(self, spared: Spared) -> Scene {
-  is_spared = match spared {
-    :nobody => false
-    :me => @subject == :me
-    :both => true
-  }
-
-  if is_spared { Scene { ..self, subject: :other } } else { self }
-}
-
 // These are only ever told of me or Gerald. The rest need no subject, as in "Thanks to the crowd".
 fn is_personal(story: Story) -> Bool {
   story is not :courage | :devotion | :gratitude | :challenge | :contempt
-}
-
-fn is_confession(remark: Remark) -> Bool {
-  remark.stance == :stated and remark.story.paper != :beacon
-}
-
-// Some denials are news in themselves, as in "I never gave up" or "I don't like Gerald".
-fn implied_by_denying(cue: Cue, story: Story) -> Story? {
-  match (cue, story) {
-    (:quitting, _) => :courage
-    (:warmth | :love, :praise) => :grudge
-    (:love, :devotion) => :contempt
-    else => none
-  }
-}
-
-fn stance(is_supposed: Bool, is_denied: Bool) -> Stance {
-  if is_supposed { :supposed } else if is_denied { :denied } else { :stated }
-}
-
-fn is_raise(word: Word) -> Bool {
-  lexicon.spelling(word) is "raise" | "raises" | "raised" | "raising"
-}
-
-fn remarks_in(
-  scene: Scene,
-  parties: [Party?],
-  said: [Word],
-  roles: [Role],
-  cues: [Cue?],
-  denied: [Bool],
-  spared: [Spared],
-  plights: [Bool],
-  is_supposed: Bool,
-) -> List<Remark> {
-  pities = rhinos.pities(said, roles, cues)
-  var remarks = List<Remark>(), is_pitying = false, so_far = scene
-  for at, hint in cues {
-    so_far.takes_money = hint == :taking or (so_far.takes_money and not is_raise(said[at]))
-    cue = hint else continue
-    is_denied = denied[at] or denials.has_denied_object(said, roles, at)
-
-    // What's denied stays denied, even if it looks like a cry, as in "not a thief, liar or fool".
-    here = if is_denied { so_far } else { so_far.sparing(spared[at]) }
-    story = here.story(cue, parties.get(at + 1) else none) else continue
-    if story is :contempt | :devotion and (plights[at] or pities[at]) {
-      // The "don't" of "I don't like seeing rhinos killed" denies only the liking.
-      if cue is :love and not denied[0] { is_pitying = true }
-      continue
-    }
-
-    remark = Remark { story, stance: stance(is_supposed, is_denied) }
-    remarks.push_unique(remark)
-    if remark.stance == :denied and implied_by_denying(cue, story) is some(implied) {
-      remarks.push_unique(Remark { story: implied, stance: :stated })
-    }
-  }
-
-  // Any mention of the cause counts as devotion, unless the clause is about something worse.
-  if parties.find(:cause) is some(at)
-      and (is_pitying or not denied[at])
-      and not rhinos.means_nothing(said, roles, denied)
-      and scene.subject != :rival
-      and not remarks.any(remark => remark.story.paper == :snoop) {
-    remarks.push_unique(Remark { story: :devotion, stance: stance(is_supposed, false) })
-  }
-
-  remarks
 }
 
 // Some words, and what has been made of them so far.
@@ -284,25 +131,11 @@ fn Listener.opens_with_cry(self, clause: Clause) -> Bool {
 }
 
 fn Listener.take_item(edit self, item: Clause, list: OpenList) {
-  said = @words.said[item.from..item.to]
-  roles = @words.roles[item.from..item.to]
-  cues = @words.cues[item.from..item.to]
-  parties = roles.map(role => @context.cast.party(role))
-  denied = List.filled(roles.size, true)
-  spared = List.filled(roles.size, Spared.nobody)
-  plights = List.filled(roles.size, false)
-  is_supposed = @context.reach.supposes_item(item, @words)
-  alone = @context.scene(@words.within(item), @context.cast.subject_of(said, roles))
-  for subject in list.subjects {
-    takes_money = list.verb == :taking
-    scene = Scene { ..alone, subject, has_taking: alone.has_taking or takes_money, takes_money }
-    if list.verb is some(verb) and scene.story(verb, none) is some(story) {
-      @tell([Remark { story, stance: stance(is_supposed, true) }])
-    }
-
-    @tell(remarks_in(scene, parties, said, roles, cues, denied, spared, plights, is_supposed))
-  }
-
+  words = @words.within(item)
+  own = @context.cast.subject_of(words.said, words.roles)
+  scene = Scene(words, @context.cast, own, @context.is_exclaiming)
+  stance = @context.reach.stance_of_item(item, @words)
+  @tell(list.subjects.flat_map(subject => scene.remarks_in_item(subject, list.verb, stance)))
   @context.cast.note_names(@words.within(item))
 }
 
@@ -364,7 +197,6 @@ fn Listener.take_clause(edit self, clause: Clause, next: Clause?) {
   said = @words.said[clause.from..clause.to]
   roles = @words.roles[clause.from..clause.to]
   cues = @words.cues[clause.from..clause.to]
-  parties = roles.map(role => @context.cast.party(role))
   continued = @context.reach.list_continued_by(clause, @words)
   force = @context.reach.force_of(clause, @words, continued)
   shared = if continued is some(list) { list.subjects[..] } else { [] }
@@ -374,7 +206,6 @@ fn Listener.take_clause(edit self, clause: Clause, next: Clause?) {
     clause.is_reported,
     @opens_with_cry(clause),
   )
-  scene = Scene { ..@context.scene(@words.within(clause), about.own), subject: about.main }
 
   (is_denying, is_supposed) = (force.is_denying(), force.is_supposed)
   spared =
@@ -392,34 +223,34 @@ fn Listener.take_clause(edit self, clause: Clause, next: Clause?) {
     and not replies.begins_comparison(@words.said, clause.to)
     and not (is_emphasis and @is_denial_ahead[clause.to])
     and (is_supposed or is_denying or not @leaves_open(clause, next))
+  told = if is_reply {
+    []
+  } else {
+    scene = Scene(@words.within(clause), @context.cast, about.own, @context.is_exclaiming)
+    about.all.flat_map(subject => scene.remarks_in_clause(subject, force, spared, plights))
+  }
 
   @context.cast.note_names(@words.within(clause))
-  @context.cast.subject = scene.subject
+  @context.cast.subject = about.main
   @context.is_after_emphasis = is_emphasis
-  @context.concern = if scene.subject == :cause { concern } else { :nothing }
+  @context.concern = if about.main == :cause { concern } else { :nothing }
   @context.spared = spared[roles.size - 1]
   if spared.any(whom => whom != :nobody) { @context.has_cried_lie = true }
   @context.is_after_comparison = is_comparing
   @context.reach = Reach {
-    reporting: force.reporting(clause, @words, scene.sparing(@context.spared).subject),
+    reporting: force.reporting(clause, @words, @context.spared.subject_left(about.main)),
     list: force.list(@words.within(clause), about.all),
   }
 
   if not is_reply {
     // It needn't tell a story, as "I nearly fell" doesn't.
     if is_supposed and @context.supposition is none and verbs.has_any(said, roles, cues) {
-      @context.supposition = Supposition { is_mine: scene.subject == :me }
+      @context.supposition = Supposition { is_mine: about.main == :me }
     }
 
-    for subject in about.all {
-      here = Scene { ..scene, subject }
-      var remarks =
-        remarks_in(here, parties, said, roles, cues, force.denied, spared, plights, is_supposed)
-      if force.is_unsurely_denied { remarks.retain(remark => not is_confession(remark)) }
-      @tell(remarks)
-    }
+    @tell(told)
   } else if is_answer and not @leads_to(clause, next) and @context.topic is some(story) {
-    @add([Remark { story, stance: stance(is_supposed, is_denying) }])
+    @add([Remark { story, stance: reach.stance(is_supposed, is_denying) }])
   }
 }
 

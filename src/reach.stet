@@ -8,6 +8,7 @@ import ./lexicon { Cue, Role }
 import ./lists
 import ./punctuation { marks_in }
 import ./reports
+import ./stories { Stance }
 import ./subjects { Party }
 import ./suppositions
 
@@ -37,6 +38,14 @@ pub data Force {
 }
 
 pub fn Force.is_denying(self) -> Bool { @denied[@denied.size - 1] }
+
+pub fn Force.denies(self, words: Words, at: Size) -> Bool {
+  @denied[at] or denials.has_denied_object(words.said, words.roles, at)
+}
+
+pub fn stance(is_supposed: Bool, is_denied: Bool) -> Stance {
+  if is_supposed { :supposed } else if is_denied { :denied } else { :stated }
+}
 
 // A "nor" stands beside the clause before it, even after a "said", so their denials don't cancel.
 pub fn is_inside_report(clause: Clause, all: Words) -> Bool {
@@ -89,11 +98,12 @@ pub fn Reach.force_of(self, clause: Clause, all: Words, continued: OpenList?) ->
 }
 
 // An item of an open list is denied, unless it's supposed.
-pub fn Reach.supposes_item(self, item: Clause, all: Words) -> Bool {
-  @list?.is_supposed == true
+pub fn Reach.stance_of_item(self, item: Clause, all: Words) -> Stance {
+  is_supposed = @list?.is_supposed == true
     or item.is_supposed
     or all.within(item).roles.has(:hedge)
     or @reporting.is_hearsay
+  stance(is_supposed, true)
 }
 
 // True of a denial that may leave the next clause standing. "That's a lie", "no way" and "I can't
