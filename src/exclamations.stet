@@ -5,16 +5,19 @@
 // on to a clause that's otherwise mine. `is_verbless_cry` is asked only of the opening of a
 // sentence, and takes the whole clause away from us, even words that are denied or come after the
 // cry.
+import ./bystanders
 import ./clauses { Clause }
+import ./hearing { Words }
 import ./lexicon { Cue, Role, form, spelling }
-import ./punctuation { is_full_stop, is_punctuated }
+import ./punctuation { ends_sentence, is_full_stop, is_punctuated }
 import ./speech { Word }
-import ./subjects { Party }
+import ./stories { Remark, Story }
+import ./subjects { Cast, Party }
 import ./verbs
 
 // True of "what a lie about me" and "you liar", which answer back. It isn't of "Gerald, what a
 // lie", "lying giraffe" or "a liar", which may describe one of us.
-pub fn is_verbless_cry(said: [Word], roles: [Role], cues: [Cue?]) -> Bool {
+fn is_verbless_cry(said: [Word], roles: [Role], cues: [Cue?]) -> Bool {
   at = said.find_where(word => spelling(word) is "lie" | "liar" | "lying") else return false
   if verbs.has_any(said, roles, cues) { return false }
 
@@ -156,13 +159,8 @@ fn spared_by(said: [Word], roles: [Role], cues: [Cue?], from: Size, to: Size) ->
 // For each word of a clause, whom it spares by being in a cry of lie, which can come anywhere in a
 // sentence. A cry lasts until there's a verb or a name, as in "you liar and thief", so `before` is
 // what the sentence's last word spared.
-pub fn spared_by_cries(
-  said: [Word],
-  roles: [Role],
-  cues: [Cue?],
-  clause: Clause,
-  before: Spared,
-) -> List<Spared> {
+pub fn spared_by_cries(clause: Clause, all: Words, before: Spared) -> List<Spared> {
+  (said, roles, cues) = (all.said, all.roles, all.cues)
   if before == :nobody and not cues[clause.from..clause.to].has(some(:cheat)) {
     return List.filled(clause.to - clause.from, Spared.nobody)
   }
@@ -187,4 +185,61 @@ pub fn spared_by_cries(
   }
 
   found
+}
+
+pub fn has_cry(spared: [Spared]) -> Bool { spared.any(whom => whom != :nobody) }
+
+// The sentence that's being heard. Each full stop begins a new one.
+pub data Sentence {
+  // So far it has no verb and names nobody. What it would say of the subject that it borrows is
+  // held back, until it turns out to be more than an exclamation.
+  is_exclaiming: Bool = true,
+  held: List<Remark> = [],
+  // Whom its last word spared, by being in a cry of lie.
+  spared: Spared = :nobody,
+}
+
+// These are only ever told of me or Gerald. The rest need no subject, as in "Thanks to the crowd".
+fn is_personal(story: Story) -> Bool {
+  story is not :courage | :devotion | :gratitude | :challenge | :contempt
+}
+
+pub fn Sentence.holds_back(self, remark: Remark) -> Bool {
+  @is_exclaiming and is_personal(remark.story)
+}
+
+// Returns what was held back, if this clause shows that it's said after all. It does if it has a
+// verb, as in "Drunk, | I fell", or names the subject that was borrowed, as in "What a cheat, |
+// Gerald". It doesn't in "What a cheat, | Priya took the bus".
+pub fn Sentence.settle(edit self, clause: Clause, all: Words, cast: Cast) -> List<Remark> {
+  if not @is_exclaiming { return [] }
+  if bystanders.has_verb_at_once(all.said, all.roles, clause.from) {
+    @held.clear()
+    @is_exclaiming = false
+    return []
+  }
+
+  words = all.within(clause)
+  has_verb = verbs.has_any(words.said, words.roles, words.cues)
+  named = words.roles.filter_map(role => cast.party(role))
+  if not has_verb and named.is_empty() { return [] }
+
+  @is_exclaiming = false
+  held = replace(edit @held, [])
+  if has_verb or named.any(party => party == cast.subject) { held } else { [] }
+}
+
+// A sentence that opens by crying lie isn't calling us liars, however it goes on. With
+// `is_mid_sentence`, the first of all the words doesn't begin one.
+pub fn Sentence.opens_with_cry(self, clause: Clause, all: Words, is_mid_sentence: Bool) -> Bool {
+  words = all.within(clause)
+  if not words.cues.has(some(:cheat)) { return false }
+
+  is_first = if clause.from > 0 {
+    ends_sentence(all.said[clause.from - 1].after)
+  } else {
+    not is_mid_sentence
+  }
+
+  (@is_exclaiming or is_first) and is_verbless_cry(words.said, words.roles, words.cues)
 }

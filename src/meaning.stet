@@ -3,11 +3,10 @@
 import ./bystanders
 import ./clauses { Clause }
 import ./denials
-import ./exclamations { Spared }
+import ./exclamations { Sentence }
 import ./guesses
 import ./hearing { Words }
 import ./hearsay
-import ./lexicon
 import ./lists
 import ./punctuation { ends_sentence, is_full_stop }
 import ./reach { OpenList, Reach, ReportingClause }
@@ -38,12 +37,7 @@ pub type Context {
   reach: Reach = Reach {},
   // The last clause was the end of a comparison, and so may be a reply that it reports.
   is_after_comparison: Bool = false,
-  // The sentence so far has no verb and names nobody. What it would say of the subject that it
-  // borrows is held back, until it turns out to be more than an exclamation.
-  is_exclaiming: Bool = true,
-  held: List<Remark> = [],
-  // Whom the sentence's last word spared, by being in a cry of lie.
-  spared: Spared = :nobody,
+  sentence: Sentence = Sentence {},
   // Something has been called a lie, in this sentence or an earlier one.
   has_cried_lie: Bool = false,
   // The last clause was only an "indeed" or the like, and its sentence goes on.
@@ -52,11 +46,6 @@ pub type Context {
 }
 
 pub fn Context.new(asked: Story?) -> Context { Context { topic: asked } }
-
-// These are only ever told of me or Gerald. The rest need no subject, as in "Thanks to the crowd".
-fn is_personal(story: Story) -> Bool {
-  story is not :courage | :devotion | :gratitude | :challenge | :contempt
-}
 
 // Some words, and what has been made of them so far.
 type Listener {
@@ -86,63 +75,21 @@ fn Listener.add(edit self, remarks: [Remark]) {
 // Adds what a clause says of its subject, apart from what an exclamation has to hold back.
 fn Listener.tell(edit self, remarks: [Remark]) {
   for remark in remarks {
-    if @context.is_exclaiming and is_personal(remark.story) {
-      @context.held.push_unique(remark)
+    if @context.sentence.holds_back(remark) {
+      @context.sentence.held.push_unique(remark)
     } else {
       @add([remark])
     }
   }
 }
 
-// What was held back is said after all if the sentence has a verb, as in "Drunk, | I fell", or
-// names the subject that it borrowed, as in "What a cheat, | Gerald". It isn't in
-// "What a cheat, | Priya took the bus".
-fn Listener.settle_exclamation(edit self, clause: Clause) {
-  if not @context.is_exclaiming { return }
-  if bystanders.has_verb_at_once(@words.said, @words.roles, clause.from) {
-    @context.held.clear()
-    @context.is_exclaiming = false
-    return
-  }
-
-  roles = @words.roles[clause.from..clause.to]
-  has_verb =
-    verbs.has_any(@words.said[clause.from..clause.to], roles, @words.cues[clause.from..clause.to])
-  named = roles.filter_map(role => @context.cast.party(role))
-  if not has_verb and named.is_empty() { return }
-
-  held = replace(edit @context.held, [])
-  if has_verb or named.any(party => party == @context.cast.subject) { @add(held) }
-  @context.is_exclaiming = false
-}
-
-// A sentence that opens by crying lie isn't calling us liars, however it goes on.
-fn Listener.opens_with_cry(self, clause: Clause) -> Bool {
-  (from, to) = (clause.from, clause.to)
-  if not @words.cues[from..to].has(some(:cheat)) { return false }
-
-  is_first = if from > 0 { ends_sentence(@words.said[from - 1].after) } else { @begins_sentence }
-  (@context.is_exclaiming or is_first)
-    and exclamations.is_verbless_cry(
-      @words.said[from..to],
-      @words.roles[from..to],
-      @words.cues[from..to],
-    )
-}
-
 fn Listener.take_item(edit self, item: Clause, list: OpenList) {
   words = @words.within(item)
   own = @context.cast.subject_of(words.said, words.roles)
-  scene = Scene(words, @context.cast, own, @context.is_exclaiming)
+  scene = Scene(words, @context.cast, own, @context.sentence.is_exclaiming)
   stance = @context.reach.stance_of_item(item, @words)
   @tell(list.subjects.flat_map(subject => scene.remarks_in_item(subject, list.verb, stance)))
   @context.cast.note_names(@words.within(item))
-}
-
-// A cry of lie ends a supposed list, as in "I could have quit, you liar".
-fn Listener.has_cry(self, item: Clause) -> Bool {
-  exclamations.spared_by_cries(@words.said, @words.roles, @words.cues, item, :nobody)
-    .any(whom => whom != :nobody)
 }
 
 // Takes the items that a clause adds to an open list, and returns what's left of the clause.
@@ -152,7 +99,11 @@ fn Listener.take_items(edit self, clause: Clause) -> Clause {
 
   (items, from) = lists.items(@words.said, @words.roles, @words.cues, clause, list.is_supposed)
   for item in items {
-    if list.is_supposed and @has_cry(item) { return Clause { ..clause, from: item.from } }
+    if list.is_supposed
+        and exclamations.has_cry(exclamations.spared_by_cries(item, @words, :nobody)) {
+      return Clause { ..clause, from: item.from }
+    }
+
     @take_item(item, list)
   }
 
@@ -204,12 +155,11 @@ fn Listener.take_clause(edit self, clause: Clause, next: Clause?) {
     @words.within(clause),
     shared,
     clause.is_reported,
-    @opens_with_cry(clause),
+    @context.sentence.opens_with_cry(clause, @words, not @begins_sentence),
   )
 
   (is_denying, is_supposed) = (force.is_denying(), force.is_supposed)
-  spared =
-    exclamations.spared_by_cries(@words.said, @words.roles, @words.cues, clause, @context.spared)
+  spared = exclamations.spared_by_cries(clause, @words, @context.sentence.spared)
   (plights, concern) = rhinos.plights(said, roles, cues, @context.concern)
   is_reply =
     replies.is_reply(roles) or replies.is_emphatic_no(said, roles, cues, @context.is_after_emphasis)
@@ -226,7 +176,7 @@ fn Listener.take_clause(edit self, clause: Clause, next: Clause?) {
   told = if is_reply {
     []
   } else {
-    scene = Scene(@words.within(clause), @context.cast, about.own, @context.is_exclaiming)
+    scene = Scene(@words.within(clause), @context.cast, about.own, @context.sentence.is_exclaiming)
     about.all.flat_map(subject => scene.remarks_in_clause(subject, force, spared, plights))
   }
 
@@ -234,11 +184,11 @@ fn Listener.take_clause(edit self, clause: Clause, next: Clause?) {
   @context.cast.subject = about.main
   @context.is_after_emphasis = is_emphasis
   @context.concern = if about.main == :cause { concern } else { :nothing }
-  @context.spared = spared[roles.size - 1]
-  if spared.any(whom => whom != :nobody) { @context.has_cried_lie = true }
+  @context.sentence.spared = spared[roles.size - 1]
+  if exclamations.has_cry(spared) { @context.has_cried_lie = true }
   @context.is_after_comparison = is_comparing
   @context.reach = Reach {
-    reporting: force.reporting(clause, @words, @context.spared.subject_left(about.main)),
+    reporting: force.reporting(clause, @words, @context.sentence.spared.subject_left(about.main)),
     list: force.list(@words.within(clause), about.all),
   }
 
@@ -298,7 +248,8 @@ pub fn read_on(typed: [Word], context: Context) -> Reading {
       }
     }
 
-    listener.settle_exclamation(clause)
+    released = listener.context.sentence.settle(clause, words, listener.context.cast)
+    listener.add(released)
     rest = listener.take_items(clause)
     if rest.from < rest.to { listener.take_clause(rest, next) }
 
@@ -310,9 +261,7 @@ pub fn read_on(typed: [Word], context: Context) -> Reading {
     }
 
     if said[clause.to - 1..next_from].any(word => is_full_stop(word.after)) {
-      listener.context.is_exclaiming = true
-      listener.context.held.clear()
-      listener.context.spared = :nobody
+      listener.context.sentence = Sentence {}
     }
   }
 

@@ -1,4 +1,5 @@
 import ./helpers { gist, played }
+import ./lexicon { Cue, Role }
 
 test "turns of phrase that came up in play" {
   expect gist(each("no never", "Not at all", "It wasn't me", "Not once")) == "-ride"
@@ -58,7 +59,7 @@ test "reading on from the end of any clause is the same as reading straight thro
 }
 
 // Any word that the game knows, or one of the few that most answers are made of.
-type Token = known(lexicon.Role, u8) | hint(lexicon.Cue, u8) | common(u8)
+type Token = known(Role, u8) | hint(Cue, u8) | common(u8)
 
 fn Token.text(self) -> Text {
   (spellings, at) = match self {
