@@ -1,5 +1,6 @@
 // Works out what some words say. The same reading serves for a whole answer and for a clipping of
 // it, so a paper gains only by the words that it leaves out.
+import ./breaks { BreakOff }
 import ./bystanders
 import ./clauses { Clause }
 import ./denials
@@ -11,7 +12,7 @@ import ./lists
 import ./punctuation { ends_sentence, is_full_stop }
 import ./reach { OpenList, Reach, ReportingClause }
 import ./replies
-import ./reports { Awaited }
+import ./reports
 import ./rhinos { Concern }
 import ./scenes { Scene }
 import ./speech { Word }
@@ -27,13 +28,7 @@ pub type Context {
   topic: Story?,
   supposition: Supposition? = none,
   cast: Cast = Cast {},
-  // The words broke off in the middle of a sentence, or just before a reported clause.
-  is_mid_sentence: Bool = false,
-  awaited: Awaited = :nothing,
-  // They broke off where a "who" would describe somebody else, as after "I helped someone".
-  awaits_who: Bool = false,
-  // They broke off before the end of a comparison, as after "I did what".
-  awaits_comparison: Bool = false,
+  break_off: BreakOff = BreakOff {},
   reach: Reach = Reach {},
   // The last clause was the end of a comparison, and so may be a reply that it reports.
   is_after_comparison: Bool = false,
@@ -53,7 +48,8 @@ type Listener {
   // This only matters after an "indeed" or the like, so it's empty if there can't be one.
   is_denial_ahead: List<Bool>,
   context: Context,
-  begins_sentence: Bool,
+  // Where these words break off. Until they have all been heard, the context has the break before.
+  end: BreakOff,
   // The last clause that reported another, for any that it goes on to report.
   last_reporting: ReportingClause = ReportingClause {},
   remarks: List<Remark> = [],
@@ -113,7 +109,7 @@ fn Listener.take_items(edit self, clause: Clause) -> Clause {
 // True if the next clause has the point of this one, as in "I do say | I won" or
 // "Neither I | nor Gerald cheated".
 fn Listener.leads_to(self, clause: Clause, following: Clause?) -> Bool {
-  next = following else return @context.awaited is :report
+  next = following else return @end.awaited is :report
   next.is_reported
     or (not @context.cast.alternatives.is_empty()
       and clause.is_before_nor(next, @words.said, @words.roles)
@@ -122,7 +118,7 @@ fn Listener.leads_to(self, clause: Clause, following: Clause?) -> Bool {
 
 // True of the "I could" of "as fast as I could", and the "I would" of "what I said I would".
 fn Listener.ends_comparison(self, clause: Clause) -> Bool {
-  (clause.from == 0 and @context.awaits_comparison)
+  (clause.from == 0 and @context.break_off.awaits_comparison)
     or replies.ends_in_comparison(@words.said[..clause.from])
     or (clause.is_reported
       and @context.is_after_comparison
@@ -155,7 +151,7 @@ fn Listener.take_clause(edit self, clause: Clause, next: Clause?) {
     @words.within(clause),
     shared,
     clause.is_reported,
-    @context.sentence.opens_with_cry(clause, @words, not @begins_sentence),
+    @context.sentence.opens_with_cry(clause, @words, @context.break_off.is_mid_sentence),
   )
 
   (is_denying, is_supposed) = (force.is_denying(), force.is_supposed)
@@ -218,26 +214,15 @@ pub fn read_on(typed: [Word], context: Context) -> Reading {
   prepared = hearing.prepare(typed)
   words = prepared.words()
   (said, roles) = (words.said, words.roles)
-  is_guess = context.awaited is :guess and guesses.begins_clause(said, roles, 0)
-  is_reported = said.first() is some(first)
-    and (context.awaited.reports(first)
-      or is_guess
-      or (context.awaits_who and strangers.is_relative(said, roles, 0)))
-  parts = hearing.split(words, is_reported)
+  parts = hearing.split(words, context.break_off.reports(words))
   may_emphasize = context.is_after_emphasis or roles.has(:yes)
   var listener = Listener {
     words,
     is_denial_ahead: if may_emphasize { denials.ahead(said, roles, parts) } else { [] },
-    begins_sentence: not context.is_mid_sentence,
+    end: breaks.after(words, parts),
     context,
   }
 
-  listener.context.awaited = parts.last().map(last => last.awaited(said, roles)) else :nothing
-  listener.context.is_mid_sentence = said.last() is some(last) and not ends_sentence(last.after)
-  listener.context.awaits_who = listener.context.is_mid_sentence
-    and parts.last() is some(last)
-    and last.has_stranger
-    and last.to == said.size
   for index, clause in parts {
     next = parts.get(index + 1).map(part => copy part)
     if clause.is_reported { listener.last_reporting = listener.context.reach.reporting }
@@ -265,10 +250,12 @@ pub fn read_on(typed: [Word], context: Context) -> Reading {
     }
   }
 
-  listener.context.awaits_comparison = replies.ends_in_comparison(said)
-  undoes_earlier = (context.is_mid_sentence and parts.first() is some(first) and first.is_supposed)
+  listener.context.break_off = listener.end
+  undoes_earlier = (context.break_off.is_mid_sentence
+      and parts.first() is some(first)
+      and first.is_supposed)
     or (context.is_after_emphasis and listener.is_denial_ahead[0])
-    or is_guess
+    or context.break_off.leads_to_guess(words)
   Reading { remarks: take listener.remarks, context: take listener.context, undoes_earlier }
 }
 
