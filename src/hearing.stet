@@ -31,15 +31,15 @@ fn as_heard(typed: [Word], reworded: List<Word>?) -> [Word] {
 // the role or the cue that the lexicon gives them, because of the words around them.
 pub fn prepare(typed: [Word]) -> Prepared {
   var reworded = short_forms.written_out(typed)
-  var roles = lexicon.roles_of(as_heard(typed, reworded))
+  var (roles, cues) = lexicon.roles_and_cues_of(as_heard(typed, reworded))
   if swearing.unsworn(as_heard(typed, reworded), roles) is some(unsworn) {
-    roles = lexicon.roles_of(unsworn.words)
+    (roles, cues) = lexicon.roles_and_cues_of(unsworn.words)
     reworded = unsworn.words
   }
 
   said = as_heard(typed, reworded)
   roles = with_asides(said, with_that_as_subject(said, roles))
-  cues = without_verb_mean(said, roles, lexicon.cues_of(said))
+  cues = without_verb_mean(said, roles, cues)
   Prepared { typed, reworded, roles, cues }
 }
 

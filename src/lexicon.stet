@@ -297,6 +297,15 @@ pub fn cues_of(said: [Word]) -> List<Cue?> {
   List.filled_by(said.size, at => cue_at(spelled, at))
 }
 
+// The same as `roles_of` and `cues_of`, with each word spelled out only once for both.
+pub fn roles_and_cues_of(said: [Word]) -> (List<Role>, List<Cue?>) {
+  spelled = spell(said)
+  (
+    List.filled_by(said.size, at => role_at(spelled, at)),
+    List.filled_by(said.size, at => cue_at(spelled, at)),
+  )
+}
+
 pub fn form(word: Word) -> Form? { forms.get(spelling(word)) }
 
 pub fn is_swear_word(word: Word) -> Bool {
