@@ -1,8 +1,6 @@
 // Finds the words that only say how sure I am of what comes next, as "I bet" and "I'm sure" do.
 // Unlike "say", most can also take a person, as in "I bet Gerald a pint", so a verb has to follow.
 import ./bystanders
-import ./clauses
-import ./exclamations
 import ./lexicon { Role, spelling }
 import ./punctuation { is_punctuated }
 import ./speech { Word }

@@ -1,8 +1,5 @@
 // Tells what somebody else says, as in "people think I cheated", from my own word, as in "I rang
 // the office and said I took the bus". It all turns on the words before the verb that reports.
-import ./bystanders
-import ./clauses
-import ./exclamations
 import ./lexicon { Role, form, spelling }
 import ./punctuation { is_punctuated, marks_in }
 import ./reports

@@ -1,5 +1,4 @@
 // Tells a short reply, which answers the question, from words that only look like one.
-import ./exclamations
 import ./lexicon { Cue, Role, spelling }
 import ./speech { Word }
 

@@ -1,5 +1,4 @@
 // Finds the words that lead up to a reported clause, such as "told you" and "admitted to Gran".
-import ./bystanders
 import ./lexicon { Role, form, spelling }
 import ./speech { Word }
 

@@ -1,9 +1,6 @@
 // Tells caring about the rhinos from contempt for them, where both use a harsh word.
-import ./clauses
-import ./exclamations
 import ./lexicon { Cue, Role, spelling }
 import ./punctuation { ends_sentence, is_punctuated }
-import ./reports
 import ./speech { Word }
 
 // True of a clause with "mean nothing", "means next to nothing" or "don't mean". `denied` says

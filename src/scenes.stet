@@ -1,5 +1,4 @@
 // Works out which stories a clause tells, once it's known whom it's about and how it's meant.
-import ./denials
 import ./exclamations { Spared }
 import ./hearing { Words }
 import ./lexicon { Cue, Role }

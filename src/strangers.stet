@@ -1,11 +1,7 @@
 // "Someone" and its like can be a subject, as in "I bet | someone took the bus", or belong with the
 // words before them, as in "It was someone else". What follows them shows which.
-import ./bystanders
-import ./clauses
-import ./exclamations
 import ./lexicon { Role, form, spelling }
 import ./punctuation { ends_sentence, is_punctuated }
-import ./reports
 import ./speech { Word }
 
 // Unlike "she" and "they", these can be objects.
