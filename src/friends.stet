@@ -88,6 +88,12 @@ pub fn revise(beliefs: [Story], seen: Evidence) -> List<Story> {
   }
 
   printed = seen.paper.passages.flat_map(passage => passage.remarks())
+  prove every passage in seen.paper.passages {
+    if passage.remarks() returns remarks {
+      every remark in remarks { printed.has(remark) }
+    }
+  }
+
   Story.all.filter(story => beliefs.has(story) or stories.states(printed, story))
 }
 

@@ -108,9 +108,17 @@ pub fn headline(article: Article) -> Text {
   }
 }
 
+// The papers' own words have no quotation marks.
+proof fn is_unquoted(paper: Paper) {
+  claim every story: Story { not story.gist.has('"') }
+  claim every stance: Stance { not reported(paper, stance).has('"') }
+  claim every stance: Stance? { not replied(paper, stance).has('"') }
+}
+
 fn introduction(paper: Paper, passage: Passage) -> Text {
   claim not result.has('"')
 
+  proof is_unquoted(paper)
   first = passage.news.first()
   var text = if first is some(news) and news.story != passage.asked {
     question = if passage.needs_question() {
