@@ -250,6 +250,10 @@ test "a friend comes if I ask for them, and never if I rule them out" {
   }
 }
 
+test "the example in README.md of an invitation that's misread" {
+  expect inviting("Leave Gerald at home").guest == :gerald
+}
+
 test "I can always go alone" {
   game = inviting(each("", "nobody", "Nobody.", "none", "no one"))
   expect game.guest is none and game.stage == :answering([])

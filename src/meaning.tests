@@ -112,6 +112,11 @@ test "the examples in README.md of other limits" {
   expect gist("The charity is in terrible trouble") == "contempt"
   expect gist("The rhinos have been through hell") == "contempt"
   expect gist("I suspect Gerald of cheating") == "fraud"
+  expect gist("I was cheated") == "fraud"
+  expect gist("I ran instead of taking the bus") == "ride"
+  expect gist("No bloody way I cheated") == "fraud"
+  expect gist("I have never been in so much pain") == "-courage"
+  expect gist("I cannot stand Gerald") == ""
 }
 
 test "a plain confession is still fair" {

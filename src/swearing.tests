@@ -31,6 +31,10 @@ test "only a whole word counts" {
   expect quoted(each(Paper.all), line) == line
 }
 
+test "the example in README.md of an oath that's still printed" {
+  expect quoted(each(Paper.all), "For fuck's sake") == "For fuck's sake"
+}
+
 test "a word or a mark that's only next to the swearing stays" {
   expect fragment_texts("Damn,toast") == ["toast"]
   expect fragment_texts("Toast & bloody jam") == ["Toast & [...] jam"]
