@@ -1,5 +1,10 @@
 # Notes
 
+## Open questions about the spec
+- Is a 'd "had" or "would" in a short reply to a supposition? A short form has to be heard as it's written
+  out, but `They say I cheated. That had me` confesses and `They say I cheated. That would me` doesn't, so
+  `That'd me` can't match both. It's heard as "would", which confesses nothing.
+
 ## Rules that must always hold
 ### Quotations
 - Everything inside quotation marks is something I really said, in the order I said it, with my words as I

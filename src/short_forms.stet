@@ -5,7 +5,8 @@ import ./speech { Word }
 
 const pronouns: Set<Text> = Set.of(["that", "it", "there", "you", "they", "she"])
 
-// An 's can also be "has", and a 'd "had", but those would be read no differently.
+// An 's can also be "has", which would be read no differently. A 'd can also be "had", which
+// differs only in a short reply to a supposition.
 const verbs: Map<Text, Text> =
   Map.of_pairs([("s", "is"), ("re", "are"), ("ve", "have"), ("d", "would"), ("ll", "will")])
 

@@ -80,9 +80,21 @@ test "short forms say the same as they do written out" (
   for (gap, form, predicate) in clauses {
     (typed, written) = pick(known, form)
     short.add("{pick(gaps, gap)}{typed} {pick(predicates, predicate)}")
-    long.add("{pick(gaps, gap)}{written} {pick(predicates, predicate)}")
+    long.add(pick(gaps, gap))
+
+    // A reply to a supposition is the one place where "had" and "would" differ. A 'd is "would".
+    may_settle = pick(predicates, predicate) == "me"
+      and [" if ", "People say", "would have"].any(words => long.contains(words))
+    long.add(if may_settle { written.replace(" had", " would") } else { written })
+    long.add(" {pick(predicates, predicate)}")
     expect (short, heard(short)) == (short, heard(long))
   }
+}
+
+test "in a reply to a supposition, a 'd is heard as would and not as had" {
+  expect heard("If thats a lie. That'd me") == []
+  expect heard("If that is a lie. That would me") == []
+  expect heard("If that is a lie. That had me") == [Remark { story: :ride, stance: :stated }]
 }
 
 test "what's said of someone else adds nothing about me or Gerald" {
